@@ -1,0 +1,41 @@
+# Notes
+
+## Open questions
+The brief is silent on these. Each says what the app does today.
+
+- **Is "earliest first" by story time or by the performance?** By story time, since that's what causes a gap. A switch on the list orders it by the performance.
+- **Can someone be in a scene and miss what's revealed in it?** No. Everyone in a scene is there for all of it. For an aside, an entrance or an exit, the playwright splits the scene.
+- **Can two scenes happen at the same time?** No. She chooses which comes first.
+- **Is telling a secret a way of acting on it?** Yes. A character who reveals what they don't know has a gap. Everyone present still learns it, the teller too.
+- **Does the audience learn a secret by seeing someone hold it or act on it?** No, only when it's revealed.
+
+## Rules that must always hold
+
+### Who may see and do what
+| Person | Sees | Does |
+|-|-|-|
+| A play's playwright, who is whoever started it | All of that play | Changes its scenes, moments, characters and secrets, invites and removes advisers, writes notes, deletes the play |
+| One of its advisers | All of that play, but not the addresses that have been invited | Writes notes, withdraws their own, leaves the play |
+| Someone who has been invited | Its title and its playwright's name | Accepts or declines |
+| Anyone else, including the site's staff and admins | Nothing, not even that it exists | Nothing |
+
+1. Only the playwright changes her scenes, or anything else in her script.
+2. A play never changes hands.
+3. Nobody becomes an adviser except by accepting an invitation that the playwright made to their own address.
+4. Only the playwright removes an adviser, unless they leave.
+
+### Knowing
+5. A character knows a secret only by holding it from the start, or by being present when it's revealed earlier in story time. An earlier moment of the same scene counts, and a later one doesn't.
+6. The audience knows a secret once it has been revealed earlier in the performance.
+7. A gap is a moment when a character acts on or tells a secret that they don't know. Every gap is listed, once, earliest first, and nothing else is.
+8. The audience is ahead of a character in a scene if the character is in it, and as it opens the audience knows a secret that the character doesn't.
+
+### Scenes
+9. Every scene has exactly one place in the performance and one in story time.
+10. A move changes one scene's place in one order, and nothing else. So a move in the performance never opens or closes a gap.
+11. Whoever acts or tells in a scene is present in it, and a script never mentions a character or a secret that it doesn't have.
+
+### Notes
+12. A note stays with its scene through any move, and nobody can reword it.
+13. Only the playwright and her advisers write notes, each in their own name.
+14. A note only goes when its author withdraws it, or its scene or its play is deleted.
