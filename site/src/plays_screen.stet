@@ -1,0 +1,52 @@
+// The first screen, which lists someone's plays.
+import icons { Icon }
+import ../../src/plays { ListedPlay }
+import ./form_dialog { FormButtons, FormDialog }
+import ./layout { Field, MemberLayout }
+
+view PlaysScreen() at "/" in MemberLayout {
+  live listed = await Server.plays.list()
+  var is_starting = false
+
+  <title>"Your plays"</title>
+  <main class="flow">
+    <header>
+      <h1>"Your plays"</h1>
+      <button class="primary" on.click={@is_starting = true}>
+        <Icon name={icons.plus}/>
+        "New play"
+      </button>
+    </header>
+    if @listed.is_empty() {
+      <div class="empty">
+        <Icon name={icons.drama}/>
+        <h2>"The stage is empty"</h2>
+        <p>"Start a play of your own."</p>
+      </div>
+    }
+    <ul class="playbills">
+      for play in @listed { <Playbill play={play}/> }
+    </ul>
+    if @is_starting { <NewPlayDialog on.close={@is_starting = false}/> }
+  </main>
+}
+
+view Playbill(play: ListedPlay) {
+  <li class="playbill card">
+    <h2>{play.title}</h2>
+  </li>
+}
+
+view NewPlayDialog(on.close) {
+  <FormDialog title="New play" on.close={on.close()}>
+    <form
+      on.submit={
+        _ = await Server.plays.start(form)
+        on.close()
+      }
+    >
+      <Field label="Title" name="title" required autofocus autocomplete="off"/>
+      <FormButtons accept="Start the play" on.cancel={on.close()}/>
+    </form>
+  </FormDialog>
+}

@@ -1,0 +1,43 @@
+import test_tabs { css, open_tab }
+import server/scenarios { anonymous, kill }
+import ./account { join_by_form, joined }
+import ./main { play }
+
+test "a play is started once, even if that's sent again after the server is killed" with scenarios {
+  play(() => {
+    ann = joined("ann")
+    same_call = ann.with_header("idempotency-key", "k1")
+    id = same_call.send(Server.plays.start("Low Water"))
+    kill()
+    scenarios.start([])
+    expect same_call.send(Server.plays.start("Low Water")) == id
+    expect ann.send(Server.plays.list()).size == 1
+    expect anonymous().send(Server.plays.list()) fails e and e.kind is :signed_out
+  })
+}
+
+test "a playwright is told when she has no room for another play" with scenarios {
+  play(() => {
+    ann = joined("ann")
+    for _ in 0..50 { _ = ann.send(Server.plays.start("Draft")) }
+    expect ann.send(Server.plays.start("Draft")) fails e and e.message.contains("up to 50 plays")
+    _ = joined("bo").send(Server.plays.start("Draft"))
+  })
+}
+
+test "a newcomer starts plays, and sees only her own, newest first" with scenarios, test_tabs {
+  play(() => {
+    _ = joined("bo").send(Server.plays.start("Bo's play"))
+    tab = open_tab("/")
+    join_by_form(tab, "ann")
+    expect tab.is_visible("The stage is empty")
+    for title in ["Low Water", "The Understudy"] {
+      tab.click("New play")
+      tab.type("Title", title)
+      tab.click("Start the play")
+      tab.visit("/")
+    }
+
+    expect tab.texts(css(".playbill h2")) == ["The Understudy", "Low Water"]
+  })
+}
