@@ -2,7 +2,7 @@
 // test the user themselves.
 import calls
 import server/backend { User }
-import server/private_rows { Reader }
+import server/private_rows { Private, Reader }
 import ../share/script { Script }
 import ./state { State }
 
@@ -31,4 +31,17 @@ pub fn Seat.script(self, db: State) -> Script {
 // The ids of the plays that the user has a seat at, newest first.
 pub fn play_ids(db: State, user: User) -> List<Text> {
   db.plays.all_with_key(it => it.playwright, user.id).reversed().keys()
+}
+
+// Every change to a script goes through here. If `change` fails, nothing is saved.
+pub fn revise<T, E>(
+  edit db: State,
+  user: User,
+  play_id: Str,
+  change: fn(edit Script) -> T fails E,
+) -> T {
+  var script = seat(db, user, play_id).script(db)
+  answer = change(edit script)
+  db.scripts.put(play_id, Private(play_id, script))
+  answer
 }

@@ -17,8 +17,8 @@ import ./people
 import ./routes
 import ./state { database }
 
-// Only someone with a Seat at a play can look inside its private rows.
-claim never uses private_rows.read_as except [access.seat]
+// Apart from the rules, only someone with a Seat at a play can look inside its private rows.
+claim never uses private_rows.read_as except [access.seat, state.State.invariants]
 
 fn main() {
   system.private_file_modes()  // so that this machine's other users can't read what it saves

@@ -1,4 +1,4 @@
-// Starting plays, and listing them.
+// Starting plays, listing them and opening them.
 import calls
 import server/backend { Tx, User }
 import server/private_rows { Private }
@@ -14,6 +14,13 @@ export query list(user: User, db: State) -> List<ListedPlay> {
   access.play_ids(db, user).map(id => {
     ListedPlay { id, title: access.seat(db, user, id).script(db).title }
   })
+}
+
+// The page works out who knows what from the script, so that it can follow a drag.
+pub data OpenPlay { id: Text, script: Script }
+
+export query open(user: User, db: State, play_id: Text) -> OpenPlay {
+  OpenPlay { id: play_id, script: access.seat(db, user, play_id).script(db) }
 }
 
 // Returns the new play's id.

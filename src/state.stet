@@ -6,6 +6,7 @@ import server/saved_state
 import server/store
 import ../share/script { Script }
 import ./roles { Role }
+import ./soundness
 
 // A form shows the message that follows each `where`.
 pub type UserName = Text
@@ -80,5 +81,16 @@ pub State is saved_state.Stored {
 
     kept_own_scripts = tx.keeps_rule("only the playwright changes her script", only_own_scripts)
     proved require kept_own_scripts
+  }
+
+  // These are checked at every change too, and on all the rows when a new release starts.
+  fn invariants(before: State, after: State, edit checks: saved_state.Checks) {
+    mentions_are_sound = after.scripts.all_changes(before.scripts, (play_id, _, saved) => {
+      stored = saved else return true
+      script = stored.read(private_rows.read_as(play_id)) else return false
+      soundness.mentions_only_its_own(script)
+    })
+
+    checks.guard_rule("a script only mentions its own characters and secrets", mentions_are_sound)
   }
 }

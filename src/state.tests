@@ -1,5 +1,6 @@
 // These tests break each rule on purpose. The mutations never do, so nothing else would notice if
 // a rule were weakened or removed.
+import ../share/script { CharacterId, Secret, SecretId }
 
 // Ann has written one play.
 fn sample_state() -> State {
@@ -34,4 +35,13 @@ test "only the playwright changes her script" {
   expect is_allowed("ann", db => db.scripts.put("play", retitled))
   expect not is_allowed("bo", Role.admin.rank(), db => db.scripts.put("play", retitled))
   expect not is_allowed("bo", db => db.scripts.remove("play"))
+}
+
+fn may_save(script: Script) -> Bool {
+  is_allowed("ann", db => db.scripts.put("play", Private("play", copy script)))
+}
+
+test "a script only mentions its own characters and secrets" {
+  secret = Secret { id: SecretId(1), title: "A secret", holders: [CharacterId(2)] }
+  expect not may_save(Script { title: "Low Water", secrets: [secret] })
 }

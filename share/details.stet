@@ -1,0 +1,15 @@
+// What the playwright's forms send. These leave out the ids, and whatever else is the server's to
+// set.
+import ./script { Character, CharacterId, CharacterName, Remark, Secret, Title }
+
+pub data CharacterDetails { name: CharacterName, description: Remark = "" }
+
+pub fn CharacterDetails.new(character: Character) -> CharacterDetails {
+  CharacterDetails { name: character.name, description: character.description }
+}
+
+pub data SecretDetails { title: Title, holders: List<CharacterId> = [] }
+
+pub fn SecretDetails.new(secret: Secret) -> SecretDetails {
+  SecretDetails { title: secret.title, holders: secret.holders }
+}

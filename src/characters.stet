@@ -1,0 +1,61 @@
+// The playwright's changes to her cast list.
+import calls { Edit, Seen }
+import unicode
+import server/backend { User }
+import ../share/details { CharacterDetails }
+import ../share/script { Character, CharacterId, Script }
+import ./access
+import ./lookups
+import ./state { State }
+
+const max_characters = 40
+
+export mutation add(
+  user: User,
+  edit db: State,
+  play_id: Text,
+  details: CharacterDetails,
+) -> CharacterId {
+  access.revise(edit db, user, play_id, (edit script) => {
+    lookups.check_room(script.characters.size, max_characters, "characters in a play")
+    id = CharacterId(script.new_id())
+    character = checked(script, id, details)
+    script.characters.push(character)
+    id
+  })
+}
+
+export mutation update(
+  user: User,
+  edit db: State,
+  play_id: Text,
+  id: CharacterId,
+  change: Edit<CharacterDetails>,
+) -> CharacterDetails {
+  access.revise(edit db, user, play_id, (edit script) => {
+    index = lookups.character_index(script, id)
+    details = change.over(CharacterDetails(script.characters[index]))
+    script.characters[index] = checked(script, id, details)
+    details
+  })
+}
+
+export mutation remove(user: User, edit db: State, play_id: Text, seen: Seen<Character>) {
+  id = seen.value.id
+  access.revise(edit db, user, play_id, (edit script) => {
+    index = lookups.character_index(script, id)
+    seen.check_unchanged(script.characters[index])
+    _ = script.characters.remove(index)
+    for edit secret in script.secrets { secret.holders.retain(holder => holder != id) }
+  })
+}
+
+// Two characters of one name couldn't be told apart in the list of gaps.
+fn checked(script: Script, id: CharacterId, details: CharacterDetails) -> Character {
+  name_key = unicode.name_key(details.name)
+  if script.characters.any(other => other.id != id and unicode.name_key(other.name) == name_key) {
+    fail calls.invalid("There's already a character with that name.", field: "name")
+  }
+
+  Character { id, name: details.name, description: details.description }
+}

@@ -1,0 +1,43 @@
+import server/scenarios
+import ../share/details { SecretDetails }
+import ./desk { empty_play }
+import ./main { play }
+import ./secrets
+
+test "two characters can't have the same name, however it's written" with scenarios {
+  play(() => {
+    ann = empty_play("ann")
+    ann.add_characters(["Élise", "Tom"])
+    expect ann.add_characters(["éLISE "]) fails e and e.field == "name"
+
+    tom = ann.character("Tom")
+    renamed = Edit.of(CharacterDetails(tom), CharacterDetails { name: "Élise" })
+    expect ann.client.send(Server.characters.update(ann.id, tom.id, renamed)) fails e
+      and e.message == "There's already a character with that name."
+  })
+}
+
+test "a character who is removed holds no secrets, and can't be given one" with scenarios {
+  play(() => {
+    ann = empty_play("ann")
+    ann.add_characters(["Nora", "Tom"])
+    ann.add_secret("The will", holders: ["Tom", "Nora", "Tom"])
+    expect ann.secret("The will").holders == ann.ids_of(["Nora", "Tom"])
+
+    tom = ann.character("Tom")
+    ann.client.send(Server.characters.remove(ann.id, Seen.of(tom)))
+    expect ann.secret("The will").holders == ann.ids_of(["Nora"])
+    stale = SecretDetails { title: "The debt", holders: [tom.id] }
+    expect ann.client.send(Server.secrets.add(ann.id, stale)) fails e
+      and e.message == "One of those characters has been removed from the play."
+  })
+}
+
+test "a cast has room for 40" with scenarios {
+  play(() => {
+    ann = empty_play("ann")
+    for number in 1..=40 { ann.add_characters(["Citizen {number}"]) }
+    expect ann.add_characters(["One more"]) fails e
+      and e.message == "There's only room for 40 characters in a play."
+  })
+}

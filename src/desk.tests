@@ -1,0 +1,47 @@
+// Helpers for the scenes, which write a play by its parts' names.
+import test_tabs { BrowserTab }
+import server/scenarios { TestClient }
+import ../share/details { CharacterDetails, SecretDetails }
+import ../share/script { Character, CharacterId, Script, Secret }
+import ./account { joined }
+import ./characters
+import ./plays
+import ./secrets
+
+// One person at work on one play.
+pub data Desk { client: TestClient, id: Text }
+
+pub fn empty_play(playwright: Str) -> Desk {
+  client = joined(playwright)
+  id = client.send(Server.plays.start("Low Water"))
+  Desk { client, id }
+}
+
+pub fn Desk.script(self) -> Script { @client.send(Server.plays.open(@id)).script }
+
+// `screen` is the rest of the address, such as "/cast".
+pub fn Desk.open_tab(self, screen: Str = "", browser: Str = "tab") -> BrowserTab {
+  @client.open_tab("/plays/" + @id + screen, browser: browser)
+}
+
+pub fn Desk.character(self, name: Str) -> Character {
+  @script().characters.first_where(it => it.name == name) else panic("no such character")
+}
+
+pub fn Desk.secret(self, title: Str) -> Secret {
+  @script().secrets.first_where(it => it.title == title) else panic("no such secret")
+}
+
+pub fn Desk.ids_of(self, names: [Str]) -> List<CharacterId> {
+  names.map(name => @character(name).id)
+}
+
+pub fn Desk.add_characters(self, names: [Str]) {
+  for name in names {
+    _ = @client.send(Server.characters.add(@id, CharacterDetails { name }))
+  }
+}
+
+pub fn Desk.add_secret(self, title: Str, holders: [Str] = []) {
+  _ = @client.send(Server.secrets.add(@id, SecretDetails { title, holders: @ids_of(holders) }))
+}

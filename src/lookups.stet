@@ -1,0 +1,29 @@
+// Finding the parts of a script that a call names. The caller's screen may be out of date, so each
+// of these refuses in words if its part has gone.
+import calls
+import ../share/script { CharacterId, Script, SecretId }
+
+pub fn character_index(script: Script, id: CharacterId) -> Size {
+  script.characters.find_where(character => character.id == id)
+    else fail calls.not_found("That character has been removed from the play.")
+}
+
+pub fn secret_index(script: Script, id: SecretId) -> Size {
+  script.secrets.find_where(secret => secret.id == id)
+    else fail calls.not_found("That secret has been removed from the play.")
+}
+
+// Returns each of these characters once, in the order of the cast list.
+pub fn in_cast_order(script: Script, ids: [CharacterId]) -> List<CharacterId> {
+  if ids.any(id => script.character(id) is none) {
+    fail calls.invalid("One of those characters has been removed from the play.")
+  }
+
+  script.characters.map(character => character.id).filter(id => ids.has(id))
+}
+
+pub fn check_room(count: Size, limit: Int, things: Str) {
+  if count >= limit {
+    fail calls.invalid("There's only room for {limit} {things}.")
+  }
+}

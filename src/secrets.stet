@@ -1,0 +1,54 @@
+// The playwright's changes to her play's secrets.
+import calls { Edit, Seen }
+import unicode
+import server/backend { User }
+import ../share/details { SecretDetails }
+import ../share/script { Script, Secret, SecretId }
+import ./access
+import ./lookups
+import ./state { State }
+
+const max_secrets = 40
+
+export mutation add(user: User, edit db: State, play_id: Text, details: SecretDetails) -> SecretId {
+  access.revise(edit db, user, play_id, (edit script) => {
+    lookups.check_room(script.secrets.size, max_secrets, "secrets in a play")
+    id = SecretId(script.new_id())
+    secret = checked(script, id, details)
+    script.secrets.push(secret)
+    id
+  })
+}
+
+export mutation update(
+  user: User,
+  edit db: State,
+  play_id: Text,
+  id: SecretId,
+  change: Edit<SecretDetails>,
+) -> SecretDetails {
+  access.revise(edit db, user, play_id, (edit script) => {
+    index = lookups.secret_index(script, id)
+    details = change.over(SecretDetails(script.secrets[index]))
+    script.secrets[index] = checked(script, id, details)
+    SecretDetails(script.secrets[index])
+  })
+}
+
+export mutation remove(user: User, edit db: State, play_id: Text, seen: Seen<Secret>) {
+  id = seen.value.id
+  access.revise(edit db, user, play_id, (edit script) => {
+    index = lookups.secret_index(script, id)
+    seen.check_unchanged(script.secrets[index])
+    _ = script.secrets.remove(index)
+  })
+}
+
+fn checked(script: Script, id: SecretId, details: SecretDetails) -> Secret {
+  title_key = unicode.name_key(details.title)
+  if script.secrets.any(other => other.id != id and unicode.name_key(other.title) == title_key) {
+    fail calls.invalid("The play already has that secret.", field: "title")
+  }
+
+  Secret { id, title: details.title, holders: lookups.in_cast_order(script, details.holders) }
+}
