@@ -9,7 +9,9 @@
 }
 
 h1 { font-size: 2rem }
-h2 { font-size: 1.3rem }
+h2 { font-family: var(--font-heading); font-size: 1.3rem }
+main { overflow-wrap: anywhere }
+ul:empty { display: none }
 
 /* The frame */
 .curtain { background: var(--curtain); color: var(--foreground) }
@@ -17,6 +19,8 @@ h2 { font-size: 1.3rem }
 .brand svg { color: var(--limelight) }
 .account-links a { display: flex; align-items: center; gap: .5rem; min-width: 0; color: inherit; text-decoration: none }
 .account-links a > .wide-only { overflow: hidden; text-overflow: ellipsis; white-space: nowrap }
+.play-title { padding: .75rem .5rem; overflow-wrap: anywhere }
+.play-title h2 { color: var(--limelight); font-size: 1.5rem; font-style: italic; line-height: 1.15 }
 
 /* Signing in */
 .sign-in { width: 100%; max-width: 24rem; margin-inline: auto }

@@ -1,5 +1,6 @@
 // The first screen, which lists someone's plays.
 import icons { Icon }
+import router
 import ../../src/plays { ListedPlay }
 import ./form_dialog { FormButtons, FormDialog }
 import ./layout { Field, MemberLayout }
@@ -33,7 +34,7 @@ view PlaysScreen() at "/" in MemberLayout {
 
 view Playbill(play: ListedPlay) {
   <li class="playbill card">
-    <h2>{play.title}</h2>
+    <h2><a href="/plays/{play.id}/cast">{play.title}</a></h2>
   </li>
 }
 
@@ -41,8 +42,8 @@ view NewPlayDialog(on.close) {
   <FormDialog title="New play" on.close={on.close()}>
     <form
       on.submit={
-        _ = await Server.plays.start(form)
-        on.close()
+        id = await Server.plays.start(form)
+        router.push("/plays/{id}/cast")
       }
     >
       <Field label="Title" name="title" required autofocus autocomplete="off"/>

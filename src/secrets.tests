@@ -1,0 +1,63 @@
+import test_tabs { css }
+import server/scenarios
+import ./desk { empty_play }
+import ./main { play }
+
+test "a playwright types in her cast, and says who holds a secret" with scenarios, test_tabs {
+  play(() => {
+    tab = empty_play("ann").open_tab("/cast")
+    for name in ["Nora", "Tom", "Edith"] {
+      tab.type("New character", name)
+      tab.click("Add character")
+    }
+
+    tab.click("New secret")
+    tab.type("The secret", "The will")
+    tab.click(css("dialog label", text: "Edith"))
+    tab.click(css("dialog label", text: "Nora"))
+    tab.click("Add secret")
+    expect tab.texts(css(".characters b")) == ["Nora", "Tom", "Edith"]
+    expect tab.texts(css(".secrets small")) == ["Held from the start by Nora and Edith"]
+
+    tab.click("Edit Nora")
+    tab.type("Name", "Eleanor")
+    tab.click("Save")
+    tab.click("Remove Edith")
+    tab.click("Remove")
+    expect tab.texts(css(".secrets small")) == ["Held from the start by Eleanor"]
+
+    tab.click("Remove The will")
+    tab.click("Remove")
+    expect tab.count(css(".secrets li")) == 0
+  })
+}
+
+test "a secret that the play already has is refused, and what was typed stays"
+    with scenarios, test_tabs {
+  play(() => {
+    ann = empty_play("ann")
+    ann.add_secret("The will")
+    tab = ann.open_tab("/cast")
+    tab.click("New secret")
+    tab.type("The secret", "the will")
+    tab.click("Add secret")
+    expect tab.is_visible("The play already has that secret.")
+    expect tab.value("The secret") == "the will"
+  })
+}
+
+test "a secret isn't edited or removed from a screen that's out of date" with scenarios {
+  play(() => {
+    ann = empty_play("ann")
+    ann.add_secret("The will")
+    seen = ann.secret("The will")
+    rename = Edit.of(SecretDetails(seen), SecretDetails { title: "The second will" })
+    _ = ann.client.send(Server.secrets.update(ann.id, seen.id, rename))
+
+    late = Edit.of(SecretDetails(seen), SecretDetails { title: "The debt" })
+    expect ann.client.send(Server.secrets.update(ann.id, seen.id, late)) fails e
+      and e.code == "changed_elsewhere"
+    expect ann.client.send(Server.secrets.remove(ann.id, Seen.of(seen))) fails e
+      and e.code == "changed_elsewhere"
+  })
+}
