@@ -1,6 +1,6 @@
 // What the playwright's forms send. These leave out the ids, and whatever else is the server's to
 // set.
-import ./script { Character, CharacterId, CharacterName, Remark, Secret, Title }
+import ./script { Character, CharacterId, CharacterName, Remark, Scene, Secret, Title, When }
 
 pub data CharacterDetails { name: CharacterName, description: Remark = "" }
 
@@ -12,4 +12,16 @@ pub data SecretDetails { title: Title, holders: List<CharacterId> = [] }
 
 pub fn SecretDetails.new(secret: Secret) -> SecretDetails {
   SecretDetails { title: secret.title, holders: secret.holders }
+}
+
+pub data SceneDetails {
+  title: Title,
+  when: When = "",
+  summary: Remark = "",
+  present: List<CharacterId> = [],
+}
+
+pub fn SceneDetails.new(scene: Scene) -> SceneDetails {
+  Scene { title, when, summary, present, .. } = scene
+  SceneDetails { title, when, summary, present }
 }

@@ -4,6 +4,7 @@ import json { Json }
 // Each of these is unique within its script, and is never used again.
 pub type CharacterId = distinct Int
 pub type SecretId = distinct Int
+pub type SceneId = distinct Int
 
 // A form shows the message that follows each `where`.
 pub type Title = Text
@@ -12,6 +13,7 @@ pub type Title = Text
 pub type CharacterName = Text
   where not it.is_blank() and it.char_count() <= 40, "Enter a name of up to 40 characters."
 
+pub type When = Text where it.char_count() <= 60, "Say when in up to 60 characters."
 pub type Remark = Text where it.char_count() <= 300, "Keep this to 300 characters."
 
 pub data Character { key id: CharacterId, name: CharacterName, description: Remark = "" }
@@ -19,10 +21,28 @@ pub data Character { key id: CharacterId, name: CharacterName, description: Rema
 // `holders` are those who hold it from the start.
 pub data Secret { key id: SecretId, title: Title, holders: List<CharacterId> = [] }
 
+// `when` is only a label, such as "Twenty years before". The script's `story` is what counts.
+pub data Scene {
+  key id: SceneId,
+  title: Title,
+  when: When = "",
+  summary: Remark = "",
+  present: List<CharacterId> = [],
+}
+
+pub table Order | label: Str {
+  performance   | "Performance"
+  story         | "Story time"
+}
+
+// The order of `scenes` means nothing. Each has one place in `performance` and one in `story`.
 pub data Script {
   title: Title,
   characters: List<Character> = [],
   secrets: List<Secret> = [],
+  scenes: List<Scene> = [],
+  performance: List<SceneId> = [],
+  story: List<SceneId> = [],
   last_id: Int = 0,
 }
 
@@ -41,6 +61,21 @@ pub fn Script.character(self, id: CharacterId) -> read Character? {
 
 pub fn Script.secret(self, id: SecretId) -> read Secret? {
   @secrets.first_where(secret => secret.id == id)
+}
+
+pub fn Script.scene(self, id: SceneId) -> read Scene? {
+  @scenes.first_where(scene => scene.id == id)
+}
+
+pub fn Script.ids_in(self, order: Order) -> [SceneId] {
+  match order {
+    :performance => @performance
+    :story => @story
+  }
+}
+
+pub fn Script.scenes_in(self, order: Order) -> List<Scene> {
+  @ids_in(order).filter_map(id => @scene(id))
 }
 
 // Returns the names in the order of the cast list.

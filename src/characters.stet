@@ -47,6 +47,7 @@ export mutation remove(user: User, edit db: State, play_id: Text, seen: Seen<Cha
     seen.check_unchanged(script.characters[index])
     _ = script.characters.remove(index)
     for edit secret in script.secrets { secret.holders.retain(holder => holder != id) }
+    for edit scene in script.scenes { scene.present.retain(other => other != id) }
   })
 }
 

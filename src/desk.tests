@@ -1,11 +1,12 @@
 // Helpers for the scenes, which write a play by its parts' names.
 import test_tabs { BrowserTab }
 import server/scenarios { TestClient }
-import ../share/details { CharacterDetails, SecretDetails }
-import ../share/script { Character, CharacterId, Script, Secret }
+import ../share/details { CharacterDetails, SceneDetails, SecretDetails }
+import ../share/script { Character, CharacterId, Order, Scene, Script, Secret }
 import ./account { joined }
 import ./characters
 import ./plays
+import ./scenes
 import ./secrets
 
 // One person at work on one play.
@@ -32,6 +33,14 @@ pub fn Desk.secret(self, title: Str) -> Secret {
   @script().secrets.first_where(it => it.title == title) else panic("no such secret")
 }
 
+pub fn Desk.scene(self, title: Str) -> Scene {
+  @script().scenes.first_where(it => it.title == title) else panic("no such scene")
+}
+
+pub fn Desk.titles_in(self, order: Order) -> List<Text> {
+  @script().scenes_in(order).map(scene => Text(scene.title))
+}
+
 pub fn Desk.ids_of(self, names: [Str]) -> List<CharacterId> {
   names.map(name => @character(name).id)
 }
@@ -44,4 +53,13 @@ pub fn Desk.add_characters(self, names: [Str]) {
 
 pub fn Desk.add_secret(self, title: Str, holders: [Str] = []) {
   _ = @client.send(Server.secrets.add(@id, SecretDetails { title, holders: @ids_of(holders) }))
+}
+
+pub fn Desk.add_scene(self, title: Str, present: [Str] = []) {
+  _ = @client.send(Server.scenes.add(@id, SceneDetails { title, present: @ids_of(present) }))
+}
+
+pub fn Desk.move(self, order: Order, title: Str, before: Str?) {
+  before_id = before.map(other => @scene(other).id)
+  @client.send(Server.scenes.move(@id, order, @scene(title).id, before_id))
 }

@@ -1,7 +1,7 @@
 // Finding the parts of a script that a call names. The caller's screen may be out of date, so each
 // of these refuses in words if its part has gone.
 import calls
-import ../share/script { CharacterId, Script, SecretId }
+import ../share/script { CharacterId, SceneId, Script, SecretId }
 
 pub fn character_index(script: Script, id: CharacterId) -> Size {
   script.characters.find_where(character => character.id == id)
@@ -11,6 +11,11 @@ pub fn character_index(script: Script, id: CharacterId) -> Size {
 pub fn secret_index(script: Script, id: SecretId) -> Size {
   script.secrets.find_where(secret => secret.id == id)
     else fail calls.not_found("That secret has been removed from the play.")
+}
+
+pub fn scene_index(script: Script, id: SceneId) -> Size {
+  script.scenes.find_where(scene => scene.id == id)
+    else fail calls.not_found("That scene has been deleted.")
 }
 
 // Returns each of these characters once, in the order of the cast list.

@@ -7,6 +7,7 @@ import ./characters
 import ./people
 import ./plays
 import ./reset
+import ./scenes
 import ./secrets
 import ./state { database }
 
@@ -24,6 +25,7 @@ pub fn add(edit router: backend.Router) {
   people.add_routes(edit router)
   plays.add_routes(edit router)
   reset.add_routes(edit router)
+  scenes.add_routes(edit router)
   secrets.add_routes(edit router)
   backend.add_sign_out(edit router, database)
   router.background(() => account_mail.send_codes(database))

@@ -1,9 +1,20 @@
 // What has to be true of every saved script. This shares no code with the mutations, so that a slip
 // in one of them is caught here.
-import ../share/script { CharacterId, Script }
+import ../share/script { CharacterId, SceneId, Script }
 
 pub fn mentions_only_its_own(script: Script) -> Bool {
   script.secrets.all(secret => are_in_cast(script, secret.holders))
+    and script.scenes.all(scene => are_in_cast(script, scene.present))
+}
+
+pub fn places_each_scene_once(script: Script) -> Bool {
+  is_an_order(script, script.performance) and is_an_order(script, script.story)
+}
+
+fn is_an_order(script: Script, ids: [SceneId]) -> Bool {
+  ids.size == script.scenes.size
+    and ids.all(id => script.scenes.any(scene => scene.id == id))
+    and Set.of(ids).size == ids.size
 }
 
 fn are_in_cast(script: Script, ids: [CharacterId]) -> Bool {

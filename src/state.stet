@@ -85,12 +85,21 @@ pub State is saved_state.Stored {
 
   // These are checked at every change too, and on all the rows when a new release starts.
   fn invariants(before: State, after: State, edit checks: saved_state.Checks) {
-    mentions_are_sound = after.scripts.all_changes(before.scripts, (play_id, _, saved) => {
+    var changed = List<Script>()
+    are_under_their_plays = after.scripts.all_changes(before.scripts, (play_id, _, saved) => {
       stored = saved else return true
-      script = stored.read(private_rows.read_as(play_id)) else return false
-      soundness.mentions_only_its_own(script)
+      changed.push(stored.read(private_rows.read_as(play_id)) else return false)
+      true
     })
 
-    checks.guard_rule("a script only mentions its own characters and secrets", mentions_are_sound)
+    checks.guard_rule("a script belongs to the play that it's saved under", are_under_their_plays)
+    checks.guard_rule(
+      "every scene has one place in each order",
+      changed.all(soundness.places_each_scene_once),
+    )
+    checks.guard_rule(
+      "a script only mentions its own characters and secrets",
+      changed.all(soundness.mentions_only_its_own),
+    )
   }
 }

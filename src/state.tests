@@ -1,6 +1,6 @@
 // These tests break each rule on purpose. The mutations never do, so nothing else would notice if
 // a rule were weakened or removed.
-import ../share/script { CharacterId, Secret, SecretId }
+import ../share/script { CharacterId, Scene, SceneId, Secret, SecretId }
 
 // Ann has written one play.
 fn sample_state() -> State {
@@ -44,4 +44,17 @@ fn may_save(script: Script) -> Bool {
 test "a script only mentions its own characters and secrets" {
   secret = Secret { id: SecretId(1), title: "A secret", holders: [CharacterId(2)] }
   expect not may_save(Script { title: "Low Water", secrets: [secret] })
+}
+
+test "every scene has one place in each order" {
+  (one, two) = (SceneId(1), SceneId(2))
+  scenes: List<Scene> = [Scene { id: one, title: "One" }, Scene { id: two, title: "Two" }]
+  sound = Script { title: "Low Water", scenes, performance: [one, two], story: [two, one] }
+  expect may_save(sound)
+
+  wrong_orders: List<List<SceneId>> = [[one], [one, one], [one, SceneId(3)], [one, two, one]]
+  for wrong in wrong_orders {
+    expect not may_save(Script { ..sound, story: wrong })
+    expect not may_save(Script { ..sound, performance: wrong })
+  }
 }

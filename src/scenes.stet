@@ -1,0 +1,63 @@
+// The playwright's changes to her scenes.
+import calls { Edit }
+import server/backend { User }
+import ../share/details { SceneDetails }
+import ../share/moves
+import ../share/script { Order, Scene, SceneId, Script }
+import ./access
+import ./lookups
+import ./state { State }
+
+const max_scenes = 120
+
+// A new scene comes last in both orders.
+export mutation add(user: User, edit db: State, play_id: Text, details: SceneDetails) -> SceneId {
+  access.revise(edit db, user, play_id, (edit script) => {
+    lookups.check_room(script.scenes.size, max_scenes, "scenes in a play")
+    id = SceneId(script.new_id())
+    scene = with_details(script, Scene { id, title: details.title }, details)
+    script.scenes.push(scene)
+    script.performance.push(id)
+    script.story.push(id)
+    id
+  })
+}
+
+export mutation update(
+  user: User,
+  edit db: State,
+  play_id: Text,
+  id: SceneId,
+  change: Edit<SceneDetails>,
+) -> SceneDetails {
+  access.revise(edit db, user, play_id, (edit script) => {
+    index = lookups.scene_index(script, id)
+    details = change.over(SceneDetails(script.scenes[index]))
+    script.scenes[index] = with_details(script, script.scenes[index], details)
+    SceneDetails(script.scenes[index])
+  })
+}
+
+// Puts the scene just before another, or last.
+export mutation move(
+  user: User,
+  edit db: State,
+  play_id: Text,
+  order: Order,
+  id: SceneId,
+  before: SceneId?,
+) {
+  access.revise(edit db, user, play_id, (edit script) => {
+    _ = lookups.scene_index(script, id)
+    if before is some(next) and script.scene(next) is none {
+      fail calls.invalid("The scene that you put it in front of has been deleted. Try again.")
+    }
+
+    moves.move_scene(edit script, order, id, before)
+  })
+}
+
+fn with_details(script: Script, scene: Scene, details: SceneDetails) -> Scene {
+  SceneDetails { title, when, summary, present } = details
+  Scene { ..scene, title, when, summary, present: lookups.in_cast_order(script, present) }
+}

@@ -1,0 +1,61 @@
+import tasks
+import server/scenarios { kill, start }
+import ./desk { Desk, empty_play }
+import ./main { play }
+import ./characters
+
+fn three_scenes() -> Desk {
+  ann = empty_play("ann")
+  for title in ["Dawn", "Noon", "Dusk"] { ann.add_scene(title) }
+  ann
+}
+
+test "a move changes one order, and lasts through a restart" with scenarios {
+  play(() => {
+    ann = three_scenes()
+    ann.move(:story, "Dusk", before: "Dawn")
+    ann.move(:performance, "Dawn", before: none)
+    kill()
+    start([])
+    expect ann.titles_in(:story) == ["Dusk", "Dawn", "Noon"]
+    expect ann.titles_in(:performance) == ["Noon", "Dusk", "Dawn"]
+  })
+}
+
+test "changes that are sent at the same time are all kept" with scenarios {
+  play(() => {
+    ann = three_scenes()
+    (dawn, dusk) = (ann.scene("Dawn").id, ann.scene("Dusk").id)
+    simulate(only: [], () => {
+      _ = tasks.map_index(3, device => match device {
+        0 => ann.client.post_call(Server.scenes.move(ann.id, :story, dusk, dawn))
+        1 => ann.client.post_call(Server.scenes.move(ann.id, :performance, dusk, dawn))
+        else => ann.client.post_call(Server.scenes.add(ann.id, SceneDetails { title: "Night" }))
+      })
+    })
+
+    expect ann.titles_in(:story) == ["Dusk", "Dawn", "Noon", "Night"]
+    expect ann.titles_in(:performance) == ["Dusk", "Dawn", "Noon", "Night"]
+  })
+}
+
+test "a move that names a scene which isn't there is refused" with scenarios {
+  play(() => {
+    ann = three_scenes()
+    (dawn, gone) = (ann.scene("Dawn").id, SceneId(99))
+    expect ann.client.send(Server.scenes.move(ann.id, :story, gone, dawn)) fails e
+      and e.message == "That scene has been deleted."
+    expect ann.client.send(Server.scenes.move(ann.id, :story, dawn, gone)) fails e
+      and e.message.contains("in front of has been deleted")
+  })
+}
+
+test "a character who is removed leaves their scenes" with scenarios {
+  play(() => {
+    ann = empty_play("ann")
+    ann.add_characters(["Nora", "Tom"])
+    ann.add_scene("Dawn", present: ["Nora", "Tom"])
+    ann.client.send(Server.characters.remove(ann.id, calls.Seen.of(ann.character("Nora"))))
+    expect ann.scene("Dawn").present == ann.ids_of(["Tom"])
+  })
+}
