@@ -6,6 +6,7 @@
   --font-heading: "Iowan Old Style", "Palatino Linotype", Palatino, Georgia, "Liberation Serif", serif;
   --curtain: #2b0e18;
   --limelight: #f2c66d;
+  --flashback: light-dark(#5b4bb7, #b0a4f5);
 }
 
 h1 { font-size: 2rem }
@@ -21,6 +22,14 @@ ul:empty { display: none }
 .account-links a > .wide-only { overflow: hidden; text-overflow: ellipsis; white-space: nowrap }
 .play-title { padding: .75rem .5rem; overflow-wrap: anywhere }
 .play-title h2 { color: var(--limelight); font-size: 1.5rem; font-style: italic; line-height: 1.15 }
+main.full { max-width: none }
+
+/* Scenes */
+.scene-number {
+  display: inline-grid; flex: none; place-content: center; min-width: 1.75rem; height: 1.75rem;
+  border-radius: 1rem; background: var(--secondary); font-size: .85rem; font-weight: 600;
+}
+.scene-number.flashback { background: color-mix(in srgb, var(--flashback) 16%, var(--card)); color: var(--flashback) }
 
 /* Signing in */
 .sign-in { width: 100%; max-width: 24rem; margin-inline: auto }

@@ -17,13 +17,21 @@ pub view PlayLayout(play_id: Text, children: view()) at "/plays/{play_id}" in La
       <Brand/>
       <hgroup class="play-title wide-only"><h2>{@play.script.title}</h2></hgroup>
       <nav aria-label="This play">
-        <a href="/plays/{play_id}/cast" aria-current={if @section == "cast" { "page" }}>
-          <Icon name={icons.users}/>
+        <Section href="/plays/{play_id}" icon={icons.theater} is_open={@section is "" | "scenes"}>
+          "Scenes"
+        </Section>
+        <Section href="/plays/{play_id}/cast" icon={icons.users} is_open={@section == "cast"}>
           "Cast & secrets"
-        </a>
+        </Section>
       </nav>
       <AccountLinks name={@name}/>
     </header>
     children()
   </div>
+}
+
+view Section(href: Href, icon: icons.Drawing, is_open: Bool, children: view()) {
+  <a href={href} aria-current={if is_open { "page" }}>
+    <Icon name={icon}/> children()
+  </a>
 }

@@ -34,7 +34,7 @@ view PlaysScreen() at "/" in MemberLayout {
 
 view Playbill(play: ListedPlay) {
   <li class="playbill card">
-    <h2><a href="/plays/{play.id}/cast">{play.title}</a></h2>
+    <h2><a href="/plays/{play.id}">{play.title}</a></h2>
   </li>
 }
 

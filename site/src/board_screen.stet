@@ -1,0 +1,96 @@
+// The main screen of a play, which has its scenes in both orders.
+import icons { Icon }
+import extra/sortable
+import widgets/toasts
+import ../../share/moves
+import ../../share/script { Order, Scene, SceneId, Script }
+import ../../src/plays
+import ../../src/scenes
+import ./play_layout { PlayLayout }
+import ./scene_forms { NewSceneDialog }
+import ./timelines { Threads, Timeline }
+
+view BoardScreen(play_id: Text) at "/plays/{play_id}" in PlayLayout {
+  live play = await Server.plays.open(play_id)
+  var is_adding = false
+
+  // A move shows at once, and goes back by itself if it can't be saved.
+  live script = {
+    var shown = copy @play.script
+    for call in Server.scenes.move.pending {
+      if call.args.play_id != play_id { continue }
+      moves.move_scene(edit shown, call.args.order, call.args.id, call.args.before)
+    }
+
+    shown
+  }
+
+  live performance = sortable.board(
+    [@script.scenes_in(:performance)],
+    scene => scene.id,
+    scene => scene.title,
+    on.move: drop_scene(play_id, @script, :performance, value),
+  )
+
+  live story = sortable.board(
+    [@script.scenes_in(:story)],
+    scene => scene.id,
+    scene => scene.title,
+    on.move: drop_scene(play_id, @script, :story, value),
+  )
+
+  // The script as it would be if the scene that's being dragged were dropped now.
+  live preview = {
+    var shown = copy @script
+    if @performance.planned is some(plan) {
+      moves.move_scene(edit shown, :performance, plan.id, plan.before)
+    }
+
+    if @story.planned is some(plan) { moves.move_scene(edit shown, :story, plan.id, plan.before) }
+    shown
+  }
+
+  <title>{@script.title}</title>
+  <main class="flow full">
+    <header>
+      <hgroup>
+        <h1>"Scenes"</h1>
+        <p>"Drag a scene to change when it's performed, or when it happens."</p>
+      </hgroup>
+      <button class="primary" on.click={@is_adding = true}>
+        <Icon name={icons.plus}/>"New scene"
+      </button>
+    </header>
+    if @script.performance.is_empty() {
+      <div class="empty">
+        <Icon name={icons.theater}/>
+        <h2>"No scenes yet"</h2>
+        <p>
+          "List your "
+          <a href="/plays/{play_id}/cast">"characters and secrets"</a>
+          ", and then add the first scene."
+        </p>
+      </div>
+    } else {
+      <div class="timelines">
+        <Timeline script={@preview} order={:performance} board={@performance}/>
+        <Threads script={@preview}/>
+        <Timeline script={@preview} order={:story} board={@story}/>
+      </div>
+    }
+    if @is_adding {
+      <NewSceneDialog play={@play} on.close={@is_adding = false}/>
+    }
+  </main>
+}
+
+action drop_scene(play_id: Text, script: Script, order: Order, move: sortable.Move<SceneId>) {
+  overlap if running
+
+  ids = script.ids_in(order)
+  was_before = ids.get((ids.find(move.id) else return) + 1)
+  await Server.scenes.move(play_id, order, move.id, move.before)
+  if await toasts.show_with_button("Moved “{script.scene(move.id)?.title else ""}”.", "Undo") {
+    await Server.scenes.move(play_id, order, move.id, was_before)
+  }
+}

@@ -1,0 +1,23 @@
+/* The threads only line up with the rows because both have these fixed heights. */
+.timeline, .threads { --heading-height: 3.75rem; --row-height: 4.25rem }
+hgroup { height: var(--heading-height) }
+.tiles { display: flex; flex-direction: column; gap: 0; margin: 0; padding: 0; list-style: none }
+.tiles > :global(li) {
+  display: flex; align-items: center; gap: .15rem;
+  height: calc(var(--row-height) - .5rem); margin-block: .25rem; padding: 0 .6rem 0 .25rem;
+  border: 1px solid var(--border); border-radius: var(--radius); background: var(--card);
+}
+
+.tile { display: flex; flex: 1; align-items: center; gap: .6rem; min-width: 0 }
+.tile > div { display: grid; flex: 1; min-width: 0 }
+.tile > div > * { overflow: hidden; text-overflow: ellipsis; white-space: nowrap }
+.tile small { color: var(--muted-foreground) }
+.tile em { color: var(--flashback); font-style: normal }
+
+.threads { width: 100%; height: calc(var(--rows) * var(--row-height)); margin-top: var(--heading-height) }
+.threads path { fill: none; stroke: var(--input); stroke-width: 1.25; vector-effect: non-scaling-stroke; opacity: .6 }
+.threads .flashback { stroke: var(--flashback); stroke-width: 2.25; opacity: 1 }
+
+@media (max-width: 44rem) {
+  .threads { display: none }
+}

@@ -1,0 +1,61 @@
+// The two lists of scenes, and the threads that join a scene's places in them.
+import extra/sortable
+import ../../share/script { Order, Scene, SceneId, Script }
+import ./outline
+
+table hint(order: Order) -> Str {
+  :performance => "As the audience sees them"
+  :story       => "As the characters live them"
+}
+
+pub view Timeline(script: Script, order: Order, board: sortable.board<Scene, SceneId>) {
+  <section class="timeline {order.name}">
+    <hgroup><h2>{order.label}</h2> <p class="muted">{hint(order)}</p></hgroup>
+    <sortable.Column board={board} index={0} label={order.label} class="tiles">
+      view row(scene) { <Tile script={script} order={order} scene={scene}/> }
+    </sortable.Column>
+  </section>
+}
+
+view Tile(script: Script, order: Order, scene: Scene) {
+  live is_flashback = outline.is_flashback(script, scene.id)
+
+  <div class="tile">
+    <span class="scene-number" class.flashback={@is_flashback}>
+      {outline.number(script, scene.id)}
+    </span>
+    <div>
+      <b>{scene.title}</b>
+      <small>
+        if order is :story and not scene.when.is_blank() {
+          {scene.when}
+        } else {
+          if @is_flashback { <em>"Flashback · "</em> }
+          {script.names_of(scene.present).join(", ")}
+        }
+      </small>
+    </div>
+  </div>
+}
+
+// Each row of the lists is one unit high here. Threads cross wherever the two orders differ.
+pub view Threads(script: Script) {
+  live performance = script.scenes_in(:performance)
+  live story = script.scenes_in(:story)
+
+  <svg
+    class="threads"
+    aria-hidden="true"
+    viewBox="0 0 10 {@performance.size}"
+    preserveAspectRatio="none"
+    style.--rows={@performance.size}
+  >
+    for from, scene in @performance key scene.id {
+      to = @story.find_where(other => other.id == scene.id) else continue
+      <path
+        class.flashback={outline.is_flashback(script, scene.id)}
+        d="M0 {from}.5 C5 {from}.5 5 {to}.5 10 {to}.5"
+      />
+    }
+  </svg>
+}

@@ -1,0 +1,90 @@
+// Scenes that use the page's two lists.
+import test_tabs { BrowserTab, css }
+import server/scenarios { wait }
+import ../share/script { Order }
+import ./desk { Desk, empty_play }
+import ./main { play }
+
+pub fn listed(tab: BrowserTab, order: Order) -> List<Text> {
+  tab.texts(css(".{order.name} .tile b"))
+}
+
+// Lifts a scene by the keys, and carries it up or down without dropping it.
+pub fn carry(tab: BrowserTab, order: Order, title: Str, by: Int) {
+  tab.press_in(css(".{order.name} li button[aria-label*='{title}']"), "space")
+  for _ in 0..by.abs() {
+    tab.press(if by < 0 { "arrowup" } else { "arrowdown" })
+  }
+}
+
+pub fn drag(tab: BrowserTab, order: Order, title: Str, by: Int) {
+  carry(tab, order, title, by)
+  tab.press("space")
+}
+
+fn one_day() -> Desk {
+  ann = empty_play("ann")
+  for title in ["Dawn", "Noon", "Dusk"] { ann.add_scene(title) }
+  ann
+}
+
+test "a new scene comes last in both orders" with scenarios, test_tabs {
+  play(() => {
+    ann = empty_play("ann")
+    ann.add_characters(["Nora", "Tom", "Edith"])
+    tab = ann.open_tab()
+    expect tab.is_visible("No scenes yet")
+    ann.add_scene("Dawn", present: ["Tom"])
+    tab.click("New scene")
+    tab.type("Title", "Noon")
+    tab.type("When it happens", "Six hours later")
+    tab.click(css("dialog label", text: "Edith"))
+    tab.click(css("dialog label", text: "Nora"))
+    tab.click("Add scene")
+    expect listed(tab, :performance) == ["Dawn", "Noon"] and listed(tab, :story) == ["Dawn", "Noon"]
+    expect tab.texts(css(".performance small")) == ["Tom", "Nora, Edith"]
+    expect tab.texts(css(".story small")) == ["Tom", "Six hours later"]
+  })
+}
+
+test "a scene that's moved back in story time is a flashback, until that's undone"
+    with scenarios, test_tabs {
+  play(() => {
+    ann = one_day()
+    tab = ann.open_tab()
+    drag(tab, :story, "Dusk", by: -2)
+    expect ann.titles_in(:story) == ["Dusk", "Dawn", "Noon"]
+    expect listed(tab, :performance) == ["Dawn", "Noon", "Dusk"]
+    expect tab.texts(css(".story .scene-number")) == ["3", "1", "2"]
+    expect tab.texts(css(".performance .flashback")) == ["3"]
+    expect tab.attribute(css("path.flashback"), "d") == "M0 2.5 C5 2.5 5 0.5 10 0.5"
+
+    tab.click("Undo")
+    expect ann.titles_in(:story) == ["Dawn", "Noon", "Dusk"] and tab.count(css(".flashback")) == 0
+  })
+}
+
+test "a move shows at once, and goes back if it can't be saved" with scenarios, test_tabs {
+  play(() => {
+    tab = one_day().open_tab()
+    tab.set_network(:offline)
+    drag(tab, :performance, "Dawn", by: 1)
+    expect listed(tab, :performance) == ["Noon", "Dawn", "Dusk"]
+    wait(1m)
+    expect listed(tab, :performance) == ["Dawn", "Noon", "Dusk"]
+    expect tab.has_text(css("body"), "The server can't be reached")
+  })
+}
+
+test "a scene is added once, whatever the network does" with scenarios, test_tabs {
+  play(() => {
+    ann = empty_play("ann")
+    tab = ann.open_tab()
+    tab.click("New scene")
+    tab.type("Title", "Dawn")
+    tab.set_network(each(:lost_request(1), :lost_reply(1), :repeat(5s)))
+    tab.click("Add scene")
+    wait(45s)
+    expect ann.titles_in(:story) == ["Dawn"]
+  })
+}
