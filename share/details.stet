@@ -1,6 +1,9 @@
 // What the playwright's forms send. These leave out the ids, and whatever else is the server's to
 // set.
-import ./script { Character, CharacterId, CharacterName, Remark, Scene, Secret, Title, When }
+import ./script {
+  Beat, BeatKind, Character, CharacterId, CharacterName, Remark, Scene, Secret, SecretId, Title,
+  When,
+}
 
 pub data CharacterDetails { name: CharacterName, description: Remark = "" }
 
@@ -24,4 +27,16 @@ pub data SceneDetails {
 pub fn SceneDetails.new(scene: Scene) -> SceneDetails {
   Scene { title, when, summary, present, .. } = scene
   SceneDetails { title, when, summary, present }
+}
+
+pub data BeatDetails {
+  kind: BeatKind = :revealed,
+  secret: SecretId,
+  character: CharacterId?,
+  description: Remark = "",
+}
+
+pub fn BeatDetails.new(beat: Beat) -> BeatDetails {
+  Beat { kind, secret, character, description, .. } = beat
+  BeatDetails { kind, secret, character, description }
 }

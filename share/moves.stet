@@ -1,5 +1,5 @@
-// Moving a scene. The page does this too, to show a move before it's saved.
-import ./script { Order, SceneId, Script }
+// Moving a scene or a moment. The page does this too, to show a move before it's saved.
+import ./script { BeatId, Order, Scene, SceneId, Script }
 
 // Puts a scene just before another in one of the orders, or last.
 pub fn move_scene(edit script: Script, order: Order, id: SceneId, before: SceneId?) {
@@ -17,10 +17,16 @@ pub fn move_scene(edit script: Script, order: Order, id: SceneId, before: SceneI
   }
 }
 
+// Puts a moment just before another in its scene, or last.
+pub fn move_beat(edit scene: Scene, id: BeatId, before: BeatId?) {
+  ids = moved(scene.beats.map(beat => beat.id), id, before)
+  scene.beats.sort_by(beat => ids.find(beat.id) else panic("a move loses nothing"))
+}
+
 // A move is named by its neighbor, and not by a number, so that it still means what was intended
 // if the order has changed meanwhile. If either id isn't there, nothing moves.
 pub fn moved<T: Equal + Copy + Owned>(ids: [T], id: T, before: T?) -> List<T> {
-  // No scene is lost or repeated, and the others stay in order.
+  // Nothing is lost or repeated, and the others stay in order.
   claim is_permutation(result, ids)
   claim result.filter(other => other != id) == ids.filter(other => other != id)
 

@@ -5,6 +5,7 @@ import json { Json }
 pub type CharacterId = distinct Int
 pub type SecretId = distinct Int
 pub type SceneId = distinct Int
+pub type BeatId = distinct Int
 
 // A form shows the message that follows each `where`.
 pub type Title = Text
@@ -21,6 +22,18 @@ pub data Character { key id: CharacterId, name: CharacterName, description: Rema
 // `holders` are those who hold it from the start.
 pub data Secret { key id: SecretId, title: Title, holders: List<CharacterId> = [] }
 
+pub type BeatKind = revealed | acted_on
+
+// What the page calls a moment, since `Moment` is Stet's name for a time. `character` is whoever
+// tells the secret or acts on it. A secret may be revealed by nobody, as when a letter is found.
+pub data Beat {
+  key id: BeatId,
+  kind: BeatKind,
+  secret: SecretId,
+  character: CharacterId?,
+  description: Remark = "",
+} where kind is :revealed or character is not none
+
 // `when` is only a label, such as "Twenty years before". The script's `story` is what counts.
 pub data Scene {
   key id: SceneId,
@@ -28,6 +41,7 @@ pub data Scene {
   when: When = "",
   summary: Remark = "",
   present: List<CharacterId> = [],
+  beats: List<Beat> = [],
 }
 
 pub table Order | label: Str {

@@ -45,6 +45,13 @@ export mutation remove(user: User, edit db: State, play_id: Text, seen: Seen<Cha
   access.revise(edit db, user, play_id, (edit script) => {
     index = lookups.character_index(script, id)
     seen.check_unchanged(script.characters[index])
+    if script.scenes.first_where(scene => scene.beats.any(it => it.character == id))
+        is some(scene) {
+      fail calls.invalid(
+        "{seen.value.name} still has a moment in “{scene.title}”. Change or remove that first."
+      )
+    }
+
     _ = script.characters.remove(index)
     for edit secret in script.secrets { secret.holders.retain(holder => holder != id) }
     for edit scene in script.scenes { scene.present.retain(other => other != id) }

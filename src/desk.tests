@@ -1,9 +1,10 @@
 // Helpers for the scenes, which write a play by its parts' names.
 import test_tabs { BrowserTab }
 import server/scenarios { TestClient }
-import ../share/details { CharacterDetails, SceneDetails, SecretDetails }
-import ../share/script { Character, CharacterId, Order, Scene, Script, Secret }
+import ../share/details { BeatDetails, CharacterDetails, SceneDetails, SecretDetails }
+import ../share/script { BeatKind, Character, CharacterId, Order, Scene, Script, Secret }
 import ./account { joined }
+import ./beats
 import ./characters
 import ./plays
 import ./scenes
@@ -57,6 +58,12 @@ pub fn Desk.add_secret(self, title: Str, holders: [Str] = []) {
 
 pub fn Desk.add_scene(self, title: Str, present: [Str] = []) {
   _ = @client.send(Server.scenes.add(@id, SceneDetails { title, present: @ids_of(present) }))
+}
+
+pub fn Desk.add_beat(self, scene: Str, kind: BeatKind, secret: Str, by: Str?) {
+  character = by.map(name => @character(name).id)
+  details = BeatDetails { kind, secret: @secret(secret).id, character }
+  @client.send(Server.beats.add(@id, @scene(scene).id, details))
 }
 
 pub fn Desk.move(self, order: Order, title: Str, before: Str?) {

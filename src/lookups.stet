@@ -1,7 +1,7 @@
 // Finding the parts of a script that a call names. The caller's screen may be out of date, so each
 // of these refuses in words if its part has gone.
 import calls
-import ../share/script { CharacterId, SceneId, Script, SecretId }
+import ../share/script { BeatId, CharacterId, Scene, SceneId, Script, SecretId }
 
 pub fn character_index(script: Script, id: CharacterId) -> Size {
   script.characters.find_where(character => character.id == id)
@@ -16,6 +16,11 @@ pub fn secret_index(script: Script, id: SecretId) -> Size {
 pub fn scene_index(script: Script, id: SceneId) -> Size {
   script.scenes.find_where(scene => scene.id == id)
     else fail calls.not_found("That scene has been deleted.")
+}
+
+pub fn beat_index(scene: Scene, id: BeatId) -> Size {
+  scene.beats.find_where(beat => beat.id == id)
+    else fail calls.not_found("That moment has been removed from the scene.")
 }
 
 // Returns each of these characters once, in the order of the cast list.

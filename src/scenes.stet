@@ -59,5 +59,12 @@ export mutation move(
 
 fn with_details(script: Script, scene: Scene, details: SceneDetails) -> Scene {
   SceneDetails { title, when, summary, present } = details
+  for beat in scene.beats {
+    if beat.character is some(id) and not present.has(id) {
+      name = script.characters[lookups.character_index(script, id)].name
+      fail calls.invalid("{name} has a moment in this scene, so has to be present.")
+    }
+  }
+
   Scene { ..scene, title, when, summary, present: lookups.in_cast_order(script, present) }
 }

@@ -40,6 +40,12 @@ export mutation remove(user: User, edit db: State, play_id: Text, seen: Seen<Sec
   access.revise(edit db, user, play_id, (edit script) => {
     index = lookups.secret_index(script, id)
     seen.check_unchanged(script.secrets[index])
+    if script.scenes.first_where(scene => scene.beats.any(it => it.secret == id)) is some(scene) {
+      fail calls.invalid(
+        "That secret still has a moment in “{scene.title}”. Change or remove that first."
+      )
+    }
+
     _ = script.secrets.remove(index)
   })
 }

@@ -1,10 +1,17 @@
 // What has to be true of every saved script. This shares no code with the mutations, so that a slip
 // in one of them is caught here.
-import ../share/script { CharacterId, SceneId, Script }
+import ../share/script { CharacterId, SceneId, Script, SecretId }
 
 pub fn mentions_only_its_own(script: Script) -> Bool {
   script.secrets.all(secret => are_in_cast(script, secret.holders))
     and script.scenes.all(scene => are_in_cast(script, scene.present))
+    and script.scenes.all(scene => scene.beats.all(beat => has_secret(script, beat.secret)))
+}
+
+pub fn has_each_actor_present(script: Script) -> Bool {
+  script.scenes.all(scene => {
+    scene.beats.filter_map(beat => beat.character).all(id => scene.present.has(id))
+  })
 }
 
 pub fn places_each_scene_once(script: Script) -> Bool {
@@ -19,4 +26,8 @@ fn is_an_order(script: Script, ids: [SceneId]) -> Bool {
 
 fn are_in_cast(script: Script, ids: [CharacterId]) -> Bool {
   ids.all(id => script.characters.count(character => character.id == id) == 1)
+}
+
+fn has_secret(script: Script, id: SecretId) -> Bool {
+  script.secrets.count(secret => secret.id == id) == 1
 }

@@ -101,5 +101,9 @@ pub State is saved_state.Stored {
       "a script only mentions its own characters and secrets",
       changed.all(soundness.mentions_only_its_own),
     )
+    checks.guard_rule(
+      "whoever acts or tells in a scene is present in it",
+      changed.all(soundness.has_each_actor_present),
+    )
   }
 }

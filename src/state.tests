@@ -1,6 +1,6 @@
 // These tests break each rule on purpose. The mutations never do, so nothing else would notice if
 // a rule were weakened or removed.
-import ../share/script { CharacterId, Scene, SceneId, Secret, SecretId }
+import ../share/script { Beat, BeatId, Character, CharacterId, Scene, SceneId, Secret, SecretId }
 
 // Ann has written one play.
 fn sample_state() -> State {
@@ -41,9 +41,34 @@ fn may_save(script: Script) -> Bool {
   is_allowed("ann", db => db.scripts.put("play", Private("play", copy script)))
 }
 
+// Nora acts on the will, in the only scene.
+fn one_scene() -> Script {
+  (nora, will, dawn) = (CharacterId(1), SecretId(2), SceneId(3))
+  beat = Beat { id: BeatId(4), kind: :acted_on, secret: will, character: nora }
+  Script {
+    title: "Low Water",
+    characters: [Character { id: nora, name: "Nora" }],
+    secrets: [Secret { id: will, title: "The will" }],
+    scenes: [Scene { id: dawn, title: "Dawn", present: [nora], beats: [beat] }],
+    performance: [dawn],
+    story: [dawn],
+  }
+}
+
 test "a script only mentions its own characters and secrets" {
-  secret = Secret { id: SecretId(1), title: "A secret", holders: [CharacterId(2)] }
-  expect not may_save(Script { title: "Low Water", secrets: [secret] })
+  expect may_save(one_scene())
+  expect not may_save(Script { ..one_scene(), characters: [] })
+  expect not may_save(Script { ..one_scene(), secrets: [] })
+
+  var script = one_scene()
+  script.secrets[0].holders.push(CharacterId(9))
+  expect not may_save(script)
+}
+
+test "whoever acts or tells in a scene is present in it" {
+  var script = one_scene()
+  script.scenes[0].present.clear()
+  expect not may_save(script)
 }
 
 test "every scene has one place in each order" {

@@ -1,0 +1,59 @@
+import server/scenarios
+import ../share/details { SceneDetails }
+import ./characters
+import ./desk { Desk, empty_play }
+import ./main { play }
+import ./scenes
+import ./secrets
+
+// Nora acts on the will at dawn, with Tom there and Edith away.
+fn one_moment() -> Desk {
+  ann = empty_play("ann")
+  ann.add_characters(["Nora", "Tom", "Edith"])
+  ann.add_secret("The will")
+  ann.add_scene("Dawn", present: ["Nora", "Tom"])
+  ann.add_beat("Dawn", :acted_on, "The will", by: "Nora")
+  ann
+}
+
+test "only someone who is present can act or tell" with scenarios {
+  play(() => {
+    ann = one_moment()
+    expect ann.add_beat("Dawn", each(:acted_on, :revealed), "The will", by: "Edith") fails e
+      and e.message == "Choose someone who is present in this scene."
+    expect ann.add_beat("Dawn", :acted_on, "The will", by: none) fails e
+      and e.message == "Say who acts on it."
+    ann.add_beat("Dawn", :revealed, "The will", by: none)
+  })
+}
+
+test "what a moment depends on can't be taken away until the moment has gone" with scenarios {
+  play(() => {
+    ann = one_moment()
+    dawn = ann.scene("Dawn")
+    without_nora = Edit.of(SceneDetails(dawn), SceneDetails { title: "Dawn" })
+    remove_nora = Server.characters.remove(ann.id, Seen.of(ann.character("Nora")))
+    remove_will = Server.secrets.remove(ann.id, Seen.of(ann.secret("The will")))
+    expect ann.client.send(Server.scenes.update(ann.id, dawn.id, without_nora)) fails e
+      and e.message == "Nora has a moment in this scene, so has to be present."
+    expect ann.client.send(remove_nora) fails e
+      and e.message == "Nora still has a moment in “Dawn”. Change or remove that first."
+    expect ann.client.send(remove_will) fails e and e.message.contains("a moment in “Dawn”")
+
+    ann.client.send(Server.beats.remove(ann.id, dawn.id, Seen.of(dawn.beats[0])))
+    _ = ann.client.send(Server.scenes.update(ann.id, dawn.id, without_nora))
+    ann.client.send(remove_nora)
+    ann.client.send(remove_will)
+  })
+}
+
+test "a moment can be moved in its scene" with scenarios {
+  play(() => {
+    ann = one_moment()
+    ann.add_beat("Dawn", :acted_on, "The will", by: "Tom")
+    ann.add_beat("Dawn", :revealed, "The will", by: none)
+    Scene { id, beats, .. } = ann.scene("Dawn")
+    ann.client.send(Server.beats.move(ann.id, id, beats[2].id, beats[0].id))
+    expect ann.scene("Dawn").beats == [beats[2], beats[0], beats[1]]
+  })
+}
