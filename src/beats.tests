@@ -1,3 +1,4 @@
+import test_tabs { css }
 import server/scenarios
 import ../share/details { SceneDetails }
 import ./characters
@@ -55,5 +56,34 @@ test "a moment can be moved in its scene" with scenarios {
     Scene { id, beats, .. } = ann.scene("Dawn")
     ann.client.send(Server.beats.move(ann.id, id, beats[2].id, beats[0].id))
     expect ann.scene("Dawn").beats == [beats[2], beats[0], beats[1]]
+  })
+}
+
+test "a playwright adds, edits, reorders and removes moments" with scenarios, test_tabs {
+  play(() => {
+    tab = one_moment().open_tab()
+    tab.click(css(".story a", text: "Dawn"))
+    tab.click("New moment")
+    tab.type("Secret", "The will")
+    expect tab.texts(css("dialog option")).all(option => option != "Edith")
+    tab.click("Add moment")
+    expect tab.texts(css(".beat b")) == ["Nora acts on “The will”", "“The will” comes to light"]
+
+    tab.click("Edit: “The will” comes to light")
+    tab.click("Someone acts on it")
+    tab.click("Save")
+    expect tab.is_visible("Say who acts on it.")
+    tab.type("Who acts on it", "Tom")
+    tab.click("Save")
+
+    tab.press_in(css(".beats > li:last-child > button"), "space")
+    tab.press("arrowup")
+    tab.press("space")
+    tab.reload()
+    expect tab.texts(css(".beat b")) == ["Tom acts on “The will”", "Nora acts on “The will”"]
+
+    tab.click("Remove: Nora acts on “The will”")
+    tab.click("Remove")
+    expect tab.texts(css(".beat b")) == ["Tom acts on “The will”"]
   })
 }

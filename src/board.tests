@@ -6,7 +6,7 @@ import ./desk { Desk, empty_play }
 import ./main { play }
 
 pub fn listed(tab: BrowserTab, order: Order) -> List<Text> {
-  tab.texts(css(".{order.name} .tile b"))
+  tab.texts(css(".{order.name} .tile a"))
 }
 
 // Lifts a scene by the keys, and carries it up or down without dropping it.

@@ -26,6 +26,10 @@ pub fn Desk.open_tab(self, screen: Str = "", browser: Str = "tab") -> BrowserTab
   @client.open_tab("/plays/" + @id + screen, browser: browser)
 }
 
+pub fn Desk.open_scene(self, title: Str, browser: Str = "tab") -> BrowserTab {
+  @open_tab("/scenes/{Int(@scene(title).id)}", browser)
+}
+
 pub fn Desk.character(self, name: Str) -> Character {
   @script().characters.first_where(it => it.name == name) else panic("no such character")
 }

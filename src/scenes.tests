@@ -1,4 +1,5 @@
 import tasks
+import test_tabs { css }
 import server/scenarios { kill, start }
 import ./desk { Desk, empty_play }
 import ./main { play }
@@ -57,5 +58,37 @@ test "a character who is removed leaves their scenes" with scenarios {
     ann.add_scene("Dawn", present: ["Nora", "Tom"])
     ann.client.send(Server.characters.remove(ann.id, calls.Seen.of(ann.character("Nora"))))
     expect ann.scene("Dawn").present == ann.ids_of(["Tom"])
+  })
+}
+
+test "a scene's screen gives both of its places, and leads through the performance"
+    with scenarios, test_tabs {
+  play(() => {
+    ann = three_scenes()
+    ann.move(:story, "Dawn", before: none)
+    tab = ann.open_scene("Dawn")
+    expect tab.is_visible("Scene 1 · 3rd in story time") and not tab.is_visible("Previous")
+    tab.click("Next")
+    expect tab.texts(css("h1")) == ["Noon"] and tab.is_visible("Scene 2 · 1st in story time")
+  })
+}
+
+test "an edit doesn't overwrite one from another device unless she says so"
+    with scenarios, test_tabs {
+  play(() => {
+    ann = three_scenes()
+    (laptop, phone) = (ann.open_scene("Dawn"), ann.open_scene("Dawn", browser: "phone"))
+    for (tab, title) in [(laptop, "Sunrise"), (phone, "Daybreak")] {
+      tab.click("Edit scene")
+      tab.type("Title", title)
+    }
+
+    laptop.click("Save")
+    phone.click("Save")
+    expect phone.has_text(css("dialog"), "This changed to “Sunrise” while you were editing")
+    expect ann.titles_in(:story)[0] == "Sunrise"
+    phone.click("Keep mine")
+    phone.click("Save")
+    expect ann.titles_in(:story)[0] == "Daybreak"
   })
 }

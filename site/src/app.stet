@@ -9,6 +9,7 @@ import ./cast_screen
 import ./people_screen
 import ./plays_screen
 import ./reset_screens
+import ./scene_screen
 import ./welcome { Welcome }
 
 // The page's settings, which an ordinary app leaves as they are.

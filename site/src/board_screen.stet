@@ -73,9 +73,9 @@ view BoardScreen(play_id: Text) at "/plays/{play_id}" in PlayLayout {
       </div>
     } else {
       <div class="timelines">
-        <Timeline script={@preview} order={:performance} board={@performance}/>
+        <Timeline play_id={play_id} script={@preview} order={:performance} board={@performance}/>
         <Threads script={@preview}/>
-        <Timeline script={@preview} order={:story} board={@story}/>
+        <Timeline play_id={play_id} script={@preview} order={:story} board={@story}/>
       </div>
     }
     if @is_adding {

@@ -1,14 +1,18 @@
 // Where a scene stands in its play.
-import ../../share/script { SceneId, Script }
+import ../../share/script { Order, SceneId, Script }
+
+pub fn address(play_id: Str, id: SceneId) -> Href { "/plays/{play_id}/scenes/{Int(id)}" }
+
+// This counts from 1.
+pub fn place(script: Script, order: Order, id: SceneId) -> Int {
+  (script.ids_in(order).find(id) else panic("every scene has a place")) + 1
+}
 
 // A scene goes by its number in the performance, in whichever order it's being shown.
-pub fn number(script: Script, id: SceneId) -> Int {
-  (script.performance.find(id) else panic("every scene has a place")) + 1
-}
+pub fn number(script: Script, id: SceneId) -> Int { place(script, :performance, id) }
 
 // Whether the audience has already seen a scene that happens later than this one.
 pub fn is_flashback(script: Script, id: SceneId) -> Bool {
   seen = script.performance[..number(script, id) - 1]
-  place = script.story.find(id) else panic("every scene has a place")
-  script.story[place + 1..].any(later => seen.has(later))
+  script.story[place(script, :story, id)..].any(later => seen.has(later))
 }

@@ -1,7 +1,7 @@
 // The forms that add and edit a scene.
 import editing { Draft }
 import ../../share/details { SceneDetails }
-import ../../share/script { Character }
+import ../../share/script { Character, Scene }
 import ../../src/plays { OpenPlay }
 import ../../src/scenes
 import ./cast_forms { CastPicker }
@@ -22,6 +22,24 @@ pub view NewSceneDialog(play: OpenPlay, on.close) {
     >
       <SceneFields cast={play.script.characters} draft={edit @draft}/>
       <FormButtons accept="Add scene" on.cancel={on.close()}/>
+    </form>
+  </FormDialog>
+}
+
+pub view SceneEditor(play: OpenPlay, scene: Scene, on.close) {
+  var draft = Draft.of(SceneDetails(scene))
+
+  <FormDialog title="Edit scene" on.close={on.close()}>
+    <form
+      edits={edit @draft}
+      key={scene.id}
+      on.submit={
+        await Server.scenes.update(play.id, scene.id, form)
+        on.close()
+      }
+    >
+      <SceneFields cast={play.script.characters} draft={edit @draft}/>
+      <FormButtons accept="Save" on.cancel={on.close()}/>
     </form>
   </FormDialog>
 }

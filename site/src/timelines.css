@@ -11,6 +11,8 @@ hgroup { height: var(--heading-height) }
 .tile { display: flex; flex: 1; align-items: center; gap: .6rem; min-width: 0 }
 .tile > div { display: grid; flex: 1; min-width: 0 }
 .tile > div > * { overflow: hidden; text-overflow: ellipsis; white-space: nowrap }
+.tile a { justify-self: start; max-width: 100%; color: inherit; font-weight: 600; text-decoration: none }
+.tile a:hover { color: var(--primary-text); text-decoration: underline }
 .tile small { color: var(--muted-foreground) }
 .tile em { color: var(--flashback); font-style: normal }
 

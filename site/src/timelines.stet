@@ -8,16 +8,23 @@ table hint(order: Order) -> Str {
   :story       => "As the characters live them"
 }
 
-pub view Timeline(script: Script, order: Order, board: sortable.board<Scene, SceneId>) {
+pub view Timeline(
+  play_id: Str,
+  script: Script,
+  order: Order,
+  board: sortable.board<Scene, SceneId>,
+) {
   <section class="timeline {order.name}">
     <hgroup><h2>{order.label}</h2> <p class="muted">{hint(order)}</p></hgroup>
     <sortable.Column board={board} index={0} label={order.label} class="tiles">
-      view row(scene) { <Tile script={script} order={order} scene={scene}/> }
+      view row(scene) {
+        <Tile play_id={play_id} script={script} order={order} scene={scene}/>
+      }
     </sortable.Column>
   </section>
 }
 
-view Tile(script: Script, order: Order, scene: Scene) {
+view Tile(play_id: Str, script: Script, order: Order, scene: Scene) {
   live is_flashback = outline.is_flashback(script, scene.id)
 
   <div class="tile">
@@ -25,7 +32,7 @@ view Tile(script: Script, order: Order, scene: Scene) {
       {outline.number(script, scene.id)}
     </span>
     <div>
-      <b>{scene.title}</b>
+      <a href={outline.address(play_id, scene.id)} draggable="false">{scene.title}</a>
       <small>
         if order is :story and not scene.when.is_blank() {
           {scene.when}

@@ -1,0 +1,8 @@
+.beats { display: flex; flex-direction: column; gap: .5rem; margin: 0; padding: 0; list-style: none }
+.beats > :global(li) {
+  display: flex; align-items: start; gap: .25rem; padding: .6rem;
+  border: 1px solid var(--border); border-radius: var(--radius); background: var(--card);
+}
+.beat { display: flex; flex: 1; align-items: start; gap: .25rem; min-width: 0 }
+.beat > :global(svg) { margin: .35rem .4rem 0 .15rem; color: var(--muted-foreground) }
+.beat > div { display: grid; flex: 1; gap: .2rem; padding-top: .2rem }

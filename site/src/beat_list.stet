@@ -1,0 +1,86 @@
+// A scene's moments, in the order that they happen.
+import calls
+import icons { Icon }
+import extra/sortable { Sortable }
+import widgets/dialog
+import ../../share/moves
+import ../../share/script { Beat, Scene }
+import ../../src/beats
+import ../../src/plays { OpenPlay }
+import ./beat_forms { BeatEditor, NewBeatDialog }
+import ./buttons { IconButton }
+import ./words
+
+pub view Beats(play: OpenPlay, scene: Scene) {
+  var is_adding = false
+
+  // A move shows at once, and goes back by itself if it can't be saved.
+  live shown = {
+    var moved = copy scene
+    for call in Server.beats.move.pending {
+      if call.args.play_id != play.id { continue }
+      moves.move_beat(edit moved, call.args.id, call.args.before)
+    }
+
+    moved.beats
+  }
+
+  <section class="stack">
+    <header class="row">
+      <h2>"Moments"</h2>
+      if not play.script.secrets.is_empty() {
+        <button class="primary end" on.click={@is_adding = true}>
+          <Icon name={icons.plus}/>
+          "New moment"
+        </button>
+      }
+    </header>
+    if play.script.secrets.is_empty() {
+      <p class="empty">
+        <span>"This play has no " <a href="/plays/{play.id}/cast">"secrets"</a> " yet."</span>
+      </p>
+    } else if @shown.is_empty() {
+      <p class="empty">"No secret is revealed or acted on in this scene."</p>
+    }
+    <Sortable
+      class="beats"
+      items={@shown}
+      id={beat => beat.id}
+      name={beat => words.beat(play.script, beat)}
+      label="Moments"
+      by_handle_only
+      on.move={Server.beats.move(play.id, scene.id, value.id, value.before)}
+    >
+      view row(beat) { <BeatRow play={play} scene={scene} beat={beat}/> }
+    </Sortable>
+    if @is_adding {
+      <NewBeatDialog play={play} scene={scene} on.close={@is_adding = false}/>
+    }
+  </section>
+}
+
+view BeatRow(play: OpenPlay, scene: Scene, beat: Beat) {
+  live sentence = words.beat(play.script, beat)
+  live decision = calls.deciding_on(beat)
+  var is_editing = false
+
+  fn remove() {
+    question = "Remove this moment?"
+    if await dialog.confirm(question, detail: @sentence, accept: "Remove", is_destructive: true) {
+      await Server.beats.remove(play.id, scene.id, @decision.seen)
+    }
+  }
+
+  <div class="beat">
+    <Icon name={if beat.kind is :revealed { icons.megaphone } else { icons.footprints }}/>
+    <div>
+      <b>{@sentence}</b>
+      if not beat.description.is_blank() { <p class="muted">{beat.description}</p> }
+    </div>
+    <IconButton icon={icons.pencil} label="Edit: {@sentence}" on.click={@is_editing = true}/>
+    <IconButton icon={icons.trash_2} label="Remove: {@sentence}" on.click={await remove()}/>
+    if @is_editing {
+      <BeatEditor play={play} scene={scene} beat={beat} on.close={@is_editing = false}/>
+    }
+  </div>
+}
