@@ -44,6 +44,10 @@ pub data Scene {
   beats: List<Beat> = [],
 }
 
+pub fn Scene.first_reveal(self, secret: SecretId) -> Size? {
+  @beats.find_where(beat => beat.kind is :revealed and beat.secret == secret)
+}
+
 pub table Order | label: Str {
   performance   | "Performance"
   story         | "Story time"
@@ -88,8 +92,10 @@ pub fn Script.ids_in(self, order: Order) -> [SceneId] {
   }
 }
 
-pub fn Script.scenes_in(self, order: Order) -> List<Scene> {
-  @ids_in(order).filter_map(id => @scene(id))
+pub fn Script.scenes_in(self, order: Order) -> List<Scene> { arranged(@scenes, @ids_in(order)) }
+
+fn arranged(scenes: [Scene], ids: [SceneId]) -> List<Scene> {
+  ids.filter_map(id => scenes.first_where(scene => scene.id == id))
 }
 
 // Returns the names in the order of the cast list.

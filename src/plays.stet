@@ -2,17 +2,21 @@
 import calls
 import server/backend { Tx, User }
 import server/private_rows { Private }
+import ../share/gaps
+import ../share/knowledge { Story }
 import ../share/script { Script, Title }
 import ./access
 import ./state { Play, State }
 
 const max_plays = 50
 
-pub data ListedPlay { key id: Text, title: Text }
+pub data ListedPlay { key id: Text, title: Text, scene_count: Int, gap_count: Int }
 
 export query list(user: User, db: State) -> List<ListedPlay> {
   access.play_ids(db, user).map(id => {
-    ListedPlay { id, title: access.seat(db, user, id).script(db).title }
+    script = access.seat(db, user, id).script(db)
+    story = Story(script)
+    ListedPlay { id, title: script.title, scene_count: story.scenes.size, gap_count: gaps.find(story).size }
   })
 }
 

@@ -4,3 +4,4 @@
 .playbill:hover { border-color: var(--ring) }
 .playbill h2 a { color: inherit; text-decoration: none }
 .playbill h2 a::after { content: ""; position: absolute; inset: 0 }
+.playbill > .row { margin-top: auto }

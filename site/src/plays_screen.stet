@@ -35,6 +35,14 @@ view PlaysScreen() at "/" in MemberLayout {
 view Playbill(play: ListedPlay) {
   <li class="playbill card">
     <h2><a href="/plays/{play.id}">{play.title}</a></h2>
+    <p class="row">
+      <span class="muted">{play.scene_count.with_noun("scene", "scenes")}</span>
+      if play.gap_count > 0 {
+        <span class="badge danger">{play.gap_count.with_noun("gap", "gaps")}</span>
+      } else if play.scene_count > 0 {
+        <span class="badge success">"No gaps"</span>
+      }
+    </p>
   </li>
 }
 

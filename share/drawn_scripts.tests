@@ -1,0 +1,44 @@
+// Turns generated values into a script. Its casts are small, so that reveals and actions often meet.
+import ./script {
+  Beat, BeatId, Character, CharacterId, Scene, SceneId, Script, Secret, SecretId,
+}
+
+pub type Few = Int where 0 <= it <= 2
+
+pub data DrawnBeat { is_revealed: Bool, secret: Few, character: Few? }
+pub data DrawnScene { present: List<Few>, beats: List<DrawnBeat>, story_time: u8 }
+pub data DrawnScript { scenes: List<DrawnScene>, held: List<(Few, Few)> }
+
+pub const cast: List<CharacterId> = [CharacterId(0), CharacterId(1), CharacterId(2)]
+pub const secret_ids: List<SecretId> = [SecretId(0), SecretId(1), SecretId(2)]
+
+pub fn DrawnScript.script(self) -> Script {
+  var script = Script { title: "Drawn" }
+  script.characters = cast.map(id => Character { id, name: "Someone" })
+  for id in secret_ids {
+    holders = @held.filter(pair => SecretId(pair.1) == id).map(pair => CharacterId(pair.0))
+    script.secrets.push(Secret { id, title: "Something", holders })
+  }
+
+  for number, drawn in @scenes {
+    var scene = Scene { id: SceneId(number), title: "Somewhere" }
+    scene.present = drawn.present.map(it => CharacterId(it))
+    for beat in drawn.beats { add_beat(edit scene, BeatId(script.new_id()), beat) }
+    script.scenes.push(scene)
+    script.performance.push(SceneId(number))
+  }
+
+  script.story = script.performance.sorted_by(id => @scenes[Int(id)].story_time)
+  script
+}
+
+fn add_beat(edit scene: Scene, id: BeatId, drawn: DrawnBeat) {
+  character = drawn.character.map(it => CharacterId(it))
+  if character is some(who) { scene.present.push(who) }
+  secret = SecretId(drawn.secret)
+  if drawn.is_revealed or character is none {
+    scene.beats.push(Beat { id, kind: :revealed, secret, character })
+  } else {
+    scene.beats.push(Beat { id, kind: :acted_on, secret, character })
+  }
+}

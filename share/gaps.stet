@@ -1,0 +1,65 @@
+// The moments when a character acts on or tells a secret that they don't know.
+import ./knowledge { Point, Story }
+import ./moves
+import ./script { Beat, CharacterId, SceneId, Script }
+
+pub data Gap { point: Point, scene_id: SceneId, beat: Beat, who: CharacterId }
+
+spec fn is_gap(story: Story, point: Point) -> Bool {
+  point.scene < story.scenes.size
+    and point.beat < story.scenes[point.scene].beats.size
+    and story.scenes[point.scene].beats[point.beat] is Beat { character: some(who), secret, .. }
+    and not story.knows(who, secret, point)
+}
+
+spec fn is_real(story: Story, gap: Gap) -> Bool {
+  is_gap(story, gap.point)
+    and gap.scene_id == story.scenes[gap.point.scene].id
+    and gap.beat == story.scenes[gap.point.scene].beats[gap.point.beat]
+    and gap.beat.character == gap.who
+}
+
+pub fn find(story: Story) -> List<Gap> {
+  // There are no false alarms, nothing is missed, and each comes once, earliest first.
+  claim every gap in result { is_real(story, gap) }
+  claim every point: Point {
+    if is_gap(story, point) {
+      any gap in result { gap.point == point }
+    }
+  }
+
+  claim every k in 1..result.size { result[k - 1].point.is_before(result[k].point) }
+
+  var found = List<Gap>()
+  for i, scene in story.scenes {
+    invariant is_done_up_to(story, found, Point { scene: i })
+
+    for j, beat in scene.beats {
+      invariant is_done_up_to(story, found, Point { scene: i, beat: j })
+
+      who = beat.character else continue
+      point = Point { scene: i, beat: j }
+      if not story.learning(who, beat.secret).is_before(point) {
+        found.push(Gap { point, scene_id: scene.id, beat, who })
+      }
+    }
+  }
+
+  found
+}
+
+spec fn is_done_up_to(story: Story, found: [Gap], now: Point) -> Bool {
+  every gap in found { is_real(story, gap) and gap.point.is_before(now) }
+    and every k in 1..found.size { found[k - 1].point.is_before(found[k].point) }
+    and every point: Point {
+      if point.is_before(now) and is_gap(story, point) {
+        any gap in found { gap.point == point }
+      }
+    }
+}
+
+// However the scenes are staged, the characters have lived the same story.
+pub proof fn staging_changes_no_gap(script: Script, id: SceneId, before: SceneId?) {
+  spec restaged = Script { ..script, performance: moves.moved(script.performance, id, before) }
+  claim find(Story(restaged)) == find(Story(script))
+}
