@@ -1,7 +1,6 @@
-// Turns generated values into a script. Its casts are small, so that reveals and actions often meet.
-import ./script {
-  Beat, BeatId, Character, CharacterId, Scene, SceneId, Script, Secret, SecretId,
-}
+// Turns generated values into a script. Its casts are small, so that reveals and actions often
+// meet.
+import ./script { Beat, BeatId, Character, CharacterId, Scene, SceneId, Script, Secret, SecretId }
 
 pub type Few = Int where 0 <= it <= 2
 

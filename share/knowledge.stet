@@ -17,10 +17,13 @@ pub fn Point.is_before(self, other: Point) -> Bool {
   @scene < other.scene or (@scene == other.scene and @beat < other.beat)
 }
 
-// The rule, as the brief words it. This is never run, and the code below is proved to agree with it.
+// The rule, as the brief words it. This is never run, and the code below is proved to agree with
+// it.
 pub spec fn Story.knows(self, who: CharacterId, secret: SecretId, now: Point) -> Bool {
   @holds(who, secret) or any i in 0..@scenes.size {
-    any j in 0..@scenes[i].beats.size { (i, j) < (now.scene, now.beat) and @hears(who, secret, i, j) }
+    any j in 0..@scenes[i].beats.size {
+      (i, j) < (now.scene, now.beat) and @hears(who, secret, i, j)
+    }
   }
 }
 
@@ -63,7 +66,13 @@ pub fn Story.learning(self, who: CharacterId, secret: SecretId) -> Learning {
 
 // Nobody knows a secret on the strength of a later scene. If two
 // stories agree up to a scene, so does what's known there.
-pub proof fn only_the_past_counts(a: Story, b: Story, who: CharacterId, secret: SecretId, now: Point) {
+pub proof fn only_the_past_counts(
+  a: Story,
+  b: Story,
+  who: CharacterId,
+  secret: SecretId,
+  now: Point,
+) {
   require a.secrets == b.secrets and now.scene < a.scenes.size and now.scene < b.scenes.size
   require every i in 0..=now.scene { a.scenes[i] == b.scenes[i] }
   claim a.learning(who, secret).is_before(now) == b.learning(who, secret).is_before(now)

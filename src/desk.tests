@@ -19,6 +19,12 @@ pub fn empty_play(playwright: Str) -> Desk {
   Desk { client, id }
 }
 
+pub fn sample_play(playwright: Str) -> Desk {
+  client = joined(playwright)
+  id = client.send(Server.plays.start_sample())
+  Desk { client, id }
+}
+
 pub fn Desk.script(self) -> Script { @client.send(Server.plays.open(@id)).script }
 
 // `screen` is the rest of the address, such as "/cast".

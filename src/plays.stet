@@ -6,6 +6,7 @@ import ../share/gaps
 import ../share/knowledge { Story }
 import ../share/script { Script, Title }
 import ./access
+import ./sample
 import ./state { Play, State }
 
 const max_plays = 50
@@ -16,7 +17,12 @@ export query list(user: User, db: State) -> List<ListedPlay> {
   access.play_ids(db, user).map(id => {
     script = access.seat(db, user, id).script(db)
     story = Story(script)
-    ListedPlay { id, title: script.title, scene_count: story.scenes.size, gap_count: gaps.find(story).size }
+    ListedPlay {
+      id,
+      title: script.title,
+      scene_count: story.scenes.size,
+      gap_count: gaps.find(story).size,
+    }
   })
 }
 
@@ -29,12 +35,21 @@ export query open(user: User, db: State, play_id: Text) -> OpenPlay {
 
 // Returns the new play's id.
 export mutation start(user: User, edit db: State, edit tx: Tx, title: Title) -> Text {
+  add_play(user, edit db, edit tx, Script { title })
+}
+
+// Gives the user her own copy of the sample, to change as she likes.
+export mutation start_sample(user: User, edit db: State, edit tx: Tx) -> Text {
+  add_play(user, edit db, edit tx, sample.low_water())
+}
+
+fn add_play(user: User, edit db: State, edit tx: Tx, take script: Script) -> Text {
   if db.plays.count_by(it => it.playwright, user.id) >= max_plays {
     fail calls.invalid("You can have up to {max_plays} plays. Delete one to make room.")
   }
 
   id = tx.new_id()
   db.plays.insert(id, Play { playwright_id: user.id })
-  db.scripts.insert(id, Private(id, Script { title }))
+  db.scripts.insert(id, Private(id, script))
   id
 }

@@ -41,3 +41,14 @@ test "a newcomer starts plays, and sees only her own, newest first" with scenari
     expect tab.texts(css(".playbill h2")) == ["The Understudy", "Low Water"]
   })
 }
+
+test "anyone can try the sample, which is listed with its scenes and gaps"
+    with scenarios, test_tabs {
+  play(() => {
+    tab = joined("ann").open_tab("/")
+    tab.click("Try the sample play")
+    expect tab.title() == "Low Water"
+    tab.visit("/")
+    expect tab.texts(css(".playbill .row > *")) == ["8 scenes", "3 gaps"]
+  })
+}

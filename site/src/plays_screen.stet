@@ -13,6 +13,7 @@ view PlaysScreen() at "/" in MemberLayout {
   <main class="flow">
     <header>
       <h1>"Your plays"</h1>
+      <button on.click={await open_sample()}>"Try the sample play"</button>
       <button class="primary" on.click={@is_starting = true}>
         <Icon name={icons.plus}/>
         "New play"
@@ -22,7 +23,7 @@ view PlaysScreen() at "/" in MemberLayout {
       <div class="empty">
         <Icon name={icons.drama}/>
         <h2>"The stage is empty"</h2>
-        <p>"Start a play of your own."</p>
+        <p>"Start a play of your own, or try the sample, which has three gaps to mend."</p>
       </div>
     }
     <ul class="playbills">
@@ -30,6 +31,11 @@ view PlaysScreen() at "/" in MemberLayout {
     </ul>
     if @is_starting { <NewPlayDialog on.close={@is_starting = false}/> }
   </main>
+}
+
+fn open_sample() {
+  id = await Server.plays.start_sample()
+  router.push("/plays/{id}")
 }
 
 view Playbill(play: ListedPlay) {
