@@ -16,6 +16,8 @@ ul:empty { display: none }
 
 /* The frame */
 .curtain { background: var(--curtain); color: var(--foreground) }
+.curtain nav a:is(:hover, [aria-current]) { background: #ffffff17 }
+.curtain nav [aria-current] svg { color: var(--limelight) }
 .brand { font-family: var(--font-heading); font-size: 1.15rem }
 .brand svg { color: var(--limelight) }
 .account-links a { display: flex; align-items: center; gap: .5rem; min-width: 0; color: inherit; text-decoration: none }

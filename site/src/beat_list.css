@@ -6,3 +6,5 @@
 .beat { display: flex; flex: 1; align-items: start; gap: .25rem; min-width: 0 }
 .beat > :global(svg) { margin: .35rem .4rem 0 .15rem; color: var(--muted-foreground) }
 .beat > div { display: grid; flex: 1; gap: .2rem; padding-top: .2rem }
+.beat p { margin: 0 }
+.beats > :global(li):has(.has-gap) { border-inline-start: 3px solid var(--destructive) }

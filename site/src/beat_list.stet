@@ -3,12 +3,15 @@ import calls
 import icons { Icon }
 import extra/sortable { Sortable }
 import widgets/dialog
+import ../../share/gaps
+import ../../share/knowledge { Story }
 import ../../share/moves
 import ../../share/script { Beat, Scene }
 import ../../src/beats
 import ../../src/plays { OpenPlay }
 import ./beat_forms { BeatEditor, NewBeatDialog }
 import ./buttons { IconButton }
+import ./gap_words
 import ./words
 
 pub view Beats(play: OpenPlay, scene: Scene) {
@@ -24,6 +27,9 @@ pub view Beats(play: OpenPlay, scene: Scene) {
 
     moved.beats
   }
+
+  live story = Story(play.script)
+  live found = gaps.find(@story)
 
   <section class="stack">
     <header class="row">
@@ -51,7 +57,15 @@ pub view Beats(play: OpenPlay, scene: Scene) {
       by_handle_only
       on.move={Server.beats.move(play.id, scene.id, value.id, value.before)}
     >
-      view row(beat) { <BeatRow play={play} scene={scene} beat={beat}/> }
+      view row(beat) {
+        gap = @found.first_where(it => it.beat.id == beat.id)
+        <BeatRow
+          play={play}
+          scene={scene}
+          beat={beat}
+          problem={gap.map(it => gap_words.why(play.script, @story, it))}
+        />
+      }
     </Sortable>
     if @is_adding {
       <NewBeatDialog play={play} scene={scene} on.close={@is_adding = false}/>
@@ -59,7 +73,7 @@ pub view Beats(play: OpenPlay, scene: Scene) {
   </section>
 }
 
-view BeatRow(play: OpenPlay, scene: Scene, beat: Beat) {
+view BeatRow(play: OpenPlay, scene: Scene, beat: Beat, problem: Text?) {
   live sentence = words.beat(play.script, beat)
   live decision = calls.deciding_on(beat)
   var is_editing = false
@@ -71,11 +85,14 @@ view BeatRow(play: OpenPlay, scene: Scene, beat: Beat) {
     }
   }
 
-  <div class="beat">
+  <div class="beat" class.has-gap={problem is not none}>
     <Icon name={if beat.kind is :revealed { icons.megaphone } else { icons.footprints }}/>
     <div>
       <b>{@sentence}</b>
       if not beat.description.is_blank() { <p class="muted">{beat.description}</p> }
+      if problem is some(why) {
+        <p class="why"><span class="badge danger">"Gap"</span> " {why}"</p>
+      }
     </div>
     <IconButton icon={icons.pencil} label="Edit: {@sentence}" on.click={@is_editing = true}/>
     <IconButton icon={icons.trash_2} label="Remove: {@sentence}" on.click={await remove()}/>

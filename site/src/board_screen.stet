@@ -1,16 +1,20 @@
-// The main screen of a play, which has its scenes in both orders.
+// The main screen of a play, which has its scenes in both orders, and its gaps.
 import icons { Icon }
 import extra/sortable
 import widgets/toasts
+import ../../share/gaps
+import ../../share/knowledge { Story }
 import ../../share/moves
 import ../../share/script { Order, Scene, SceneId, Script }
 import ../../src/plays
 import ../../src/scenes
+import ./gap_list { GapList }
+import ./gap_words
 import ./play_layout { PlayLayout }
 import ./scene_forms { NewSceneDialog }
 import ./timelines { Threads, Timeline }
 
-view BoardScreen(play_id: Text) at "/plays/{play_id}" in PlayLayout {
+view BoardScreen(play_id: Text, edit gaps_by: Order = :story) at "/plays/{play_id}" in PlayLayout {
   live play = await Server.plays.open(play_id)
   var is_adding = false
 
@@ -32,7 +36,7 @@ view BoardScreen(play_id: Text) at "/plays/{play_id}" in PlayLayout {
     on.move: drop_scene(play_id, @script, :performance, value),
   )
 
-  live story = sortable.board(
+  live story_time = sortable.board(
     [@script.scenes_in(:story)],
     scene => scene.id,
     scene => scene.title,
@@ -46,9 +50,15 @@ view BoardScreen(play_id: Text) at "/plays/{play_id}" in PlayLayout {
       moves.move_scene(edit shown, :performance, plan.id, plan.before)
     }
 
-    if @story.planned is some(plan) { moves.move_scene(edit shown, :story, plan.id, plan.before) }
+    if @story_time.planned is some(plan) {
+      moves.move_scene(edit shown, :story, plan.id, plan.before)
+    }
+
     shown
   }
+
+  live story = Story(@preview)
+  live found = gaps.find(@story)
 
   <title>{@script.title}</title>
   <main class="flow full">
@@ -72,10 +82,33 @@ view BoardScreen(play_id: Text) at "/plays/{play_id}" in PlayLayout {
         </p>
       </div>
     } else {
-      <div class="timelines">
-        <Timeline play_id={play_id} script={@preview} order={:performance} board={@performance}/>
-        <Threads script={@preview}/>
-        <Timeline play_id={play_id} script={@preview} order={:story} board={@story}/>
+      <div class="board">
+        <div class="timelines">
+          <Timeline
+            play_id={play_id}
+            script={@preview}
+            found={@found}
+            order={:performance}
+            board={@performance}
+          />
+          <Threads script={@preview}/>
+          <Timeline
+            play_id={play_id}
+            script={@preview}
+            found={@found}
+            order={:story}
+            board={@story_time}
+          />
+        </div>
+        <aside>
+          <GapList
+            play_id={play_id}
+            script={@preview}
+            story={@story}
+            found={@found}
+            order={edit @gaps_by}
+          />
+        </aside>
       </div>
     }
     if @is_adding {
@@ -89,8 +122,12 @@ action drop_scene(play_id: Text, script: Script, order: Order, move: sortable.Mo
 
   ids = script.ids_in(order)
   was_before = ids.get((ids.find(move.id) else return) + 1)
+  var after = copy script
+  moves.move_scene(edit after, order, move.id, move.before)
+
   await Server.scenes.move(play_id, order, move.id, move.before)
-  if await toasts.show_with_button("Moved “{script.scene(move.id)?.title else ""}”.", "Undo") {
+  news = "Moved “{script.scene(move.id)?.title else return}”. {gap_words.effect(script, after)}"
+  if await toasts.show_with_button(news, "Undo") {
     await Server.scenes.move(play_id, order, move.id, was_before)
   }
 }

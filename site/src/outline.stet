@@ -11,6 +11,10 @@ pub fn place(script: Script, order: Order, id: SceneId) -> Int {
 // A scene goes by its number in the performance, in whichever order it's being shown.
 pub fn number(script: Script, id: SceneId) -> Int { place(script, :performance, id) }
 
+pub fn label(script: Script, id: SceneId) -> Text {
+  "Scene {number(script, id)} · {script.scene(id)?.title else panic("it has a number")}"
+}
+
 // Whether the audience has already seen a scene that happens later than this one.
 pub fn is_flashback(script: Script, id: SceneId) -> Bool {
   seen = script.performance[..number(script, id) - 1]

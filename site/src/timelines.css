@@ -1,6 +1,6 @@
 /* The threads only line up with the rows because both have these fixed heights. */
 .timeline, .threads { --heading-height: 3.75rem; --row-height: 4.25rem }
-hgroup { height: var(--heading-height) }
+hgroup { height: var(--heading-height); margin: 0 }
 .tiles { display: flex; flex-direction: column; gap: 0; margin: 0; padding: 0; list-style: none }
 .tiles > :global(li) {
   display: flex; align-items: center; gap: .15rem;

@@ -1,5 +1,6 @@
 // The two lists of scenes, and the threads that join a scene's places in them.
 import extra/sortable
+import ../../share/gaps { Gap }
 import ../../share/script { Order, Scene, SceneId, Script }
 import ./outline
 
@@ -11,6 +12,7 @@ table hint(order: Order) -> Str {
 pub view Timeline(
   play_id: Str,
   script: Script,
+  found: [Gap],
   order: Order,
   board: sortable.board<Scene, SceneId>,
 ) {
@@ -18,13 +20,14 @@ pub view Timeline(
     <hgroup><h2>{order.label}</h2> <p class="muted">{hint(order)}</p></hgroup>
     <sortable.Column board={board} index={0} label={order.label} class="tiles">
       view row(scene) {
-        <Tile play_id={play_id} script={script} order={order} scene={scene}/>
+        gap_count = found.count(gap => gap.scene_id == scene.id)
+        <Tile play_id={play_id} script={script} order={order} scene={scene} gap_count={gap_count}/>
       }
     </sortable.Column>
   </section>
 }
 
-view Tile(play_id: Str, script: Script, order: Order, scene: Scene) {
+view Tile(play_id: Str, script: Script, order: Order, scene: Scene, gap_count: Int) {
   live is_flashback = outline.is_flashback(script, scene.id)
 
   <div class="tile">
@@ -42,6 +45,9 @@ view Tile(play_id: Str, script: Script, order: Order, scene: Scene) {
         }
       </small>
     </div>
+    if gap_count > 0 {
+      <span class="badge danger">{gap_count.with_noun("gap", "gaps")}</span>
+    }
   </div>
 }
 

@@ -1,0 +1,48 @@
+// The list of a play's gaps.
+import icons { Icon }
+import ../../share/gaps { Gap }
+import ../../share/knowledge { Story }
+import ../../share/script { Order, Script }
+import ./buttons { OrderSwitch }
+import ./gap_words
+import ./outline
+import ./words
+
+pub view GapList(play_id: Str, script: Script, story: Story, found: [Gap], edit order: Order) {
+  live sorted = found.sorted_by(gap => outline.place(script, @order, gap.scene_id))
+
+  <section class="gaps stack" aria-label="Gaps">
+    <header class="row">
+      <hgroup>
+        <h2 role="status">
+          if found.is_empty() { "No gaps" } else { {found.size.with_noun("gap", "gaps")} }
+        </h2>
+        if found.size > 1 { <p class="muted">"Earliest first"</p> }
+      </hgroup>
+      if found.size > 1 {
+        <OrderSwitch label="Order of the gaps" order={edit @order}/>
+      }
+    </header>
+    if found.is_empty() {
+      <p class="alert success">
+        <Icon name={icons.circle_check}/>
+        "Nobody acts on a secret, or tells one, before they've learned it."
+      </p>
+    }
+    <ol>
+      for gap in @sorted key gap.beat.id {
+        <GapCard play_id={play_id} script={script} story={story} gap={gap}/>
+      }
+    </ol>
+  </section>
+}
+
+view GapCard(play_id: Str, script: Script, story: Story, gap: Gap) {
+  <li class="gap">
+    <a class="where" href={outline.address(play_id, gap.scene_id)}>
+      {outline.label(script, gap.scene_id)}
+    </a>
+    <h3>{words.beat(script, gap.beat)}</h3>
+    <p class="why">{gap_words.why(script, story, gap)}</p>
+  </li>
+}

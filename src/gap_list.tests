@@ -1,0 +1,90 @@
+// Scenes that read the sample's gaps from the page. The answers were worked out by hand.
+import test_tabs { BrowserTab, css }
+import server/scenarios
+import ./board { carry, drag }
+import ./desk { sample_play }
+import ./main { play }
+
+const ring = "Nora acts on “Tom is Walter's son”"
+const savings = "Tom acts on “The boatyard is mortgaged”"
+const accusal = "Nora reveals “Edith put out the harbor light”"
+const table_place = "Agnes acts on “Tom is Walter's son”"
+
+fn gaps_on(tab: BrowserTab) -> List<Text> { tab.texts(css(".gap h3")) }
+
+test "each gap is listed with its scene and its reason" with scenarios, test_tabs {
+  play(() => {
+    tab = sample_play("ann").open_tab()
+    expect tab.is_visible("3 gaps") and gaps_on(tab) == [ring, savings, accusal]
+    expect tab.texts(css(".gap .where"))
+      == ["Scene 4 · The Slipway", "Scene 4 · The Slipway", "Scene 7 · Ashes"]
+    expect tab.texts(css(".gap .why")) == [
+      "Nora only learns it later in story time, in scene 5 (The Linen Room). It comes out earlier, in scene 3 (A Christening Mug), but Nora isn't there.",
+      "Tom never learns it. It comes out earlier, in scene 2 (The Counting House), but Tom isn't there.",
+      "Nora hasn't learned it, so can't tell it. It comes out earlier, in scene 6 (The Night of the Storm), but Nora isn't there.",
+    ]
+
+    expect tab.texts(css(".story .badge")) == ["2 gaps", "1 gap"]
+    tab.click("Scene 7 · Ashes")
+    expect tab.texts(css(".has-gap b")) == [accusal]
+  })
+}
+
+test "the gaps follow a scene while it's carried, and a move says what it did"
+    with scenarios, test_tabs {
+  play(() => {
+    tab = sample_play("ann").open_tab()
+    carry(tab, :story, "The Linen Room", by: -1)
+    expect gaps_on(tab) == [savings, accusal]
+    tab.press("escape")
+    expect gaps_on(tab) == [ring, savings, accusal]
+
+    drag(tab, :story, "The Linen Room", by: -1)
+    expect gaps_on(tab) == [savings, accusal]
+    expect tab.is_visible("Moved “The Linen Room”. That closes 1 gap.")
+
+    drag(tab, :story, "The Wake", by: -2)
+    expect gaps_on(tab) == [table_place, savings, accusal]
+    expect tab.is_visible("Moved “The Wake”. That opens 1 gap.")
+  })
+}
+
+test "a move in the performance changes no gap, but can change which is performed first"
+    with scenarios, test_tabs {
+  play(() => {
+    ann = sample_play("ann")
+    tab = ann.open_tab()
+    ann.move(:performance, "Ashes", before: "The Wake")
+    expect test_tabs.becomes_true(5s, () => tab.is_visible("Scene 1 · Ashes"))
+    expect gaps_on(tab) == [ring, savings, accusal]
+    tab.click(css(".gaps button", text: "Performance"))
+    expect gaps_on(tab) == [accusal, ring, savings]
+  })
+}
+
+test "bringing characters into the right scenes leaves no gaps" with scenarios, test_tabs {
+  play(() => {
+    ann = sample_play("ann")
+    for (title, name) in [
+      ("A Christening Mug", "Nora"),
+      ("The Counting House", "Tom"),
+      ("The Night of the Storm", "Nora"),
+    ] {
+      tab = ann.open_scene(title)
+      tab.click("Edit scene")
+      tab.click(css("dialog label", text: name))
+      tab.click("Save")
+    }
+
+    expect ann.open_tab().is_visible("No gaps")
+  })
+}
+
+test "a secret that's revealed too late in the same scene is explained" with scenarios, test_tabs {
+  play(() => {
+    ann = sample_play("ann")
+    ann.add_beat("The Slipway", :revealed, "Tom is Walter's son", by: none)
+    why = ann.open_scene("The Slipway").texts(css(".why"))[0]
+    expect why.contains("Nora only learns it later in this scene.")
+  })
+}
