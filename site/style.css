@@ -27,6 +27,8 @@ ul:empty { display: none }
 main.full { max-width: none }
 
 /* Scenes */
+.scene-link { display: inline-flex; align-items: center; gap: .6rem; color: inherit; font-weight: 600; text-decoration: none }
+.scene-link:hover { color: var(--primary-text) }
 .scene-number {
   display: inline-grid; flex: none; place-content: center; min-width: 1.75rem; height: 1.75rem;
   border-radius: 1rem; background: var(--secondary); font-size: .85rem; font-weight: 600;

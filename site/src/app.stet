@@ -4,8 +4,10 @@ import calls { CallError }
 import site
 import ./layout { Layout }
 import ./account_screen
+import ./audience_screen
 import ./board_screen
 import ./cast_screen
+import ./chart_screen
 import ./people_screen
 import ./plays_screen
 import ./reset_screens

@@ -20,6 +20,16 @@ pub view PlayLayout(play_id: Text, children: view()) at "/plays/{play_id}" in La
         <Section href="/plays/{play_id}" icon={icons.theater} is_open={@section is "" | "scenes"}>
           "Scenes"
         </Section>
+        <Section
+          href="/plays/{play_id}/chart"
+          icon={icons.chart_no_axes_gantt}
+          is_open={@section == "chart"}
+        >
+          "Chart"
+        </Section>
+        <Section href="/plays/{play_id}/audience" icon={icons.eye} is_open={@section == "audience"}>
+          "Audience"
+        </Section>
         <Section href="/plays/{play_id}/cast" icon={icons.users} is_open={@section == "cast"}>
           "Cast & secrets"
         </Section>

@@ -1,0 +1,91 @@
+// Where the audience knows more than a character.
+import fields
+import extra/data_table
+import ../../share/script { SceneId, Script }
+import ../../src/plays
+import ./leads
+import ./outline
+import ./play_layout { PlayLayout }
+
+data LeadRow {
+  id: Text,
+  number: Int,
+  scene_id: Int,
+  scene: Text,
+  secret: Text,
+  since: Int,
+  characters: List<Text>,
+  ends_here: Bool,
+}
+
+LeadRow is fields.Fields
+
+fn lead_rows(script: Script) -> List<LeadRow> {
+  performance = script.scenes_in(:performance)
+  leads.find(script).map(lead => {
+    scene = performance[lead.place]
+    LeadRow {
+      id: "{lead.place} {Int(lead.secret)}",
+      number: lead.place + 1,
+      scene_id: Int(scene.id),
+      scene: scene.title,
+      secret: script.secret(lead.secret)?.title else panic("a lead is about one of its secrets"),
+      since: lead.since + 1,
+      characters: script.names_of(lead.over),
+      ends_here: scene.first_reveal(lead.secret) is not none,
+    }
+  })
+}
+
+view AudienceScreen(play_id: Text) at "/plays/{play_id}/audience" in PlayLayout {
+  live play = await Server.plays.open(play_id)
+  live rows = lead_rows(@play.script)
+  live columns = [
+    data_table.column("number", "Scene", also_shows: ["scene"]),
+    data_table.column("secret", "The audience knows", filter: true, cell_class: "wrap"),
+    data_table.column(
+      "characters",
+      "In the dark",
+      sortable: false,
+      filter: true,
+      cell_class: "wrap",
+    ),
+  ]
+
+  live table = data_table.table(@rows, row => row.id, @columns, default_sort: "number")
+
+  <title>"Audience · {@play.script.title}"</title>
+  <main class="flow">
+    <header>
+      <hgroup>
+        <h1>"Where the audience is ahead"</h1>
+        <p>"As each scene opens, what the audience has learned that someone onstage hasn't."</p>
+      </hgroup>
+    </header>
+    if @rows.is_empty() {
+      <p class="empty">"The audience never knows more than the characters who are onstage."</p>
+    } else {
+      <div class="stack leads">
+        <data_table.Toolbar table={@table}/>
+        <data_table.Table table={@table} label="Where the audience is ahead">
+          view cell(row, field) { <LeadCell play_id={play_id} row={row} field={field}/> }
+        </data_table.Table>
+        <data_table.Footer table={@table}/>
+      </div>
+    }
+  </main>
+}
+
+view LeadCell(play_id: Str, row: LeadRow, field: Str) {
+  match field {
+    "number" => <a class="scene-link" href={outline.address(play_id, SceneId(row.scene_id))}>
+      <span class="scene-number">{row.number}</span>
+      {row.scene}
+    </a>
+    "secret" => <div><b>{row.secret}</b> <small>"Since scene {row.since}"</small></div>
+    else => <div class="row">
+      for name in row.characters { <span class="badge warning">{name}</span> }
+      if row.ends_here { <small>"until it comes out here"</small> }
+    </div>
+  }
+}

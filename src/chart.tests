@@ -1,0 +1,67 @@
+// Scenes that read the sample's chart from the page. The answers were worked out by hand.
+import test_tabs { BrowserTab, css }
+import server/scenarios
+import ./desk { empty_play, sample_play }
+import ./main { play }
+
+// A capital means that the audience is ahead, and a space that they're offstage and don't know.
+table symbol(description: Str) -> Str {
+  "doesn't know"                           => "o"
+  "doesn't know, offstage"                 => " "
+  "doesn't know, behind the audience"      => "O"
+  "doesn't know, behind the audience, gap" => "!"
+  "learns it"                              => "l"
+  "learns it, behind the audience"         => "L"
+  "learns it, behind the audience, gap"    => "?"
+  "knows"                                  => "k"
+  "knows, offstage"                        => "-"
+  else                                     => "unexpected"
+}
+
+fn chart_on(tab: BrowserTab) -> List<Text> {
+  tab.texts(css("tbody b")).map(name => {
+    cells = tab.texts(test_tabs.in_row(name, css(".sr-only")))
+    "{name.pad_end(12)}|{cells.map(cell => Text(symbol(cell))).join("")}|"
+  })
+}
+
+test "the chart follows a secret in story time, and through the performance"
+    with scenarios, test_tabs {
+  play(() => {
+    tab = sample_play("ann").open_tab("/chart")
+    expect tab.texts(css("th .scene-number")).join("") == "36124578"
+    expect chart_on(tab) == [
+      "The audience|lkookkkk|",
+      "Edith       | Ooo  OL|",
+      "Nora        |  o !Lkk|",
+      "Tom         |  o O  L|",
+      "Agnes       |l-k--k-k|",
+      "Mr Pryce    |  oo   L|",
+      "Walter      |k-------|",
+    ]
+
+    tab.click("Performance")
+    tab.click("There is a second will")
+    tab.reload()
+    expect tab.texts(css("th .scene-number")).join("") == "12345678"
+    expect chart_on(tab) == [
+      "The audience|olkkkkkk|",
+      "Edith       |ol --Okk|",
+      "Nora        |o  OO OL|",
+      "Tom         |o  O   L|",
+      "Agnes       |o O O  L|",
+      "Mr Pryce    |kk-----k|",
+      "Walter      |--k-----|",
+    ]
+
+    tab.click("Edith put out the harbor light")
+    expect chart_on(tab)[2] == "Nora        |o  oo ?k|"
+  })
+}
+
+test "an empty play says what the chart is waiting for" with scenarios, test_tabs {
+  play(() => {
+    tab = empty_play("ann").open_tab("/chart")
+    expect tab.is_visible("The chart appears once the play has a secret and a scene.")
+  })
+}
