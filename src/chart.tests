@@ -65,3 +65,27 @@ test "an empty play says what the chart is waiting for" with scenarios, test_tab
     expect tab.is_visible("The chart appears once the play has a secret and a scene.")
   })
 }
+
+fn opening_on(tab: BrowserTab) -> List<Text> {
+  tab.texts(css(".opening td")).chunks(4).map(row => row.join(" | "))
+}
+
+test "a scene says who knows what as it opens" with scenarios, test_tabs {
+  play(() => {
+    ann = sample_play("ann")
+    expect opening_on(ann.open_scene("The Counting House")) == [
+      "Tom is Walter's son | Nobody here | Edith, Mr Pryce | Doesn't know",
+      "There is a second will | Mr Pryce | Edith | Doesn't know",
+      "The boatyard is mortgaged | Edith | Mr Pryce | Doesn't know",
+      "Edith put out the harbor light | Edith | Mr Pryce | Doesn't know",
+    ]
+
+    // This is performed after that one, but happens before it.
+    expect opening_on(ann.open_scene("The Night of the Storm")) == [
+      "Tom is Walter's son | Nobody here | Edith | Is ahead",
+      "There is a second will | Nobody here | Edith | Is ahead",
+      "The boatyard is mortgaged | Edith | Nobody here | Knows",
+      "Edith put out the harbor light | Edith | Nobody here | Doesn't know",
+    ]
+  })
+}

@@ -6,6 +6,7 @@ import ./beat_list { Beats }
 import ./outline
 import ./play_layout { PlayLayout }
 import ./scene_forms { SceneEditor }
+import ./scene_opening { Opening }
 import ./words
 
 view SceneScreen(play_id: Text, id: Int) at "/plays/{play_id}/scenes/{id}" in PlayLayout {
@@ -17,6 +18,7 @@ view SceneScreen(play_id: Text, id: Int) at "/plays/{play_id}/scenes/{id}" in Pl
       <Neighbors play={@play} id={scene.id}/>
       <SceneHeader play={@play} scene={scene}/>
       <Beats play={@play} scene={scene}/>
+      if not @play.script.secrets.is_empty() { <Opening script={@play.script} scene={scene}/> }
     } else {
       <h1>"That scene has been deleted."</h1>
       <a href="/plays/{play_id}">"Go to the scenes"</a>
