@@ -1,9 +1,11 @@
 // Helpers for the scenes, which write a play by its parts' names.
+import email { Email }
 import test_tabs { BrowserTab }
 import server/scenarios { TestClient }
 import ../share/details { BeatDetails, CharacterDetails, SceneDetails, SecretDetails }
 import ../share/script { BeatKind, Character, CharacterId, Order, Scene, Script, Secret }
 import ./account { joined }
+import ./advisers
 import ./beats
 import ./characters
 import ./plays
@@ -23,6 +25,18 @@ pub fn sample_play(playwright: Str) -> Desk {
   client = joined(playwright)
   id = client.send(Server.plays.start_sample())
   Desk { client, id }
+}
+
+pub fn address(name: Str) -> Email {
+  Email.read("{name}@example.com") else panic("it's an address")
+}
+
+// Has someone join, and accept the playwright's invitation.
+pub fn Desk.adviser(self, name: Str) -> Desk {
+  client = joined(name)
+  @client.send(Server.advisers.invite(@id, address(name)))
+  client.send(Server.advisers.accept(@id))
+  Desk { client, id: @id }
 }
 
 pub fn Desk.script(self) -> Script { @client.send(Server.plays.open(@id)).script }

@@ -18,7 +18,12 @@ import ./routes
 import ./state { database }
 
 // Apart from the rules, only someone with a Seat at a play can look inside its private rows.
-claim never uses private_rows.read_as except [access.seat, state.State.invariants]
+// Someone who is invited is given its title.
+claim never uses private_rows.read_as except [
+  access.seat,
+  access.invited_play,
+  state.State.invariants,
+]
 
 fn main() {
   system.private_file_modes()  // so that this machine's other users can't read what it saves

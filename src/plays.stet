@@ -11,15 +11,25 @@ import ./state { Play, State }
 
 const max_plays = 50
 
-pub data ListedPlay { key id: Text, title: Text, scene_count: Int, gap_count: Int }
+pub data ListedPlay {
+  key id: Text,
+  title: Text,
+  playwright: Text,
+  is_playwright: Bool,
+  scene_count: Int,
+  gap_count: Int,
+}
 
 export query list(user: User, db: State) -> List<ListedPlay> {
   access.play_ids(db, user).map(id => {
-    script = access.seat(db, user, id).script(db)
+    seat = access.seat(db, user, id)
+    script = seat.script(db)
     story = Story(script)
     ListedPlay {
       id,
       title: script.title,
+      playwright: seat.playwright(db),
+      is_playwright: seat.is_playwright,
       scene_count: story.scenes.size,
       gap_count: gaps.find(story).size,
     }
@@ -27,10 +37,16 @@ export query list(user: User, db: State) -> List<ListedPlay> {
 }
 
 // The page works out who knows what from the script, so that it can follow a drag.
-pub data OpenPlay { id: Text, script: Script }
+pub data OpenPlay { id: Text, playwright: Text, is_playwright: Bool, script: Script }
 
 export query open(user: User, db: State, play_id: Text) -> OpenPlay {
-  OpenPlay { id: play_id, script: access.seat(db, user, play_id).script(db) }
+  seat = access.seat(db, user, play_id)
+  OpenPlay {
+    id: play_id,
+    playwright: seat.playwright(db),
+    is_playwright: seat.is_playwright,
+    script: seat.script(db),
+  }
 }
 
 // Returns the new play's id.

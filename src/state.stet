@@ -21,12 +21,35 @@ pub PlayIndexes is store.Indexes<Text, Play> {
   fn add_keys(edit self, _id: Text, play: Play) { @playwright.add(play.playwright_id) }
 }
 
+// Someone who has accepted an invitation to a play, and the address that it was made to.
+pub data Adviser { address: Text }
+
+pub data Invitation { made_at: Moment }
+
+pub data ByPerson { person: store.Index<Text> }
+
+pub ByPerson is store.Indexes<(Text, Text), Adviser> {
+  fn add_keys(edit self, key: (Text, Text), _row: Adviser) { @person.add(key.1) }
+}
+
+pub data ByAddress { address: store.Index<Text> }
+
+pub ByAddress is store.Indexes<(Text, Text), Invitation> {
+  fn add_keys(edit self, key: (Text, Text), _row: Invitation) { @address.add(key.1) }
+}
+
 // The owner of a private row is its play.
 pub type State {
   // By user id. Show these to others, and not email addresses.
   pub names: store.Table<Text, UserName> = store.Table(),
   pub plays: store.Table<Text, Play, store.InMemory, PlayIndexes> = store.Table(),
   pub scripts: store.Table<Text, Private<Script>> = store.Table(),  // by play
+
+  // By play and user id.
+  pub advisers: store.Table<(Text, Text), Adviser, store.InMemory, ByPerson> = store.Table(),
+
+  // By play and email address, in lower case.
+  pub invitations: store.Table<(Text, Text), Invitation, store.InMemory, ByAddress> = store.Table(),
 }
 
 pub fn State.is_playwright(self, play_id: Str, user_id: Str) -> Bool {
@@ -34,6 +57,18 @@ pub fn State.is_playwright(self, play_id: Str, user_id: Str) -> Bool {
   claim result == (@plays.row(play_id) is some(play) and play.playwright_id == user_id)
 
   @plays.get(play_id)?.playwright_id == user_id
+}
+
+pub fn State.is_in_company(self, play_id: Str, user_id: Str) -> Bool {
+  claim result
+    == (@is_playwright(play_id, user_id) or @advisers.row((play_id, user_id)) is not none)
+
+  @is_playwright(play_id, user_id) or @advisers.has((play_id, user_id))
+}
+
+// Everyone who can sign in has shown that their address is theirs.
+pub fn address_of(accounts: members.Members, user_id: Str) -> Text {
+  accounts.get(user_id)?.name.lower_ascii() else ""
 }
 
 pub State is store.Tables
@@ -59,7 +94,7 @@ pub State is saved_state.Stored {
   // This runs after every change, whichever mutation, job or sign-up made it. If a rule is broken,
   // nothing is saved. `stet prove` shows that no mutation breaks one that says `keeps_rule`.
   fn rules(before: State, after: State, edit tx: saved_state.Tx) {
-    State { names, plays, scripts } = after
+    State { names, plays, scripts, advisers, invitations } = after
     user_id = copy tx.user_id
 
     only_own_name = names.all_changes(before.names, (member_id, _, _) => member_id == user_id)
@@ -81,6 +116,34 @@ pub State is saved_state.Stored {
 
     kept_own_scripts = tx.keeps_rule("only the playwright changes her script", only_own_scripts)
     proved require kept_own_scripts
+
+    address = address_of(tx.members, user_id)
+    playwright_invites = invitations.all_changes(
+      before.invitations,
+      ((play_id, invited), _, now) => {
+        before.is_playwright(play_id, user_id) or (now is none and invited == address)
+      },
+    )
+    kept_invitations = tx.keeps_rule("only the playwright invites", playwright_invites)
+    proved require kept_invitations
+
+    advisers_are_invited = advisers.all_changes(
+      before.advisers,
+      ((play_id, adviser_id), _, now) => {
+        now is none or (adviser_id == user_id and before.invitations.has((play_id, address)))
+      },
+    )
+    kept_advisers =
+      tx.keeps_rule("nobody becomes an adviser but by their own invitation", advisers_are_invited)
+    proved require kept_advisers
+
+    advisers_stay = advisers.all_changes(before.advisers, ((play_id, adviser_id), _, _) => {
+      adviser_id == user_id or before.is_playwright(play_id, user_id)
+    })
+
+    kept_advisers_stay =
+      tx.keeps_rule("only the playwright removes an adviser, unless they leave", advisers_stay)
+    proved require kept_advisers_stay
   }
 
   // These are checked at every change too, and on all the rows when a new release starts.

@@ -2,13 +2,19 @@
 // a rule were weakened or removed.
 import ../share/script { Beat, BeatId, Character, CharacterId, Scene, SceneId, Secret, SecretId }
 
-// Ann has written one play.
+// Ann has written one play. Bo and Cy advise on it, and Di has been invited to.
 fn sample_state() -> State {
   var sample = State {}
   sample.plays.insert("play", Play { playwright_id: "ann" })
   sample.scripts.insert("play", Private("play", Script { title: "Low Water" }))
+  for id in ["bo", "cy"] { sample.advisers.insert(("play", id), adviser()) }
+  sample.invitations.insert(("play", "di@example.com"), invitation)
   sample
 }
+
+const invitation = Invitation { made_at: Moment.epoch() }
+
+fn adviser() -> Adviser { Adviser { address: "someone@example.com" } }
 
 fn is_allowed(user_id: Str, role: Int = 0, make_edit: fn(edit State)) -> Bool {
   before = sample_state()
@@ -35,6 +41,24 @@ test "only the playwright changes her script" {
   expect is_allowed("ann", db => db.scripts.put("play", retitled))
   expect not is_allowed("bo", Role.admin.rank(), db => db.scripts.put("play", retitled))
   expect not is_allowed("bo", db => db.scripts.remove("play"))
+}
+
+test "only the playwright invites" {
+  expect is_allowed("ann", db => db.invitations.put(("play", "ed@example.com"), invitation))
+  expect not is_allowed(
+    each("bo", "ed"),
+    db => db.invitations.put(("play", "ed@example.com"), invitation),
+  )
+  expect not is_allowed("bo", db => db.invitations.remove(("play", "di@example.com")))
+}
+
+test "nobody becomes an adviser but by their own invitation" {
+  expect not is_allowed(each("ann", "bo", "ed"), db => db.advisers.put(("play", "ed"), adviser()))
+}
+
+test "only the playwright removes an adviser, unless they leave" {
+  expect is_allowed(each("ann", "bo"), db => db.advisers.remove(("play", "bo")))
+  expect not is_allowed(each("cy", "ed"), db => db.advisers.remove(("play", "bo")))
 }
 
 fn may_save(script: Script) -> Bool {
