@@ -12,7 +12,7 @@
 h1 { font-size: 2rem }
 h2 { font-family: var(--font-heading); font-size: 1.3rem }
 main { overflow-wrap: anywhere }
-ul:empty { display: none }
+:is(ul, ol):empty { display: none }
 
 /* The frame */
 .curtain { background: var(--curtain); color: var(--foreground) }

@@ -1,4 +1,5 @@
 import tasks
+import test_tabs { becomes_true, css }
 import server/scenarios
 import ./account { joined }
 import ./desk { address, Desk, sample_play }
@@ -67,5 +68,74 @@ test "if an invitation is accepted and withdrawn at once, just one of them works
       expect replies.count(reply => reply.status() == 200) == 1
       expect bo.send(Server.plays.list()).is_empty() == (replies[1].status() == 200)
     })
+  })
+}
+
+// ## Through the page
+
+test "an adviser is invited, accepts, follows the playwright's moves, and leaves"
+    with scenarios, test_tabs {
+  play(() => {
+    ann = sample_play("ann")
+    (hers, his) = (ann.open_tab("/company"), joined("bo").open_tab("/"))
+    hers.type("Their email", "Bo@example.com")
+    hers.click("Invite")
+    expect hers.texts(css(".company small")) == ["Playwright", "Invited"]
+    expect becomes_true(5s, () => his.is_visible("ann has invited you to advise on Low Water."))
+    his.click("Accept Low Water")
+    expect his.is_visible("by ann · you advise")
+    expect becomes_true(5s, () => hers.is_visible("Adviser · bo@example.com"))
+
+    his.click("Low Water")
+    expect his.is_visible("3 gaps")
+    ann.move(:story, "The Linen Room", before: "The Slipway")
+    expect becomes_true(5s, () => his.count(css(".gap")) == 2)
+
+    his.click("Company")
+    expect his.texts(css(".company small")) == ["Playwright", "Adviser"]
+    his.click("Leave this play")
+    his.click("Leave")
+    expect his.is_visible("The stage is empty")
+  })
+}
+
+test "an invitation can be declined or withdrawn" with scenarios, test_tabs {
+  play(() => {
+    ann = sample_play("ann")
+    for name in ["bo", "cy"] {
+      ann.client.send(Server.advisers.invite(ann.id, address(name)))
+    }
+
+    joined("bo").open_tab("/").click("Decline Low Water")
+    hers = ann.open_tab("/company")
+    hers.click("Withdraw the invitation to cy@example.com")
+    expect hers.texts(css(".company b")) == ["ann"]
+  })
+}
+
+test "an adviser's open screen goes when they're removed" with scenarios, test_tabs {
+  play(() => {
+    ann = sample_play("ann")
+    (his, hers) = (ann.adviser("bo").open_tab(), ann.open_tab("/company"))
+    hers.click("Remove bo")
+    hers.click("Remove")
+    expect becomes_true(
+      5s,
+      () => his.is_visible("That play has been deleted, or isn't shared with you."),
+    )
+    expect not his.screen().contains("Low Water")
+  })
+}
+
+test "an adviser isn't offered the playwright's controls" with scenarios, test_tabs {
+  play(() => {
+    bo = sample_play("ann").adviser("bo")
+    board = bo.open_tab()
+    expect board.count(css(".tiles li")) == 16 and board.count(css(".tiles button")) == 0
+    expect not board.is_visible("New scene")
+    expect bo.open_tab("/cast").count(css("main button")) == 0
+    scene = bo.open_scene("Ashes")
+    expect scene.count(css(".beat")) == 2 and scene.count(css(".beats button")) == 0
+    expect not scene.is_visible("Edit scene") and not scene.is_visible("New moment")
   })
 }

@@ -42,11 +42,11 @@ pub fn Desk.adviser(self, name: Str) -> Desk {
 pub fn Desk.script(self) -> Script { @client.send(Server.plays.open(@id)).script }
 
 // `screen` is the rest of the address, such as "/cast".
-pub fn Desk.open_tab(self, screen: Str = "", browser: Str = "tab") -> BrowserTab {
+pub fn Desk.open_tab(self, screen: Str = "", browser: Str = "") -> BrowserTab {
   @client.open_tab("/plays/" + @id + screen, browser: browser)
 }
 
-pub fn Desk.open_scene(self, title: Str, browser: Str = "tab") -> BrowserTab {
+pub fn Desk.open_scene(self, title: Str, browser: Str = "") -> BrowserTab {
   @open_tab("/scenes/{Int(@scene(title).id)}", browser)
 }
 

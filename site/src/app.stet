@@ -8,6 +8,7 @@ import ./audience_screen
 import ./board_screen
 import ./cast_screen
 import ./chart_screen
+import ./company_screen
 import ./people_screen
 import ./plays_screen
 import ./reset_screens

@@ -3,7 +3,7 @@ import calls
 import icons { Icon }
 import extra/sortable { Sortable }
 import widgets/dialog
-import ../../share/gaps
+import ../../share/gaps { Gap }
 import ../../share/knowledge { Story }
 import ../../share/moves
 import ../../share/script { Beat, Scene }
@@ -28,13 +28,15 @@ pub view Beats(play: OpenPlay, scene: Scene) {
     moved.beats
   }
 
-  live story = Story(play.script)
-  live found = gaps.find(@story)
+  live gaps_here = Map.of(
+    gaps.find(Story(play.script)).filter(gap => gap.scene_id == scene.id),
+    gap => (gap.beat.id, gap),
+  )
 
   <section class="stack">
     <header class="row">
       <h2>"Moments"</h2>
-      if not play.script.secrets.is_empty() {
+      if play.is_playwright and not play.script.secrets.is_empty() {
         <button class="primary end" on.click={@is_adding = true}>
           <Icon name={icons.plus}/>
           "New moment"
@@ -48,32 +50,34 @@ pub view Beats(play: OpenPlay, scene: Scene) {
     } else if @shown.is_empty() {
       <p class="empty">"No secret is revealed or acted on in this scene."</p>
     }
-    <Sortable
-      class="beats"
-      items={@shown}
-      id={beat => beat.id}
-      name={beat => words.beat(play.script, beat)}
-      label="Moments"
-      by_handle_only
-      on.move={Server.beats.move(play.id, scene.id, value.id, value.before)}
-    >
-      view row(beat) {
-        gap = @found.first_where(it => it.beat.id == beat.id)
-        <BeatRow
-          play={play}
-          scene={scene}
-          beat={beat}
-          problem={gap.map(it => gap_words.why(play.script, @story, it))}
-        />
-      }
-    </Sortable>
+    if play.is_playwright {
+      <Sortable
+        class="beats"
+        items={@shown}
+        id={beat => beat.id}
+        name={beat => words.beat(play.script, beat)}
+        label="Moments"
+        by_handle_only
+        on.move={Server.beats.move(play.id, scene.id, value.id, value.before)}
+      >
+        view row(beat) {
+          <BeatRow play={play} scene={scene} beat={beat} gap={@gaps_here.get(beat.id)}/>
+        }
+      </Sortable>
+    } else {
+      <ol class="beats" aria-label="Moments">
+        for beat in @shown {
+          <li><BeatRow play={play} scene={scene} beat={beat} gap={@gaps_here.get(beat.id)}/></li>
+        }
+      </ol>
+    }
     if @is_adding {
       <NewBeatDialog play={play} scene={scene} on.close={@is_adding = false}/>
     }
   </section>
 }
 
-view BeatRow(play: OpenPlay, scene: Scene, beat: Beat, problem: Text?) {
+view BeatRow(play: OpenPlay, scene: Scene, beat: Beat, gap: Gap?) {
   live sentence = words.beat(play.script, beat)
   live decision = calls.deciding_on(beat)
   var is_editing = false
@@ -85,17 +89,20 @@ view BeatRow(play: OpenPlay, scene: Scene, beat: Beat, problem: Text?) {
     }
   }
 
-  <div class="beat" class.has-gap={problem is not none}>
+  <div class="beat" class.has-gap={gap is not none}>
     <Icon name={if beat.kind is :revealed { icons.megaphone } else { icons.footprints }}/>
     <div>
       <b>{@sentence}</b>
       if not beat.description.is_blank() { <p class="muted">{beat.description}</p> }
-      if problem is some(why) {
+      if gap is some(found) {
+        why = gap_words.why(play.script, Story(play.script), found)
         <p class="why"><span class="badge danger">"Gap"</span> " {why}"</p>
       }
     </div>
-    <IconButton icon={icons.pencil} label="Edit: {@sentence}" on.click={@is_editing = true}/>
-    <IconButton icon={icons.trash_2} label="Remove: {@sentence}" on.click={await remove()}/>
+    if play.is_playwright {
+      <IconButton icon={icons.pencil} label="Edit: {@sentence}" on.click={@is_editing = true}/>
+      <IconButton icon={icons.trash_2} label="Remove: {@sentence}" on.click={await remove()}/>
+    }
     if @is_editing {
       <BeatEditor play={play} scene={scene} beat={beat} on.close={@is_editing = false}/>
     }

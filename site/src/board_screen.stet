@@ -5,8 +5,8 @@ import widgets/toasts
 import ../../share/gaps
 import ../../share/knowledge { Story }
 import ../../share/moves
-import ../../share/script { Order, Scene, SceneId, Script }
-import ../../src/plays
+import ../../share/script { Order, SceneId, Script }
+import ../../src/plays { OpenPlay }
 import ../../src/scenes
 import ./gap_list { GapList }
 import ./gap_words
@@ -43,7 +43,7 @@ view BoardScreen(play_id: Text, edit gaps_by: Order = :story) at "/plays/{play_i
     on.move: drop_scene(play_id, @script, :story, value),
   )
 
-  // The script as it would be if the scene that's being dragged were dropped now.
+  // The play as it would be if the scene that's being dragged were dropped now.
   live preview = {
     var shown = copy @script
     if @performance.planned is some(plan) {
@@ -54,10 +54,10 @@ view BoardScreen(play_id: Text, edit gaps_by: Order = :story) at "/plays/{play_i
       moves.move_scene(edit shown, :story, plan.id, plan.before)
     }
 
-    shown
+    OpenPlay { ..@play, script: shown }
   }
 
-  live story = Story(@preview)
+  live story = Story(@preview.script)
   live found = gaps.find(@story)
 
   <title>{@script.title}</title>
@@ -65,49 +65,39 @@ view BoardScreen(play_id: Text, edit gaps_by: Order = :story) at "/plays/{play_i
     <header>
       <hgroup>
         <h1>"Scenes"</h1>
-        <p>"Drag a scene to change when it's performed, or when it happens."</p>
+        if @play.is_playwright {
+          <p>"Drag a scene to change when it's performed, or when it happens."</p>
+        } else {
+          <p>"You advise on this play. Only {@play.playwright} can change it."</p>
+        }
       </hgroup>
-      <button class="primary" on.click={@is_adding = true}>
-        <Icon name={icons.plus}/>"New scene"
-      </button>
+      if @play.is_playwright {
+        <button class="primary" on.click={@is_adding = true}>
+          <Icon name={icons.plus}/>"New scene"
+        </button>
+      }
     </header>
     if @script.performance.is_empty() {
       <div class="empty">
         <Icon name={icons.theater}/>
         <h2>"No scenes yet"</h2>
-        <p>
-          "List your "
-          <a href="/plays/{play_id}/cast">"characters and secrets"</a>
-          ", and then add the first scene."
-        </p>
+        if @play.is_playwright {
+          <p>
+            "List your "
+            <a href="/plays/{play_id}/cast">"characters and secrets"</a>
+            ", and then add the first scene."
+          </p>
+        }
       </div>
     } else {
       <div class="board">
         <div class="timelines">
-          <Timeline
-            play_id={play_id}
-            script={@preview}
-            found={@found}
-            order={:performance}
-            board={@performance}
-          />
-          <Threads script={@preview}/>
-          <Timeline
-            play_id={play_id}
-            script={@preview}
-            found={@found}
-            order={:story}
-            board={@story_time}
-          />
+          <Timeline play={@preview} found={@found} order={:performance} board={@performance}/>
+          <Threads script={@preview.script}/>
+          <Timeline play={@preview} found={@found} order={:story} board={@story_time}/>
         </div>
         <aside>
-          <GapList
-            play_id={play_id}
-            script={@preview}
-            story={@story}
-            found={@found}
-            order={edit @gaps_by}
-          />
+          <GapList play={@preview} story={@story} found={@found} order={edit @gaps_by}/>
         </aside>
       </div>
     }

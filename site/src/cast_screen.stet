@@ -34,7 +34,9 @@ view Characters(play: OpenPlay) {
     <ul class="list characters">
       for character in play.script.characters { <CharacterRow play={play} character={character}/> }
     </ul>
-    <NewCharacterForm play_id={play.id}/>
+    if play.is_playwright {
+      <NewCharacterForm play_id={play.id}/>
+    }
   </section>
 }
 
@@ -52,8 +54,10 @@ view CharacterRow(play: OpenPlay, character: Character) {
   <li tabindex="-1">
     <Avatar name={character.name}/>
     <div><b>{character.name}</b> <small>{character.description}</small></div>
-    <IconButton icon={icons.pencil} label="Edit {character.name}" on.click={@is_editing = true}/>
-    <IconButton icon={icons.trash_2} label="Remove {character.name}" on.click={await remove()}/>
+    if play.is_playwright {
+      <IconButton icon={icons.pencil} label="Edit {character.name}" on.click={@is_editing = true}/>
+      <IconButton icon={icons.trash_2} label="Remove {character.name}" on.click={await remove()}/>
+    }
     if @is_editing {
       <CharacterEditor play_id={play.id} character={character} on.close={@is_editing = false}/>
     }
@@ -71,9 +75,11 @@ view Secrets(play: OpenPlay) {
     <ul class="list secrets">
       for secret in play.script.secrets { <SecretRow play={play} secret={secret}/> }
     </ul>
-    <div class="row">
-      <button on.click={@is_adding = true}><Icon name={icons.plus}/>"New secret"</button>
-    </div>
+    if play.is_playwright {
+      <div class="row">
+        <button on.click={@is_adding = true}><Icon name={icons.plus}/>"New secret"</button>
+      </div>
+    }
     if @is_adding {
       <NewSecretDialog play={play} on.close={@is_adding = false}/>
     }
@@ -95,8 +101,10 @@ view SecretRow(play: OpenPlay, secret: Secret) {
   <li tabindex="-1">
     <Icon name={icons.key_round} class="muted"/>
     <div><b>{secret.title}</b> <small>"Held from the start by {@holders}"</small></div>
-    <IconButton icon={icons.pencil} label="Edit {secret.title}" on.click={@is_editing = true}/>
-    <IconButton icon={icons.trash_2} label="Remove {secret.title}" on.click={await remove()}/>
+    if play.is_playwright {
+      <IconButton icon={icons.pencil} label="Edit {secret.title}" on.click={@is_editing = true}/>
+      <IconButton icon={icons.trash_2} label="Remove {secret.title}" on.click={await remove()}/>
+    }
     if @is_editing {
       <SecretEditor play={play} secret={secret} on.close={@is_editing = false}/>
     }

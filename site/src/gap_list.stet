@@ -2,14 +2,15 @@
 import icons { Icon }
 import ../../share/gaps { Gap }
 import ../../share/knowledge { Story }
-import ../../share/script { Order, Script }
+import ../../share/script { Order }
+import ../../src/plays { OpenPlay }
 import ./buttons { OrderSwitch }
 import ./gap_words
 import ./outline
 import ./words
 
-pub view GapList(play_id: Str, script: Script, story: Story, found: [Gap], edit order: Order) {
-  live sorted = found.sorted_by(gap => outline.place(script, @order, gap.scene_id))
+pub view GapList(play: OpenPlay, story: Story, found: [Gap], edit order: Order) {
+  live sorted = found.sorted_by(gap => outline.place(play.script, @order, gap.scene_id))
 
   <section class="gaps stack" aria-label="Gaps">
     <header class="row">
@@ -31,18 +32,18 @@ pub view GapList(play_id: Str, script: Script, story: Story, found: [Gap], edit 
     }
     <ol>
       for gap in @sorted key gap.beat.id {
-        <GapCard play_id={play_id} script={script} story={story} gap={gap}/>
+        <GapCard play={play} story={story} gap={gap}/>
       }
     </ol>
   </section>
 }
 
-view GapCard(play_id: Str, script: Script, story: Story, gap: Gap) {
+view GapCard(play: OpenPlay, story: Story, gap: Gap) {
   <li class="gap">
-    <a class="where" href={outline.address(play_id, gap.scene_id)}>
-      {outline.label(script, gap.scene_id)}
+    <a class="where" href={outline.address(play.id, gap.scene_id)}>
+      {outline.label(play.script, gap.scene_id)}
     </a>
-    <h3>{words.beat(script, gap.beat)}</h3>
-    <p class="why">{gap_words.why(script, story, gap)}</p>
+    <h3>{words.beat(play.script, gap.beat)}</h3>
+    <p class="why">{gap_words.why(play.script, story, gap)}</p>
   </li>
 }

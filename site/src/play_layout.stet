@@ -15,7 +15,12 @@ pub view PlayLayout(play_id: Text, children: view()) at "/plays/{play_id}" in La
   <div class="shell side">
     <header class="curtain dark">
       <Brand/>
-      <hgroup class="play-title wide-only"><h2>{@play.script.title}</h2></hgroup>
+      <hgroup class="play-title wide-only">
+        <h2>{@play.script.title}</h2>
+        <p>
+          if @play.is_playwright { "by you" } else { "by {@play.playwright}" }
+        </p>
+      </hgroup>
       <nav aria-label="This play">
         <Section href="/plays/{play_id}" icon={icons.theater} is_open={@section is "" | "scenes"}>
           "Scenes"
@@ -32,6 +37,13 @@ pub view PlayLayout(play_id: Text, children: view()) at "/plays/{play_id}" in La
         </Section>
         <Section href="/plays/{play_id}/cast" icon={icons.users} is_open={@section == "cast"}>
           "Cast & secrets"
+        </Section>
+        <Section
+          href="/plays/{play_id}/company"
+          icon={icons.user_round_plus}
+          is_open={@section == "company"}
+        >
+          "Company"
         </Section>
       </nav>
       <AccountLinks name={@name}/>

@@ -5,3 +5,5 @@
 .playbill h2 a { color: inherit; text-decoration: none }
 .playbill h2 a::after { content: ""; position: absolute; inset: 0 }
 .playbill > .row { margin-top: auto }
+.playbill > :is(h2, .byline) { margin: 0 }
+.invitation { border-color: var(--ring); background: var(--selected) }

@@ -1,12 +1,14 @@
 // The first screen, which lists someone's plays.
 import icons { Icon }
 import router
+import ../../src/advisers { InvitedPlay }
 import ../../src/plays { ListedPlay }
 import ./form_dialog { FormButtons, FormDialog }
 import ./layout { Field, MemberLayout }
 
 view PlaysScreen() at "/" in MemberLayout {
   live listed = await Server.plays.list()
+  live invitations = await Server.advisers.my_invitations()
   var is_starting = false
 
   <title>"Your plays"</title>
@@ -19,6 +21,7 @@ view PlaysScreen() at "/" in MemberLayout {
         "New play"
       </button>
     </header>
+    for invited in @invitations { <InvitationNotice play={invited}/> }
     if @listed.is_empty() {
       <div class="empty">
         <Icon name={icons.drama}/>
@@ -38,9 +41,29 @@ fn open_sample() {
   router.push("/plays/{id}")
 }
 
+view InvitationNotice(play: InvitedPlay) {
+  <div class="invitation card row">
+    <Icon name={icons.ticket}/>
+    <p>"{play.playwright} has invited you to advise on " <b>{play.title}</b> "."</p>
+    <button
+      class="end ghost"
+      aria-label="Decline {play.title}"
+      on.click={await Server.advisers.decline(play.id)}
+    >
+      "Decline"
+    </button>
+    <button aria-label="Accept {play.title}" on.click={await Server.advisers.accept(play.id)}>
+      "Accept"
+    </button>
+  </div>
+}
+
 view Playbill(play: ListedPlay) {
   <li class="playbill card">
     <h2><a href="/plays/{play.id}">{play.title}</a></h2>
+    <p class="byline muted">
+      if play.is_playwright { "by you" } else { "by {play.playwright} · you advise" }
+    </p>
     <p class="row">
       <span class="muted">{play.scene_count.with_noun("scene", "scenes")}</span>
       if play.gap_count > 0 {

@@ -55,7 +55,9 @@ view SceneHeader(play: OpenPlay, scene: Scene) {
       <h1>{scene.title}</h1>
       <p class="places">{places(play.script, scene)}</p>
     </hgroup>
-    <button on.click={@is_editing = true}><Icon name={icons.pencil}/>"Edit scene"</button>
+    if play.is_playwright {
+      <button on.click={@is_editing = true}><Icon name={icons.pencil}/>"Edit scene"</button>
+    }
   </header>
   <div class="about">
     if not scene.summary.is_blank() { <p class="summary">{scene.summary}</p> }

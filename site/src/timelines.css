@@ -7,6 +7,7 @@ hgroup { height: var(--heading-height); margin: 0 }
   height: calc(var(--row-height) - .5rem); margin-block: .25rem; padding: 0 .6rem 0 .25rem;
   border: 1px solid var(--border); border-radius: var(--radius); background: var(--card);
 }
+.tiles.fixed > li { padding-inline-start: .6rem }
 
 .tile { display: flex; flex: 1; align-items: center; gap: .6rem; min-width: 0 }
 .tile > div { display: grid; flex: 1; min-width: 0 }

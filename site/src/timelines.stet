@@ -2,6 +2,7 @@
 import extra/sortable
 import ../../share/gaps { Gap }
 import ../../share/script { Order, Scene, SceneId, Script }
+import ../../src/plays { OpenPlay }
 import ./outline
 
 table hint(order: Order) -> Str {
@@ -10,43 +11,50 @@ table hint(order: Order) -> Str {
 }
 
 pub view Timeline(
-  play_id: Str,
-  script: Script,
+  play: OpenPlay,
   found: [Gap],
   order: Order,
   board: sortable.board<Scene, SceneId>,
 ) {
   <section class="timeline {order.name}">
     <hgroup><h2>{order.label}</h2> <p class="muted">{hint(order)}</p></hgroup>
-    <sortable.Column board={board} index={0} label={order.label} class="tiles">
-      view row(scene) {
-        gap_count = found.count(gap => gap.scene_id == scene.id)
-        <Tile play_id={play_id} script={script} order={order} scene={scene} gap_count={gap_count}/>
-      }
-    </sortable.Column>
+    if play.is_playwright {
+      <sortable.Column board={board} index={0} label={order.label} class="tiles">
+        view row(scene) {
+          <Tile play={play} found={found} order={order} scene={scene}/>
+        }
+      </sortable.Column>
+    } else {
+      <ol class="tiles fixed" aria-label={order.label}>
+        for scene in play.script.scenes_in(order) {
+          <li><Tile play={play} found={found} order={order} scene={scene}/></li>
+        }
+      </ol>
+    }
   </section>
 }
 
-view Tile(play_id: Str, script: Script, order: Order, scene: Scene, gap_count: Int) {
-  live is_flashback = outline.is_flashback(script, scene.id)
+view Tile(play: OpenPlay, found: [Gap], order: Order, scene: Scene) {
+  live is_flashback = outline.is_flashback(play.script, scene.id)
+  live gap_count = found.count(gap => gap.scene_id == scene.id)
 
   <div class="tile">
     <span class="scene-number" class.flashback={@is_flashback}>
-      {outline.number(script, scene.id)}
+      {outline.number(play.script, scene.id)}
     </span>
     <div>
-      <a href={outline.address(play_id, scene.id)} draggable="false">{scene.title}</a>
+      <a href={outline.address(play.id, scene.id)} draggable="false">{scene.title}</a>
       <small>
         if order is :story and not scene.when.is_blank() {
           {scene.when}
         } else {
           if @is_flashback { <em>"Flashback · "</em> }
-          {script.names_of(scene.present).join(", ")}
+          {play.script.names_of(scene.present).join(", ")}
         }
       </small>
     </div>
-    if gap_count > 0 {
-      <span class="badge danger">{gap_count.with_noun("gap", "gaps")}</span>
+    if @gap_count > 0 {
+      <span class="badge danger">{@gap_count.with_noun("gap", "gaps")}</span>
     }
   </div>
 }
