@@ -1,9 +1,18 @@
 // The moments when a character acts on or tells a secret that they don't know.
 import ./knowledge { Point, Story }
 import ./moves
-import ./script { Beat, CharacterId, SceneId, Script }
+import ./script { Beat, BeatId, CharacterId, SceneId, Script, SecretId }
 
 pub data Gap { point: Point, scene_id: SceneId, beat: Beat, who: CharacterId }
+
+// What makes a gap the same one after the play has changed. It has nothing that a move affects.
+pub data GapKey { beat: BeatId, who: CharacterId, secret: SecretId }
+
+pub fn Gap.key(self) -> GapKey { GapKey { beat: @beat.id, who: @who, secret: @beat.secret } }
+
+pub fn GapKey.is_about(self, beat: Beat) -> Bool {
+  beat.id == @beat and beat.character == @who and beat.secret == @secret
+}
 
 spec fn is_gap(story: Story, point: Point) -> Bool {
   point.scene < story.scenes.size

@@ -102,3 +102,17 @@ fn arranged(scenes: [Scene], ids: [SceneId]) -> List<Scene> {
 pub fn Script.names_of(self, ids: [CharacterId]) -> List<Text> {
   @characters.filter(character => ids.has(character.id)).map(character => Text(character.name))
 }
+
+pub fn Script.name_of(self, id: CharacterId) -> Text {
+  @character(id)?.name else panic("a script only mentions its own characters")
+}
+
+pub fn Script.title_of(self, id: SecretId) -> Text {
+  @secret(id)?.title else panic("a script only mentions its own secrets")
+}
+
+pub fn Script.describe(self, beat: Beat) -> Text {
+  what: Text = "“{@title_of(beat.secret)}”"
+  who = @name_of(beat.character else return "{what} comes to light")
+  if beat.kind is :revealed { "{who} reveals {what}" } else { "{who} acts on {what}" }
+}

@@ -5,7 +5,7 @@ import server/backend { User }
 import server/private_rows { Private, Reader }
 import ../share/script { Script }
 import ./account
-import ./state { State }
+import ./state { Note, NoteKey, State }
 
 // The right to read one play, which its playwright and its advisers have. Only `seat` makes one.
 pub check Seat { reader: Reader, pub readonly is_playwright: Bool }
@@ -59,6 +59,27 @@ pub fn revise<T, E>(
   answer = change(edit script)
   db.scripts.put(play_id, Private(play_id, script))
   answer
+}
+
+// ## Notes
+
+// Gives each scene's notes together, oldest first.
+pub fn Seat.notes(self, db: State) -> List<(NoteKey, Note)> {
+  db.notes.all().under(@play_id()).to_list().map(((key, stored)) => (key, @open_note(stored)))
+}
+
+fn Seat.open_note(self, stored: Private<Note>) -> Note {
+  stored.read(@reader) else panic("a note belongs to the play that it's saved under")
+}
+
+pub fn is_own_note(user: User, note: Note) -> Bool { note.author_id == user.id }
+
+pub fn check_may_withdraw(db: State, user: User, key: NoteKey) {
+  found = seat(db, user, key.0)
+  stored = db.notes.get(key) else fail calls.not_found("That note has already gone.")
+  if not is_own_note(user, found.open_note(stored)) {
+    fail calls.forbidden("Only its author can withdraw a note.")
+  }
 }
 
 // ## People

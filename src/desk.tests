@@ -3,11 +3,15 @@ import email { Email }
 import test_tabs { BrowserTab }
 import server/scenarios { TestClient }
 import ../share/details { BeatDetails, CharacterDetails, SceneDetails, SecretDetails }
+import ../share/gaps { Gap }
+import ../share/knowledge { Story }
 import ../share/script { BeatKind, Character, CharacterId, Order, Scene, Script, Secret }
 import ./account { joined }
 import ./advisers
 import ./beats
 import ./characters
+import ./notes
+import ./notes { ShownNote }
 import ./plays
 import ./scenes
 import ./secrets
@@ -93,4 +97,11 @@ pub fn Desk.add_beat(self, scene: Str, kind: BeatKind, secret: Str, by: Str?) {
 pub fn Desk.move(self, order: Order, title: Str, before: Str?) {
   before_id = before.map(other => @scene(other).id)
   @client.send(Server.scenes.move(@id, order, @scene(title).id, before_id))
+}
+
+pub fn Desk.gaps(self) -> List<Gap> { gaps.find(Story(@script())) }
+pub fn Desk.notes(self) -> List<ShownNote> { @client.send(Server.plays.open(@id)).notes }
+
+pub fn Desk.note_on(self, gap: Gap, text: Str) {
+  @client.send(Server.notes.add(@id, gap.scene_id, gap.key(), text))
 }

@@ -22,6 +22,7 @@ import ./state { database }
 claim never uses private_rows.read_as except [
   access.seat,
   access.invited_play,
+  state.State.rules,
   state.State.invariants,
 ]
 

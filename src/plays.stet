@@ -6,6 +6,8 @@ import ../share/gaps
 import ../share/knowledge { Story }
 import ../share/script { Script, Title }
 import ./access
+import ./notes
+import ./notes { ShownNote }
 import ./sample
 import ./state { Play, State }
 
@@ -37,7 +39,13 @@ export query list(user: User, db: State) -> List<ListedPlay> {
 }
 
 // The page works out who knows what from the script, so that it can follow a drag.
-pub data OpenPlay { id: Text, playwright: Text, is_playwright: Bool, script: Script }
+pub data OpenPlay {
+  id: Text,
+  playwright: Text,
+  is_playwright: Bool,
+  script: Script,
+  notes: List<ShownNote>,
+}
 
 export query open(user: User, db: State, play_id: Text) -> OpenPlay {
   seat = access.seat(db, user, play_id)
@@ -46,6 +54,7 @@ export query open(user: User, db: State, play_id: Text) -> OpenPlay {
     playwright: seat.playwright(db),
     is_playwright: seat.is_playwright,
     script: seat.script(db),
+    notes: notes.shown(db, user, seat),
   }
 }
 

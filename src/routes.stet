@@ -6,6 +6,7 @@ import ./account_mail
 import ./advisers
 import ./beats
 import ./characters
+import ./notes
 import ./people
 import ./plays
 import ./reset
@@ -26,6 +27,7 @@ pub fn add(edit router: backend.Router) {
   advisers.add_routes(edit router)
   beats.add_routes(edit router)
   characters.add_routes(edit router)
+  notes.add_routes(edit router)
   people.add_routes(edit router)
   plays.add_routes(edit router)
   reset.add_routes(edit router)

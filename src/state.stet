@@ -4,6 +4,7 @@ import server/members
 import server/private_rows { Private }
 import server/saved_state
 import server/store
+import ../share/gaps { GapKey }
 import ../share/script { Script }
 import ./roles { Role }
 import ./soundness
@@ -11,6 +12,9 @@ import ./soundness
 // A form shows the message that follows each `where`.
 pub type UserName = Text
   where not it.is_blank() and it.char_count() <= 100, "Enter a name of up to 100 characters."
+
+pub type NoteText = Text
+  where not it.is_blank() and it.char_count() <= 1_000, "Write a note of up to 1,000 characters."
 
 // Whose a play is. All that she has written is in its Script.
 pub data Play { playwright_id: Text }
@@ -38,12 +42,22 @@ pub ByAddress is store.Indexes<(Text, Text), Invitation> {
   fn add_keys(edit self, key: (Text, Text), _row: Invitation) { @address.add(key.1) }
 }
 
+// A note keeps the words of its gap, so that it still makes sense if that moment is removed.
+pub data Topic { gap: GapKey, words: Text }
+
+// A note with no topic is about its scene as a whole.
+pub data Note { author_id: Text, written_at: Moment, text: NoteText, topic: Topic? = none }
+
+// A play, a scene's id and the note's own. A move changes none of them.
+pub type NoteKey = (Text, Int, Text)
+
 // The owner of a private row is its play.
 pub type State {
   // By user id. Show these to others, and not email addresses.
   pub names: store.Table<Text, UserName> = store.Table(),
   pub plays: store.Table<Text, Play, store.InMemory, PlayIndexes> = store.Table(),
   pub scripts: store.Table<Text, Private<Script>> = store.Table(),  // by play
+  pub notes: store.Table<NoteKey, Private<Note>> = store.Table(),
 
   // By play and user id.
   pub advisers: store.Table<(Text, Text), Adviser, store.InMemory, ByPerson> = store.Table(),
@@ -94,7 +108,7 @@ pub State is saved_state.Stored {
   // This runs after every change, whichever mutation, job or sign-up made it. If a rule is broken,
   // nothing is saved. `stet prove` shows that no mutation breaks one that says `keeps_rule`.
   fn rules(before: State, after: State, edit tx: saved_state.Tx) {
-    State { names, plays, scripts, advisers, invitations } = after
+    State { names, plays, scripts, notes, advisers, invitations } = after
     user_id = copy tx.user_id
 
     only_own_name = names.all_changes(before.names, (member_id, _, _) => member_id == user_id)
@@ -144,6 +158,24 @@ pub State is saved_state.Stored {
     kept_advisers_stay =
       tx.keeps_rule("only the playwright removes an adviser, unless they leave", advisers_stay)
     proved require kept_advisers_stay
+
+    notes_are_signed = notes.all_changes(before.notes, ((play_id, _, _), _, now) => {
+      stored = now else return true
+      before.is_in_company(play_id, user_id) and is_author(play_id, stored, user_id)
+    })
+
+    kept_notes_signed =
+      tx.keeps_rule("only a play's company writes notes, each in their own name", notes_are_signed)
+    proved require kept_notes_signed
+
+    notes_stay = notes.all_changes(before.notes, ((play_id, scene_id, _), was, now) => {
+      stored = was else return true
+      now is none
+        and (is_author(play_id, stored, user_id) or not after.has_scene(play_id, scene_id))
+    })
+
+    kept_notes = tx.keeps_rule("a note stays with its scene, as it was written", notes_stay)
+    proved require kept_notes
   }
 
   // These are checked at every change too, and on all the rows when a new release starts.
@@ -168,5 +200,30 @@ pub State is saved_state.Stored {
       "whoever acts or tells in a scene is present in it",
       changed.all(soundness.has_each_actor_present),
     )
+
+    // A note can lose its scene by being saved without one, or by a change to the script.
+    notes_have_scenes = after.notes.all_changes(before.notes, ((play_id, scene_id, _), _, now) => {
+      now is none or after.has_scene(play_id, scene_id)
+    })
+      and after.scripts.all_changes(before.scripts, (play_id, _, _) => {
+        before.scene_ids(play_id)
+          .all(id => after.has_scene(play_id, id) or after.notes.count_under((play_id, id)) == 0)
+      })
+
+    checks.guard_rule("a note's scene exists", notes_have_scenes)
   }
 }
+
+// The rules look inside private rows by these functions, which no query can reach.
+
+fn is_author(play_id: Str, stored: Private<Note>, user_id: Str) -> Bool {
+  stored.read(private_rows.read_as(play_id))?.author_id == user_id
+}
+
+fn State.scene_ids(self, play_id: Str) -> List<Int> {
+  stored = @scripts.get(play_id) else return []
+  script = stored.read(private_rows.read_as(play_id)) else return []
+  script.scenes.map(scene => Int(scene.id))
+}
+
+fn State.has_scene(self, play_id: Str, scene_id: Int) -> Bool { @scene_ids(play_id).has(scene_id) }

@@ -2,14 +2,22 @@
 // a rule were weakened or removed.
 import ../share/script { Beat, BeatId, Character, CharacterId, Scene, SceneId, Secret, SecretId }
 
-// Ann has written one play. Bo and Cy advise on it, and Di has been invited to.
+// Ann has written one play. Bo and Cy advise on it, and Di has been invited to. Bo has left
+// a note on its scene.
 fn sample_state() -> State {
   var sample = State {}
   sample.plays.insert("play", Play { playwright_id: "ann" })
-  sample.scripts.insert("play", Private("play", Script { title: "Low Water" }))
+  sample.scripts.insert("play", Private("play", one_scene()))
+  sample.notes.insert(bos_note, note_by("bo"))
   for id in ["bo", "cy"] { sample.advisers.insert(("play", id), adviser()) }
   sample.invitations.insert(("play", "di@example.com"), invitation)
   sample
+}
+
+const bos_note: NoteKey = ("play", 3, "1")
+
+fn note_by(author_id: Str, text: NoteText = "How does she know?") -> Private<Note> {
+  Private("play", Note { author_id, written_at: Moment.epoch(), text })
 }
 
 const invitation = Invitation { made_at: Moment.epoch() }
@@ -37,7 +45,7 @@ test "a play never changes hands" {
 }
 
 test "only the playwright changes her script" {
-  retitled = Private("play", Script { title: "High Water" })
+  retitled = Private("play", Script { ..one_scene(), title: "High Water" })
   expect is_allowed("ann", db => db.scripts.put("play", retitled))
   expect not is_allowed("bo", Role.admin.rank(), db => db.scripts.put("play", retitled))
   expect not is_allowed("bo", db => db.scripts.remove("play"))
@@ -59,6 +67,30 @@ test "nobody becomes an adviser but by their own invitation" {
 test "only the playwright removes an adviser, unless they leave" {
   expect is_allowed(each("ann", "bo"), db => db.advisers.remove(("play", "bo")))
   expect not is_allowed(each("cy", "ed"), db => db.advisers.remove(("play", "bo")))
+}
+
+test "only a play's company writes notes, each in their own name" {
+  writer = each("ann", "cy")
+  expect is_allowed(writer, db => db.notes.put(("play", 3, "2"), note_by(writer)))
+  expect not is_allowed(writer, db => db.notes.put(("play", 3, "2"), note_by("bo")))
+  expect not is_allowed("di", db => db.notes.put(("play", 3, "2"), note_by("di")))
+}
+
+test "a note stays with its scene, as it was written" {
+  expect is_allowed("bo", db => db.notes.remove(bos_note))
+  expect not is_allowed(each("ann", "cy"), db => db.notes.remove(bos_note))
+  expect not is_allowed("bo", db => db.notes.put(bos_note, note_by("bo", "Never mind.")))
+  expect not is_allowed("ann", db => db.notes.put(bos_note, note_by("ann")))
+}
+
+test "a note's scene exists" {
+  no_scenes = Private("play", Script { title: "Low Water" })
+  expect not is_allowed("bo", db => db.notes.put(("play", 99, "2"), note_by("bo")))
+  expect not is_allowed("ann", db => db.scripts.put("play", no_scenes))
+  expect is_allowed("ann", db => {
+    db.scripts.put("play", no_scenes)
+    db.notes.remove(bos_note)
+  })
 }
 
 fn may_save(script: Script) -> Bool {
@@ -96,12 +128,12 @@ test "whoever acts or tells in a scene is present in it" {
 }
 
 test "every scene has one place in each order" {
-  (one, two) = (SceneId(1), SceneId(2))
+  (one, two) = (SceneId(3), SceneId(4))
   scenes: List<Scene> = [Scene { id: one, title: "One" }, Scene { id: two, title: "Two" }]
   sound = Script { title: "Low Water", scenes, performance: [one, two], story: [two, one] }
   expect may_save(sound)
 
-  wrong_orders: List<List<SceneId>> = [[one], [one, one], [one, SceneId(3)], [one, two, one]]
+  wrong_orders: List<List<SceneId>> = [[one], [one, one], [one, SceneId(9)], [one, two, one]]
   for wrong in wrong_orders {
     expect not may_save(Script { ..sound, story: wrong })
     expect not may_save(Script { ..sound, performance: wrong })

@@ -29,7 +29,7 @@ fn lead_rows(script: Script) -> List<LeadRow> {
       number: lead.place + 1,
       scene_id: Int(scene.id),
       scene: scene.title,
-      secret: script.secret(lead.secret)?.title else panic("a lead is about one of its secrets"),
+      secret: script.title_of(lead.secret),
       since: lead.since + 1,
       characters: script.names_of(lead.over),
       ends_here: scene.first_reveal(lead.secret) is not none,

@@ -12,7 +12,6 @@ import ../../src/plays { OpenPlay }
 import ./beat_forms { BeatEditor, NewBeatDialog }
 import ./buttons { IconButton }
 import ./gap_words
-import ./words
 
 pub view Beats(play: OpenPlay, scene: Scene) {
   var is_adding = false
@@ -55,7 +54,7 @@ pub view Beats(play: OpenPlay, scene: Scene) {
         class="beats"
         items={@shown}
         id={beat => beat.id}
-        name={beat => words.beat(play.script, beat)}
+        name={beat => play.script.describe(beat)}
         label="Moments"
         by_handle_only
         on.move={Server.beats.move(play.id, scene.id, value.id, value.before)}
@@ -78,7 +77,7 @@ pub view Beats(play: OpenPlay, scene: Scene) {
 }
 
 view BeatRow(play: OpenPlay, scene: Scene, beat: Beat, gap: Gap?) {
-  live sentence = words.beat(play.script, beat)
+  live sentence = play.script.describe(beat)
   live decision = calls.deciding_on(beat)
   var is_editing = false
 

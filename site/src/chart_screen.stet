@@ -9,7 +9,6 @@ import ./buttons { OrderSwitch }
 import ./lanes { Mark }
 import ./outline
 import ./play_layout { PlayLayout }
-import ./words
 
 view ChartScreen(
   play_id: Text,
@@ -39,7 +38,7 @@ view ChartScreen(
         selected={id}
         on.select={@secret = Int(value)}
       >
-        view label(other) { {@play.script.secret(other)?.title else ""} }
+        view label(other) { {@play.script.title_of(other)} }
       </tabs.Tabs>
       <tabs.Panel id="secrets">
         <Chart play={@play} secret={id} order={@order}/>
@@ -62,7 +61,7 @@ view Chart(play: OpenPlay, secret: SecretId, order: Order) {
   live drawn = lanes.for_secret(@script, secret, order)
   live rows = List.filled_by(@drawn.size, index => LaneRow {
     index,
-    name: @drawn[index].who.map(who => words.name(@script, who)) else "The audience",
+    name: @drawn[index].who.map(who => @script.name_of(who)) else "The audience",
   })
 
   // A scene's column is named by its place.
@@ -74,7 +73,7 @@ view Chart(play: OpenPlay, secret: SecretId, order: Order) {
 
   <data_table.Table
     table={@table}
-    label="Who knows {words.secret(@script, secret)}"
+    label="Who knows “{@script.title_of(secret)}”"
     cards={false}
     class="chart pin-first"
   >

@@ -7,7 +7,6 @@ import ../../src/plays { OpenPlay }
 import ./buttons { OrderSwitch }
 import ./gap_words
 import ./outline
-import ./words
 
 pub view GapList(play: OpenPlay, story: Story, found: [Gap], edit order: Order) {
   live sorted = found.sorted_by(gap => outline.place(play.script, @order, gap.scene_id))
@@ -43,7 +42,7 @@ view GapCard(play: OpenPlay, story: Story, gap: Gap) {
     <a class="where" href={outline.address(play.id, gap.scene_id)}>
       {outline.label(play.script, gap.scene_id)}
     </a>
-    <h3>{words.beat(play.script, gap.beat)}</h3>
+    <h3>{play.script.describe(gap.beat)}</h3>
     <p class="why">{gap_words.why(play.script, story, gap)}</p>
   </li>
 }

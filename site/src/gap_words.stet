@@ -3,11 +3,10 @@ import ../../share/gaps { Gap }
 import ../../share/knowledge { Story }
 import ../../share/script { Script }
 import ./outline
-import ./words
 
 // Points at the two usual mends, which are to move a scene and to bring someone into one.
 pub fn why(script: Script, story: Story, gap: Gap) -> Text {
-  who = words.name(script, gap.who)
+  who = script.name_of(gap.who)
   learns = match story.learning(gap.who, gap.beat.secret) {
     :at(point) if point == gap.point => "{who} hasn't learned it, so can't tell it."
     :at(point) if point.scene == gap.point.scene => "{who} only learns it later in this scene."

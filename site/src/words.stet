@@ -1,5 +1,4 @@
 // Sentences and phrases that several screens use.
-import ../../share/script { Beat, CharacterId, Script, SecretId }
 
 pub fn joined(names: [Text], if_none: Str = "") -> Text {
   last = names.last() else return if_none
@@ -23,17 +22,3 @@ pub fn ordinal(number: Int) -> Text {
 }
 
 expect [1, 2, 3, 4, 12, 21, 113].map(ordinal).join(" ") == "1st 2nd 3rd 4th 12th 21st 113th"
-
-pub fn name(script: Script, id: CharacterId) -> Text {
-  script.character(id)?.name else panic("a script only mentions its own characters")
-}
-
-pub fn secret(script: Script, id: SecretId) -> Text {
-  "“{script.secret(id)?.title else panic("a script only mentions its own secrets")}”"
-}
-
-pub fn beat(script: Script, shown: Beat) -> Text {
-  what = secret(script, shown.secret)
-  who = name(script, shown.character else return "{what} comes to light")
-  if shown.kind is :revealed { "{who} reveals {what}" } else { "{who} acts on {what}" }
-}
