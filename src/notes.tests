@@ -1,5 +1,6 @@
-import calls { Edit }
+import calls { Edit, Seen }
 import tasks
+import test_tabs { becomes_true, css }
 import server/scenarios { kill, start }
 import ../share/details { BeatDetails }
 import ../share/script { Order }
@@ -86,5 +87,72 @@ test "only its author withdraws a note, which stays if they leave" with scenario
     bo.client.send(Server.advisers.leave(bo.id))
     expect ann.notes().map(note => "{note.author}: {note.text}") == ["bo: Second"]
     expect bo.note_on(gap, "Third") fails e and e.kind is :not_found
+  })
+}
+
+// ## Through the page
+
+const ring = "Nora acts on “Tom is Walter's son”"
+
+test "an adviser's note shows on its gap, and follows its scene when that's moved"
+    with scenarios, test_tabs {
+  play(() => {
+    ann = sample_play("ann")
+    (his, hers) = (ann.adviser("bo").open_tab(), ann.open_tab())
+    his.click("Add a note: {ring}")
+    his.type("Your note", "Agnes hasn't told her yet.")
+    his.click("Leave note")
+    expect becomes_true(5s, () => hers.count(css(".note")) == 1)
+    expect hers.texts(css(".gap:first-child .note p")) == ["Agnes hasn't told her yet."]
+    expect hers.count(css(".note button")) == 0
+    expect hers.texts(css(".story li:nth-child(5) .note-count")) == ["1"]
+
+    hers.click("Notes")
+    expect hers.texts(css("main h2")) == ["Scene 4 · The Slipway"] and hers.is_visible("Open gap")
+    ann.move(:performance, "The Slipway", before: "The Wake")
+    ann.move(:story, "The Slipway", before: "Ashes")
+    expect becomes_true(5s, () => hers.is_visible("Gap closed"))
+    expect hers.texts(css("main h2")) == ["Scene 1 · The Slipway"]
+
+    hers.click("Add a note: {ring}")
+    hers.type("Your note", "She has now.")
+    hers.click("Leave note")
+    expect hers.texts(css(".note b")) == ["bo", "ann"]
+    hers.click("Withdraw this note")
+    hers.click("Withdraw")
+    expect hers.texts(css(".note p")) == ["Agnes hasn't told her yet."]
+  })
+}
+
+test "a note is kept if its gap closes while it's being written" with scenarios, test_tabs {
+  play(() => {
+    ann = sample_play("ann")
+    his = ann.adviser("bo").open_tab()
+    his.click("Add a note: {ring}")
+    his.type("Your note", "How does she know?")
+    ann.move(:story, "The Linen Room", before: "The Slipway")
+    expect becomes_true(5s, () => his.count(css(".gap")) == 2)
+    his.click("Leave note")
+    expect ann.notes().map(note => note.text) == ["How does she know?"]
+  })
+}
+
+test "a scene keeps the words of a moment that has gone, and takes notes of its own"
+    with scenarios, test_tabs {
+  play(() => {
+    ann = sample_play("ann")
+    (bo, gap) = (ann.adviser("bo"), ann.gaps()[0])
+    bo.note_on(gap, "How does she know?")
+    ann.client.send(Server.beats.remove(ann.id, gap.scene_id, Seen.of(gap.beat)))
+
+    his = bo.open_scene("The Slipway")
+    his.click("Add a note: The Slipway, as a whole")
+    his.type("Your note", "This could be shorter.")
+    his.click("Leave note")
+    expect his.texts(css(".thread h3"))
+      == ["Tom acts on “The boatyard is mortgaged”", ring, "The Slipway, as a whole"]
+    expect his.texts(css(".thread .badge")) == ["Open gap", "Moment changed or removed"]
+    expect his.texts(css(".thread:nth-child(2) .note p")) == ["How does she know?"]
+    expect his.texts(css(".thread:nth-child(3) .note p")) == ["This could be shorter."]
   })
 }

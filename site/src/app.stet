@@ -9,6 +9,7 @@ import ./board_screen
 import ./cast_screen
 import ./chart_screen
 import ./company_screen
+import ./notes_screen
 import ./people_screen
 import ./plays_screen
 import ./reset_screens

@@ -13,7 +13,7 @@ import ./beat_forms { BeatEditor, NewBeatDialog }
 import ./buttons { IconButton }
 import ./gap_words
 
-pub view Beats(play: OpenPlay, scene: Scene) {
+pub view Beats(play: OpenPlay, scene: Scene, found: [Gap]) {
   var is_adding = false
 
   // A move shows at once, and goes back by itself if it can't be saved.
@@ -26,11 +26,6 @@ pub view Beats(play: OpenPlay, scene: Scene) {
 
     moved.beats
   }
-
-  live gaps_here = Map.of(
-    gaps.find(Story(play.script)).filter(gap => gap.scene_id == scene.id),
-    gap => (gap.beat.id, gap),
-  )
 
   <section class="stack">
     <header class="row">
@@ -60,13 +55,13 @@ pub view Beats(play: OpenPlay, scene: Scene) {
         on.move={Server.beats.move(play.id, scene.id, value.id, value.before)}
       >
         view row(beat) {
-          <BeatRow play={play} scene={scene} beat={beat} gap={@gaps_here.get(beat.id)}/>
+          <BeatRow play={play} scene={scene} beat={beat} found={found}/>
         }
       </Sortable>
     } else {
       <ol class="beats" aria-label="Moments">
         for beat in @shown {
-          <li><BeatRow play={play} scene={scene} beat={beat} gap={@gaps_here.get(beat.id)}/></li>
+          <li><BeatRow play={play} scene={scene} beat={beat} found={found}/></li>
         }
       </ol>
     }
@@ -76,7 +71,8 @@ pub view Beats(play: OpenPlay, scene: Scene) {
   </section>
 }
 
-view BeatRow(play: OpenPlay, scene: Scene, beat: Beat, gap: Gap?) {
+view BeatRow(play: OpenPlay, scene: Scene, beat: Beat, found: [Gap]) {
+  live gap = found.first_where(it => it.beat.id == beat.id)
   live sentence = play.script.describe(beat)
   live decision = calls.deciding_on(beat)
   var is_editing = false
@@ -88,13 +84,13 @@ view BeatRow(play: OpenPlay, scene: Scene, beat: Beat, gap: Gap?) {
     }
   }
 
-  <div class="beat" class.has-gap={gap is not none}>
+  <div class="beat" class.has-gap={@gap is not none}>
     <Icon name={if beat.kind is :revealed { icons.megaphone } else { icons.footprints }}/>
     <div>
       <b>{@sentence}</b>
       if not beat.description.is_blank() { <p class="muted">{beat.description}</p> }
-      if gap is some(found) {
-        why = gap_words.why(play.script, Story(play.script), found)
+      if @gap is some(gap) {
+        why = gap_words.why(play.script, Story(play.script), gap)
         <p class="why"><span class="badge danger">"Gap"</span> " {why}"</p>
       }
     </div>

@@ -6,10 +6,12 @@ import ../../share/script { Order }
 import ../../src/plays { OpenPlay }
 import ./buttons { OrderSwitch }
 import ./gap_words
+import ./note_views { NoteButton, NoteDialog, NoteList, Subject }
 import ./outline
 
 pub view GapList(play: OpenPlay, story: Story, found: [Gap], edit order: Order) {
   live sorted = found.sorted_by(gap => outline.place(play.script, @order, gap.scene_id))
+  var writing: Subject? = none
 
   <section class="gaps stack" aria-label="Gaps">
     <header class="row">
@@ -31,18 +33,28 @@ pub view GapList(play: OpenPlay, story: Story, found: [Gap], edit order: Order) 
     }
     <ol>
       for gap in @sorted key gap.beat.id {
-        <GapCard play={play} story={story} gap={gap}/>
+        <GapCard play={play} story={story} gap={gap} on.note={@writing = value}/>
       }
     </ol>
+    if @writing is some(subject) {
+      <NoteDialog play_id={play.id} subject={subject} on.close={@writing = none}/>
+    }
   </section>
 }
 
-view GapCard(play: OpenPlay, story: Story, gap: Gap) {
+view GapCard(play: OpenPlay, story: Story, gap: Gap, on.note: Subject) {
+  live words = play.script.describe(gap.beat)
+
   <li class="gap">
     <a class="where" href={outline.address(play.id, gap.scene_id)}>
       {outline.label(play.script, gap.scene_id)}
     </a>
-    <h3>{play.script.describe(gap.beat)}</h3>
+    <h3>{@words}</h3>
     <p class="why">{gap_words.why(play.script, story, gap)}</p>
+    <NoteList play_id={play.id} shown={play.notes.filter(note => note.topic?.gap == gap.key())}/>
+    <NoteButton
+      subject={Subject { scene_id: gap.scene_id, gap: gap.key(), words: @words }}
+      on.choose={on.note(value)}
+    />
   </li>
 }

@@ -35,6 +35,13 @@ pub view PlayLayout(play_id: Text, children: view()) at "/plays/{play_id}" in La
         <Section href="/plays/{play_id}/audience" icon={icons.eye} is_open={@section == "audience"}>
           "Audience"
         </Section>
+        <Section
+          href="/plays/{play_id}/notes"
+          icon={icons.messages_square}
+          is_open={@section == "notes"}
+        >
+          "Notes"
+        </Section>
         <Section href="/plays/{play_id}/cast" icon={icons.users} is_open={@section == "cast"}>
           "Cast & secrets"
         </Section>

@@ -1,24 +1,32 @@
 // One scene, with who is in it and what happens.
 import icons { Icon }
+import ../../share/gaps
+import ../../share/knowledge { Story }
 import ../../share/script { Scene, SceneId, Script }
 import ../../src/plays { OpenPlay }
 import ./beat_list { Beats }
 import ./outline
 import ./play_layout { PlayLayout }
 import ./scene_forms { SceneEditor }
+import ./scene_notes { SceneNotes }
 import ./scene_opening { Opening }
 import ./words
 
 view SceneScreen(play_id: Text, id: Int) at "/plays/{play_id}/scenes/{id}" in PlayLayout {
   live play = await Server.plays.open(play_id)
+  live found = gaps.find(Story(@play.script))
 
   <main class="flow">
     if @play.script.scene(SceneId(id)) is some(scene) {
       <title>"{scene.title} · {@play.script.title}"</title>
       <Neighbors play={@play} id={scene.id}/>
       <SceneHeader play={@play} scene={scene}/>
-      <Beats play={@play} scene={scene}/>
+      <Beats play={@play} scene={scene} found={@found}/>
       if not @play.script.secrets.is_empty() { <Opening script={@play.script} scene={scene}/> }
+      <section class="stack">
+        <h2>"Notes"</h2>
+        <SceneNotes play={@play} scene={scene} found={@found}/>
+      </section>
     } else {
       <h1>"That scene has been deleted."</h1>
       <a href="/plays/{play_id}">"Go to the scenes"</a>

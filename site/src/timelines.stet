@@ -1,4 +1,5 @@
 // The two lists of scenes, and the threads that join a scene's places in them.
+import icons { Icon }
 import extra/sortable
 import ../../share/gaps { Gap }
 import ../../share/script { Order, Scene, SceneId, Script }
@@ -37,6 +38,7 @@ pub view Timeline(
 view Tile(play: OpenPlay, found: [Gap], order: Order, scene: Scene) {
   live is_flashback = outline.is_flashback(play.script, scene.id)
   live gap_count = found.count(gap => gap.scene_id == scene.id)
+  live note_count = play.notes.count(note => note.scene_id == scene.id)
 
   <div class="tile">
     <span class="scene-number" class.flashback={@is_flashback}>
@@ -53,6 +55,12 @@ view Tile(play: OpenPlay, found: [Gap], order: Order, scene: Scene) {
         }
       </small>
     </div>
+    if @note_count > 0 {
+      <span class="note-count" role="img" aria-label={@note_count.with_noun("note", "notes")}>
+        <Icon name={icons.message_square}/>
+        {@note_count}
+      </span>
+    }
     if @gap_count > 0 {
       <span class="badge danger">{@gap_count.with_noun("gap", "gaps")}</span>
     }

@@ -1,0 +1,65 @@
+// One scene's notes, gathered by the gap that they're about.
+import ../../share/gaps { Gap, GapKey }
+import ../../share/script { Scene }
+import ../../src/notes { ShownNote }
+import ../../src/plays { OpenPlay }
+import ./note_views { NoteButton, NoteDialog, NoteList, Subject }
+
+table Standing | label: Str                  | tone: Literal {
+  open         | "Open gap"                  | "danger"
+  closed       | "Gap closed"                | "success"
+  gone         | "Moment changed or removed" | "muted"
+}
+
+// The thread about the scene as a whole has no standing.
+data Thread { subject: Subject, standing: Standing?, notes: List<ShownNote> }
+
+// There's one for each gap that's open or has notes, and then one for the scene.
+fn threads(play: OpenPlay, scene: Scene, found: [Gap]) -> List<Thread> {
+  here = play.notes.filter(note => note.scene_id == scene.id)
+  open = found.filter(gap => gap.scene_id == scene.id)
+
+  var subjects = Map<GapKey, Text>()
+  for gap in open { subjects[gap.key()] = play.script.describe(gap.beat) }
+  for topic in here.filter_map(note => note.topic) {
+    beat = scene.beats.first_where(it => topic.gap.is_about(it))
+    subjects[topic.gap] = beat.map(it => play.script.describe(it)) else topic.words
+  }
+
+  on_gaps = subjects.map((key, words) => Thread {
+    subject: Subject { scene_id: scene.id, gap: key, words },
+    standing: standing(scene, open, key),
+    notes: here.filter(note => note.topic?.gap == key),
+  })
+
+  whole = Subject { scene_id: scene.id, gap: none, words: "{scene.title}, as a whole" }
+  on_gaps + [Thread { subject: whole, standing: none, notes: here.filter(it => it.topic is none) }]
+}
+
+fn standing(scene: Scene, open: [Gap], key: GapKey) -> Standing {
+  if open.any(gap => gap.key() == key) { return :open }
+  if scene.beats.any(beat => key.is_about(beat)) { :closed } else { :gone }
+}
+
+pub view SceneNotes(play: OpenPlay, scene: Scene, found: [Gap], only_written: Bool = false) {
+  live shown = threads(play, scene, found).filter(it => not only_written or not it.notes.is_empty())
+  var writing: Subject? = none
+
+  <div class="threads-of-notes">
+    for thread in @shown key thread.subject.gap {
+      <div class="thread">
+        <div class="row">
+          <h3>{thread.subject.words}</h3>
+          if thread.standing is some(now) { <span class="badge {now.tone}">{now.label}</span> }
+        </div>
+        <NoteList play_id={play.id} shown={thread.notes}/>
+        if thread.standing != :gone {
+          <NoteButton subject={thread.subject} on.choose={@writing = value}/>
+        }
+      </div>
+    }
+    if @writing is some(subject) {
+      <NoteDialog play_id={play.id} subject={subject} on.close={@writing = none}/>
+    }
+  </div>
+}
