@@ -39,3 +39,15 @@ The brief is silent on these. Each says what the app does today.
 12. A note stays with its scene through any move, and nobody can reword it.
 13. Only the playwright and her advisers write notes, each in their own name.
 14. A note only goes when its author withdraws it, or its scene or its play is deleted.
+
+## Other rules that a user would notice
+- A scene goes by its number in the performance, in every list. It's called a flashback if the audience has already seen a scene that happens later.
+- A new scene comes last in both orders, and a new moment last in its scene.
+- A scene that's cut has no number, and counts for nothing in the gaps and the chart. It keeps its notes, and goes back to its old places if it's restored.
+- Only a cut scene can be deleted. Its notes go with it, so that's refused if one has come since the playwright last looked.
+- A character or a secret can't be removed while a moment uses it, even in a cut scene. Nor can a character be taken out of a scene where they have a moment.
+- No two characters of a play have the same name, and no two secrets the same words, ignoring case.
+- A note can be about a gap or a whole scene. It's still accepted if its gap has just closed, but not if that moment has been removed, or given to another character or secret.
+- An adviser's notes stay when they leave or are removed.
+- An invitation sends no email. It waits for whoever signs in with that address, until it's answered or withdrawn.
+- A playwright can have 50 plays. A play can have 40 characters, 40 secrets, 120 scenes of 20 moments each, 12 advisers and invitations, and 300 notes from each person.

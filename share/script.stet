@@ -54,6 +54,7 @@ pub table Order | label: Str {
 }
 
 // The order of `scenes` means nothing. Each has one place in `performance` and one in `story`.
+// A scene that's `cut` keeps those places, and its notes, but counts for nothing.
 pub data Script {
   title: Title,
   characters: List<Character> = [],
@@ -61,6 +62,7 @@ pub data Script {
   scenes: List<Scene> = [],
   performance: List<SceneId> = [],
   story: List<SceneId> = [],
+  cut: List<SceneId> = [],
   last_id: Int = 0,
 }
 
@@ -92,7 +94,11 @@ pub fn Script.ids_in(self, order: Order) -> [SceneId] {
   }
 }
 
-pub fn Script.scenes_in(self, order: Order) -> List<Scene> { arranged(@scenes, @ids_in(order)) }
+// These two leave out the scenes that are cut.
+pub fn Script.playing_in(self, order: Order) -> List<SceneId> { without(@ids_in(order), @cut) }
+pub fn Script.scenes_in(self, order: Order) -> List<Scene> { arranged(@scenes, @playing_in(order)) }
+
+fn without(ids: [SceneId], cut: [SceneId]) -> List<SceneId> { ids.filter(id => not cut.has(id)) }
 
 fn arranged(scenes: [Scene], ids: [SceneId]) -> List<Scene> {
   ids.filter_map(id => scenes.first_where(scene => scene.id == id))

@@ -1,5 +1,5 @@
 // The playwright's changes to her scenes.
-import calls { Edit }
+import calls { Edit, Seen }
 import server/backend { User }
 import ../share/details { SceneDetails }
 import ../share/moves
@@ -55,6 +55,40 @@ export mutation move(
 
     moves.move_scene(edit script, order, id, before)
   })
+}
+
+export mutation set_cut(user: User, edit db: State, play_id: Text, id: SceneId, is_cut: Bool) {
+  access.revise(edit db, user, play_id, (edit script) => {
+    _ = lookups.scene_index(script, id)
+    script.cut.retain(other => other != id)
+    if is_cut { script.cut.push(id) }
+  })
+}
+
+// All that goes when a scene is deleted, so that she can't delete a note that she hasn't been
+// shown.
+pub data Deletion { scene: Scene, note_ids: List<Text> }
+
+export mutation delete(user: User, edit db: State, play_id: Text, seen: Seen<Deletion>) {
+  id = seen.value.scene.id
+  note_keys = db.notes.all().under((play_id, Int(id))).keys()
+  access.revise(edit db, user, play_id, (edit script) => {
+    scene = script.scenes[lookups.scene_index(script, id)]
+    if not script.cut.has(id) {
+      fail calls.invalid("That scene is in the play. Cut it first.")
+    }
+
+    seen.check_unchanged(Deletion { scene, note_ids: note_keys.map(key => key.2) })
+    script.scenes.retain(other => other.id != id)
+    script.performance.retain(other => other != id)
+    script.story.retain(other => other != id)
+    script.cut.retain(other => other != id)
+    prove every other in script.scenes { other.id != id }
+  })
+
+  prove every key in note_keys { key.0 == play_id and key.1 == Int(id) }
+  prove not db.has_scene(play_id, Int(id))  // That's what lets its notes go.
+  for key in note_keys { db.notes.remove(key) }
 }
 
 fn with_details(script: Script, scene: Scene, details: SceneDetails) -> Scene {

@@ -6,6 +6,7 @@ pub fn mentions_only_its_own(script: Script) -> Bool {
   script.secrets.all(secret => are_in_cast(script, secret.holders))
     and script.scenes.all(scene => are_in_cast(script, scene.present))
     and script.scenes.all(scene => scene.beats.all(beat => has_secret(script, beat.secret)))
+    and script.cut.all(id => script.scenes.any(scene => scene.id == id))
 }
 
 pub fn has_each_actor_present(script: Script) -> Bool {

@@ -214,7 +214,8 @@ pub State is saved_state.Stored {
   }
 }
 
-// The rules look inside private rows by these functions, which no query can reach.
+// The rules look inside private rows by these functions, and a claim in main.stet keeps
+// queries from calling them.
 
 fn is_author(play_id: Str, stored: Private<Note>, user_id: Str) -> Bool {
   stored.read(private_rows.read_as(play_id))?.author_id == user_id
@@ -226,4 +227,8 @@ fn State.scene_ids(self, play_id: Str) -> List<Int> {
   script.scenes.map(scene => Int(scene.id))
 }
 
-fn State.has_scene(self, play_id: Str, scene_id: Int) -> Bool { @scene_ids(play_id).has(scene_id) }
+pub fn State.has_scene(self, play_id: Str, scene_id: Int) -> Bool {
+  stored = @scripts.get(play_id) else return false
+  script = stored.read(private_rows.read_as(play_id)) else return false
+  script.scenes.any(scene => Int(scene.id) == scene_id)
+}

@@ -8,6 +8,7 @@ import ../../share/moves
 import ../../share/script { Order, SceneId, Script }
 import ../../src/plays { OpenPlay }
 import ../../src/scenes
+import ./cutting { CutScenes }
 import ./gap_list { GapList }
 import ./gap_words
 import ./play_layout { PlayLayout }
@@ -77,7 +78,7 @@ view BoardScreen(play_id: Text, edit gaps_by: Order = :story) at "/plays/{play_i
         </button>
       }
     </header>
-    if @script.performance.is_empty() {
+    if @story.scenes.is_empty() {
       <div class="empty">
         <Icon name={icons.theater}/>
         <h2>"No scenes yet"</h2>
@@ -101,6 +102,7 @@ view BoardScreen(play_id: Text, edit gaps_by: Order = :story) at "/plays/{play_i
         </aside>
       </div>
     }
+    if not @script.cut.is_empty() { <CutScenes play={@play}/> }
     if @is_adding {
       <NewSceneDialog play={@play} on.close={@is_adding = false}/>
     }

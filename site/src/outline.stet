@@ -5,18 +5,19 @@ pub fn address(play_id: Str, id: SceneId) -> Href { "/plays/{play_id}/scenes/{In
 
 // This counts from 1.
 pub fn place(script: Script, order: Order, id: SceneId) -> Int {
-  (script.ids_in(order).find(id) else panic("every scene has a place")) + 1
+  (script.playing_in(order).find(id) else panic("a scene that isn't cut has a place")) + 1
 }
 
 // A scene goes by its number in the performance, in whichever order it's being shown.
 pub fn number(script: Script, id: SceneId) -> Int { place(script, :performance, id) }
 
 pub fn label(script: Script, id: SceneId) -> Text {
-  "Scene {number(script, id)} · {script.scene(id)?.title else panic("it has a number")}"
+  title = script.scene(id)?.title else panic("it's one of the script's scenes")
+  if script.cut.has(id) { "Cut · {title}" } else { "Scene {number(script, id)} · {title}" }
 }
 
 // Whether the audience has already seen a scene that happens later than this one.
 pub fn is_flashback(script: Script, id: SceneId) -> Bool {
-  seen = script.performance[..number(script, id) - 1]
-  script.story[place(script, :story, id)..].any(later => seen.has(later))
+  seen = script.playing_in(:performance)[..number(script, id) - 1]
+  script.playing_in(:story)[place(script, :story, id)..].any(later => seen.has(later))
 }

@@ -1,6 +1,6 @@
 // One scene's notes, gathered by the gap that they're about.
 import ../../share/gaps { Gap, GapKey }
-import ../../share/script { Scene }
+import ../../share/script { Scene, Script }
 import ../../src/notes { ShownNote }
 import ../../src/plays { OpenPlay }
 import ./note_views { NoteButton, NoteDialog, NoteList, Subject }
@@ -8,6 +8,7 @@ import ./note_views { NoteButton, NoteDialog, NoteList, Subject }
 table Standing | label: Str                  | tone: Literal {
   open         | "Open gap"                  | "danger"
   closed       | "Gap closed"                | "success"
+  cut          | "Scene cut"                 | "muted"
   gone         | "Moment changed or removed" | "muted"
 }
 
@@ -28,7 +29,7 @@ fn threads(play: OpenPlay, scene: Scene, found: [Gap]) -> List<Thread> {
 
   on_gaps = subjects.map((key, words) => Thread {
     subject: Subject { scene_id: scene.id, gap: key, words },
-    standing: standing(scene, open, key),
+    standing: standing(play.script, scene, open, key),
     notes: here.filter(note => note.topic?.gap == key),
   })
 
@@ -36,9 +37,10 @@ fn threads(play: OpenPlay, scene: Scene, found: [Gap]) -> List<Thread> {
   on_gaps + [Thread { subject: whole, standing: none, notes: here.filter(it => it.topic is none) }]
 }
 
-fn standing(scene: Scene, open: [Gap], key: GapKey) -> Standing {
+fn standing(script: Script, scene: Scene, open: [Gap], key: GapKey) -> Standing {
   if open.any(gap => gap.key() == key) { return :open }
-  if scene.beats.any(beat => key.is_about(beat)) { :closed } else { :gone }
+  if not scene.beats.any(beat => key.is_about(beat)) { return :gone }
+  if script.cut.has(scene.id) { :cut } else { :closed }
 }
 
 pub view SceneNotes(play: OpenPlay, scene: Scene, found: [Gap], only_written: Bool = false) {

@@ -5,6 +5,7 @@ import ../../share/knowledge { Story }
 import ../../share/script { Scene, SceneId, Script }
 import ../../src/plays { OpenPlay }
 import ./beat_list { Beats }
+import ./cutting { CutButton, CutNotice }
 import ./outline
 import ./play_layout { PlayLayout }
 import ./scene_forms { SceneEditor }
@@ -18,11 +19,15 @@ view SceneScreen(play_id: Text, id: Int) at "/plays/{play_id}/scenes/{id}" in Pl
 
   <main class="flow">
     if @play.script.scene(SceneId(id)) is some(scene) {
+      is_cut = @play.script.cut.has(scene.id)
       <title>"{scene.title} · {@play.script.title}"</title>
       <Neighbors play={@play} id={scene.id}/>
       <SceneHeader play={@play} scene={scene}/>
+      if is_cut { <CutNotice play={@play} scene={scene}/> }
       <Beats play={@play} scene={scene} found={@found}/>
-      if not @play.script.secrets.is_empty() { <Opening script={@play.script} scene={scene}/> }
+      if not is_cut and not @play.script.secrets.is_empty() {
+        <Opening script={@play.script} scene={scene}/>
+      }
       <section class="stack">
         <h2>"Notes"</h2>
         <SceneNotes play={@play} scene={scene} found={@found}/>
@@ -64,6 +69,7 @@ view SceneHeader(play: OpenPlay, scene: Scene) {
       <p class="places">{places(play.script, scene)}</p>
     </hgroup>
     if play.is_playwright {
+      if not play.script.cut.has(scene.id) { <CutButton play={play} id={scene.id}/> }
       <button on.click={@is_editing = true}><Icon name={icons.pencil}/>"Edit scene"</button>
     }
   </header>
@@ -80,6 +86,7 @@ view SceneHeader(play: OpenPlay, scene: Scene) {
 }
 
 fn places(script: Script, scene: Scene) -> Text {
+  if script.cut.has(scene.id) { return "Cut from the play" }
   in_story = words.ordinal(outline.place(script, :story, scene.id))
   text = "Scene {outline.number(script, scene.id)} · {in_story} in story time"
   if scene.when.is_blank() { text } else { "{text} · {scene.when}" }
