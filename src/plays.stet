@@ -1,5 +1,5 @@
-// Starting plays, listing them and opening them.
-import calls
+// Plays as a whole: starting, listing, opening, renaming and deleting them.
+import calls { Edit, Seen }
 import server/backend { Tx, User }
 import server/private_rows { Private }
 import ../share/gaps
@@ -77,4 +77,20 @@ fn add_play(user: User, edit db: State, edit tx: Tx, take script: Script) -> Tex
   db.plays.insert(id, Play { playwright_id: user.id })
   db.scripts.insert(id, Private(id, script))
   id
+}
+
+export mutation rename(user: User, edit db: State, play_id: Text, title: Edit<Title>) -> Title {
+  access.revise(edit db, user, play_id, (edit script) => {
+    script.title = title.over(script.title)
+    script.title
+  })
+}
+
+export mutation delete(user: User, edit db: State, play_id: Text, seen_title: Seen<Title>) {
+  seen_title.check_unchanged(access.playwrights_seat(db, user, play_id).script(db).title)
+  db.plays.remove(play_id)
+  db.scripts.remove(play_id)
+  _ = db.notes.remove_range(:under(play_id))
+  _ = db.advisers.remove_range(:under(play_id))
+  _ = db.invitations.remove_range(:under(play_id))
 }

@@ -1,6 +1,8 @@
 import test_tabs { css, open_tab }
 import server/scenarios { anonymous, kill }
 import ./account { join_by_form, joined }
+import ./advisers
+import ./desk { address, sample_play }
 import ./main { play }
 
 test "a play is started once, even if that's sent again after the server is killed" with scenarios {
@@ -50,5 +52,31 @@ test "anyone can try the sample, which is listed with its scenes and gaps"
     expect tab.title() == "Low Water"
     tab.visit("/")
     expect tab.texts(css(".playbill .row > *")) == ["8 scenes", "3 gaps"]
+  })
+}
+
+test "a playwright renames her play, and deletes it for everyone" with scenarios, test_tabs {
+  play(() => {
+    (ann, other) = (sample_play("ann"), sample_play("di"))
+    (bo, cy) = (ann.adviser("bo"), joined("cy"))
+    for desk in [copy bo, copy other] { desk.note_on(desk.gaps()[0], "How does she know?") }
+    ann.client.send(Server.advisers.invite(ann.id, address("cy")))
+
+    tab = ann.open_tab()
+    tab.click("More for this play")
+    tab.click("Rename the play")
+    tab.type("Title", "Spring Tide")
+    tab.click("Save")
+    expect bo.script().title == "Spring Tide"
+    expect ann.client.send(Server.plays.delete(ann.id, Seen.of("Low Water"))) fails e
+      and e.code == "changed_elsewhere"
+
+    tab.click("More for this play")
+    tab.click("Delete the play")
+    tab.click("Delete")
+    expect tab.is_visible("The stage is empty")
+    expect bo.client.send(Server.plays.list()).is_empty()
+    expect cy.send(Server.advisers.accept(ann.id)) fails e and e.kind is :not_found
+    expect other.notes().size == 1
   })
 }

@@ -12,6 +12,7 @@ import ./cutting { CutScenes }
 import ./gap_list { GapList }
 import ./gap_words
 import ./play_layout { PlayLayout }
+import ./play_menu { PlayMenu }
 import ./scene_forms { NewSceneDialog }
 import ./timelines { Threads, Timeline }
 
@@ -73,6 +74,7 @@ view BoardScreen(play_id: Text, edit gaps_by: Order = :story) at "/plays/{play_i
         }
       </hgroup>
       if @play.is_playwright {
+        <PlayMenu play={@play}/>
         <button class="primary" on.click={@is_adding = true}>
           <Icon name={icons.plus}/>"New scene"
         </button>
