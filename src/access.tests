@@ -1,11 +1,15 @@
+import calls { Seen }
 import server/access_test { Customer }
-import server/scenarios { TestClient, anonymous }
+import server/scenarios { Call, TestClient, anonymous }
 import server/two_worlds
 import ./account { joined, signed_in }
-import ./desk { Desk }
+import ./desk { address, Desk, sample_play }
+import ./every_change { Rehearsal }
 import ./main { play }
 import ./people { invited }
 import ./plays
+import ./advisers
+import ./notes
 
 // This fails if a user can see or change what's another's, or use what's only for staff. It finds
 // each export by itself.
@@ -32,6 +36,66 @@ test "only staff can tell what a member's email address is" with scenarios {
   })
 }
 
+test "nobody outside a play's company can tell what's in it, not even an admin" with scenarios {
+  set_time_limit(5m)
+  two_worlds.run(play, worlds => {
+    (ann, invitee) = (sample_play("ann"), joined("cy"))
+    (bo, scene) = (ann.adviser("bo"), ann.scene("Ashes").id)
+    ann.client.send(Server.advisers.invite(ann.id, address("cy")))
+    _ = worlds.secretly(
+      owner: ann.client,
+      outsiders: [joined("mal"), signed_in("admin"), anonymous()],
+      () => {
+        ann.move(:story, "The Linen Room", before: "The Slipway")
+        ann.add_secret("Walter is alive")
+        bo.client.post_call(Server.notes.add(ann.id, scene, none, "Give Nora the last word."))
+      },
+    )
+
+    expect invitee.send(Server.plays.open(ann.id)) fails e and e.kind is :not_found
+  })
+}
+
+test "an adviser can't tell who else has been invited" with scenarios {
+  set_time_limit(5m)
+  two_worlds.run(play, worlds => {
+    ann = sample_play("ann")
+    _ = worlds.secretly_either(
+      owner: ann.client,
+      outsiders: [ann.adviser("bo").client],
+      () => ann.client.post_call(Server.advisers.invite(ann.id, address("cy"))),
+      () => ann.client.post_call(Server.advisers.invite(ann.id, address("di"))),
+    )
+  })
+}
+
+test "every change that the page offers only the playwright is refused to everyone else"
+    with scenarios {
+  play(() => {
+    ann = sample_play("ann")
+    ann.client.send(Server.advisers.invite(ann.id, address("cy")))
+    _ = ann.adviser("di")
+    di_id = ann.client.send(Server.advisers.company(ann.id)).advisers[0].id
+    leaver = ann.adviser("ed").client
+    leaver.send(Server.advisers.leave(ann.id))
+    rehearsal = Rehearsal {
+      desk: ann,
+      word: "heron",
+      others: [
+        (ann.adviser("bo").client, :forbidden),
+        (joined("cy"), :not_found),
+        (leaver, :not_found),
+        (signed_in("admin"), :not_found),
+        (anonymous(), :signed_out),
+      ],
+    }
+
+    rehearsal.make_every_change()
+    rehearsal.send(Server.advisers.remove(ann.id, di_id))
+    rehearsal.send(Server.plays.delete(ann.id, Seen.of("The heron")))
+  })
+}
+
 // List what a lower role may use after `except`, so that a route that's added later is refused too.
 const only_for_admins = """
   /_calls/people/* except /_calls/people/list /_calls/people/invite /_calls/people/withdraw
@@ -45,19 +109,30 @@ fn set_up_users(name: Str) -> Customer {
   expect signed_out.post("/_calls/sign_out", "").status() == 204
   ((clerk, _), (leaver, leaver_id)) =
     (invited("clerk-{name}", :staff), invited("left-{name}", :staff))
-  write_a_play(user, name)
+  adviser = write_a_play(user, name)
   Customer {
     people: [user],
-    staff: [copy admin, copy clerk],  // They may see every user's data.
+    staff: [copy admin, copy clerk],  // They may see every account, but no play.
     staff_only: ["/_calls/people/*"],
     refused: [(signed_out, "/_calls/account/my_name"), (clerk, only_for_admins)],
-    leavers: [(leaver, admin.new_call(Server.people.set_disabled(leaver_id, true)))],
+    leavers: [(leaver, admin.new_call(Server.people.set_disabled(leaver_id, true))), adviser],
   }
 }
 
-// The test spots a leak by finding `name` in someone else's reply.
-fn write_a_play(client: TestClient, name: Str) {
-  desk = Desk { client, id: client.send(Server.plays.start("The {name}")) }
-  desk.add_characters(["Old {name}", "Young {name}"])
-  desk.add_secret("The {name}'s will", holders: ["Old {name}"])
+// The test spots a leak by finding `name` in someone else's reply. Returns one of the play's
+// advisers, and the call that would remove them.
+fn write_a_play(client: TestClient, name: Str) -> (TestClient, Call) {
+  desk = Desk { client, id: client.send(Server.plays.start_sample()) }
+  Rehearsal { desk, word: name }.make_every_change()
+
+  adviser = desk.adviser("adviser-{name}")
+  for text in ["First for {name}", "Second for {name}"] { desk.note_on(desk.gaps()[0], text) }
+  note = copy desk.notes()[0]
+  client.send(Server.notes.withdraw(desk.id, note.scene_id, note.id))
+
+  friend = joined("friend-{name}")
+  friend.send(Server.advisers.invite(friend.send(Server.plays.start("For {name}")), address(name)))
+
+  adviser_id = client.send(Server.advisers.company(desk.id)).advisers[0].id
+  (adviser.client, client.new_call(Server.advisers.remove(desk.id, adviser_id)))
 }

@@ -52,6 +52,7 @@ export mutation withdraw_invitation(user: User, edit db: State, play_id: Text, a
 // Their notes stay.
 export mutation remove(user: User, edit db: State, play_id: Text, adviser_id: Text) {
   _ = access.playwrights_seat(db, user, play_id)
+  if not db.advisers.has((play_id, adviser_id)) { fail calls.not_found("They've already left.") }
   db.advisers.remove((play_id, adviser_id))
 }
 

@@ -34,6 +34,8 @@ test "an adviser who is removed can't see the play" with scenarios {
     ann.client.send(Server.advisers.remove(ann.id, bo_id))
     expect bo.script() fails e and e.kind is :not_found
     expect bo.client.send(Server.plays.list()).is_empty()
+    expect ann.client.send(Server.advisers.remove(ann.id, bo_id)) fails e
+      and e.message == "They've already left."
   })
 }
 
