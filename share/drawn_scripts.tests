@@ -5,7 +5,14 @@ import ./script { Beat, BeatId, Character, CharacterId, Scene, SceneId, Script, 
 pub type Few = Int where 0 <= it <= 2
 
 pub data DrawnBeat { is_revealed: Bool, secret: Few, character: Few? }
-pub data DrawnScene { present: List<Few>, beats: List<DrawnBeat>, story_time: u8 }
+
+pub data DrawnScene {
+  present: List<Few>,
+  beats: List<DrawnBeat>,
+  story_time: u8,
+  is_cut: Bool = false,
+}
+
 pub data DrawnScript { scenes: List<DrawnScene>, held: List<(Few, Few)> }
 
 pub const cast: List<CharacterId> = [CharacterId(0), CharacterId(1), CharacterId(2)]
@@ -25,6 +32,7 @@ pub fn DrawnScript.script(self) -> Script {
     for beat in drawn.beats { add_beat(edit scene, BeatId(script.new_id()), beat) }
     script.scenes.push(scene)
     script.performance.push(SceneId(number))
+    if drawn.is_cut { script.cut.push(SceneId(number)) }
   }
 
   script.story = script.performance.sorted_by(id => @scenes[Int(id)].story_time)

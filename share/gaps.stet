@@ -70,5 +70,7 @@ spec fn is_done_up_to(story: Story, found: [Gap], now: Point) -> Bool {
 // However the scenes are staged, the characters have lived the same story.
 pub proof fn staging_changes_no_gap(script: Script, id: SceneId, before: SceneId?) {
   spec restaged = Script { ..script, performance: moves.moved(script.performance, id, before) }
-  claim find(Story(restaged)) == find(Story(script))
+  claim if Story.new(script) returns story {
+    if Story.new(restaged) returns restaged_story { find(restaged_story) == find(story) }
+  }
 }

@@ -9,6 +9,7 @@ fn gaps_by_living_it(script: Script) -> List<BeatId> {
   }
 
   for id in script.story {
+    if script.cut.has(id) { continue }
     scene = script.scenes[Int(id)]
     for beat in scene.beats {
       if beat.character is some(who) and not known.has((who, beat.secret)) { found.push(beat.id) }

@@ -101,7 +101,13 @@ pub fn Script.scenes_in(self, order: Order) -> List<Scene> { arranged(@scenes, @
 fn without(ids: [SceneId], cut: [SceneId]) -> List<SceneId> { ids.filter(id => not cut.has(id)) }
 
 fn arranged(scenes: [Scene], ids: [SceneId]) -> List<Scene> {
-  ids.filter_map(id => scenes.first_where(scene => scene.id == id))
+  claim result.size == ids.size
+  claim every i in 0..ids.size { result[i].id == ids[i] and scenes.has(result[i]) }
+
+  ids.map(
+    id => scenes.first_where(scene => scene.id == id)
+      else panic("an order only has the script's scenes")
+  )
 }
 
 // Returns the names in the order of the cast list.

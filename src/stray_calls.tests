@@ -1,0 +1,86 @@
+// Calls in any order, with ids that may be stale or of the wrong kind. A mutation that forgot to
+// refuse one would break a rule or panic, and get a 500.
+import calls { Edit, Seen }
+import server/scenarios { Reply }
+import ../share/details { BeatDetails, SceneDetails, SecretDetails }
+import ../share/script { BeatId, BeatKind, CharacterId, Order, SceneId, SecretId }
+import ./beats
+import ./characters
+import ./desk { Desk, sample_play }
+import ./main { play }
+import ./notes
+import ./plays
+import ./scenes
+import ./scenes { Deletion }
+import ./secrets
+
+// Each range has the sample's ids of that kind, and one or two that aren't.
+type Who = Int where 0 <= it <= 7
+type What = Int where 7 <= it <= 11
+type Where = Int where 10 <= it <= 18
+
+type Step =
+  | remove_character(Who)
+  | add_secret(List<Who>)
+  | remove_secret(What)
+  | recast(Where, List<Who>)
+  | move(Order, Where, Where?)
+  | cut(Where, Bool)
+  | cut_and_delete(Where)
+  | add_beat(Where, BeatKind, What, Who?)
+  | note(Where)
+
+fn Desk.attempt(self, step: Step) -> Reply? {
+  (script, id) = (@script(), copy @id)
+  match step {
+    :remove_character(who) => @client.post_call(
+      Server.characters.remove(id, Seen.of(copy try script.character(CharacterId(who))))
+    )
+    :add_secret(holders) => @client.post_call(Server.secrets.add(id, SecretDetails {
+      title: "Secret {script.last_id}",
+      holders: cast(holders),
+    }))
+    :remove_secret(what) =>
+      @client.post_call(Server.secrets.remove(id, Seen.of(copy try script.secret(SecretId(what)))))
+    :recast(scene, present) => {
+      was = SceneDetails(try script.scene(SceneId(scene)))
+      change = Edit.of(was, SceneDetails { ..was, present: cast(present) })
+      @client.post_call(Server.scenes.update(id, SceneId(scene), change))
+    }
+    :move(order, scene, before) => @client.post_call(
+      Server.scenes.move(id, order, SceneId(scene), before.map(it => SceneId(it)))
+    )
+    :cut(scene, is_cut) => @client.post_call(Server.scenes.set_cut(id, SceneId(scene), is_cut))
+    :cut_and_delete(number) => {
+      scene = copy try script.scene(SceneId(number))
+      note_ids = @notes().filter(note => note.scene_id == scene.id).map(note => note.id)
+      @client.send(Server.scenes.set_cut(id, scene.id, true))
+      @client.post_call(Server.scenes.delete(id, Seen.of(Deletion { scene, note_ids })))
+    }
+    :add_beat(scene, kind, what, who) => {
+      details = BeatDetails {
+        kind,
+        secret: SecretId(what),
+        character: who.map(it => CharacterId(it)),
+      }
+
+      @client.post_call(Server.beats.add(id, SceneId(scene), details))
+    }
+    :note(scene) => @client.post_call(Server.notes.add(id, SceneId(scene), none, "Hmm."))
+  }
+}
+
+fn cast(numbers: [Who]) -> List<CharacterId> { numbers.map(it => CharacterId(it)) }
+
+test "any run of changes is saved or refused in words" (steps: [Step; 30]) with scenarios {
+  set_time_limit(5m)
+  play(() => {
+    ann = sample_play("ann")
+    for step in steps {
+      reply = ann.attempt(step) else continue
+      expect reply.status() is 200 | 400 | 404
+    }
+
+    expect ann.client.send(Server.plays.list())[0].gap_count == ann.gaps().size
+  })
+}
