@@ -22,7 +22,8 @@ main { overflow-wrap: anywhere }
 .brand svg { color: var(--limelight) }
 .account-links a { display: flex; align-items: center; gap: .5rem; min-width: 0; color: inherit; text-decoration: none }
 .account-links a > .wide-only { overflow: hidden; text-overflow: ellipsis; white-space: nowrap }
-.play-title { padding: .75rem .5rem; overflow-wrap: anywhere }
+.all-plays { display: flex; align-items: center; gap: .3rem; padding-inline: .5rem; color: var(--muted-foreground); font-size: .85rem; text-decoration: none }
+.play-title { padding: 0 .5rem .5rem; overflow-wrap: anywhere }
 .play-title h2 { color: var(--limelight); font-size: 1.5rem; font-style: italic; line-height: 1.15 }
 main.full { max-width: none }
 
@@ -43,6 +44,8 @@ main.full { max-width: none }
 .sign-in-again > .row { order: -1 }
 .sign-in-again::backdrop { background: var(--background) }
 fieldset[name=code] { display: contents }
+
+.list > li:has(> .avatar) { align-items: center; gap: .75rem }
 
 /* Forms */
 .form-dialog { width: 34rem }

@@ -2,7 +2,7 @@
 import test_tabs { BrowserTab, css }
 import server/scenarios { wait }
 import ../share/script { Order }
-import ./desk { Desk, empty_play }
+import ./desk { Desk, empty_play, sample_play }
 import ./main { play }
 
 pub fn listed(tab: BrowserTab, order: Order) -> List<Text> {
@@ -86,5 +86,29 @@ test "a scene is added once, whatever the network does" with scenarios, test_tab
     tab.click("Add scene")
     wait(45s)
     expect ann.titles_in(:story) == ["Dawn"]
+  })
+}
+
+test "a scene is dragged by the mouse, and its thread meets its row" with scenarios, test_tabs {
+  play(() => {
+    ann = one_day()
+    tab = ann.open_tab()
+    tab.drag(css(".story li", showing: "Dusk"), css(".story li", showing: "Dawn"))
+    expect ann.titles_in(:story)[0] == "Dusk"
+
+    (rows, threads) = (tab.bounding_box(css(".story .tiles")), tab.bounding_box(css(".threads")))
+    expect (rows.y - threads.y).abs() < 1.0 and (rows.height - threads.height).abs() < 1.0
+  })
+}
+
+test "no screen of a play is wider than a phone" with scenarios, test_tabs {
+  play(() => {
+    ann = sample_play("ann")
+    tab = ann.open_tab()
+    tab.resize(360, 740)
+    for screen in ["", "/scenes/14", "/chart", "/audience", "/notes", "/cast", "/company"] {
+      tab.visit("/plays/" + ann.id + screen)
+      expect not tab.overflows_horizontally(css("html"))
+    }
   })
 }

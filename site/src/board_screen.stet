@@ -68,7 +68,7 @@ view BoardScreen(play_id: Text, edit gaps_by: Order = :story) at "/plays/{play_i
       <hgroup>
         <h1>"Scenes"</h1>
         if @play.is_playwright {
-          <p>"Drag a scene to change when it's performed, or when it happens."</p>
+          <p>"Drag a scene to move it in either order, or open it to add its moments."</p>
         } else {
           <p>"You advise on this play. Only {@play.playwright} can change it."</p>
         }
@@ -93,13 +93,14 @@ view BoardScreen(play_id: Text, edit gaps_by: Order = :story) at "/plays/{play_i
         }
       </div>
     } else {
+      <a class="to-gaps" href="#gaps">"Go to the gaps ({@found.size})"</a>
       <div class="board">
         <div class="timelines">
           <Timeline play={@preview} found={@found} order={:performance} board={@performance}/>
           <Threads script={@preview.script}/>
           <Timeline play={@preview} found={@found} order={:story} board={@story_time}/>
         </div>
-        <aside>
+        <aside id="gaps">
           <GapList play={@preview} story={@story} found={@found} order={edit @gaps_by}/>
         </aside>
       </div>

@@ -17,7 +17,15 @@ view CastScreen(play_id: Text) at "/plays/{play_id}/cast" in PlayLayout {
 
   <title>"Cast & secrets · {@play.script.title}"</title>
   <main class="flow">
-    <header><h1>"Cast & secrets"</h1></header>
+    <header>
+      <hgroup>
+        <h1>"Cast & secrets"</h1>
+        <p>
+          "Who is in the play, and what there is to know. It all comes out in the "
+          <a href="/plays/{play_id}">"scenes"</a> "."
+        </p>
+      </hgroup>
+    </header>
     <div class="columns">
       <Characters play={@play}/>
       <Secrets play={@play}/>

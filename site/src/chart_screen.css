@@ -4,8 +4,8 @@
 .chart :global(:is(td, th)) { padding: 0; overflow-wrap: normal }
 .chart :global(:is(td, th):first-child) { padding-inline: 1rem }
 .chart :global(tr):has(.audience) { --row-background: var(--secondary) }
-th { background: var(--card); vertical-align: top }
-th:first-child { width: 150px }
+th { width: 6rem; background: var(--card); vertical-align: top }
+th:first-child { width: 9.5rem }
 th .scene-link { display: grid; justify-items: center; gap: .3rem; padding: .75rem .25rem; font-size: .8rem; font-weight: 500; white-space: normal }
 .scene-title { color: var(--muted-foreground); line-height: 1.2; text-align: center; overflow-wrap: anywhere }
 
@@ -22,3 +22,11 @@ th .scene-link { display: grid; justify-items: center; gap: .3rem; padding: .75r
 .legend { display: flex; flex-wrap: wrap; gap: .25rem 1.25rem; margin: 1rem 0 0; padding: 0; color: var(--muted-foreground); font-size: .85rem; list-style: none }
 .legend li { display: flex; align-items: center; gap: .4rem }
 .legend .mark { width: 2.25rem; height: 2rem }
+
+/* On a phone a scene goes by its number alone, so that more of them fit. */
+@media (max-width: 44rem) {
+  th { width: 3rem }
+  th:first-child { width: 6.5rem }
+  .chart :global(:is(td, th):first-child) { padding-inline: .5rem 0; font-size: .85rem }
+  .scene-title { position: absolute; width: 1px; height: 1px; overflow: hidden; clip-path: inset(50%) }
+}

@@ -15,6 +15,9 @@ pub view PlayLayout(play_id: Text, children: view()) at "/plays/{play_id}" in La
   <div class="shell side">
     <header class="curtain dark">
       <Brand/>
+      <div class="wide-only">
+        <a class="all-plays" href="/"><Icon name={icons.arrow_left}/>"All plays"</a>
+      </div>
       <hgroup class="play-title wide-only">
         <h2>{@play.script.title}</h2>
         <p>

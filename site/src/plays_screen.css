@@ -6,4 +6,4 @@
 .playbill h2 a::after { content: ""; position: absolute; inset: 0 }
 .playbill > .row { margin-top: auto }
 .playbill > :is(h2, .byline) { margin: 0 }
-.invitation { border-color: var(--ring); background: var(--selected) }
+.invitation { padding-block: .75rem; border-inline-start: 4px solid var(--limelight) }
