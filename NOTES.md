@@ -46,6 +46,7 @@ The brief is silent on these. Each says what the app does today.
 - A scene that's cut has no number, and counts for nothing in the gaps and the chart. It keeps its notes, and goes back to its old places if it's restored.
 - Only a cut scene can be deleted. Its notes go with it, so that's refused if one has come since the playwright last looked.
 - A character or a secret can't be removed while a moment uses it, even in a cut scene. Nor can a character be taken out of a scene where they have a moment.
+- A character who is removed leaves every scene and every secret, and any form that still has them ticked.
 - No two characters of a play have the same name, and no two secrets the same words, ignoring case.
 - A note can be about a gap or a whole scene. It's still accepted if its gap has just closed, but not if that moment has been removed, or given to another character or secret.
 - An adviser's notes stay when they leave or are removed.

@@ -28,8 +28,8 @@ test "a character who is removed holds no secrets, and can't be given one" with 
     ann.client.send(Server.characters.remove(ann.id, Seen.of(tom)))
     expect ann.secret("The will").holders == ann.ids_of(["Nora"])
     stale = SecretDetails { title: "The debt", holders: [tom.id] }
-    expect ann.client.send(Server.secrets.add(ann.id, stale)) fails e
-      and e.message == "One of those characters has been removed from the play."
+    _ = ann.client.send(Server.secrets.add(ann.id, stale))
+    expect ann.secret("The debt").holders.is_empty()
   })
 }
 

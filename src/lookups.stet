@@ -1,5 +1,5 @@
-// Finding the parts of a script that a call names. The caller's screen may be out of date, so each
-// of these refuses in words if its part has gone.
+// Finding the parts of a script that a call names. The caller's screen may be out of date, so a
+// part that has gone is refused in words.
 import calls
 import ../share/script { BeatId, CharacterId, Scene, SceneId, Script, SecretId }
 
@@ -23,12 +23,9 @@ pub fn beat_index(scene: Scene, id: BeatId) -> Size {
     else fail calls.not_found("That moment has been removed from the scene.")
 }
 
-// Returns each of these characters once, in the order of the cast list.
+// Returns each of these characters once, in the order of the cast list. One who has been removed
+// since the form was opened is left out, since the form no longer has a box to untick.
 pub fn in_cast_order(script: Script, ids: [CharacterId]) -> List<CharacterId> {
-  if ids.any(id => script.character(id) is none) {
-    fail calls.invalid("One of those characters has been removed from the play.")
-  }
-
   script.characters.map(character => character.id).filter(id => ids.has(id))
 }
 

@@ -2,6 +2,7 @@ import test_tabs { css }
 import server/scenarios
 import ./desk { empty_play }
 import ./main { play }
+import ./characters
 
 test "a playwright types in her cast, and says who holds a secret" with scenarios, test_tabs {
   play(() => {
@@ -59,5 +60,21 @@ test "a secret isn't edited or removed from a screen that's out of date" with sc
       and e.code == "changed_elsewhere"
     expect ann.client.send(Server.secrets.remove(ann.id, Seen.of(seen))) fails e
       and e.code == "changed_elsewhere"
+  })
+}
+
+test "a form can still be saved if a character who is ticked in it is removed"
+    with scenarios, test_tabs {
+  play(() => {
+    ann = empty_play("ann")
+    ann.add_characters(["Nora", "Tom"])
+    tab = ann.open_tab("/cast")
+    tab.click("New secret")
+    tab.type("The secret", "The will")
+    for name in ["Nora", "Tom"] { tab.click(css("dialog label", text: name)) }
+    ann.client.send(Server.characters.remove(ann.id, Seen.of(ann.character("Tom"))))
+    expect test_tabs.becomes_true(5s, () => tab.count(css(".cast-picker label")) == 1)
+    tab.click("Add secret")
+    expect tab.texts(css(".secrets small")) == ["Held from the start by Nora"]
   })
 }
