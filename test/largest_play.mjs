@@ -1,0 +1,96 @@
+#!/usr/bin/env node
+// Writes a play that's at every limit through the built server, and checks that it can still be
+// changed, that one more of anything is refused, and that it's all there after a restart.
+import assert from "node:assert/strict";
+import { spawn } from "node:child_process";
+import { once } from "node:events";
+import { mkdtempSync, rmSync } from "node:fs";
+import { tmpdir } from "node:os";
+import { join } from "node:path";
+import { setTimeout as sleep } from "node:timers/promises";
+
+const { PROGRAM, URL } = process.env;
+const folder = mkdtempSync(join(tmpdir(), "largest-play-"));
+const login = { email: "admin@example.com", password: "a-long-enough-password" };
+const settings = { DATA: join(folder, "data"), ADMIN_EMAIL: login.email, ADMIN_PASSWORD: login.password };
+let server;
+let cookie = "";
+
+async function start() {
+  server = spawn(PROGRAM, { env: { ...process.env, ...settings }, stdio: "ignore" });
+  for (let tries = 0; tries < 600; tries++) {
+    if (await fetch(`${URL}/healthz`).then(reply => reply.ok, () => false)) return;
+    await sleep(100);
+  }
+
+  assert.fail("the server didn't start");
+}
+
+async function stop() {
+  if (server.exitCode !== null) return;
+  server.kill();
+  await once(server, "exit");
+}
+
+function post(name, args) {
+  const headers = { "content-type": "application/json", origin: URL, cookie };
+  return fetch(`${URL}/_calls/${name}`, { method: "POST", headers, body: JSON.stringify(args) });
+}
+
+async function call(name, args) {
+  const reply = await post(name, args);
+  const body = await reply.text();
+  assert.equal(reply.status, 200, `${name}: ${body}`);
+  return JSON.parse(body);
+}
+
+// Makes a call as often as its limit allows, and then once more. Returns the answers.
+async function fill(name, limit, argsFor) {
+  const answers = [];
+  for (let i = 0; i < limit; i++) answers.push(await call(name, argsFor(i)));
+  const refusal = await (await post(name, argsFor(limit))).json();
+  assert.match(refusal.message, new RegExp(`only room for ${limit} `));
+  return answers;
+}
+
+const longest = (length, i) => `${i} `.padEnd(length, "words ");
+
+// Nothing is revealed until the last scene, so each moment before that is a gap.
+async function writePlay(play_id) {
+  const add = details => ({ play_id, details });
+  const cast = await fill("characters/add", 40, i => add({ name: longest(40, i), description: longest(300, i) }));
+  const secrets = await fill("secrets/add", 40, i => add({ title: longest(80, i), holders: [] }));
+  const scenes = await fill("scenes/add", 120, i => add({ title: longest(80, i), summary: longest(300, i), present: cast }));
+  for (const scene_id of scenes) {
+    const kind = scene_id === scenes.at(-1) ? "revealed" : "acted_on";
+    await fill("beats/add", 20, i => {
+      const character = kind === "revealed" ? null : cast[i];
+      return { scene_id, ...add({ kind, secret: secrets[i], character, description: longest(300, i) }) };
+    });
+  }
+
+  await fill("notes/add", 300, i => ({ play_id, scene_id: scenes[i % 120], text: longest(1000, i) }));
+  return scenes;
+}
+
+const gapCount = async () => (await call("plays/list", {}))[0].gap_count;
+
+try {
+  await start();
+  const signedIn = await post("account/sign_in", login);
+  cookie = signedIn.headers.getSetCookie().map(line => line.split(";")[0]).join("; ");
+
+  const play_id = await call("plays/start", { title: "The Longest Night" });
+  const scenes = await writePlay(play_id);
+  assert.equal(await gapCount(), 119 * 20);
+  await call("scenes/move", { play_id, order: "story", id: scenes.at(-1), before: scenes[1] });
+  assert.equal(await gapCount(), 20);
+
+  const written = await call("plays/open", { play_id });
+  await stop();
+  await start();
+  assert.deepEqual(await call("plays/open", { play_id }), written);
+} finally {
+  await stop();
+  rmSync(folder, { recursive: true });
+}
