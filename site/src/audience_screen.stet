@@ -41,8 +41,8 @@ view AudienceScreen(play_id: Text) at "/plays/{play_id}/audience" in PlayLayout 
   live play = await Server.plays.open(play_id)
   live rows = lead_rows(@play.script)
   live columns = [
-    data_table.column("number", "Scene", also_shows: ["scene"]),
-    data_table.column("secret", "The audience knows", filter: true, cell_class: "wrap"),
+    data_table.column("number", "Scene", width: 280, cell_class: "wrap", also_shows: ["scene"]),
+    data_table.column("secret", "The audience knows", filter: true, width: 300, cell_class: "wrap"),
     data_table.column(
       "characters",
       "In the dark",

@@ -1,4 +1,4 @@
-.secret-tabs { overflow-x: auto; white-space: nowrap }
+.secret-tabs { flex-wrap: wrap; row-gap: 0; max-height: 8.25rem; overflow-y: auto; scrollbar-width: thin }
 
 .chart { max-height: 72dvh; margin-inline: 0; padding-inline: 0; border: 1px solid var(--border); border-radius: var(--radius); background: var(--card); --row-background: var(--card) }
 .chart :global(:is(td, th)) { padding: 0; overflow-wrap: normal }
@@ -7,7 +7,7 @@
 th { width: 6rem; background: var(--card); vertical-align: top }
 th:first-child { width: 9.5rem }
 th .scene-link { display: grid; justify-items: center; gap: .3rem; padding: .75rem .25rem; font-size: .8rem; font-weight: 500; white-space: normal }
-.scene-title { color: var(--muted-foreground); line-height: 1.2; text-align: center; overflow-wrap: anywhere }
+.scene-title { display: -webkit-box; -webkit-box-orient: vertical; -webkit-line-clamp: 3; overflow: hidden; color: var(--muted-foreground); line-height: 1.2; text-align: center; overflow-wrap: anywhere }
 
 /* The line runs through the scenes in which someone knows, and begins at the one where they learn. */
 .mark { --known: light-dark(#1d7a73, #5cc8bd); position: relative; display: grid; place-content: center; height: 2.9rem }
@@ -25,6 +25,7 @@ th .scene-link { display: grid; justify-items: center; gap: .3rem; padding: .75r
 
 /* On a phone a scene goes by its number alone, so that more of them fit. */
 @media (max-width: 44rem) {
+  .secret-tabs { flex-wrap: nowrap; overflow-x: auto; white-space: nowrap }
   th { width: 3rem }
   th:first-child { width: 6.5rem }
   .chart :global(:is(td, th):first-child) { padding-inline: .5rem 0; font-size: .85rem }

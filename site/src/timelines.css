@@ -15,8 +15,9 @@ hgroup { height: var(--heading-height); margin: 0 }
 .tile a { justify-self: start; max-width: 100%; color: inherit; font-weight: 600; text-decoration: none }
 .tile a:hover { color: var(--primary-text); text-decoration: underline }
 .tile small { color: var(--muted-foreground) }
-.note-count { display: flex; flex: none; align-items: center; gap: .15rem; color: var(--muted-foreground); font-size: .8rem }
-.tile .badge { flex: none }
+.counts { display: grid; flex: none; justify-items: end; gap: .1rem }
+.counts:empty { display: none }
+.note-count { display: flex; align-items: center; gap: .15rem; color: var(--muted-foreground); font-size: .8rem }
 .tile em { color: var(--flashback); font-style: normal }
 
 .threads { width: 100%; height: calc(var(--rows) * var(--row-height)); margin-top: var(--heading-height) }

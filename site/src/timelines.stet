@@ -55,15 +55,17 @@ view Tile(play: OpenPlay, found: [Gap], order: Order, scene: Scene) {
         }
       </small>
     </div>
-    if @note_count > 0 {
-      <span class="note-count" role="img" aria-label={@note_count.with_noun("note", "notes")}>
-        <Icon name={icons.message_square}/>
-        {@note_count}
-      </span>
-    }
-    if @gap_count > 0 {
-      <span class="badge danger">{@gap_count.with_noun("gap", "gaps")}</span>
-    }
+    <span class="counts">
+      if @gap_count > 0 {
+        <span class="badge danger">{@gap_count.with_noun("gap", "gaps")}</span>
+      }
+      if @note_count > 0 {
+        <span class="note-count" role="img" aria-label={@note_count.with_noun("note", "notes")}>
+          <Icon name={icons.message_square}/>
+          {@note_count}
+        </span>
+      }
+    </span>
   </div>
 }
 
