@@ -3,13 +3,13 @@ import server/access_test { Customer }
 import server/scenarios { Call, TestClient, anonymous }
 import server/two_worlds
 import ./account { joined, signed_in }
+import ./advisers
 import ./desk { address, Desk, sample_play }
 import ./every_change { Rehearsal }
 import ./main { play }
+import ./notes
 import ./people { invited }
 import ./plays
-import ./advisers
-import ./notes
 
 // This fails if a user can see or change what's another's, or use what's only for staff. It finds
 // each export by itself.

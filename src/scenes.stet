@@ -7,6 +7,7 @@ import ../share/script { Order, Scene, SceneId, Script }
 import ./access
 import ./lookups
 import ./state { State }
+import ./state_rules
 
 const max_scenes = 120
 
@@ -87,7 +88,7 @@ export mutation delete(user: User, edit db: State, play_id: Text, seen: Seen<Del
   })
 
   prove every key in note_keys { key.0 == play_id and key.1 == Int(id) }
-  prove not db.has_scene(play_id, Int(id))  // That's what lets its notes go.
+  prove not state_rules.has_scene(db, play_id, Int(id))  // That's what lets its notes go.
   for key in note_keys { db.notes.remove(key) }
 }
 

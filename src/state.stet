@@ -8,6 +8,7 @@ import ../share/gaps { GapKey }
 import ../share/script { Script }
 import ./roles { Role }
 import ./soundness
+import ./state_rules
 
 // A form shows the message that follows each `where`.
 pub type UserName = Text
@@ -94,8 +95,7 @@ pub const store_options: saved_state.Options = saved_state.Options {
   members: members.Options {
     token_transport: :cookie,
     names: :confirmed_emails,
-    // So that an admin who leaves can be removed by another. Any admin can then demote or disable
-    // the rest, so say that in your README.
+    // So that an admin who leaves can be removed by another.
     top_role: Role.admin.rank(),
   },
 }
@@ -108,8 +108,10 @@ pub State is saved_state.Stored {
   // This runs after every change, whichever mutation, job or sign-up made it. If a rule is broken,
   // nothing is saved. `stet prove` shows that no mutation breaks one that says `keeps_rule`.
   fn rules(before: State, after: State, edit tx: saved_state.Tx) {
-    State { names, plays, scripts, notes, advisers, invitations } = after
+    // A new table won't compile until it's listed here, as a reminder to give it a rule.
+    State { names, plays: _, scripts: _, notes: _, advisers: _, invitations: _ } = after
     user_id = copy tx.user_id
+    address = address_of(tx.members, user_id)
 
     only_own_name = names.all_changes(before.names, (member_id, _, _) => member_id == user_id)
     tx.guard_rule(
@@ -117,118 +119,63 @@ pub State is saved_state.Stored {
       only_own_name or tx.role >= Role.staff.rank(),
     )
 
-    only_own_plays = plays.all_old_rows(before.plays, play => play.playwright_id == user_id)
-      and plays.all_new_values(before.plays, play => play.playwright_id, id => id == user_id)
-    kept_own_plays = tx.keeps_rule("a play never changes hands", only_own_plays)
-    proved require kept_own_plays
-
-    // A play that's being started is only in `after`, and one that's being deleted only in
-    // `before`.
-    only_own_scripts = scripts.all_changes(before.scripts, (play_id, _, _) => {
-      before.is_playwright(play_id, user_id) or after.is_playwright(play_id, user_id)
-    })
-
-    kept_own_scripts = tx.keeps_rule("only the playwright changes her script", only_own_scripts)
-    proved require kept_own_scripts
-
-    address = address_of(tx.members, user_id)
-    playwright_invites = invitations.all_changes(
-      before.invitations,
-      ((play_id, invited), _, now) => {
-        before.is_playwright(play_id, user_id) or (now is none and invited == address)
-      },
+    kept_plays = tx.keeps_rule(
+      "a play never changes hands",
+      state_rules.only_own_plays(before, after, user_id),
     )
-    kept_invitations = tx.keeps_rule("only the playwright invites", playwright_invites)
+    proved require kept_plays
+
+    kept_scripts = tx.keeps_rule(
+      "only the playwright changes her script",
+      state_rules.only_own_scripts(before, after, user_id),
+    )
+    proved require kept_scripts
+
+    kept_invitations = tx.keeps_rule(
+      "only the playwright invites",
+      state_rules.playwright_invites(before, after, user_id, address),
+    )
     proved require kept_invitations
 
-    advisers_are_invited = advisers.all_changes(
-      before.advisers,
-      ((play_id, adviser_id), _, now) => {
-        now is none or (adviser_id == user_id and before.invitations.has((play_id, address)))
-      },
+    kept_joining = tx.keeps_rule(
+      "nobody becomes an adviser but by their own invitation",
+      state_rules.advisers_were_invited(before, after, user_id, address),
     )
-    kept_advisers =
-      tx.keeps_rule("nobody becomes an adviser but by their own invitation", advisers_are_invited)
+    proved require kept_joining
+
+    kept_advisers = tx.keeps_rule(
+      "only the playwright removes an adviser, unless they leave",
+      state_rules.advisers_stay(before, after, user_id),
+    )
     proved require kept_advisers
 
-    advisers_stay = advisers.all_changes(before.advisers, ((play_id, adviser_id), _, _) => {
-      adviser_id == user_id or before.is_playwright(play_id, user_id)
-    })
+    kept_signatures = tx.keeps_rule(
+      "only a play's company writes notes, each in their own name",
+      state_rules.notes_are_signed(before, after, user_id),
+    )
+    proved require kept_signatures
 
-    kept_advisers_stay =
-      tx.keeps_rule("only the playwright removes an adviser, unless they leave", advisers_stay)
-    proved require kept_advisers_stay
-
-    notes_are_signed = notes.all_changes(before.notes, ((play_id, _, _), _, now) => {
-      stored = now else return true
-      before.is_in_company(play_id, user_id) and is_author(play_id, stored, user_id)
-    })
-
-    kept_notes_signed =
-      tx.keeps_rule("only a play's company writes notes, each in their own name", notes_are_signed)
-    proved require kept_notes_signed
-
-    notes_stay = notes.all_changes(before.notes, ((play_id, scene_id, _), was, now) => {
-      stored = was else return true
-      now is none
-        and (is_author(play_id, stored, user_id) or not after.has_scene(play_id, scene_id))
-    })
-
-    kept_notes = tx.keeps_rule("a note stays with its scene, as it was written", notes_stay)
+    kept_notes = tx.keeps_rule(
+      "a note stays with its scene, as it was written",
+      state_rules.notes_stay(before, after, user_id),
+    )
     proved require kept_notes
   }
 
   // These are checked at every change too, and on all the rows when a new release starts.
   fn invariants(before: State, after: State, edit checks: saved_state.Checks) {
-    var changed = List<Script>()
-    are_under_their_plays = after.scripts.all_changes(before.scripts, (play_id, _, saved) => {
-      stored = saved else return true
-      changed.push(stored.read(private_rows.read_as(play_id)) else return false)
-      true
-    })
-
-    checks.guard_rule("a script belongs to the play that it's saved under", are_under_their_plays)
     checks.guard_rule(
       "every scene has one place in each order",
-      changed.all(soundness.places_each_scene_once),
+      state_rules.all_saved_scripts(before, after, soundness.places_each_scene_once),
     )
     checks.guard_rule(
       "a script only mentions its own characters and secrets",
-      changed.all(soundness.mentions_only_its_own),
+      state_rules.all_saved_scripts(before, after, soundness.mentions_only_its_own),
     )
     checks.guard_rule(
       "whoever acts or tells in a scene is present in it",
-      changed.all(soundness.has_each_actor_present),
+      state_rules.all_saved_scripts(before, after, soundness.has_each_actor_present),
     )
-
-    // A note can lose its scene by being saved without one, or by a change to the script.
-    notes_have_scenes = after.notes.all_changes(before.notes, ((play_id, scene_id, _), _, now) => {
-      now is none or after.has_scene(play_id, scene_id)
-    })
-      and after.scripts.all_changes(before.scripts, (play_id, _, _) => {
-        before.scene_ids(play_id)
-          .all(id => after.has_scene(play_id, id) or after.notes.count_under((play_id, id)) == 0)
-      })
-
-    checks.guard_rule("a note's scene exists", notes_have_scenes)
+    checks.guard_rule("a note's scene exists", state_rules.notes_have_scenes(before, after))
   }
-}
-
-// The rules look inside private rows by these functions, and a claim in main.stet keeps
-// queries from calling them.
-
-fn is_author(play_id: Str, stored: Private<Note>, user_id: Str) -> Bool {
-  stored.read(private_rows.read_as(play_id))?.author_id == user_id
-}
-
-fn State.scene_ids(self, play_id: Str) -> List<Int> {
-  stored = @scripts.get(play_id) else return []
-  script = stored.read(private_rows.read_as(play_id)) else return []
-  script.scenes.map(scene => Int(scene.id))
-}
-
-pub fn State.has_scene(self, play_id: Str, scene_id: Int) -> Bool {
-  stored = @scripts.get(play_id) else return false
-  script = stored.read(private_rows.read_as(play_id)) else return false
-  script.scenes.any(scene => Int(scene.id) == scene_id)
 }

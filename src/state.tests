@@ -121,6 +121,10 @@ test "a script only mentions its own characters and secrets" {
   expect not may_save(script)
 }
 
+test "a script belongs to the play that it's saved under" {
+  expect not is_allowed("ann", db => db.scripts.put("play", Private("another", one_scene())))
+}
+
 test "whoever acts or tells in a scene is present in it" {
   var script = one_scene()
   script.scenes[0].present.clear()
