@@ -112,3 +112,12 @@ test "no screen of a play is wider than a phone" with scenarios, test_tabs {
     }
   })
 }
+
+test "no screen breaks, whatever is clicked and typed" with scenarios, test_tabs {
+  set_time_limit(5m)
+  play(
+    () => sample_play("ann")
+      .open_tab(each("", "/scenes/14", "/chart", "/cast"))
+      .run_random_steps(60)
+  )
+}

@@ -2,7 +2,7 @@
 import calls { Seen }
 import test_tabs { css }
 import server/scenarios
-import ./board { drag, listed }
+import ./board { carry, drag, listed }
 import ./desk { sample_play }
 import ./main { play }
 import ./scenes { Deletion }
@@ -71,5 +71,39 @@ test "a scene isn't deleted while it's in the play, or with a note that she hasn
     ann.client.send(Server.scenes.set_cut(ann.id, scene.id, true))
     bo.client.send(Server.notes.add(bo.id, scene.id, none, "Please keep this one."))
     expect ann.client.send(deleting) fails e and e.code == "changed_elsewhere"
+  })
+}
+
+test "every open screen keeps up when its scenes are cut and deleted elsewhere"
+    with scenarios, test_tabs {
+  set_time_limit(5m)
+  play(() => {
+    ann = sample_play("ann")
+    ann.note_on(ann.gaps()[0], "Look again.")
+    (board, scene) = (ann.open_tab(), ann.open_scene("The Slipway"))
+    (chart, audience, noted) =
+      (ann.open_tab("/chart"), ann.open_tab("/audience"), ann.open_tab("/notes"))
+    carry(board, :story, "The Slipway", by: 1)
+
+    for gone in ann.script().scenes {
+      note_ids = ann.notes().filter(note => note.scene_id == gone.id).map(note => note.id)
+      ann.client.send(Server.scenes.set_cut(ann.id, gone.id, true))
+      test_tabs.wait(500ms)
+      ann.client.send(Server.scenes.delete(ann.id, Seen.of(Deletion { scene: gone, note_ids })))
+      test_tabs.wait(500ms)
+    }
+
+    expect board.is_visible("No scenes yet") and noted.is_visible("No notes yet")
+    expect scene.is_visible("That scene has been deleted.")
+    expect chart.count(css("table")) == 0 and audience.count(css("table")) == 0
+  })
+}
+
+test "the other scenes are numbered without one that's cut" with scenarios, test_tabs {
+  play(() => {
+    ann = sample_play("ann")
+    ann.client.send(Server.scenes.set_cut(ann.id, ann.scene("A Christening Mug").id, true))
+    expect ann.open_scene("The Slipway")
+      .is_visible("Scene 3 · 4th in story time · Tuesday afternoon")
   })
 }
