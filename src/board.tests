@@ -121,3 +121,12 @@ test "no screen breaks, whatever is clicked and typed" with scenarios, test_tabs
       .run_random_steps(60)
   )
 }
+
+test "a scene is a flashback even if only the one just before it happens later"
+    with scenarios, test_tabs {
+  play(() => {
+    ann = one_day()
+    ann.move(:story, "Dusk", before: "Noon")
+    expect ann.open_tab().texts(css(".performance .flashback")) == ["3"]
+  })
+}

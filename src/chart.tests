@@ -40,6 +40,13 @@ test "the chart follows a secret in story time, and through the performance"
       "Walter      |k-------|",
     ]
 
+    // What's drawn says the same as those words.
+    expect tab.texts(css("tbody .mark:has(.gap) .sr-only"))
+      == ["doesn't know, behind the audience, gap"]
+    expect tab.count(css("tbody .mark.behind")) == 8 and tab.count(css("tbody .lesson")) == 6
+    expect tab.count(css("tbody .mark.knows")) == 22
+      and tab.count(css("tbody .mark.knows .dot")) == 11
+
     tab.click("Performance")
     tab.click("There is a second will")
     tab.reload()

@@ -93,6 +93,7 @@ test "every open screen keeps up when its scenes are cut and deleted elsewhere"
       test_tabs.wait(500ms)
     }
 
+    test_tabs.wait(2s)  // Each tab is told of a change in its own time.
     expect board.is_visible("No scenes yet") and noted.is_visible("No notes yet")
     expect scene.is_visible("That scene has been deleted.")
     expect chart.count(css("table")) == 0 and audience.count(css("table")) == 0

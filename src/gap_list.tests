@@ -1,6 +1,7 @@
 // Scenes that read the sample's gaps from the page. The answers were worked out by hand.
 import test_tabs { BrowserTab, css }
 import server/scenarios
+import ./beats
 import ./board { carry, drag }
 import ./desk { sample_play }
 import ./main { play }
@@ -86,5 +87,29 @@ test "a secret that's revealed too late in the same scene is explained" with sce
     ann.add_beat("The Slipway", :revealed, "Tom is Walter's son", by: none)
     why = ann.open_scene("The Slipway").texts(css(".why"))[0]
     expect why.contains("Nora only learns it later in this scene.")
+  })
+}
+
+test "a gap points to the nearest reveal that was missed" with scenarios, test_tabs {
+  play(() => {
+    ann = sample_play("ann")
+    ann.add_beat("The Reading", :acted_on, "Tom is Walter's son", by: "Tom")
+    [_, nora_tells, _, tom_acts] = ann.scene("The Reading").beats else never
+    ann.client.send(
+      Server.beats.move(ann.id, ann.scene("The Reading").id, tom_acts.id, nora_tells.id)
+    )
+    why = ann.open_scene("The Reading").texts(css(".why"))[0]
+    expect why.ends_with("It comes out earlier, in scene 5 (The Linen Room), but Tom isn't there.")
+  })
+}
+
+test "a move that closes some gaps and opens others counts both" with scenarios, test_tabs {
+  play(() => {
+    // Nora hears of Tom's father before The Slipway, but Agnes tells it before she has learned it.
+    ann = sample_play("ann")
+    ann.add_beat("The Slipway", :acted_on, "Tom is Walter's son", by: "Nora")
+    tab = ann.open_tab()
+    drag(tab, :story, "The Linen Room", by: -5)
+    expect tab.is_visible("Moved “The Linen Room”. That closes 2 gaps and opens 1.")
   })
 }

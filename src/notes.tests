@@ -106,6 +106,7 @@ test "an adviser's note shows on its gap, and follows its scene when that's move
     expect hers.texts(css(".gap:first-child .note p")) == ["Agnes hasn't told her yet."]
     expect hers.count(css(".note button")) == 0
     expect hers.texts(css(".story li:nth-child(5) .note-count")) == ["1"]
+    expect hers.count(css(".story .note-count")) == 1
 
     hers.click("Notes")
     expect hers.texts(css("main h2")) == ["Scene 4 · The Slipway"] and hers.is_visible("Open gap")
@@ -154,5 +155,16 @@ test "a scene keeps the words of a moment that has gone, and takes notes of its 
     expect his.texts(css(".thread .badge")) == ["Open gap", "Moment changed or removed"]
     expect his.texts(css(".thread:nth-child(2) .note p")) == ["How does she know?"]
     expect his.texts(css(".thread:nth-child(3) .note p")) == ["This could be shorter."]
+  })
+}
+
+test "all the notes are listed in the order of the performance" with scenarios, test_tabs {
+  play(() => {
+    ann = sample_play("ann")
+    for title in ["A Christening Mug", "The Wake"] {
+      ann.client.send(Server.notes.add(ann.id, ann.scene(title).id, none, "On {title}"))
+    }
+
+    expect ann.open_tab("/notes").texts(css(".note p")) == ["On The Wake", "On A Christening Mug"]
   })
 }
