@@ -111,7 +111,7 @@ fn set_up_users(name: Str) -> Customer {
     (invited("clerk-{name}", :staff), invited("left-{name}", :staff))
   adviser = write_a_play(user, name)
   Customer {
-    people: [user],
+    people: [user, copy adviser.0],
     staff: [copy admin, copy clerk],  // They may see every account, but no play.
     staff_only: ["/_calls/people/*"],
     refused: [(signed_out, "/_calls/account/my_name"), (clerk, only_for_admins)],
@@ -123,16 +123,22 @@ fn set_up_users(name: Str) -> Customer {
 // advisers, and the call that would remove them.
 fn write_a_play(client: TestClient, name: Str) -> (TestClient, Call) {
   desk = Desk { client, id: client.send(Server.plays.start_sample()) }
-  Rehearsal { desk, word: name }.make_every_change()
-
   adviser = desk.adviser("adviser-{name}")
   for text in ["First for {name}", "Second for {name}"] { desk.note_on(desk.gaps()[0], text) }
   note = copy desk.notes()[0]
   client.send(Server.notes.withdraw(desk.id, note.scene_id, note.id))
 
-  friend = joined("friend-{name}")
-  friend.send(Server.advisers.invite(friend.send(Server.plays.start("For {name}")), address(name)))
+  Rehearsal { desk, word: name }.make_every_change()
+  be_invited(client, name)
 
   adviser_id = client.send(Server.advisers.company(desk.id)).advisers[0].id
   (adviser.client, client.new_call(Server.advisers.remove(desk.id, adviser_id)))
+}
+
+// Leaves the client with one invitation that they've accepted, and one that's waiting.
+fn be_invited(client: TestClient, name: Str) {
+  friend = joined("friend-{name}")
+  ids = ["First", "Second"].map(which => friend.send(Server.plays.start("{which} for {name}")))
+  for id in ids { friend.send(Server.advisers.invite(id, address(name))) }
+  client.send(Server.advisers.accept(ids[0]))
 }

@@ -72,11 +72,13 @@ pub fn notes_have_scenes(before: State, after: State) -> Bool {
 
   are_saved_with_one and after.scripts.all_changes(before.scripts, (play_id, _, _) => {
     remaining = scene_ids(after, play_id)
-    scene_ids(before, play_id).all(id => remaining.has(id) or after.notes.count_under((play_id, id)) == 0)
+    scene_ids(before, play_id)
+      .all(id => remaining.has(id) or after.notes.count_under((play_id, id)) == 0)
   })
 }
 
-// These look inside private rows, so a claim in main.stet keeps all but the rules from calling them.
+// These look inside private rows, so a claim in main.stet keeps all but the rules from calling
+// them.
 
 fn is_author(play_id: Str, stored: Private<Note>, user_id: Str) -> Bool {
   stored.read(private_rows.read_as(play_id))?.author_id == user_id
