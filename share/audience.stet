@@ -3,7 +3,7 @@ import ./knowledge { Point, Story }
 import ./script { CharacterId, Scene, SecretId }
 
 // The rule: as a scene opens, the audience knows what was revealed earlier in the performance.
-spec fn knows(performance: [Scene], secret: SecretId, place: Int) -> Bool {
+pub spec fn knows(performance: [Scene], secret: SecretId, place: Int) -> Bool {
   any i in 0..performance.size {
     i < place
       and any beat in performance[i].beats { beat.kind is :revealed and beat.secret == secret }

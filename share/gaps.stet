@@ -14,7 +14,7 @@ pub fn GapKey.is_about(self, beat: Beat) -> Bool {
   beat.id == @beat and beat.character == @who and beat.secret == @secret
 }
 
-spec fn is_gap(story: Story, point: Point) -> Bool {
+pub spec fn is_gap(story: Story, point: Point) -> Bool {
   point.scene < story.scenes.size
     and point.beat < story.scenes[point.scene].beats.size
     and story.scenes[point.scene].beats[point.beat] is Beat { character: some(who), secret, .. }

@@ -5,7 +5,13 @@ import ./script { CharacterId, Scene, Script, Secret, SecretId }
 pub data Story { scenes: List<Scene>, secrets: List<Secret> }
 
 pub fn Story.new(script: Script) -> Story {
+  claim result.is_of(script)
+
   Story { scenes: script.scenes_in(:story), secrets: script.secrets }
+}
+
+pub spec fn Story.is_of(self, script: Script) -> Bool {
+  script.is_played_as(script.story, @scenes) and @secrets == script.secrets
 }
 
 // A point in story time, just as that beat of that scene begins. Both count from 0.

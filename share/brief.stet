@@ -1,0 +1,139 @@
+// The brief's main rule, said of a script as it's saved, with proofs that the answers follow it.
+// The claims in the other files start from a list of scenes, so they'd hold of the wrong list too.
+import ./audience
+import ./gaps { Gap }
+import ./knowledge { Point, Story }
+import ./script { CharacterId, comes_before, Scene, SceneId, Script, SecretId }
+
+// ## The rules
+
+// `beat` is how many of the scene's moments are over.
+pub spec fn is_revealed(scene: Scene, secret: SecretId, beat: Int) -> Bool {
+  any j in 0..scene.beats.size {
+    j < beat and scene.beats[j].kind is :revealed and scene.beats[j].secret == secret
+  }
+}
+
+pub spec fn character_knows(
+  script: Script,
+  who: CharacterId,
+  secret: SecretId,
+  scene: Scene,
+  beat: Int,
+) -> Bool {
+  any held in script.secrets { held.id == secret and held.holders.has(who) }
+    or (scene.present.has(who) and is_revealed(scene, secret, beat))
+    or any earlier in script.scenes {
+      is_played_before(script, script.story, earlier, scene)
+        and earlier.present.has(who)
+        and is_revealed(earlier, secret, earlier.beats.size)
+    }
+}
+
+// This and the next are about the scene as it opens.
+pub spec fn audience_knows(script: Script, secret: SecretId, scene: Scene) -> Bool {
+  any earlier in script.scenes {
+    is_played_before(script, script.performance, earlier, scene)
+      and is_revealed(earlier, secret, earlier.beats.size)
+  }
+}
+
+pub spec fn is_ahead(script: Script, who: CharacterId, secret: SecretId, scene: Scene) -> Bool {
+  scene.present.has(who)
+    and audience_knows(script, secret, scene)
+    and not character_knows(script, who, secret, scene, 0)
+}
+
+pub spec fn is_gap(script: Script, scene: Scene, beat: Int) -> Bool {
+  0 <= beat < scene.beats.size
+    and not script.cut.has(scene.id)
+    and scene.beats[beat].character is some(who)
+    and not character_knows(script, who, scene.beats[beat].secret, scene, beat)
+}
+
+pub spec fn are_the_gaps(script: Script, found: [Gap]) -> Bool {
+  every gap in found {
+    any scene in script.scenes {
+      scene.id == gap.scene_id
+        and is_gap(script, scene, gap.point.beat)
+        and gap.beat == scene.beats[gap.point.beat]
+        and gap.beat.character == gap.who
+    }
+  }
+    and every scene in script.scenes {
+      every beat in 0..scene.beats.size {
+        if is_gap(script, scene, beat) {
+          any gap in found { gap.scene_id == scene.id and gap.point.beat == beat }
+        }
+      }
+    }
+    and every k in 1..found.size { is_earlier(script, found[k - 1], found[k]) }
+}
+
+spec fn is_earlier(script: Script, a: Gap, b: Gap) -> Bool {
+  comes_before(script.story, a.scene_id, b.scene_id)
+    or (a.scene_id == b.scene_id and a.point.beat < b.point.beat)
+}
+
+spec fn is_played_before(script: Script, order: [SceneId], earlier: Scene, scene: Scene) -> Bool {
+  not script.cut.has(earlier.id) and comes_before(order, earlier.id, scene.id)
+}
+
+// ## The answers follow them
+// Each of these takes the lists that `Story.new` and `Script.scenes_in` claim to give.
+
+pub proof fn characters_learn_in_story_time(script: Script, story: Story) {
+  require script.places_each_scene_once() and story.is_of(script)
+  claim every who: CharacterId {
+    every secret: SecretId {
+      every now: Point {
+        if now.scene < story.scenes.size {
+          story.knows(who, secret, now)
+            == character_knows(script, who, secret, story.scenes[now.scene], now.beat)
+        }
+      }
+    }
+  }
+
+  places_follow_order(script, script.story, story.scenes)
+}
+
+pub proof fn audience_learns_in_performance(script: Script, performance: [Scene]) {
+  require script.places_each_scene_once() and script.is_played_as(script.performance, performance)
+  claim every secret: SecretId {
+    every place, scene in performance {
+      audience.knows(performance, secret, place) == audience_knows(script, secret, scene)
+    }
+  }
+
+  places_follow_order(script, script.performance, performance)
+}
+
+// The gaps that are found are the script's own, all of them, and earliest in story time first.
+pub proof fn finds_the_scripts_gaps(script: Script, story: Story) {
+  require script.places_each_scene_once() and story.is_of(script)
+  claim if gaps.find(story) returns found { are_the_gaps(script, found) }
+
+  places_follow_order(script, script.story, story.scenes)
+  characters_learn_in_story_time(script, story)
+  prove every i in 0..story.scenes.size {
+    every j in 0..story.scenes[i].beats.size {
+      is_gap(script, story.scenes[i], j) == gaps.is_gap(story, Point { scene: i, beat: j })
+    }
+  }
+}
+
+// Each scene that isn't cut is in the list, and those ahead of it are the ones played before it.
+proof fn places_follow_order(script: Script, order: [SceneId], played: [Scene]) {
+  require script.scenes.all_distinct(scene => scene.id) and script.is_an_order(order)
+  require script.is_played_as(order, played)
+  claim every scene in script.scenes {
+    script.cut.has(scene.id) or any i in 0..played.size { played[i] == scene }
+  }
+
+  claim every i in 0..played.size {
+    every j in 0..played.size {
+      is_played_before(script, order, played[i], played[j]) == (i < j)
+    }
+  }
+}
