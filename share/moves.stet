@@ -1,5 +1,5 @@
 // Moving a scene or a moment. The page does this too, to show a move before it's saved.
-import ./script { BeatId, Order, Scene, SceneId, Script }
+import ./script { Beat, BeatId, Order, Scene, SceneId, Script }
 
 // Puts a scene just before another in one of the orders, or last.
 pub fn move_scene(edit script: Script, order: Order, id: SceneId, before: SceneId?) {
@@ -19,8 +19,40 @@ pub fn move_scene(edit script: Script, order: Order, id: SceneId, before: SceneI
 
 // Puts a moment just before another in its scene, or last.
 pub fn move_beat(edit scene: Scene, id: BeatId, before: BeatId?) {
-  ids = moved(scene.beats.map(beat => beat.id), id, before)
-  scene.beats.sort_by(beat => ids.find(beat.id) else panic("a move loses nothing"))
+  // No moment is lost or altered, and nothing else in the scene changes.
+  claim is_permutation(scene.beats, old scene.beats)
+  claim identical(scene, Scene { ..old scene, beats: scene.beats })
+
+  // The others stay in order, and it lands where it was sent. If that's nowhere, it stays.
+  spec was = old scene.beats
+  spec is_sent = has_beat(was, id)
+    and (before is none or (before is some(next) and next != id and has_beat(was, next)))
+  claim scene.beats.filter(beat => beat.id != id) == was.filter(beat => beat.id != id)
+  claim if is_sent {
+    any i in 0..scene.beats.size {
+      scene.beats[i].id == id and scene.beats.get(i + 1)?.id == before
+    }
+  }
+
+  claim if not is_sent { scene.beats == was }
+
+  if before == id { return }
+  beat = scene.beats.first_where(it => it.id == id) else return
+  next = scene.beats.first_where(it => it.id == before)
+  if before is not none and next is none { return }
+  after = moved(scene.beats, beat, next)
+  proof same_without_its_id(was, beat)
+  proof same_without_its_id(after, beat)
+  scene.beats = after
+}
+
+proof fn same_without_its_id(beats: [Beat], beat: Beat) {
+  claim beats.filter(it => it != beat).filter(it => it.id != beat.id)
+    == beats.filter(it => it.id != beat.id)
+}
+
+spec fn has_beat(beats: [Beat], id: BeatId) -> Bool {
+  any beat in beats { beat.id == id }
 }
 
 // A move is named by its neighbor, and not by a number, so that it still means what was intended
@@ -35,6 +67,10 @@ pub fn moved<T: Equal + Copy + Owned>(ids: [T], id: T, before: T?) -> List<T> {
   claim if ids.has(id) and before is some(next) and next != id and ids.has(next) {
     any i in 1..result.size { result[i - 1] == id and result[i] == next }
   }
+
+  // If it's sent nowhere, it stays.
+  claim if not ids.has(id) or (before is some(next) and not ids.has(next)) { result == ids }
+  claim if before == id and ids.all_distinct(it => it) { result == ids }
 
   var rest: List<T> = copy ids
   from = ids.find(id) else return rest
