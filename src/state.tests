@@ -24,77 +24,87 @@ const invitation = Invitation { made_at: Moment.epoch() }
 
 fn adviser() -> Adviser { Adviser { address: "someone@example.com" } }
 
-fn is_allowed(user_id: Str, role: Int = 0, make_edit: fn(edit State)) -> Bool {
+// Returns the name of the first rule that refuses the edit, or "" if none does. A test names the
+// rule that it expects, since another may happen to refuse the same edit.
+fn refusal(user_id: Str, role: Int = 0, make_edit: fn(edit State)) -> Text {
   before = sample_state()
   var after = copy before, tx = saved_state.fake_tx(user_id, Moment.epoch(), role)
   make_edit(edit after)
   saved_state.run_rules(before, after, edit tx)
-  tx.broken_rule is none
+  tx.broken_rule.map(rule => "{rule.text()}") else ""
 }
 
 test "only staff can set someone else's name" {
-  expect is_allowed("ann", current => current.names.put("ann", "Ann"))
-  expect not is_allowed("bo", current => current.names.put("ann", "Ann"))
-  expect is_allowed("bo", Role.staff.rank(), current => current.names.put("ann", "Ann"))
+  rule = "only staff can set someone else's name"
+  expect refusal("ann", db => db.names.put("ann", "Ann")) == ""
+  expect refusal("bo", db => db.names.put("ann", "Ann")) == rule
+  expect refusal("bo", Role.staff.rank(), db => db.names.put("ann", "Ann")) == ""
 }
 
 test "a play never changes hands" {
-  expect is_allowed("bo", db => db.plays.put("another", Play { playwright_id: "bo" }))
-  expect not is_allowed("bo", db => db.plays.put("another", Play { playwright_id: "ann" }))
-  expect not is_allowed(each("ann", "bo"), db => db.plays.put("play", Play { playwright_id: "bo" }))
+  rule = "a play never changes hands"
+  expect refusal("bo", db => db.plays.put("another", Play { playwright_id: "bo" })) == ""
+  expect refusal("bo", db => db.plays.put("another", Play { playwright_id: "ann" })) == rule
+  expect refusal(each("ann", "bo"), db => db.plays.put("play", Play { playwright_id: "bo" }))
+    == rule
 }
 
 test "only the playwright changes her script" {
+  rule = "only the playwright changes her script"
   retitled = Private("play", Script { ..one_scene(), title: "High Water" })
-  expect is_allowed("ann", db => db.scripts.put("play", retitled))
-  expect not is_allowed("bo", Role.admin.rank(), db => db.scripts.put("play", retitled))
-  expect not is_allowed("bo", db => db.scripts.remove("play"))
+  expect refusal("ann", db => db.scripts.put("play", retitled)) == ""
+  expect refusal("bo", Role.admin.rank(), db => db.scripts.put("play", retitled)) == rule
+  expect refusal("bo", db => db.scripts.remove("play")) == rule
 }
 
 test "only the playwright invites" {
-  expect is_allowed("ann", db => db.invitations.put(("play", "ed@example.com"), invitation))
-  expect not is_allowed(
-    each("bo", "ed"),
-    db => db.invitations.put(("play", "ed@example.com"), invitation),
-  )
-  expect not is_allowed("bo", db => db.invitations.remove(("play", "di@example.com")))
+  rule = "only the playwright invites"
+  ed = ("play", "ed@example.com")
+  expect refusal("ann", db => db.invitations.put(ed, invitation)) == ""
+  expect refusal(each("bo", "ed"), db => db.invitations.put(ed, invitation)) == rule
+  expect refusal("bo", db => db.invitations.remove(("play", "di@example.com"))) == rule
 }
 
 test "nobody becomes an adviser but by their own invitation" {
-  expect not is_allowed(each("ann", "bo", "ed"), db => db.advisers.put(("play", "ed"), adviser()))
+  expect refusal(each("ann", "bo", "ed"), db => db.advisers.put(("play", "ed"), adviser()))
+    == "nobody becomes an adviser but by their own invitation"
 }
 
 test "only the playwright removes an adviser, unless they leave" {
-  expect is_allowed(each("ann", "bo"), db => db.advisers.remove(("play", "bo")))
-  expect not is_allowed(each("cy", "ed"), db => db.advisers.remove(("play", "bo")))
+  expect refusal(each("ann", "bo"), db => db.advisers.remove(("play", "bo"))) == ""
+  expect refusal(each("cy", "ed"), db => db.advisers.remove(("play", "bo")))
+    == "only the playwright removes an adviser, unless they leave"
 }
 
 test "only a play's company writes notes, each in their own name" {
+  rule = "only a play's company writes notes, each in their own name"
   writer = each("ann", "cy")
-  expect is_allowed(writer, db => db.notes.put(("play", 3, "2"), note_by(writer)))
-  expect not is_allowed(writer, db => db.notes.put(("play", 3, "2"), note_by("bo")))
-  expect not is_allowed("di", db => db.notes.put(("play", 3, "2"), note_by("di")))
+  expect refusal(writer, db => db.notes.put(("play", 3, "2"), note_by(writer))) == ""
+  expect refusal(writer, db => db.notes.put(("play", 3, "2"), note_by("bo"))) == rule
+  expect refusal("di", db => db.notes.put(("play", 3, "2"), note_by("di"))) == rule
 }
 
 test "a note stays with its scene, as it was written" {
-  expect is_allowed("bo", db => db.notes.remove(bos_note))
-  expect not is_allowed(each("ann", "cy"), db => db.notes.remove(bos_note))
-  expect not is_allowed("bo", db => db.notes.put(bos_note, note_by("bo", "Never mind.")))
-  expect not is_allowed("ann", db => db.notes.put(bos_note, note_by("ann")))
+  rule = "a note stays with its scene, as it was written"
+  expect refusal("bo", db => db.notes.remove(bos_note)) == ""
+  expect refusal(each("ann", "cy"), db => db.notes.remove(bos_note)) == rule
+  expect refusal("bo", db => db.notes.put(bos_note, note_by("bo", "Never mind."))) == rule
+  expect refusal("ann", db => db.notes.put(bos_note, note_by("ann"))) == rule
 }
 
 test "a note's scene exists" {
-  no_scenes = Private("play", Script { title: "Low Water" })
-  expect not is_allowed("bo", db => db.notes.put(("play", 99, "2"), note_by("bo")))
-  expect not is_allowed("ann", db => db.scripts.put("play", no_scenes))
-  expect is_allowed("ann", db => {
+  rule = "a note's scene exists"
+  no_scenes = Private("play", Script { ..one_scene(), scenes: [], performance: [], story: [] })
+  expect refusal("bo", db => db.notes.put(("play", 99, "2"), note_by("bo"))) == rule
+  expect refusal("ann", db => db.scripts.put("play", no_scenes)) == rule
+  expect refusal("ann", db => {
     db.scripts.put("play", no_scenes)
     db.notes.remove(bos_note)
-  })
+  }) == ""
 }
 
-fn may_save(script: Script) -> Bool {
-  is_allowed("ann", db => db.scripts.put("play", Private("play", copy script)))
+fn refusal_of(script: Script) -> Text {
+  refusal("ann", db => db.scripts.put("play", Private("play", copy script)))
 }
 
 // Nora acts on the will, in the only scene.
@@ -108,38 +118,49 @@ fn one_scene() -> Script {
     scenes: [Scene { id: dawn, title: "Dawn", present: [nora], beats: [beat] }],
     performance: [dawn],
     story: [dawn],
+    last_id: 4,
   }
 }
 
 test "a script only mentions its own characters and secrets" {
-  expect may_save(one_scene())
-  expect not may_save(Script { ..one_scene(), characters: [] })
-  expect not may_save(Script { ..one_scene(), secrets: [] })
+  rule = "a script only mentions its own characters and secrets"
+  expect refusal_of(one_scene()) == ""
+  expect refusal_of(Script { ..one_scene(), characters: [] }) == rule
+  expect refusal_of(Script { ..one_scene(), secrets: [] }) == rule
+  expect refusal_of(Script { ..one_scene(), cut: [SceneId(9)] }) == rule
 
   var script = one_scene()
   script.secrets[0].holders.push(CharacterId(9))
-  expect not may_save(script)
+  expect refusal_of(script) == rule
 }
 
 test "a script belongs to the play that it's saved under" {
-  expect not is_allowed("ann", db => db.scripts.put("play", Private("another", one_scene())))
+  expect refusal("ann", db => db.scripts.put("play", Private("another", one_scene()))) != ""
 }
 
 test "whoever acts or tells in a scene is present in it" {
   var script = one_scene()
   script.scenes[0].present.clear()
-  expect not may_save(script)
+  expect refusal_of(script) == "whoever acts or tells in a scene is present in it"
 }
 
 test "every scene has one place in each order" {
-  (one, two) = (SceneId(3), SceneId(4))
+  rule = "every scene has one place in each order"
+  (one, two) = (SceneId(3), SceneId(5))
   scenes: List<Scene> = [Scene { id: one, title: "One" }, Scene { id: two, title: "Two" }]
-  sound = Script { title: "Low Water", scenes, performance: [one, two], story: [two, one] }
-  expect may_save(sound)
+  sound = Script {
+    title: "Low Water",
+    scenes,
+    performance: [one, two],
+    story: [two, one],
+    last_id: 5,
+  }
+
+  expect refusal_of(sound) == ""
 
   wrong_orders: List<List<SceneId>> = [[one], [one, one], [one, SceneId(9)], [one, two, one]]
   for wrong in wrong_orders {
-    expect not may_save(Script { ..sound, story: wrong })
-    expect not may_save(Script { ..sound, performance: wrong })
+    expect refusal_of(Script { ..sound, story: wrong }) == rule
+    expect refusal_of(Script { ..sound, performance: wrong }) == rule
   }
 }
