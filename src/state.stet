@@ -9,6 +9,7 @@ import ../share/script { Script }
 import ./roles { Role }
 import ./soundness
 import ./state_rules
+import ./validity
 
 // A form shows the message that follows each `where`.
 pub type UserName = Text
@@ -160,10 +161,23 @@ pub State is saved_state.Stored {
       state_rules.notes_stay(before, after, user_id),
     )
     proved require kept_notes
+
+    // No mutation breaks the invariants below. Only a test of a rule skips the proofs.
+    if not tx.skips_proof {
+      proved require if validity.is_valid(before) { validity.is_valid(after) }
+    }
   }
 
   // These are checked at every change too, and on all the rows when a new release starts.
   fn invariants(before: State, after: State, edit checks: saved_state.Checks) {
+    checks.guard_rule(
+      "a play and its script go together",
+      state_rules.plays_have_scripts(before, after),
+    )
+    checks.guard_rule(
+      "an adviser's or an invitation's play exists",
+      state_rules.people_have_plays(before, after),
+    )
     checks.guard_rule(
       "every scene has one place in each order",
       state_rules.all_saved_scripts(before, after, soundness.places_each_scene_once),

@@ -41,12 +41,54 @@ test "only staff can set someone else's name" {
   expect refusal("bo", Role.staff.rank(), db => db.names.put("ann", "Ann")) == ""
 }
 
+fn add_play(edit db: State, playwright_id: Str) {
+  db.plays.put("another", Play { playwright_id })
+  db.scripts.put("another", Private("another", Script { title: "Spring Tide" }))
+}
+
 test "a play never changes hands" {
   rule = "a play never changes hands"
-  expect refusal("bo", db => db.plays.put("another", Play { playwright_id: "bo" })) == ""
-  expect refusal("bo", db => db.plays.put("another", Play { playwright_id: "ann" })) == rule
+  expect refusal("bo", db => add_play(edit db, "bo")) == ""
+  expect refusal("bo", db => add_play(edit db, "ann")) == rule
   expect refusal(each("ann", "bo"), db => db.plays.put("play", Play { playwright_id: "bo" }))
     == rule
+}
+
+test "a play and its script go together" {
+  rule = "a play and its script go together"
+  expect refusal("bo", db => db.plays.put("another", Play { playwright_id: "bo" })) == rule
+  expect refusal("ann", db => db.plays.remove("play")) == rule
+  expect refusal("ann", db => db.scripts.remove("play")) == rule
+  expect refusal("ann", db => db.scripts.put("play", Private("another", one_scene()))) == rule
+}
+
+// Deletes the play, but for the table that's `forgotten`.
+fn delete_play(edit db: State, forgotten: Str) {
+  db.plays.remove("play")
+  db.scripts.remove("play")
+  if forgotten != "notes" { db.notes.remove(bos_note) }
+  if forgotten != "advisers" { _ = db.advisers.remove_range(:under("play")) }
+  if forgotten != "invitations" { _ = db.invitations.remove_range(:under("play")) }
+}
+
+test "a deleted play leaves nothing behind" {
+  expect refusal("ann", db => delete_play(edit db, "nothing")) == ""
+  expect refusal("ann", db => delete_play(edit db, "notes")) == "a note's scene exists"
+  expect refusal("ann", db => delete_play(edit db, each("advisers", "invitations")))
+    == "an adviser's or an invitation's play exists"
+}
+
+// The other rules would refuse these first, so this tries them as a release that's starting would.
+test "a release doesn't start with an adviser or an invitation that has no play" {
+  var db = sample_state()
+  expect state_rules.people_have_plays(State {}, db)
+  if each(true, false) {
+    db.advisers.put(("another", "bo"), adviser())
+  } else {
+    db.invitations.put(("another", "di@example.com"), invitation)
+  }
+
+  expect not state_rules.people_have_plays(State {}, db)
 }
 
 test "only the playwright changes her script" {
@@ -132,10 +174,6 @@ test "a script only mentions its own characters and secrets" {
   var script = one_scene()
   script.secrets[0].holders.push(CharacterId(9))
   expect refusal_of(script) == rule
-}
-
-test "a script belongs to the play that it's saved under" {
-  expect refusal("ann", db => db.scripts.put("play", Private("another", one_scene()))) != ""
 }
 
 test "whoever acts or tells in a scene is present in it" {

@@ -18,6 +18,14 @@ pub fn only_own_scripts(before: State, after: State, user_id: Str) -> Bool {
   })
 }
 
+pub fn plays_have_scripts(before: State, after: State) -> Bool {
+  after.plays.all_changes(before.plays, (id, _, _) => after.plays.has(id) == after.scripts.has(id))
+    and after.scripts.all_changes(before.scripts, (id, _, now) => {
+      stored = now else return not after.plays.has(id)
+      stored.owner == id and after.plays.has(id)
+    })
+}
+
 // A script that's saved under another play's id can't be read, and so never passes.
 pub fn all_saved_scripts(before: State, after: State, passes: fn(Script) -> Bool) -> Bool {
   after.scripts.all_changes(before.scripts, (play_id, _, now) => {
@@ -45,6 +53,16 @@ pub fn advisers_stay(before: State, after: State, user_id: Str) -> Bool {
   after.advisers.all_changes(before.advisers, ((play_id, adviser_id), _, _) => {
     adviser_id == user_id or before.is_playwright(play_id, user_id)
   })
+}
+
+// Either could lose its play by being saved without one, or by being left when the play is deleted.
+pub fn people_have_plays(before: State, after: State) -> Bool {
+  State { plays, advisers, invitations, .. } = after
+  advisers.all_changes(before.advisers, ((id, _), _, now) => now is none or plays.has(id))
+    and invitations.all_changes(before.invitations, ((id, _), _, now) => now is none or plays.has(id))
+    and plays.all_changes(before.plays, (id, _, _) => {
+      plays.has(id) or (advisers.count_under(id) == 0 and invitations.count_under(id) == 0)
+    })
 }
 
 // ## Notes
