@@ -3,7 +3,7 @@ import calls { Edit, Seen }
 import unicode
 import server/backend { User }
 import ../share/details { CharacterDetails }
-import ../share/script { Character, CharacterId, Script }
+import ../share/script { Character, CharacterId, Scene, Script, Secret }
 import ./access
 import ./lookups
 import ./state { State }
@@ -53,9 +53,27 @@ export mutation remove(user: User, edit db: State, play_id: Text, seen: Seen<Cha
     }
 
     _ = script.characters.remove(index)
-    for edit secret in script.secrets { secret.holders.retain(holder => holder != id) }
-    for edit scene in script.scenes { scene.present.retain(other => other != id) }
+    leave_secrets(edit script.secrets, id)
+    leave_scenes(edit script.scenes, id)
   })
+}
+
+fn leave_secrets(edit secrets: List<Secret>, id: CharacterId) {
+  claim secrets.size == old secrets.size
+  claim every i, was in old secrets {
+    secrets[i] == Secret { ..was, holders: was.holders.filter(holder => holder != id) }
+  }
+
+  for edit secret in secrets { secret.holders.retain(holder => holder != id) }
+}
+
+fn leave_scenes(edit scenes: List<Scene>, id: CharacterId) {
+  claim scenes.size == old scenes.size
+  claim every i, was in old scenes {
+    scenes[i] == Scene { ..was, present: was.present.filter(other => other != id) }
+  }
+
+  for edit scene in scenes { scene.present.retain(other => other != id) }
 }
 
 // Two characters of one name couldn't be told apart in the list of gaps.

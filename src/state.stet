@@ -132,6 +132,10 @@ pub State is saved_state.Stored {
     )
     proved require kept_scripts
 
+    kept_ids =
+      tx.keeps_rule("an id is never used again", state_rules.ids_are_not_reused(before, after))
+    proved require kept_ids
+
     kept_invitations = tx.keeps_rule(
       "only the playwright invites",
       state_rules.playwright_invites(before, after, user_id, address),
@@ -189,6 +193,10 @@ pub State is saved_state.Stored {
     checks.guard_rule(
       "whoever acts or tells in a scene is present in it",
       state_rules.all_saved_scripts(before, after, soundness.has_each_actor_present),
+    )
+    checks.guard_rule(
+      "each part of a script has an id of its own",
+      state_rules.all_saved_scripts(before, after, soundness.has_its_own_ids),
     )
     checks.guard_rule("a note's scene exists", state_rules.notes_have_scenes(before, after))
   }

@@ -149,7 +149,7 @@ fn refusal_of(script: Script) -> Text {
   refusal("ann", db => db.scripts.put("play", Private("play", copy script)))
 }
 
-// Nora acts on the will, in the only scene.
+// Nora acts on the will, in the only scene. Ids 5 and 6 belonged to things that have been removed.
 fn one_scene() -> Script {
   (nora, will, dawn) = (CharacterId(1), SecretId(2), SceneId(3))
   beat = Beat { id: BeatId(4), kind: :acted_on, secret: will, character: nora }
@@ -160,7 +160,7 @@ fn one_scene() -> Script {
     scenes: [Scene { id: dawn, title: "Dawn", present: [nora], beats: [beat] }],
     performance: [dawn],
     story: [dawn],
-    last_id: 4,
+    last_id: 6,
   }
 }
 
@@ -184,14 +184,14 @@ test "whoever acts or tells in a scene is present in it" {
 
 test "every scene has one place in each order" {
   rule = "every scene has one place in each order"
-  (one, two) = (SceneId(3), SceneId(5))
+  (one, two) = (SceneId(3), SceneId(7))
   scenes: List<Scene> = [Scene { id: one, title: "One" }, Scene { id: two, title: "Two" }]
   sound = Script {
     title: "Low Water",
     scenes,
     performance: [one, two],
     story: [two, one],
-    last_id: 5,
+    last_id: 7,
   }
 
   expect refusal_of(sound) == ""
@@ -201,4 +201,55 @@ test "every scene has one place in each order" {
     expect refusal_of(Script { ..sound, story: wrong }) == rule
     expect refusal_of(Script { ..sound, performance: wrong }) == rule
   }
+}
+
+type Part = character | secret | scene | beat
+
+// Adds a part to the script with this id, as though the ids up to 7 had then been given out.
+fn with_another(part: Part, id: Int) -> Script {
+  var script = Script { ..one_scene(), last_id: 7 }
+  match part {
+    :character => script.characters.push(Character { id: CharacterId(id), name: "Tom" })
+    :secret => script.secrets.push(Secret { id: SecretId(id), title: "The debt" })
+    :scene => {
+      script.scenes.push(Scene { id: SceneId(id), title: "Dusk" })
+      script.performance.push(SceneId(id))
+      script.story.push(SceneId(id))
+    }
+    :beat => script.scenes[0].beats.push(Beat { ..script.scenes[0].beats[0], id: BeatId(id) })
+  }
+
+  script
+}
+
+test "an id is never used again" (part: Part) {
+  rule = "an id is never used again"
+  expect refusal_of(with_another(part, 7)) == ""
+  expect refusal_of(with_another(part, 6)) == rule
+  expect refusal_of(Script { ..one_scene(), last_id: 5 }) == rule
+}
+
+test "a moment can't pass to another scene, which would leave its notes behind" {
+  var script = with_another(:scene, 7)
+  script.scenes[1] = Scene { ..script.scenes[0], id: SceneId(7) }
+  script.scenes[0].beats.clear()
+  expect refusal_of(script) == "an id is never used again"
+}
+
+test "each part of a script has an id of its own" (part: Part) {
+  rule = "each part of a script has an id of its own"
+  expect refusal_of(with_another(part, 8)) == rule
+  expect refusal_of(with_another(:beat, 4)) == rule
+
+  // A new moment that's in two scenes.
+  var script = with_another(:scene, 7)
+  script.last_id = 8
+  beat = Beat { id: BeatId(8), kind: :revealed, secret: SecretId(2), character: none }
+  for edit scene in script.scenes { scene.beats.push(beat) }
+  expect refusal_of(script) == rule
+
+  // Two characters that nothing mentions.
+  script = with_another(:character, 7)
+  script.characters.push(Character { id: CharacterId(7), name: "Edith" })
+  expect refusal_of(script) == rule
 }

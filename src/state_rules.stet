@@ -2,6 +2,7 @@
 // touched, where `user_id` is whoever made it.
 import server/private_rows { Private }
 import ../share/script { Script }
+import ./soundness
 import ./state { Note, State }
 
 // ## Plays
@@ -34,6 +35,15 @@ pub fn all_saved_scripts(before: State, after: State, passes: fn(Script) -> Bool
   })
 }
 
+pub fn ids_are_not_reused(before: State, after: State) -> Bool {
+  after.scripts.all_changes(before.scripts, (play_id, was, now) => {
+    (some(old_row), some(new_row)) = (was, now) else return true
+    reader = private_rows.read_as(play_id)
+    old_script = old_row.read(reader) else return true
+    soundness.reuses_no_id(old_script, new_row.read(reader) else return true)
+  })
+}
+
 // ## Advisers
 
 // Whoever is invited may remove their invitation, by answering it.
@@ -59,7 +69,10 @@ pub fn advisers_stay(before: State, after: State, user_id: Str) -> Bool {
 pub fn people_have_plays(before: State, after: State) -> Bool {
   State { plays, advisers, invitations, .. } = after
   advisers.all_changes(before.advisers, ((id, _), _, now) => now is none or plays.has(id))
-    and invitations.all_changes(before.invitations, ((id, _), _, now) => now is none or plays.has(id))
+    and invitations.all_changes(
+      before.invitations,
+      ((id, _), _, now) => now is none or plays.has(id),
+    )
     and plays.all_changes(before.plays, (id, _, _) => {
       plays.has(id) or (advisers.count_under(id) == 0 and invitations.count_under(id) == 0)
     })
