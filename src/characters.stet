@@ -7,6 +7,7 @@ import ../share/script { Character, CharacterId, Scene, Script, Secret }
 import ./access
 import ./lookups
 import ./state { State }
+import ./validity { keeps_the_rules }
 
 const max_characters = 40
 
@@ -16,13 +17,17 @@ export mutation add(
   play_id: Text,
   details: CharacterDetails,
 ) -> CharacterId {
-  access.revise(edit db, user, play_id, (edit script) => {
-    lookups.check_room(script.characters.size, max_characters, "characters in a play")
-    id = CharacterId(script.new_id())
-    character = checked(script, id, details)
-    script.characters.push(character)
-    id
-  })
+  access.revise(edit db, user, play_id, (edit script) => add_character(edit script, details))
+}
+
+fn add_character(edit script: Script, details: CharacterDetails) -> CharacterId {
+  claim if succeeds { keeps_the_rules(old script, script) }
+
+  lookups.check_room(script.characters.size, max_characters, "characters in a play")
+  id = CharacterId(script.new_id())
+  character = checked(script, id, details)
+  script.characters.push(character)
+  id
 }
 
 export mutation update(
@@ -32,30 +37,41 @@ export mutation update(
   id: CharacterId,
   change: Edit<CharacterDetails>,
 ) -> CharacterDetails {
-  access.revise(edit db, user, play_id, (edit script) => {
-    index = lookups.character_index(script, id)
-    details = change.over(CharacterDetails(script.characters[index]))
-    script.characters[index] = checked(script, id, details)
-    details
-  })
+  access.revise(edit db, user, play_id, (edit script) => update_character(edit script, id, change))
+}
+
+fn update_character(
+  edit script: Script,
+  id: CharacterId,
+  change: Edit<CharacterDetails>,
+) -> CharacterDetails {
+  claim if succeeds { keeps_the_rules(old script, script) }
+
+  index = lookups.character_index(script, id)
+  details = change.over(CharacterDetails(script.characters[index]))
+  script.characters[index] = checked(script, id, details)
+  details
 }
 
 export mutation remove(user: User, edit db: State, play_id: Text, seen: Seen<Character>) {
-  id = seen.value.id
-  access.revise(edit db, user, play_id, (edit script) => {
-    index = lookups.character_index(script, id)
-    seen.check_unchanged(script.characters[index])
-    if script.scenes.first_where(scene => scene.beats.any(it => it.character == id))
-        is some(scene) {
-      fail calls.invalid(
-        "{seen.value.name} still has a moment in “{scene.title}”. Change or remove that first."
-      )
-    }
+  access.revise(edit db, user, play_id, (edit script) => remove_character(edit script, seen))
+}
 
-    _ = script.characters.remove(index)
-    leave_secrets(edit script.secrets, id)
-    leave_scenes(edit script.scenes, id)
-  })
+fn remove_character(edit script: Script, seen: Seen<Character>) {
+  claim if succeeds { keeps_the_rules(old script, script) }
+
+  id = seen.value.id
+  index = lookups.character_index(script, id)
+  seen.check_unchanged(script.characters[index])
+  if script.scenes.first_where(scene => scene.beats.any(it => it.character == id)) is some(scene) {
+    fail calls.invalid(
+      "{seen.value.name} still has a moment in “{scene.title}”. Change or remove that first."
+    )
+  }
+
+  _ = script.characters.remove(index)
+  leave_secrets(edit script.secrets, id)
+  leave_scenes(edit script.scenes, id)
 }
 
 fn leave_secrets(edit secrets: List<Secret>, id: CharacterId) {

@@ -2,6 +2,7 @@
 import ../share/script {
   Beat, BeatId, Character, CharacterId, Remark, Scene, SceneId, Script, Secret, SecretId,
 }
+import ./validity
 
 const edith = CharacterId(1)
 const nora = CharacterId(2)
@@ -16,6 +17,8 @@ const mortgage = SecretId(9)
 const light = SecretId(10)
 
 pub fn low_water() -> Script {
+  claim validity.is_sound(result)
+
   Script {
     title: "Low Water",
     characters: [

@@ -8,20 +8,25 @@ import ./access
 import ./lookups
 import ./state { State }
 import ./state_rules
+import ./validity { keeps_the_rules }
 
 const max_scenes = 120
 
 // A new scene comes last in both orders.
 export mutation add(user: User, edit db: State, play_id: Text, details: SceneDetails) -> SceneId {
-  access.revise(edit db, user, play_id, (edit script) => {
-    lookups.check_room(script.scenes.size, max_scenes, "scenes in a play")
-    id = SceneId(script.new_id())
-    scene = with_details(script, Scene { id, title: details.title }, details)
-    script.scenes.push(scene)
-    script.performance.push(id)
-    script.story.push(id)
-    id
-  })
+  access.revise(edit db, user, play_id, (edit script) => add_scene(edit script, details))
+}
+
+fn add_scene(edit script: Script, details: SceneDetails) -> SceneId {
+  claim if succeeds { keeps_the_rules(old script, script) }
+
+  lookups.check_room(script.scenes.size, max_scenes, "scenes in a play")
+  id = SceneId(script.new_id())
+  scene = with_details(script, Scene { id, title: details.title }, details)
+  script.scenes.push(scene)
+  script.performance.push(id)
+  script.story.push(id)
+  id
 }
 
 export mutation update(
@@ -31,12 +36,16 @@ export mutation update(
   id: SceneId,
   change: Edit<SceneDetails>,
 ) -> SceneDetails {
-  access.revise(edit db, user, play_id, (edit script) => {
-    index = lookups.scene_index(script, id)
-    details = change.over(SceneDetails(script.scenes[index]))
-    script.scenes[index] = with_details(script, script.scenes[index], details)
-    SceneDetails(script.scenes[index])
-  })
+  access.revise(edit db, user, play_id, (edit script) => update_scene(edit script, id, change))
+}
+
+fn update_scene(edit script: Script, id: SceneId, change: Edit<SceneDetails>) -> SceneDetails {
+  claim if succeeds { keeps_the_rules(old script, script) }
+
+  index = lookups.scene_index(script, id)
+  details = change.over(SceneDetails(script.scenes[index]))
+  script.scenes[index] = with_details(script, script.scenes[index], details)
+  SceneDetails(script.scenes[index])
 }
 
 // Puts the scene just before another, or last.
@@ -48,22 +57,32 @@ export mutation move(
   id: SceneId,
   before: SceneId?,
 ) {
-  access.revise(edit db, user, play_id, (edit script) => {
-    _ = lookups.scene_index(script, id)
-    if before is some(next) and script.scene(next) is none {
-      fail calls.invalid("The scene that you put it in front of has been deleted. Try again.")
-    }
+  access.revise(edit db, user, play_id, (edit script) => move_scene(edit script, order, id, before))
+}
 
-    moves.move_scene(edit script, order, id, before)
-  })
+fn move_scene(edit script: Script, order: Order, id: SceneId, before: SceneId?) {
+  claim if succeeds { keeps_the_rules(old script, script) }
+
+  _ = lookups.scene_index(script, id)
+  if before is some(next) and script.scene(next) is none {
+    fail calls.invalid("The scene that you put it in front of has been deleted. Try again.")
+  }
+
+  moves.move_scene(edit script, order, id, before)
+  proof permutation_distinct(script.ids_in(order), (old script).ids_in(order), it => it)
+  proof permutation_has_same_items(script.ids_in(order), (old script).ids_in(order))
 }
 
 export mutation set_cut(user: User, edit db: State, play_id: Text, id: SceneId, is_cut: Bool) {
-  access.revise(edit db, user, play_id, (edit script) => {
-    _ = lookups.scene_index(script, id)
-    script.cut.retain(other => other != id)
-    if is_cut { script.cut.push(id) }
-  })
+  access.revise(edit db, user, play_id, (edit script) => cut_or_restore(edit script, id, is_cut))
+}
+
+fn cut_or_restore(edit script: Script, id: SceneId, is_cut: Bool) {
+  claim if succeeds { keeps_the_rules(old script, script) }
+
+  _ = lookups.scene_index(script, id)
+  script.cut.retain(other => other != id)
+  if is_cut { script.cut.push(id) }
 }
 
 // All that goes when a scene is deleted, so that she can't delete a note that she hasn't been
@@ -80,19 +99,43 @@ export mutation delete(user: User, edit db: State, play_id: Text, seen: Seen<Del
     }
 
     seen.check_unchanged(Deletion { scene, note_ids: note_keys.map(key => key.2) })
-    script.scenes.retain(other => other.id != id)
-    script.performance.retain(other => other != id)
-    script.story.retain(other => other != id)
-    script.cut.retain(other => other != id)
-    prove every other in script.scenes { other.id != id }
+    delete_scene(edit script, id)
   })
 
-  prove every key in note_keys { key.0 == play_id and key.1 == Int(id) }
   prove not state_rules.has_scene(db, play_id, Int(id))  // That's what lets its notes go.
-  for key in note_keys { db.notes.remove(key) }
+  _ = db.notes.remove_range(:under((play_id, Int(id))))
+}
+
+fn delete_scene(edit script: Script, id: SceneId) {
+  claim keeps_the_rules(old script, script)
+  claim script.scenes == (old script.scenes).filter(other => other.id != id)
+
+  script.scenes.retain(other => other.id != id)
+  script.performance.retain(other => other != id)
+  script.story.retain(other => other != id)
+  script.cut.retain(other => other != id)
 }
 
 fn with_details(script: Script, scene: Scene, details: SceneDetails) -> Scene {
+  claim if succeeds {
+    result == Scene {
+      ..scene,
+      title: details.title,
+      when: details.when,
+      summary: details.summary,
+      present: result.present,
+    }
+      and every id in result.present {
+        details.present.has(id) and any character in script.characters { character.id == id }
+      }
+      and every character in script.characters {
+        if details.present.has(character.id) { result.present.has(character.id) }
+      }
+      and every beat in scene.beats {
+        if beat.character is some(id) { details.present.has(id) }
+      }
+  }
+
   SceneDetails { title, when, summary, present } = details
   for beat in scene.beats {
     if beat.character is some(id) and not present.has(id) {

@@ -7,17 +7,22 @@ import ../share/script { Script, Secret, SecretId }
 import ./access
 import ./lookups
 import ./state { State }
+import ./validity { keeps_the_rules }
 
 const max_secrets = 40
 
 export mutation add(user: User, edit db: State, play_id: Text, details: SecretDetails) -> SecretId {
-  access.revise(edit db, user, play_id, (edit script) => {
-    lookups.check_room(script.secrets.size, max_secrets, "secrets in a play")
-    id = SecretId(script.new_id())
-    secret = checked(script, id, details)
-    script.secrets.push(secret)
-    id
-  })
+  access.revise(edit db, user, play_id, (edit script) => add_secret(edit script, details))
+}
+
+fn add_secret(edit script: Script, details: SecretDetails) -> SecretId {
+  claim if succeeds { keeps_the_rules(old script, script) }
+
+  lookups.check_room(script.secrets.size, max_secrets, "secrets in a play")
+  id = SecretId(script.new_id())
+  secret = checked(script, id, details)
+  script.secrets.push(secret)
+  id
 }
 
 export mutation update(
@@ -27,27 +32,35 @@ export mutation update(
   id: SecretId,
   change: Edit<SecretDetails>,
 ) -> SecretDetails {
-  access.revise(edit db, user, play_id, (edit script) => {
-    index = lookups.secret_index(script, id)
-    details = change.over(SecretDetails(script.secrets[index]))
-    script.secrets[index] = checked(script, id, details)
-    SecretDetails(script.secrets[index])
-  })
+  access.revise(edit db, user, play_id, (edit script) => update_secret(edit script, id, change))
+}
+
+fn update_secret(edit script: Script, id: SecretId, change: Edit<SecretDetails>) -> SecretDetails {
+  claim if succeeds { keeps_the_rules(old script, script) }
+
+  index = lookups.secret_index(script, id)
+  details = change.over(SecretDetails(script.secrets[index]))
+  script.secrets[index] = checked(script, id, details)
+  SecretDetails(script.secrets[index])
 }
 
 export mutation remove(user: User, edit db: State, play_id: Text, seen: Seen<Secret>) {
-  id = seen.value.id
-  access.revise(edit db, user, play_id, (edit script) => {
-    index = lookups.secret_index(script, id)
-    seen.check_unchanged(script.secrets[index])
-    if script.scenes.first_where(scene => scene.beats.any(it => it.secret == id)) is some(scene) {
-      fail calls.invalid(
-        "That secret still has a moment in “{scene.title}”. Change or remove that first."
-      )
-    }
+  access.revise(edit db, user, play_id, (edit script) => remove_secret(edit script, seen))
+}
 
-    _ = script.secrets.remove(index)
-  })
+fn remove_secret(edit script: Script, seen: Seen<Secret>) {
+  claim if succeeds { keeps_the_rules(old script, script) }
+
+  id = seen.value.id
+  index = lookups.secret_index(script, id)
+  seen.check_unchanged(script.secrets[index])
+  if script.scenes.first_where(scene => scene.beats.any(it => it.secret == id)) is some(scene) {
+    fail calls.invalid(
+      "That secret still has a moment in “{scene.title}”. Change or remove that first."
+    )
+  }
+
+  _ = script.secrets.remove(index)
 }
 
 fn checked(script: Script, id: SecretId, details: SecretDetails) -> Secret {

@@ -1,8 +1,11 @@
 // What has to be true of every saved script. This shares no code with the mutations, so that a slip
 // in one of them is caught here.
 import ../share/script { BeatId, CharacterId, SceneId, Script, SecretId }
+import ./validity
 
 pub fn mentions_only_its_own(script: Script) -> Bool {
+  claim if result { validity.mentions_only_its_own(script) }
+
   script.secrets.all(secret => are_in_cast(script, secret.holders))
     and script.scenes.all(scene => are_in_cast(script, scene.present))
     and script.scenes.all(scene => scene.beats.all(beat => has_secret(script, beat.secret)))
@@ -10,22 +13,45 @@ pub fn mentions_only_its_own(script: Script) -> Bool {
 }
 
 pub fn has_each_actor_present(script: Script) -> Bool {
+  claim if result { validity.has_each_actor_present(script) }
+
   script.scenes.all(scene => {
     scene.beats.filter_map(beat => beat.character).all(id => scene.present.has(id))
   })
 }
 
 pub fn places_each_scene_once(script: Script) -> Bool {
+  claim if result { script.places_each_scene_once() }
+
   is_an_order(script, script.performance) and is_an_order(script, script.story)
 }
 
 // A note finds its gap by the ids of a moment, a character and a secret.
 pub fn has_its_own_ids(script: Script) -> Bool {
-  beat_ids = script.scenes.flat_map(scene => scene.beats.map(beat => Int(beat.id)))
+  claim if result { validity.has_its_own_ids(script) }
+
   are_issued_once(script, script.characters.map(character => Int(character.id)))
     and are_issued_once(script, script.secrets.map(secret => Int(secret.id)))
     and are_issued_once(script, script.scenes.map(scene => Int(scene.id)))
-    and are_issued_once(script, beat_ids)
+    and has_each_beat_once(script)
+}
+
+fn has_each_beat_once(script: Script) -> Bool {
+  claim if result { validity.beats_have_own_ids(script.scenes, script.last_id) }
+
+  var seen = Set<BeatId>()
+  for i, scene in script.scenes {
+    invariant validity.beats_have_own_ids(script.scenes[..i], script.last_id)
+    invariant every done in script.scenes[..i] {
+      every beat in done.beats { seen.has(beat.id) }
+    }
+
+    if not are_issued_once(script, scene.beats.map(beat => Int(beat.id))) { return false }
+    if scene.beats.any(beat => seen.has(beat.id)) { return false }
+    for beat in scene.beats { seen.add(beat.id) }
+  }
+
+  true
 }
 
 fn are_issued_once(script: Script, ids: [Int]) -> Bool {
@@ -52,9 +78,14 @@ fn has_beat(script: Script, scene_id: SceneId, id: BeatId) -> Bool {
 }
 
 fn is_an_order(script: Script, ids: [SceneId]) -> Bool {
+  claim if result {
+    script.is_an_order(ids) and script.scenes.all_distinct(scene => scene.id)
+  }
+
+  if Set.of(ids).size != ids.size { return false }
+  if not ids.all(id => script.scenes.any(scene => scene.id == id)) { return false }
+  proof pigeonhole(ids, id => id, script.scenes.map(scene => scene.id))
   ids.size == script.scenes.size
-    and ids.all(id => script.scenes.any(scene => scene.id == id))
-    and Set.of(ids).size == ids.size
 }
 
 fn are_in_cast(script: Script, ids: [CharacterId]) -> Bool {

@@ -145,6 +145,18 @@ test "a note's scene exists" {
   }) == ""
 }
 
+test "a release doesn't start with a note that its play's company couldn't read" {
+  var db = sample_state()
+  expect state_rules.notes_have_scenes(State {}, db)
+  db.notes.put(bos_note, Private("another", Note {
+    author_id: "bo",
+    written_at: Moment.epoch(),
+    text: "Hmm.",
+  }))
+
+  expect not state_rules.notes_have_scenes(State {}, db)
+}
+
 fn refusal_of(script: Script) -> Text {
   refusal("ann", db => db.scripts.put("play", Private("play", copy script)))
 }

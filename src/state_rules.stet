@@ -98,7 +98,8 @@ pub fn notes_stay(before: State, after: State, user_id: Str) -> Bool {
 // A note could lose its scene by being saved without one, or by a change to the script.
 pub fn notes_have_scenes(before: State, after: State) -> Bool {
   are_saved_with_one = after.notes.all_changes(before.notes, ((play_id, scene_id, _), _, now) => {
-    now is none or has_scene(after, play_id, scene_id)
+    stored = now else return true
+    stored.owner == play_id and has_scene(after, play_id, scene_id)
   })
 
   are_saved_with_one and after.scripts.all_changes(before.scripts, (play_id, _, _) => {
