@@ -28,10 +28,7 @@ pub fn is_ahead(
 ) -> List<Bool> {
   claim result.size == performance.size
   claim every place in 0..performance.size {
-    result[place]
-      == (performance[place].present.has(who)
-        and knows(performance, secret, place)
-        and enters_unaware(story, who, secret, performance[place]))
+    result[place] == is_ahead_at(performance, story, who, secret, place)
   }
 
   // Nobody is ever said to be in the dark about a secret of their own.
@@ -47,6 +44,19 @@ pub fn is_ahead(
   }
 
   answers
+}
+
+pub spec fn is_ahead_at(
+  performance: [Scene],
+  story: Story,
+  who: CharacterId,
+  secret: SecretId,
+  place: Int,
+) -> Bool {
+  0 <= place < performance.size
+    and performance[place].present.has(who)
+    and knows(performance, secret, place)
+    and enters_unaware(story, who, secret, performance[place])
 }
 
 spec fn enters_unaware(story: Story, who: CharacterId, secret: SecretId, scene: Scene) -> Bool {

@@ -51,6 +51,15 @@ pub spec fn is_gap(script: Script, scene: Scene, beat: Int) -> Bool {
     and not character_knows(script, who, scene.beats[beat].secret, scene, beat)
 }
 
+// Whether the audience has already seen a scene that happens later.
+pub spec fn is_flashback(script: Script, id: SceneId) -> Bool {
+  any seen in script.performance {
+    not script.cut.has(seen)
+      and comes_before(script.performance, seen, id)
+      and comes_before(script.story, id, seen)
+  }
+}
+
 pub spec fn are_the_gaps(script: Script, found: [Gap]) -> Bool {
   every gap in found {
     any scene in script.scenes {
@@ -75,7 +84,12 @@ spec fn is_earlier(script: Script, a: Gap, b: Gap) -> Bool {
     or (a.scene_id == b.scene_id and a.point.beat < b.point.beat)
 }
 
-spec fn is_played_before(script: Script, order: [SceneId], earlier: Scene, scene: Scene) -> Bool {
+pub spec fn is_played_before(
+  script: Script,
+  order: [SceneId],
+  earlier: Scene,
+  scene: Scene,
+) -> Bool {
   not script.cut.has(earlier.id) and comes_before(order, earlier.id, scene.id)
 }
 
@@ -109,6 +123,23 @@ pub proof fn audience_learns_in_performance(script: Script, performance: [Scene]
   places_follow_order(script, script.performance, performance)
 }
 
+pub proof fn audience_is_ahead(script: Script, performance: [Scene], story: Story) {
+  require script.places_each_scene_once() and story.is_of(script)
+  require script.is_played_as(script.performance, performance)
+  claim every who: CharacterId {
+    every secret: SecretId {
+      every place, scene in performance {
+        audience.is_ahead_at(performance, story, who, secret, place)
+          == is_ahead(script, who, secret, scene)
+      }
+    }
+  }
+
+  places_follow_order(script, script.story, story.scenes)
+  characters_learn_in_story_time(script, story)
+  audience_learns_in_performance(script, performance)
+}
+
 // The gaps that are found are the script's own, all of them, and earliest in story time first.
 pub proof fn finds_the_scripts_gaps(script: Script, story: Story) {
   require script.places_each_scene_once() and story.is_of(script)
@@ -124,7 +155,7 @@ pub proof fn finds_the_scripts_gaps(script: Script, story: Story) {
 }
 
 // Each scene that isn't cut is in the list, and those ahead of it are the ones played before it.
-proof fn places_follow_order(script: Script, order: [SceneId], played: [Scene]) {
+pub proof fn places_follow_order(script: Script, order: [SceneId], played: [Scene]) {
   require script.scenes.all_distinct(scene => scene.id) and script.is_an_order(order)
   require script.is_played_as(order, played)
   claim every scene in script.scenes {

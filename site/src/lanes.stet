@@ -1,6 +1,7 @@
 // The rows of the chart of one secret. The first is the audience's, and each other is a
 // character's.
 import ../../share/audience
+import ../../share/brief
 import ../../share/gaps { Gap }
 import ../../share/knowledge { Learning, Point, Story }
 import ../../share/script { CharacterId, Order, Scene, Script, SecretId }
@@ -31,20 +32,49 @@ pub fn Mark.describe(self) -> Text {
 pub data Lane { who: CharacterId?, marks: List<Mark> }
 
 pub fn for_secret(script: Script, secret: SecretId, order: Order) -> List<Lane> {
-  (performance, story) = (script.scenes_in(:performance), Story(script))
-  found = gaps.find(story).filter(gap => gap.beat.secret == secret)
+  claim result.size == script.characters.size + 1 and result[0].who is none
+  claim every i, character in script.characters { result[i + 1].who == character.id }
+  claim if script.places_each_scene_once() {
+    every lane in result { is_true_lane(script, secret, script.scenes_in(order), lane) }
+  }
 
-  var lanes: List<Lane> = [audience_lane(performance, secret)]
-  for character in script.characters {
-    lanes.push(character_lane(performance, story, found, character.id, secret))
+  (performance, story) = (script.scenes_in(:performance), Story(script))
+  found = gaps.find(story)
+  prove if script.places_each_scene_once() { brief.are_the_gaps(script, found) } by {
+    brief.finds_the_scripts_gaps(script, story)
+  }
+
+  on_secret = found.filter(gap => gap.beat.secret == secret)
+  prove if script.places_each_scene_once() { has_the_gaps(script, secret, on_secret) } by {
+    gaps_on_secret(script, secret, found)
+  }
+
+  lanes = [audience_lane(performance, secret)]
+    + script.characters.map(it => character_lane(performance, story, on_secret, it.id, secret))
+  prove if script.places_each_scene_once() {
+    every lane in lanes { is_true_lane(script, secret, performance, lane) }
   }
 
   // The marks were made in the order of the performance.
-  places = script.scenes_in(order).map(scene => place_of(performance, scene))
+  shown = script.scenes_in(order)
+  places = shown.map(scene => place_of(performance, scene))
+  prove if script.places_each_scene_once() {
+    every i, scene in shown { performance[places[i]] == scene }
+  }
+
   lanes.map(lane => Lane { who: lane.who, marks: places.map(place => lane.marks[place]) })
 }
 
 fn audience_lane(performance: [Scene], secret: SecretId) -> Lane {
+  claim result.who is none
+  claim every script: Script {
+    if script.places_each_scene_once() and script.is_played_as(script.performance, performance) {
+      is_true_lane(script, secret, performance, result)
+    }
+  } by {
+    brief.audience_learns_in_performance(script, performance)
+  }
+
   revealed_at = audience.learning(performance, secret) else performance.size
   marks = List.filled_by(performance.size, place => Mark {
     knowing: if place > revealed_at {
@@ -66,16 +96,36 @@ fn character_lane(
   who: CharacterId,
   secret: SecretId,
 ) -> Lane {
-  learning = story.learning(who, secret)
+  claim result.who == who
+  claim every script: Script {
+    if are_from(script, performance, story) and has_the_gaps(script, secret, found) {
+      is_true_lane(script, secret, performance, result)
+    }
+  } by {
+    brief.characters_learn_in_story_time(script, story)
+    brief.audience_is_ahead(script, performance, story)
+  }
+
   is_ahead = audience.is_ahead(performance, story, who, secret)
-  var marks = List<Mark>()
-  for place, scene in performance {
-    marks.push(Mark {
+  learning = story.learning(who, secret)
+  marks = List.filled_by(performance.size, place => {
+    scene = performance[place]
+    Mark {
       knowing: knowing_in(learning, place_of(story.scenes, scene)),
       is_present: scene.present.has(who),
       has_gap: found.any(gap => gap.scene_id == scene.id and gap.who == who),
       is_behind: is_ahead[place],
-    })
+    }
+  })
+
+  prove every place, scene in performance {
+    any i, lived in story.scenes {
+      lived.id == scene.id
+        and marks[place].knowing == change(
+          story.knows(who, secret, Point { scene: i }),
+          story.knows(who, secret, Point { scene: i, beat: lived.beats.size }),
+        )
+    }
   }
 
   Lane { who, marks }
@@ -88,4 +138,62 @@ fn knowing_in(learning: Learning, scene: Size) -> Knowing {
 
 fn place_of(scenes: [Scene], scene: Scene) -> Size {
   scenes.find_where(other => other.id == scene.id) else panic("a scene is in both orders")
+}
+
+// ## What the claims above say
+
+// What the brief's rules make of one person in one scene. The audience is none.
+spec fn is_true_mark(
+  script: Script,
+  person: CharacterId?,
+  secret: SecretId,
+  scene: Scene,
+  mark: Mark,
+) -> Bool {
+  end = scene.beats.size
+  who = person else {
+    knew = brief.audience_knows(script, secret, scene)
+    return mark == Mark { knowing: change(knew, brief.is_revealed(scene, secret, end)) }
+  }
+
+  mark.knowing == change(
+    brief.character_knows(script, who, secret, scene, 0),
+    brief.character_knows(script, who, secret, scene, end),
+  )
+    and mark.is_present == scene.present.has(who)
+    and mark.is_behind == brief.is_ahead(script, who, secret, scene)
+    and mark.has_gap == any j, beat in scene.beats {
+      beat.character == who and beat.secret == secret and brief.is_gap(script, scene, j)
+    }
+}
+
+spec fn change(knew: Bool, knows_after: Bool) -> Knowing {
+  if knew { :knows } else if knows_after { :learns } else { :unaware }
+}
+
+spec fn is_true_lane(script: Script, secret: SecretId, scenes: [Scene], lane: Lane) -> Bool {
+  lane.marks.size == scenes.size and every place, scene in scenes {
+    is_true_mark(script, lane.who, secret, scene, lane.marks[place])
+  }
+}
+
+spec fn are_from(script: Script, performance: [Scene], story: Story) -> Bool {
+  script.places_each_scene_once()
+    and script.is_played_as(script.performance, performance)
+    and story.is_of(script)
+}
+
+spec fn has_the_gaps(script: Script, secret: SecretId, found: [Gap]) -> Bool {
+  every scene in script.scenes {
+    every who: CharacterId {
+      found.any(gap => gap.scene_id == scene.id and gap.who == who) == any j, beat in scene.beats {
+        beat.character == who and beat.secret == secret and brief.is_gap(script, scene, j)
+      }
+    }
+  }
+}
+
+proof fn gaps_on_secret(script: Script, secret: SecretId, found: [Gap]) {
+  require script.places_each_scene_once() and brief.are_the_gaps(script, found)
+  claim has_the_gaps(script, secret, found.filter(gap => gap.beat.secret == secret))
 }

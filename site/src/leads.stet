@@ -1,5 +1,6 @@
 // The audience's leads over the characters, gathered by scene.
 import ../../share/audience
+import ../../share/brief
 import ../../share/knowledge { Story }
 import ../../share/script { CharacterId, SecretId, Script }
 
