@@ -84,78 +84,85 @@ spec fn is_earlier(script: Script, a: Gap, b: Gap) -> Bool {
     or (a.scene_id == b.scene_id and a.point.beat < b.point.beat)
 }
 
-pub spec fn is_played_before(
-  script: Script,
-  order: [SceneId],
-  earlier: Scene,
-  scene: Scene,
-) -> Bool {
+spec fn is_played_before(script: Script, order: [SceneId], earlier: Scene, scene: Scene) -> Bool {
   not script.cut.has(earlier.id) and comes_before(order, earlier.id, scene.id)
 }
 
 // ## The answers follow them
-// Each of these takes the lists that `Story.new` and `Script.scenes_in` claim to give.
+// Each of these takes the lists that `Story.new` and `Script.scenes_in` claim to give. They hold of
+// a script that has each scene once in each order, which every saved one is proved to have.
 
 pub proof fn characters_learn_in_story_time(script: Script, story: Story) {
-  require script.places_each_scene_once() and story.is_of(script)
-  claim every who: CharacterId {
-    every secret: SecretId {
-      every now: Point {
-        if now.scene < story.scenes.size {
-          story.knows(who, secret, now)
-            == character_knows(script, who, secret, story.scenes[now.scene], now.beat)
+  require story.is_of(script)
+  claim if script.places_each_scene_once() {
+    every who: CharacterId {
+      every secret: SecretId {
+        every now: Point {
+          if now.scene < story.scenes.size {
+            story.knows(who, secret, now)
+              == character_knows(script, who, secret, story.scenes[now.scene], now.beat)
+          }
         }
       }
     }
   }
 
-  places_follow_order(script, script.story, story.scenes)
+  if script.places_each_scene_once() { places_follow_order(script, script.story, story.scenes) }
 }
 
 pub proof fn audience_learns_in_performance(script: Script, performance: [Scene]) {
-  require script.places_each_scene_once() and script.is_played_as(script.performance, performance)
-  claim every secret: SecretId {
-    every place, scene in performance {
-      audience.knows(performance, secret, place) == audience_knows(script, secret, scene)
-    }
-  }
-
-  places_follow_order(script, script.performance, performance)
-}
-
-pub proof fn audience_is_ahead(script: Script, performance: [Scene], story: Story) {
-  require script.places_each_scene_once() and story.is_of(script)
   require script.is_played_as(script.performance, performance)
-  claim every who: CharacterId {
+  claim if script.places_each_scene_once() {
     every secret: SecretId {
       every place, scene in performance {
-        audience.is_ahead_at(performance, story, who, secret, place)
-          == is_ahead(script, who, secret, scene)
+        audience.knows(performance, secret, place) == audience_knows(script, secret, scene)
       }
     }
   }
 
-  places_follow_order(script, script.story, story.scenes)
+  if script.places_each_scene_once() {
+    places_follow_order(script, script.performance, performance)
+  }
+}
+
+pub proof fn audience_is_ahead(script: Script, performance: [Scene], story: Story) {
+  require script.is_played_as(script.performance, performance) and story.is_of(script)
+  claim if script.places_each_scene_once() {
+    every who: CharacterId {
+      every secret: SecretId {
+        every place, scene in performance {
+          audience.is_ahead_at(performance, story, who, secret, place)
+            == is_ahead(script, who, secret, scene)
+        }
+      }
+    }
+  }
+
+  if script.places_each_scene_once() { places_follow_order(script, script.story, story.scenes) }
   characters_learn_in_story_time(script, story)
   audience_learns_in_performance(script, performance)
 }
 
 // The gaps that are found are the script's own, all of them, and earliest in story time first.
 pub proof fn finds_the_scripts_gaps(script: Script, story: Story) {
-  require script.places_each_scene_once() and story.is_of(script)
-  claim if gaps.find(story) returns found { are_the_gaps(script, found) }
+  require story.is_of(script)
+  claim if script.places_each_scene_once() {
+    if gaps.find(story) returns found { are_the_gaps(script, found) }
+  }
 
-  places_follow_order(script, script.story, story.scenes)
-  characters_learn_in_story_time(script, story)
-  prove every i in 0..story.scenes.size {
-    every j in 0..story.scenes[i].beats.size {
-      is_gap(script, story.scenes[i], j) == gaps.is_gap(story, Point { scene: i, beat: j })
+  if script.places_each_scene_once() {
+    places_follow_order(script, script.story, story.scenes)
+    characters_learn_in_story_time(script, story)
+    prove every i in 0..story.scenes.size {
+      every j in 0..story.scenes[i].beats.size {
+        is_gap(script, story.scenes[i], j) == gaps.is_gap(story, Point { scene: i, beat: j })
+      }
     }
   }
 }
 
 // Each scene that isn't cut is in the list, and those ahead of it are the ones played before it.
-pub proof fn places_follow_order(script: Script, order: [SceneId], played: [Scene]) {
+proof fn places_follow_order(script: Script, order: [SceneId], played: [Scene]) {
   require script.scenes.all_distinct(scene => scene.id) and script.is_an_order(order)
   require script.is_played_as(order, played)
   claim every scene in script.scenes {

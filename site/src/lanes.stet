@@ -40,10 +40,7 @@ pub fn for_secret(script: Script, secret: SecretId, order: Order) -> List<Lane> 
 
   (performance, story) = (script.scenes_in(:performance), Story(script))
   found = gaps.find(story)
-  prove if script.places_each_scene_once() { brief.are_the_gaps(script, found) } by {
-    brief.finds_the_scripts_gaps(script, story)
-  }
-
+  proof brief.finds_the_scripts_gaps(script, story)
   on_secret = found.filter(gap => gap.beat.secret == secret)
   prove if script.places_each_scene_once() { has_the_gaps(script, secret, on_secret) } by {
     gaps_on_secret(script, secret, found)

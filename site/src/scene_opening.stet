@@ -2,26 +2,109 @@
 import fields
 import extra/data_table
 import ../../share/audience
+import ../../share/brief
 import ../../share/knowledge { Point, Story }
-import ../../share/script { Scene, Script }
+import ../../share/script { CharacterId, Scene, Script, SecretId }
 import ./outline
 
-data OpeningRow { secret: Text, is_public: Bool, knowing: List<Text>, unaware: List<Text> }
+// How one secret stands, among those who are present and the audience.
+data Standing {
+  knowing: List<CharacterId>,
+  unaware: List<CharacterId>,
+  is_public: Bool,
+  is_ahead: Bool,
+}
+
+// This asks about one scene, so it doesn't call `audience.is_ahead`, which answers for them all.
+// Both are proved to follow `brief.is_ahead`.
+fn standings(script: Script, scene: Scene) -> List<Standing> {
+  claim result.size == script.secrets.size
+  claim if script.places_each_scene_once() and script.scenes.has(scene) {
+    every i, secret in script.secrets { is_true(script, scene, secret.id, result[i]) }
+  }
+
+  (performance, story) = (script.scenes_in(:performance), Story(script))
+  place = outline.number(script, scene.id) - 1
+  opening = Point { scene: outline.place(script, :story, scene.id) - 1 }
+  proof brief.audience_learns_in_performance(script, performance)
+  proof brief.characters_learn_in_story_time(script, story)
+  prove if script.places_each_scene_once() and script.scenes.has(scene) {
+    performance[place] == scene and story.scenes[opening.scene] == scene
+  }
+
+  script.secrets.map(secret => {
+    is_public = audience.learning(performance, secret.id) is some(at) and at < place
+    standing(story, opening, scene.present, secret.id, is_public)
+  })
+}
+
+fn standing(
+  story: Story,
+  now: Point,
+  present: [CharacterId],
+  secret: SecretId,
+  is_public: Bool,
+) -> Standing {
+  claim every who: CharacterId {
+    result.knowing.has(who) == (present.has(who) and story.knows(who, secret, now))
+  }
+
+  claim every who: CharacterId {
+    result.unaware.has(who) == (present.has(who) and not story.knows(who, secret, now))
+  }
+
+  claim result.is_public == is_public
+  claim result.is_ahead == (is_public and any who in present { not story.knows(who, secret, now) })
+
+  var knowing = List<CharacterId>(), unaware = List<CharacterId>()
+  for i, who in present {
+    invariant every it: CharacterId {
+      knowing.has(it) == (present[..i].has(it) and story.knows(it, secret, now))
+    }
+
+    invariant every it: CharacterId {
+      unaware.has(it) == (present[..i].has(it) and not story.knows(it, secret, now))
+    }
+
+    if story.learning(who, secret).is_before(now) { knowing.push(who) } else { unaware.push(who) }
+  }
+
+  is_ahead = is_public and not unaware.is_empty()
+  prove if is_ahead {
+    present.has(unaware[0]) and not story.knows(unaware[0], secret, now)
+  }
+
+  Standing { knowing, unaware, is_public, is_ahead }
+}
+
+spec fn is_true(script: Script, scene: Scene, secret: SecretId, found: Standing) -> Bool {
+  every who: CharacterId {
+    knows = brief.character_knows(script, who, secret, scene, 0)
+    found.knowing.has(who) == (scene.present.has(who) and knows)
+      and found.unaware.has(who) == (scene.present.has(who) and not knows)
+  }
+    and found.is_public == brief.audience_knows(script, secret, scene)
+    and found.is_ahead == any who in scene.present { brief.is_ahead(script, who, secret, scene) }
+}
+
+data OpeningRow {
+  secret: Text,
+  knowing: List<Text>,
+  unaware: List<Text>,
+  is_public: Bool,
+  is_ahead: Bool,
+}
 
 OpeningRow is fields.Fields
 
 fn opening_rows(script: Script, scene: Scene) -> List<OpeningRow> {
-  (performance, story) = (script.scenes_in(:performance), Story(script))
-  earlier = performance[..outline.number(script, scene.id) - 1]
-  opening = Point { scene: outline.place(script, :story, scene.id) - 1 }
-  script.secrets.map(secret => {
-    knowing = scene.present.filter(who => story.learning(who, secret.id).is_before(opening))
-    OpeningRow {
-      secret: secret.title,
-      is_public: audience.learning(earlier, secret.id) is not none,
-      knowing: script.names_of(knowing),
-      unaware: script.names_of(scene.present.filter(who => not knowing.has(who))),
-    }
+  found = standings(script, scene)
+  List.filled_by(found.size, i => OpeningRow {
+    secret: script.secrets[i].title,
+    knowing: script.names_of(found[i].knowing),
+    unaware: script.names_of(found[i].unaware),
+    is_public: found[i].is_public,
+    is_ahead: found[i].is_ahead,
   })
 }
 
@@ -56,11 +139,11 @@ view Names(names: [Text]) {
 }
 
 view AudienceStanding(row: OpeningRow) {
-  if not row.is_public {
-    <span class="muted">"Doesn't know"</span>
-  } else if row.unaware.is_empty() {
+  if row.is_ahead {
+    <span class="badge warning">"Is ahead"</span>
+  } else if row.is_public {
     "Knows"
   } else {
-    <span class="badge warning">"Is ahead"</span>
+    <span class="muted">"Doesn't know"</span>
   }
 }
