@@ -21,7 +21,7 @@ pub spec fn is_gap(story: Story, point: Point) -> Bool {
     and not story.knows(who, secret, point)
 }
 
-spec fn is_real(story: Story, gap: Gap) -> Bool {
+pub spec fn is_real(story: Story, gap: Gap) -> Bool {
   is_gap(story, gap.point)
     and gap.scene_id == story.scenes[gap.point.scene].id
     and gap.beat == story.scenes[gap.point.scene].beats[gap.point.beat]

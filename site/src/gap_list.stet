@@ -2,15 +2,25 @@
 import icons { Icon }
 import ../../share/gaps { Gap }
 import ../../share/knowledge { Story }
-import ../../share/script { Order }
+import ../../share/script { comes_before, Order, Script }
 import ../../src/plays { OpenPlay }
 import ./buttons { OrderSwitch }
 import ./gap_words
 import ./note_views { NoteButton, NoteDialog, NoteList, Subject }
 import ./outline
 
+fn earliest_first(script: Script, order: Order, found: [Gap]) -> List<Gap> {
+  claim is_permutation(result, found)
+  claim every k in 1..result.size {
+    (a, b) = (result[k - 1].scene_id, result[k].scene_id)
+    a == b or comes_before(script.ids_in(order), a, b)
+  }
+
+  found.sorted_by(gap => outline.place(script, order, gap.scene_id))
+}
+
 pub view GapList(play: OpenPlay, story: Story, found: [Gap], edit order: Order) {
-  live sorted = found.sorted_by(gap => outline.place(play.script, @order, gap.scene_id))
+  live sorted = earliest_first(play.script, @order, found)
   var writing: Subject? = none
 
   <section class="gaps stack" aria-label="Gaps">
