@@ -20,14 +20,14 @@ pub const secret_ids: List<SecretId> = [SecretId(0), SecretId(1), SecretId(2)]
 
 pub fn DrawnScript.script(self) -> Script {
   var script = Script { title: "Drawn" }
-  script.characters = cast.map(id => Character { id, name: "Someone" })
+  script.characters = cast.map(id => Character { id, name: "Character {Int(id)}" })
   for id in secret_ids {
     holders = @held.filter(pair => SecretId(pair.1) == id).map(pair => CharacterId(pair.0))
-    script.secrets.push(Secret { id, title: "Something", holders })
+    script.secrets.push(Secret { id, title: "Secret {Int(id)}", holders })
   }
 
   for number, drawn in @scenes {
-    var scene = Scene { id: SceneId(number), title: "Somewhere" }
+    var scene = Scene { id: SceneId(number), title: "Place {number}" }
     scene.present = drawn.present.map(it => CharacterId(it))
     for beat in drawn.beats { add_beat(edit scene, BeatId(script.new_id()), beat) }
     script.scenes.push(scene)

@@ -1,0 +1,155 @@
+// A slow, plain model of what the page says about a script, written from the brief and NOTES.md. It
+// shares no code with the app, so call nothing of the app's from here.
+import ./script { Beat, BeatId, CharacterId, Scene, SceneId, Script, SecretId }
+
+pub fn playing(script: Script, order: [SceneId]) -> List<Scene> {
+  order.flat_map(id => script.scenes.filter(scene => scene.id == id and not script.cut.has(id)))
+}
+
+pub fn number(script: Script, scene: Scene) -> Int {
+  (playing(script, script.performance).find(scene) else never) + 1
+}
+
+fn name(script: Script, who: CharacterId) -> Text {
+  script.characters.filter(it => it.id == who)[0].name
+}
+
+fn reveals(beat: Beat, secret: SecretId) -> Bool {
+  beat.kind is :revealed and beat.secret == secret
+}
+
+// Lives through the play until that many of the scene's moments are over. The audience is none.
+fn knows(script: Script, person: CharacterId?, secret: SecretId, until: Scene, beats: Int) -> Bool {
+  var known = script.secrets.any(it => it.id == secret and it.holders.any(who => who == person))
+  for scene in playing(script, if person is none { script.performance } else { script.story }) {
+    is_there = person is none or scene.present.any(who => who == person)
+    heard = if scene == until { scene.beats[..beats] } else { scene.beats[..] }
+    if is_there and heard.any(beat => reveals(beat, secret)) { known = true }
+    if scene == until { break }
+  }
+
+  known
+}
+
+fn is_gap(script: Script, scene: Scene, at: Int) -> Bool {
+  beat = scene.beats[at]
+  beat.character is not none and not knows(script, beat.character, beat.secret, scene, at)
+}
+
+pub fn gaps_in(script: Script, scene: Scene) -> List<Beat> {
+  var found = List<Beat>()
+  for at, beat in scene.beats {
+    if is_gap(script, scene, at) { found.push(beat) }
+  }
+
+  found
+}
+
+fn in_the_dark(script: Script, secret: SecretId, scene: Scene) -> List<CharacterId> {
+  cast = script.characters.map(it => it.id)
+  cast.filter(who => scene.present.has(who) and not knows(script, who, secret, scene, 0))
+}
+
+pub fn is_flashback(script: Script, scene: Scene) -> Bool {
+  story = playing(script, script.story)
+  seen = playing(script, script.performance)[..number(script, scene) - 1]
+  seen.any(other => (story.find(other) else never) > (story.find(scene) else never))
+}
+
+// ## In the page's words
+
+pub fn mark(script: Script, person: CharacterId?, secret: SecretId, scene: Scene) -> Text {
+  knew = knows(script, person, secret, scene, 0)
+  ends_up_knowing = knows(script, person, secret, scene, scene.beats.size)
+  var words: Text = if knew {
+    "knows"
+  } else if ends_up_knowing {
+    "learns it"
+  } else {
+    "doesn't know"
+  }
+
+  who = person else return words
+  if not scene.present.has(who) { return "{words}, offstage" }
+  if not knew and knows(script, none, secret, scene, 0) { words.add(", behind the audience") }
+  if gaps_in(script, scene).any(it => it.character == who and it.secret == secret) {
+    words.add(", gap")
+  }
+
+  words
+}
+
+// The reason for each gap, in that order of the scenes.
+pub fn reasons(script: Script, order: [SceneId]) -> List<Text> {
+  playing(script, order)
+    .flat_map(scene => gaps_in(script, scene).map(beat => reason(script, scene, beat)))
+}
+
+fn reason(script: Script, scene: Scene, beat: Beat) -> Text {
+  (who, story) = (beat.character else never, playing(script, script.story))
+  called = name(script, who)
+  lesson = story.first_where(it => knows(script, who, beat.secret, it, it.beats.size))
+  var words: Text = match lesson {
+    none => "{called} never learns it."
+    some(later) if later != scene =>
+      "{called} only learns it later in story time, in {mention(script, later)}."
+    else => if beat.kind is :revealed {
+      "{called} hasn't learned it, so can't tell it."
+    } else {
+      "{called} only learns it later in this scene."
+    }
+  }
+
+  earlier = story[..story.find(scene) else never]
+  if earlier.filter(it => it.beats.any(other => reveals(other, beat.secret))).last()
+      is some(missed) {
+    words.add(" It comes out earlier, in {mention(script, missed)}, but {called} isn't there.")
+  }
+
+  words
+}
+
+fn mention(script: Script, scene: Scene) -> Text { "scene {number(script, scene)} ({scene.title})" }
+
+pub fn gap_ids(script: Script) -> List<BeatId> {
+  playing(script, script.story).flat_map(scene => gaps_in(script, scene).map(beat => beat.id))
+}
+
+// The rows of the audience's table.
+pub fn leads(script: Script) -> List<Text> {
+  var rows = List<Text>()
+  performance = playing(script, script.performance)
+  for scene in performance {
+    for secret in script.secrets {
+      names = in_the_dark(script, secret.id, scene).map(who => name(script, who)).join(", ")
+      if names == "" or not knows(script, none, secret.id, scene, 0) { continue }
+      since = performance.count(it => not knows(script, none, secret.id, it, 0))
+      var row: Text = "{number(script, scene)} {secret.title}: {names} | Since scene {since}"
+      if scene.beats.any(beat => reveals(beat, secret.id)) { row.add(" | until it comes out here") }
+      rows.push(row)
+    }
+  }
+
+  rows
+}
+
+// The rows of the table on a scene's screen.
+pub fn opening(script: Script, scene: Scene) -> List<Text> {
+  script.secrets.map(secret => {
+    unaware = in_the_dark(script, secret.id, scene)
+    knowing = script.characters
+      .map(it => it.id)
+      .filter(who => scene.present.has(who) and not unaware.has(who))
+    audience = match (knows(script, none, secret.id, scene, 0), unaware.is_empty()) {
+      (false, _) => "Doesn't know"
+      (true, true) => "Knows"
+      (true, false) => "Is ahead"
+    }
+
+    "{secret.title} | {names(script, knowing)} | {names(script, unaware)} | {audience}"
+  })
+}
+
+fn names(script: Script, ids: [CharacterId]) -> Text {
+  if ids.is_empty() { "Nobody here" } else { ids.map(who => name(script, who)).join(", ") }
+}

@@ -1,0 +1,103 @@
+// Rewrites the sample at random, and compares each screen with a plain reading of the saved script.
+// The proofs stop at the answers, so this is what checks the views that draw them.
+import random
+import test_tabs { BrowserTab, css, in_row }
+import server/scenarios
+import ../share/details { BeatDetails }
+import ../share/plain_reader
+import ../share/script { BeatKind, Order, Script }
+import ./beats
+import ./desk { Desk, sample_play }
+import ./main { play }
+import ./scenes
+
+// Moves a scene in each order, and puts a new moment somewhere in a scene.
+fn Desk.rewrite(self, edit rng: random.Rng) {
+  Script { scenes, secrets, .. } = @script()
+  for order in Order.all {
+    @client.send(
+      Server.scenes.move(@id, order, scenes[rng.below(8)].id, scenes.get(rng.below(9))?.id)
+    )
+  }
+
+  scene = scenes[rng.below(8)]
+  details = BeatDetails {
+    kind: BeatKind.all[rng.below(2)],
+    secret: secrets[rng.below(4)].id,
+    character: scene.present[rng.below(scene.present.size)],
+  }
+
+  @client.send(Server.beats.add(@id, scene.id, details))
+  added = @scene(scene.title).beats[scene.beats.size]
+  @client.send(Server.beats.move(@id, scene.id, added.id, scene.beats.get(rng.below(3))?.id))
+}
+
+fn check_board(tab: BrowserTab, script: Script, order: Order) {
+  scenes = plain_reader.playing(script, script.ids_in(order))
+  expect tab.texts(css(".gap .why")) == plain_reader.reasons(script, script.ids_in(order))
+  expect tab.texts(css(".{order.name} .tile a")) == scenes.map(scene => Text(scene.title))
+
+  numbers = scenes.map(scene => plain_reader.number(script, scene))
+  expect tab.texts(css(".{order.name} .scene-number")) == numbers.map(it => "{it}")
+  expect tab.texts(css(".{order.name} .scene-number.flashback"))
+    == scenes
+      .filter(it => plain_reader.is_flashback(script, it))
+      .map(it => "{plain_reader.number(script, it)}")
+
+  counts = scenes.map(scene => plain_reader.gaps_in(script, scene).size).filter(count => count > 0)
+  expect tab.texts(css(".{order.name} .badge"))
+    == counts.map(count => count.with_noun("gap", "gaps"))
+}
+
+fn check_chart(tab: BrowserTab, script: Script, order: Order, pick: Int) {
+  (scenes, secret) = (plain_reader.playing(script, script.ids_in(order)), script.secrets[pick].id)
+  expect tab.texts(css("th .scene-title")) == scenes.map(scene => Text(scene.title))
+  expect tab.texts(in_row("The audience", css(".sr-only")))
+    == scenes.map(scene => plain_reader.mark(script, none, secret, scene))
+  for character in script.characters {
+    expect tab.texts(in_row(character.name, css(".sr-only")))
+      == scenes.map(scene => plain_reader.mark(script, character.id, secret, scene))
+  }
+}
+
+fn leads_on(tab: BrowserTab) -> List<Text> {
+  List.filled_by(tab.count(css("tbody b")), i => {
+    row: Text = "tbody tr:nth-child({i + 1})"
+    [number, secret] = tab.texts(css("{row} .scene-number, {row} b")) else never
+    names = tab.texts(css("{row} .badge")).join(", ")
+    "{number} {secret}: {names} | {tab.texts(css("{row} small")).join(" | ")}"
+  })
+}
+
+// A run takes seconds in Chromium, so this has a dozen seeds, and not a generated input.
+test "each screen agrees with a plain reading, however the sample is rewritten"
+    with scenarios, test_tabs {
+  set_time_limit(5m)
+  seed = each(0..12)
+  (order, pick) = (Order.all[seed % 2], seed / 3)
+  play(() => {
+    ann = sample_play("ann")
+    var rng = random.new(seed)
+    for _ in 0..6 { ann.rewrite(edit rng) }
+    for _ in 0..seed % 3 {
+      ann.client.send(Server.scenes.set_cut(ann.id, ann.script().scenes[rng.below(8)].id, true))
+    }
+
+    script = ann.script()
+
+    tab = ann.open_tab("?gaps_by={order.name}")
+    check_board(tab, script, order)
+    tab.visit("/plays/{ann.id}/chart?secret={Int(script.secrets[pick].id)}&order={order.name}")
+    check_chart(tab, script, order, pick)
+    tab.visit("/plays/{ann.id}/audience")
+    expect leads_on(tab) == plain_reader.leads(script)
+
+    for scene in plain_reader.playing(script, script.performance) {
+      tab.visit("/plays/{ann.id}/scenes/{Int(scene.id)}")
+      expect tab.texts(css(".opening td")).chunks(4).map(row => row.join(" | "))
+        == plain_reader.opening(script, scene)
+      expect tab.texts(css(".has-gap b"))
+        == plain_reader.gaps_in(script, scene).map(beat => script.describe(beat))
+    }
+  })
+}
