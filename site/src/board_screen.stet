@@ -115,14 +115,15 @@ view BoardScreen(play_id: Text, edit gaps_by: Order = :story) at "/plays/{play_i
 action drop_scene(play_id: Text, script: Script, order: Order, move: sortable.Move<SceneId>) {
   overlap if running
 
-  ids = script.ids_in(order)
-  was_before = ids.get((ids.find(move.id) else return) + 1)
   var after = copy script
   moves.move_scene(edit after, order, move.id, move.before)
 
   await Server.scenes.move(play_id, order, move.id, move.before)
   news = "Moved “{script.scene(move.id)?.title else return}”. {gap_words.effect(script, after)}"
   if await toasts.show_with_button(news, "Undo") {
-    await Server.scenes.move(play_id, order, move.id, was_before)
+    // Other scenes may have been moved, added or deleted while that was showing.
+    latest = await Server.plays.open(play_id)
+    back = moves.way_back(script.ids_in(order), latest.script.ids_in(order), move.id)
+    await Server.scenes.move(play_id, order, move.id, back)
   }
 }

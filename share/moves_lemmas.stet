@@ -1,0 +1,59 @@
+// Proofs about moves. None of this is run.
+part of moves
+
+// If the other scenes are as they were, Undo gives back exactly the order that there was.
+pub proof fn undo_restores(was: [SceneId], now: [SceneId], id: SceneId) {
+  require was.all_distinct(it => it) and was.has(id) and is_permutation(now, was)
+  require now.filter(other => other != id) == was.filter(other => other != id)
+  claim if way_back(was, now, id) returns back {
+    if moved(now, id, back) returns undone { undone == was }
+  }
+
+  from = was.find(id) else never
+  without_one(was, from)
+  prove if way_back(was, now, id) returns back { back == was.get(from + 1) }
+  prove if was.get(from + 1) is some(next) { next != id and now.has(next) }
+  prove now.has(id)
+  prove if moved(now, id, was.get(from + 1)) returns undone {
+    any to in 0..undone.size { undone[to] == id and undone.get(to + 1) == was.get(from + 1) }
+  }
+
+  prove if moved(now, id, was.get(from + 1)) returns undone {
+    is_permutation(undone, now) and any to in 0..undone.size { is_put_back(was, from, undone, to) }
+  }
+
+  prove every undone: List<SceneId> {
+    every to in 0..undone.size {
+      if is_permutation(undone, now) and is_put_back(was, from, undone, to) { undone == was }
+    }
+  } by {
+    permutation_transitive(undone, now, was)
+    permutation_distinct(undone, was, it => it)
+    without_one(undone, to)
+    prove to == from
+  }
+}
+
+// The same scene is in front of the same neighbor, and the others are in the same order.
+spec fn is_put_back(was: [SceneId], from: Int, now: [SceneId], to: Int) -> Bool {
+  0 <= from < was.size
+    and 0 <= to < now.size
+    and now[to] == was[from]
+    and now.get(to + 1) == was.get(from + 1)
+    and now.filter(other => other != now[to]) == was.filter(other => other != was[from])
+}
+
+proof fn without_one(ids: [SceneId], at: Int) {
+  require ids.all_distinct(it => it) and 0 <= at < ids.size
+  claim ids.filter(other => other != ids[at]) == ids[..at] + ids[at + 1..]
+
+  prove ids == ids[..at] + [ids[at]] + ids[at + 1..]
+
+  filter_all(ids[..at], other => other != ids[at])
+  filter_all(ids[at + 1..], other => other != ids[at])
+}
+
+proof fn same_without_its_id(beats: [Beat], beat: Beat) {
+  claim beats.filter(it => it != beat).filter(it => it.id != beat.id)
+    == beats.filter(it => it.id != beat.id)
+}

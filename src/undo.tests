@@ -1,0 +1,97 @@
+// Scenes about undoing a move, when the play may have changed since.
+import calls { Seen }
+import test_tabs { css }
+import server/scenarios
+import ../share/script { Order }
+import ./board { drag }
+import ./desk { Desk, empty_play }
+import ./main { play }
+import ./scenes { Deletion }
+
+fn five_scenes() -> Desk {
+  ann = empty_play("ann")
+  for title in ["A", "B", "C", "D", "E"] { ann.add_scene("Scene {title}") }
+  ann
+}
+
+fn Desk.letters_in(self, order: Order) -> Text { @titles_in(order).join("").replace("Scene ", "") }
+
+fn Desk.set_cut(self, title: Str, is_cut: Bool) {
+  @client.send(Server.scenes.set_cut(@id, @scene(title).id, is_cut))
+}
+
+fn Desk.delete(self, title: Str) {
+  @set_cut(title, true)
+  @client.send(Server.scenes.delete(@id, Seen.of(Deletion { scene: @scene(title), note_ids: [] })))
+}
+
+test "Undo puts a scene back on its own side of one that's cut" with scenarios, test_tabs {
+  play(() => {
+    (ann, order) = (five_scenes(), each(Order.performance, Order.story))
+    ann.set_cut("Scene C", true)
+    (was, tab) = (ann.script(), ann.open_tab())
+    drag(tab, order, each("Scene B", "Scene D"), by: each(-1, 1))
+    expect ann.script() != was
+    tab.click("Undo")
+    expect ann.script() == was
+  })
+}
+
+test "Undo doesn't follow a neighbor that has been moved since" with scenarios, test_tabs {
+  play(() => {
+    ann = five_scenes()
+    tab = ann.open_tab()
+    drag(tab, :story, "Scene B", by: 2)
+    ann.move(:story, "Scene C", before: none)
+    expect ann.letters_in(:story) == "ADBEC"
+    tab.click("Undo")
+    expect ann.letters_in(:story) == "ABDEC" and ann.letters_in(:performance) == "ABCDE"
+  })
+}
+
+test "Undo still works if the neighbor has been deleted" with scenarios, test_tabs {
+  play(() => {
+    ann = five_scenes()
+    tab = ann.open_tab()
+    drag(tab, :story, "Scene B", by: 3)
+    ann.delete("Scene C")
+    tab.click("Undo")
+    expect ann.letters_in(:story) == "ABDE"
+  })
+}
+
+test "Undo leaves a scene that's been added since in last place" with scenarios, test_tabs {
+  play(() => {
+    ann = five_scenes()
+    tab = ann.open_tab()
+    drag(tab, :performance, "Scene E", by: -2)
+    ann.add_scene("Scene F")
+    tab.click("Undo")
+    expect ann.letters_in(:performance) == "ABCDEF"
+  })
+}
+
+test "Undo says so if its own scene has been deleted" with scenarios, test_tabs {
+  play(() => {
+    ann = five_scenes()
+    tab = ann.open_tab()
+    drag(tab, :story, "Scene B", by: 1)
+    ann.delete("Scene B")
+    tab.click("Undo")
+    expect tab.has_text(css("body"), "That scene has been deleted.")
+    expect ann.letters_in(:story) == "ACDE"
+  })
+}
+
+test "undoing two moves, the last first, gives back the old order" with scenarios, test_tabs {
+  play(() => {
+    ann = five_scenes()
+    laptop = ann.open_tab()
+    drag(laptop, :story, "Scene B", by: 2)
+    phone = ann.open_tab(browser: "phone")
+    drag(phone, :story, "Scene C", by: 3)
+    expect ann.letters_in(:story) == "ADBEC"
+    for tab in [phone, laptop] { tab.click("Undo") }
+    expect ann.letters_in(:story) == "ABCDE"
+  })
+}
