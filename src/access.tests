@@ -5,7 +5,7 @@ import server/two_worlds
 import ./account { joined, signed_in }
 import ./advisers
 import ./desk { address, Desk, sample_play }
-import ./every_change { Rehearsal }
+import ./every_change { no_such_play, Rehearsal }
 import ./main { play }
 import ./notes
 import ./people { invited }
@@ -53,6 +53,27 @@ test "nobody outside a play's company can tell what's in it, not even an admin" 
     )
 
     expect invitee.send(Server.plays.open(ann.id)) fails e and e.kind is :not_found
+  })
+}
+
+test "an outsider is refused in the same words, whether or not the play exists" with scenarios {
+  play(() => {
+    (ann, mal) = (sample_play("ann"), joined("mal"))
+    ann.note_on(ann.gaps()[0], "How does she know?")
+    note = copy ann.notes()[0]
+    for id in [copy ann.id, "0".repeat(32)] {
+      expect mal.send(Server.plays.open(id)) fails e and e.message == no_such_play
+      expect mal.send(Server.plays.delete(id, Seen.of("Low Water"))) fails e
+        and e.message == no_such_play
+      expect mal.send(Server.notes.add(id, note.scene_id, none, "Hmm.")) fails e
+        and e.message == no_such_play
+      expect mal.send(Server.notes.withdraw(id, note.scene_id, note.id)) fails e
+        and e.message == no_such_play
+      expect mal.send(Server.advisers.accept(id)) fails e
+        and e.message == "That invitation is no longer open."
+      mal.send(Server.advisers.decline(id))
+      mal.send(Server.advisers.leave(id))
+    }
   })
 }
 

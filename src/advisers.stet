@@ -14,6 +14,11 @@ pub data ListedAdviser { key id: Text, name: Text, address: Text? }
 pub data Company { advisers: List<ListedAdviser>, invited: List<Text> }
 
 export query company(user: User, db: State, play_id: Text) -> Company {
+  // Only the playwright is given anyone's address.
+  claim if succeeds and not db.is_playwright(play_id, user.id) {
+    result.invited.is_empty() and every adviser in result.advisers { adviser.address is none }
+  }
+
   seat = access.seat(db, user, play_id)
   advisers = seat.advisers(db)
     .map(((id, address)) => { ListedAdviser { id, name: account.name_of(db, id), address } })

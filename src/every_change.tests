@@ -12,12 +12,18 @@ import ./scenes
 import ./scenes { Deletion }
 import ./secrets
 
+// An outsider is told this whether or not the play exists.
+pub const no_such_play = "That play has been deleted, or isn't shared with you."
+
 // Each of `others` tries every call just before the playwright does, and has to be refused in
 // their own way. `word` goes in each text that's saved.
 pub data Rehearsal { desk: Desk, word: Text, others: List<(TestClient, CallErrorKind)> = [] }
 
 pub fn Rehearsal.send<T: Owned>(self, call: ExportCall<T>) -> ignorable T {
-  for (client, kind) in @others { expect client.send(call) fails e and e.kind == kind }
+  for (client, kind) in @others {
+    expect client.send(call) fails e and e.kind == kind and (kind != :not_found or e.message == no_such_play)
+  }
+
   @desk.client.send(call)
 }
 

@@ -23,6 +23,10 @@ pub data ListedPlay {
 }
 
 export query list(user: User, db: State) -> List<ListedPlay> {
+  claim if succeeds {
+    every play in result { db.is_in_company(play.id, user.id) }
+  }
+
   access.play_ids(db, user).map(id => {
     seat = access.seat(db, user, id)
     script = seat.script(db)
