@@ -21,7 +21,9 @@ pub data Rehearsal { desk: Desk, word: Text, others: List<(TestClient, CallError
 
 pub fn Rehearsal.send<T: Owned>(self, call: ExportCall<T>) -> ignorable T {
   for (client, kind) in @others {
-    expect client.send(call) fails e and e.kind == kind and (kind != :not_found or e.message == no_such_play)
+    expect client.send(call) fails e
+      and e.kind == kind
+      and (kind != :not_found or e.message == no_such_play)
   }
 
   @desk.client.send(call)

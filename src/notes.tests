@@ -90,6 +90,18 @@ test "only its author withdraws a note, which stays if they leave" with scenario
   })
 }
 
+test "each person has their own room for notes" with scenarios {
+  set_time_limit(2m)
+  play(() => {
+    ann = sample_play("ann")
+    bo = ann.adviser("bo")
+    adding = Server.notes.add(ann.id, ann.scene("Ashes").id, none, "Hmm.")
+    for _ in 0..300 { bo.client.send(adding) }
+    expect bo.client.send(adding) fails e and e.message.contains("only room for 300")
+    ann.client.send(adding)
+  })
+}
+
 // ## Through the page
 
 const ring = "Nora acts on “Tom is Walter's son”"
@@ -166,5 +178,25 @@ test "all the notes are listed in the order of the performance" with scenarios, 
     }
 
     expect ann.open_tab("/notes").texts(css(".note p")) == ["On The Wake", "On A Christening Mug"]
+  })
+}
+
+test "a note doesn't pass to a new moment that's just like its own" with scenarios, test_tabs {
+  play(() => {
+    // The moment that goes is the newest thing in the play, so its id is the likeliest to be
+    // reused.
+    ann = sample_play("ann")
+    ann.add_beat("The Reading", :acted_on, "The boatyard is mortgaged", by: "Agnes")
+    gap = copy ann.gaps()[3]
+    ann.note_on(gap, "How does she know?")
+    tab = ann.open_tab()
+    expect tab.count(css(".gap:last-child .note")) == 1
+
+    ann.client.send(Server.beats.remove(ann.id, gap.scene_id, Seen.of(gap.beat)))
+    ann.add_beat("The Reading", :acted_on, "The boatyard is mortgaged", by: "Agnes")
+    tab.reload()
+    expect tab.is_visible("4 gaps") and tab.count(css(".gap .note")) == 0
+    tab.click("Notes")
+    expect tab.texts(css(".thread .badge")) == ["Moment changed or removed"]
   })
 }

@@ -19,6 +19,11 @@ export mutation add(user: User, edit db: State, play_id: Text, details: SceneDet
 
 fn add_scene(edit script: Script, details: SceneDetails) -> SceneId {
   claim if succeeds { keeps_the_rules(old script, script) }
+  claim succeeds == (old script.scenes.size < 120)
+  claim if succeeds {
+    script.performance == old script.performance + [result]
+      and script.story == old script.story + [result]
+  }
 
   lookups.check_room(script.scenes.size, max_scenes, "scenes in a play")
   id = SceneId(script.new_id())
@@ -63,6 +68,20 @@ export mutation move(
 fn move_scene(edit script: Script, order: Order, id: SceneId, before: SceneId?) {
   claim if succeeds { keeps_the_rules(old script, script) }
 
+  // It's refused only for a scene that has gone, and otherwise changes that one order as she asked.
+  claim succeeds
+    == (has_scene(old script, id)
+      and (before is none or (before is some(next) and has_scene(old script, next))))
+  claim if succeeds {
+    moved = moves.moved((old script).ids_in(order), id, before)
+    script
+      == if order is :story {
+        Script { ..old script, story: moved }
+      } else {
+        Script { ..old script, performance: moved }
+      }
+  }
+
   _ = lookups.scene_index(script, id)
   if before is some(next) and script.scene(next) is none {
     fail calls.invalid("The scene that you put it in front of has been deleted. Try again.")
@@ -79,6 +98,15 @@ export mutation set_cut(user: User, edit db: State, play_id: Text, id: SceneId, 
 
 fn cut_or_restore(edit script: Script, id: SceneId, is_cut: Bool) {
   claim if succeeds { keeps_the_rules(old script, script) }
+
+  // Nothing else changes, so a scene that's restored has its old places.
+  claim succeeds == has_scene(old script, id)
+  claim script == Script { ..old script, cut: script.cut }
+  claim if succeeds {
+    every other: SceneId {
+      script.cut.has(other) == if other == id { is_cut } else { (old script.cut).has(other) }
+    }
+  }
 
   _ = lookups.scene_index(script, id)
   script.cut.retain(other => other != id)
@@ -145,4 +173,8 @@ fn with_details(script: Script, scene: Scene, details: SceneDetails) -> Scene {
   }
 
   Scene { ..scene, title, when, summary, present: lookups.in_cast_order(script, present) }
+}
+
+spec fn has_scene(script: Script, id: SceneId) -> Bool {
+  any scene in script.scenes { scene.id == id }
 }

@@ -3,6 +3,7 @@
 import calls { Edit, Seen }
 import server/scenarios { Reply }
 import ../share/details { BeatDetails, SceneDetails, SecretDetails }
+import ../share/plain_reader
 import ../share/script { BeatId, BeatKind, CharacterId, Order, SceneId, SecretId }
 import ./beats
 import ./characters
@@ -18,6 +19,7 @@ import ./secrets
 type Who = Int where 0 <= it <= 7
 type What = Int where 7 <= it <= 11
 type Where = Int where 10 <= it <= 18
+type Which = Int where 18 <= it <= 34
 
 type Step =
   | remove_character(Who)
@@ -28,6 +30,9 @@ type Step =
   | cut(Where, Bool)
   | cut_and_delete(Where)
   | add_beat(Where, BeatKind, What, Who?)
+  | move_beat(Where, Which, Which?)
+  | remove_first_beat(Where)
+  | add_scene(List<Who>)
   | note(Where)
 
 fn Desk.attempt(self, step: Step) -> Reply? {
@@ -66,6 +71,17 @@ fn Desk.attempt(self, step: Step) -> Reply? {
 
       @client.post_call(Server.beats.add(id, SceneId(scene), details))
     }
+    :move_beat(scene, beat, before) => @client.post_call(
+      Server.beats.move(id, SceneId(scene), BeatId(beat), before.map(it => BeatId(it)))
+    )
+    :remove_first_beat(scene) => {
+      beat = copy try script.scene(SceneId(scene))?.beats.first()
+      @client.post_call(Server.beats.remove(id, SceneId(scene), Seen.of(beat)))
+    }
+    :add_scene(present) => @client.post_call(Server.scenes.add(id, SceneDetails {
+      title: "Coda",
+      present: cast(present),
+    }))
     :note(scene) => @client.post_call(Server.notes.add(id, SceneId(scene), none, "Hmm."))
   }
 }
@@ -81,6 +97,7 @@ test "any run of changes is saved or refused in words" (steps: [Step; 30]) with 
       expect reply.status() is 200 | 400 | 404
     }
 
-    expect ann.client.send(Server.plays.list())[0].gap_count == ann.gaps().size
+    expect ann.client.send(Server.plays.list())[0].gap_count
+      == plain_reader.gap_ids(ann.script()).size
   })
 }
