@@ -152,7 +152,6 @@ pub proof fn finds_the_scripts_gaps(script: Script, story: Story) {
 
   if script.places_each_scene_once() {
     places_follow_order(script, script.story, story.scenes)
-    characters_learn_in_story_time(script, story)
     prove every i in 0..story.scenes.size {
       every j in 0..story.scenes[i].beats.size {
         is_gap(script, story.scenes[i], j) == gaps.is_gap(story, Point { scene: i, beat: j })

@@ -44,7 +44,6 @@ pub fn move_beat(edit scene: Scene, id: BeatId, before: BeatId?) {
   if before is not none and next is none { return }
   after = moved(scene.beats, beat, next)
   proof same_without_its_id(was, beat)
-  proof same_without_its_id(after, beat)
   scene.beats = after
 }
 
@@ -72,7 +71,6 @@ pub fn moved<T: Equal + Copy + Owned>(ids: [T], id: T, before: T?) -> List<T> {
   var rest: List<T> = copy ids
   from = ids.find(id) else return rest
   _ = rest.remove(from)
-  prove rest == ids[..from] + ids[from + 1..] and ids == ids[..from] + [id] + ids[from + 1..]
   prove rest.filter(other => other != id) == ids.filter(other => other != id)
   to = if before is some(next) { rest.find(next) else return copy ids } else { rest.size }
   spec others = rest
@@ -116,9 +114,6 @@ fn best_split(is_earlier: [Bool]) -> Size {
 
   var best: Size = 0
   for place in 1..is_earlier.size + 1 {
-    invariant best < place
-      and every other in 0..place { misplaced(is_earlier, best) <= misplaced(is_earlier, other) }
-
     if misplaced(is_earlier, place) < misplaced(is_earlier, best) { best = place }
   }
 

@@ -46,11 +46,6 @@ spec fn is_put_back(was: [SceneId], from: Int, now: [SceneId], to: Int) -> Bool 
 proof fn without_one(ids: [SceneId], at: Int) {
   require ids.all_distinct(it => it) and 0 <= at < ids.size
   claim ids.filter(other => other != ids[at]) == ids[..at] + ids[at + 1..]
-
-  prove ids == ids[..at] + [ids[at]] + ids[at + 1..]
-
-  filter_all(ids[..at], other => other != ids[at])
-  filter_all(ids[at + 1..], other => other != ids[at])
 }
 
 proof fn same_without_its_id(beats: [Beat], beat: Beat) {

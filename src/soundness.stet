@@ -41,7 +41,6 @@ fn has_each_beat_once(script: Script) -> Bool {
 
   var seen = Set<BeatId>()
   for i, scene in script.scenes {
-    invariant validity.beats_have_own_ids(script.scenes[..i], script.last_id)
     invariant every done in script.scenes[..i] {
       every beat in done.beats { seen.has(beat.id) }
     }

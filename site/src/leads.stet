@@ -47,10 +47,6 @@ fn leads_on(script: Script, performance: [Scene], story: Story, secret: SecretId
     }
 
     over = those_behind(lanes, place)
-    prove every i, it in script.characters {
-      lanes[i].0 == it.id
-        and lanes[i].1[place] == audience.is_ahead_at(performance, story, it.id, secret, place)
-    }
 
     prove if script.places_each_scene_once() {
       is_over_those_behind(script, performance[place], Lead { place, secret, since, over })

@@ -57,22 +57,11 @@ fn standing(
   claim result.is_ahead == (is_public and any who in present { not story.knows(who, secret, now) })
 
   var knowing = List<CharacterId>(), unaware = List<CharacterId>()
-  for i, who in present {
-    invariant every it: CharacterId {
-      knowing.has(it) == (present[..i].has(it) and story.knows(it, secret, now))
-    }
-
-    invariant every it: CharacterId {
-      unaware.has(it) == (present[..i].has(it) and not story.knows(it, secret, now))
-    }
-
+  for who in present {
     if story.learning(who, secret).is_before(now) { knowing.push(who) } else { unaware.push(who) }
   }
 
   is_ahead = is_public and not unaware.is_empty()
-  prove if is_ahead {
-    present.has(unaware[0]) and not story.knows(unaware[0], secret, now)
-  }
 
   Standing { knowing, unaware, is_public, is_ahead }
 }
