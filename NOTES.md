@@ -39,6 +39,10 @@ The brief is silent on these. Each says what the app does today.
 12. A note stays with its scene through any move, and nobody can reword it.
 13. Only the playwright and her advisers write notes, each in their own name.
 14. A note only goes when its author withdraws it, or its scene or its play is deleted.
+15. A note never passes to another moment. So no two moments of a script have the same id, a moment stays in its scene, and no id is used again. The same goes for the ids of scenes, characters and secrets.
+
+### Plays
+16. Every play has a script, and nothing outlives its play: no script, note, adviser or invitation.
 
 ## Other rules that a user would notice
 - A scene goes by its number in the performance, in every list. It's called a flashback if the audience has already seen a scene that happens later.

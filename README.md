@@ -8,37 +8,59 @@ A continuity checker for playwrights. List your scenes, who is in each, and the 
 
 It needs no settings. Create an account with the code that the server prints in place of an email, and press **Try the sample play**.
 
-NOTES.md has the rules. To read the code, start with share/script.stet, share/knowledge.stet and share/gaps.stet, which the server and the page both use. The server is in src/, where state.stet has what's saved and access.stet says who may do what. The page is in site/.
+NOTES.md has the rules. To read the code, start with share/script.stet, share/knowledge.stet and share/gaps.stet, which the server and the page both use. share/brief.stet has the brief's main rule, as the proofs use it. The server is in src/, where state.stet has what's saved and access.stet says who may do what. The page is in site/.
 
 ## What's proved
-For every mutation, including any that's added later:
+A proof says nothing about a call that panics, and takes Stet's store on trust.
+
+### For every mutation, including any that's added later
 - Only the playwright changes her script, and a play never changes hands.
 - Only she invites or removes an adviser, though they can leave. Nobody becomes one without an invitation to their address. Looking up someone's address is only tested.
 - Only she and her advisers write notes, each in their own name. A note is never reworded or moved to another scene, and only goes if its author withdraws it or its scene is deleted.
+- The id of a character, a secret, a scene or a moment is never used again, and a moment never passes to another scene.
 
-For the functions that work out the answers:
-- A character knows a secret just when they hold it from the start, or were present when it was revealed earlier in story time.
-- Every gap is found, once, in the order of story time, and there are no false alarms.
-- The audience is found to be ahead of a character just when they're in a scene that opens with a secret revealed earlier in the performance, which they don't know.
-- A move changes one of the two orders and nothing else, loses no scene, and leaves the others in order. A move in the performance changes no gap.
+These are true of a new server, and every mutation keeps them true:
+- Every play has a script, and every script, adviser and invitation has a play. A note's scene exists.
+- Each scene has one place in each order. No two moments of a script have the same id, and nor do two scenes, characters or secrets.
+- A script only mentions its own characters, secrets and scenes, and whoever acts or tells in a scene is present.
 
-These take a play's scenes in order. Handing them the right order, without the scenes that are cut, is only tested.
+### For the answers, given any script that has each scene once in each order
+- Both orders are read from the script as it's saved, without exactly the scenes that are cut.
+- A character knows a secret just when they hold it from the start, or were present when it was revealed earlier in story time. The audience knows it just when it was revealed earlier in the performance.
+- Every gap is found, once, in the order of story time, and there are no false alarms. The switch puts the same gaps in the order of their scenes in the performance.
+- A gap's reason is true: when the character does learn the secret, if ever, and the last earlier scene where it came out without them.
+- The audience's table has every scene and secret where the audience is ahead, with just those who are in the dark, and the scene where it found out.
+- Each mark of the chart, and who knows what as a scene opens, including "Is ahead", follow those same rules. So do a scene's number, and whether it's a flashback.
 
-The permission to read a play's script and notes is proved to go to its playwright and her advisers, and nobody else. The compiler checks that only the rules, and the function that shows an invitation's title, can read them without it.
+These proofs stop at ids and places. Turning those into names and sentences, and drawing them, is only tested.
 
-## What's checked on every change
-Each scene has one place in each order, a script only mentions its own characters and secrets, whoever acts in a scene is present, and a note's scene exists. A change that would break one of these isn't saved.
+### For moves
+- A scene's move changes one of the two orders and nothing else. It lands where it was sent, and the others stay in order. A move in the performance changes no gap.
+- A moment's move does the same within its scene.
+- Undo's place for a scene gives back exactly the old order, if the others haven't changed. If they have, and there's still a place with just the scenes that it used to follow ahead of it, it goes there. Where it goes otherwise is only tested.
+- Once she's known to be the playwright, adding a scene is refused only if the play is full, and moving, cutting or restoring one only if a scene that she names has gone. Cutting and restoring change nothing else.
+
+### For who may read
+- The permission to read a play's script and notes goes to its playwright and her advisers, and nobody else. The compiler checks that only the rules, and the function that shows an invitation's title, can read them without it.
+- Someone outside a play's company who opens it, or asks who advises on it, is told just what they would be if there were no plays. It isn't in their list, and its script makes no difference to those two replies about any other play.
+- Those two replies give an adviser nobody's address, and don't depend on who has been invited.
+
+That leaves out the list of one's own invitations, the replies to mutations, and how long a reply takes.
+
+## What's checked at run time
+Each rule under "For every mutation" is also checked as a change is saved. Those that are true of a new server are checked on all the rows when a new release starts, since no proof covers what an earlier one saved. That only staff can set someone else's name is checked on every change, and isn't proved.
 
 ## What's only tested
-- All that the page shows: the chart, the tables, the reason for each gap, and the gaps in the order of the performance. The tests compare them with answers that were worked out by hand.
-- That a mutation saves what it was asked to, and refuses in words.
-- That no reply tells an outsider what's in a play, or an adviser who has been invited.
+- What the screens draw, what a move is said to have done to the gaps, the order of one scene's gaps after the switch, and which gap a note shows under. The tests have answers that were worked out by hand. The board, the chart, the audience's table and a scene's screen are also compared with a plain model, on a dozen plays that are rewritten at random.
+- That the page sends the move that was dragged, and gives Undo the right orders.
+- That the other mutations accept a fair request, that each saves what it was asked to and refuses in words, and the limits and the rule against repeated names.
+- That no other reply tells an outsider what's in a play, or an adviser who has been invited.
 - Screens that are out of date, people acting at once, lost replies, crashes and restarts, and a play that's at every limit.
 
 ## Parts of Stet that it leaves
 - **MultiSelect**, for who is present. Tick boxes show the whole cast, and who is left out matters as much as who is in.
 - **extra/panes**, for the scenes and the gaps. Their widths follow the window, and they stack on a small one.
-- **extra/undo**, which keeps versions of a document that the page owns. Here Undo sends the opposite move to the server.
+- **extra/undo**, which keeps versions of a document that the page owns. Here Undo sends the server a move that puts the scene back.
 
 ## Accounts
 Anyone can join, with a code that's mailed to their address. Staff can invite and disable members at /people. Admins also give roles, and can demote or disable each other. Neither can open anyone's play, though whoever has the server's disk can read them all.
