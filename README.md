@@ -36,7 +36,7 @@ These proofs stop at ids and places. Turning those into names and sentences, and
 
 ### For moves
 - A scene's move changes one of the two orders and nothing else. It lands where it was sent, and the others stay in order. A move in the performance changes no gap.
-- A moment's move does the same within its scene.
+- A moment's move changes only the order of its scene's moments. It too lands where it was sent, and the others stay in order.
 - Undo's place for a scene gives back exactly the old order, if the others haven't changed. If they have, and there's still a place with just the scenes that it used to follow ahead of it, it goes there. Where it goes otherwise is only tested.
 - Once she's known to be the playwright, adding a scene is refused only if the play is full, and moving, cutting or restoring one only if a scene that she names has gone. Cutting and restoring change nothing else.
 
