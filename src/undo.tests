@@ -1,6 +1,6 @@
 // Scenes about undoing a move, when the play may have changed since.
 import calls { Seen }
-import test_tabs { css }
+import test_tabs { BrowserTab, css }
 import server/scenarios
 import ../share/script { Order }
 import ./board { drag }
@@ -94,4 +94,23 @@ test "undoing two moves, the last first, gives back the old order" with scenario
     for tab in [phone, laptop] { tab.click("Undo") }
     expect ann.letters_in(:story) == "ABCDE"
   })
+}
+
+test "undoing two moves gives back the old order, whichever Undo is pressed first"
+    with scenarios, test_tabs {
+  play(() => {
+    ann = five_scenes()
+    tab = ann.open_tab()
+    drag(tab, :story, "Scene B", by: 3)
+    drag(tab, :story, "Scene C", by: 3)
+    expect ann.letters_in(:story) == "ADEBC"
+    for _ in 0..2 { undo_oldest(tab) }
+    expect ann.letters_in(:story) == "ABCDE"
+  })
+}
+
+// Presses the Undo of the earliest move that has one.
+fn undo_oldest(tab: BrowserTab) {
+  expect test_tabs.becomes_true(5s, () => tab.is_visible("Undo"))
+  tab.click(css("[data-kind]:last-of-type button", text: "Undo"))
 }
