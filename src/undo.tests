@@ -1,5 +1,6 @@
 // Scenes about undoing a move, when the play may have changed since.
 import calls { Seen }
+import random
 import test_tabs { BrowserTab, css }
 import server/scenarios
 import ../share/script { Order }
@@ -113,4 +114,36 @@ test "undoing two moves gives back the old order, whichever Undo is pressed firs
 fn undo_oldest(tab: BrowserTab) {
   expect test_tabs.becomes_true(5s, () => tab.is_visible("Undo"))
   tab.click(css("[data-kind]:last-of-type button", text: "Undo"))
+}
+
+fn Desk.drag_at_random(self, tab: BrowserTab, edit rng: random.Rng) {
+  order = if rng.below(4) == 0 { Order.performance } else { Order.story }
+  from = rng.below(5)
+  to = (from + 1 + rng.below(4)) % 5
+  drag(tab, order, @titles_in(order)[from], by: to - from)
+}
+
+// A run takes seconds in Chromium, so this has a few seeds, and not a generated input.
+test "any run of moves and Undos, once all of it is undone, leaves the play as it was"
+    with scenarios, test_tabs {
+  set_time_limit(5m)
+  seed = each(0..8)
+  play(() => {
+    ann = five_scenes()
+    (was, tab) = (ann.script(), ann.open_tab())
+    var rng = random.new(seed), standing = 0
+    for _ in 0..6 {
+      if standing > 0 and rng.below(4) == 0 {
+        undo_oldest(tab)
+        standing -= 1
+      } else {
+        ann.drag_at_random(tab, edit rng)
+        standing += 1
+      }
+    }
+
+    for _ in 0..standing { undo_oldest(tab) }
+    expect ann.script() == was
+    expect not test_tabs.becomes_true(2s, () => tab.is_visible("Undo"))
+  })
 }
