@@ -47,7 +47,8 @@ The brief is silent on these. Each says what the app does today.
 ## Other rules that a user would notice
 - A scene goes by its number in the performance, in every list. It's called a flashback if the audience has already seen a scene that happens later.
 - A new scene comes last in both orders, and a new moment last in its scene.
-- Undo puts a scene back where it was among the others, cut ones too. If they've changed since, it takes the first place that leaves the fewest of them on the wrong side of it, so it doesn't follow a neighbor that has moved away.
+- A tab offers Undo for its newest move, for ten seconds. Once that's undone, it offers the one before.
+- Undo puts a scene back where it was among the others, cut ones too. If another tab or device has changed them since, it takes the first place that leaves the fewest of them on the wrong side of it.
 - A scene that's cut has no number, and counts for nothing in the gaps and the chart. It keeps its notes, and goes back to its old places if it's restored.
 - Only a cut scene can be deleted. Its notes go with it, so that's refused if one has come since the playwright last looked.
 - A character or a secret can't be removed while a moment uses it, even in a cut scene. Nor can a character be taken out of a scene where they have a moment.

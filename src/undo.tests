@@ -147,3 +147,45 @@ test "any run of moves and Undos, once all of it is undone, leaves the play as i
     expect not test_tabs.becomes_true(2s, () => tab.is_visible("Undo"))
   })
 }
+
+test "a double click on Undo undoes one move" with scenarios, test_tabs {
+  play(() => {
+    ann = five_scenes()
+    tab = ann.open_tab()
+    for title in ["Scene A", "Scene B"] { drag(tab, :story, title, by: 4) }
+    tab.click("Undo")
+    test_tabs.wait(500ms)
+    expect ann.letters_in(:story) == "BCDEA" and not tab.is_visible("Undo")
+  })
+}
+
+test "no Undo is offered while a later move is being saved, and it's back if that fails"
+    with scenarios, test_tabs {
+  play(() => {
+    ann = five_scenes()
+    tab = ann.open_tab()
+    drag(tab, :story, "Scene A", by: 4)
+    tab.set_network(:offline)
+    drag(tab, :story, "Scene B", by: 4)
+    expect not tab.is_visible("Undo")
+    expect test_tabs.becomes_true(1m, () => tab.is_visible("Undo"))
+    tab.set_network(:ok)
+    tab.click("Undo")
+    expect test_tabs.becomes_true(10s, () => ann.letters_in(:story) == "ABCDE")
+  })
+}
+
+test "if the newest move isn't undone, no older one is offered" with scenarios, test_tabs {
+  play(() => {
+    tab = five_scenes().open_tab()
+    for title in ["Scene A", "Scene B"] { drag(tab, :story, title, by: 4) }
+    if each(true, false) {
+      test_tabs.wait(11s)
+    } else {
+      tab.set_network(:offline)
+      tab.click("Undo")
+    }
+
+    expect not test_tabs.becomes_true(45s, () => tab.is_visible("Undo"))
+  })
+}

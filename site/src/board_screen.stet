@@ -1,19 +1,18 @@
 // The main screen of a play, which has its scenes in both orders, and its gaps.
 import icons { Icon }
 import extra/sortable
-import widgets/toasts
 import ../../share/gaps
 import ../../share/knowledge { Story }
 import ../../share/moves
-import ../../share/script { Order, SceneId, Script }
+import ../../share/script { Order }
 import ../../src/plays { OpenPlay }
 import ../../src/scenes
 import ./cutting { CutScenes }
 import ./gap_list { GapList }
-import ./gap_words
 import ./play_layout { PlayLayout }
 import ./play_menu { PlayMenu }
 import ./scene_forms { NewSceneDialog }
+import ./scene_moves
 import ./timelines { Threads, Timeline }
 
 view BoardScreen(play_id: Text, edit gaps_by: Order = :story) at "/plays/{play_id}" in PlayLayout {
@@ -35,14 +34,14 @@ view BoardScreen(play_id: Text, edit gaps_by: Order = :story) at "/plays/{play_i
     [@script.scenes_in(:performance)],
     scene => scene.id,
     scene => scene.title,
-    on.move: drop_scene(play_id, @script, :performance, value),
+    on.move: scene_moves.drop_scene(play_id, @script, :performance, value),
   )
 
   live story_time = sortable.board(
     [@script.scenes_in(:story)],
     scene => scene.id,
     scene => scene.title,
-    on.move: drop_scene(play_id, @script, :story, value),
+    on.move: scene_moves.drop_scene(play_id, @script, :story, value),
   )
 
   // The play as it would be if the scene that's being dragged were dropped now.
@@ -110,20 +109,4 @@ view BoardScreen(play_id: Text, edit gaps_by: Order = :story) at "/plays/{play_i
       <NewSceneDialog play={@play} on.close={@is_adding = false}/>
     }
   </main>
-}
-
-action drop_scene(play_id: Text, script: Script, order: Order, move: sortable.Move<SceneId>) {
-  overlap if running
-
-  var after = copy script
-  moves.move_scene(edit after, order, move.id, move.before)
-
-  await Server.scenes.move(play_id, order, move.id, move.before)
-  news = "Moved “{script.scene(move.id)?.title else return}”. {gap_words.effect(script, after)}"
-  if await toasts.show_with_button(news, "Undo") {
-    // Other scenes may have been moved, added or deleted while that was showing.
-    latest = await Server.plays.open(play_id)
-    back = moves.way_back(script.ids_in(order), latest.script.ids_in(order), move.id)
-    await Server.scenes.move(play_id, order, move.id, back)
-  }
 }
