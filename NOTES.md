@@ -51,6 +51,7 @@ The brief is silent on these. Each says what the app does today.
 - Undo puts a scene back where it was among the others, cut ones too. If another tab or device has changed them since, it takes the first place that leaves the fewest of them on the wrong side of it.
 - A scene that's cut has no number, and counts for nothing in the gaps and the chart. It keeps its notes, and goes back to its old places if it's restored.
 - Only a cut scene can be deleted. Its notes go with it, so that's refused if one has come since the playwright last looked.
+- Deleting a play is refused if it has been renamed or added to since the playwright last looked, or if its notes have changed. Rewording or moving what's in it doesn't count.
 - A character or a secret can't be removed while a moment uses it, even in a cut scene. Nor can a character be taken out of a scene where they have a moment.
 - A character who is removed leaves every scene and every secret, and any form that still has them ticked.
 - No two characters of a play have the same name, and no two secrets the same words, ignoring case.

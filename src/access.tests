@@ -1,4 +1,3 @@
-import calls { Seen }
 import server/access_test { Customer }
 import server/scenarios { Call, TestClient, anonymous }
 import server/two_worlds
@@ -42,15 +41,15 @@ test "nobody outside a play's company can tell what's in it, not even an admin" 
     (ann, invitee) = (sample_play("ann"), joined("cy"))
     (bo, scene) = (ann.adviser("bo"), ann.scene("Ashes").id)
     ann.client.send(Server.advisers.invite(ann.id, address("cy")))
-    _ = worlds.secretly(
-      owner: ann.client,
-      outsiders: [joined("mal"), signed_in("admin"), anonymous()],
-      () => {
-        ann.move(:story, "The Linen Room", before: "The Slipway")
-        ann.add_secret("Walter is alive")
-        bo.client.post_call(Server.notes.add(ann.id, scene, none, "Give Nora the last word."))
-      },
-    )
+    (outsiders, seen) = ([joined("mal"), signed_in("admin"), anonymous()], ann.seen())
+    _ = worlds.secretly(owner: ann.client, outsiders: outsiders, () => {
+      ann.move(:story, "The Linen Room", before: "The Slipway")
+      ann.add_secret("Walter is alive")
+      bo.client.post_call(Server.notes.add(ann.id, scene, none, "Give Nora the last word."))
+    })
+
+    // This guess at the play is right in only one of the two worlds.
+    for outsider in outsiders { _ = outsider.post_call(Server.plays.delete(ann.id, seen)) }
 
     expect invitee.send(Server.plays.open(ann.id)) fails e and e.kind is :not_found
   })
@@ -63,8 +62,7 @@ test "an outsider is refused in the same words, whether or not the play exists" 
     note = copy ann.notes()[0]
     for id in [copy ann.id, "0".repeat(32)] {
       expect mal.send(Server.plays.open(id)) fails e and e.message == no_such_play
-      expect mal.send(Server.plays.delete(id, Seen.of("Low Water"))) fails e
-        and e.message == no_such_play
+      expect mal.send(Server.plays.delete(id, ann.seen())) fails e and e.message == no_such_play
       expect mal.send(Server.notes.add(id, note.scene_id, none, "Hmm.")) fails e
         and e.message == no_such_play
       expect mal.send(Server.notes.withdraw(id, note.scene_id, note.id)) fails e
@@ -113,7 +111,7 @@ test "every change that the page offers only the playwright is refused to everyo
 
     rehearsal.make_every_change()
     rehearsal.send(Server.advisers.remove(ann.id, di_id))
-    rehearsal.send(Server.plays.delete(ann.id, Seen.of("The heron")))
+    rehearsal.send(Server.plays.delete(ann.id, ann.seen()))
   })
 }
 
@@ -151,6 +149,9 @@ fn write_a_play(client: TestClient, name: Str) -> (TestClient, Call) {
 
   Rehearsal { desk, word: name }.make_every_change()
   be_invited(client, name)
+
+  draft = Desk { client, id: client.send(Server.plays.start("Draft for {name}")) }
+  client.send(Server.plays.delete(draft.id, draft.seen()))
 
   adviser_id = client.send(Server.advisers.company(desk.id)).advisers[0].id
   (adviser.client, client.new_call(Server.advisers.remove(desk.id, adviser_id)))

@@ -1,4 +1,5 @@
 // Helpers for the scenes, which write a play by its parts' names.
+import calls { Seen }
 import email { Email }
 import test_tabs { BrowserTab }
 import server/scenarios { TestClient }
@@ -13,6 +14,7 @@ import ./characters
 import ./notes
 import ./notes { ShownNote }
 import ./plays
+import ./plays { PlayDeletion }
 import ./scenes
 import ./secrets
 
@@ -104,4 +106,10 @@ pub fn Desk.notes(self) -> List<ShownNote> { @client.send(Server.plays.open(@id)
 
 pub fn Desk.note_on(self, gap: Gap, text: Str) {
   @client.send(Server.notes.add(@id, gap.scene_id, gap.key(), text))
+}
+
+// The play as it stands, for deleting it.
+pub fn Desk.seen(self) -> Seen<PlayDeletion> {
+  Script { title, last_id, .. } = @script()
+  Seen.of(PlayDeletion { title, last_id, note_ids: @notes().map(note => note.id) })
 }

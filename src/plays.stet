@@ -90,8 +90,15 @@ export mutation rename(user: User, edit db: State, play_id: Text, title: Edit<Ti
   })
 }
 
-export mutation delete(user: User, edit db: State, play_id: Text, seen_title: Seen<Title>) {
-  seen_title.check_unchanged(access.playwrights_seat(db, user, play_id).script(db).title)
+// What she has been shown of a play, so that she can't delete what has been added since. A script
+// can be too long to send back, and its `last_id` goes up with each part that it gains.
+pub data PlayDeletion { title: Title, last_id: Int, note_ids: List<Text> }
+
+export mutation delete(user: User, edit db: State, play_id: Text, seen: Seen<PlayDeletion>) {
+  Script { title, last_id, .. } = access.playwrights_seat(db, user, play_id).script(db)
+  note_ids = db.notes.all().under(play_id).keys().map(key => key.2)
+  seen.check_unchanged(PlayDeletion { title, last_id, note_ids })
+
   db.plays.remove(play_id)
   db.scripts.remove(play_id)
   _ = db.notes.remove_range(:under(play_id))

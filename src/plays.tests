@@ -62,13 +62,13 @@ test "a playwright renames her play, and deletes it for everyone" with scenarios
     for desk in [copy bo, copy other] { desk.note_on(desk.gaps()[0], "How does she know?") }
     ann.client.send(Server.advisers.invite(ann.id, address("cy")))
 
-    tab = ann.open_tab()
+    (tab, before_renaming) = (ann.open_tab(), ann.seen())
     tab.click("More for this play")
     tab.click("Rename the play")
     tab.type("Title", "Spring Tide")
     tab.click("Save")
     expect bo.script().title == "Spring Tide"
-    expect ann.client.send(Server.plays.delete(ann.id, Seen.of("Low Water"))) fails e
+    expect ann.client.send(Server.plays.delete(ann.id, before_renaming)) fails e
       and e.code == "changed_elsewhere"
 
     tab.click("More for this play")

@@ -5,12 +5,17 @@ import icons { Icon }
 import router
 import widgets/dialog
 import widgets/menus
-import ../../src/plays { OpenPlay }
+import ../../src/plays { OpenPlay, PlayDeletion }
 import ./form_dialog { FormButtons, FormDialog }
 import ./layout { Field }
 
 pub view PlayMenu(play: OpenPlay) {
-  live decision = calls.deciding_on(play.script.title)
+  live decision = calls.deciding_on(PlayDeletion {
+    title: play.script.title,
+    last_id: play.script.last_id,
+    note_ids: play.notes.map(note => note.id),
+  })
+
   var is_renaming = false
 
   fn delete() {
