@@ -1,7 +1,9 @@
 // Scenes about what a screen says while a move is still on its way to the server.
 import test_tabs { BrowserTab, css }
 import server/scenarios
-import ./desk { sample_play }
+import ../share/script { Order }
+import ./board { drag }
+import ./desk { Desk, sample_play }
 import ./main { play }
 
 // `from` counts from 1.
@@ -23,5 +25,49 @@ test "a gap closes as soon as its reveal is shown ahead of it" with scenarios, t
     drag_moment(tab, 3, by: -2)
     expect tab.texts(css(".beat b"))[0] == "“Tom is Walter's son” comes to light"
     expect tab.texts(css(".has-gap b")) == ["Tom acts on “The boatyard is mortgaged”"]
+  })
+}
+
+// Whatever a screen says of a move that it shows early, it has to say the same once that's saved.
+fn Desk.check_shown_early(self, tab: BrowserTab, parts: Str, move: fn()) {
+  was = @script()
+  tab.set_network(:late_request(20s))
+  move()
+  early = tab.texts(css(parts))
+  expect @script() == was
+
+  tab.set_network(:ok)
+  test_tabs.wait(25s)
+  expect @script() != was
+  tab.reload()
+  expect early == tab.texts(css(parts))
+}
+
+test "a scene's screen says the same of any moment's move before it's saved as after"
+    with scenarios, test_tabs {
+  set_time_limit(5m)
+  (from, step) = (each(0..3), each(1, 2))
+  play(() => {
+    // Nora acts on it, hears it, and acts on it again, so most moves open or close a gap.
+    ann = sample_play("ann")
+    ann.add_scene("Coda", present: ["Nora"])
+    ann.add_beat("Coda", :acted_on, "The boatyard is mortgaged", by: "Nora")
+    ann.add_beat("Coda", :revealed, "The boatyard is mortgaged", by: none)
+    ann.add_beat("Coda", :acted_on, "The boatyard is mortgaged", by: "Nora")
+    tab = ann.open_scene("Coda")
+    ann.check_shown_early(tab, ".beat, .opening td, .thread", () => {
+      drag_moment(tab, from + 1, by: (from + step) % 3 - from)
+    })
+  })
+}
+
+test "the board says the same of a scene's move before it's saved as after"
+    with scenarios, test_tabs {
+  set_time_limit(5m)
+  (order, by) = (each(Order.performance, Order.story), each(-2, 3))
+  play(() => {
+    ann = sample_play("ann")
+    tab = ann.open_tab()
+    ann.check_shown_early(tab, ".tile, .gap", () => drag(tab, order, "The Slipway", by: by))
   })
 }
