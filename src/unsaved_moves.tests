@@ -25,6 +25,9 @@ test "a gap closes as soon as its reveal is shown ahead of it" with scenarios, t
     drag_moment(tab, 3, by: -2)
     expect tab.texts(css(".beat b"))[0] == "“Tom is Walter's son” comes to light"
     expect tab.texts(css(".has-gap b")) == ["Tom acts on “The boatyard is mortgaged”"]
+
+    test_tabs.wait(25s)
+    expect ann.gaps().size == 2
   })
 }
 
@@ -69,5 +72,19 @@ test "the board says the same of a scene's move before it's saved as after"
     ann = sample_play("ann")
     tab = ann.open_tab()
     ann.check_shown_early(tab, ".tile, .gap", () => drag(tab, order, "The Slipway", by: by))
+  })
+}
+
+test "her own move of a moment doesn't stop her deleting its scene" with scenarios, test_tabs {
+  play(() => {
+    tab = sample_play("ann").open_scene("The Slipway")
+    tab.click("Cut scene")
+    tab.set_network(:late_request(2s))
+    drag_moment(tab, 1, by: 1)
+    tab.set_network(:ok)
+    test_tabs.wait(5s)
+    tab.click("Delete for good")
+    tab.click("Delete")
+    expect tab.count(css(".story li")) == 7
   })
 }

@@ -5,7 +5,6 @@ import extra/sortable { Sortable }
 import widgets/dialog
 import ../../share/gaps { Gap }
 import ../../share/knowledge { Story }
-import ../../share/moves
 import ../../share/script { Beat, Scene }
 import ../../src/beats
 import ../../src/plays { OpenPlay }
@@ -15,17 +14,6 @@ import ./gap_words
 
 pub view Beats(play: OpenPlay, scene: Scene, found: [Gap]) {
   var is_adding = false
-
-  // A move shows at once, and goes back by itself if it can't be saved.
-  live shown = {
-    var moved = copy scene
-    for call in Server.beats.move.pending {
-      if call.args.play_id != play.id { continue }
-      moves.move_beat(edit moved, call.args.id, call.args.before)
-    }
-
-    moved.beats
-  }
 
   <section class="stack">
     <header class="row">
@@ -41,13 +29,13 @@ pub view Beats(play: OpenPlay, scene: Scene, found: [Gap]) {
       <p class="empty">
         <span>"This play has no " <a href="/plays/{play.id}/cast">"secrets"</a> " yet."</span>
       </p>
-    } else if @shown.is_empty() {
+    } else if scene.beats.is_empty() {
       <p class="empty">"No secret is revealed or acted on in this scene."</p>
     }
     if play.is_playwright {
       <Sortable
         class="beats"
-        items={@shown}
+        items={scene.beats}
         id={beat => beat.id}
         name={beat => play.script.describe(beat)}
         label="Moments"
@@ -60,7 +48,7 @@ pub view Beats(play: OpenPlay, scene: Scene, found: [Gap]) {
       </Sortable>
     } else {
       <ol class="beats" aria-label="Moments">
-        for beat in @shown {
+        for beat in scene.beats {
           <li><BeatRow play={play} scene={scene} beat={beat} found={found}/></li>
         }
       </ol>

@@ -6,7 +6,6 @@ import ../../share/knowledge { Story }
 import ../../share/moves
 import ../../share/script { Order }
 import ../../src/plays { OpenPlay }
-import ../../src/scenes
 import ./cutting { CutScenes }
 import ./gap_list { GapList }
 import ./play_layout { PlayLayout }
@@ -14,21 +13,13 @@ import ./play_menu { PlayMenu }
 import ./scene_forms { NewSceneDialog }
 import ./scene_moves
 import ./timelines { Threads, Timeline }
+import ./unsaved_moves
 
 view BoardScreen(play_id: Text, edit gaps_by: Order = :story) at "/plays/{play_id}" in PlayLayout {
   live play = await Server.plays.open(play_id)
   var is_adding = false
 
-  // A move shows at once, and goes back by itself if it can't be saved.
-  live script = {
-    var shown = copy @play.script
-    for call in Server.scenes.move.pending {
-      if call.args.play_id != play_id { continue }
-      moves.move_scene(edit shown, call.args.order, call.args.id, call.args.before)
-    }
-
-    shown
-  }
+  live script = unsaved_moves.applied_to(@play).script
 
   live performance = sortable.board(
     [@script.scenes_in(:performance)],

@@ -11,10 +11,12 @@ import ./play_layout { PlayLayout }
 import ./scene_forms { SceneEditor }
 import ./scene_notes { SceneNotes }
 import ./scene_opening { Opening }
+import ./unsaved_moves
 import ./words
 
 view SceneScreen(play_id: Text, id: Int) at "/plays/{play_id}/scenes/{id}" in PlayLayout {
-  live play = await Server.plays.open(play_id)
+  live saved = await Server.plays.open(play_id)
+  live play = unsaved_moves.applied_to(@saved)
   live found = gaps.find(Story(@play.script))
 
   <main class="flow">
