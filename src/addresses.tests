@@ -2,9 +2,11 @@
 import email { Email }
 import server/scenarios { TestClient, anonymous, as_user, becomes_true, checkpoint, last_as_reply }
 import ./account
+import ./account { joined }
 import ./advisers
 import ./desk { sample_play }
 import ./main { play }
+import ./plays
 
 // Joins by the code that's delivered to `mailbox`, which shows whose address `typed` is.
 fn joined_as(typed: Str, mailbox: Str) -> TestClient {
@@ -22,5 +24,40 @@ test "someone whose domain has an accent finds their invitation" with scenarios 
     as_chrome_sends_it = Email.read("bo@xn--bcher-kva.example") else never
     ann.client.send(Server.advisers.invite(ann.id, as_chrome_sends_it))
     expect bo.send(Server.advisers.my_invitations()).size == 1
+  })
+}
+
+// What someone might type, and where its mail is delivered.
+const spellings: List<(Text, Text)> = [
+  ("kim@bucher.example", "kim@bucher.example"),
+  ("KIM@Bucher.Example", "kim@bucher.example"),
+  ("kim@bücher.example", "kim@xn--bcher-kva.example"),
+  ("Kim@BÜCHER.example", "kim@xn--bcher-kva.example"),
+  ("kim@bu\u{308}cher.example", "kim@xn--bcher-kva.example"),
+  ("kim@xn--bcher-kva.example", "kim@xn--bcher-kva.example"),
+]
+
+// The first begins with the Kelvin sign, which Unicode's lower case would turn into k.
+const look_alikes: List<(Text, Text)> = [
+  ("\u{212a}im@bucher.example", "\u{212a}im@bucher.example"),
+  ("\u{ff4b}im@bucher.example", "\u{ff4b}im@bucher.example"),
+]
+
+test "an invitation reaches whoever reads that mailbox, however it's spelled, and nobody else"
+    with scenarios {
+  set_time_limit(2m)
+  (his, his_mailbox) = (spellings + look_alikes)[each(0..spellings.size + look_alikes.size)]
+  play(() => {
+    (ann, kim) = (joined("ann"), joined_as(his, his_mailbox))
+    for (typed, mailbox) in spellings {
+      id = ann.send(Server.plays.start("Low Water"))
+      inviting =
+        ann.post("/_calls/advisers/invite", "\{\"play_id\":\"{id}\",\"email\":\"{typed}\"}")
+      expect inviting.status() == 200
+
+      is_his = mailbox == his_mailbox
+      expect kim.send(Server.advisers.my_invitations()).any(it => it.id == id) == is_his
+      expect kim.post_call(Server.advisers.accept(id)).status() == if is_his { 200 } else { 404 }
+    }
   })
 }
