@@ -57,5 +57,5 @@ The brief is silent on these. Each says what the app does today.
 - No two characters of a play have the same name, and no two secrets the same words, ignoring case.
 - A note can be about a gap or a whole scene. It's still accepted if its gap has just closed, but not if that moment has been removed, or given to another character or secret.
 - An adviser's notes stay when they leave or are removed.
-- An invitation sends no email. It waits for whoever signs in with that address, until it's answered or withdrawn.
+- An invitation sends no email. It waits for whoever signs in with that address, until it's answered or withdrawn. Case doesn't matter, nor how an accented domain is spelled. An address with an accent before the @ can't be invited.
 - A playwright can have 50 plays. A play can have 40 characters, 40 secrets, 120 scenes of 20 moments each, 12 advisers and invitations, and 300 notes from each person.

@@ -1,5 +1,4 @@
 // Scenes about who an invitation reaches, when one mailbox can be spelled in several ways.
-import email { Email }
 import server/scenarios { TestClient, anonymous, as_user, becomes_true, checkpoint, last_as_reply }
 import ./account
 import ./account { joined }
@@ -21,7 +20,7 @@ fn joined_as(typed: Str, mailbox: Str) -> TestClient {
 test "someone whose domain has an accent finds their invitation" with scenarios {
   play(() => {
     (ann, bo) = (sample_play("ann"), joined_as("bo@bücher.example", "bo@xn--bcher-kva.example"))
-    as_chrome_sends_it = Email.read("bo@xn--bcher-kva.example") else never
+    as_chrome_sends_it = "bo@xn--bcher-kva.example"
     ann.client.send(Server.advisers.invite(ann.id, as_chrome_sends_it))
     expect bo.send(Server.advisers.my_invitations()).size == 1
   })
@@ -41,6 +40,7 @@ const spellings: List<(Text, Text)> = [
 const look_alikes: List<(Text, Text)> = [
   ("\u{212a}im@bucher.example", "\u{212a}im@bucher.example"),
   ("\u{ff4b}im@bucher.example", "\u{ff4b}im@bucher.example"),
+  ("kim@\u{ff42}ucher.example", "kim@\u{ff42}ucher.example"),
 ]
 
 test "an invitation reaches whoever reads that mailbox, however it's spelled, and nobody else"
@@ -51,13 +51,27 @@ test "an invitation reaches whoever reads that mailbox, however it's spelled, an
     (ann, kim) = (joined("ann"), joined_as(his, his_mailbox))
     for (typed, mailbox) in spellings {
       id = ann.send(Server.plays.start("Low Water"))
-      inviting =
-        ann.post("/_calls/advisers/invite", "\{\"play_id\":\"{id}\",\"email\":\"{typed}\"}")
-      expect inviting.status() == 200
+      ann.send(Server.advisers.invite(id, typed))
 
       is_his = mailbox == his_mailbox
       expect kim.send(Server.advisers.my_invitations()).any(it => it.id == id) == is_his
       expect kim.post_call(Server.advisers.accept(id)).status() == if is_his { 200 } else { 404 }
+    }
+  })
+}
+
+test "what isn't an address can't be invited" with scenarios {
+  play(() => {
+    ann = sample_play("ann")
+    for typed in [
+      "",
+      "bo",
+      "bo@",
+      "bo@example.com ",
+      "a@b@example.com",
+      "bo@{"é.".repeat(9_000)}com",
+    ] {
+      expect ann.client.send(Server.advisers.invite(ann.id, typed)) fails e and e.field == "email"
     }
   })
 }

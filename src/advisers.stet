@@ -28,9 +28,13 @@ export query company(user: User, db: State, play_id: Text) -> Company {
 
 // An invitation is made to an address, and not to an account. So it can wait for someone to join,
 // and it doesn't tell the playwright who has.
-export mutation invite(user: User, edit db: State, edit tx: Tx, play_id: Text, email: Email) {
+export mutation invite(user: User, edit db: State, edit tx: Tx, play_id: Text, email: Text) {
   seat = access.playwrights_seat(db, user, play_id)
-  address: Text = "{email}"
+  address = state.mailbox(email)
+  if Email.read(address) is none {
+    fail calls.invalid("Enter an email address, such as ann@example.com.", field: "email")
+  }
+
   if address == state.address_of(tx.members, user.id) {
     fail calls.invalid("That's your own address.", field: "email")
   }

@@ -1,6 +1,5 @@
 // Helpers for the scenes, which write a play by its parts' names.
 import calls { Seen }
-import email { Email }
 import test_tabs { BrowserTab }
 import server/scenarios { TestClient }
 import ../share/details { BeatDetails, CharacterDetails, SceneDetails, SecretDetails }
@@ -33,9 +32,7 @@ pub fn sample_play(playwright: Str) -> Desk {
   Desk { client, id }
 }
 
-pub fn address(name: Str) -> Email {
-  Email.read("{name}@example.com") else panic("it's an address")
-}
+pub fn address(name: Str) -> Text { "{name}@example.com" }
 
 // Has someone join, and accept the playwright's invitation.
 pub fn Desk.adviser(self, name: Str) -> Desk {

@@ -1,5 +1,6 @@
 // What the server saves, and the rules that it follows. Rows are held in memory, and each change is
 // synced to a log on disk before the reply is sent.
+import smtp
 import server/members
 import server/private_rows { Private }
 import server/saved_state
@@ -64,7 +65,7 @@ pub type State {
   // By play and user id.
   pub advisers: store.Table<(Text, Text), Adviser, store.InMemory, ByPerson> = store.Table(),
 
-  // By play and email address, in lower case.
+  // By play and email address, as `mailbox` spells it.
   pub invitations: store.Table<(Text, Text), Invitation, store.InMemory, ByAddress> = store.Table(),
 }
 
@@ -84,7 +85,14 @@ pub fn State.is_in_company(self, play_id: Str, user_id: Str) -> Bool {
 
 // Everyone who can sign in has shown that their address is theirs.
 pub fn address_of(accounts: members.Members, user_id: Str) -> Text {
-  accounts.get(user_id)?.name.lower_ascii() else ""
+  mailbox(accounts.get(user_id)?.name else "")
+}
+
+// Spells an address as its mail is sent, since browsers differ on a domain that has an accent.
+// Unicode's lower case would turn some other people's addresses into this one.
+pub fn mailbox(address: Str) -> Text {
+  parsed = smtp.Address.parse_international(address) else return address.lower_ascii()
+  parsed.with_ascii_domain().as_str().lower_ascii()
 }
 
 pub State is store.Tables
