@@ -130,3 +130,14 @@ test "a scene is a flashback even if only the one just before it happens later"
     expect ann.open_tab().texts(css(".performance .flashback")) == ["3"]
   })
 }
+
+test "a flashback's label has a dot only if there are names after it" with scenarios, test_tabs {
+  play(() => {
+    ann = one_day()
+    ann.add_characters(["Tom"])
+    ann.add_scene("Night", present: ["Tom"])
+    for title in ["Dusk", "Night"] { ann.move(:story, title, before: "Dawn") }
+    expect ann.open_tab().texts(css(".performance small", showing: "Flashback"))
+      == ["Flashback", "Flashback · Tom"]
+  })
+}
