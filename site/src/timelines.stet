@@ -50,7 +50,11 @@ view Tile(play: OpenPlay, found: [Gap], order: Order, scene: Scene) {
         if order is :story and not scene.when.is_blank() {
           {scene.when}
         } else {
-          if @is_flashback { <em>"Flashback · "</em> }
+          if @is_flashback {
+            <em>
+              "Flashback" if not scene.present.is_empty() { " · " }
+            </em>
+          }
           {play.script.names_of(scene.present).join(", ")}
         }
       </small>
