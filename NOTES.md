@@ -21,7 +21,7 @@ The brief is silent on these. Each says what the app does today.
 
 1. Only the playwright changes her scenes, or anything else in her script.
 2. A play never changes hands.
-3. Nobody becomes an adviser except by accepting an invitation that the playwright made to their own address.
+3. Nobody becomes an adviser except by accepting an invitation that the playwright made to their own address. It works once.
 4. Only the playwright removes an adviser, unless they leave.
 
 ### Knowing

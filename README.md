@@ -15,7 +15,7 @@ A proof says nothing about a call that panics, and takes Stet's store on trust.
 
 ### For every mutation, including any that's added later
 - Only the playwright changes her script, and a play never changes hands.
-- Only she invites or removes an adviser, though they can leave. Nobody becomes one without an invitation to their address. Looking up someone's address is only tested.
+- Only she invites or removes an adviser, though they can leave. Nobody becomes one without an invitation to their address, which that uses up. Looking up someone's address, and which spellings are the same one, is only tested.
 - Only she and her advisers write notes, each in their own name. A note is never reworded or moved to another scene, and only goes if its author withdraws it or its scene is deleted.
 - The id of a character, a secret, a scene or a moment is never used again, and a moment never passes to another scene.
 
@@ -35,17 +35,19 @@ These are true of a new server, and every mutation keeps them true:
 These proofs stop at ids and places. Turning those into names and sentences, and drawing them, is only tested.
 
 ### For moves
-- A scene's move changes one of the two orders and nothing else. It lands where it was sent, and the others stay in order. A move in the performance changes no gap.
+- A scene's move is saved as she sent it, and changes one of the two orders and nothing else in the script. It lands where it was sent, and the others stay in order. A move in the performance changes no gap.
 - A moment's move changes only the order of its scene's moments. It too lands where it was sent, and the others stay in order.
 - Undo's place for a scene gives back exactly the old order, if the others haven't changed. If they have, and there's still a place with just the scenes that it used to follow ahead of it, it goes there. Where it goes otherwise is only tested.
 - Once she's known to be the playwright, adding a scene is refused only if the play is full, and moving, cutting or restoring one only if a scene that she names has gone. Cutting and restoring change nothing else.
 
+Except for a scene's move, these are about the function that changes the script. That the mutation gives it the request, and saves its answer, is only tested.
+
 ### For who may read
-- The permission to read a play's script and notes goes to its playwright and her advisers, and nobody else. The compiler checks that only the rules, and the function that shows an invitation's title, can read them without it.
+- The permission to read a play's script and notes goes to its playwright and her advisers, and nobody else. The compiler checks that only the rules, and the function that shows an invitation's title, can read them without it. That function gives just the title and the playwright's name, and only for an address that's invited.
 - Someone outside a play's company who opens it, or asks who advises on it, is told just what they would be if there were no plays. It isn't in their list, and its script makes no difference to those two replies about any other play.
 - Those two replies give an adviser nobody's address, and don't depend on who has been invited.
 
-That leaves out the list of one's own invitations, the replies to mutations, and how long a reply takes.
+That leaves out whose address the list of one's own invitations asks about, the replies to mutations, and how long a reply takes.
 
 ## What's checked at run time
 Each rule under "For every mutation" is also checked as a change is saved. Those that are true of a new server are checked on all the rows when a new release starts, since no proof covers what an earlier one saved. That only staff can set someone else's name is checked on every change, and isn't proved.

@@ -6,6 +6,7 @@ import server/private_rows { Private, Reader }
 import ../share/script { Script }
 import ./account
 import ./state { Note, NoteKey, State }
+import ./validity
 
 // The right to read one play, which its playwright and its advisers have. Only `seat` makes one.
 pub check Seat { reader: Reader, pub readonly is_playwright: Bool }
@@ -107,6 +108,17 @@ pub data InvitedPlay { key id: Text, title: Text, playwright: Text }
 
 pub fn invited_play(db: State, address: Str, play_id: Str) -> InvitedPlay? {
   claim if result is not none { db.invitations.row((play_id, address)) is not none }
+
+  // They're given its title and its playwright's name, and nothing else of it.
+  claim if result is some(shown) {
+    validity.script_of(db, play_id) is some(script)
+      and db.plays.row(play_id) is some(play)
+      and shown == InvitedPlay {
+        id: play_id,
+        title: script.title,
+        playwright: account.name_of(db, play.playwright_id),
+      }
+  }
 
   if not db.invitations.has((play_id, address)) { return none }
   stored = try db.scripts.get(play_id)

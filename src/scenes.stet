@@ -8,6 +8,7 @@ import ./access
 import ./lookups
 import ./state { State }
 import ./state_rules
+import ./validity
 import ./validity { keeps_the_rules }
 
 const max_scenes = 120
@@ -62,6 +63,13 @@ export mutation move(
   id: SceneId,
   before: SceneId?,
 ) {
+  // What's saved is the move that she asked for, in the play that she named.
+  claim if succeeds {
+    validity.script_of(old db, play_id) is some(was)
+      and validity.script_of(db, play_id) is some(now)
+      and is_moved(was, now, order, id, before)
+  }
+
   access.revise(edit db, user, play_id, (edit script) => move_scene(edit script, order, id, before))
 }
 
@@ -72,15 +80,7 @@ fn move_scene(edit script: Script, order: Order, id: SceneId, before: SceneId?) 
   claim succeeds
     == (has_scene(old script, id)
       and (before is none or (before is some(next) and has_scene(old script, next))))
-  claim if succeeds {
-    moved = moves.moved((old script).ids_in(order), id, before)
-    script
-      == if order is :story {
-        Script { ..old script, story: moved }
-      } else {
-        Script { ..old script, performance: moved }
-      }
-  }
+  claim if succeeds { is_moved(old script, script, order, id, before) }
 
   _ = lookups.scene_index(script, id)
   if before is some(next) and script.scene(next) is none {
@@ -177,4 +177,12 @@ fn with_details(script: Script, scene: Scene, details: SceneDetails) -> Scene {
 
 spec fn has_scene(script: Script, id: SceneId) -> Bool {
   any scene in script.scenes { scene.id == id }
+}
+
+spec fn is_moved(was: Script, now: Script, order: Order, id: SceneId, before: SceneId?) -> Bool {
+  moved = moves.moved(was.ids_in(order), id, before)
+  match order {
+    :story => now == Script { ..was, story: moved }
+    :performance => now == Script { ..was, performance: moved }
+  }
 }

@@ -112,6 +112,16 @@ test "nobody becomes an adviser but by their own invitation" {
     == "nobody becomes an adviser but by their own invitation"
 }
 
+// These tests' users have no accounts, so this gives the rule Di's address itself.
+test "an invitation is used up, and its adviser is listed by its address" {
+  (is_used_up, listed) = (each(true, false), each("di@example.com", "ed@example.com"))
+  var after = sample_state()
+  after.advisers.put(("play", "di"), Adviser { address: listed })
+  if is_used_up { after.invitations.remove(("play", "di@example.com")) }
+  expect state_rules.advisers_were_invited(sample_state(), after, "di", "di@example.com")
+    == (is_used_up and listed == "di@example.com")
+}
+
 test "only the playwright removes an adviser, unless they leave" {
   expect refusal(each("ann", "bo"), db => db.advisers.remove(("play", "bo"))) == ""
   expect refusal(each("cy", "ed"), db => db.advisers.remove(("play", "bo")))

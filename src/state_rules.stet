@@ -53,9 +53,15 @@ pub fn playwright_invites(before: State, after: State, user_id: Str, address: St
   })
 }
 
+// The invitation is used up, or someone who is removed could come back by it.
 pub fn advisers_were_invited(before: State, after: State, user_id: Str, address: Str) -> Bool {
   after.advisers.all_changes(before.advisers, ((play_id, adviser_id), _, now) => {
-    now is none or (adviser_id == user_id and before.invitations.has((play_id, address)))
+    adviser = now else return true
+    key = (play_id, address)
+    adviser_id == user_id
+      and adviser.address == address
+      and before.invitations.has(key)
+      and not after.invitations.has(key)
   })
 }
 

@@ -30,7 +30,7 @@ spec fn people_have_plays(db: State) -> Bool {
     }
 }
 
-spec fn script_of(db: State, play_id: Str) -> Script? {
+pub spec fn script_of(db: State, play_id: Str) -> Script? {
   stored = try db.scripts.row(play_id)
   stored.read(private_rows.read_as(play_id))
 }

@@ -30,9 +30,10 @@ fn lesson(story: Story, gap: Gap) -> Lesson {
   claim if gaps.is_real(story, gap) {
     match result {
       :by_telling_it => gap.beat.kind is :revealed
-      :later_in_scene => any j in gap.point.beat + 1..story.scenes[here].beats.size {
-        story.hears(who, secret, here, j)
-      }
+      :later_in_scene => gap.beat.kind is :acted_on
+        and any j in gap.point.beat + 1..story.scenes[here].beats.size {
+          story.hears(who, secret, here, j)
+        }
       :in_later_scene(place) => here < place < story.scenes.size
         and not story.knows(who, secret, Point { scene: place })
         and any j in 0..story.scenes[place].beats.size { story.hears(who, secret, place, j) }
