@@ -41,7 +41,8 @@ test "nobody outside a play's company can tell what's in it, not even an admin" 
     (ann, invitee) = (sample_play("ann"), joined("cy"))
     (bo, scene) = (ann.adviser("bo"), ann.scene("Ashes").id)
     ann.client.send(Server.advisers.invite(ann.id, address("cy")))
-    (outsiders, seen) = ([joined("mal"), signed_in("admin"), anonymous()], ann.seen())
+    (outsiders, seen) =
+      ([joined("mal"), invited("di").0, signed_in("admin"), anonymous()], ann.seen())
     _ = worlds.secretly(owner: ann.client, outsiders: outsiders, () => {
       ann.move(:story, "The Linen Room", before: "The Slipway")
       ann.add_secret("Walter is alive")
@@ -78,10 +79,13 @@ test "an outsider is refused in the same words, whether or not the play exists" 
 test "an adviser can't tell who else has been invited" with scenarios {
   set_time_limit(5m)
   two_worlds.run(play, worlds => {
-    ann = sample_play("ann")
+    // Bo chooses his password by a link, so that the test has a way to try that too.
+    (ann, (bo, _)) = (sample_play("ann"), invited("bo"))
+    ann.client.send(Server.advisers.invite(ann.id, address("bo")))
+    bo.send(Server.advisers.accept(ann.id))
     _ = worlds.secretly_either(
       owner: ann.client,
-      outsiders: [ann.adviser("bo").client],
+      outsiders: [bo],
       () => ann.client.post_call(Server.advisers.invite(ann.id, address("cy"))),
       () => ann.client.post_call(Server.advisers.invite(ann.id, address("di"))),
     )
