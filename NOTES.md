@@ -8,6 +8,12 @@ The brief is silent on these. Each says what the app does today.
 - **Can two scenes happen at the same time?** No. She chooses which comes first.
 - **Is telling a secret a way of acting on it?** Yes. A character who reveals what they don't know has a gap. Everyone present still learns it, the teller too.
 - **Does the audience learn a secret by seeing someone hold it or act on it?** No, only when it's revealed.
+- **Is the audience ahead of a character who is offstage?** No. So someone who never comes on again after a reveal is never listed as in the dark, though the chart shows that they don't know. Listing them would add rows to most scenes.
+- **Can the playwright remove someone else's note?** No, even one that's abusive, or whose author she has removed and so can't withdraw it. She'd have to delete its scene. Letting her would change rule 14, and let her silence an adviser.
+- **Must people's names differ?** No. A stranger can invite someone under a known playwright's name, and again after they decline, and an adviser can sign notes with the same name as the playwright. Showing addresses would settle who is who, but would give them away.
+- **Should one account be limited further?** Anyone can join, and can store about 200 MB within the limits below, with no limit on how fast. Each change writes its whole script to disk again. A quota, or joining by invitation only, would stop that.
+- **Should Undo be refused once another tab or device has moved a scene?** No, it does its best. So if two of them each undo a move, the older first, those scenes can end up out of their old order.
+- **Should she be warned of what else goes?** Escape closes a form and drops its typing, as Cancel does. Removing a character takes them out of their scenes and secrets without listing those. Neither can be undone.
 
 ## Rules that must always hold
 

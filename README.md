@@ -54,6 +54,8 @@ Each rule under "For every mutation" is also checked as a change is saved. Those
 
 ## What's only tested
 - What the screens draw, what a move is said to have done to the gaps, the order of one scene's gaps after the switch, and which gap a note shows under. The tests have answers that were worked out by hand. The board, the chart, the audience's table and a scene's screen are also compared with a plain model, on a dozen plays that are rewritten at random.
+- That a screen says the same of a move before it's saved as after.
+- That deleting a play or a scene is refused if it has been added to since she looked.
 - That the page sends the move that was dragged, and gives Undo the right orders, newest move first.
 - That the other mutations accept a fair request, that each saves what it was asked to and refuses in words, and the limits and the rule against repeated names.
 - That no other reply tells an outsider what's in a play, or an adviser who has been invited.
