@@ -1,26 +1,18 @@
 # Notes
 
 ## Open questions
-The brief is silent on these. Each says what the app does today.
+The ticket on entrances and asides is silent on these. Each says what the app does today.
 
-- **Is "earliest first" by story time or by the performance?** By story time, since that's what causes a gap. A switch on the list orders it by the performance.
-- **Can someone be in a scene and miss what's revealed in it?** No. Everyone in a scene is there for all of it. For an aside, an entrance or an exit, the playwright splits the scene.
-- **Can two scenes happen at the same time?** No. She chooses which comes first.
-- **Is telling a secret a way of acting on it?** Yes. A character who reveals what they don't know has a gap. Everyone present still learns it, the teller too.
-- **Does the audience learn a secret by seeing someone hold it or act on it?** No, only when it's revealed.
-- **Is the audience ahead of a character who is offstage?** No. So someone who never comes on again after a reveal is never listed as in the dark, though the chart shows that they don't know. Listing them would add rows to most scenes.
-- **Can the playwright remove someone else's note?** No, even one that's abusive, or whose author she has removed and so can't withdraw it. She'd have to delete its scene. Letting her would change rule 14, and let her silence an adviser.
-- **Must people's names differ?** No. A stranger can invite someone under a known playwright's name, and again after they decline, and an adviser can sign notes with the same name as the playwright. Showing addresses would settle who is who, but would give them away.
-- **Should one account be limited further?** Anyone can join, and can store about 200 MB within the limits below, with no limit on how fast. Each change writes its whole script to disk again. A quota, or joining by invitation only, would stop that.
-- **Should Undo be refused once another tab or device has moved a scene?** No, it does its best. So if two of them each undo a move, the older first, those scenes can end up out of their old order.
-- **Should she be warned of what else goes?** Escape closes a form and drops its typing, as Cancel does. Removing a character takes them out of their scenes and secrets without listing those. Neither can be undone.
+- **Does the audience miss a whisper, on the chart?** No. "Misses it" is for a character who's in the scene, so the audience's mark stays "doesn't know".
+- **Does someone hidden overhear what they tell, or what's addressed to them?** Yes, if that's how they first learn it. The mark only asks whether they were hidden.
+- **Does "Is ahead", in the table of who knows what as a scene opens, include a lead that begins inside the scene?** No, since the audience doesn't know yet. The chart and the audience's table show it.
 
 ## Rules that must always hold
 
 ### Who may see and do what
 | Person | Sees | Does |
 |-|-|-|
-| A play's playwright, who is whoever started it | All of that play | Changes its scenes, moments, characters and secrets, invites and removes advisers, writes notes, deletes the play |
+| A play's playwright, who is whoever started it | All of that play | Changes its scenes, moments, entrances, exits, characters and secrets, invites and removes advisers, writes notes, deletes the play |
 | One of its advisers | All of that play, but not the addresses that have been invited | Writes notes, withdraws their own, leaves the play |
 | Someone who has been invited | Its title and its playwright's name | Accepts or declines |
 | Anyone else, including the site's staff and admins | Nothing, not even that it exists | Nothing |
@@ -31,15 +23,15 @@ The brief is silent on these. Each says what the app does today.
 4. Only the playwright removes an adviser, unless they leave.
 
 ### Knowing
-5. A character knows a secret only by holding it from the start, or by being present when it's revealed earlier in story time. An earlier moment of the same scene counts, and a later one doesn't.
-6. The audience knows a secret once it has been revealed earlier in the performance.
+5. A character knows a secret only by holding it from the start, or by hearing it revealed earlier in story time. An earlier moment of the same scene counts, and a later one doesn't. They hear a reveal just when they're onstage at that moment, and it's aloud, or they tell it, or it's addressed to them.
+6. The audience knows a secret once it has been revealed, aloud or aside, earlier in the performance. It never learns from a whisper.
 7. A gap is a moment when a character acts on or tells a secret that they don't know. Every gap is listed, once, earliest first, and nothing else is.
-8. The audience is ahead of a character in a scene if the character is in it, and as it opens the audience knows a secret that the character doesn't.
+8. The audience is ahead of a character in a scene if, at any point from its opening to its end, they're onstage and the audience knows a secret that they don't.
 
 ### Scenes
 9. Every scene has exactly one place in the performance and one in story time.
 10. A move changes one scene's place in one order, and nothing else. So a move in the performance never opens or closes a gap.
-11. Whoever acts or tells in a scene is present in it, and a script never mentions a character or a secret that it doesn't have.
+11. Whoever acts or tells in a scene is present in it, and so is whoever its entrances, exits, asides and whispers name. A script never mentions a character or a secret that it doesn't have.
 
 ### Notes
 12. A note stays with its scene through any move, and nobody can reword it.
@@ -49,19 +41,43 @@ The brief is silent on these. Each says what the app does today.
 
 ### Plays
 16. Every play has a script, and nothing outlives its play: no script, note, adviser or invitation.
+17. A play that was saved before there were entrances, exits, asides and whispers opens with the same gaps, reasons, chart and audience's table.
 
 ## Other rules that a user would notice
+
+### Entrances, exits, asides and whispers
+- Entrances and exits are in a scene's list of moments, and each names one or more of its characters. One can be edited into another, but not into a moment, nor a moment into one.
+- A scene's characters are onstage as it opens, except those whose first entrance or exit is an entrance. After that, their latest one counts, even if two in a row are the same.
+- Someone who enters in hiding is onstage in every rule, and a plain entrance brings them out.
+- Acting or telling while offstage is allowed, and isn't itself a gap. The moment and the scene's tile warn of it.
+- A reveal is aloud unless she says otherwise. An aside or a whisper is addressed to any of the scene's characters, or to nobody, and needn't have a teller.
+- Each reveal says how it's told, who hears it, and who in the scene misses it, whether or not they already know.
+- A gap's reason gives the last earlier reveal that the character missed, even in the same scene, and why. Being offstage comes before its being an aside or a whisper.
+- The audience's table has one row for each scene and secret. A row says "until it comes out here" only if everyone in it learns the secret in that scene. If just some do, it names them.
+- On the chart, "Overhears it" is for first learning a secret while hidden. "Misses it" is for a character who's in a scene where it's revealed, and still doesn't know at its end.
+- The table of who knows what as a scene opens covers everyone in the scene, late entrants too.
+- A character who is removed, or taken out of a scene, drops out of the entrances, exits, asides and whispers concerned, and any form for one. An entrance or exit that's left with nobody goes. An aside or a whisper stays one.
+
+### Gaps and the audience
+- "Earliest first" is by story time. A switch on the list orders it by the performance.
+- Telling a secret is a way of acting on it, so a character who reveals what they don't know has a gap. Whoever hears it still learns it, the teller too.
+- The audience doesn't learn a secret by seeing someone hold it or act on it.
+
+### Scenes, notes and people
+- No two scenes happen at the same time. She chooses which comes first.
 - A scene goes by its number in the performance, in every list. It's called a flashback if the audience has already seen a scene that happens later.
 - A new scene comes last in both orders, and a new moment last in its scene.
 - A tab offers Undo for its newest move, for ten seconds. Once that's undone, it offers the one before.
-- Undo puts a scene back where it was among the others, cut ones too. If another tab or device has changed them since, it takes the first place that leaves the fewest of them on the wrong side of it.
+- Undo puts a scene back where it was among the others, cut ones too. If another tab or device has changed them since, it takes the first place that leaves the fewest of them on the wrong side of it. So if two of them each undo a move, the older first, those scenes can end up out of their old order.
 - A scene that's cut has no number, and counts for nothing in the gaps and the chart. It keeps its notes, and goes back to its old places if it's restored.
 - Only a cut scene can be deleted. Its notes go with it, so that's refused if one has come since the playwright last looked.
 - Deleting a play is refused if it has been renamed or added to since the playwright last looked, or if its notes have changed. Rewording or moving what's in it doesn't count.
-- A character or a secret can't be removed while a moment uses it, even in a cut scene. Nor can a character be taken out of a scene where they have a moment.
-- A character who is removed leaves every scene and every secret, and any form that still has them ticked.
+- A secret can't be removed while a moment uses it, nor a character while they act or tell, even in a cut scene. Nor can a character be taken out of a scene where they act or tell.
+- A character who is removed leaves every scene and every secret, and any form that still has them ticked. She isn't shown a list of those first, and it can't be undone.
+- Escape closes a form and drops its typing, as Cancel does.
 - No two characters of a play have the same name, and no two secrets the same words, ignoring case.
 - A note can be about a gap or a whole scene. It's still accepted if its gap has just closed, but not if that moment has been removed, or given to another character or secret.
-- An adviser's notes stay when they leave or are removed.
+- An adviser's notes stay when they leave or are removed. The playwright can't remove someone else's note, short of deleting its scene.
+- People's names needn't differ.
 - An invitation sends no email. It waits for whoever signs in with that address, until it's answered or withdrawn. Case doesn't matter, nor how an accented domain is spelled. An address with an accent before the @ can't be invited.
-- A playwright can have 50 plays. A play can have 40 characters, 40 secrets, 120 scenes of 20 moments each, 12 advisers and invitations, and 300 notes from each person.
+- A playwright can have 50 plays. A play can have 40 characters, 40 secrets, 120 scenes, 12 advisers and invitations, and 300 notes from each person. A scene can have 20 moments, and 30 entrances and exits. An account has no other quota, and no limit on how fast it writes.
