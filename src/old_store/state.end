@@ -1,0 +1,2 @@
+
+211817680 8694 10 2 5018
