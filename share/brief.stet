@@ -48,7 +48,8 @@ pub spec fn is_gap(script: Script, scene: Scene, beat: Int) -> Bool {
   0 <= beat < scene.beats.size
     and not script.cut.has(scene.id)
     and scene.beats[beat].character is some(who)
-    and not character_knows(script, who, scene.beats[beat].secret, scene, beat)
+    and scene.beats[beat].secret is some(secret)
+    and not character_knows(script, who, secret, scene, beat)
 }
 
 // Whether the audience has already seen a scene that happens later.
@@ -67,6 +68,7 @@ pub spec fn are_the_gaps(script: Script, found: [Gap]) -> Bool {
         and is_gap(script, scene, gap.point.beat)
         and gap.beat == scene.beats[gap.point.beat]
         and gap.beat.character == gap.who
+        and gap.beat.secret == gap.secret
     }
   }
     and every scene in script.scenes {

@@ -29,14 +29,16 @@ pub fn SceneDetails.new(scene: Scene) -> SceneDetails {
   SceneDetails { title, when, summary, present }
 }
 
+// A form keeps what was chosen for another kind, so the server ignores what doesn't apply.
 pub data BeatDetails {
   kind: BeatKind = :revealed,
-  secret: SecretId,
-  character: CharacterId?,
+  secret: SecretId? = none,
+  character: CharacterId? = none,
   description: Remark = "",
+  named: List<CharacterId> = [],
 }
 
 pub fn BeatDetails.new(beat: Beat) -> BeatDetails {
-  Beat { kind, secret, character, description, .. } = beat
-  BeatDetails { kind, secret, character, description }
+  Beat { kind, secret, character, description, named, .. } = beat
+  BeatDetails { kind, secret, character, description, named }
 }

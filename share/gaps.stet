@@ -3,12 +3,12 @@ import ./knowledge { Point, Story }
 import ./moves
 import ./script { Beat, BeatId, CharacterId, SceneId, Script, SecretId }
 
-pub data Gap { point: Point, scene_id: SceneId, beat: Beat, who: CharacterId }
+pub data Gap { point: Point, scene_id: SceneId, beat: Beat, who: CharacterId, secret: SecretId }
 
 // What makes a gap the same one after the play has changed. It has nothing that a move affects.
 pub data GapKey { beat: BeatId, who: CharacterId, secret: SecretId }
 
-pub fn Gap.key(self) -> GapKey { GapKey { beat: @beat.id, who: @who, secret: @beat.secret } }
+pub fn Gap.key(self) -> GapKey { GapKey { beat: @beat.id, who: @who, secret: @secret } }
 
 pub fn GapKey.is_about(self, beat: Beat) -> Bool {
   beat.id == @beat and beat.character == @who and beat.secret == @secret
@@ -17,7 +17,8 @@ pub fn GapKey.is_about(self, beat: Beat) -> Bool {
 pub spec fn is_gap(story: Story, point: Point) -> Bool {
   point.scene < story.scenes.size
     and point.beat < story.scenes[point.scene].beats.size
-    and story.scenes[point.scene].beats[point.beat] is Beat { character: some(who), secret, .. }
+    and story.scenes[point.scene].beats[point.beat]
+      is Beat { character: some(who), secret: some(secret), .. }
     and not story.knows(who, secret, point)
 }
 
@@ -26,6 +27,7 @@ pub spec fn is_real(story: Story, gap: Gap) -> Bool {
     and gap.scene_id == story.scenes[gap.point.scene].id
     and gap.beat == story.scenes[gap.point.scene].beats[gap.point.beat]
     and gap.beat.character == gap.who
+    and gap.beat.secret == gap.secret
 }
 
 pub fn find(story: Story) -> List<Gap> {
@@ -46,10 +48,10 @@ pub fn find(story: Story) -> List<Gap> {
     for j, beat in scene.beats {
       invariant is_done_up_to(story, found, Point { scene: i, beat: j })
 
-      who = beat.character else continue
+      (some(who), some(secret)) = (beat.character, beat.secret) else continue
       point = Point { scene: i, beat: j }
-      if not story.learning(who, beat.secret).is_before(point) {
-        found.push(Gap { point, scene_id: scene.id, beat, who })
+      if not story.learning(who, secret).is_before(point) {
+        found.push(Gap { point, scene_id: scene.id, beat, who, secret })
       }
     }
   }

@@ -12,9 +12,10 @@ fn gaps_by_living_it(script: Script) -> List<BeatId> {
     if script.cut.has(id) { continue }
     scene = script.scenes[Int(id)]
     for beat in scene.beats {
-      if beat.character is some(who) and not known.has((who, beat.secret)) { found.push(beat.id) }
+      secret = beat.secret else continue
+      if beat.character is some(who) and not known.has((who, secret)) { found.push(beat.id) }
       if beat.kind is :acted_on { continue }
-      for listener in scene.present { known.push((listener, beat.secret)) }
+      for listener in scene.present { known.push((listener, secret)) }
     }
   }
 

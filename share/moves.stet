@@ -40,7 +40,7 @@ pub fn move_beat(edit scene: Scene, id: BeatId, before: BeatId?) {
 
   if before == id { return }
   beat = scene.beats.first_where(it => it.id == id) else return
-  next = scene.beats.first_where(it => it.id == before)
+  next = copy scene.beats.first_where(it => it.id == before)
   if before is not none and next is none { return }
   after = moved(scene.beats, beat, next)
   proof same_without_its_id(was, beat)

@@ -33,7 +33,8 @@ fn knows(script: Script, person: CharacterId?, secret: SecretId, until: Scene, b
 
 fn is_gap(script: Script, scene: Scene, at: Int) -> Bool {
   beat = scene.beats[at]
-  beat.character is not none and not knows(script, beat.character, beat.secret, scene, at)
+  secret = beat.secret else return false
+  beat.character is not none and not knows(script, beat.character, secret, scene, at)
 }
 
 pub fn gaps_in(script: Script, scene: Scene) -> List<Beat> {
@@ -87,8 +88,8 @@ pub fn reasons(script: Script, order: [SceneId]) -> List<Text> {
 
 fn reason(script: Script, scene: Scene, beat: Beat) -> Text {
   (who, story) = (beat.character else never, playing(script, script.story))
-  called = name(script, who)
-  lesson = story.first_where(it => knows(script, who, beat.secret, it, it.beats.size))
+  (called, secret) = (name(script, who), beat.secret else never)
+  lesson = story.first_where(it => knows(script, who, secret, it, it.beats.size))
   var words: Text = match lesson {
     none => "{called} never learns it."
     some(later) if later != scene =>
@@ -101,8 +102,7 @@ fn reason(script: Script, scene: Scene, beat: Beat) -> Text {
   }
 
   earlier = story[..story.find(scene) else never]
-  if earlier.filter(it => it.beats.any(other => reveals(other, beat.secret))).last()
-      is some(missed) {
+  if earlier.filter(it => it.beats.any(other => reveals(other, secret))).last() is some(missed) {
     words.add(" It comes out earlier, in {mention(script, missed)}, but {called} isn't there.")
   }
 

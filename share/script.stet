@@ -1,5 +1,6 @@
 // A script, as the server saves it and the page draws it.
 import json { Json }
+import ./words
 
 // Each of these is unique within its script, and is never used again.
 pub type CharacterId = distinct Int
@@ -22,17 +23,27 @@ pub data Character { key id: CharacterId, name: CharacterName, description: Rema
 // `holders` are those who hold it from the start.
 pub data Secret { key id: SecretId, title: Title, holders: List<CharacterId> = [] }
 
-pub type BeatKind = revealed | acted_on
+pub type BeatKind = revealed | acted_on | entrance | hidden_entrance | exit
 
-// What the page calls a moment, since `Moment` is Stet's name for a time. `character` is whoever
-// tells the secret or acts on it. A secret may be revealed by nobody, as when a letter is found.
+// A direction is an entrance or an exit.
+pub fn BeatKind.is_direction(self) -> Bool { self is :entrance | :hidden_entrance | :exit }
+
+// What the page calls a moment, since `Moment` is Stet's name for a time, or else a direction.
+// `character` is whoever tells the secret or acts on it. A secret may be revealed by nobody, as
+// when a letter is found. `named` are those who enter or exit.
 pub data Beat {
   key id: BeatId,
   kind: BeatKind,
-  secret: SecretId,
+  secret: SecretId?,
   character: CharacterId?,
   description: Remark = "",
-} where kind is :revealed or character is not none
+  named: List<CharacterId> = [],
+}
+  where match kind {
+    :revealed => secret is not none
+    :acted_on => secret is not none and character is not none
+    else => secret is none and character is none and not named.is_empty()
+  }
 
 // `when` is only a label, such as "Twenty years before". The script's `story` is what counts.
 pub data Scene {
@@ -170,7 +181,15 @@ pub fn Script.title_of(self, id: SecretId) -> Text {
 }
 
 pub fn Script.describe(self, beat: Beat) -> Text {
-  what: Text = "“{@title_of(beat.secret)}”"
+  what: Text = "“{@title_of(beat.secret else return @describe_direction(beat))}”"
   who = @name_of(beat.character else return "{what} comes to light")
   if beat.kind is :revealed { "{who} reveals {what}" } else { "{who} acts on {what}" }
+}
+
+fn Script.describe_direction(self, beat: Beat) -> Text {
+  names = @names_of(beat.named)
+  verb = if beat.kind is :exit { "exit" } else { "enter" }
+  ending = if names.size == 1 { "s" } else { "" }
+  how = if beat.kind is :hidden_entrance { " in hiding" } else { "" }
+  "{words.joined(names)} {verb}{ending}{how}"
 }

@@ -1,14 +1,18 @@
+import calls { Seen }
 import server/access_test { Customer }
 import server/scenarios { Call, TestClient, anonymous }
 import server/two_worlds
 import ./account { joined, signed_in }
 import ./advisers
+import ./beats
 import ./desk { address, Desk, sample_play }
 import ./every_change { no_such_play, Rehearsal }
 import ./main { play }
 import ./notes
 import ./people { invited }
 import ./plays
+import ./scenes
+import ./scenes { Deletion }
 
 // This fails if a user can see or change what's another's, or use what's only for staff. It finds
 // each export by itself.
@@ -20,12 +24,27 @@ test "each route keeps users apart" with scenarios {
   ])
 }
 
-// The test above lets a `:shared` route send anything. This one plays a scene twice, changing only
+// two_worlds can't make up a Beat that fits its `where`, so it has to be shown these calls.
+fn try_deleting(desk: Desk, outsiders: [TestClient]) {
+  (ashes, seen) = (desk.scene("Ashes"), desk.seen())
+  for outsider in outsiders {
+    _ = outsider.post_call(Server.beats.remove(desk.id, ashes.id, Seen.of(ashes.beats[0])))
+    _ = outsider.post_call(Server.scenes.delete(desk.id, Seen.of(Deletion {
+      scene: ashes,
+      note_ids: [],
+    })))
+
+    _ = outsider.post_call(Server.plays.delete(desk.id, seen))
+  }
+}
+
+// The first test lets a `:shared` route send anything. This one plays a scene twice, changing only
 // a secret, and fails if any route then sends an outsider something different.
 test "only staff can tell what a member's email address is" with scenarios {
   set_time_limit(5m)
   two_worlds.run(play, worlds => {
     (admin, (bo, _)) = (signed_in("admin"), invited("bo"))
+    try_deleting(sample_play("cy"), [bo, anonymous()])
     _ = worlds.secretly_either(
       owner: admin,
       outsiders: [bo, anonymous()],
@@ -51,6 +70,7 @@ test "nobody outside a play's company can tell what's in it, not even an admin" 
 
     // This guess at the play is right in only one of the two worlds.
     for outsider in outsiders { _ = outsider.post_call(Server.plays.delete(ann.id, seen)) }
+    try_deleting(ann, outsiders)
 
     expect invitee.send(Server.plays.open(ann.id)) fails e and e.kind is :not_found
   })
@@ -83,6 +103,7 @@ test "an adviser can't tell who else has been invited" with scenarios {
     (ann, (bo, _)) = (sample_play("ann"), invited("bo"))
     ann.client.send(Server.advisers.invite(ann.id, address("bo")))
     bo.send(Server.advisers.accept(ann.id))
+    try_deleting(ann, [bo])
     _ = worlds.secretly_either(
       owner: ann.client,
       outsiders: [bo],

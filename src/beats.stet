@@ -1,15 +1,16 @@
-// The playwright's changes to the moments of a scene.
+// The playwright's changes to the moments of a scene, and to its entrances and exits.
 import calls { Edit, Seen }
 import server/backend { User }
 import ../share/details { BeatDetails }
 import ../share/moves
-import ../share/script { Beat, BeatId, Scene, SceneId, Script }
+import ../share/script { Beat, BeatId, BeatKind, CharacterId, Scene, SceneId, Script }
 import ./access
 import ./lookups
 import ./state { State }
 import ./validity { keeps_the_rules }
 
-const max_beats = 20
+const max_moments = 20
+const max_directions = 30
 
 // A new moment comes last in its scene.
 export mutation add(
@@ -26,10 +27,19 @@ fn add_beat(edit script: Script, scene_id: SceneId, details: BeatDetails) {
   claim if succeeds { keeps_the_rules(old script, script) }
 
   at = lookups.scene_index(script, scene_id)
-  lookups.check_room(script.scenes[at].beats.size, max_beats, "moments in a scene")
+  check_room(script.scenes[at], details.kind)
   id = BeatId(script.new_id())
   beat = checked(script, script.scenes[at], id, details)
   script.scenes[at].beats.push(beat)
+}
+
+fn check_room(scene: Scene, kind: BeatKind) {
+  alike = scene.beats.count(beat => beat.kind.is_direction() == kind.is_direction())
+  if kind.is_direction() {
+    lookups.check_room(alike, max_directions, "entrances and exits in a scene")
+  } else {
+    lookups.check_room(alike, max_moments, "moments in a scene")
+  }
 }
 
 export mutation update(
@@ -59,8 +69,12 @@ fn update_beat(
   at = lookups.scene_index(script, scene_id)
   index = lookups.beat_index(script.scenes[at], id)
   details = change.over(BeatDetails(script.scenes[at].beats[index]))
+  if details.kind.is_direction() != script.scenes[at].beats[index].kind.is_direction() {
+    fail calls.invalid("A moment can't become an entrance or an exit, nor the other way round.")
+  }
+
   script.scenes[at].beats[index] = checked(script, script.scenes[at], id, details)
-  details
+  BeatDetails(script.scenes[at].beats[index])
 }
 
 // Puts the moment just before another in its scene, or last.
@@ -111,7 +125,14 @@ fn remove_beat(edit script: Script, scene_id: SceneId, seen: Seen<Beat>) {
 }
 
 fn checked(script: Script, scene: Scene, id: BeatId, details: BeatDetails) -> Beat {
-  BeatDetails { kind, secret, character, description } = details
+  BeatDetails { kind, character, description, .. } = details
+  if kind.is_direction() {
+    named = checked_names(scene, details.named)
+    if named.is_empty() { fail calls.invalid("Say who enters or exits.") }
+    return Beat { id, kind, secret: none, character: none, named }
+  }
+
+  secret = details.secret else fail calls.invalid("Choose a secret.", field: "secret")
   _ = lookups.secret_index(script, secret)
   if character is some(actor) and not scene.present.has(actor) {
     fail calls.invalid("Choose someone who is present in this scene.", field: "character")
@@ -122,4 +143,13 @@ fn checked(script: Script, scene: Scene, id: BeatId, details: BeatDetails) -> Be
   }
 
   Beat { id, kind, secret, character, description }
+}
+
+// Returns each of them once, in the order of the scene's cast.
+fn checked_names(scene: Scene, ids: [CharacterId]) -> List<CharacterId> {
+  if not ids.all(id => scene.present.has(id)) {
+    fail calls.invalid("Choose only characters who are present in this scene.")
+  }
+
+  scene.present.filter(id => ids.has(id))
 }

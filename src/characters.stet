@@ -6,6 +6,7 @@ import ../share/details { CharacterDetails }
 import ../share/script { Character, CharacterId, Scene, Script, Secret }
 import ./access
 import ./lookups
+import ./recasting
 import ./state { State }
 import ./validity { keeps_the_rules }
 
@@ -86,10 +87,12 @@ fn leave_secrets(edit secrets: List<Secret>, id: CharacterId) {
 fn leave_scenes(edit scenes: List<Scene>, id: CharacterId) {
   claim scenes.size == old scenes.size
   claim every i, was in old scenes {
-    scenes[i] == Scene { ..was, present: was.present.filter(other => other != id) }
+    recasting.is_recast(was, was.present.filter(other => other != id), scenes[i])
   }
 
-  for edit scene in scenes { scene.present.retain(other => other != id) }
+  for edit scene in scenes {
+    scene = recasting.recast(scene, scene.present.filter(other => other != id))
+  }
 }
 
 // Two characters of one name couldn't be told apart in the list of gaps.

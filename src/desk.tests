@@ -1,5 +1,5 @@
 // Helpers for the scenes, which write a play by its parts' names.
-import calls { Seen }
+import calls { Edit, Seen }
 import test_tabs { BrowserTab }
 import server/scenarios { TestClient }
 import ../share/details { BeatDetails, CharacterDetails, SceneDetails, SecretDetails }
@@ -30,6 +30,17 @@ pub fn sample_play(playwright: Str) -> Desk {
   client = joined(playwright)
   id = client.send(Server.plays.start_sample())
   Desk { client, id }
+}
+
+pub const plot = "The plot"
+
+// Iago holds the plot from the start, and all three are in every scene.
+pub fn othello(scenes: [Str]) -> Desk {
+  ann = empty_play("ann")
+  ann.add_characters(["Iago", "Othello", "Emilia"])
+  ann.add_secret(plot, holders: ["Iago"])
+  for title in scenes { ann.add_scene(title, present: ["Iago", "Othello", "Emilia"]) }
+  ann
 }
 
 pub fn address(name: Str) -> Text { "{name}@example.com" }
@@ -91,6 +102,22 @@ pub fn Desk.add_beat(self, scene: Str, kind: BeatKind, secret: Str, by: Str?) {
   character = by.map(name => @character(name).id)
   details = BeatDetails { kind, secret: @secret(secret).id, character }
   @client.send(Server.beats.add(@id, @scene(scene).id, details))
+}
+
+pub fn Desk.add_direction(self, scene: Str, kind: BeatKind, names: [Str]) {
+  details = BeatDetails { kind, named: @ids_of(names) }
+  @client.send(Server.beats.add(@id, @scene(scene).id, details))
+}
+
+pub fn Desk.beats_in(self, scene: Str) -> List<Text> {
+  script = @script()
+  @scene(scene).beats.map(beat => script.describe(beat))
+}
+
+pub fn Desk.take_out(self, name: Str, of: Str) {
+  (was, id) = (SceneDetails(@scene(of)), @character(name).id)
+  now = SceneDetails { ..was, present: was.present.filter(other => other != id) }
+  _ = @client.send(Server.scenes.update(@id, @scene(of).id, Edit.of(was, now)))
 }
 
 pub fn Desk.move(self, order: Order, title: Str, before: Str?) {

@@ -68,10 +68,24 @@ fn Rehearsal.change_a_scene(self, beat: BeatDetails) {
   })))
 
   @send(Server.beats.remove(id, scene, Seen.of(second)))
+  @change_an_entrance(dawn.title, BeatDetails { kind: :entrance, named: dawn.present })
 
   @send(Server.scenes.set_cut(id, scene, true))
   @send(Server.scenes.delete(id, Seen.of(Deletion {
     scene: @desk.scene(dawn.title),
     note_ids: [],
   })))
+}
+
+fn Rehearsal.change_an_entrance(self, title: Str, entrance: BeatDetails) {
+  (id, scene) = (copy @desk.id, @desk.scene(title).id)
+  @send(Server.beats.add(id, scene, entrance))
+  [moment, added] = @desk.scene(title).beats else never
+  @send(Server.beats.move(id, scene, added.id, moment.id))
+  @send(Server.beats.update(id, scene, added.id, Edit.of(entrance, BeatDetails {
+    ..entrance,
+    kind: :exit,
+  })))
+
+  @send(Server.beats.remove(id, scene, Seen.of(@desk.scene(title).beats[0])))
 }

@@ -6,6 +6,7 @@ import ../share/moves
 import ../share/script { Order, Scene, SceneId, Script }
 import ./access
 import ./lookups
+import ./recasting
 import ./state { State }
 import ./state_rules
 import ./validity
@@ -152,6 +153,7 @@ fn with_details(script: Script, scene: Scene, details: SceneDetails) -> Scene {
       when: details.when,
       summary: details.summary,
       present: result.present,
+      beats: result.beats,
     }
       and every id in result.present {
         details.present.has(id) and any character in script.characters { character.id == id }
@@ -172,7 +174,7 @@ fn with_details(script: Script, scene: Scene, details: SceneDetails) -> Scene {
     }
   }
 
-  Scene { ..scene, title, when, summary, present: lookups.in_cast_order(script, present) }
+  recasting.recast(Scene { ..scene, title, when, summary }, lookups.in_cast_order(script, present))
 }
 
 spec fn has_scene(script: Script, id: SceneId) -> Bool {

@@ -8,7 +8,9 @@ pub fn mentions_only_its_own(script: Script) -> Bool {
 
   script.secrets.all(secret => are_in_cast(script, secret.holders))
     and script.scenes.all(scene => are_in_cast(script, scene.present))
-    and script.scenes.all(scene => scene.beats.all(beat => has_secret(script, beat.secret)))
+    and script.scenes.all(
+      scene => scene.beats.all(beat => has_secret(script, beat.secret else return true))
+    )
     and script.cut.all(id => script.scenes.any(scene => scene.id == id))
 }
 
@@ -18,6 +20,12 @@ pub fn has_each_actor_present(script: Script) -> Bool {
   script.scenes.all(scene => {
     scene.beats.filter_map(beat => beat.character).all(id => scene.present.has(id))
   })
+}
+
+pub fn names_only_those_present(script: Script) -> Bool {
+  claim if result { validity.names_only_those_present(script) }
+
+  script.scenes.all(scene => scene.beats.all(beat => beat.named.all(id => scene.present.has(id))))
 }
 
 pub fn places_each_scene_once(script: Script) -> Bool {

@@ -203,6 +203,10 @@ pub State is saved_state.Stored {
       state_rules.all_saved_scripts(before, after, soundness.has_each_actor_present),
     )
     checks.guard_rule(
+      "a scene's beats only name those who are present in it",
+      state_rules.all_saved_scripts(before, after, soundness.names_only_those_present),
+    )
+    checks.guard_rule(
       "each part of a script has an id of its own",
       state_rules.all_saved_scripts(before, after, soundness.has_its_own_ids),
     )

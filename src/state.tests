@@ -204,6 +204,22 @@ test "whoever acts or tells in a scene is present in it" {
   expect refusal_of(script) == "whoever acts or tells in a scene is present in it"
 }
 
+test "a scene's beats only name those who are present in it" {
+  var script = with_another(:character, 7)
+  script.last_id = 8
+  script.scenes[0].beats.push(Beat {
+    id: BeatId(8),
+    kind: :exit,
+    secret: none,
+    character: none,
+    named: [CharacterId(7)],
+  })
+
+  expect refusal_of(script) == "a scene's beats only name those who are present in it"
+  script.scenes[0].present.push(CharacterId(7))
+  expect refusal_of(script) == ""
+}
+
 test "every scene has one place in each order" {
   rule = "every scene has one place in each order"
   (one, two) = (SceneId(3), SceneId(7))

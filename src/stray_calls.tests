@@ -29,7 +29,7 @@ type Step =
   | move(Order, Where, Where?)
   | cut(Where, Bool)
   | cut_and_delete(Where)
-  | add_beat(Where, BeatKind, What, Who?)
+  | add_beat(Where, BeatKind, What?, Who?, List<Who>)
   | move_beat(Where, Which, Which?)
   | remove_first_beat(Where)
   | add_scene(List<Who>)
@@ -62,11 +62,12 @@ fn Desk.attempt(self, step: Step) -> Reply? {
       @client.send(Server.scenes.set_cut(id, scene.id, true))
       @client.post_call(Server.scenes.delete(id, Seen.of(Deletion { scene, note_ids })))
     }
-    :add_beat(scene, kind, what, who) => {
+    :add_beat(scene, kind, what, who, named) => {
       details = BeatDetails {
         kind,
-        secret: SecretId(what),
+        secret: what.map(it => SecretId(it)),
         character: who.map(it => CharacterId(it)),
+        named: cast(named),
       }
 
       @client.post_call(Server.beats.add(id, SceneId(scene), details))

@@ -65,6 +65,7 @@ pub spec fn is_sound(script: Script) -> Bool {
     and has_its_own_ids(script)
     and mentions_only_its_own(script)
     and has_each_actor_present(script)
+    and names_only_those_present(script)
 }
 
 pub spec fn has_its_own_ids(script: Script) -> Bool {
@@ -97,7 +98,7 @@ pub spec fn mentions_only_its_own(script: Script) -> Bool {
     and every scene in script.scenes { are_in_cast(script, scene.present) }
     and every scene in script.scenes {
       every beat in scene.beats {
-        any secret in script.secrets { secret.id == beat.secret }
+        beat.secret is none or any secret in script.secrets { secret.id == beat.secret }
       }
     }
     and every id in script.cut {
@@ -115,6 +116,14 @@ pub spec fn has_each_actor_present(script: Script) -> Bool {
   every scene in script.scenes {
     every beat in scene.beats {
       if beat.character is some(who) { scene.present.has(who) }
+    }
+  }
+}
+
+pub spec fn names_only_those_present(script: Script) -> Bool {
+  every scene in script.scenes {
+    every beat in scene.beats {
+      every who in beat.named { scene.present.has(who) }
     }
   }
 }

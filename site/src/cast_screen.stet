@@ -10,7 +10,7 @@ import ../../src/secrets
 import ./buttons { IconButton }
 import ./cast_forms { CharacterEditor, NewCharacterForm, NewSecretDialog, SecretEditor }
 import ./play_layout { PlayLayout }
-import ./words
+import ../../share/words
 
 view CastScreen(play_id: Text) at "/plays/{play_id}/cast" in PlayLayout {
   live play = await Server.plays.open(play_id)

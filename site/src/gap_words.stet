@@ -25,7 +25,7 @@ pub fn why(script: Script, story: Story, gap: Gap) -> Text {
 
 fn lesson(story: Story, gap: Gap) -> Lesson {
   spec who = gap.who
-  spec secret = gap.beat.secret
+  spec secret = gap.secret
   spec here = gap.point.scene
   claim if gaps.is_real(story, gap) {
     match result {
@@ -41,7 +41,7 @@ fn lesson(story: Story, gap: Gap) -> Lesson {
     }
   }
 
-  match story.learning(gap.who, gap.beat.secret) {
+  match story.learning(gap.who, gap.secret) {
     :at(point) if point == gap.point => :by_telling_it
     :at(point) if point.scene == gap.point.scene => :later_in_scene
     :at(point) => :in_later_scene(point.scene)
@@ -52,7 +52,7 @@ fn lesson(story: Story, gap: Gap) -> Lesson {
 // Returns the place in story time of the last scene before the gap's that reveals its secret.
 fn missed_reveal(story: Story, gap: Gap) -> Size? {
   claim every i, scene in story.scenes {
-    if i < gap.point.scene and brief.is_revealed(scene, gap.beat.secret, scene.beats.size) {
+    if i < gap.point.scene and brief.is_revealed(scene, gap.secret, scene.beats.size) {
       result is some(place) and i <= place
     }
   }
@@ -62,11 +62,11 @@ fn missed_reveal(story: Story, gap: Gap) -> Size? {
     scene = story.scenes[place]
     place < gap.point.scene
       and not scene.present.has(gap.who)
-      and brief.is_revealed(scene, gap.beat.secret, scene.beats.size)
+      and brief.is_revealed(scene, gap.secret, scene.beats.size)
   }
 
   earlier = story.scenes[..gap.point.scene]
-  earlier.find_last_where(scene => scene.first_reveal(gap.beat.secret) is not none)
+  earlier.find_last_where(scene => scene.first_reveal(gap.secret) is not none)
 }
 
 fn mention(script: Script, story: Story, place: Size) -> Text {

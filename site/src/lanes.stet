@@ -41,7 +41,7 @@ pub fn for_secret(script: Script, secret: SecretId, order: Order) -> List<Lane> 
   (performance, story) = (script.scenes_in(:performance), Story(script))
   found = gaps.find(story)
   proof brief.finds_the_scripts_gaps(script, story)
-  on_secret = found.filter(gap => gap.beat.secret == secret)
+  on_secret = found.filter(gap => gap.secret == secret)
   prove if script.places_each_scene_once() { has_the_gaps(script, secret, on_secret) } by {
     gaps_on_secret(script, secret, found)
   }
@@ -192,5 +192,5 @@ spec fn has_the_gaps(script: Script, secret: SecretId, found: [Gap]) -> Bool {
 
 proof fn gaps_on_secret(script: Script, secret: SecretId, found: [Gap]) {
   require script.places_each_scene_once() and brief.are_the_gaps(script, found)
-  claim has_the_gaps(script, secret, found.filter(gap => gap.beat.secret == secret))
+  claim has_the_gaps(script, secret, found.filter(gap => gap.secret == secret))
 }

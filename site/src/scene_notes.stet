@@ -1,6 +1,6 @@
 // One scene's notes, gathered by the gap that they're about.
 import ../../share/gaps { Gap, GapKey }
-import ../../share/script { Scene, Script }
+import ../../share/script { Beat, Scene, Script }
 import ../../src/notes { ShownNote }
 import ../../src/plays { OpenPlay }
 import ./note_views { NoteButton, NoteDialog, NoteList, Subject }
@@ -23,7 +23,7 @@ fn threads(play: OpenPlay, scene: Scene, found: [Gap]) -> List<Thread> {
   var subjects = Map<GapKey, Text>()
   for gap in open { subjects[gap.key()] = play.script.describe(gap.beat) }
   for topic in here.filter_map(note => note.topic) {
-    beat = scene.beats.first_where(it => topic.gap.is_about(it))
+    beat: read Beat? = scene.beats.first_where(it => topic.gap.is_about(it))
     subjects[topic.gap] = beat.map(it => play.script.describe(it)) else topic.words
   }
 

@@ -12,7 +12,7 @@ import ./scene_forms { SceneEditor }
 import ./scene_notes { SceneNotes }
 import ./scene_opening { Opening }
 import ./unsaved_moves
-import ./words
+import ../../share/words
 
 view SceneScreen(play_id: Text, id: Int) at "/plays/{play_id}/scenes/{id}" in PlayLayout {
   live saved = await Server.plays.open(play_id)
