@@ -20,13 +20,14 @@ test "a play that looked empty isn't deleted with the scene that she has since w
   })
 }
 
-type Addition = moment | note | scene | character | secret
+type Addition = moment | entrance | note | scene | character | secret
 type Doomed = whole_play | cut_scene
 
-// A moment or a note goes in Ashes, which is the scene that's cut.
+// A moment, an entrance or a note goes in Ashes, which is the scene that's cut.
 fn Desk.add(self, addition: Addition, adviser: Desk) {
   match addition {
     :moment => @add_beat("Ashes", :revealed, "There is a second will", by: none)
+    :entrance => @add_direction("Ashes", :entrance, ["Nora"])
     :note => adviser.client.send(Server.notes.add(@id, @scene("Ashes").id, none, "Keep this."))
     :scene => @add_scene("Coda")
     :character => @add_characters(["The vicar"])
@@ -71,7 +72,7 @@ test "a deletion is refused just when it would take something that's been added 
       tab.click("Delete")
     }
 
-    is_inside = doomed is :whole_play or addition is :moment | :note
+    is_inside = doomed is :whole_play or addition is :moment | :entrance | :note
     expect ann.still_has(doomed) == is_inside
     if not is_inside { return }
 

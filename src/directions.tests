@@ -1,11 +1,12 @@
 // Scenes about writing entrances and exits.
 import calls { Edit, Seen }
+import test_tabs { css }
 import server/scenarios { kill, start }
 import ../share/details { BeatDetails }
 import ../share/script { BeatKind }
 import ./beats
 import ./characters
-import ./desk { othello, plot }
+import ./desk { empty_play, othello, plot }
 import ./main { play }
 
 test "entrances and exits are saved among the moments, even two in a row" with scenarios {
@@ -98,5 +99,88 @@ test "someone who is taken out of a scene drops out of its entrances and exits" 
     expect ann.beats_in("Quay") == ["Othello exits"]
     expect ann.beats_in("Garden").join(". ")
       == if is_removed { "Othello exits" } else { "Emilia enters. Othello and Emilia exit" }
+  })
+}
+
+test "a playwright adds, edits, drags and removes entrances and exits" with scenarios, test_tabs {
+  play(() => {
+    ann = othello(["Quay"])
+    ann.add_characters(["Cassio"])
+    ann.add_beat("Quay", :revealed, plot, by: "Iago")
+    tab = ann.open_scene("Quay")
+    tab.click("New entrance or exit")
+    expect tab.texts(css(".cast-picker label")) == ["Iago", "Othello", "Emilia"]
+    tab.click("Add entrance or exit")
+    expect tab.is_visible("Say who enters or exits.")
+    tab.click("Othello")
+    tab.click("They enter in hiding")
+    tab.click("Add entrance or exit")
+
+    tab.click("Edit: Othello enters in hiding")
+    tab.click("They exit")
+    tab.click("Emilia")
+    tab.click("Save")
+    tab.press_in(css(".beats > li:last-child > button"), "space")
+    tab.press("arrowup")
+    tab.press("space")
+    tab.reload()
+    expect tab.texts(css(".beat b")) == ["Othello and Emilia exit", "Iago reveals “The plot”"]
+
+    advisers_tab = ann.adviser("bo").open_scene("Quay")
+    expect advisers_tab.texts(css(".beat b")) == tab.texts(css(".beat b"))
+    expect advisers_tab.count(css(".beat button")) == 0
+    expect not advisers_tab.is_visible("New entrance or exit")
+
+    tab.click("Remove: Othello and Emilia exit")
+    tab.click("Remove")
+    expect ann.beats_in("Quay") == ["Iago reveals “The plot”"]
+  })
+}
+
+test "a play with no secrets yet can have entrances" with scenarios, test_tabs {
+  play(() => {
+    ann = empty_play("ann")
+    ann.add_characters(["Iago"])
+    ann.add_scene("Quay", present: ["Iago"])
+    tab = ann.open_scene("Quay")
+    tab.click("New entrance or exit")
+    tab.click(css("dialog label", text: "Iago"))
+    tab.click("Add entrance or exit")
+    expect ann.beats_in("Quay") == ["Iago enters"]
+  })
+}
+
+test "someone who is taken out while a form has them ticked drops out of it"
+    with scenarios, test_tabs {
+  (is_removed, is_new) = (each(false, true), each(false, true))
+  play(() => {
+    ann = othello(["Quay"])
+    if not is_new { ann.add_direction("Quay", :entrance, ["Iago"]) }
+    tab = ann.open_scene("Quay")
+    tab.click(if is_new { "New entrance or exit" } else { "Edit: Iago enters" })
+    if is_new { tab.click("Iago") }
+    for name in ["Othello", "Emilia"] { tab.click(name) }
+    if is_removed {
+      ann.client.send(Server.characters.remove(ann.id, Seen.of(ann.character("Emilia"))))
+    } else {
+      ann.take_out("Emilia", of: "Quay")
+    }
+
+    test_tabs.wait(3s)
+    tab.click(if is_new { "Add entrance or exit" } else { "Save" })
+    expect ann.beats_in("Quay") == ["Iago and Othello enter"]
+  })
+}
+
+test "deleting a scene counts its entrances and exits apart from its moments"
+    with scenarios, test_tabs {
+  play(() => {
+    ann = othello(["Quay"])
+    ann.add_beat("Quay", :revealed, plot, by: "Iago")
+    for _ in 0..2 { ann.add_direction("Quay", :exit, ["Iago"]) }
+    tab = ann.open_scene("Quay")
+    tab.click("Cut scene")
+    tab.click("Delete for good")
+    expect tab.is_visible("Its 1 moment, 2 entrances and exits, and 0 notes will go with it.")
   })
 }

@@ -1,16 +1,22 @@
-// The forms that add and edit a moment.
+// The forms that add and edit a moment, an entrance or an exit.
 import editing { Draft }
 import ../../share/details { BeatDetails }
-import ../../share/script { Beat, BeatKind, Scene, Script }
+import ../../share/script { Beat, BeatKind, CharacterId, Scene, Script }
 import ../../src/beats
 import ../../src/plays { OpenPlay }
+import ./cast_forms { CastPicker }
 import ./form_dialog { FormButtons, FormDialog }
 import ./layout { Field }
 
-pub view NewBeatDialog(play: OpenPlay, scene: Scene, on.close) {
-  var draft = Draft<BeatDetails>.blank()
+pub fn noun(kind: BeatKind) -> Str {
+  if kind.is_direction() { "entrance or exit" } else { "moment" }
+}
 
-  <FormDialog title="New moment" on.close={on.close()}>
+// `kind` is the one that the form starts with.
+pub view NewBeatDialog(play: OpenPlay, scene: Scene, kind: BeatKind, on.close) {
+  var draft = Draft.of(BeatDetails { kind })
+
+  <FormDialog title="New {noun(kind)}" on.close={on.close()}>
     <form
       edits={edit @draft}
       key={scene.id}
@@ -20,7 +26,7 @@ pub view NewBeatDialog(play: OpenPlay, scene: Scene, on.close) {
       }
     >
       <BeatFields script={play.script} scene={scene} draft={edit @draft}/>
-      <FormButtons accept="Add moment" on.cancel={on.close()}/>
+      <FormButtons accept="Add {noun(kind)}" on.cancel={on.close()}/>
     </form>
   </FormDialog>
 }
@@ -28,7 +34,7 @@ pub view NewBeatDialog(play: OpenPlay, scene: Scene, on.close) {
 pub view BeatEditor(play: OpenPlay, scene: Scene, beat: Beat, on.close) {
   var draft = Draft.of(BeatDetails(beat))
 
-  <FormDialog title="Edit moment" on.close={on.close()}>
+  <FormDialog title="Edit {noun(beat.kind)}" on.close={on.close()}>
     <form
       edits={edit @draft}
       key={beat.id}
@@ -44,6 +50,46 @@ pub view BeatEditor(play: OpenPlay, scene: Scene, beat: Beat, on.close) {
 }
 
 view BeatFields(script: Script, scene: Scene, edit draft: Draft<BeatDetails>) {
+  if @draft.kind.value() is some(kind) and kind.is_direction() {
+    <DirectionFields script={script} scene={scene} draft={edit @draft}/>
+  } else {
+    <MomentFields script={script} scene={scene} draft={edit @draft}/>
+  }
+}
+
+view DirectionFields(script: Script, scene: Scene, edit draft: Draft<BeatDetails>) {
+  <fieldset>
+    <legend>"What happens"</legend>
+    <label><input type="radio" value={BeatKind.entrance} checked={edit @draft.kind}/> "They enter"</label>
+    <label>
+      <input type="radio" value={BeatKind.hidden_entrance} checked={edit @draft.kind}/>
+      "They enter in hiding"
+    </label>
+    <label><input type="radio" value={BeatKind.exit} checked={edit @draft.kind}/> "They exit"</label>
+  </fieldset>
+  <PresentPicker legend="Who" script={script} scene={scene} chosen={edit @draft.named}/>
+}
+
+view PresentPicker(legend: Str, script: Script, scene: Scene, edit chosen: Draft<List<CharacterId>>) {
+  live cast = script.characters.filter(character => scene.present.has(character.id))
+
+  // Someone who has since been taken out has no box to untick, and the server would refuse them.
+  task untick_the_absent {
+    restart on scene.present, @chosen.value()
+
+    ticked = @chosen.value() else return
+    staying = ticked.filter(id => scene.present.has(id))
+    if staying != ticked { @chosen.set(staying) }
+  }
+
+  if @cast.is_empty() {
+    <p class="muted">"Nobody is in this scene yet. Choose who is present under Edit scene."</p>
+  } else {
+    <CastPicker legend={legend} cast={@cast} chosen={edit @chosen}/>
+  }
+}
+
+view MomentFields(script: Script, scene: Scene, edit draft: Draft<BeatDetails>) {
   live is_revealed = @draft.kind.value() is some(:revealed)
 
   <div>

@@ -8,3 +8,5 @@
 .beat > div { display: grid; flex: 1; gap: .2rem; padding-top: .2rem }
 .beat p { margin: 0 }
 .beats > :global(li):has(.has-gap) { border-inline-start: 3px solid var(--destructive) }
+.direction b { font-family: var(--font-heading); font-style: italic; font-weight: 500 }
+.beats > :global(li):has(.direction) { padding-block: .3rem; border-style: dashed; background: var(--background) }

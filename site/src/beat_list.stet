@@ -1,25 +1,31 @@
-// A scene's moments, in the order that they happen.
+// A scene's moments, entrances and exits, in the order that they happen.
 import calls
 import icons { Icon }
 import extra/sortable { Sortable }
 import widgets/dialog
 import ../../share/gaps { Gap }
 import ../../share/knowledge { Story }
-import ../../share/script { Beat, Scene }
+import ../../share/script { Beat, BeatKind, Scene }
 import ../../src/beats
 import ../../src/plays { OpenPlay }
-import ./beat_forms { BeatEditor, NewBeatDialog }
+import ./beat_forms { BeatEditor, NewBeatDialog, noun }
 import ./buttons { IconButton }
 import ./gap_words
 
 pub view Beats(play: OpenPlay, scene: Scene, found: [Gap]) {
-  var is_adding = false
+  var adding: BeatKind? = none
 
   <section class="stack">
     <header class="row">
       <h2>"Moments"</h2>
+      if play.is_playwright {
+        <button class="end" on.click={@adding = :entrance}>
+          <Icon name={icons.door_open}/>
+          "New entrance or exit"
+        </button>
+      }
       if play.is_playwright and not play.script.secrets.is_empty() {
-        <button class="primary end" on.click={@is_adding = true}>
+        <button class="primary" on.click={@adding = :revealed}>
           <Icon name={icons.plus}/>
           "New moment"
         </button>
@@ -29,7 +35,7 @@ pub view Beats(play: OpenPlay, scene: Scene, found: [Gap]) {
       <p class="empty">
         <span>"This play has no " <a href="/plays/{play.id}/cast">"secrets"</a> " yet."</span>
       </p>
-    } else if scene.beats.is_empty() {
+    } else if scene.beats.all(beat => beat.kind.is_direction()) {
       <p class="empty">"No secret is revealed or acted on in this scene."</p>
     }
     if play.is_playwright {
@@ -53,10 +59,18 @@ pub view Beats(play: OpenPlay, scene: Scene, found: [Gap]) {
         }
       </ol>
     }
-    if @is_adding {
-      <NewBeatDialog play={play} scene={scene} on.close={@is_adding = false}/>
+    if @adding is some(kind) {
+      <NewBeatDialog play={play} scene={scene} kind={kind} on.close={@adding = none}/>
     }
   </section>
+}
+
+table icon_for(kind: BeatKind) -> icons.Drawing {
+  :revealed => icons.megaphone
+  :acted_on => icons.footprints
+  :entrance => icons.log_in
+  :hidden_entrance => icons.venetian_mask
+  :exit => icons.log_out
 }
 
 view BeatRow(play: OpenPlay, scene: Scene, beat: Beat, found: [Gap]) {
@@ -66,14 +80,14 @@ view BeatRow(play: OpenPlay, scene: Scene, beat: Beat, found: [Gap]) {
   var is_editing = false
 
   fn remove() {
-    question = "Remove this moment?"
+    question = "Remove this {noun(beat.kind)}?"
     if await dialog.confirm(question, detail: @sentence, accept: "Remove", is_destructive: true) {
       await Server.beats.remove(play.id, scene.id, @decision.seen)
     }
   }
 
-  <div class="beat" class.has-gap={@gap is not none}>
-    <Icon name={if beat.kind is :revealed { icons.megaphone } else { icons.footprints }}/>
+  <div class="beat" class.direction={beat.kind.is_direction()} class.has-gap={@gap is not none}>
+    <Icon name={icon_for(beat.kind)}/>
     <div>
       <b>{@sentence}</b>
       if not beat.description.is_blank() { <p class="muted">{beat.description}</p> }

@@ -40,7 +40,12 @@ pub view CutNotice(play: OpenPlay, scene: Scene) {
   live decision = calls.deciding_on(Deletion { scene, note_ids: @note_ids })
 
   fn delete() {
-    moments = scene.beats.size.with_noun("moment", "moments")
+    directions = scene.beats.count(beat => beat.kind.is_direction())
+    var moments = (scene.beats.size - directions).with_noun("moment", "moments")
+    if directions > 0 {
+      moments.add(", {directions.with_noun("entrance or exit", "entrances and exits")},")
+    }
+
     detail = "Its {moments} and {@note_ids.size.with_noun("note", "notes")} will go with it."
     if await dialog.confirm(
       "Delete “{scene.title}” for good?",
