@@ -1,7 +1,7 @@
 // What the playwright's forms send. These leave out the ids, and whatever else is the server's to
 // set.
 import ./script {
-  Beat, BeatKind, Character, CharacterId, CharacterName, Remark, Scene, Secret, SecretId, Title,
+  Beat, BeatKind, Character, CharacterId, CharacterName, Manner, Remark, Scene, Secret, SecretId, Title,
   When,
 }
 
@@ -35,10 +35,11 @@ pub data BeatDetails {
   secret: SecretId? = none,
   character: CharacterId? = none,
   description: Remark = "",
+  manner: Manner = :aloud,
   named: List<CharacterId> = [],
 }
 
 pub fn BeatDetails.new(beat: Beat) -> BeatDetails {
-  Beat { kind, secret, character, description, named, .. } = beat
-  BeatDetails { kind, secret, character, description, named }
+  Beat { kind, secret, character, description, manner, named, .. } = beat
+  BeatDetails { kind, secret, character, description, manner, named }
 }

@@ -28,15 +28,20 @@ pub type BeatKind = revealed | acted_on | entrance | hidden_entrance | exit
 // A direction is an entrance or an exit.
 pub fn BeatKind.is_direction(self) -> Bool { self is :entrance | :hidden_entrance | :exit }
 
+// How a secret is revealed.
+pub type Manner = aloud | aside | whispered
+
 // What the page calls a moment, since `Moment` is Stet's name for a time, or else a direction.
 // `character` is whoever tells the secret or acts on it. A secret may be revealed by nobody, as
-// when a letter is found. `named` are those who enter or exit.
+// when a letter is found. `named` are those who enter or exit, or to whom an aside or a whisper is
+// addressed.
 pub data Beat {
   key id: BeatId,
   kind: BeatKind,
   secret: SecretId?,
   character: CharacterId?,
   description: Remark = "",
+  manner: Manner = :aloud,
   named: List<CharacterId> = [],
 }
   where match kind {

@@ -127,9 +127,9 @@ fn remove_beat(edit script: Script, scene_id: SceneId, seen: Seen<Beat>) {
 fn checked(script: Script, scene: Scene, id: BeatId, details: BeatDetails) -> Beat {
   BeatDetails { kind, character, description, .. } = details
   if kind.is_direction() {
-    named = checked_names(scene, details.named)
-    if named.is_empty() { fail calls.invalid("Say who enters or exits.") }
-    return Beat { id, kind, secret: none, character: none, named }
+    who = checked_names(scene, details.named)
+    if who.is_empty() { fail calls.invalid("Say who enters or exits.") }
+    return Beat { id, kind, secret: none, character: none, named: who }
   }
 
   secret = details.secret else fail calls.invalid("Choose a secret.", field: "secret")
@@ -142,7 +142,9 @@ fn checked(script: Script, scene: Scene, id: BeatId, details: BeatDetails) -> Be
     fail calls.invalid("Say who acts on it.", field: "character")
   }
 
-  Beat { id, kind, secret, character, description }
+  manner = if kind is :revealed { details.manner } else { :aloud }
+  named = if manner is :aloud { [] } else { checked_names(scene, details.named) }
+  Beat { id, kind, secret, character, description, manner, named }
 }
 
 // Returns each of them once, in the order of the scene's cast.

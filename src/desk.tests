@@ -5,7 +5,7 @@ import server/scenarios { TestClient }
 import ../share/details { BeatDetails, CharacterDetails, SceneDetails, SecretDetails }
 import ../share/gaps { Gap }
 import ../share/knowledge { Story }
-import ../share/script { BeatKind, Character, CharacterId, Order, Scene, Script, Secret }
+import ../share/script { BeatKind, Character, CharacterId, Manner, Order, Scene, Script, Secret }
 import ./account { joined }
 import ./advisers
 import ./beats
@@ -101,6 +101,13 @@ pub fn Desk.add_scene(self, title: Str, present: [Str] = []) {
 pub fn Desk.add_beat(self, scene: Str, kind: BeatKind, secret: Str, by: Str?) {
   character = by.map(name => @character(name).id)
   details = BeatDetails { kind, secret: @secret(secret).id, character }
+  @client.send(Server.beats.add(@id, @scene(scene).id, details))
+}
+
+// Reveals the plot.
+pub fn Desk.tell(self, scene: Str, manner: Manner, by: Str?, to: [Str] = []) {
+  character = by.map(name => @character(name).id)
+  details = BeatDetails { secret: @secret(plot).id, character, manner, named: @ids_of(to) }
   @client.send(Server.beats.add(@id, @scene(scene).id, details))
 }
 

@@ -9,7 +9,7 @@ pub fn recast(scene: Scene, present: [CharacterId]) -> Scene {
   Scene { ..scene, present, beats: scene.beats.filter_map(beat => narrowed(beat, present)) }
 }
 
-// An entrance or an exit that's left with nobody goes.
+// An entrance or an exit that's left with nobody goes. An aside or a whisper stays one.
 fn narrowed(beat: Beat, present: [CharacterId]) -> Beat? {
   named = beat.named.filter(id => present.has(id))
   if beat.kind.is_direction() and named.is_empty() { return none }

@@ -4,7 +4,7 @@ import calls { Edit, Seen }
 import server/scenarios { Reply }
 import ../share/details { BeatDetails, SceneDetails, SecretDetails }
 import ../share/plain_reader
-import ../share/script { BeatId, BeatKind, CharacterId, Order, SceneId, SecretId }
+import ../share/script { BeatId, BeatKind, CharacterId, Manner, Order, SceneId, SecretId }
 import ./beats
 import ./characters
 import ./desk { Desk, sample_play }
@@ -29,7 +29,7 @@ type Step =
   | move(Order, Where, Where?)
   | cut(Where, Bool)
   | cut_and_delete(Where)
-  | add_beat(Where, BeatKind, What?, Who?, List<Who>)
+  | add_beat(Where, BeatKind, What?, Who?, Manner, List<Who>)
   | move_beat(Where, Which, Which?)
   | remove_first_beat(Where)
   | add_scene(List<Who>)
@@ -62,11 +62,12 @@ fn Desk.attempt(self, step: Step) -> Reply? {
       @client.send(Server.scenes.set_cut(id, scene.id, true))
       @client.post_call(Server.scenes.delete(id, Seen.of(Deletion { scene, note_ids })))
     }
-    :add_beat(scene, kind, what, who, named) => {
+    :add_beat(scene, kind, what, who, manner, named) => {
       details = BeatDetails {
         kind,
         secret: what.map(it => SecretId(it)),
         character: who.map(it => CharacterId(it)),
+        manner,
         named: cast(named),
       }
 

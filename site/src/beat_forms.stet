@@ -1,7 +1,7 @@
 // The forms that add and edit a moment, an entrance or an exit.
 import editing { Draft }
 import ../../share/details { BeatDetails }
-import ../../share/script { Beat, BeatKind, CharacterId, Scene, Script }
+import ../../share/script { Beat, BeatKind, CharacterId, Manner, Scene, Script }
 import ../../src/beats
 import ../../src/plays { OpenPlay }
 import ./cast_forms { CastPicker }
@@ -89,6 +89,12 @@ view PresentPicker(legend: Str, script: Script, scene: Scene, edit chosen: Draft
   }
 }
 
+table explain(manner: Manner) -> Str {
+  :aloud => "Aloud, to everyone onstage and the audience"
+  :aside => "Aside, to those you choose and the audience"
+  :whispered => "Whispered, to those you choose but not the audience"
+}
+
 view MomentFields(script: Script, scene: Scene, edit draft: Draft<BeatDetails>) {
   live is_revealed = @draft.kind.value() is some(:revealed)
 
@@ -105,7 +111,7 @@ view MomentFields(script: Script, scene: Scene, edit draft: Draft<BeatDetails>) 
     <legend>"What happens"</legend>
     <label>
       <input type="radio" value={BeatKind.revealed} checked={edit @draft.kind}/>
-      "It's revealed to everyone present"
+      "It's revealed"
     </label>
     <label>
       <input type="radio" value={BeatKind.acted_on} checked={edit @draft.kind}/>
@@ -125,5 +131,16 @@ view MomentFields(script: Script, scene: Scene, edit draft: Draft<BeatDetails>) 
       </select>
     </label>
   </div>
+  if @is_revealed {
+    <fieldset>
+      <legend>"How it's told"</legend>
+      for manner in Manner.all {
+        <label><input type="radio" value={manner} checked={edit @draft.manner}/> {explain(manner)}</label>
+      }
+    </fieldset>
+    if @draft.manner.value() is some(:aside | :whispered) {
+      <PresentPicker legend="To whom, if anyone" script={script} scene={scene} chosen={edit @draft.named}/>
+    }
+  }
   <Field label="The line or the action" value={edit @draft.description} autocomplete="off"/>
 }
