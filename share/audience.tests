@@ -1,4 +1,5 @@
 import ./drawn_scripts { cast, DrawnScript, secret_ids }
+import ./plain_reader
 import ./script { SceneId, Script }
 
 // This walks one order, and returns the scenes that open before the secret has come out in front of
@@ -14,8 +15,9 @@ fn scenes_before_hearing(
     if script.cut.has(id) { continue }
     opened.push(id)
     scene = script.scenes[Int(id)]
-    if listener is some(who) and not scene.present.has(who) { continue }
-    if scene.beats.any(beat => beat.kind is :revealed and beat.secret == secret) { break }
+    for at in 0..scene.beats.size {
+      if plain_reader.hears(scene, listener, secret, at) { return opened }
+    }
   }
 
   opened

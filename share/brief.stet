@@ -4,6 +4,7 @@ import ./audience
 import ./gaps { Gap }
 import ./knowledge { Point, Story }
 import ./script { CharacterId, comes_before, Scene, SceneId, Script, SecretId }
+import ./stage
 
 // ## The rules
 
@@ -14,6 +15,10 @@ pub spec fn is_revealed(scene: Scene, secret: SecretId, beat: Int) -> Bool {
   }
 }
 
+pub spec fn has_heard(scene: Scene, who: CharacterId, secret: SecretId, beat: Int) -> Bool {
+  any j in 0..scene.beats.size { j < beat and stage.hears(scene, who, secret, j) }
+}
+
 pub spec fn character_knows(
   script: Script,
   who: CharacterId,
@@ -22,11 +27,10 @@ pub spec fn character_knows(
   beat: Int,
 ) -> Bool {
   any held in script.secrets { held.id == secret and held.holders.has(who) }
-    or (scene.present.has(who) and is_revealed(scene, secret, beat))
+    or has_heard(scene, who, secret, beat)
     or any earlier in script.scenes {
       is_played_before(script, script.story, earlier, scene)
-        and earlier.present.has(who)
-        and is_revealed(earlier, secret, earlier.beats.size)
+        and has_heard(earlier, who, secret, earlier.beats.size)
     }
 }
 

@@ -1,8 +1,8 @@
 // What the playwright's forms send. These leave out the ids, and whatever else is the server's to
 // set.
 import ./script {
-  Beat, BeatKind, Character, CharacterId, CharacterName, Manner, Remark, Scene, Secret, SecretId, Title,
-  When,
+  Beat, BeatKind, Character, CharacterId, CharacterName, Manner, Remark, Scene, Secret, SecretId,
+  Title, When,
 }
 
 pub data CharacterDetails { name: CharacterName, description: Remark = "" }

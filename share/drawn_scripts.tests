@@ -1,14 +1,27 @@
 // Turns generated values into a script. Its casts are small, so that reveals and actions often
 // meet.
-import ./script { Beat, BeatId, Character, CharacterId, Scene, SceneId, Script, Secret, SecretId }
+import ./script {
+  Beat, BeatId, BeatKind, Character, CharacterId, Manner, Scene, SceneId, Script, Secret, SecretId,
+}
 
 pub type Few = Int where 0 <= it <= 2
 
-pub data DrawnBeat { is_revealed: Bool, secret: Few, character: Few? }
+// A moment, and the entrance or exit that comes just before it, if any.
+pub data DrawnBeat {
+  is_revealed: Bool,
+  secret: Few,
+  character: Few?,
+  manner: Manner = :aloud,
+  to: List<Few> = [],
+  direction: DrawnDirection? = none,
+}
+
+pub data DrawnDirection { kind: Few, who: Few, with_another: Few? }
 
 pub data DrawnScene {
   present: List<Few>,
   beats: List<DrawnBeat>,
+  last_direction: DrawnDirection? = none,
   story_time: u8,
   is_cut: Bool = false,
 }
@@ -29,7 +42,12 @@ pub fn DrawnScript.script(self) -> Script {
   for number, drawn in @scenes {
     var scene = Scene { id: SceneId(number), title: "Place {number}" }
     scene.present = drawn.present.map(it => CharacterId(it))
-    for beat in drawn.beats { add_beat(edit scene, BeatId(script.new_id()), beat) }
+    for beat in drawn.beats {
+      add_direction(edit scene, BeatId(script.new_id()), beat.direction)
+      add_beat(edit scene, BeatId(script.new_id()), beat)
+    }
+
+    add_direction(edit scene, BeatId(script.new_id()), drawn.last_direction)
     script.scenes.push(scene)
     script.performance.push(SceneId(number))
     if drawn.is_cut { script.cut.push(SceneId(number)) }
@@ -44,8 +62,18 @@ fn add_beat(edit scene: Scene, id: BeatId, drawn: DrawnBeat) {
   if character is some(who) { scene.present.push(who) }
   secret = SecretId(drawn.secret)
   if drawn.is_revealed or character is none {
-    scene.beats.push(Beat { id, kind: :revealed, secret, character })
+    to = drawn.to.map(it => CharacterId(it))
+    named = if drawn.manner is :aloud { [] } else { scene.present.filter(who => to.has(who)) }
+    scene.beats.push(Beat { id, kind: :revealed, secret, character, manner: drawn.manner, named })
   } else {
     scene.beats.push(Beat { id, kind: :acted_on, secret, character })
   }
+}
+
+fn add_direction(edit scene: Scene, id: BeatId, direction: DrawnDirection?) {
+  drawn = direction else return
+  named = cast.filter(who => Int(who) == drawn.who or drawn.with_another == Int(who))
+  scene.present.extend(named)
+  kind = [BeatKind.exit, :entrance, :hidden_entrance][drawn.kind]
+  scene.beats.push(Beat { id, kind, secret: none, character: none, named })
 }

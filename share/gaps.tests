@@ -1,4 +1,5 @@
 import ./drawn_scripts { DrawnBeat, DrawnScene, DrawnScript }
+import ./plain_reader
 import ./script { BeatId, SecretId }
 
 // This lives the story from its start, with a list of who has learned what.
@@ -11,11 +12,12 @@ fn gaps_by_living_it(script: Script) -> List<BeatId> {
   for id in script.story {
     if script.cut.has(id) { continue }
     scene = script.scenes[Int(id)]
-    for beat in scene.beats {
+    for at, beat in scene.beats {
       secret = beat.secret else continue
       if beat.character is some(who) and not known.has((who, secret)) { found.push(beat.id) }
-      if beat.kind is :acted_on { continue }
-      for listener in scene.present { known.push((listener, secret)) }
+      for listener in scene.present {
+        if plain_reader.hears(scene, listener, secret, at) { known.push((listener, secret)) }
+      }
     }
   }
 

@@ -1,5 +1,6 @@
 // What each character knows, at each point in story time.
 import ./script { CharacterId, Scene, Script, Secret, SecretId }
+import ./stage
 
 // All that a character's knowledge depends on. The performance is left out on purpose.
 pub data Story { scenes: List<Scene>, secrets: List<Secret> }
@@ -38,11 +39,7 @@ pub spec fn Story.holds(self, who: CharacterId, secret: SecretId) -> Bool {
 }
 
 pub spec fn Story.hears(self, who: CharacterId, secret: SecretId, i: Int, j: Int) -> Bool {
-  0 <= i < @scenes.size
-    and 0 <= j < @scenes[i].beats.size
-    and @scenes[i].present.has(who)
-    and @scenes[i].beats[j].kind is :revealed
-    and @scenes[i].beats[j].secret == secret
+  0 <= i < @scenes.size and stage.hears(@scenes[i], who, secret, j)
 }
 
 // When a character first knows a secret.
@@ -63,8 +60,9 @@ pub fn Story.learning(self, who: CharacterId, secret: SecretId) -> Learning {
 
   if @secrets.any(held => held.id == secret and held.holders.has(who)) { return :from_the_start }
   for i, scene in @scenes {
-    if not scene.present.has(who) { continue }
-    if scene.first_reveal(secret) is some(j) { return :at(Point { scene: i, beat: j }) }
+    if stage.first_hearing(scene, who, secret) is some(j) {
+      return :at(Point { scene: i, beat: j })
+    }
   }
 
   :not_at_all

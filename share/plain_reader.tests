@@ -1,5 +1,5 @@
-// A slow, plain model of what the page says about a script, written from the brief and NOTES.md. It
-// shares no code with the app, so call nothing of the app's from here.
+// A slow, plain model of what the page says about a script, written from the brief, the ticket and
+// NOTES.md. It shares no code with the app, so call nothing of the app's from here.
 import ./script { Beat, BeatId, CharacterId, Scene, SceneId, Script, SecretId }
 
 pub fn playing(script: Script, order: [SceneId]) -> List<Scene> {
@@ -18,13 +18,44 @@ fn reveals(beat: Beat, secret: SecretId) -> Bool {
   beat.kind is :revealed and beat.secret == secret
 }
 
+// Follows one character through that many of the scene's beats.
+fn standing(scene: Scene, who: CharacterId, beats: Int) -> Text {
+  if not scene.present.has(who) { return "isn't there" }
+  own = scene.beats.filter(beat => beat.secret is none and beat.named.has(who))
+  var now: Text = if own.is_empty() or own[0].kind is :exit { "onstage" } else { "hadn't entered" }
+  for beat in scene.beats[..beats] {
+    if not own.has(beat) { continue }
+    now = match beat.kind {
+      :entrance => "onstage"
+      :hidden_entrance => "hiding"
+      else => "had left"
+    }
+  }
+
+  now
+}
+
+pub fn is_onstage(scene: Scene, who: CharacterId, beats: Int) -> Bool {
+  standing(scene, who, beats) is "onstage" | "hiding"
+}
+
+// The audience is none.
+pub fn hears(scene: Scene, person: CharacterId?, secret: SecretId, at: Int) -> Bool {
+  beat = scene.beats[at]
+  if not reveals(beat, secret) { return false }
+  who = person else return true
+  if not is_onstage(scene, who, at) { return false }
+  beat.manner is :aloud or beat.character == who or beat.named.has(who)
+}
+
 // Lives through the play until that many of the scene's moments are over. The audience is none.
 fn knows(script: Script, person: CharacterId?, secret: SecretId, until: Scene, beats: Int) -> Bool {
   var known = script.secrets.any(it => it.id == secret and it.holders.any(who => who == person))
   for scene in playing(script, if person is none { script.performance } else { script.story }) {
-    is_there = person is none or scene.present.any(who => who == person)
-    heard = if scene == until { scene.beats[..beats] } else { scene.beats[..] }
-    if is_there and heard.any(beat => reveals(beat, secret)) { known = true }
+    for at in 0..(if scene == until { beats } else { scene.beats.size }) {
+      if hears(scene, person, secret, at) { known = true }
+    }
+
     if scene == until { break }
   }
 
@@ -89,24 +120,38 @@ pub fn reasons(script: Script, order: [SceneId]) -> List<Text> {
 fn reason(script: Script, scene: Scene, beat: Beat) -> Text {
   (who, story) = (beat.character else never, playing(script, script.story))
   (called, secret) = (name(script, who), beat.secret else never)
+  at = scene.beats.find(beat) else never
   lesson = story.first_where(it => knows(script, who, secret, it, it.beats.size))
   var words: Text = match lesson {
     none => "{called} never learns it."
     some(later) if later != scene =>
       "{called} only learns it later in story time, in {mention(script, later)}."
-    else => if beat.kind is :revealed {
+    else => if hears(scene, who, secret, at) {
       "{called} hasn't learned it, so can't tell it."
     } else {
       "{called} only learns it later in this scene."
     }
   }
 
-  earlier = story[..story.find(scene) else never]
-  if earlier.filter(it => it.beats.any(other => reveals(other, secret))).last() is some(missed) {
-    words.add(" It comes out earlier, in {mention(script, missed)}, but {called} isn't there.")
+  var missed = ""
+  for other in story[..(story.find(scene) else never) + 1] {
+    for j, earlier in other.beats {
+      if other == scene and j == at { break }
+      if not reveals(earlier, secret) { continue }
+      place: Text = if other == scene { " in this scene" } else { ", in {mention(script, other)}" }
+      why: Text = if not is_onstage(other, who, j) {
+        "{called} {standing(other, who, j)}"
+      } else if earlier.manner is :whispered {
+        "in a whisper that {called} doesn't hear"
+      } else {
+        "in an aside that {called} doesn't hear"
+      }
+
+      missed = " It comes out earlier{place}, but {why}."
+    }
   }
 
-  words
+  words + missed
 }
 
 fn mention(script: Script, scene: Scene) -> Text { "scene {number(script, scene)} ({scene.title})" }

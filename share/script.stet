@@ -50,6 +50,8 @@ pub data Beat {
     else => secret is none and character is none and not named.is_empty()
   }
 
+pub fn Beat.reveals(self, secret: SecretId) -> Bool { @kind is :revealed and @secret == secret }
+
 // `when` is only a label, such as "Twenty years before". The script's `story` is what counts.
 pub data Scene {
   key id: SceneId,
@@ -61,7 +63,7 @@ pub data Scene {
 }
 
 pub fn Scene.first_reveal(self, secret: SecretId) -> Size? {
-  @beats.find_where(beat => beat.kind is :revealed and beat.secret == secret)
+  @beats.find_where(beat => beat.reveals(secret))
 }
 
 pub table Order | label: Str {

@@ -14,7 +14,7 @@ pub fn noun(kind: BeatKind) -> Str {
 
 // `kind` is the one that the form starts with.
 pub view NewBeatDialog(play: OpenPlay, scene: Scene, kind: BeatKind, on.close) {
-  var draft = Draft.of(BeatDetails { kind })
+  var draft = Draft<BeatDetails>.blank().preset((edit new) => new.kind.set(kind))
 
   <FormDialog title="New {noun(kind)}" on.close={on.close()}>
     <form
@@ -60,17 +60,26 @@ view BeatFields(script: Script, scene: Scene, edit draft: Draft<BeatDetails>) {
 view DirectionFields(script: Script, scene: Scene, edit draft: Draft<BeatDetails>) {
   <fieldset>
     <legend>"What happens"</legend>
-    <label><input type="radio" value={BeatKind.entrance} checked={edit @draft.kind}/> "They enter"</label>
+    <label>
+      <input type="radio" value={BeatKind.entrance} checked={edit @draft.kind}/> "They enter"
+    </label>
     <label>
       <input type="radio" value={BeatKind.hidden_entrance} checked={edit @draft.kind}/>
       "They enter in hiding"
     </label>
-    <label><input type="radio" value={BeatKind.exit} checked={edit @draft.kind}/> "They exit"</label>
+    <label>
+      <input type="radio" value={BeatKind.exit} checked={edit @draft.kind}/> "They exit"
+    </label>
   </fieldset>
   <PresentPicker legend="Who" script={script} scene={scene} chosen={edit @draft.named}/>
 }
 
-view PresentPicker(legend: Str, script: Script, scene: Scene, edit chosen: Draft<List<CharacterId>>) {
+view PresentPicker(
+  legend: Str,
+  script: Script,
+  scene: Scene,
+  edit chosen: Draft<List<CharacterId>>,
+) {
   live cast = script.characters.filter(character => scene.present.has(character.id))
 
   // Someone who has since been taken out has no box to untick, and the server would refuse them.
@@ -90,8 +99,8 @@ view PresentPicker(legend: Str, script: Script, scene: Scene, edit chosen: Draft
 }
 
 table explain(manner: Manner) -> Str {
-  :aloud => "Aloud, to everyone onstage and the audience"
-  :aside => "Aside, to those you choose and the audience"
+  :aloud     => "Aloud, to everyone onstage and the audience"
+  :aside     => "Aside, to those you choose and the audience"
   :whispered => "Whispered, to those you choose but not the audience"
 }
 
@@ -135,11 +144,18 @@ view MomentFields(script: Script, scene: Scene, edit draft: Draft<BeatDetails>) 
     <fieldset>
       <legend>"How it's told"</legend>
       for manner in Manner.all {
-        <label><input type="radio" value={manner} checked={edit @draft.manner}/> {explain(manner)}</label>
+        <label>
+          <input type="radio" value={manner} checked={edit @draft.manner}/> {explain(manner)}
+        </label>
       }
     </fieldset>
     if @draft.manner.value() is some(:aside | :whispered) {
-      <PresentPicker legend="To whom, if anyone" script={script} scene={scene} chosen={edit @draft.named}/>
+      <PresentPicker
+        legend="To whom, if anyone"
+        script={script}
+        scene={scene}
+        chosen={edit @draft.named}
+      />
     }
   }
   <Field label="The line or the action" value={edit @draft.description} autocomplete="off"/>

@@ -66,11 +66,11 @@ pub view Beats(play: OpenPlay, scene: Scene, found: [Gap]) {
 }
 
 table icon_for(kind: BeatKind) -> icons.Drawing {
-  :revealed => icons.megaphone
-  :acted_on => icons.footprints
-  :entrance => icons.log_in
+  :revealed        => icons.megaphone
+  :acted_on        => icons.footprints
+  :entrance        => icons.log_in
   :hidden_entrance => icons.venetian_mask
-  :exit => icons.log_out
+  :exit            => icons.log_out
 }
 
 view BeatRow(play: OpenPlay, scene: Scene, beat: Beat, found: [Gap]) {

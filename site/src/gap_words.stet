@@ -1,14 +1,17 @@
 // Saying why there's a gap, and what a move has done to the gaps.
-import ../../share/brief
 import ../../share/gaps { Gap }
 import ../../share/knowledge { Point, Story }
-import ../../share/script { Script }
+import ../../share/script { CharacterId, Scene, Script, SecretId }
+import ../../share/stage
 import ./outline
 
 // When the character of a gap does learn the secret.
 type Lesson = by_telling_it | later_in_scene | in_later_scene(Size) | not_at_all
 
-// Points at the two usual mends, which are to move a scene and to bring someone into one.
+// Why someone didn't hear a reveal.
+type Miss = not_in_scene | not_entered | had_left | aside | whisper
+
+// Points at the two usual mends, which are to move a scene and to let someone hear a reveal.
 pub fn why(script: Script, story: Story, gap: Gap) -> Text {
   who = script.name_of(gap.who)
   learns = match lesson(story, gap) {
@@ -20,7 +23,21 @@ pub fn why(script: Script, story: Story, gap: Gap) -> Text {
   }
 
   missed = missed_reveal(story, gap) else return learns
-  "{learns} It comes out earlier, in {mention(script, story, missed)}, but {who} isn't there."
+  place = if missed.scene == gap.point.scene {
+    " in this scene"
+  } else {
+    ", in {mention(script, story, missed.scene)}"
+  }
+
+  but = match miss(story.scenes[missed.scene], gap.who, missed.beat) {
+    :not_in_scene => "{who} isn't there"
+    :not_entered => "{who} hadn't entered"
+    :had_left => "{who} had left"
+    :aside => "in an aside that {who} doesn't hear"
+    :whisper => "in a whisper that {who} doesn't hear"
+  }
+
+  "{learns} It comes out earlier{place}, but {but}."
 }
 
 fn lesson(story: Story, gap: Gap) -> Lesson {
@@ -29,8 +46,8 @@ fn lesson(story: Story, gap: Gap) -> Lesson {
   spec here = gap.point.scene
   claim if gaps.is_real(story, gap) {
     match result {
-      :by_telling_it => gap.beat.kind is :revealed
-      :later_in_scene => gap.beat.kind is :acted_on
+      :by_telling_it => story.hears(who, secret, here, gap.point.beat)
+      :later_in_scene => not story.hears(who, secret, here, gap.point.beat)
         and any j in gap.point.beat + 1..story.scenes[here].beats.size {
           story.hears(who, secret, here, j)
         }
@@ -49,24 +66,54 @@ fn lesson(story: Story, gap: Gap) -> Lesson {
   }
 }
 
-// Returns the place in story time of the last scene before the gap's that reveals its secret.
-fn missed_reveal(story: Story, gap: Gap) -> Size? {
+// Returns the last reveal of the gap's secret that's earlier in story time.
+fn missed_reveal(story: Story, gap: Gap) -> Point? {
   claim every i, scene in story.scenes {
-    if i < gap.point.scene and brief.is_revealed(scene, gap.secret, scene.beats.size) {
-      result is some(place) and i <= place
+    every j in 0..scene.beats.size {
+      if (i, j) < (gap.point.scene, gap.point.beat) and stage.reveals(scene, gap.secret, j) {
+        result is some(missed) and (i, j) <= (missed.scene, missed.beat)
+      }
     }
   }
 
-  // Nobody is said to have missed a scene that they're in, or one where nothing came out.
-  claim if result is some(place) and gaps.is_real(story, gap) {
-    scene = story.scenes[place]
-    place < gap.point.scene
-      and not scene.present.has(gap.who)
-      and brief.is_revealed(scene, gap.secret, scene.beats.size)
+  // Nobody is said to have missed what they heard, or a beat where nothing came out.
+  claim if result is some(missed) and gaps.is_real(story, gap) {
+    missed.is_before(gap.point)
+      and stage.reveals(story.scenes[missed.scene], gap.secret, missed.beat)
+      and not story.hears(gap.who, gap.secret, missed.scene, missed.beat)
   }
 
-  earlier = story.scenes[..gap.point.scene]
-  earlier.find_last_where(scene => scene.first_reveal(gap.secret) is not none)
+  for i in reverse 0..gap.point.scene + 1 {
+    beats = story.scenes[i].beats
+    earlier = if i == gap.point.scene { beats[..gap.point.beat] } else { beats[..] }
+    if earlier.find_last_where(beat => beat.reveals(gap.secret)) is some(j) {
+      return Point { scene: i, beat: j }
+    }
+  }
+
+  none
+}
+
+// Being offstage comes first.
+fn miss(scene: Scene, who: CharacterId, at: Size) -> Miss {
+  claim every secret: SecretId {
+    if stage.reveals(scene, secret, at) and not stage.hears(scene, who, secret, at) {
+      match result {
+        :not_in_scene => not scene.present.has(who)
+        :not_entered => scene.present.has(who) and stage.is_yet_to_enter(scene, who, at)
+        :had_left => scene.present.has(who) and stage.has_left(scene, who, at)
+        :aside => stage.is_onstage(scene, who, at) and scene.beats[at].manner is :aside
+        :whisper => stage.is_onstage(scene, who, at) and scene.beats[at].manner is :whispered
+      }
+    }
+  }
+
+  match stage.whereabouts(scene, who, at) {
+    :not_in_scene => :not_in_scene
+    :yet_to_enter => :not_entered
+    :gone => :had_left
+    :in_view | :hidden => if scene.beats[at].manner is :aside { :aside } else { :whisper }
+  }
 }
 
 fn mention(script: Script, story: Story, place: Size) -> Text {

@@ -1,0 +1,148 @@
+// The ticket's cases about who hears what, read from the page. The answers are the ticket's.
+import calls { Seen }
+import test_tabs { css }
+import server/scenarios
+import ./beats
+import ./characters
+import ./desk { Desk, othello, plot }
+import ./main { play }
+
+fn Desk.acts(self, scene: Str, by: Str) { @add_beat(scene, :acted_on, plot, by: by) }
+
+// Drags a scene's last beat to just before the one at `place`.
+fn Desk.put_last_at(self, title: Str, place: Int) {
+  scene = @scene(title)
+  last = scene.beats[scene.beats.size - 1]
+  @client.send(Server.beats.move(@id, scene.id, last.id, scene.beats[place].id))
+}
+
+fn Desk.reasons(self) -> List<Text> { @open_tab().texts(css(".gap .why")) }
+
+test "an exit" with scenarios, test_tabs {
+  set_time_limit(2m)
+  play(() => {
+    ann = othello(["One", "Two"])
+    ann.add_direction("One", :exit, ["Othello"])
+    ann.tell("One", :aloud, by: "Iago")
+    ann.acts("Two", by: "Emilia")
+    ann.acts("Two", by: "Othello")
+    expect ann.reasons()
+      == ["Othello never learns it. It comes out earlier, in scene 1 (One), but Othello had left."]
+
+    ann.adviser("bo").note_on(ann.gaps()[0], "How does he know?")
+    tab = ann.open_scene("One")
+    tab.press_in(css(".beats > li:first-child > button"), "space")
+    tab.press("arrowdown")
+    tab.press("space")
+    expect ann.reasons().is_empty()
+    expect ann.open_scene("Two")
+      .has_text(css(".thread", showing: "Gap closed"), "How does he know?")
+  })
+}
+
+test "a late entrance" with scenarios, test_tabs {
+  set_time_limit(2m)
+  play(() => {
+    ann = othello(["One"])
+    ann.tell("One", :aloud, by: "Iago")
+    ann.add_direction("One", :entrance, ["Othello"])
+    ann.acts("One", by: "Othello")
+    expect ann.reasons() == [
+      "Othello never learns it. It comes out earlier in this scene, but Othello hadn't entered.",
+    ]
+
+    ann.add_direction("One", :hidden_entrance, ["Othello"])
+    ann.put_last_at("One", 0)
+    expect ann.reasons().is_empty()
+  })
+}
+
+const missed_aside = "Othello never learns it. It comes out earlier in this scene, but in an aside that Othello doesn't hear."
+
+const emilia_had_left =
+  "Emilia never learns it. It comes out earlier in this scene, but Emilia had left."
+
+test "an aside" with scenarios, test_tabs {
+  set_time_limit(2m)
+  play(() => {
+    ann = othello(["One"])
+    ann.add_direction("One", :hidden_entrance, ["Othello"])
+    ann.tell("One", :aside, by: "Iago", to: ["Emilia"])
+    ann.acts("One", by: "Emilia")
+    ann.acts("One", by: "Othello")
+    expect ann.reasons() == [missed_aside]
+
+    ann.add_direction("One", :exit, ["Emilia"])
+    ann.put_last_at("One", 1)
+    ann.add_direction("One", :entrance, ["Emilia"])
+    ann.put_last_at("One", 3)
+    expect ann.reasons() == [emilia_had_left, missed_aside]
+  })
+}
+
+fn a_whisper() -> Desk {
+  ann = othello(["One", "Two", "Three"])
+  ann.tell("One", :whispered, by: "Iago", to: ["Emilia"])
+  ann.acts("Two", by: "Emilia")
+  ann.tell("Three", :aside, by: "Iago")
+  ann
+}
+
+test "a whisper" with scenarios, test_tabs {
+  set_time_limit(2m)
+  play(() => {
+    ann = a_whisper()
+    expect ann.reasons().is_empty()
+
+    ann.move(:performance, "Three", before: "One")
+    expect ann.reasons().is_empty()
+  })
+}
+
+test "a whisper that comes too late, or is to someone else" with scenarios, test_tabs {
+  set_time_limit(2m)
+  play(() => {
+    ann = a_whisper()
+    ann.move(:story, "Two", before: "One")
+    expect ann.reasons() == ["Emilia only learns it later in story time, in scene 1 (One)."]
+
+    ann.acts("One", by: "Othello")
+    expect ann.reasons()[1] == missed_aside.replace("an aside", "a whisper")
+  })
+}
+
+test "a voice off" with scenarios, test_tabs {
+  set_time_limit(2m)
+  play(() => {
+    ann = othello(["One"])
+    ann.add_direction("One", :exit, ["Emilia"])
+    ann.tell("One", :aloud, by: "Emilia")
+    ann.add_direction("One", :entrance, ["Emilia"])
+    ann.acts("One", by: "Emilia")
+    ann.acts("One", by: "Othello")
+    expect ann.reasons() == ["Emilia never learns it.", emilia_had_left]
+  })
+}
+
+test "taking someone out" with scenarios, test_tabs {
+  set_time_limit(2m)
+  is_removed = each(false, true)
+  play(() => {
+    ann = othello(["One"])
+    ann.add_direction("One", :entrance, ["Emilia"])
+    ann.tell("One", :aside, by: "Iago", to: ["Emilia"])
+    ann.acts("One", by: "Othello")
+    ann.add_direction("One", :exit, ["Othello", "Emilia"])
+    expect ann.reasons() == [missed_aside]
+
+    if is_removed {
+      ann.client.send(Server.characters.remove(ann.id, Seen.of(ann.character("Emilia"))))
+    } else {
+      ann.take_out("Emilia", of: "One")
+    }
+
+    expect ann.beats_in("One")
+      == ["Iago reveals “The plot”", "Othello acts on “The plot”", "Othello exits"]
+    expect ann.reasons() == [missed_aside]
+  })
+}
