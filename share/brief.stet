@@ -8,17 +8,7 @@ import ./stage
 
 // ## The rules
 
-// `beat` is how many of the scene's moments are over.
-pub spec fn is_revealed(scene: Scene, secret: SecretId, beat: Int) -> Bool {
-  any j in 0..scene.beats.size {
-    j < beat and scene.beats[j].kind is :revealed and scene.beats[j].secret == secret
-  }
-}
-
-pub spec fn has_heard(scene: Scene, who: CharacterId, secret: SecretId, beat: Int) -> Bool {
-  any j in 0..scene.beats.size { j < beat and stage.hears(scene, who, secret, j) }
-}
-
+// `beat` is how many of the scene's beats are over.
 pub spec fn character_knows(
   script: Script,
   who: CharacterId,
@@ -27,25 +17,27 @@ pub spec fn character_knows(
   beat: Int,
 ) -> Bool {
   any held in script.secrets { held.id == secret and held.holders.has(who) }
-    or has_heard(scene, who, secret, beat)
+    or stage.has_heard(scene, who, secret, beat)
     or any earlier in script.scenes {
       is_played_before(script, script.story, earlier, scene)
-        and has_heard(earlier, who, secret, earlier.beats.size)
+        and stage.has_heard(earlier, who, secret, earlier.beats.size)
     }
 }
 
-// This and the next are about the scene as it opens.
+// This is about the scene as it opens.
 pub spec fn audience_knows(script: Script, secret: SecretId, scene: Scene) -> Bool {
   any earlier in script.scenes {
     is_played_before(script, script.performance, earlier, scene)
-      and is_revealed(earlier, secret, earlier.beats.size)
+      and stage.audience_has_heard(earlier, secret, earlier.beats.size)
   }
 }
 
 pub spec fn is_ahead(script: Script, who: CharacterId, secret: SecretId, scene: Scene) -> Bool {
-  scene.present.has(who)
-    and audience_knows(script, secret, scene)
-    and not character_knows(script, who, secret, scene, 0)
+  any beat in 0..scene.beats.size + 1 {
+    stage.is_onstage(scene, who, beat)
+      and (audience_knows(script, secret, scene) or stage.audience_has_heard(scene, secret, beat))
+      and not character_knows(script, who, secret, scene, beat)
+  }
 }
 
 pub spec fn is_gap(script: Script, scene: Scene, beat: Int) -> Bool {

@@ -43,7 +43,7 @@ pub fn is_onstage(scene: Scene, who: CharacterId, beats: Int) -> Bool {
 pub fn hears(scene: Scene, person: CharacterId?, secret: SecretId, at: Int) -> Bool {
   beat = scene.beats[at]
   if not reveals(beat, secret) { return false }
-  who = person else return true
+  who = person else return beat.manner != :whispered
   if not is_onstage(scene, who, at) { return false }
   beat.manner is :aloud or beat.character == who or beat.named.has(who)
 }
@@ -82,6 +82,18 @@ fn in_the_dark(script: Script, secret: SecretId, scene: Scene) -> List<Character
   cast.filter(who => scene.present.has(who) and not knows(script, who, secret, scene, 0))
 }
 
+pub fn is_behind(script: Script, who: CharacterId, secret: SecretId, scene: Scene) -> Bool {
+  for beats in 0..=scene.beats.size {
+    if is_onstage(scene, who, beats)
+        and knows(script, none, secret, scene, beats)
+        and not knows(script, who, secret, scene, beats) {
+      return true
+    }
+  }
+
+  false
+}
+
 pub fn is_flashback(script: Script, scene: Scene) -> Bool {
   story = playing(script, script.story)
   seen = playing(script, script.performance)[..number(script, scene) - 1]
@@ -103,7 +115,7 @@ pub fn mark(script: Script, person: CharacterId?, secret: SecretId, scene: Scene
 
   who = person else return words
   if not scene.present.has(who) { return "{words}, offstage" }
-  if not knew and knows(script, none, secret, scene, 0) { words.add(", behind the audience") }
+  if is_behind(script, who, secret, scene) { words.add(", behind the audience") }
   if gaps_in(script, scene).any(it => it.character == who and it.secret == secret) {
     words.add(", gap")
   }
@@ -166,11 +178,27 @@ pub fn leads(script: Script) -> List<Text> {
   performance = playing(script, script.performance)
   for scene in performance {
     for secret in script.secrets {
-      names = in_the_dark(script, secret.id, scene).map(who => name(script, who)).join(", ")
-      if names == "" or not knows(script, none, secret.id, scene, 0) { continue }
+      behind =
+        script.characters.map(it => it.id).filter(who => is_behind(script, who, secret.id, scene))
+      if behind.is_empty() { continue }
       since = performance.count(it => not knows(script, none, secret.id, it, 0))
-      var row: Text = "{number(script, scene)} {secret.title}: {names} | Since scene {since}"
-      if scene.beats.any(beat => reveals(beat, secret.id)) { row.add(" | until it comes out here") }
+      var row: Text = "{number(script, scene)} {secret.title}: {names(script, behind)} | "
+      row.add(
+        if since == number(script, scene) {
+          "Finds out in this scene"
+        } else {
+          "Since scene {since}"
+        }
+      )
+      learners = behind.filter(who => knows(script, who, secret.id, scene, scene.beats.size))
+      if learners == behind {
+        row.add(" | until it comes out here")
+      } else if not learners.is_empty() {
+        row.add(
+          " | only {listed(script, learners)} {if learners.size == 1 { "learns" } else { "learn" }} it here"
+        )
+      }
+
       rows.push(row)
     }
   }
@@ -197,4 +225,9 @@ pub fn opening(script: Script, scene: Scene) -> List<Text> {
 
 fn names(script: Script, ids: [CharacterId]) -> Text {
   if ids.is_empty() { "Nobody here" } else { ids.map(who => name(script, who)).join(", ") }
+}
+
+fn listed(script: Script, ids: [CharacterId]) -> Text {
+  (others, last) = (ids[..ids.size - 1], name(script, ids[ids.size - 1]))
+  if others.is_empty() { last } else { "{names(script, others)} and {last}" }
 }

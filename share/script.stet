@@ -62,10 +62,6 @@ pub data Scene {
   beats: List<Beat> = [],
 }
 
-pub fn Scene.first_reveal(self, secret: SecretId) -> Size? {
-  @beats.find_where(beat => beat.reveals(secret))
-}
-
 pub table Order | label: Str {
   performance   | "Performance"
   story         | "Story time"

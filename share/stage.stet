@@ -54,6 +54,16 @@ spec fn is_meant_for(beat: Beat, who: CharacterId) -> Bool {
   beat.manner is :aloud or beat.character == who or beat.named.has(who)
 }
 
+pub spec fn has_heard(scene: Scene, who: CharacterId, secret: SecretId, at: Int) -> Bool {
+  any j in 0..scene.beats.size { j < at and hears(scene, who, secret, j) }
+}
+
+pub spec fn audience_has_heard(scene: Scene, secret: SecretId, at: Int) -> Bool {
+  any j in 0..scene.beats.size {
+    j < at and reveals(scene, secret, j) and scene.beats[j].manner is :aloud | :aside
+  }
+}
+
 // ## The answers
 
 pub type Whereabouts = not_in_scene | yet_to_enter | in_view | hidden | gone
@@ -110,4 +120,30 @@ pub fn first_hearing(scene: Scene, who: CharacterId, secret: SecretId) -> Size? 
   }
 
   none
+}
+
+pub fn is_heard_by_audience(beat: Beat) -> Bool { beat.manner != :whispered }
+
+pub fn audiences_first_hearing(scene: Scene, secret: SecretId) -> Size? {
+  claim every at: Int {
+    audience_has_heard(scene, secret, at) == (result is some(first) and first < at)
+  }
+
+  scene.beats.find_where(beat => beat.reveals(secret) and is_heard_by_audience(beat))
+}
+
+// Nobody learns anything offstage, so whoever is in a scene comes on knowing what they did as it
+// opened.
+pub proof fn comes_on_having_heard_nothing(scene: Scene, who: CharacterId, secret: SecretId) {
+  require scene.present.has(who)
+  claim any at in 0..scene.beats.size + 1 {
+    is_onstage(scene, who, at) and not has_heard(scene, who, secret, at)
+  }
+
+  if scene.beats.find_where(beat => comes_or_goes(beat, who)) is some(first)
+      and scene.beats[first].kind != :exit {
+    prove is_onstage(scene, who, first + 1) and not has_heard(scene, who, secret, first + 1)
+  } else {
+    prove is_onstage(scene, who, 0) and not has_heard(scene, who, secret, 0)
+  }
 }

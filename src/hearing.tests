@@ -6,6 +6,7 @@ import ./beats
 import ./characters
 import ./desk { Desk, othello, plot }
 import ./main { play }
+import ./rewritten_plays { leads_on }
 
 fn Desk.acts(self, scene: Str, by: Str) { @add_beat(scene, :acted_on, plot, by: by) }
 
@@ -17,6 +18,7 @@ fn Desk.put_last_at(self, title: Str, place: Int) {
 }
 
 fn Desk.reasons(self) -> List<Text> { @open_tab().texts(css(".gap .why")) }
+fn Desk.leads(self) -> List<Text> { leads_on(@open_tab("/audience")) }
 
 test "an exit" with scenarios, test_tabs {
   set_time_limit(2m)
@@ -29,12 +31,14 @@ test "an exit" with scenarios, test_tabs {
     expect ann.reasons()
       == ["Othello never learns it. It comes out earlier, in scene 1 (One), but Othello had left."]
 
+    expect ann.leads() == ["2 The plot: Othello | Since scene 1"]
+
     ann.adviser("bo").note_on(ann.gaps()[0], "How does he know?")
     tab = ann.open_scene("One")
     tab.press_in(css(".beats > li:first-child > button"), "space")
     tab.press("arrowdown")
     tab.press("space")
-    expect ann.reasons().is_empty()
+    expect ann.reasons().is_empty() and ann.leads().is_empty()
     expect ann.open_scene("Two")
       .has_text(css(".thread", showing: "Gap closed"), "How does he know?")
   })
@@ -51,9 +55,11 @@ test "a late entrance" with scenarios, test_tabs {
       "Othello never learns it. It comes out earlier in this scene, but Othello hadn't entered.",
     ]
 
+    expect ann.leads() == ["1 The plot: Othello | Finds out in this scene"]
+
     ann.add_direction("One", :hidden_entrance, ["Othello"])
     ann.put_last_at("One", 0)
-    expect ann.reasons().is_empty()
+    expect ann.reasons().is_empty() and ann.leads().is_empty()
   })
 }
 
@@ -71,12 +77,14 @@ test "an aside" with scenarios, test_tabs {
     ann.acts("One", by: "Emilia")
     ann.acts("One", by: "Othello")
     expect ann.reasons() == [missed_aside]
+    expect ann.leads() == ["1 The plot: Othello | Finds out in this scene"]
 
     ann.add_direction("One", :exit, ["Emilia"])
     ann.put_last_at("One", 1)
     ann.add_direction("One", :entrance, ["Emilia"])
     ann.put_last_at("One", 3)
     expect ann.reasons() == [emilia_had_left, missed_aside]
+    expect ann.leads() == ["1 The plot: Othello, Emilia | Finds out in this scene"]
   })
 }
 
@@ -93,9 +101,15 @@ test "a whisper" with scenarios, test_tabs {
   play(() => {
     ann = a_whisper()
     expect ann.reasons().is_empty()
+    expect ann.leads() == ["3 The plot: Othello | Finds out in this scene"]
 
     ann.move(:performance, "Three", before: "One")
     expect ann.reasons().is_empty()
+    expect ann.leads() == [
+      "1 The plot: Othello | Finds out in this scene",
+      "2 The plot: Othello, Emilia | Since scene 1 | only Emilia learns it here",
+      "3 The plot: Othello | Since scene 1",
+    ]
   })
 }
 
@@ -121,6 +135,7 @@ test "a voice off" with scenarios, test_tabs {
     ann.acts("One", by: "Emilia")
     ann.acts("One", by: "Othello")
     expect ann.reasons() == ["Emilia never learns it.", emilia_had_left]
+    expect ann.leads() == ["1 The plot: Emilia | Finds out in this scene"]
   })
 }
 
@@ -144,5 +159,16 @@ test "taking someone out" with scenarios, test_tabs {
     expect ann.beats_in("One")
       == ["Iago reveals “The plot”", "Othello acts on “The plot”", "Othello exits"]
     expect ann.reasons() == [missed_aside]
+  })
+}
+
+test "a late entrant is listed as the scene opens" with scenarios, test_tabs {
+  set_time_limit(2m)
+  play(() => {
+    ann = othello(["One", "Two"])
+    ann.tell("One", :aside, by: "Iago", to: ["Emilia"])
+    ann.add_direction("Two", :entrance, ["Othello", "Emilia"])
+    expect ann.open_scene("Two").texts(css(".opening td"))
+      == [plot, "Iago, Emilia", "Othello", "Is ahead"]
   })
 }

@@ -5,13 +5,13 @@ import test_tabs { BrowserTab, css, in_row }
 import server/scenarios
 import ../share/details { BeatDetails }
 import ../share/plain_reader
-import ../share/script { BeatKind, Order, Script }
+import ../share/script { BeatKind, Manner, Order, Script }
 import ./beats
 import ./desk { Desk, sample_play }
 import ./main { play }
 import ./scenes
 
-// Moves a scene in each order, and puts a new moment somewhere in a scene.
+// Moves a scene in each order, and puts a new moment and an entrance or an exit in a scene.
 fn Desk.rewrite(self, edit rng: random.Rng) {
   Script { scenes, secrets, .. } = @script()
   for order in Order.all {
@@ -21,14 +21,24 @@ fn Desk.rewrite(self, edit rng: random.Rng) {
   }
 
   scene = scenes[rng.below(8)]
-  details = BeatDetails {
+  @insert(edit rng, scene.title, BeatDetails {
     kind: BeatKind.all[rng.below(2)],
     secret: secrets[rng.below(4)].id,
     character: scene.present[rng.below(scene.present.size)],
-  }
+    manner: Manner.all[rng.below(3)],
+    named: [scene.present[rng.below(scene.present.size)]],
+  })
 
+  @insert(edit rng, scene.title, BeatDetails {
+    kind: BeatKind.all[2 + rng.below(3)],
+    named: [scene.present[rng.below(scene.present.size)]],
+  })
+}
+
+fn Desk.insert(self, edit rng: random.Rng, title: Str, details: BeatDetails) {
+  scene = @scene(title)
   @client.send(Server.beats.add(@id, scene.id, details))
-  added = @scene(scene.title).beats[scene.beats.size]
+  added = @scene(title).beats[scene.beats.size]
   @client.send(Server.beats.move(@id, scene.id, added.id, scene.beats.get(rng.below(3))?.id))
 }
 
@@ -60,7 +70,7 @@ fn check_chart(tab: BrowserTab, script: Script, order: Order, pick: Int) {
   }
 }
 
-fn leads_on(tab: BrowserTab) -> List<Text> {
+pub fn leads_on(tab: BrowserTab) -> List<Text> {
   List.filled_by(tab.count(css("tbody b")), i => {
     row: Text = "tbody tr:nth-child({i + 1})"
     [number, secret] = tab.texts(css("{row} .scene-number, {row} b")) else never

@@ -2,6 +2,7 @@
 import fields
 import extra/data_table
 import ../../share/script { SceneId, Script }
+import ../../share/words
 import ../../src/plays
 import ./leads
 import ./outline
@@ -15,7 +16,7 @@ data LeadRow {
   secret: Text,
   since: Int,
   characters: List<Text>,
-  ends_here: Bool,
+  learners: List<Text>,
 }
 
 LeadRow is fields.Fields
@@ -32,7 +33,7 @@ fn lead_rows(script: Script) -> List<LeadRow> {
       secret: script.title_of(lead.secret),
       since: lead.since + 1,
       characters: script.names_of(lead.over),
-      ends_here: scene.first_reveal(lead.secret) is not none,
+      learners: script.names_of(leads.learners(scene, lead)),
     }
   })
 }
@@ -59,7 +60,7 @@ view AudienceScreen(play_id: Text) at "/plays/{play_id}/audience" in PlayLayout 
     <header>
       <hgroup>
         <h1>"Where the audience is ahead"</h1>
-        <p>"As each scene opens, what the audience has learned that someone onstage hasn't."</p>
+        <p>"In each scene, what the audience has learned that someone onstage hasn't."</p>
       </hgroup>
     </header>
     if @rows.is_empty() {
@@ -82,10 +83,19 @@ view LeadCell(play_id: Str, row: LeadRow, field: Str) {
       <span class="scene-number">{row.number}</span>
       {row.scene}
     </a>
-    "secret" => <div><b>{row.secret}</b> <small>"Since scene {row.since}"</small></div>
+    "secret" => <div>
+      <b>{row.secret}</b> <small>
+        if row.since == row.number { "Finds out in this scene" } else { "Since scene {row.since}" }
+      </small>
+    </div>
     else => <div class="row">
       for name in row.characters { <span class="badge warning">{name}</span> }
-      if row.ends_here { <small>"until it comes out here"</small> }
+      if row.learners == row.characters {
+        <small>"until it comes out here"</small>
+      } else if not row.learners.is_empty() {
+        verb = if row.learners.size == 1 { "learns" } else { "learn" }
+        <small>"only {words.joined(row.learners)} {verb} it here"</small>
+      }
     </div>
   }
 }

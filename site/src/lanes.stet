@@ -5,6 +5,7 @@ import ../../share/brief
 import ../../share/gaps { Gap }
 import ../../share/knowledge { Learning, Point, Story }
 import ../../share/script { CharacterId, Order, Scene, Script, SecretId }
+import ../../share/stage
 
 pub table Knowing | label: Str {
   unaware         | "doesn't know"
@@ -150,7 +151,7 @@ spec fn is_true_mark(
   end = scene.beats.size
   who = person else {
     knew = brief.audience_knows(script, secret, scene)
-    return mark == Mark { knowing: change(knew, brief.is_revealed(scene, secret, end)) }
+    return mark == Mark { knowing: change(knew, stage.audience_has_heard(scene, secret, end)) }
   }
 
   mark.knowing == change(

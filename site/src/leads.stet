@@ -3,9 +3,10 @@ import ../../share/audience
 import ../../share/brief
 import ../../share/knowledge { Story }
 import ../../share/script { CharacterId, Scene, Script, Secret, SecretId }
+import ../../share/stage
 
-// As the scene at `place` in the performance opens, the audience has known the secret since the one
-// at `since`, and those in `over` are present and don't know it.
+// In the scene at `place` in the performance, the audience is ahead of those in `over`. It found
+// out in the one at `since`, which may be the same.
 pub data Lead { place: Size, secret: SecretId, since: Size, over: List<CharacterId> }
 
 // Returns them in the order of the performance.
@@ -76,6 +77,16 @@ fn those_behind(lanes: [(CharacterId, List<Bool>)], place: Size) -> List<Charact
   lanes.filter_map(((who, is_ahead)) => if is_ahead[place] { some(who) } else { none })
 }
 
+// Returns those in the dark who learn the secret in the lead's own scene.
+pub fn learners(scene: Scene, lead: Lead) -> List<CharacterId> {
+  claim every who: CharacterId {
+    result.has(who)
+      == (lead.over.has(who) and stage.has_heard(scene, who, lead.secret, scene.beats.size))
+  }
+
+  lead.over.filter(who => stage.first_hearing(scene, who, lead.secret) is not none)
+}
+
 // ## What the claims above say
 
 // There are no false alarms, and nothing is missed.
@@ -98,8 +109,12 @@ spec fn misses_none(script: Script, secret: SecretId, performance: [Scene], foun
 }
 
 spec fn is_real(script: Script, performance: [Scene], lead: Lead) -> Bool {
-  lead.since < lead.place < performance.size
-    and brief.is_revealed(performance[lead.since], lead.secret, performance[lead.since].beats.size)
+  lead.since <= lead.place < performance.size
+    and stage.audience_has_heard(
+      performance[lead.since],
+      lead.secret,
+      performance[lead.since].beats.size,
+    )
     and not brief.audience_knows(script, lead.secret, performance[lead.since])
     and not lead.over.is_empty()
     and is_over_those_behind(script, performance[lead.place], lead)

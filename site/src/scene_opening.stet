@@ -16,7 +16,7 @@ data Standing {
 }
 
 // This asks about one scene, so it doesn't call `audience.is_ahead`, which answers for them all.
-// Both are proved to follow `brief.is_ahead`.
+// Both are proved to follow `brief.is_ahead`, but this leaves out a lead that begins later.
 fn standings(script: Script, scene: Scene) -> List<Standing> {
   claim result.size == script.secrets.size
   claim if script.places_each_scene_once() and script.scenes.has(scene) {
@@ -73,7 +73,9 @@ spec fn is_true(script: Script, scene: Scene, secret: SecretId, found: Standing)
       and found.unaware.has(who) == (scene.present.has(who) and not knows)
   }
     and found.is_public == brief.audience_knows(script, secret, scene)
-    and found.is_ahead == any who in scene.present { brief.is_ahead(script, who, secret, scene) }
+    and found.is_ahead
+      == (found.is_public
+        and any who in scene.present { brief.is_ahead(script, who, secret, scene) })
 }
 
 data OpeningRow {
