@@ -115,6 +115,14 @@ pub fn mark(script: Script, person: CharacterId?, secret: SecretId, scene: Scene
 
   who = person else return words
   if not scene.present.has(who) { return "{words}, offstage" }
+  for at, beat in scene.beats {
+    if not reveals(beat, secret) { continue }
+    if not ends_up_knowing { words = "misses it" }
+    is_news =
+      not knows(script, who, secret, scene, at) and knows(script, who, secret, scene, at + 1)
+    if is_news and standing(scene, who, at) == "hiding" { words = "overhears it" }
+  }
+
   if is_behind(script, who, secret, scene) { words.add(", behind the audience") }
   if gaps_in(script, scene).any(it => it.character == who and it.secret == secret) {
     words.add(", gap")

@@ -1,6 +1,6 @@
 // The ticket's cases about who hears what, read from the page. The answers are the ticket's.
 import calls { Seen }
-import test_tabs { css }
+import test_tabs { BrowserTab, css, in_row }
 import server/scenarios
 import ./beats
 import ./characters
@@ -17,8 +17,20 @@ fn Desk.put_last_at(self, title: Str, place: Int) {
   @client.send(Server.beats.move(@id, scene.id, last.id, scene.beats[place].id))
 }
 
-fn Desk.reasons(self) -> List<Text> { @open_tab().texts(css(".gap .why")) }
-fn Desk.leads(self) -> List<Text> { leads_on(@open_tab("/audience")) }
+// Opens a screen, and closes it once it's read, since each open tab slows the others.
+fn Desk.read(self, screen: Str, look: fn(BrowserTab) -> List<Text>) -> List<Text> {
+  tab = @open_tab(screen)
+  found = look(tab)
+  tab.close()
+  found
+}
+
+fn Desk.reasons(self) -> List<Text> { @read("", tab => tab.texts(css(".gap .why"))) }
+fn Desk.leads(self) -> List<Text> { @read("/audience", leads_on) }
+
+fn Desk.lane(self, name: Str) -> List<Text> {
+  @read("/chart", tab => tab.texts(in_row(name, css(".sr-only"))))
+}
 
 test "an exit" with scenarios, test_tabs {
   set_time_limit(2m)
@@ -32,6 +44,8 @@ test "an exit" with scenarios, test_tabs {
       == ["Othello never learns it. It comes out earlier, in scene 1 (One), but Othello had left."]
 
     expect ann.leads() == ["2 The plot: Othello | Since scene 1"]
+    expect ann.lane("Emilia") == ["learns it", "knows"]
+    expect ann.lane("Othello") == ["misses it", "doesn't know, behind the audience, gap"]
 
     ann.adviser("bo").note_on(ann.gaps()[0], "How does he know?")
     tab = ann.open_scene("One")
@@ -56,10 +70,18 @@ test "a late entrance" with scenarios, test_tabs {
     ]
 
     expect ann.leads() == ["1 The plot: Othello | Finds out in this scene"]
+    expect ann.lane("Othello") == ["misses it, behind the audience, gap"]
+    expect ann.open_tab("/chart").count(css("tbody .mark:has(.gap):has(.missed)")) == 1
 
     ann.add_direction("One", :hidden_entrance, ["Othello"])
     ann.put_last_at("One", 0)
     expect ann.reasons().is_empty() and ann.leads().is_empty()
+    expect ann.lane("Othello") == ["overhears it"] and ann.lane("Emilia") == ["learns it"]
+
+    tab = ann.open_tab("/chart")
+    expect tab.count(css("tbody .overheard")) == 1
+    expect tab.has_text(css(".legend li:has(.overheard)"), "Overhears it")
+    expect tab.has_text(css(".legend li:has(.missed)"), "Misses it")
   })
 }
 
@@ -102,6 +124,7 @@ test "a whisper" with scenarios, test_tabs {
     ann = a_whisper()
     expect ann.reasons().is_empty()
     expect ann.leads() == ["3 The plot: Othello | Finds out in this scene"]
+    expect ann.lane("The audience") == ["doesn't know", "doesn't know", "learns it"]
 
     ann.move(:performance, "Three", before: "One")
     expect ann.reasons().is_empty()

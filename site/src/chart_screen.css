@@ -10,13 +10,15 @@ th .scene-link { display: grid; justify-items: center; gap: .3rem; padding: .75r
 .scene-title { display: -webkit-box; -webkit-box-orient: vertical; -webkit-line-clamp: 3; overflow: hidden; color: var(--muted-foreground); line-height: 1.2; text-align: center; overflow-wrap: anywhere }
 
 /* The line runs through the scenes in which someone knows, and begins at the one where they learn. */
-.mark { --known: light-dark(#1d7a73, #5cc8bd); position: relative; display: grid; place-content: center; height: 2.9rem }
-.mark:is(.knows, .learns)::before { content: ""; position: absolute; inset: calc(50% - 2px) 0; background: var(--known) }
-.mark.learns::before { inset-inline-start: 50% }
+.mark { --known: light-dark(#1d7a73, #5cc8bd); position: relative; display: flex; align-items: center; justify-content: center; height: 2.9rem }
+.mark:is(.knows, .learns, .overhears)::before { content: ""; position: absolute; inset: calc(50% - 2px) 0; background: var(--known) }
+.mark:is(.learns, .overhears)::before { inset-inline-start: 50% }
 .mark.behind { background: color-mix(in srgb, var(--warning-mark) 20%, transparent) }
 .dot { position: relative; display: grid; place-content: center; width: .9rem; height: .9rem; border: 2px solid var(--input); border-radius: 50%; background: var(--card); color: var(--card) }
 .knows .dot, .dot.lesson { border-color: var(--known); background: var(--known) }
-.dot.lesson, .dot.gap { width: 1.6rem; height: 1.6rem }
+.dot.lesson, .dot.missed, .dot.gap { flex: none; width: 1.6rem; height: 1.6rem }
+.dot.missed { border-color: var(--muted-foreground); border-style: dashed; color: var(--foreground) }
+.gap + .dot { margin-inline-start: -.25rem }
 .dot.gap { border-color: var(--destructive); background: var(--destructive); font-weight: 700 }
 
 .legend { display: flex; flex-wrap: wrap; gap: .25rem 1.25rem; margin: 1rem 0 0; padding: 0; color: var(--muted-foreground); font-size: .85rem; list-style: none }

@@ -107,8 +107,14 @@ view MarkSymbol(mark: Mark, ...span) {
       <span class="dot gap" aria-hidden="true">"!"</span>
     } else if mark.knowing is :learns {
       <span class="dot lesson"><Icon name={icons.lightbulb}/></span>
-    } else if mark.is_present {
+    } else if mark.is_present and mark.knowing is :unaware | :knows {
       <span class="dot"></span>
+    }
+    // A gap doesn't hide these two, since nothing else in the lane would show them.
+    if mark.knowing is :overhears {
+      <span class="dot lesson overheard"><Icon name={icons.ear}/></span>
+    } else if mark.knowing is :misses {
+      <span class="dot missed"><Icon name={icons.ear_off}/></span>
     }
     <span class="sr-only">{mark.describe()}</span>
   </span>
@@ -117,6 +123,8 @@ view MarkSymbol(mark: Mark, ...span) {
 const legend: List<(Mark, Text)> = [
   (Mark { knowing: :unaware }, "Present, and doesn't know"),
   (Mark { knowing: :learns }, "Learns it"),
+  (Mark { knowing: :overhears }, "Overhears it"),
+  (Mark { knowing: :misses }, "Misses it"),
   (Mark { knowing: :knows }, "Present, and knows"),
   (Mark { knowing: :knows, is_present: false }, "Offstage, and knows"),
   (Mark { knowing: :unaware, is_behind: true }, "Behind the audience"),

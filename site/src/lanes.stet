@@ -9,7 +9,9 @@ import ../../share/stage
 
 pub table Knowing | label: Str {
   unaware         | "doesn't know"
+  misses          | "misses it"
   learns          | "learns it"
+  overhears       | "overhears it"
   knows           | "knows"
 }
 
@@ -109,7 +111,7 @@ fn character_lane(
   marks = List.filled_by(performance.size, place => {
     scene = performance[place]
     Mark {
-      knowing: knowing_in(learning, place_of(story.scenes, scene)),
+      knowing: knowing_in(story, who, secret, learning, place_of(story.scenes, scene)),
       is_present: scene.present.has(who),
       has_gap: found.any(gap => gap.scene_id == scene.id and gap.who == who),
       is_behind: is_ahead[place],
@@ -119,7 +121,10 @@ fn character_lane(
   prove every place, scene in performance {
     any i, lived in story.scenes {
       lived.id == scene.id
-        and marks[place].knowing == change(
+        and marks[place].knowing == characters_change(
+          lived,
+          who,
+          secret,
           story.knows(who, secret, Point { scene: i }),
           story.knows(who, secret, Point { scene: i, beat: lived.beats.size }),
         )
@@ -129,9 +134,25 @@ fn character_lane(
   Lane { who, marks }
 }
 
-fn knowing_in(learning: Learning, scene: Size) -> Knowing {
-  if learning.is_before(Point { scene }) { return :knows }
-  if learning is :at(point) and point.scene == scene { :learns } else { :unaware }
+// `learning` is when they learn the secret, and `i` is the scene's place in story time.
+fn knowing_in(
+  story: Story,
+  who: CharacterId,
+  secret: SecretId,
+  learning: Learning,
+  i: Size,
+) -> Knowing {
+  if learning.is_before(Point { scene: i }) { return :knows }
+  scene = story.scenes[i]
+  if learning is :at(point) and point.scene == i {
+    return if stage.whereabouts(scene, who, point.beat) is :hidden { :overhears } else { :learns }
+  }
+
+  if scene.present.has(who) and scene.beats.any(beat => beat.reveals(secret)) {
+    :misses
+  } else {
+    :unaware
+  }
 }
 
 fn place_of(scenes: [Scene], scene: Scene) -> Size {
@@ -154,7 +175,10 @@ spec fn is_true_mark(
     return mark == Mark { knowing: change(knew, stage.audience_has_heard(scene, secret, end)) }
   }
 
-  mark.knowing == change(
+  mark.knowing == characters_change(
+    scene,
+    who,
+    secret,
     brief.character_knows(script, who, secret, scene, 0),
     brief.character_knows(script, who, secret, scene, end),
   )
@@ -167,6 +191,30 @@ spec fn is_true_mark(
 
 spec fn change(knew: Bool, knows_after: Bool) -> Knowing {
   if knew { :knows } else if knows_after { :learns } else { :unaware }
+}
+
+spec fn characters_change(
+  scene: Scene,
+  who: CharacterId,
+  secret: SecretId,
+  knew: Bool,
+  knows_after: Bool,
+) -> Knowing {
+  if knew { return :knows }
+  if knows_after {
+    return if first_hears_it_hidden(scene, who, secret) { :overhears } else { :learns }
+  }
+
+  is_revealed = any j in 0..scene.beats.size { stage.reveals(scene, secret, j) }
+  if scene.present.has(who) and is_revealed { :misses } else { :unaware }
+}
+
+spec fn first_hears_it_hidden(scene: Scene, who: CharacterId, secret: SecretId) -> Bool {
+  any j in 0..scene.beats.size {
+    stage.hears(scene, who, secret, j)
+      and not stage.has_heard(scene, who, secret, j)
+      and stage.is_hidden(scene, who, j)
+  }
 }
 
 spec fn is_true_lane(script: Script, secret: SecretId, scenes: [Scene], lane: Lane) -> Bool {
