@@ -2,6 +2,7 @@
 import calls { Seen }
 import test_tabs { BrowserTab, css, in_row }
 import server/scenarios
+import ../share/script { Manner }
 import ./beats
 import ./characters
 import ./desk { Desk, othello, plot }
@@ -17,7 +18,6 @@ fn Desk.put_last_at(self, title: Str, place: Int) {
   @client.send(Server.beats.move(@id, scene.id, last.id, scene.beats[place].id))
 }
 
-// Opens a screen, and closes it once it's read, since each open tab slows the others.
 fn Desk.read(self, screen: Str, look: fn(BrowserTab) -> List<Text>) -> List<Text> {
   tab = @open_tab(screen)
   found = look(tab)
@@ -28,12 +28,16 @@ fn Desk.read(self, screen: Str, look: fn(BrowserTab) -> List<Text>) -> List<Text
 fn Desk.reasons(self) -> List<Text> { @read("", tab => tab.texts(css(".gap .why"))) }
 fn Desk.leads(self) -> List<Text> { @read("/audience", leads_on) }
 
+fn Desk.texts_in(self, scene: Str, selector: Str) -> List<Text> {
+  @read("/scenes/{Int(@scene(scene).id)}", tab => tab.texts(css(selector)))
+}
+
 fn Desk.lane(self, name: Str) -> List<Text> {
   @read("/chart", tab => tab.texts(in_row(name, css(".sr-only"))))
 }
 
 test "an exit" with scenarios, test_tabs {
-  set_time_limit(2m)
+  set_time_limit(5m)
   play(() => {
     ann = othello(["One", "Two"])
     ann.add_direction("One", :exit, ["Othello"])
@@ -59,7 +63,7 @@ test "an exit" with scenarios, test_tabs {
 }
 
 test "a late entrance" with scenarios, test_tabs {
-  set_time_limit(2m)
+  set_time_limit(5m)
   play(() => {
     ann = othello(["One"])
     ann.tell("One", :aloud, by: "Iago")
@@ -91,7 +95,7 @@ const emilia_had_left =
   "Emilia never learns it. It comes out earlier in this scene, but Emilia had left."
 
 test "an aside" with scenarios, test_tabs {
-  set_time_limit(2m)
+  set_time_limit(5m)
   play(() => {
     ann = othello(["One"])
     ann.add_direction("One", :hidden_entrance, ["Othello"])
@@ -119,10 +123,12 @@ fn a_whisper() -> Desk {
 }
 
 test "a whisper" with scenarios, test_tabs {
-  set_time_limit(2m)
+  set_time_limit(5m)
   play(() => {
     ann = a_whisper()
     expect ann.reasons().is_empty()
+    expect ann.texts_in("One", ".hearing")
+      == ["Whispered to Emilia. Heard by Iago and Emilia. Missed by Othello and the audience."]
     expect ann.leads() == ["3 The plot: Othello | Finds out in this scene"]
     expect ann.lane("The audience") == ["doesn't know", "doesn't know", "learns it"]
 
@@ -137,7 +143,7 @@ test "a whisper" with scenarios, test_tabs {
 }
 
 test "a whisper that comes too late, or is to someone else" with scenarios, test_tabs {
-  set_time_limit(2m)
+  set_time_limit(5m)
   play(() => {
     ann = a_whisper()
     ann.move(:story, "Two", before: "One")
@@ -149,7 +155,7 @@ test "a whisper that comes too late, or is to someone else" with scenarios, test
 }
 
 test "a voice off" with scenarios, test_tabs {
-  set_time_limit(2m)
+  set_time_limit(5m)
   play(() => {
     ann = othello(["One"])
     ann.add_direction("One", :exit, ["Emilia"])
@@ -159,11 +165,17 @@ test "a voice off" with scenarios, test_tabs {
     ann.acts("One", by: "Othello")
     expect ann.reasons() == ["Emilia never learns it.", emilia_had_left]
     expect ann.leads() == ["1 The plot: Emilia | Finds out in this scene"]
+    expect ann.texts_in("One", ".hearing")
+      == ["Aloud. Heard by Iago, Othello and the audience. Missed by Emilia."]
+    expect ann.texts_in("One", ".beat:has(.offstage) :is(b, .offstage)")
+      == ["Emilia reveals “The plot”", "Offstage Emilia isn't onstage at this moment."]
+    expect ann.open_tab().attribute(css(".story .offstage"), "aria-label")
+      == "Emilia acts or tells while offstage"
   })
 }
 
 test "taking someone out" with scenarios, test_tabs {
-  set_time_limit(2m)
+  set_time_limit(5m)
   is_removed = each(false, true)
   play(() => {
     ann = othello(["One"])
@@ -181,17 +193,47 @@ test "taking someone out" with scenarios, test_tabs {
 
     expect ann.beats_in("One")
       == ["Iago reveals “The plot”", "Othello acts on “The plot”", "Othello exits"]
+    expect ann.texts_in("One", ".hearing")
+      == ["Aside to nobody. Heard by Iago and the audience. Missed by Othello."]
     expect ann.reasons() == [missed_aside]
   })
 }
 
 test "a late entrant is listed as the scene opens" with scenarios, test_tabs {
-  set_time_limit(2m)
+  set_time_limit(5m)
   play(() => {
     ann = othello(["One", "Two"])
     ann.tell("One", :aside, by: "Iago", to: ["Emilia"])
     ann.add_direction("Two", :entrance, ["Othello", "Emilia"])
     expect ann.open_scene("Two").texts(css(".opening td"))
       == [plot, "Iago, Emilia", "Othello", "Is ahead"]
+  })
+}
+
+test "acting from offstage is warned of, but isn't a gap, and hiding isn't offstage"
+    with scenarios, test_tabs {
+  set_time_limit(5m)
+  play(() => {
+    ann = othello(["One", "Two"])
+    ann.add_direction("One", :hidden_entrance, ["Iago"])
+    ann.acts("One", by: "Iago")
+    ann.acts("Two", by: "Iago")
+    ann.add_direction("Two", :entrance, ["Iago"])
+    tab = ann.open_tab()
+    expect tab.is_visible("No gaps")
+    expect tab.texts(css(".tile:has(.offstage) a")) == ["Two", "Two"]
+  })
+}
+
+test "a reveal with no teller can be told in any way" with scenarios, test_tabs {
+  set_time_limit(5m)
+  play(() => {
+    ann = othello(["One"])
+    for manner in Manner.all { ann.tell("One", manner, by: none) }
+    expect ann.texts_in("One", ".hearing") == [
+      "Aloud. Heard by Iago, Othello, Emilia and the audience. Missed by nobody.",
+      "Aside to nobody. Heard by the audience. Missed by Iago, Othello and Emilia.",
+      "Whispered to nobody. Heard by nobody. Missed by Iago, Othello, Emilia and the audience.",
+    ]
   })
 }

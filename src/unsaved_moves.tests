@@ -88,3 +88,15 @@ test "her own move of a moment doesn't stop her deleting its scene" with scenari
     expect tab.count(css(".story li")) == 7
   })
 }
+
+test "a scene's screen says the same of an exit's move before it's saved as after"
+    with scenarios, test_tabs {
+  set_time_limit(5m)
+  play(() => {
+    ann = sample_play("ann")
+    ann.add_direction("The Linen Room", :exit, ["Nora", "Agnes"])
+    tab = ann.open_scene("The Linen Room")
+    ann.check_shown_early(tab, ".beat", () => drag_moment(tab, 2, by: -1))
+    expect tab.texts(css(".hearing")) == ["Aloud. Heard by the audience. Missed by Nora and Agnes."]
+  })
+}

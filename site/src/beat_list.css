@@ -10,3 +10,4 @@
 .beats > :global(li):has(.has-gap) { border-inline-start: 3px solid var(--destructive) }
 .direction b { font-family: var(--font-heading); font-style: italic; font-weight: 500 }
 .beats > :global(li):has(.direction) { padding-block: .3rem; border-style: dashed; background: var(--background) }
+.hearing { color: var(--muted-foreground); font-size: .85rem }

@@ -5,10 +5,11 @@ import extra/sortable { Sortable }
 import widgets/dialog
 import ../../share/gaps { Gap }
 import ../../share/knowledge { Story }
-import ../../share/script { Beat, BeatKind, Scene }
+import ../../share/script { Beat, BeatKind, Manner, Scene }
 import ../../src/beats
 import ../../src/plays { OpenPlay }
 import ./beat_forms { BeatEditor, NewBeatDialog, noun }
+import ./beat_words
 import ./buttons { IconButton }
 import ./gap_words
 
@@ -19,16 +20,18 @@ pub view Beats(play: OpenPlay, scene: Scene, found: [Gap]) {
     <header class="row">
       <h2>"Moments"</h2>
       if play.is_playwright {
-        <button class="end" on.click={@adding = :entrance}>
-          <Icon name={icons.door_open}/>
-          "New entrance or exit"
-        </button>
-      }
-      if play.is_playwright and not play.script.secrets.is_empty() {
-        <button class="primary" on.click={@adding = :revealed}>
-          <Icon name={icons.plus}/>
-          "New moment"
-        </button>
+        <div class="row end">
+          <button on.click={@adding = :entrance}>
+            <Icon name={icons.door_open}/>
+            "New entrance or exit"
+          </button>
+          if not play.script.secrets.is_empty() {
+            <button class="primary" on.click={@adding = :revealed}>
+              <Icon name={icons.plus}/>
+              "New moment"
+            </button>
+          }
+        </div>
       }
     </header>
     if play.script.secrets.is_empty() {
@@ -65,16 +68,19 @@ pub view Beats(play: OpenPlay, scene: Scene, found: [Gap]) {
   </section>
 }
 
-table icon_for(kind: BeatKind) -> icons.Drawing {
-  :revealed        => icons.megaphone
-  :acted_on        => icons.footprints
-  :entrance        => icons.log_in
-  :hidden_entrance => icons.venetian_mask
-  :exit            => icons.log_out
+table icon_for(kind: BeatKind, manner: Manner) -> icons.Drawing {
+  :revealed        | :aloud     => icons.megaphone
+  :revealed        | :aside     => icons.message_circle
+  :revealed        | :whispered => icons.message_circle_dashed
+  :acted_on        | _          => icons.footprints
+  :entrance        | _          => icons.log_in
+  :hidden_entrance | _          => icons.venetian_mask
+  :exit            | _          => icons.log_out
 }
 
 view BeatRow(play: OpenPlay, scene: Scene, beat: Beat, found: [Gap]) {
   live gap = found.first_where(it => it.beat.id == beat.id)
+  live place = scene.beats.find_where(it => it.id == beat.id)
   live sentence = play.script.describe(beat)
   live decision = calls.deciding_on(beat)
   var is_editing = false
@@ -87,10 +93,21 @@ view BeatRow(play: OpenPlay, scene: Scene, beat: Beat, found: [Gap]) {
   }
 
   <div class="beat" class.direction={beat.kind.is_direction()} class.has-gap={@gap is not none}>
-    <Icon name={icon_for(beat.kind)}/>
+    <Icon name={icon_for(beat.kind, beat.manner)}/>
     <div>
       <b>{@sentence}</b>
       if not beat.description.is_blank() { <p class="muted">{beat.description}</p> }
+      if @place is some(at) {
+        if beat.kind is :revealed {
+          <p class="hearing">{beat_words.hearing(play.script, scene, at)}</p>
+        }
+        if beat_words.offstage_actor(scene, at) is some(who) {
+          <p class="offstage">
+            <span class="badge warning">"Offstage"</span>
+            " {play.script.name_of(who)} isn't onstage at this moment."
+          </p>
+        }
+      }
       if @gap is some(gap) {
         why = gap_words.why(play.script, Story(play.script), gap)
         <p class="why"><span class="badge danger">"Gap"</span> " {why}"</p>

@@ -15,6 +15,7 @@ hgroup { height: var(--heading-height); margin: 0 }
 .tile a { justify-self: start; max-width: 100%; color: inherit; font-weight: 600; text-decoration: none }
 .tile a:hover { color: var(--primary-text); text-decoration: underline }
 .tile small { color: var(--muted-foreground) }
+.offstage { display: flex; flex: none }
 .counts { display: grid; flex: none; justify-items: end; gap: .1rem }
 .counts:empty { display: none }
 .note-count { display: flex; align-items: center; gap: .15rem; color: var(--muted-foreground); font-size: .8rem }

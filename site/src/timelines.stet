@@ -4,6 +4,7 @@ import extra/sortable
 import ../../share/gaps { Gap }
 import ../../share/script { Order, Scene, SceneId, Script }
 import ../../src/plays { OpenPlay }
+import ./beat_words
 import ./outline
 
 table hint(order: Order) -> Str {
@@ -38,6 +39,7 @@ pub view Timeline(
 view Tile(play: OpenPlay, found: [Gap], order: Order, scene: Scene) {
   live is_flashback = outline.is_flashback(play.script, scene.id)
   live gap_count = found.count(gap => gap.scene_id == scene.id)
+  live warning = beat_words.offstage_warning(play.script, scene)
   live note_count = play.notes.count(note => note.scene_id == scene.id)
 
   <div class="tile">
@@ -59,6 +61,11 @@ view Tile(play: OpenPlay, found: [Gap], order: Order, scene: Scene) {
         }
       </small>
     </div>
+    if @warning != "" {
+      <span class="offstage warning" role="img" aria-label={@warning} data-tip={@warning}>
+        <Icon name={icons.triangle_alert}/>
+      </span>
+    }
     <span class="counts">
       if @gap_count > 0 {
         <span class="badge danger">{@gap_count.with_noun("gap", "gaps")}</span>
