@@ -203,7 +203,7 @@ pub fn leads(script: Script) -> List<Text> {
         row.add(" | until it comes out here")
       } else if not learners.is_empty() {
         row.add(
-          " | only {listed(script, learners)} {if learners.size == 1 { "learns" } else { "learn" }} it here"
+          " | {listed(script, learners)} {if learners.size == 1 { "learns" } else { "learn" }} it here"
         )
       }
 

@@ -136,7 +136,7 @@ test "a whisper" with scenarios, test_tabs {
     expect ann.reasons().is_empty()
     expect ann.leads() == [
       "1 The plot: Othello | Finds out in this scene",
-      "2 The plot: Othello, Emilia | Since scene 1 | only Emilia learns it here",
+      "2 The plot: Othello, Emilia | Since scene 1 | Emilia learns it here",
       "3 The plot: Othello | Since scene 1",
     ]
   })

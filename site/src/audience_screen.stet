@@ -94,7 +94,7 @@ view LeadCell(play_id: Str, row: LeadRow, field: Str) {
         <small>"until it comes out here"</small>
       } else if not row.learners.is_empty() {
         verb = if row.learners.size == 1 { "learns" } else { "learn" }
-        <small>"only {words.joined(row.learners)} {verb} it here"</small>
+        <small>"{words.joined(row.learners)} {verb} it here"</small>
       }
     </div>
   }
