@@ -1,9 +1,17 @@
 // The moments when a character acts on or tells a secret that they don't know.
-import ./knowledge { Point, Story }
+import ./knowledge { Learning, Point, Story }
 import ./moves
 import ./script { Beat, BeatId, CharacterId, SceneId, Script, SecretId }
 
-pub data Gap { point: Point, scene_id: SceneId, beat: Beat, who: CharacterId, secret: SecretId }
+// `learning` is when they do learn the secret.
+pub data Gap {
+  point: Point,
+  scene_id: SceneId,
+  beat: Beat,
+  who: CharacterId,
+  secret: SecretId,
+  learning: Learning,
+}
 
 // What makes a gap the same one after the play has changed. It has nothing that a move affects.
 pub data GapKey { beat: BeatId, who: CharacterId, secret: SecretId }
@@ -28,6 +36,7 @@ pub spec fn is_real(story: Story, gap: Gap) -> Bool {
     and gap.beat == story.scenes[gap.point.scene].beats[gap.point.beat]
     and gap.beat.character == gap.who
     and gap.beat.secret == gap.secret
+    and story.learns(gap.who, gap.secret, gap.learning)
 }
 
 pub fn find(story: Story) -> List<Gap> {
@@ -41,22 +50,41 @@ pub fn find(story: Story) -> List<Gap> {
 
   claim every k in 1..result.size { result[k - 1].point.is_before(result[k].point) }
 
-  var found = List<Gap>()
+  var found = List<Gap>(), lessons = Lessons()
   for i, scene in story.scenes {
-    invariant is_done_up_to(story, found, Point { scene: i })
+    invariant is_done_up_to(story, found, Point { scene: i }) and are_true(story, lessons)
 
     for j, beat in scene.beats {
       invariant is_done_up_to(story, found, Point { scene: i, beat: j })
+        and are_true(story, lessons)
 
       (some(who), some(secret)) = (beat.character, beat.secret) else continue
       point = Point { scene: i, beat: j }
-      if not story.learning(who, secret).is_before(point) {
-        found.push(Gap { point, scene_id: scene.id, beat, who, secret })
+      learning = look_up(story, edit lessons, who, secret)
+      if not learning.is_before(point) {
+        found.push(Gap { point, scene_id: scene.id, beat, who, secret, learning })
       }
     }
   }
 
   found
+}
+
+// Finding when someone learns a secret reads the whole story, so it's only done once for each.
+type Lessons = Map<(CharacterId, SecretId), Learning>
+
+fn look_up(story: Story, edit lessons: Lessons, who: CharacterId, secret: SecretId) -> Learning {
+  proved require are_true(story, lessons)
+  claim are_true(story, lessons) and story.learns(who, secret, result)
+
+  if lessons.get((who, secret)) is some(known) { return known }
+  learning = story.learning(who, secret)
+  lessons[(who, secret)] = learning
+  learning
+}
+
+spec fn are_true(story: Story, lessons: Lessons) -> Bool {
+  every key, learning in lessons { story.learns(key.0, key.1, learning) }
 }
 
 spec fn is_done_up_to(story: Story, found: [Gap], now: Point) -> Bool {

@@ -53,10 +53,14 @@ pub fn Learning.is_before(self, now: Point) -> Bool {
   }
 }
 
+pub spec fn Story.learns(self, who: CharacterId, secret: SecretId, learning: Learning) -> Bool {
+  every now: Point { learning.is_before(now) == @knows(who, secret, now) }
+    and (learning is :from_the_start) == @holds(who, secret)
+    and if learning is :at(point) { @hears(who, secret, point.scene, point.beat) }
+}
+
 pub fn Story.learning(self, who: CharacterId, secret: SecretId) -> Learning {
-  claim every now: Point { result.is_before(now) == @knows(who, secret, now) }
-  claim (result is :from_the_start) == @holds(who, secret)
-  claim if result is :at(point) { @hears(who, secret, point.scene, point.beat) }
+  claim @learns(who, secret, result)
 
   if @secrets.any(held => held.id == secret and held.holders.has(who)) { return :from_the_start }
   for i, scene in @scenes {

@@ -58,7 +58,7 @@ fn lesson(story: Story, gap: Gap) -> Lesson {
     }
   }
 
-  match story.learning(gap.who, gap.secret) {
+  match gap.learning {
     :at(point) if point == gap.point => :by_telling_it
     :at(point) if point.scene == gap.point.scene => :later_in_scene
     :at(point) => :in_later_scene(point.scene)
