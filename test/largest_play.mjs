@@ -1,6 +1,7 @@
 #!/usr/bin/env node
 // Writes a play that's at every limit through the built server, and checks that it can still be
 // changed, that one more of anything is refused, and that it's all there after a restart.
+// Only a few scenes get entrances and exits, unless slow/every_scene_staged.sh asks for more.
 import assert from "node:assert/strict";
 import { spawn } from "node:child_process";
 import { once } from "node:events";
@@ -9,7 +10,7 @@ import { tmpdir } from "node:os";
 import { join } from "node:path";
 import { setTimeout as sleep } from "node:timers/promises";
 
-const { PROGRAM, URL } = process.env;
+const { PROGRAM, URL, STAGED_SCENES = 3 } = process.env;
 const folder = mkdtempSync(join(tmpdir(), "largest-play-"));
 const login = { email: "admin@example.com", password: "a-long-enough-password" };
 const settings = { DATA: join(folder, "data"), ADMIN_EMAIL: login.email, ADMIN_PASSWORD: login.password };
@@ -55,13 +56,28 @@ async function fill(name, limit, argsFor) {
 
 const longest = (length, i) => `${i} `.padEnd(length, "words ");
 
-// Nothing is revealed until the last scene, so each moment before that is a gap.
+// Half of the cast leave, and then tell one secret from offstage. That's the slowest kind of scene
+// to check, since their exit is behind all the other entrances.
+async function stage(play_id, scene_id, cast, secret) {
+  const add = details => ({ play_id, scene_id, details });
+  const [tellers, others] = [cast.slice(0, 20), cast.slice(20)];
+  await fill("beats/add", 30, i => add(i === 0 ? { kind: "exit", named: tellers } : { kind: "hidden_entrance", named: others }));
+  await fill("beats/add", 20, i => add({ manner: "aside", named: cast, secret, character: tellers[i % 20], description: longest(300, i) }));
+}
+
+// Those with a moment hear nothing until the last scene, so each moment before that is a gap.
 async function writePlay(play_id) {
   const add = details => ({ play_id, details });
   const cast = await fill("characters/add", 40, i => add({ name: longest(40, i), description: longest(300, i) }));
   const secrets = await fill("secrets/add", 40, i => add({ title: longest(80, i), holders: [] }));
   const scenes = await fill("scenes/add", 120, i => add({ title: longest(80, i), summary: longest(300, i), present: cast }));
+  const staged = scenes.slice(0, -1).slice(-STAGED_SCENES);
   for (const scene_id of scenes) {
+    if (staged.includes(scene_id)) {
+      await stage(play_id, scene_id, cast, secrets[0]);
+      continue;
+    }
+
     const kind = scene_id === scenes.at(-1) ? "revealed" : "acted_on";
     await fill("beats/add", 20, i => {
       const character = kind === "revealed" ? null : cast[i];
@@ -85,6 +101,14 @@ try {
   assert.equal(await gapCount(), 119 * 20);
   await call("scenes/move", { play_id, order: "story", id: scenes.at(-1), before: scenes[1] });
   assert.equal(await gapCount(), 20);
+
+  // Deleting a scene sends the whole of it back, and removing a character goes through every scene.
+  const { script, notes } = await call("plays/open", { play_id });
+  const scene = script.scenes.at(-2);
+  const note_ids = notes.filter(note => note.scene_id === scene.id).map(note => note.id);
+  await call("scenes/set_cut", { play_id, id: scene.id, is_cut: true });
+  await call("scenes/delete", { play_id, seen: { scene, note_ids } });
+  await call("characters/remove", { play_id, seen: script.characters.at(-1) });
 
   const written = await call("plays/open", { play_id });
   await stop();
