@@ -141,6 +141,21 @@ pub proof fn audience_is_ahead(script: Script, performance: [Scene], story: Stor
   audience_learns_in_performance(script, performance)
 }
 
+// If the audience knows as a scene opens, it's ahead of everyone in it who doesn't, however late
+// they enter.
+pub proof fn a_lead_at_the_opening(script: Script, scene: Scene) {
+  claim every who: CharacterId {
+    every secret: SecretId {
+      if audience_knows(script, secret, scene) {
+        is_ahead(script, who, secret, scene)
+          == (scene.present.has(who) and not character_knows(script, who, secret, scene, 0))
+      }
+    }
+  } by {
+    audience.stays_behind(scene, who, secret)
+  }
+}
+
 // The gaps that are found are the script's own, all of them, and earliest in story time first.
 pub proof fn finds_the_scripts_gaps(script: Script, story: Story) {
   require story.is_of(script)

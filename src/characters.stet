@@ -90,6 +90,11 @@ fn leave_scenes(edit scenes: List<Scene>, id: CharacterId) {
     recasting.is_recast(was, was.present.filter(other => other != id), scenes[i])
   }
 
+  claim every i, was in old scenes {
+    scenes[i].present == was.present.filter(other => other != id)
+      and recasting.adds_nothing(was, scenes[i])
+  }
+
   for edit scene in scenes {
     scene = recasting.recast(scene, scene.present.filter(other => other != id))
   }

@@ -10,6 +10,7 @@ import ./notes
 import ./notes { ShownNote }
 import ./sample
 import ./state { Play, State }
+import ./validity { keeps_the_rules }
 
 const max_plays = 50
 
@@ -84,10 +85,14 @@ fn add_play(user: User, edit db: State, edit tx: Tx, take script: Script) -> Tex
 }
 
 export mutation rename(user: User, edit db: State, play_id: Text, title: Edit<Title>) -> Title {
-  access.revise(edit db, user, play_id, (edit script) => {
-    script.title = title.over(script.title)
-    script.title
-  })
+  access.revise(edit db, user, play_id, (edit script) => retitle(edit script, title))
+}
+
+fn retitle(edit script: Script, title: Edit<Title>) -> Title {
+  claim if succeeds { keeps_the_rules(old script, script) }
+
+  script.title = title.over(script.title)
+  script.title
 }
 
 // What she has been shown of a play, so that she can't delete what has been added since. A script

@@ -5,6 +5,7 @@ import ../share/script { Beat, CharacterId, Scene }
 // or tell.
 pub fn recast(scene: Scene, present: [CharacterId]) -> Scene {
   claim is_recast(scene, present, result)
+  claim adds_nothing(scene, result)
 
   Scene { ..scene, present, beats: scene.beats.filter_map(beat => narrowed(beat, present)) }
 }
@@ -17,6 +18,8 @@ fn narrowed(beat: Beat, present: [CharacterId]) -> Beat? {
 }
 
 pub spec fn is_recast(was: Scene, present: [CharacterId], now: Scene) -> Bool {
+  opaque
+
   kept =
     was.beats.filter(beat => not beat.kind.is_direction() or beat.named.any(id => present.has(id)))
   now == Scene { ..was, present: now.present, beats: now.beats }
@@ -25,5 +28,19 @@ pub spec fn is_recast(was: Scene, present: [CharacterId], now: Scene) -> Bool {
     and every i, beat in kept {
       now.beats[i].named == beat.named.filter(id => present.has(id))
         and now.beats[i] == Beat { ..beat, named: now.beats[i].named }
+    }
+}
+
+// This is all that the proofs of a script's soundness need to know.
+pub spec fn adds_nothing(was: Scene, now: Scene) -> Bool {
+  now.id == was.id
+    and (not was.beats.all_distinct(it => it.id) or now.beats.all_distinct(it => it.id))
+    and every beat in now.beats {
+      any other in was.beats {
+        other.id == beat.id and other.secret == beat.secret and other.character == beat.character
+      }
+    }
+    and every beat in now.beats {
+      every who in beat.named { now.present.has(who) }
     }
 }

@@ -98,7 +98,9 @@ pub spec fn mentions_only_its_own(script: Script) -> Bool {
     and every scene in script.scenes { are_in_cast(script, scene.present) }
     and every scene in script.scenes {
       every beat in scene.beats {
-        beat.secret is none or any secret in script.secrets { secret.id == beat.secret }
+        if beat.secret is some(id) {
+          any secret in script.secrets { secret.id == id }
+        }
       }
     }
     and every id in script.cut {

@@ -36,7 +36,18 @@ fn split_by_hearing(scene: Scene, at: Size) -> (List<CharacterId>, List<Characte
   }
 
   var heard = List<CharacterId>(), missed = List<CharacterId>()
-  for who in scene.present {
+  for i, who in scene.present {
+    invariant every secret: SecretId {
+      every other: CharacterId {
+        if stage.reveals(scene, secret, at) {
+          heard.has(other)
+              == (scene.present[..i].has(other) and stage.hears(scene, other, secret, at))
+            and missed.has(other)
+              == (scene.present[..i].has(other) and not stage.hears(scene, other, secret, at))
+        }
+      }
+    }
+
     if stage.is_in_earshot(scene, who, at) { heard.push(who) } else { missed.push(who) }
   }
 

@@ -28,6 +28,7 @@ fn standings(script: Script, scene: Scene) -> List<Standing> {
   opening = Point { scene: outline.place(script, :story, scene.id) - 1 }
   proof brief.audience_learns_in_performance(script, performance)
   proof brief.characters_learn_in_story_time(script, story)
+  proof brief.a_lead_at_the_opening(script, scene)
   prove if script.places_each_scene_once() and script.scenes.has(scene) {
     performance[place] == scene and story.scenes[opening.scene] == scene
   }
