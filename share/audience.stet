@@ -16,6 +16,13 @@ pub fn learning(performance: [Scene], secret: SecretId) -> Size? {
     knows(performance, secret, place) == (result is some(at) and at < place)
   }
 
+  // A secret that's only ever whispered is never spoiled for the audience.
+  claim if result is some(at) {
+    any beat in performance[at].beats {
+      beat.secret == secret and beat.kind is :revealed and beat.manner != :whispered
+    }
+  }
+
   performance.find_where(scene => stage.audiences_first_hearing(scene, secret) is not none)
 }
 

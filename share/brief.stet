@@ -156,6 +156,29 @@ pub proof fn a_lead_at_the_opening(script: Script, scene: Scene) {
   }
 }
 
+// A scene with no entrances, exits, asides or whispers follows the rules that there were before
+// those, so a play that was saved then keeps its answers.
+pub proof fn an_old_scene_is_as_it_was(
+  script: Script,
+  scene: Scene,
+  who: CharacterId,
+  secret: SecretId,
+) {
+  require every beat in scene.beats { beat.kind is :revealed | :acted_on and beat.manner is :aloud }
+  claim every at: Int {
+    is_out = any j in 0..scene.beats.size { j < at and stage.reveals(scene, secret, j) }
+    stage.audience_has_heard(scene, secret, at) == is_out
+      and stage.has_heard(scene, who, secret, at) == (scene.present.has(who) and is_out)
+      and stage.is_onstage(scene, who, at) == scene.present.has(who)
+      and not stage.is_hidden(scene, who, at)
+  }
+
+  claim is_ahead(script, who, secret, scene)
+    == (scene.present.has(who)
+      and audience_knows(script, secret, scene)
+      and not character_knows(script, who, secret, scene, 0))
+}
+
 // The gaps that are found are the script's own, all of them, and earliest in story time first.
 pub proof fn finds_the_scripts_gaps(script: Script, story: Story) {
   require story.is_of(script)

@@ -114,6 +114,14 @@ pub fn first_hearing(scene: Scene, who: CharacterId, secret: SecretId) -> Size? 
     if hears(scene, who, secret, j) { result is some(at) and at <= j }
   }
 
+  // Nobody is taught what's said the moment that they've gone, or what's meant for others.
+  claim if result is some(at) {
+    beat = scene.beats[at]
+    scene.present.has(who)
+      and not (at > 0 and scene.beats[at - 1].kind is :exit and scene.beats[at - 1].named.has(who))
+      and (beat.manner is :aloud or beat.character == who or beat.named.has(who))
+  }
+
   if not scene.present.has(who) { return none }
   for at, beat in scene.beats {
     if beat.reveals(secret) and is_in_earshot(scene, who, at) { return at }

@@ -155,6 +155,11 @@ fn with_details(script: Script, scene: Scene, details: SceneDetails) -> Scene {
       present: result.present,
       beats: result.beats,
     }
+      and recasting.is_recast(
+        Scene { ..result, present: scene.present, beats: scene.beats },
+        result.present,
+        result,
+      )
       and recasting.adds_nothing(scene, result)
       and every id in result.present {
         details.present.has(id) and any character in script.characters { character.id == id }
