@@ -1,13 +1,15 @@
 // Scenes about writing entrances and exits.
 import calls { Edit, Seen }
+import tasks
 import test_tabs { css }
 import server/scenarios { kill, start }
-import ../share/details { BeatDetails }
+import ../share/details { BeatDetails, SceneDetails }
 import ../share/script { BeatKind }
 import ./beats
 import ./characters
 import ./desk { empty_play, othello, plot }
 import ./main { play }
+import ./scenes
 
 test "entrances and exits are saved among the moments, even two in a row" with scenarios {
   play(() => {
@@ -99,6 +101,34 @@ test "someone who is taken out of a scene drops out of its entrances and exits" 
     expect ann.beats_in("Quay") == ["Othello exits"]
     expect ann.beats_in("Garden").join(". ")
       == if is_removed { "Othello exits" } else { "Emilia enters. Othello and Emilia exit" }
+  })
+}
+
+test "an entrance that races with taking its character out never outlasts them" with scenarios {
+  play(() => {
+    ann = othello(["Quay"])
+    (quay, emilia) = (ann.scene("Quay"), ann.ids_of(["Emilia"]))
+    without_her = SceneDetails { title: "Quay", present: ann.ids_of(["Iago", "Othello"]) }
+    simulate(only: [], () => {
+      replies = tasks.map_index(3, device => match device {
+        0 => ann.client.post_call(Server.beats.add(ann.id, quay.id, BeatDetails {
+          kind: :entrance,
+          named: emilia,
+        }))
+        1 => ann.client.post_call(
+          Server.scenes.update(ann.id, quay.id, Edit.of(SceneDetails(quay), without_her))
+        )
+        else => ann.client.post_call(Server.beats.add(ann.id, quay.id, BeatDetails {
+          kind: :exit,
+          named: without_her.present,
+        }))
+      })
+
+      expect replies[0].status() is 200 | 400
+      expect replies[1].status() == 200 and replies[2].status() == 200
+    })
+
+    expect ann.beats_in("Quay") == ["Iago and Othello exit"]
   })
 }
 
