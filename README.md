@@ -1,14 +1,15 @@
 # Who Knows What Onstage
 
-A continuity checker for playwrights. List your scenes, who is in each, and the moments when a secret is revealed or acted on. The app charts who knows what, and lists the gaps, where someone acts on what they haven't yet learned. Each scene has a place in the performance and another in story time, and the gaps change as you drag it. Invite a script adviser to leave notes on them, and to see where the audience is ahead.
+A continuity checker for playwrights. List your scenes, who is in each, and the moments when a secret is revealed or acted on. Add entrances and exits, hide an eavesdropper, and make a reveal an aside or a whisper, to say who hears what. The app charts who knows what, and lists the gaps, where someone acts on what they haven't yet learned. Each scene has a place in the performance and another in story time, and the gaps change as you drag it. Invite a script adviser to leave notes on them, and to see where the audience is ahead.
 
     stet run --watch    # serves it at http://127.0.0.1:8081
     stet test           # runs the tests, which need Node 22.15 or later, and Chromium
     stet prove          # proves the claims
+    stet build && slow/every_scene_staged.sh  # fills a play with entrances and exits
 
 It needs no settings. Create an account with the code that the server prints in place of an email, and press **Try the sample play**.
 
-NOTES.md has the rules. To read the code, start with share/script.stet, share/knowledge.stet and share/gaps.stet, which the server and the page both use. share/brief.stet has the brief's main rule, as the proofs use it. The server is in src/, where state.stet has what's saved and access.stet says who may do what. The page is in site/.
+NOTES.md has the rules. To read the code, start with share/script.stet, share/stage.stet, share/knowledge.stet and share/gaps.stet, which the server and the page both use. share/brief.stet has the brief's main rule, as the proofs use it. The server is in src/, where state.stet has what's saved and access.stet says who may do what. The page is in site/.
 
 ## What's proved
 A proof says nothing about a call that panics, and takes Stet's store on trust.
@@ -22,23 +23,27 @@ A proof says nothing about a call that panics, and takes Stet's store on trust.
 These are true of a new server, and every mutation keeps them true:
 - Every play has a script, and every script, adviser and invitation has a play. A note's scene exists.
 - Each scene has one place in each order. No two moments of a script have the same id, and nor do two scenes, characters or secrets.
-- A script only mentions its own characters, secrets and scenes, and whoever acts or tells in a scene is present.
+- A script only mentions its own characters, secrets and scenes, and whoever acts or tells in a scene is present. So is whoever its entrances, exits, asides and whispers name.
 
 ### For the answers, given any script that has each scene once in each order
 - Both orders are read from the script as it's saved, without exactly the scenes that are cut.
-- A character knows a secret just when they hold it from the start, or were present when it was revealed earlier in story time. The audience knows it just when it was revealed earlier in the performance.
+- Someone in a scene is onstage unless their first entrance or exit is an entrance that's still to come, or their latest is an exit. They hear a reveal just when they're onstage, and it's aloud, or they tell it, or it's addressed to them.
+- A character knows a secret just when they hold it from the start, or heard it earlier in story time. The audience knows it just when it was revealed aloud or aside earlier in the performance, and so never from a whisper.
+- The characters who are said to hear or miss a reveal are just those who do, and a moment is warned of just when whoever acts or tells is offstage. Gathering those warnings on a scene's tile is only tested.
 - Every gap is found, once, in the order of story time, and there are no false alarms. The switch puts the same gaps in the order of their scenes in the performance.
-- A gap's reason is true: when the character does learn the secret, if ever, and the last earlier scene where it came out without them.
-- The audience's table has every scene and secret where the audience is ahead, with just those who are in the dark, and the scene where it found out.
-- Each mark of the chart, and who knows what as a scene opens, including "Is ahead", follow those same rules. So do a scene's number, and whether it's a flashback.
+- A gap's reason is true: when the character does learn the secret, if ever, the last earlier reveal that they missed, and why. Being offstage comes first.
+- The audience's table has every scene and secret where the audience is ahead at any point, with just those who are in the dark, which of them learn it there, and the scene where it found out. That no row is repeated is only tested.
+- Each mark of the chart, including "Overhears it" and "Misses it", and who knows what as a scene opens, follow those same rules. So do a scene's number, and whether it's a flashback. "Is ahead" is there just when the audience knows as the scene opens, and is ahead of someone in it.
+- In a scene with no entrances, exits, asides or whispers, everyone present and the audience hear every reveal, nobody is offstage or hidden, and the audience is ahead just when it is as the scene opens. Those were the rules before there were any. That an old play's scenes are read as such is only tested.
 
 These proofs stop at ids and places. Turning those into names and sentences, and drawing them, is only tested.
 
-### For moves
+### For moves, and changing the cast
 - A scene's move is saved as she sent it, and changes one of the two orders and nothing else in the script. It lands where it was sent, and the others stay in order. A move in the performance changes no gap.
-- A moment's move changes only the order of its scene's moments. It too lands where it was sent, and the others stay in order.
+- The move of a moment, an entrance or an exit changes only the order of its scene's moments. It too lands where it was sent, and the others stay in order.
 - Undo's place for a scene gives back exactly the old order, if the others haven't changed. If they have, and there's still a place with just the scenes that it used to follow ahead of it, it goes there. Where it goes otherwise is only tested.
 - Once she's known to be the playwright, adding a scene is refused only if the play is full, and moving, cutting or restoring one only if a scene that she names has gone. Cutting and restoring change nothing else.
+- Someone who is removed, or taken out of a scene, drops out of its entrances, exits, asides and whispers. An entrance or an exit that's left with nobody goes, and the scene's other moments stay as they were, in order.
 
 Except for a scene's move, these are about the function that changes the script. That the mutation gives it the request, and saves its answer, is only tested.
 
@@ -59,10 +64,11 @@ Each rule under "For every mutation" is also checked as a change is saved. Those
 - That the page sends the move that was dragged, and gives Undo the right orders, newest move first.
 - That the other mutations accept a fair request, that each saves what it was asked to and refuses in words, and the limits and the rule against repeated names.
 - That no other reply tells an outsider what's in a play, or an adviser who has been invited.
+- That the sample play, in a store that was written before there were entrances and asides, opens as it did, with its notes.
 - Screens that are out of date, people acting at once, lost replies, crashes and restarts, and a play that's at every limit.
 
 ## Parts of Stet that it leaves
-- **MultiSelect**, for who is present. Tick boxes show the whole cast, and who is left out matters as much as who is in.
+- **MultiSelect**, for who is present, who enters or exits, and who an aside is to. Tick boxes show the whole cast, and who is left out matters as much as who is in.
 - **extra/panes**, for the scenes and the gaps. Their widths follow the window, and they stack on a small one.
 - **extra/undo**, which keeps versions of a document that the page owns. Here Undo sends the server a move that puts the scene back.
 
@@ -71,6 +77,10 @@ Anyone can join, with a code that's mailed to their address. Staff can invite an
 
 ## Putting it online
 Stet's pages are experimental.
+
+**Anyone who can reach the site can join, and one account can store about 250 MB.** That's 50 plays of 5 MB each, at every limit, and the server keeps them all in memory as well as on disk. Each play of someone else's that they advise on can take another 1.5 MB of their notes. Nothing limits how many accounts there are, or how fast they write, and each change writes its whole script to disk again. To have staff invite everyone instead, set `anyone_may_join` to false in share/joining.stet before you build.
+
+Take a backup before you upgrade from a release that has no entrances or asides. Its plays open as they are, but it won't start again on data that uses them.
 
 For a hosting service, run `stet release --verify --target x86_64-linux-gnu` and then `stet deploy docker`, which adds a Dockerfile and out/backup. Ship everything in out/, and give it these settings. `stet doc DEPLOY BACKUPS` has the rest.
 - HOST=0.0.0.0 serves other machines, and PORT is 8080 by default. HOSTS lists the names that people call it by, separated by commas, such as notes.example.com or a router's nas.lan or nas.fritz.box. The server refuses any other, apart from an address or a local name such as localhost.
