@@ -214,3 +214,37 @@ test "deleting a scene counts its entrances and exits apart from its moments"
     expect tab.is_visible("Its 1 moment, 2 entrances and exits, and 0 notes will go with it.")
   })
 }
+
+test "a half-written entrance doesn't come back in the form for a moment"
+    with scenarios, test_tabs {
+  play(() => {
+    tab = othello(["Quay"]).open_scene("Quay")
+    tab.click("New entrance or exit")
+    tab.click("They exit")
+    tab.click("Emilia")
+    test_tabs.wait(3s)
+    tab.reload()
+    tab.click("New moment")
+    test_tabs.wait(3s)
+    expect tab.is_checked("It's revealed")
+    tab.click("Aside, to those you choose and the audience")
+    expect tab.count(css(".cast-picker :checked")) == 0
+  })
+}
+
+test "nor a half-written moment in the form for an entrance" with scenarios, test_tabs {
+  play(() => {
+    ann = othello(["Quay"])
+    tab = ann.open_scene("Quay")
+    tab.click("New moment")
+    tab.click("Someone acts on it")
+    tab.type("The line or the action", "He drops the handkerchief.")
+    test_tabs.wait(3s)
+    tab.reload()
+    tab.click("New entrance or exit")
+    test_tabs.wait(3s)
+    tab.click("Emilia")
+    tab.click("Add entrance or exit")
+    expect ann.beats_in("Quay") == ["Emilia enters"]
+  })
+}
