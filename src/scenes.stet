@@ -143,6 +143,7 @@ fn delete_scene(edit script: Script, id: SceneId) {
   script.performance.retain(other => other != id)
   script.story.retain(other => other != id)
   script.cut.retain(other => other != id)
+  prove if (old script).places_each_scene_once() { script.places_each_scene_once() }
 }
 
 fn with_details(script: Script, scene: Scene, details: SceneDetails) -> Scene {
