@@ -60,6 +60,7 @@ export mutation remove(user: User, edit db: State, play_id: Text, seen: Seen<Cha
 
 fn remove_character(edit script: Script, seen: Seen<Character>) {
   claim if succeeds { keeps_the_rules(old script, script) }
+  claim if succeeds { have_left(old script.scenes, script.scenes, seen.value.id) }
 
   id = seen.value.id
   index = lookups.character_index(script, id)
@@ -85,11 +86,7 @@ fn leave_secrets(edit secrets: List<Secret>, id: CharacterId) {
 }
 
 fn leave_scenes(edit scenes: List<Scene>, id: CharacterId) {
-  claim scenes.size == old scenes.size
-  claim every i, was in old scenes {
-    recasting.is_recast(was, was.present.filter(other => other != id), scenes[i])
-  }
-
+  claim have_left(old scenes, scenes, id)
   claim every i, was in old scenes {
     scenes[i].present == was.present.filter(other => other != id)
       and recasting.adds_nothing(was, scenes[i])
@@ -108,4 +105,10 @@ fn checked(script: Script, id: CharacterId, details: CharacterDetails) -> Charac
   }
 
   Character { id, name: details.name, description: details.description }
+}
+
+spec fn have_left(before: [Scene], after: [Scene], id: CharacterId) -> Bool {
+  after.size == before.size and every i, was in before {
+    recasting.is_recast(was, was.present.filter(other => other != id), after[i])
+  }
 }

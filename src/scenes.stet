@@ -49,6 +49,19 @@ export mutation update(
 fn update_scene(edit script: Script, id: SceneId, change: Edit<SceneDetails>) -> SceneDetails {
   claim if succeeds { keeps_the_rules(old script, script) }
 
+  // Its beats change only by losing those who are taken out.
+  claim if succeeds {
+    any i, was in old script.scenes {
+      now = script.scenes[i]
+      was.id == id
+        and recasting.is_recast(
+          Scene { ..now, present: was.present, beats: was.beats },
+          now.present,
+          now,
+        )
+    }
+  }
+
   index = lookups.scene_index(script, id)
   details = change.over(SceneDetails(script.scenes[index]))
   script.scenes[index] = with_details(script, script.scenes[index], details)
