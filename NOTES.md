@@ -1,11 +1,10 @@
 # Notes
 
 ## Open questions
-The ticket on entrances and asides is silent on these. Each says what the app does today.
+The ticket on moving a moment is silent on these. Each says what the app does today.
 
-- **Does the audience miss a whisper, on the chart?** No. "Misses it" is for a character who's in the scene, so the audience's mark stays "doesn't know".
-- **Does someone hidden overhear what they tell, or what's addressed to them?** Yes, if that's how they first learn it. The mark only asks whether they were hidden.
-- **Does "Is ahead", in the table of who knows what as a scene opens, include a lead that begins inside the scene?** No, since the audience doesn't know yet. The chart and the audience's table show it.
+- **What if whoever acts or tells, or someone who it's addressed to, isn't in the scene that she picks?** The move is refused, and the message names them. The ticket lets her pick any scene, and has neither the moment nor the scene's characters change, which would break rule 11.
+- **Do the notes on a gap go with its moment?** No, by rule 12. They stay in their scene, marked "Moment moved", and aren't shown under the gap while it's in another. They're under it again if she moves it back.
 
 ## Rules that must always hold
 
@@ -30,18 +29,22 @@ The ticket on entrances and asides is silent on these. Each says what the app do
 
 ### Scenes
 9. Every scene has exactly one place in the performance and one in story time.
-10. A move changes one scene's place in one order, and nothing else. So a move in the performance never opens or closes a gap.
+10. A scene's move changes its place in one order, and nothing else. So a move in the performance never opens or closes a gap.
 11. Whoever acts or tells in a scene is present in it, and so is whoever its entrances, exits, asides and whispers name. A script never mentions a character or a secret that it doesn't have.
 
 ### Notes
-12. A note stays with its scene through any move, and nobody can reword it.
+12. A note stays with its scene through any move, even of its own moment, and nobody can reword it.
 13. Only the playwright and her advisers write notes, each in their own name.
 14. A note only goes when its author withdraws it, or its scene or its play is deleted.
-15. A note never passes to another moment. So no two moments of a script have the same id, a moment stays in its scene, and no id is used again. The same goes for the ids of scenes, characters and secrets.
+15. A note never passes to another moment. So no two moments of a script have the same id, a moment that goes to another scene takes its id with it, and no id is used again. The same goes for the ids of scenes, characters and secrets.
 
 ### Plays
 16. Every play has a script, and nothing outlives its play: no script, note, adviser or invitation.
 17. A play that was saved before there were entrances, exits, asides and whispers opens with the same gaps, reasons, chart and audience's table.
+
+### Moving a moment to another scene
+18. A moment is never lost or doubled. It ends up in exactly one scene, just as it was, and a refused move changes nothing. An entrance or an exit never leaves its scene.
+19. After a move, the gaps, the chart and the audience's table are just what they'd be if she had written the moment there in the first place.
 
 ## Other rules that a user would notice
 
@@ -55,8 +58,16 @@ The ticket on entrances and asides is silent on these. Each says what the app do
 - A gap's reason gives the last earlier reveal that the character missed, even in the same scene, and why. Being offstage comes before its being an aside or a whisper.
 - The audience's table has one row for each scene and secret. A row says "until it comes out here" only if everyone in it learns the secret in that scene. If just some do, it names them.
 - On the chart, "Overhears it" is for first learning a secret while hidden. "Misses it" is for a character who's in a scene where it's revealed, and still doesn't know at its end.
-- The table of who knows what as a scene opens covers everyone in the scene, late entrants too.
+- Someone hidden overhears even what they tell, or what's addressed to them. The audience never "misses" a whisper, so its mark stays "doesn't know".
+- The chart says "not in the scene" of someone who isn't among a scene's characters. "Offstage" is only for someone who is.
+- The table of who knows what as a scene opens covers everyone in the scene, late entrants too. Its "Is ahead" leaves out a lead that begins inside the scene.
 - A character who is removed, or taken out of a scene, drops out of the entrances, exits, asides and whispers concerned, and any form for one. An entrance or exit that's left with nobody goes. An aside or a whisper stays one.
+
+### Moving a moment to another scene
+- Each reveal and each moment of acting has "Move to another scene". It lists the other scenes by number and title, in the order of the performance. A cut scene isn't offered, but a moment can be moved out of one.
+- The moment comes last in its new scene, and neither scene's characters change.
+- She stays on her screen. A message names the scene, and says what that did to the gaps. A moment that's a gap both before and after is neither closed nor opened. There's no Undo.
+- It's refused in words if that scene has 20 moments, or has been cut or deleted, or if the moment is no longer where she saw it. A moment that has only been edited since is moved as it now is.
 
 ### Gaps and the audience
 - "Earliest first" is by story time. A switch on the list orders it by the performance.
@@ -67,7 +78,7 @@ The ticket on entrances and asides is silent on these. Each says what the app do
 - No two scenes happen at the same time. She chooses which comes first.
 - A scene goes by its number in the performance, in every list. It's called a flashback if the audience has already seen a scene that happens later.
 - A new scene comes last in both orders, and a new moment last in its scene.
-- A tab offers Undo for its newest move, for ten seconds. Once that's undone, it offers the one before.
+- A tab offers Undo for its newest move of a scene, for ten seconds. Once that's undone, it offers the one before.
 - Undo puts a scene back where it was among the others, cut ones too. If another tab or device has changed them since, it takes the first place that leaves the fewest of them on the wrong side of it. So if two of them each undo a move, the older first, those scenes can end up out of their old order.
 - A scene that's cut has no number, and counts for nothing in the gaps and the chart. It keeps its notes, and goes back to its old places if it's restored.
 - Only a cut scene can be deleted. Its notes go with it, so that's refused if one has come since the playwright last looked.
@@ -76,7 +87,7 @@ The ticket on entrances and asides is silent on these. Each says what the app do
 - A character who is removed leaves every scene and every secret, and any form that still has them ticked. She isn't shown a list of those first, and it can't be undone.
 - Escape closes a form and drops its typing, as Cancel does.
 - No two characters of a play have the same name, and no two secrets the same words, ignoring case.
-- A note can be about a gap or a whole scene. It's still accepted if its gap has just closed, but not if that moment has been removed, or given to another character or secret.
+- A note can be about a gap or a whole scene. It's still accepted if its gap has just closed, but not if that moment has been removed, moved to another scene, or given to another character or secret.
 - An adviser's notes stay when they leave or are removed. The playwright can't remove someone else's note, short of deleting its scene.
 - People's names needn't differ.
 - An invitation sends no email. It waits for whoever signs in with that address, until it's answered or withdrawn. Case doesn't matter, nor how an accented domain is spelled. An address with an accent before the @ can't be invited.
