@@ -114,7 +114,7 @@ pub fn mark(script: Script, person: CharacterId?, secret: SecretId, scene: Scene
   }
 
   who = person else return words
-  if not scene.present.has(who) { return "{words}, offstage" }
+  if not scene.present.has(who) { return "{words}, not in the scene" }
   for at, beat in scene.beats {
     if not reveals(beat, secret) { continue }
     if not ends_up_knowing { words = "misses it" }

@@ -4,17 +4,17 @@ import server/scenarios
 import ./desk { empty_play, sample_play }
 import ./main { play }
 
-// A capital means that the audience is ahead, and a space that they're offstage and don't know.
+// A capital means that the audience is ahead, and a space that they're absent and don't know.
 table symbol(description: Str) -> Str {
   "doesn't know"                           => "o"
-  "doesn't know, offstage"                 => " "
+  "doesn't know, not in the scene"         => " "
   "doesn't know, behind the audience"      => "O"
   "doesn't know, behind the audience, gap" => "!"
   "learns it"                              => "l"
   "learns it, behind the audience"         => "L"
   "learns it, behind the audience, gap"    => "?"
   "knows"                                  => "k"
-  "knows, offstage"                        => "-"
+  "knows, not in the scene"                => "-"
   else                                     => "unexpected"
 }
 
@@ -63,6 +63,20 @@ test "the chart follows a secret in story time, and through the performance"
 
     tab.click("Edith put out the harbor light")
     expect chart_on(tab)[2] == "Nora        |o  oo ?k|"
+  })
+}
+
+test "the chart doesn't call someone offstage who isn't in the scene" with scenarios, test_tabs {
+  play(() => {
+    tab = sample_play("ann").open_tab("/chart?order=performance")
+    expect tab.texts(css(".legend li:has(.knows):not(:has(.dot))"))
+      == ["knows, not in the scene Not in the scene, and knows"]
+
+    // The first secret is that Tom is Walter's son, and the first scene is The Wake.
+    expect tab.texts(test_tabs.in_row("Walter", css(".sr-only")))[0] == "knows, not in the scene"
+    expect tab.attribute(test_tabs.in_row("Walter", css("td:nth-child(2) .mark")), "data-tip")
+      == "Walter knows, not in the scene"
+    expect not tab.screen().lower_ascii().contains("offstage")
   })
 }
 

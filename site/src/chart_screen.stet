@@ -126,7 +126,7 @@ const legend: List<(Mark, Text)> = [
   (Mark { knowing: :overhears }, "Overhears it"),
   (Mark { knowing: :misses }, "Misses it"),
   (Mark { knowing: :knows }, "Present, and knows"),
-  (Mark { knowing: :knows, is_present: false }, "Offstage, and knows"),
+  (Mark { knowing: :knows, is_present: false }, "Not in the scene, and knows"),
   (Mark { knowing: :unaware, is_behind: true }, "Behind the audience"),
   (Mark { knowing: :unaware, has_gap: true }, "Gap"),
 ]

@@ -25,7 +25,7 @@ pub data Mark {
 
 pub fn Mark.describe(self) -> Text {
   var text = Text(@knowing.label)
-  if not @is_present { text.add(", offstage") }
+  if not @is_present { text.add(", not in the scene") }
   if @is_behind { text.add(", behind the audience") }
   if @has_gap { text.add(", gap") }
   text
