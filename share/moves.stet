@@ -47,6 +47,16 @@ pub fn move_beat(edit scene: Scene, id: BeatId, before: BeatId?) {
   scene.beats = after
 }
 
+// Takes a moment out of its scene, and puts it last in another. If any of the three isn't there,
+// nothing moves.
+pub fn transfer_beat(edit script: Script, scene_id: SceneId, id: BeatId, to: SceneId) {
+  source = script.scenes.find_where(scene => scene.id == scene_id) else return
+  target = script.scenes.find_where(scene => scene.id == to) else return
+  index = script.scenes[source].beats.find_where(beat => beat.id == id) else return
+  beat = script.scenes[source].beats.remove(index)
+  script.scenes[target].beats.push(beat)
+}
+
 spec fn has_beat(beats: [Beat], id: BeatId) -> Bool {
   any beat in beats { beat.id == id }
 }

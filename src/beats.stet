@@ -4,6 +4,7 @@ import server/backend { User }
 import ../share/details { BeatDetails }
 import ../share/moves
 import ../share/script { Beat, BeatId, BeatKind, CharacterId, Scene, SceneId, Script }
+import ../share/words
 import ./access
 import ./lookups
 import ./state { State }
@@ -102,6 +103,53 @@ fn move_beat(edit script: Script, scene_id: SceneId, id: BeatId, before: BeatId?
   _ = lookups.beat_index(scene, id)
   if before is some(next) { _ = lookups.beat_index(scene, next) }
   moves.move_beat(edit scene, id, before)
+}
+
+// Puts the moment last in another scene.
+export mutation transfer(
+  user: User,
+  edit db: State,
+  play_id: Text,
+  scene_id: SceneId,
+  id: BeatId,
+  to: SceneId,
+) {
+  access.revise(
+    edit db,
+    user,
+    play_id,
+    (edit script) => transfer_beat(edit script, scene_id, id, to),
+  )
+}
+
+fn transfer_beat(edit script: Script, scene_id: SceneId, id: BeatId, to: SceneId) {
+  claim if succeeds { keeps_the_rules(old script, script) }
+
+  source = script.scenes[lookups.scene_index(script, scene_id)]
+  beat = source.beats[lookups.beat_index(source, id)]
+  if beat.kind.is_direction() {
+    fail calls.invalid("An entrance or an exit can't be moved to another scene.")
+  }
+
+  if to == scene_id { fail calls.invalid("That moment is already in this scene.") }
+  target = script.scene(to) else fail calls.not_found("The scene that you picked has been deleted.")
+  if script.cut.has(to) {
+    fail calls.invalid("“{target.title}” has been cut from the play.")
+  }
+
+  check_room(target, beat.kind)
+  check_cast(script, target, beat)
+  moves.transfer_beat(edit script, scene_id, id, to)
+}
+
+// A move changes neither the moment nor the scene's cast, so all those it names have to be there.
+fn check_cast(script: Script, scene: Scene, beat: Beat) {
+  var absent = beat.named.filter(id => not scene.present.has(id))
+  if beat.character is some(actor) and not scene.present.has(actor) { absent.push(actor) }
+  if absent.is_empty() { return }
+
+  names = words.joined(script.names_of(absent))
+  fail calls.invalid("This moment needs {names} in “{scene.title}”. Add them to that scene first.")
 }
 
 export mutation remove(

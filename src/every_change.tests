@@ -70,6 +70,10 @@ fn Rehearsal.change_a_scene(self, beat: BeatDetails) {
   @send(Server.beats.remove(id, scene, Seen.of(second)))
   @change_an_entrance(dawn.title, BeatDetails { kind: :entrance, named: dawn.present })
 
+  dusk = @send(Server.scenes.add(id, SceneDetails { ..dawn, title: "Dusk for {@word}" }))
+  @send(Server.beats.transfer(id, scene, first.id, dusk))
+  @send(Server.beats.transfer(id, dusk, first.id, scene))
+
   @send(Server.scenes.set_cut(id, scene, true))
   @send(Server.scenes.delete(id, Seen.of(Deletion {
     scene: @desk.scene(dawn.title),

@@ -20,7 +20,7 @@ pub fn scene_index(script: Script, id: SceneId) -> Size {
 
 pub fn beat_index(scene: Scene, id: BeatId) -> Size {
   scene.beats.find_where(beat => beat.id == id)
-    else fail calls.not_found("That moment has been removed from the scene.")
+    else fail calls.not_found("That moment has been removed from the scene, or moved to another.")
 }
 
 // Returns each of these characters once, in the order of the cast list. One who has been removed

@@ -1,6 +1,6 @@
 // What has to be true of every saved script. This shares no code with the mutations, so that a slip
 // in one of them is caught here.
-import ../share/script { BeatId, CharacterId, SceneId, Script, SecretId }
+import ../share/script { Beat, BeatId, CharacterId, SceneId, Script, SecretId }
 import ./validity
 
 pub fn mentions_only_its_own(script: Script) -> Bool {
@@ -65,8 +65,8 @@ fn are_issued_once(script: Script, ids: [Int]) -> Bool {
   ids.all(id => id <= script.last_id) and Set.of(ids).size == ids.size
 }
 
-// Whatever is in `now` either was in `was`, or has an id that's never been given out. A moment has
-// to have been in the same scene, since its notes are kept with that scene.
+// Whatever is in `now` either was in `was`, or has an id that's never been given out. An id only
+// passes to another scene along with its moment, so that its notes can't come to be about another.
 pub fn reuses_no_id(was: Script, now: Script) -> Bool {
   last = was.last_id
   now.last_id >= last
@@ -75,13 +75,19 @@ pub fn reuses_no_id(was: Script, now: Script) -> Bool {
     )
     and now.secrets.all(it => Int(it.id) > last or was.secrets.any(other => other.id == it.id))
     and now.scenes.all(it => Int(it.id) > last or was.scenes.any(other => other.id == it.id))
-    and now.scenes.all(
-      scene => scene.beats.all(it => Int(it.id) > last or has_beat(was, scene.id, it.id))
-    )
+    and now.scenes.all(scene => {
+      scene.beats.all(
+        it => Int(it.id) > last or has_beat(was, scene.id, it.id) or has_moment(was, it)
+      )
+    })
 }
 
 fn has_beat(script: Script, scene_id: SceneId, id: BeatId) -> Bool {
   script.scenes.any(scene => scene.id == scene_id and scene.beats.any(beat => beat.id == id))
+}
+
+fn has_moment(script: Script, beat: Beat) -> Bool {
+  not beat.kind.is_direction() and script.scenes.any(scene => scene.beats.has(beat))
 }
 
 fn is_an_order(script: Script, ids: [SceneId]) -> Bool {

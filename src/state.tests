@@ -267,11 +267,30 @@ test "an id is never used again" (part: Part) {
   expect refusal_of(Script { ..one_scene(), last_id: 5 }) == rule
 }
 
-test "a moment can't pass to another scene, which would leave its notes behind" {
+test "an id only passes to another scene with its moment, just as that was" {
   var script = with_another(:scene, 7)
   script.scenes[1] = Scene { ..script.scenes[0], id: SceneId(7) }
+  expect refusal_of(script) == "each part of a script has an id of its own"
   script.scenes[0].beats.clear()
+  expect refusal_of(script) == ""
+  script.scenes[1].beats[0].description = "Something else happens."
   expect refusal_of(script) == "an id is never used again"
+}
+
+test "an entrance or an exit can't pass to another scene" {
+  var was = with_another(:scene, 7)
+  was.scenes[0].beats[0] = Beat {
+    id: BeatId(4),
+    kind: :exit,
+    secret: none,
+    character: none,
+    named: [CharacterId(1)],
+  }
+
+  var now = copy was
+  now.scenes[1] = Scene { ..was.scenes[0], id: SceneId(7) }
+  now.scenes[0].beats.clear()
+  expect soundness.reuses_no_id(was, was) and not soundness.reuses_no_id(was, now)
 }
 
 test "each part of a script has an id of its own" (part: Part) {

@@ -31,6 +31,8 @@ type Step =
   | cut_and_delete(Where)
   | add_beat(Where, BeatKind, What?, Who?, Manner, List<Who>)
   | move_beat(Where, Which, Which?)
+  | transfer_beat(Where, Which, Where)
+  | transfer_last_beat(Where, Where)
   | remove_first_beat(Where)
   | add_scene(List<Who>)
   | note(Where)
@@ -76,6 +78,12 @@ fn Desk.attempt(self, step: Step) -> Reply? {
     :move_beat(scene, beat, before) => @client.post_call(
       Server.beats.move(id, SceneId(scene), BeatId(beat), before.map(it => BeatId(it)))
     )
+    :transfer_beat(scene, beat, to) =>
+      @client.post_call(Server.beats.transfer(id, SceneId(scene), BeatId(beat), SceneId(to)))
+    :transfer_last_beat(scene, to) => {
+      beat = copy try script.scene(SceneId(scene))?.beats.last()
+      @client.post_call(Server.beats.transfer(id, SceneId(scene), beat.id, SceneId(to)))
+    }
     :remove_first_beat(scene) => {
       beat = copy try script.scene(SceneId(scene))?.beats.first()
       @client.post_call(Server.beats.remove(id, SceneId(scene), Seen.of(beat)))

@@ -17,10 +17,6 @@ fn five_scenes() -> Desk {
 
 fn Desk.letters_in(self, order: Order) -> Text { @titles_in(order).join("").replace("Scene ", "") }
 
-fn Desk.set_cut(self, title: Str, is_cut: Bool) {
-  @client.send(Server.scenes.set_cut(@id, @scene(title).id, is_cut))
-}
-
 fn Desk.delete(self, title: Str) {
   @set_cut(title, true)
   @client.send(Server.scenes.delete(@id, Seen.of(Deletion { scene: @scene(title), note_ids: [] })))
