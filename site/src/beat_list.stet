@@ -9,14 +9,16 @@ import ../../share/script { Beat, BeatKind, Manner, Scene }
 import ../../src/beats
 import ../../src/plays { OpenPlay }
 import ./beat_forms { BeatEditor, NewBeatDialog, noun }
+import ./beat_transfer { Leaving, TransferDialog }
 import ./beat_words
 import ./buttons { IconButton }
 import ./gap_words
 
 pub view Beats(play: OpenPlay, scene: Scene, found: [Gap]) {
   var adding: BeatKind? = none
+  var leaving: Leaving? = none
 
-  <section class="stack">
+  <section class="stack" tabindex="-1">
     <header class="row">
       <h2>"Moments"</h2>
       if play.is_playwright {
@@ -52,7 +54,7 @@ pub view Beats(play: OpenPlay, scene: Scene, found: [Gap]) {
         on.move={Server.beats.move(play.id, scene.id, value.id, value.before)}
       >
         view row(beat) {
-          <BeatRow play={play} scene={scene} beat={beat} found={found}/>
+          <BeatRow play={play} scene={scene} beat={beat} found={found} on.leave={@leaving = value}/>
         }
       </Sortable>
     } else {
@@ -64,6 +66,9 @@ pub view Beats(play: OpenPlay, scene: Scene, found: [Gap]) {
     }
     if @adding is some(kind) {
       <NewBeatDialog play={play} scene={scene} kind={kind} on.close={@adding = none}/>
+    }
+    if @leaving is some(leaving) {
+      <TransferDialog play={play} leaving={leaving} on.close={@leaving = none}/>
     }
   </section>
 }
@@ -78,7 +83,7 @@ table icon_for(kind: BeatKind, manner: Manner) -> icons.Drawing {
   :exit            | _          => icons.log_out
 }
 
-view BeatRow(play: OpenPlay, scene: Scene, beat: Beat, found: [Gap]) {
+view BeatRow(play: OpenPlay, scene: Scene, beat: Beat, found: [Gap], on.leave: Leaving) {
   live gap = found.first_where(it => it.beat.id == beat.id)
   live place = scene.beats.find_where(it => it.id == beat.id)
   live sentence = play.script.describe(beat)
@@ -114,8 +119,17 @@ view BeatRow(play: OpenPlay, scene: Scene, beat: Beat, found: [Gap]) {
       }
     </div>
     if play.is_playwright {
-      <IconButton icon={icons.pencil} label="Edit: {@sentence}" on.click={@is_editing = true}/>
-      <IconButton icon={icons.trash_2} label="Remove: {@sentence}" on.click={await remove()}/>
+      <span class="beat-buttons">
+        <IconButton icon={icons.pencil} label="Edit: {@sentence}" on.click={@is_editing = true}/>
+        if not beat.kind.is_direction() {
+          <IconButton
+            icon={icons.square_arrow_right}
+            label="Move to another scene: {@sentence}"
+            on.click={on.leave(Leaving { scene_id: scene.id, id: beat.id, words: @sentence })}
+          />
+        }
+        <IconButton icon={icons.trash_2} label="Remove: {@sentence}" on.click={await remove()}/>
+      </span>
     }
     if @is_editing {
       <BeatEditor play={play} scene={scene} beat={beat} on.close={@is_editing = false}/>
