@@ -61,8 +61,9 @@ export mutation add(
 // The gap needn't be open. A move may have closed it while the note was being written, and the next
 // may open it again.
 fn topic_for(script: Script, scene: Scene, gap: GapKey) -> Topic {
-  beat = scene.beats.first_where(it => gap.is_about(it))
-    else fail calls.invalid("That moment has been changed or removed, so your note wasn't saved.")
+  beat = scene.beats.first_where(it => gap.is_about(it)) else fail calls.invalid(
+    "That moment has been changed or removed, or is in another scene, so your note wasn't saved."
+  )
   Topic { gap, words: script.describe(beat) }
 }
 

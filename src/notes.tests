@@ -200,3 +200,36 @@ test "a note doesn't pass to a new moment that's just like its own" with scenari
     expect tab.texts(css(".thread .badge")) == ["Moment changed or removed"]
   })
 }
+
+test "a note stays with its scene when its moment goes to another, and waits for it to come back"
+    with scenarios, test_tabs {
+  play(() => {
+    ann = sample_play("ann")
+    (bo, gap) = (ann.adviser("bo"), ann.gaps()[1])
+    bo.note_on(gap, "Who told Tom?")
+    written = bo.notes()
+    ann.transfer("The Slipway", 1, to: "The Reading")
+    expect bo.notes() == written
+    expect bo.note_on(gap, "Too late.") fails e and e.message.contains("is in another scene")
+
+    bo.note_on(bo.gaps()[2], "He still doesn't know.")
+    tab = bo.open_tab()
+    expect tab.texts(css(".gap .note p")) == ["He still doesn't know."]
+    tab.click("Notes")
+    expect tab.texts(css("main h2, .thread .badge, .note p")) == [
+      "Scene 4 · The Slipway",
+      "Moment moved",
+      "Who told Tom?",
+      "Scene 8 · The Reading",
+      "Open gap",
+      "He still doesn't know.",
+    ]
+
+    expect tab.count(css(".add-note")) == 1
+
+    ann.transfer("The Reading", 3, to: "The Slipway")
+    expect becomes_true(5s, () => tab.texts(css(".thread .badge")) == ["Open gap", "Moment moved"])
+    tab.click("Scenes")
+    expect tab.texts(css(".gap .note p")) == ["Who told Tom?"]
+  })
+}

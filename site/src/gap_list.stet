@@ -55,13 +55,16 @@ pub view GapList(play: OpenPlay, story: Story, found: [Gap], edit order: Order) 
 view GapCard(play: OpenPlay, story: Story, gap: Gap, on.note: Subject) {
   live words = play.script.describe(gap.beat)
 
+  // A note stays with its scene, even if its moment has gone to another.
+  live notes = play.notes.filter(it => it.scene_id == gap.scene_id and it.topic?.gap == gap.key())
+
   <li class="gap">
     <a class="where" href={outline.address(play.id, gap.scene_id)}>
       {outline.label(play.script, gap.scene_id)}
     </a>
     <h3>{@words}</h3>
     <p class="why">{gap_words.why(play.script, story, gap)}</p>
-    <NoteList play_id={play.id} shown={play.notes.filter(note => note.topic?.gap == gap.key())}/>
+    <NoteList play_id={play.id} shown={@notes}/>
     <NoteButton
       subject={Subject { scene_id: gap.scene_id, gap: gap.key(), words: @words }}
       on.choose={on.note(value)}

@@ -9,6 +9,7 @@ table Standing | label: Str                  | tone: Literal {
   open         | "Open gap"                  | "danger"
   closed       | "Gap closed"                | "success"
   cut          | "Scene cut"                 | "muted"
+  moved        | "Moment moved"              | "muted"
   gone         | "Moment changed or removed" | "muted"
 }
 
@@ -39,7 +40,8 @@ fn threads(play: OpenPlay, scene: Scene, found: [Gap]) -> List<Thread> {
 
 fn standing(script: Script, scene: Scene, open: [Gap], key: GapKey) -> Standing {
   if open.any(gap => gap.key() == key) { return :open }
-  if not scene.beats.any(beat => key.is_about(beat)) { return :gone }
+  home = script.scenes.first_where(it => it.beats.any(beat => key.is_about(beat))) else return :gone
+  if home.id != scene.id { return :moved }
   if script.cut.has(scene.id) { :cut } else { :closed }
 }
 
@@ -55,7 +57,7 @@ pub view SceneNotes(play: OpenPlay, scene: Scene, found: [Gap], only_written: Bo
           if thread.standing is some(now) { <span class="badge {now.tone}">{now.label}</span> }
         </div>
         <NoteList play_id={play.id} shown={thread.notes}/>
-        if thread.standing != :gone {
+        if thread.standing is not some(:moved | :gone) {
           <NoteButton subject={thread.subject} on.choose={@writing = value}/>
         }
       </div>
