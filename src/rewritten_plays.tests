@@ -35,6 +35,19 @@ fn Desk.rewrite(self, edit rng: random.Rng) {
   })
 }
 
+// Sends a moment to another scene that has everyone it names, if there is one.
+fn Desk.send_one_away(self, edit rng: random.Rng) {
+  scenes = @script().scenes
+  source = scenes[rng.below(8)]
+  moments = source.beats.filter(beat => not beat.kind.is_direction())
+  if moments.is_empty() { return }
+  beat = moments[rng.below(moments.size)]
+  needed = source.present.filter(who => beat.character == who or beat.named.has(who))
+  targets = scenes.filter(it => it.id != source.id and needed.all(who => it.present.has(who)))
+  if targets.is_empty() { return }
+  @client.send(Server.beats.transfer(@id, source.id, beat.id, targets[rng.below(targets.size)].id))
+}
+
 fn Desk.insert(self, edit rng: random.Rng, title: Str, details: BeatDetails) {
   scene = @scene(title)
   @client.send(Server.beats.add(@id, scene.id, details))
@@ -89,6 +102,7 @@ test "each screen agrees with a plain reading, however the sample is rewritten"
     ann = sample_play("ann")
     var rng = random.new(seed)
     for _ in 0..6 { ann.rewrite(edit rng) }
+    for _ in 0..seed % 4 { ann.send_one_away(edit rng) }
     for _ in 0..seed % 3 {
       ann.client.send(Server.scenes.set_cut(ann.id, ann.script().scenes[rng.below(8)].id, true))
     }

@@ -2,6 +2,8 @@
 import calls { ExportCall, Seen }
 import tasks
 import server/scenarios
+import ../share/details { BeatDetails }
+import ../share/script { BeatId, Script }
 import ./beats
 import ./desk { Desk, othello, sample_play }
 import ./main { play }
@@ -118,6 +120,40 @@ test "a moment only goes to a scene that has everyone it names" with scenarios {
     ann.tell("One", :aloud, by: none)
     ann.transfer("One", 3, to: "Empty")
     expect ann.beats_in("Empty") == ["“The plot” comes to light"]
+  })
+}
+
+type SampleScene = Int where 0 <= it < 8
+
+fn without_beat_ids(take script: Script) -> Script {
+  for edit scene in script.scenes {
+    for edit beat in scene.beats { beat.id = BeatId(0) }
+  }
+
+  Script { ..script, last_id: 0 }
+}
+
+// The gaps, the chart and the audience's table are worked out from the script alone.
+test "moving gives the play that typing it in again would" (
+  steps: [(SampleScene, u8, SampleScene); 8],
+) with scenarios {
+  play(() => {
+    (ann, bo) = (sample_play("ann"), sample_play("bo"))
+    for (source, place, target) in steps {
+      (hers, his) = (ann.script().scenes, bo.script().scenes)
+      if source == target or hers[source].beats.is_empty() { continue }
+      at = Int(place) % hers[source].beats.size
+      moved = ann.client.post_call(ann.transfer_call(hers[source].title, at, hers[target].title))
+
+      beat = his[source].beats[at]
+      typed = bo.client.post_call(Server.beats.add(bo.id, his[target].id, BeatDetails(beat)))
+      if typed.status() == 200 {
+        bo.client.send(Server.beats.remove(bo.id, his[source].id, Seen.of(beat)))
+      }
+
+      expect moved.status() == typed.status()
+      expect without_beat_ids(ann.script()) == without_beat_ids(bo.script())
+    }
   })
 }
 

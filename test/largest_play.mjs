@@ -89,6 +89,23 @@ async function writePlay(play_id) {
   return scenes;
 }
 
+// Takes the longest kind of moment from the end of the play to its start, and back.
+async function moveAMoment(play_id) {
+  const open = async () => (await call("plays/open", { play_id })).script;
+  const { scenes } = await open();
+  const [first, staged] = [scenes[0], scenes.at(-2)];
+  const moment = staged.beats.at(-1);
+  const away = { play_id, scene_id: staged.id, id: moment.id, to: first.id };
+  assert.match((await (await post("beats/transfer", away)).json()).message, /only room for 20 /);
+
+  await call("beats/remove", { play_id, scene_id: first.id, seen: first.beats.at(-1) });
+  const before = await open();
+  await call("beats/transfer", away);
+  assert.deepEqual((await open()).scenes[0].beats.at(-1), moment);
+  await call("beats/transfer", { ...away, scene_id: first.id, to: staged.id });
+  assert.deepEqual(await open(), before);
+}
+
 const gapCount = async () => (await call("plays/list", {}))[0].gap_count;
 
 try {
@@ -101,6 +118,7 @@ try {
   assert.equal(await gapCount(), 119 * 20);
   await call("scenes/move", { play_id, order: "story", id: scenes.at(-1), before: scenes[1] });
   assert.equal(await gapCount(), 20);
+  await moveAMoment(play_id);
 
   // Deleting a scene sends the whole of it back, and removing a character goes through every scene.
   const { script, notes } = await call("plays/open", { play_id });
