@@ -40,9 +40,11 @@ fn threads(play: OpenPlay, scene: Scene, found: [Gap]) -> List<Thread> {
 
 fn standing(script: Script, scene: Scene, open: [Gap], key: GapKey) -> Standing {
   if open.any(gap => gap.key() == key) { return :open }
-  home = script.scenes.first_where(it => it.beats.any(beat => key.is_about(beat))) else return :gone
-  if home.id != scene.id { return :moved }
-  if script.cut.has(scene.id) { :cut } else { :closed }
+  if scene.beats.any(beat => key.is_about(beat)) {
+    return if script.cut.has(scene.id) { :cut } else { :closed }
+  }
+
+  if script.scenes.any(it => it.beats.any(beat => key.is_about(beat))) { :moved } else { :gone }
 }
 
 pub view SceneNotes(play: OpenPlay, scene: Scene, found: [Gap], only_written: Bool = false) {
