@@ -8,6 +8,7 @@ import ../share/words
 import ./access
 import ./lookups
 import ./state { State }
+import ./validity
 import ./validity { keeps_the_rules }
 
 const max_moments = 20
@@ -114,6 +115,13 @@ export mutation transfer(
   id: BeatId,
   to: SceneId,
 ) {
+  // What's saved is the move that she asked for, in the play that she named.
+  claim if succeeds {
+    validity.script_of(old db, play_id) is some(was)
+      and validity.script_of(db, play_id) is some(now)
+      and is_transferred(was, now, scene_id, id, to)
+  }
+
   access.revise(
     edit db,
     user,
@@ -124,6 +132,17 @@ export mutation transfer(
 
 fn transfer_beat(edit script: Script, scene_id: SceneId, id: BeatId, to: SceneId) {
   claim if succeeds { keeps_the_rules(old script, script) }
+  claim if succeeds { is_transferred(old script, script, scene_id, id, to) }
+  claim if fails { identical(script, old script) }
+  claim if validity.has_its_own_ids(old script) {
+    succeeds == may_transfer(old script, scene_id, id, to)
+  }
+
+  // No moment is lost or made up. Each is in just one scene, since the script stays sound.
+  claim every beat: Beat {
+    (any scene in script.scenes { scene.beats.has(beat) })
+      == (any scene in old script.scenes { scene.beats.has(beat) })
+  }
 
   source = script.scenes[lookups.scene_index(script, scene_id)]
   beat = source.beats[lookups.beat_index(source, id)]
@@ -202,4 +221,44 @@ fn checked_names(scene: Scene, ids: [CharacterId]) -> List<CharacterId> {
   }
 
   scene.present.filter(id => ids.has(id))
+}
+
+// The moment has left one scene and comes last in another, and nothing else has changed.
+spec fn is_transferred(
+  was: Script,
+  now: Script,
+  scene_id: SceneId,
+  id: BeatId,
+  to: SceneId,
+) -> Bool {
+  now == Script { ..was, scenes: now.scenes }
+    and now.scenes.size == was.scenes.size
+    and any i, source in was.scenes {
+      any j, target in was.scenes {
+        any k, beat in source.beats {
+          i != j
+            and (source.id, beat.id, target.id) == (scene_id, id, to)
+            and now.scenes[i] == Scene { ..source, beats: now.scenes[i].beats }
+            and now.scenes[i].beats == source.beats[..k] + source.beats[k + 1..]
+            and now.scenes[j] == Scene { ..target, beats: now.scenes[j].beats }
+            and now.scenes[j].beats == target.beats + [beat]
+            and every other, scene in was.scenes {
+              other == i or other == j or now.scenes[other] == scene
+            }
+        }
+      }
+    }
+}
+
+spec fn may_transfer(script: Script, scene_id: SceneId, id: BeatId, to: SceneId) -> Bool {
+  to != scene_id and not script.cut.has(to) and any source in script.scenes {
+    source.id == scene_id and any beat in source.beats {
+      beat.id == id and beat.kind is :revealed | :acted_on and any target in script.scenes {
+        target.id == to
+          and target.beats.count(it => it.kind is :revealed | :acted_on) < 20
+          and every who in beat.named { target.present.has(who) }
+          and if beat.character is some(who) { target.present.has(who) }
+      }
+    }
+  }
 }
