@@ -1,6 +1,6 @@
 # Who Knows What Onstage
 
-A continuity checker for playwrights. List your scenes, who is in each, and the moments when a secret is revealed or acted on. Add entrances and exits, hide an eavesdropper, and make a reveal an aside or a whisper, to say who hears what. The app charts who knows what, and lists the gaps, where someone acts on what they haven't yet learned. Each scene has a place in the performance and another in story time, and the gaps change as you drag it. Invite a script adviser to leave notes on them, and to see where the audience is ahead.
+A continuity checker for playwrights. List your scenes, who is in each, and the moments when a secret is revealed or acted on. Add entrances and exits, hide an eavesdropper, and make a reveal an aside or a whisper, to say who hears what. The app charts who knows what, and lists the gaps, where someone acts on what they haven't yet learned. Each scene has a place in the performance and another in story time, and the gaps change as you drag it. To mend a gap, you can also move a moment to another scene. Invite a script adviser to leave notes on them, and to see where the audience is ahead.
 
     stet run --watch    # serves it at http://127.0.0.1:8081
     stet test           # runs the tests, which need Node 22.15 or later, and Chromium
@@ -18,7 +18,7 @@ A proof says nothing about a call that panics, and takes Stet's store on trust.
 - Only the playwright changes her script, and a play never changes hands.
 - Only she invites or removes an adviser, though they can leave. Nobody becomes one without an invitation to their address, which that uses up. Looking up someone's address, and which spellings are the same one, is only tested.
 - Only she and her advisers write notes, each in their own name. A note is never reworded or moved to another scene, and only goes if its author withdraws it or its scene is deleted.
-- The id of a character, a secret, a scene or a moment is never used again, and a moment never passes to another scene.
+- The id of a character, a secret, a scene or a moment is never used again. A moment only passes to another scene just as it was, and an entrance or an exit never does.
 
 These are true of a new server, and every mutation keeps them true:
 - Every play has a script, and every script, adviser and invitation has a play. A note's scene exists.
@@ -40,12 +40,14 @@ These proofs stop at ids and places. Turning those into names and sentences, and
 
 ### For moves, and changing the cast
 - A scene's move is saved as she sent it, and changes one of the two orders and nothing else in the script. It lands where it was sent, and the others stay in order. A move in the performance changes no gap.
-- The move of a moment, an entrance or an exit changes only the order of its scene's moments. It too lands where it was sent, and the others stay in order.
+- Dragging a moment, an entrance or an exit changes only the order of its scene's moments. It too lands where it was sent, and the others stay in order.
+- A moment's move to another scene is saved as she sent it. The moment leaves its scene and comes last in the other, just as it was, and nothing else in the script changes. No moment is lost or doubled, and a refused move changes nothing.
+- Once she's known to be the playwright, that move is accepted just when the moment is a reveal or an action that's still in its scene, and the other scene exists, isn't cut, has fewer than 20 moments, and has everyone whom the moment names.
 - Undo's place for a scene gives back exactly the old order, if the others haven't changed. If they have, and there's still a place with just the scenes that it used to follow ahead of it, it goes there. Where it goes otherwise is only tested.
 - Once she's known to be the playwright, adding a scene is refused only if the play is full, and moving, cutting or restoring one only if a scene that she names has gone. Cutting and restoring change nothing else.
 - Someone who is removed, or taken out of a scene, drops out of its entrances, exits, asides and whispers. An entrance or an exit that's left with nobody goes, and the scene's other moments stay as they were, in order.
 
-Except for a scene's move, these are about the function that changes the script. That the mutation gives it the request, and saves its answer, is only tested.
+Except for what's saved by a scene's move, or a moment's to another scene, these are about the function that changes the script. That the mutation gives it the request, and saves its answer, is only tested.
 
 ### For who may read
 - The permission to read a play's script and notes goes to its playwright and her advisers, and nobody else. The compiler checks that only the rules, and the function that shows an invitation's title, can read them without it. That function gives just the title and the playwright's name, and only for an address that's invited.
@@ -59,6 +61,7 @@ Each rule under "For every mutation" is also checked as a change is saved. Those
 
 ## What's only tested
 - What the screens draw, what a move is said to have done to the gaps, the order of one scene's gaps after the switch, and which gap a note shows under. The tests have answers that were worked out by hand. The board, the chart, the audience's table and a scene's screen are also compared with a plain model, on a dozen plays that are rewritten at random.
+- Which scenes a moment is offered, that the page sends the one that she picked, and that the play is then the one that typing the moment in again would give.
 - That a screen says the same of a move before it's saved as after.
 - That deleting a play or a scene is refused if it has been added to since she looked.
 - That the page sends the move that was dragged, and gives Undo the right orders, newest move first.
@@ -69,6 +72,7 @@ Each rule under "For every mutation" is also checked as a change is saved. Those
 
 ## Parts of Stet that it leaves
 - **MultiSelect**, for who is present, who enters or exits, and who an aside is to. Tick boxes show the whole cast, and who is left out matters as much as who is in.
+- **SearchableSelect** and **menus**, for the scene that a moment is moved to. She picks it by its place in the performance, which a plain select shows, and the form stays open to say why a move is refused.
 - **extra/panes**, for the scenes and the gaps. Their widths follow the window, and they stack on a small one.
 - **extra/undo**, which keeps versions of a document that the page owns. Here Undo sends the server a move that puts the scene back.
 
