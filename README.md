@@ -12,55 +12,57 @@ It needs no settings. Create an account with the code that the server prints in 
 NOTES.md has the rules. To read the code, start with share/script.stet, share/stage.stet, share/knowledge.stet and share/gaps.stet, which the server and the page both use. share/brief.stet has the brief's main rule, as the proofs use it. The server is in src/, where state.stet has what's saved and access.stet says who may do what. The page is in site/.
 
 ## What's proved
-A proof says nothing about a call that panics, and takes Stet's store on trust.
+The proofs are about what's saved and what's worked out from it. Turning that into names and sentences, and drawing it, is only tested. A proof says nothing about a call that panics, and takes Stet's store on trust.
 
-### For every mutation, including any that's added later
+### For every change, including any kind that's added later
 - Only the playwright changes her script, and a play never changes hands.
-- Only she invites or removes an adviser, though they can leave. Nobody becomes one without an invitation to their address, which that uses up. Looking up someone's address, and which spellings are the same one, is only tested.
-- Only she and her advisers write notes, each in their own name. A note is never reworded or moved to another scene, and only goes if its author withdraws it or its scene is deleted.
-- The id of a character, a secret, a scene or a moment is never used again. A moment only passes to another scene just as it was, and an entrance or an exit never does.
-
-These are true of a new server, and every mutation keeps them true:
+- Only she invites or removes an adviser, though they can leave. Nobody becomes one without an invitation to their address, and it works once. Looking up someone's address, and which spellings are the same one, is only tested.
+- Only she and her advisers write notes, and each note is saved as its writer's. That the right name is shown on it is only tested.
+- A note is never reworded or moved to another scene. It only goes if its author withdraws it, or its scene or play is deleted.
+- No two characters, secrets, scenes or moments of a script share an id, and no id is used again.
+- A moment only passes to another scene just as it was, and an entrance or an exit never does.
 - Every play has a script, and every script, adviser and invitation has a play. A note's scene exists.
-- Each scene has one place in each order. No two moments of a script have the same id, and nor do two scenes, characters or secrets.
-- A script only mentions its own characters, secrets and scenes, and whoever acts or tells in a scene is present. So is whoever its entrances, exits, asides and whispers name.
+- Each scene has one place in the performance and one in story time.
+- A script only mentions its own characters, secrets and scenes. Whoever acts or tells in a scene is present in it, and so is whoever its entrances, exits, asides and whispers name.
 
-### For the answers, given any script that has each scene once in each order
-- Both orders are read from the script as it's saved, without exactly the scenes that are cut.
-- Someone in a scene is onstage unless their first entrance or exit is an entrance that's still to come, or their latest is an exit. They hear a reveal just when they're onstage, and it's aloud, or they tell it, or it's addressed to them.
-- A character knows a secret just when they hold it from the start, or heard it earlier in story time. The audience knows it just when it was revealed aloud or aside earlier in the performance, and so never from a whisper.
-- The characters who are said to hear or miss a reveal are just those who do, and a moment is warned of just when whoever acts or tells is offstage. Gathering those warnings on a scene's tile is only tested.
-- Every gap is found, once, in the order of story time, and there are no false alarms. The switch puts the same gaps in the order of their scenes in the performance.
-- A gap's reason is true: when the character does learn the secret, if ever, the last earlier reveal that they missed, and why. Being offstage comes first.
-- The audience's table has every scene and secret where the audience is ahead at any point, with just those who are in the dark, which of them learn it there, and the scene where it found out. That no row is repeated is only tested.
-- Each mark of the chart, including "Overhears it" and "Misses it", and who knows what as a scene opens, follow those same rules. So do a scene's number, and whether it's a flashback. "Is ahead" is there just when the audience knows as the scene opens, and is ahead of someone in it.
-- In a scene with no entrances, exits, asides or whispers, everyone present and the audience hear every reveal, nobody is offstage or hidden, and the audience is ahead just when it is as the scene opens. Those were the rules before there were any. That an old play's scenes are read as such is only tested.
+### For who knows what
+- The answers follow the two saved orders, and leave out just the scenes that are cut. So do a scene's number, and whether it's a flashback.
+- Someone in a scene is onstage unless they have yet to make their entrance, or have left. They hear a reveal just when they're onstage, and it's aloud, or they tell it, or it's addressed to them.
+- A character knows a secret just when they hold it from the start, or heard it earlier in story time.
+- The audience knows a secret just when it was revealed aloud or aside earlier in the performance, and so never from a whisper.
+- Each reveal lists just the characters who hear it and miss it. Which of those lists has the audience is only tested.
+- A moment is marked "Offstage" just when whoever acts or tells isn't onstage. The warning on a scene's tile is only tested.
+- Every gap is listed, once, and there are no false alarms. They go by their scenes, in story time or the performance as she chooses. The list's order within one scene is only tested.
+- A gap's reason is true. That covers when the character does learn the secret, if ever, the last earlier reveal that they missed, and why they missed it.
+- The audience's table has every scene and secret where the audience is ahead. Each row has just those who are in the dark, which of them learn it there, and the scene where the audience found out. That no row is repeated is only tested.
+- Each mark of the chart follows these rules, and so does the table of who knows what as a scene opens. There, "Is ahead" means that the audience already knows, and someone in the scene doesn't.
+- In a scene with no entrances, exits, asides or whispers, everyone present and the audience hear every reveal, as they did before the app had those. That an old play's scenes are read as such is only tested.
 
-These proofs stop at ids and places. Turning those into names and sentences, and drawing them, is only tested.
+### For moving scenes, and moving a moment to another scene
+- A scene's move is saved as she sent it. The scene lands where she put it, the others stay in order, and nothing else in the script changes. A move in the performance changes no gap.
+- A moment's move is saved as she sent it. The moment leaves its scene and comes last in the other, just as it was, and nothing else in the script changes. No moment is lost or doubled, and a refused move changes nothing.
 
-### For moves, and changing the cast
-- A scene's move is saved as she sent it, and changes one of the two orders and nothing else in the script. It lands where it was sent, and the others stay in order. A move in the performance changes no gap.
-- Dragging a moment, an entrance or an exit changes only the order of its scene's moments. It too lands where it was sent, and the others stay in order.
-- A moment's move to another scene is saved as she sent it. The moment leaves its scene and comes last in the other, just as it was, and nothing else in the script changes. No moment is lost or doubled, and a refused move changes nothing.
-- Once she's known to be the playwright, that move is accepted just when the moment is a reveal or an action that's still in its scene, and the other scene exists, isn't cut, has fewer than 20 moments, and has everyone whom the moment names.
-- Undo's place for a scene gives back exactly the old order, if the others haven't changed. If they have, and there's still a place with just the scenes that it used to follow ahead of it, it goes there. Where it goes otherwise is only tested.
-- Once she's known to be the playwright, adding a scene is refused only if the play is full, and moving, cutting or restoring one only if a scene that she names has gone. Cutting and restoring change nothing else.
+### For the script's other edits
+These are proved of the code that edits a script. That it's given what she asked for, and that its result is saved, is only tested.
+- She can move a reveal or an action just when it's still in its scene, and the other scene exists, isn't cut, has fewer than 20 moments, and has everyone whom the moment names.
+- Adding a scene is refused only if the play is full. Moving, cutting or restoring one is refused only if a scene that she names has gone.
+- Cutting or restoring a scene changes nothing else. That it comes back to its old places isn't proved if other scenes are moved meanwhile, and REVIEWS.md has a case where it doesn't.
+- Dragging a moment, an entrance or an exit changes only the order within its scene. It lands where it was sent, and the others stay in order.
+- Undo gives back exactly the old order, if the other scenes haven't changed. If they have, the scene goes back after just those that it used to follow. Where it goes if there's no such place is only tested.
 - Someone who is removed, or taken out of a scene, drops out of its entrances, exits, asides and whispers. An entrance or an exit that's left with nobody goes, and the scene's other moments stay as they were, in order.
 
-Except for what's saved by a scene's move, or a moment's to another scene, these are about the function that changes the script. That the mutation gives it the request, and saves its answer, is only tested.
-
 ### For who may read
-- The permission to read a play's script and notes goes to its playwright and her advisers, and nobody else. The compiler checks that only the rules, and the function that shows an invitation's title, can read them without it. That function gives just the title and the playwright's name, and only for an address that's invited.
-- Someone outside a play's company who opens it, or asks who advises on it, is told just what they would be if there were no plays. It isn't in their list, and its script makes no difference to those two replies about any other play.
-- Those two replies give an adviser nobody's address, and don't depend on who has been invited.
+- Permission to read a play's script and notes goes only to its playwright and her advisers, and the compiler checks that no query gets round it. Someone who is invited is given just its title and her name.
+- Anyone else who opens a play, or asks who advises on it, is told just what they would be if it didn't exist. It isn't in their list, and asking those things of another play tells them nothing of its script.
+- An adviser who opens a play, or asks who advises on it, can't tell who has been invited. Only the playwright is sent the advisers' addresses with that list. That no address gets out some other way, such as in place of a name, isn't proved.
 
-That leaves out whose address the list of one's own invitations asks about, the replies to mutations, and how long a reply takes.
+The proofs don't cover whether the invitations that someone is shown are their own, what the reply to a change gives away, or how long a reply takes.
 
 ## What's checked at run time
-Each rule under "For every mutation" is also checked as a change is saved. Those that are true of a new server are checked on all the rows when a new release starts, since no proof covers what an earlier one saved. That only staff can set someone else's name is checked on every change, and isn't proved.
+Each rule under "For every change" is also checked as a change is saved. The last three, and that no id is shared, are checked on all the rows when a new release starts, since no proof covers what an earlier one saved. That only staff can set someone else's name is checked on every change, and isn't proved.
 
 ## What's only tested
-- What the screens draw, what a move is said to have done to the gaps, the order of one scene's gaps after the switch, and which gap a note shows under. The tests have answers that were worked out by hand. The board, the chart, the audience's table and a scene's screen are also compared with a plain model, on a dozen plays that are rewritten at random.
+- What the screens draw, what a move is said to have done to the gaps, and which gap a note shows under. The tests have answers that were worked out by hand. The board, the chart, the audience's table and a scene's screen are also compared with a plain model, on a dozen plays that are rewritten at random.
 - Which scenes a moment is offered, that the page sends the one that she picked, and that the play is then the one that typing the moment in again would give.
 - That a screen says the same of a move before it's saved as after.
 - That deleting a play or a scene is refused if it has been added to since she looked.
