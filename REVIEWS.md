@@ -31,3 +31,30 @@ I saw each of these. NOTES.md allows all but the last, on which it's silent.
 - **Escape throws away a half-written note,** without asking.
 - **An adviser can join under the playwright's name,** and their notes are then signed just as hers are.
 - **The chart cuts long names short.** On a phone, Antipholus of Syracuse and Antipholus of Ephesus are both "Antipholus …".
+
+## 2027-01-09, of 89dc28a
+This looked where the review above didn't, and found two more bugs. Both are small, and neither loses saved work or shows it to the wrong person. The code hasn't changed, so the two above are still open.
+
+### What I tried
+- **Accounts.** Joining, resetting and changing a password, a staff invitation, a disabled adviser, and odd addresses. A session that ends with a form open keeps the typing for its owner, and doesn't give it to the next person who signs in.
+- **The page, in Chromium.** The audience's search and filters, the chart and a scene's table with 40 characters and 40 secrets, dragging by touch and by the keys, Undo from another play, a cast typed quickly on a slow line, and notes that hold markup or control characters. Widths from 320 to 1,920 pixels, with long names and titles.
+- **The store.** Ten kills during 2,400 saves lost and doubled nothing. With its files cut short, changed or missing, the server either refused to start or had the whole play. A second server on the same folder is refused. A note that was sent during an outage stayed in its form, and was saved once.
+- **Not tried:** `stet deploy docker` and out/backup, which need tools that this machine hasn't got. `stet release --verify` passed without verifying, for the same reason.
+
+### Bugs, worst first
+**1. One extra space gets round the rule against repeated secrets and names, and the two then look the same.**
+- **Input:** In the sample play, add the secret "The boatyard is mortgaged", with two spaces after "is". In The Wake, add a moment that reveals it aloud, picking the last secret in the list.
+- **Right answer:** The secret is refused with "The play already has that secret." NOTES.md says that no two secrets have the same words, and no two characters the same name.
+- **What it did:** It added the secret, and draws it with one space, so nothing tells the two apart. The Wake says that Tom hears "The boatyard is mortgaged", while his later gap on those very words says "Tom never learns it." A second "Mr Pryce" is accepted too, with two spaces or a no-break space, and so is "Tom is Walter’s son" with a curly apostrophe.
+
+**2. An adviser can't read a character's description past its first line.**
+- **Input:** Add a character, and under "Who they are" put "The vicar of the parish, who christened Tom and has kept the register locked up ever since". As an adviser, open Cast & secrets.
+- **Right answer:** The whole description can be read. It may have 300 characters, and NOTES.md says that an adviser sees all of the play.
+- **What it did:** It's cut off with "…" after about 80 characters, even in a window 1,920 pixels wide, and after about 50 on a phone. There's no tooltip, no other screen shows it, and only the playwright can open its form. "Held from the start by" is cut off in the same way, though the chart shows those people.
+
+### For the owner to decide
+I saw each of these. NOTES.md allows the first two, and is silent on the others.
+- **A character can learn a secret from herself.** Cut The Linen Room, so that nobody tells Nora about Tom. Her gap in The Slipway says that she "only learns it later", in The Reading, where she's the one who tells it. Dragging The Slipway after that "closes 1 gap". The telling is still listed as a gap.
+- **Nobody can take down a removed adviser's note.** Its author has lost the play, and the playwright isn't allowed to, short of deleting its scene.
+- **A stranger can bury someone's plays under invitations.** One account sent 50, with titles of its choosing, which put her first play four screens down. Each has to be declined by itself, and can be sent again at once.
+- **On a phone, a play's screens don't show its title.** Someone who keeps two drafts can't see which she's changing, except by the browser's tab.
