@@ -92,3 +92,98 @@ test "an edit doesn't overwrite one from another device unless she says so"
     expect ann.titles_in(:story)[0] == "Daybreak"
   })
 }
+
+// ## Cutting and restoring
+// These go by what she can see, which is the order of the scenes that are in the play.
+
+// Picks one of however many there are.
+type Pick = Int where 0 <= it < 12
+
+fn picked(ids: [SceneId], pick: Pick) -> SceneId? { ids.get(pick % max(ids.size, 1)) }
+
+fn five_scenes() -> Script {
+  var script = Script { title: "Five" }
+  for _ in 0..5 {
+    _ = add_scene(edit script, SceneDetails { title: "A scene" })
+  }
+
+  script.story = [2, 0, 4, 1, 3].map(place => script.performance[place])
+  script
+}
+
+fn drag(edit script: Script, order: Order, from: Pick, to: Pick) {
+  shown = script.playing_in(order)
+  id = picked(shown, from) else return
+  move_scene(edit script, order, id, shown.get(to % (shown.size + 1)))
+}
+
+// How many of the scenes in `was` are on the other side of `id` in `now`.
+fn crossings(was: [SceneId], now: [SceneId], id: SceneId) -> Int {
+  (then, here) = (was.find(id) else never, now.find(id) else never)
+  was[..then].count(other => now[here..].has(other))
+    + was[then + 1..].count(other => now[..here].has(other))
+}
+
+type Rewrite = drag(Order, Pick, Pick) | cut(Pick) | restore(Pick) | delete(Pick) | add
+
+test "a restored scene has the others on their old sides of it, or as many as any place would" (
+  steps: [Rewrite; 40],
+) {
+  var script = five_scenes(), when_cut = Map<SceneId, Script>()
+  for step in steps {
+    was = copy script
+    match step {
+      :drag(order, from, to) => drag(edit script, order, from, to)
+      :add => _ = add_scene(edit script, SceneDetails { title: "A new scene" })
+      :delete(pick) => delete_scene(edit script, picked(was.cut, pick) else continue)
+      :cut(pick) => {
+        id = picked(was.story, pick) else continue
+        if not was.cut.has(id) { when_cut[id] = was }  // Another device may cut it again.
+        cut_or_restore(edit script, id, true)
+      }
+      :restore(pick) => {
+        id = picked(was.cut, pick) else continue
+        cut_or_restore(edit script, id, false)
+        for order in Order.all {
+          then = (when_cut.get(id) else never).playing_in(order)
+          (others, now) = (was.playing_in(order), script.playing_in(order))
+          expect now.filter(other => other != id) == others
+          for place in 0..=others.size {
+            elsewhere = others[..place] + [id] + others[place..]
+            expect crossings(then, now, id) <= crossings(then, elsewhere, id)
+          }
+        }
+      }
+    }
+  }
+}
+
+// A detour is some drags, and then as many as it takes to put the scenes back.
+type Trial = cut_or_restore(Pick) | detour(Order, [(Pick, Pick); 3])
+
+test "cutting and restoring leave both orders as they were, however the others were put back" (
+  steps: [Trial; 30],
+) {
+  whole = five_scenes()
+  var script = copy whole
+  for step in steps {
+    match step {
+      :cut_or_restore(pick) => {
+        id = picked(whole.story, pick) else never
+        cut_or_restore(edit script, id, not script.cut.has(id))
+      }
+      :detour(order, drags) => {
+        was = script.playing_in(order)
+        for (from, to) in drags { drag(edit script, order, from, to) }
+        for place, id in was {
+          intruder = script.playing_in(order)[place]
+          if intruder != id { move_scene(edit script, order, id, intruder) }
+        }
+      }
+    }
+
+    for order in Order.all {
+      expect script.playing_in(order) == whole.ids_in(order).filter(id => not script.cut.has(id))
+    }
+  }
+}
