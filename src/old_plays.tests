@@ -1,5 +1,5 @@
-// Opens a store that was written before there were entrances, exits, asides and whispers. In it,
-// the admin has started the sample play and left two notes. Never write these files again.
+// Opens stores that earlier releases wrote. In each, the admin has started the sample play. Never
+// write these files again.
 import test_tabs { css }
 import server/scenarios { anonymous, checkpoint, TestClient }
 import ./account { mailed_code, signed_in }
@@ -9,6 +9,7 @@ import ./plays
 import ./reset
 import ./sample
 
+// This is from before there were entrances, exits, asides and whispers. It has two notes.
 const head: [u8] = embed "old_store/state.0"
 const log: [u8] = embed "old_store/state.1"
 const end: [u8] = embed "old_store/state.end"
@@ -39,5 +40,33 @@ test "an old play opens as the sample does, with its notes" with scenarios, test
 
     tab.visit("/plays/{admin.id}/audience")
     expect tab.count(css("tbody b")) == 18
+  })
+}
+
+// This is from before a cut scene kept the orders that it left, and before look-alike names were
+// refused. The Linen Room is cut, and has a note.
+const second_head: [u8] = embed "old_store_2/state.0"
+const second_log: [u8] = embed "old_store_2/state.1"
+const second_end: [u8] = embed "old_store_2/state.end"
+
+fn play_on_second_store(scene: fn(Desk)) {
+  files: [(Str, [u8])] = [
+    ("data/state.0", second_head),
+    ("data/state.1", second_log),
+    ("data/state.end", second_end),
+  ]
+  play_with(files, () => {
+    client = returning_admin()
+    scene(Desk { client, id: client.send(Server.plays.list())[0].id })
+  })
+}
+
+test "a scene that was cut in an old play comes back to its places, with its note"
+    with scenarios, test_tabs {
+  play_on_second_store(admin => {
+    tab = admin.open_scene("The Linen Room")
+    tab.click("Restore The Linen Room")
+    expect tab.is_visible("Scene 5 · 6th in story time · Tuesday night")
+    expect tab.is_visible("Please keep the mug.")
   })
 }
