@@ -1,10 +1,7 @@
 # Notes
 
 ## Open questions
-The ticket on moving a moment is silent on these. Each says what the app does today.
-
-- **What if whoever acts or tells, or someone who it's addressed to, isn't in the scene that she picks?** The move is refused, and the message names them. The ticket lets her pick any scene, and has neither the moment nor the scene's characters change, which would break rule 11.
-- **Do the notes on a gap go with its moment?** No, by rule 12. They stay in their scene, marked "Moment moved", and aren't shown under the gap while it's in another. They're under it again if she moves it back.
+None.
 
 ## Rules that must always hold
 
@@ -40,11 +37,15 @@ The ticket on moving a moment is silent on these. Each says what the app does to
 
 ### Plays
 16. Every play has a script, and nothing outlives its play: no script, note, adviser or invitation.
-17. A play that was saved before there were entrances, exits, asides and whispers opens with the same gaps, reasons, chart and audience's table.
+17. A play that was saved before there were entrances, exits, asides and whispers opens with the same gaps, reasons, chart and audience's table. Any play that's already saved opens as it was, with its cut scenes and notes.
 
 ### Moving a moment to another scene
 18. A moment is never lost or doubled. It ends up in exactly one scene, just as it was, and a refused move changes nothing. An entrance or an exit never leaves its scene.
 19. After a move, the gaps, the chart and the audience's table are just what they'd be if she had written the moment there in the first place.
+
+### Cutting and restoring
+20. A restored scene comes after every scene that it followed when it was cut, and before every one that it preceded, in both orders. Where no place allows that, README.md has the rule. The other scenes stay in order.
+21. Cutting and restoring scenes leaves both orders as they were, if the other scenes are back in their old order, however they got there.
 
 ## Other rules that a user would notice
 
@@ -66,8 +67,9 @@ The ticket on moving a moment is silent on these. Each says what the app does to
 ### Moving a moment to another scene
 - Each reveal and each moment of acting has "Move to another scene". It lists the other scenes by number and title, in the order of the performance. A cut scene isn't offered, but a moment can be moved out of one.
 - The moment comes last in its new scene, and neither scene's characters change.
+- Its notes stay in their scene, marked "Moment moved". They're under its gap again if she moves it back.
 - She stays on her screen. A message names the scene, and says what that did to the gaps. A moment that's a gap both before and after is neither closed nor opened. There's no Undo.
-- It's refused in words if that scene has 20 moments, or has been cut or deleted, or if the moment is no longer where she saw it. A moment that has only been edited since is moved as it now is.
+- It's refused in words if that scene lacks someone whom the moment names, has 20 moments, or has been cut or deleted, or if the moment is no longer where she saw it. A moment that has only been edited since is moved as it now is.
 
 ### Gaps and the audience
 - "Earliest first" is by story time. A switch on the list orders it by the performance.
@@ -80,7 +82,8 @@ The ticket on moving a moment is silent on these. Each says what the app does to
 - A new scene comes last in both orders, and a new moment last in its scene.
 - A tab offers Undo for its newest move of a scene, for ten seconds. Once that's undone, it offers the one before.
 - Undo puts a scene back where it was among the others, cut ones too. If another tab or device has changed them since, it takes the first place that leaves the fewest of them on the wrong side of it. So if two of them each undo a move, the older first, those scenes can end up out of their old order.
-- A scene that's cut has no number, and counts for nothing in the gaps and the chart. It keeps its notes, and goes back to its old places if it's restored.
+- A scene that's cut has no number, and counts for nothing in the gaps and the chart. It keeps its notes. Cutting it again, as from a second device, changes nothing.
+- A scene that was cut under a release that didn't keep its orders counts as cut from the places that it had at the upgrade.
 - Only a cut scene can be deleted. Its notes go with it, so that's refused if one has come since the playwright last looked.
 - Deleting a play is refused if it has been renamed or added to since the playwright last looked, or if its notes have changed. Rewording or moving what's in it doesn't count.
 - A secret can't be removed while a moment uses it, nor a character while they act or tell, even in a cut scene. Nor can a character be taken out of a scene where they act or tell.

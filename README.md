@@ -11,6 +11,9 @@ It needs no settings. Create an account with the code that the server prints in 
 
 NOTES.md has the rules. To read the code, start with share/script.stet, share/stage.stet, share/knowledge.stet and share/gaps.stet, which the server and the page both use. share/brief.stet has the brief's main rule, as the proofs use it. The server is in src/, where state.stet has what's saved and access.stet says who may do what. The page is in site/.
 
+## Restoring a cut scene
+In each order, a restored scene comes after every scene that it followed when it was cut, and before every one that it preceded. **Where no place allows that, it takes one that leaves the fewest of those scenes on the wrong side of it.** A scene that's been added since may be on either side. Between places that are equally good, it keeps to its old side of the other scenes that are or were cut, and then moves as little as it can.
+
 ## What's proved
 The proofs are about what's saved and what's worked out from it. Turning that into names and sentences, and drawing it, is only tested. A proof says nothing about a call that panics, and takes Stet's store on trust.
 
@@ -86,7 +89,7 @@ Stet's pages are experimental.
 
 **Anyone who can reach the site can join, and one account can store about 250 MB.** That's 50 plays of 5 MB each, at every limit, and the server keeps them all in memory as well as on disk. Each play of someone else's that they advise on can take another 1.5 MB of their notes. Nothing limits how many accounts there are, or how fast they write, and each change writes its whole script to disk again. To have staff invite everyone instead, set `anyone_may_join` to false in share/joining.stet before you build.
 
-Take a backup before you upgrade from a release that has no entrances or asides. Its plays open as they are, but it won't start again on data that uses them.
+Take a backup before you upgrade. An earlier release's plays open as they are, but it may not start again on data that this one has written.
 
 For a hosting service, run `stet release --verify --target x86_64-linux-gnu` and then `stet deploy docker`, which adds a Dockerfile and out/backup. Ship everything in out/, and give it these settings. `stet doc DEPLOY BACKUPS` has the rest.
 - HOST=0.0.0.0 serves other machines, and PORT is 8080 by default. HOSTS lists the names that people call it by, separated by commas, such as notes.example.com or a router's nas.lan or nas.fritz.box. The server refuses any other, apart from an address or a local name such as localhost.

@@ -1,4 +1,5 @@
 // A script, as the server saves it and the page draws it.
+import bytes { Bytes, InStore }
 import json { Json }
 import ./words
 
@@ -67,9 +68,55 @@ pub table Order | label: Str {
   story         | "Story time"
 }
 
+// The two orders as they were when a scene was cut. Those that were `already_cut` are where they'd
+// have been restored to. It may name scenes that have been deleted since.
+pub data Cutting {
+  key id: SceneId,
+  performance: List<SceneId>,
+  story: List<SceneId>,
+  already_cut: List<SceneId>,
+}
+
+pub fn Cutting.ids_in(self, order: Order) -> [SceneId] {
+  if order is :story { @story } else { @performance }
+}
+
 // The order of `scenes` means nothing. Each has one place in `performance` and one in `story`.
-// A scene that's `cut` keeps those places, and its notes, but counts for nothing.
+// A scene that's `cut` stays in those, and keeps its notes, but counts for nothing. Each of them
+// has one of the `cuttings`, which are oldest first.
 pub data Script {
+  title: Title,
+  characters: List<Character> = [],
+  secrets: List<Secret> = [],
+  scenes: List<Scene> = [],
+  performance: List<SceneId> = [],
+  story: List<SceneId> = [],
+  cut: List<SceneId> = [],
+  cuttings: List<Cutting> = [],
+  last_id: Int = 0,
+}
+
+// Whoever may open a play is sent the whole of its script, so put nothing in it that's only for
+// the playwright.
+pub Script is Json
+
+pub Script is Bytes<InStore> {
+  version = 2
+
+  // The orders that it was saved with are all that's known of where its cut scenes stood.
+  fn upgrade(take old: ScriptV1) -> Script {
+    ScriptV1 { title, characters, secrets, scenes, performance, story, cut, last_id } = take old
+    cuttings = List.filled_by(
+      cut.size,
+      i => Cutting { id: cut[i], performance, story, already_cut: cut[..i] },
+    )
+
+    Script { title, characters, secrets, scenes, performance, story, cut, cuttings, last_id }
+  }
+}
+
+// A script as it was saved before there were cuttings.
+data ScriptV1 {
   title: Title,
   characters: List<Character> = [],
   secrets: List<Secret> = [],
@@ -80,9 +127,7 @@ pub data Script {
   last_id: Int = 0,
 }
 
-// Whoever may open a play is sent the whole of its script, so put nothing in it that's only for
-// the playwright.
-pub Script is Json
+pub ScriptV1 is Bytes<InStore>
 
 pub fn Script.new_id(edit self) -> Int {
   @last_id += 1

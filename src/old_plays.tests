@@ -63,7 +63,12 @@ fn play_on_second_store(scene: fn(Desk)) {
 
 test "a scene that was cut in an old play comes back to its places, with its note"
     with scenarios, test_tabs {
+  is_dragged = each(false, true)
   play_on_second_store(admin => {
+    if is_dragged {
+      for next in ["The Reading", "Ashes"] { admin.move(:story, "The Slipway", before: next) }
+    }
+
     tab = admin.open_scene("The Linen Room")
     tab.click("Restore The Linen Room")
     expect tab.is_visible("Scene 5 · 6th in story time · Tuesday night")

@@ -3,7 +3,7 @@ import test_tabs
 import server/scenarios { kill, start }
 import ../share/script { Order }
 import ./board { drag }
-import ./desk { sample_play }
+import ./desk { empty_play, sample_play }
 import ./main { play }
 import ./sample
 
@@ -54,6 +54,39 @@ test "a restored scene doesn't follow a neighbor that has gone, or mind a new sc
     ann.move(:story, moved, before: next)
     ann.set_cut("The Linen Room", false)
     expect ann.titles_in(:story).join(", ").contains("{follows}, The Linen Room, Ashes")
+  })
+}
+
+test "two cut scenes come back on the same side of a scene that was added between the cuts"
+    with scenarios {
+  titles = each(["The Linen Room", "The Slipway"], ["The Slipway", "The Linen Room"])
+  play(() => {
+    ann = sample_play("ann")
+    ann.set_cut("The Linen Room", true)
+    ann.add_scene("Coda")
+    ann.move(:story, "Coda", before: "The Slipway")
+    ann.set_cut("The Slipway", true)
+    for next in ["The Reading", "Ashes"] { ann.move(:story, "Coda", before: next) }
+    for title in titles { ann.set_cut(title, false) }
+    expect ann.titles_in(:story)[4..8] == ["Coda", "The Slipway", "The Linen Room", "Ashes"]
+  })
+}
+
+test "an older cut scene doesn't come back where it would turn two newer scenes round"
+    with scenarios {
+  play(() => {
+    ann = empty_play("ann")
+    for title in ["Dawn", "Old"] { ann.add_scene(title) }
+    ann.set_cut("Old", true)
+    for title in ["Noon", "Dusk"] { ann.add_scene(title) }
+    ann.set_cut("Noon", true)
+    ann.move(:story, "Dusk", before: "Dawn")
+    ann.move(:story, "Dawn", before: "Dusk")
+    for (title, is_cut) in [("Old", false), ("Dusk", true), ("Noon", false), ("Dusk", false)] {
+      ann.set_cut(title, is_cut)
+    }
+
+    expect ann.titles_in(:story) == ["Dawn", "Old", "Noon", "Dusk"]
   })
 }
 

@@ -5,6 +5,7 @@ import ../share/details { SceneDetails }
 import ../share/moves
 import ../share/script { Order, Scene, SceneId, Script }
 import ./access
+import ./cuts
 import ./lookups
 import ./recasting
 import ./state { State }
@@ -113,18 +114,30 @@ export mutation set_cut(user: User, edit db: State, play_id: Text, id: SceneId, 
 fn cut_or_restore(edit script: Script, id: SceneId, is_cut: Bool) {
   claim if succeeds { keeps_the_rules(old script, script) }
 
-  // Nothing else changes, so a scene that's restored has its old places.
   claim succeeds == has_scene(old script, id)
-  claim script == Script { ..old script, cut: script.cut }
   claim if succeeds {
     every other: SceneId {
       script.cut.has(other) == if other == id { is_cut } else { (old script.cut).has(other) }
     }
   }
 
+  // Nothing else changes but the places of a scene that's restored.
+  spec was = old script
+  claim script == Script {
+    ..was,
+    cut: script.cut,
+    cuttings: script.cuttings,
+    performance: script.performance,
+    story: script.story,
+  }
+
+  claim every order: Order {
+    script.ids_in(order).filter(it => it != id) == was.ids_in(order).filter(it => it != id)
+      and if is_cut { script.ids_in(order) == was.ids_in(order) }
+  }
+
   _ = lookups.scene_index(script, id)
-  script.cut.retain(other => other != id)
-  if is_cut { script.cut.push(id) }
+  if is_cut { cuts.cut(edit script, id) } else { cuts.restore(edit script, id) }
 }
 
 // All that goes when a scene is deleted, so that she can't delete a note that she hasn't been
@@ -156,6 +169,7 @@ fn delete_scene(edit script: Script, id: SceneId) {
   script.performance.retain(other => other != id)
   script.story.retain(other => other != id)
   script.cut.retain(other => other != id)
+  script.cuttings.retain(other => other.id != id)
   prove if (old script).places_each_scene_once() { script.places_each_scene_once() }
 }
 

@@ -158,32 +158,43 @@ test "a restored scene has the others on their old sides of it, or as many as an
   }
 }
 
-// A detour is some drags, and then as many as it takes to put the scenes back.
-type Trial = cut_or_restore(Pick) | detour(Order, [(Pick, Pick); 3])
+// Some drags, and then as many as it takes to put the scenes back.
+fn detour(edit script: Script, order: Order, drags: [(Pick, Pick)]) {
+  was = script.playing_in(order)
+  for (from, to) in drags { drag(edit script, order, from, to) }
+  for place, id in was {
+    intruder = script.playing_in(order)[place]
+    if intruder != id { move_scene(edit script, order, id, intruder) }
+  }
+}
 
+type Trial = cut(Pick) | restore(Pick) | detour(Order, [(Pick, Pick); 3]) | insert(Order, Pick)
+
+// A scene that's inserted is added, and dragged to its place at once.
 test "cutting and restoring leave both orders as they were, however the others were put back" (
-  steps: [Trial; 30],
+  steps: [Trial; 40],
 ) {
-  whole = five_scenes()
-  var script = copy whole
+  var script = five_scenes(), seen_in_order = Set<(Order, SceneId, SceneId)>()
   for step in steps {
-    match step {
-      :cut_or_restore(pick) => {
-        id = picked(whole.story, pick) else never
-        cut_or_restore(edit script, id, not script.cut.has(id))
-      }
-      :detour(order, drags) => {
-        was = script.playing_in(order)
-        for (from, to) in drags { drag(edit script, order, from, to) }
-        for place, id in was {
-          intruder = script.playing_in(order)[place]
-          if intruder != id { move_scene(edit script, order, id, intruder) }
+    for order in Order.all {
+      shown = script.playing_in(order)
+      for place, later in shown {
+        for earlier in shown[..place] {
+          expect not seen_in_order.has((order, later, earlier))
+          seen_in_order.add((order, earlier, later))
         }
       }
     }
 
-    for order in Order.all {
-      expect script.playing_in(order) == whole.ids_in(order).filter(id => not script.cut.has(id))
+    match step {
+      :cut(pick) => cut_or_restore(edit script, picked(script.story, pick) else never, true)
+      :restore(pick) => cut_or_restore(edit script, picked(script.cut, pick) else continue, false)
+      :detour(order, drags) => detour(edit script, order, drags)
+      :insert(order, pick) => {
+        next = picked(script.playing_in(order), pick)
+        id = add_scene(edit script, SceneDetails { title: "A new scene" })
+        move_scene(edit script, order, id, next)
+      }
     }
   }
 }
