@@ -1,8 +1,11 @@
 // What a message says that a change did to the gaps, when the play isn't as her screen showed it.
 import calls { Edit }
+import random
 import test_tabs { becomes_true, BrowserTab, css }
 import server/scenarios
 import ../share/details { SecretDetails }
+import ../share/plain_reader
+import ../share/script { Script }
 import ./board { drag }
 import ./desk { Desk, sample_play }
 import ./main { play }
@@ -55,5 +58,64 @@ test "a cut isn't blamed for a gap that another device has headed off" with scen
     ann.let_hold("Edith", "There is a second will")
     expect says_on_reconnecting(tab, "Cut. The gaps are as they were.")
     expect ann.script().cut.size == 1 and ann.gaps().size == 3
+  })
+}
+
+// ## Any change, after any others
+
+type Change = transfer | drag | cut | restore
+
+// Returns the tab, which is offline with the change unsent, and how its message will begin.
+fn Desk.make_offline(self, change: Change) -> (BrowserTab, Text) {
+  if change is :restore { @set_cut("The Counting House", true) }
+  tab = if change is :drag { @open_tab() } else { @open_scene("The Counting House") }
+  if change is :transfer {
+    tab.click("Move to another scene: Mr Pryce reveals “There is a second will”")
+    tab.type("Move it to the end of", "Scene 8 · The Reading")
+  }
+
+  tab.set_network(:offline)
+  match change {
+    :transfer => tab.click("Move")
+    :drag => drag(tab, :story, "A Christening Mug", by: 5)
+    :cut => tab.click("Cut scene")
+    :restore => tab.click("Restore The Counting House")
+  }
+
+  (tab, ["Moved to “The Reading”.", "Moved “A Christening Mug”.", "Cut.", "Restored."][Int(change)])
+}
+
+// Shuffles story time, gives someone a secret, and may cut or restore the scene that she's at.
+fn Desk.meddle(self, edit rng: random.Rng) {
+  Script { scenes, secrets, characters, cut, .. } = @script()
+  for _ in 0..4 {
+    @move(:story, scenes[rng.below(8)].title, before: scenes[rng.below(8)].title)
+  }
+
+  @let_hold(characters[rng.below(6)].name, secrets[rng.below(4)].title)
+  if rng.below(4) == 0 { @set_cut("The Counting House", cut.is_empty()) }
+}
+
+fn plain_news(before: Script, after: Script) -> Text {
+  (was, now) = (plain_reader.gap_ids(before), plain_reader.gap_ids(after))
+  (closed, opened) = (was.count(id => not now.has(id)), now.count(id => not was.has(id)))
+  if closed + opened == 0 { return "The gaps are as they were." }
+  if closed == 0 { return "That opens {opened.with_noun("gap", "gaps")}." }
+  "That closes {closed.with_noun("gap", "gaps")}{if opened > 0 { " and opens {opened}" } else { "" }}."
+}
+
+// A run takes seconds in Chromium, so this has a few seeds, and not a generated input.
+test "each message says what its own change did to the saved play" with scenarios, test_tabs {
+  set_time_limit(5m)
+  seed = each(0..16)
+  play(() => {
+    ann = sample_play("ann")
+    (tab, opening) = ann.make_offline(Change.all[seed % 4])
+    var rng = random.new(seed)
+    ann.meddle(edit rng)
+    before = ann.script()
+    tab.set_network(:ok)
+    expect becomes_true(20s, () => tab.has_text(css("body"), "{opening} T"))
+    expect tab.is_visible("{opening} {plain_news(before, ann.script())}")
   })
 }
