@@ -47,6 +47,9 @@ None.
 20. A restored scene comes after every scene that it followed when it was cut, and before every one that it preceded, in both orders. Where no place allows that, README.md has the rule. The other scenes stay in order.
 21. Cutting and restoring scenes leaves both orders as they were, if the other scenes are back in their old order, however they got there.
 
+### Messages
+22. What a message says of the gaps is what that change itself did to the saved play.
+
 ## Other rules that a user would notice
 
 ### Entrances, exits, asides and whispers

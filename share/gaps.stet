@@ -97,6 +97,23 @@ spec fn is_done_up_to(story: Story, found: [Gap], now: Point) -> Bool {
     }
 }
 
+// What a change did to the gaps. A moment that's a gap both before and after is in neither count.
+pub data Effect { closed: Int, opened: Int }
+
+pub fn effect(before: Script, after: Script) -> Effect {
+  (was, now) = (beat_ids(before), beat_ids(after))
+  Effect { closed: count_missing(was, now), opened: count_missing(now, was) }
+}
+
+fn beat_ids(script: Script) -> List<BeatId> { find(Story(script)).map(gap => gap.beat.id) }
+
+fn count_missing(ids: [BeatId], from: [BeatId]) -> Int {
+  claim result == ids.count(id => not from.has(id))
+
+  present = Set.of(from)
+  ids.count(id => not present.has(id))
+}
+
 // However the scenes are staged, the characters have lived the same story.
 pub proof fn staging_changes_no_gap(script: Script, id: SceneId, before: SceneId?) {
   spec restaged = Script { ..script, performance: moves.moved(script.performance, id, before) }

@@ -1,4 +1,4 @@
-// Moving a scene or a moment. The page does this too, to show a move before it's saved.
+// Moving a scene or a moment. The page does this too, to show a drag before it's saved.
 part moves_lemmas
 
 import ./script { Beat, BeatId, Order, Scene, SceneId, Script }

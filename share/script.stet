@@ -106,10 +106,12 @@ pub Script is Bytes<InStore> {
   // The orders that it was saved with are all that's known of where its cut scenes stood.
   fn upgrade(take old: ScriptV1) -> Script {
     ScriptV1 { title, characters, secrets, scenes, performance, story, cut, last_id } = take old
-    cuttings = List.filled_by(
-      cut.size,
-      i => Cutting { id: cut[i], performance, story, already_cut: cut[..i] },
-    )
+    cuttings = List.filled_by(cut.size, i => Cutting {
+      id: cut[i],
+      performance,
+      story,
+      already_cut: cut[..i],
+    })
 
     Script { title, characters, secrets, scenes, performance, story, cut, cuttings, last_id }
   }

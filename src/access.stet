@@ -3,6 +3,7 @@
 import calls
 import server/backend { User }
 import server/private_rows { Private, Reader }
+import ../share/gaps { Effect }
 import ../share/script { Script }
 import ./account
 import ./state { Note, NoteKey, State }
@@ -60,6 +61,20 @@ pub fn revise<T, E>(
   answer = change(edit script)
   db.scripts.put(play_id, Private(play_id, script))
   answer
+}
+
+// Only the server can say what a change did to the gaps, since her screen may be out of date.
+pub fn revise_with_effect<E>(
+  edit db: State,
+  user: User,
+  play_id: Str,
+  change: fn(edit Script) fails E,
+) -> Effect {
+  revise(edit db, user, play_id, (edit script) => {
+    was = copy script
+    change(edit script)
+    gaps.effect(was, script)
+  })
 }
 
 // ## Notes

@@ -2,6 +2,7 @@
 import calls { Edit, Seen }
 import server/backend { User }
 import ../share/details { BeatDetails }
+import ../share/gaps { Effect }
 import ../share/moves
 import ../share/script { Beat, BeatId, BeatKind, CharacterId, Scene, SceneId, Script }
 import ../share/words
@@ -114,15 +115,16 @@ export mutation transfer(
   scene_id: SceneId,
   id: BeatId,
   to: SceneId,
-) {
+) -> Effect {
   // What's saved is the move that she asked for, in the play that she named.
   claim if succeeds {
     validity.script_of(old db, play_id) is some(was)
       and validity.script_of(db, play_id) is some(now)
       and is_transferred(was, now, scene_id, id, to)
+      and result == gaps.effect(was, now)
   }
 
-  access.revise(
+  access.revise_with_effect(
     edit db,
     user,
     play_id,

@@ -71,7 +71,8 @@ fn placed(ids: [SceneId], id: SceneId, wanted: Sides, ties: [Sides]) -> List<Sce
   _ = others.remove(from)
   (faults, flaws) = (misplaced(others, wanted), ties.map(tie => misplaced(others, tie)))
   places = List.filled_by(others.size + 1, place => place)
-  best = places.min_by(place => (faults[place], flaws.map(it => it[place]), (place - from).abs())) else never
+  best = places.min_by(place => (faults[place], flaws.map(it => it[place]), (place - from).abs()))
+    else never
   others.insert(best, id)
   others
 }

@@ -37,7 +37,7 @@ test "a scene that's cut teaches nobody, and comes back to its places with its n
 test "a scene can be dragged past one that's cut" with scenarios, test_tabs {
   play(() => {
     ann = sample_play("ann")
-    ann.client.send(Server.scenes.set_cut(ann.id, ann.scene("The Counting House").id, true))
+    _ = ann.client.send(Server.scenes.set_cut(ann.id, ann.scene("The Counting House").id, true))
     tab = ann.open_tab()
     drag(tab, :performance, "The Wake", by: 1)
     expect listed(tab, :performance)[..3] == ["A Christening Mug", "The Wake", "The Slipway"]
@@ -68,7 +68,7 @@ test "a scene isn't deleted while it's in the play, or with a note that she hasn
     (bo, scene) = (ann.adviser("bo"), ann.scene("Ashes"))
     deleting = Server.scenes.delete(ann.id, Seen.of(Deletion { scene, note_ids: [] }))
     expect ann.client.send(deleting) fails e and e.message.contains("Cut it first")
-    ann.client.send(Server.scenes.set_cut(ann.id, scene.id, true))
+    _ = ann.client.send(Server.scenes.set_cut(ann.id, scene.id, true))
     bo.client.send(Server.notes.add(bo.id, scene.id, none, "Please keep this one."))
     expect ann.client.send(deleting) fails e and e.code == "changed_elsewhere"
   })
@@ -87,7 +87,7 @@ test "every open screen keeps up when its scenes are cut and deleted elsewhere"
 
     for gone in ann.script().scenes {
       note_ids = ann.notes().filter(note => note.scene_id == gone.id).map(note => note.id)
-      ann.client.send(Server.scenes.set_cut(ann.id, gone.id, true))
+      _ = ann.client.send(Server.scenes.set_cut(ann.id, gone.id, true))
       test_tabs.wait(500ms)
       ann.client.send(Server.scenes.delete(ann.id, Seen.of(Deletion { scene: gone, note_ids })))
       test_tabs.wait(500ms)
@@ -103,7 +103,7 @@ test "every open screen keeps up when its scenes are cut and deleted elsewhere"
 test "the other scenes are numbered without one that's cut" with scenarios, test_tabs {
   play(() => {
     ann = sample_play("ann")
-    ann.client.send(Server.scenes.set_cut(ann.id, ann.scene("A Christening Mug").id, true))
+    _ = ann.client.send(Server.scenes.set_cut(ann.id, ann.scene("A Christening Mug").id, true))
     expect ann.open_scene("The Slipway")
       .is_visible("Scene 3 · 4th in story time · Tuesday afternoon")
   })

@@ -57,7 +57,7 @@ test "a deletion is refused just when it would take something that's been added 
   play(() => {
     ann = sample_play("ann")
     bo = ann.adviser("bo")
-    ann.client.send(Server.scenes.set_cut(ann.id, ann.scene("Ashes").id, true))
+    _ = ann.client.send(Server.scenes.set_cut(ann.id, ann.scene("Ashes").id, true))
     tab = if doomed is :whole_play { ann.open_tab() } else { ann.open_scene("Ashes") }
     ask_to_delete(tab, doomed)
     if is_on_its_way {

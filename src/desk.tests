@@ -3,7 +3,7 @@ import calls { Edit, ExportCall, Seen }
 import test_tabs { BrowserTab }
 import server/scenarios { TestClient }
 import ../share/details { BeatDetails, CharacterDetails, SceneDetails, SecretDetails }
-import ../share/gaps { Gap }
+import ../share/gaps { Effect, Gap }
 import ../share/knowledge { Story }
 import ../share/script { BeatKind, Character, CharacterId, Manner, Order, Scene, Script, Secret }
 import ./account { joined }
@@ -129,21 +129,21 @@ pub fn Desk.take_out(self, name: Str, of: Str) {
 
 pub fn Desk.move(self, order: Order, title: Str, before: Str?) {
   before_id = before.map(other => @scene(other).id)
-  @client.send(Server.scenes.move(@id, order, @scene(title).id, before_id))
+  _ = @client.send(Server.scenes.move(@id, order, @scene(title).id, before_id))
 }
 
 // Returns the call that moves the moment at that place, counting from 0, to another scene.
-pub fn Desk.transfer_call(self, title: Str, place: Int, to: Str) -> ExportCall<()> {
+pub fn Desk.transfer_call(self, title: Str, place: Int, to: Str) -> ExportCall<Effect> {
   scene = @scene(title)
   Server.beats.transfer(@id, scene.id, scene.beats[place].id, @scene(to).id)
 }
 
 pub fn Desk.transfer(self, title: Str, place: Int, to: Str) {
-  @client.send(@transfer_call(title, place, to))
+  _ = @client.send(@transfer_call(title, place, to))
 }
 
 pub fn Desk.set_cut(self, title: Str, is_cut: Bool) {
-  @client.send(Server.scenes.set_cut(@id, @scene(title).id, is_cut))
+  _ = @client.send(Server.scenes.set_cut(@id, @scene(title).id, is_cut))
 }
 
 pub fn Desk.gaps(self) -> List<Gap> { gaps.find(Story(@script())) }

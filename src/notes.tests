@@ -23,7 +23,7 @@ test "a note stays with its scene through any moves, and a restart" (moves: [Mov
     (written, ids) = (bo.notes(), ann.script().performance)
     for move in moves {
       before = move.before.map(place => ids[place])
-      ann.client.send(Server.scenes.move(ann.id, move.order, ids[move.scene], before))
+      _ = ann.client.send(Server.scenes.move(ann.id, move.order, ids[move.scene], before))
     }
 
     kill()

@@ -15,7 +15,7 @@ import ./scenes
 fn Desk.rewrite(self, edit rng: random.Rng) {
   Script { scenes, secrets, .. } = @script()
   for order in Order.all {
-    @client.send(
+    _ = @client.send(
       Server.scenes.move(@id, order, scenes[rng.below(8)].id, scenes.get(rng.below(9))?.id)
     )
   }
@@ -45,7 +45,9 @@ fn Desk.send_one_away(self, edit rng: random.Rng) {
   needed = source.present.filter(who => beat.character == who or beat.named.has(who))
   targets = scenes.filter(it => it.id != source.id and needed.all(who => it.present.has(who)))
   if targets.is_empty() { return }
-  @client.send(Server.beats.transfer(@id, source.id, beat.id, targets[rng.below(targets.size)].id))
+  _ = @client.send(
+    Server.beats.transfer(@id, source.id, beat.id, targets[rng.below(targets.size)].id)
+  )
 }
 
 fn Desk.insert(self, edit rng: random.Rng, title: Str, details: BeatDetails) {
@@ -104,7 +106,7 @@ test "each screen agrees with a plain reading, however the sample is rewritten"
     for _ in 0..6 { ann.rewrite(edit rng) }
     for _ in 0..seed % 4 { ann.send_one_away(edit rng) }
     for _ in 0..seed % 3 {
-      ann.client.send(Server.scenes.set_cut(ann.id, ann.script().scenes[rng.below(8)].id, true))
+      _ = ann.client.send(Server.scenes.set_cut(ann.id, ann.script().scenes[rng.below(8)].id, true))
     }
 
     script = ann.script()

@@ -2,6 +2,7 @@
 import calls { Edit, Seen }
 import server/backend { User }
 import ../share/details { SceneDetails }
+import ../share/gaps { Effect }
 import ../share/moves
 import ../share/script { Order, Scene, SceneId, Script }
 import ./access
@@ -77,15 +78,21 @@ export mutation move(
   order: Order,
   id: SceneId,
   before: SceneId?,
-) {
+) -> Effect {
   // What's saved is the move that she asked for, in the play that she named.
   claim if succeeds {
     validity.script_of(old db, play_id) is some(was)
       and validity.script_of(db, play_id) is some(now)
       and is_moved(was, now, order, id, before)
+      and result == gaps.effect(was, now)
   }
 
-  access.revise(edit db, user, play_id, (edit script) => move_scene(edit script, order, id, before))
+  access.revise_with_effect(
+    edit db,
+    user,
+    play_id,
+    (edit script) => move_scene(edit script, order, id, before),
+  )
 }
 
 fn move_scene(edit script: Script, order: Order, id: SceneId, before: SceneId?) {
@@ -107,8 +114,25 @@ fn move_scene(edit script: Script, order: Order, id: SceneId, before: SceneId?) 
   proof permutation_has_same_items(script.ids_in(order), (old script).ids_in(order))
 }
 
-export mutation set_cut(user: User, edit db: State, play_id: Text, id: SceneId, is_cut: Bool) {
-  access.revise(edit db, user, play_id, (edit script) => cut_or_restore(edit script, id, is_cut))
+export mutation set_cut(
+  user: User,
+  edit db: State,
+  play_id: Text,
+  id: SceneId,
+  is_cut: Bool,
+) -> Effect {
+  claim if succeeds {
+    validity.script_of(old db, play_id) is some(was)
+      and validity.script_of(db, play_id) is some(now)
+      and result == gaps.effect(was, now)
+  }
+
+  access.revise_with_effect(
+    edit db,
+    user,
+    play_id,
+    (edit script) => cut_or_restore(edit script, id, is_cut),
+  )
 }
 
 fn cut_or_restore(edit script: Script, id: SceneId, is_cut: Bool) {

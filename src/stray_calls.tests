@@ -61,7 +61,7 @@ fn Desk.attempt(self, step: Step) -> Reply? {
     :cut_and_delete(number) => {
       scene = copy try script.scene(SceneId(number))
       note_ids = @notes().filter(note => note.scene_id == scene.id).map(note => note.id)
-      @client.send(Server.scenes.set_cut(id, scene.id, true))
+      _ = @client.send(Server.scenes.set_cut(id, scene.id, true))
       @client.post_call(Server.scenes.delete(id, Seen.of(Deletion { scene, note_ids })))
     }
     :add_beat(scene, kind, what, who, manner, named) => {

@@ -3,6 +3,7 @@ import calls { ExportCall, Seen }
 import tasks
 import server/scenarios
 import ../share/details { BeatDetails }
+import ../share/gaps { Effect }
 import ../share/script { BeatId, Script }
 import ./beats
 import ./desk { Desk, othello, sample_play }
@@ -12,14 +13,14 @@ import ./scenes { Deletion }
 const mortgage = "The boatyard is mortgaged"
 
 // Edith's reveal of the mortgage goes to The Wake.
-fn Desk.to_the_wake(self) -> ExportCall<()> {
+fn Desk.to_the_wake(self) -> ExportCall<Effect> {
   @transfer_call("The Counting House", 0, to: "The Wake")
 }
 
 // Checks that nothing changes, too.
-fn Desk.refusal_of(self, call: ExportCall<()>) -> Text {
+fn Desk.refusal_of(self, call: ExportCall<Effect>) -> Text {
   was = @script()
-  @client.send(call) catch error {
+  _ = @client.send(call) catch error {
     expect @script() == was
     return error.message
   }
@@ -38,7 +39,7 @@ test "a moment comes last in its new scene, and nothing else changes" with scena
     var expected = ann.script()
     beat = expected.scenes[1].beats.remove(0)
     expected.scenes[0].beats.push(beat)
-    ann.client.send(ann.to_the_wake())
+    _ = ann.client.send(ann.to_the_wake())
     expect ann.script() == expected
   })
 }
@@ -50,7 +51,7 @@ test "a scene with 20 moments takes no more, and its entrances and exits don't c
     ann = sample_play("ann")
     ann.fill_the_wake(19)
     for _ in 0..30 { ann.add_direction("The Wake", :entrance, ["Tom"]) }
-    ann.client.send(ann.to_the_wake())
+    _ = ann.client.send(ann.to_the_wake())
     expect ann.scene("The Wake").beats.size == 50
 
     ann.transfer("The Wake", 49, to: "The Counting House")
@@ -192,7 +193,7 @@ test "a moment is moved once or not at all, even if the server crashes or its di
     ann = sample_play("ann")
     (same_call, moving) = (ann.client.with_header("idempotency-key", "move"), ann.to_the_wake())
     _ = simulate(() => same_call.post_call(moving))
-    same_call.send(moving)
+    expect same_call.send(moving) == Effect { closed: 1, opened: 0 }
     expect ann.script().scenes[..2].map(scene => scene.beats.size) == [3, 1]
   })
 }

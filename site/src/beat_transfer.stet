@@ -1,6 +1,5 @@
 // Moving a moment to another scene.
 import widgets/toasts
-import ../../share/moves
 import ../../share/script { BeatId, SceneId, Script }
 import ../../src/beats
 import ../../src/plays { OpenPlay }
@@ -20,11 +19,8 @@ fn destinations(script: Script, source: SceneId) -> List<Destination> {
 }
 
 fn transfer(play_id: Text, script: Script, leaving: Leaving, to: SceneId) {
-  var after = copy script
-  moves.transfer_beat(edit after, leaving.scene_id, leaving.id, to)
-
-  await Server.beats.transfer(play_id, leaving.scene_id, leaving.id, to)
-  toasts.show("Moved to “{script.scene(to)?.title else return}”. {gap_words.effect(script, after)}")
+  effect = await Server.beats.transfer(play_id, leaving.scene_id, leaving.id, to)
+  toasts.show("Moved to “{script.scene(to)?.title else return}”. {gap_words.news(effect)}")
 }
 
 pub view TransferDialog(play: OpenPlay, leaving: Leaving, on.close) {

@@ -4,33 +4,26 @@ import icons { Icon }
 import router
 import widgets/dialog
 import widgets/toasts
-import ../../share/script { Scene, SceneId, Script }
+import ../../share/script { Scene, SceneId }
 import ../../src/plays { OpenPlay }
 import ../../src/scenes { Deletion }
 import ./gap_words
 import ./outline
 
-fn set_cut(play_id: Text, script: Script, id: SceneId, is_cut: Bool) {
-  var after = copy script
-  after.cut.retain(other => other != id)
-  if is_cut { after.cut.push(id) }
-
-  await Server.scenes.set_cut(play_id, id, is_cut)
-  toasts.show("{if is_cut { "Cut" } else { "Restored" }}. {gap_words.effect(script, after)}")
+fn set_cut(play_id: Text, id: SceneId, is_cut: Bool) {
+  effect = await Server.scenes.set_cut(play_id, id, is_cut)
+  toasts.show("{if is_cut { "Cut" } else { "Restored" }}. {gap_words.news(effect)}")
 }
 
 pub view CutButton(play: OpenPlay, id: SceneId) {
-  <button class="ghost" on.click={await set_cut(play.id, play.script, id, true)}>
+  <button class="ghost" on.click={await set_cut(play.id, id, true)}>
     <Icon name={icons.scissors}/>
     "Cut scene"
   </button>
 }
 
 view RestoreButton(play: OpenPlay, scene: Scene) {
-  <button
-    aria-label="Restore {scene.title}"
-    on.click={await set_cut(play.id, play.script, scene.id, false)}
-  >
+  <button aria-label="Restore {scene.title}" on.click={await set_cut(play.id, scene.id, false)}>
     "Restore"
   </button>
 }

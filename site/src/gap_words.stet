@@ -1,5 +1,5 @@
 // Saying why there's a gap, and what a move has done to the gaps.
-import ../../share/gaps { Gap }
+import ../../share/gaps { Effect, Gap }
 import ../../share/knowledge { Point, Story }
 import ../../share/script { CharacterId, Scene, Script, SecretId }
 import ../../share/stage
@@ -121,11 +121,8 @@ fn mention(script: Script, story: Story, place: Size) -> Text {
   "scene {outline.number(script, scene.id)} ({scene.title})"
 }
 
-pub fn effect(before: Script, after: Script) -> Text {
-  old_ids = gaps.find(Story(before)).map(gap => gap.beat.id)
-  new_ids = gaps.find(Story(after)).map(gap => gap.beat.id)
-  closed = old_ids.count(id => not new_ids.has(id))
-  opened = new_ids.count(id => not old_ids.has(id))
+pub fn news(effect: Effect) -> Text {
+  Effect { closed, opened } = effect
   match (closed, opened) {
     (0, 0) => "The gaps are as they were."
     (_, 0) => "That closes {closed.with_noun("gap", "gaps")}."

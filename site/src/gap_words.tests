@@ -24,7 +24,7 @@ test "a move says how many gaps it closes and opens" (
 
   (was, now) = (plain_reader.gap_ids(before), plain_reader.gap_ids(after))
   (closed, opened) = (was.count(id => not now.has(id)), now.count(id => not was.has(id)))
-  words = effect(before, after)
+  words = news(gaps.effect(before, after))
   expect words.contains("closes {closed} gap") == (closed > 0)
   expect words.contains("opens {opened}") == (opened > 0)
   expect (words == "The gaps are as they were.") == (closed + opened == 0)

@@ -17,11 +17,8 @@ var undoable: List<SavedMove> = []
 pub action drop_scene(play_id: Text, script: Script, order: Order, move: sortable.Move<SceneId>) {
   overlap if running
 
-  var after = copy script
-  moves.move_scene(edit after, order, move.id, move.before)
-
-  await Server.scenes.move(play_id, order, move.id, move.before)
-  news = "Moved “{script.scene(move.id)?.title else return}”. {gap_words.effect(script, after)}"
+  effect = await Server.scenes.move(play_id, order, move.id, move.before)
+  news = "Moved “{script.scene(move.id)?.title else return}”. {gap_words.news(effect)}"
   @undoable.push(SavedMove { play_id, order, id: move.id, was: script.ids_in(order), news })
 }
 
@@ -41,7 +38,7 @@ action undo_newest() {
     // Another device may have moved, added or deleted scenes while that was showing.
     latest = await Server.plays.open(play_id)
     back = moves.way_back(was, latest.script.ids_in(order), id)
-    await Server.scenes.move(play_id, order, id, back)
+    _ = await Server.scenes.move(play_id, order, id, back)
   } catch error {
     @undoable.clear()  // This move may still stand, so the older ones can't be undone exactly.
     fail error
