@@ -1,8 +1,10 @@
 // Taking someone out of a scene in Edit scene, when its entrances, exits, asides or whispers name
 // them.
+import random
 import test_tabs { BrowserTab, css }
 import server/scenarios
-import ./desk { Desk, sample_play }
+import ../share/script { BeatKind, Manner }
+import ./desk { Desk, othello, sample_play }
 import ./main { play }
 
 const box = "dialog .cast-picker label"
@@ -62,5 +64,65 @@ test "nothing is asked if nobody would be dropped from one" with scenarios, test
     tab = ann.untick("The Wake", ["Tom"])
     tab.click("Save")
     expect tab.count(css("dialog")) == 0 and ann.scene("The Wake").present.size == 4
+  })
+}
+
+// ## Any unticking, however old her screen is
+
+const cast: List<Text> = ["Iago", "Othello", "Emilia"]
+
+// Adds an entrance, an exit, an aside or a whisper, and counts it for each of those whom it names.
+fn Desk.name_some(self, edit rng: random.Rng, edit counts: List<Int>) {
+  (first, second, kind) = (rng.below(3), rng.below(3), rng.below(5))
+  names: [Str] = [cast[first], cast[second]]
+  if kind < 3 {
+    @add_direction("Quay", BeatKind.all[2 + kind], names)
+  } else {
+    @tell("Quay", Manner.all[kind - 2], by: none, to: names)
+  }
+
+  counts[first] += 1
+  if second != first { counts[second] += 1 }
+}
+
+// Adds up the numbers in the question's sentence about someone.
+fn count_for(tab: BrowserTab, name: Str) -> Int {
+  sentence = tab.screen().cut_text("{name} would be dropped from ").1 else return 0
+  sentence.cut('.').0.words().list().sum(word => word.to_int() else 0)
+}
+
+// A run takes seconds in Chromium, so this has a few seeds, and not a generated input.
+test "nobody is dropped from anything until she has agreed to a question that counts it"
+    with scenarios, test_tabs {
+  set_time_limit(5m)
+  seed = each(0..12)
+  play(() => {
+    ann = othello(["Quay"])
+    var rng = random.new(seed), counts: List<Int> = [0, 0, 0]
+    for _ in 0..seed % 4 { ann.name_some(edit rng, edit counts) }
+    leavers = cast[..1 + seed / 4]
+    tab = ann.untick("Quay", leavers.map(name => name[..]))
+
+    // Another device names more of them, while her tab is offline.
+    tab.set_network(:offline)
+    for _ in 0..seed % 3 { ann.name_some(edit rng, edit counts) }
+    was = ann.script()
+
+    var agreed: List<Int> = [0, 0, 0]
+    for _ in 0..2 {
+      if ann.script() != was { break }
+      tab.click("Save")
+      if tab.is_visible("Drop and save") {
+        expect ann.script() == was
+        agreed = cast.map(name => count_for(tab, name))
+        tab.click("Drop and save")
+      }
+
+      tab.set_network(:ok)
+      test_tabs.wait(10s)
+    }
+
+    expect ann.scene("Quay").present.size == cast.size - leavers.size
+    expect agreed == List.filled_by(3, i => if i < leavers.size { counts[i] } else { 0 })
   })
 }
