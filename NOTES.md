@@ -50,6 +50,9 @@ None.
 ### Messages
 22. What a message says of the gaps is what that change itself did to the saved play.
 
+### Editing a scene
+23. Saving a scene never drops anyone from an entrance, an exit, an aside or a whisper unless she has agreed to it. The question names each such person, and says how many. Declining saves nothing, and keeps the form as typed.
+
 ## Other rules that a user would notice
 
 ### Entrances, exits, asides and whispers
@@ -66,6 +69,7 @@ None.
 - The chart says "not in the scene" of someone who isn't among a scene's characters. "Offstage" is only for someone who is.
 - The table of who knows what as a scene opens covers everyone in the scene, late entrants too. Its "Is ahead" leaves out a lead that begins inside the scene.
 - A character who is removed, or taken out of a scene, drops out of the entrances, exits, asides and whispers concerned, and any form for one. An entrance or exit that's left with nobody goes. An aside or a whisper stays one.
+- Edit scene asks nothing if nobody would be dropped from one of those, or if the save is going to be refused because someone who's unticked acts or tells. If another device has added one that she wasn't asked about, the save is refused in words, and the next one asks.
 
 ### Moving a moment to another scene
 - Each reveal and each moment of acting has "Move to another scene". It lists the other scenes by number and title, in the order of the performance. A cut scene isn't offered, but a moment can be moved out of one.

@@ -4,7 +4,8 @@ import tasks
 import test_tabs { css }
 import server/scenarios { kill, start }
 import ../share/details { BeatDetails, SceneDetails }
-import ../share/script { BeatKind }
+import ../share/drops { Drop }
+import ../share/script { BeatId, BeatKind }
 import ./beats
 import ./characters
 import ./desk { empty_play, othello, plot }
@@ -109,6 +110,9 @@ test "an entrance that races with taking its character out never outlasts them" 
     ann = othello(["Quay"])
     (quay, emilia) = (ann.scene("Quay"), ann.ids_of(["Emilia"]))
     without_her = SceneDetails { title: "Quay", present: ann.ids_of(["Iago", "Othello"]) }
+    is_agreed = each(true, false)
+    new_ids = [1, 2].map(step => BeatId(ann.script().last_id + step))
+    agreed = if is_agreed { new_ids.map(beat => Drop { who: emilia[0], beat }) } else { [] }
     simulate(only: [], () => {
       replies = tasks.map_index(3, device => match device {
         0 => ann.client.post_call(Server.beats.add(ann.id, quay.id, BeatDetails {
@@ -116,7 +120,7 @@ test "an entrance that races with taking its character out never outlasts them" 
           named: emilia,
         }))
         1 => ann.client.post_call(
-          Server.scenes.update(ann.id, quay.id, Edit.of(SceneDetails(quay), without_her))
+          Server.scenes.update(ann.id, quay.id, Edit.of(SceneDetails(quay), without_her), agreed)
         )
         else => ann.client.post_call(Server.beats.add(ann.id, quay.id, BeatDetails {
           kind: :exit,
@@ -124,11 +128,23 @@ test "an entrance that races with taking its character out never outlasts them" 
         }))
       })
 
-      expect replies[0].status() is 200 | 400
-      expect replies[1].status() == 200 and replies[2].status() == 200
-    })
+      statuses = replies.map(reply => reply.status())
+      if is_agreed {
+        expect statuses[0] is 200 | 400 and statuses[1..] == [200, 200]
+      } else {
+        expect statuses[..2].sorted() == [200, 400] and statuses[2] == 200
+      }
 
-    expect ann.beats_in("Quay") == ["Iago and Othello exit"]
+      // If the entrance came first, it takes her agreement to drop it.
+      is_kept = statuses[1] == 400
+      expect ann.scene("Quay").present.has(emilia[0]) == is_kept
+      expect ann.beats_in("Quay").sorted()
+        == if is_kept {
+          ["Emilia enters", "Iago and Othello exit"]
+        } else {
+          ["Iago and Othello exit"]
+        }
+    })
   })
 }
 

@@ -56,7 +56,7 @@ fn Rehearsal.change_a_scene(self, beat: BeatDetails) {
   id = copy @desk.id
   dawn = SceneDetails { title: "Dawn for {@word}", present: [beat.character else never] }
   scene = @send(Server.scenes.add(id, dawn))
-  @send(Server.scenes.update(id, scene, Edit.of(dawn, SceneDetails { ..dawn, when: @word })))
+  @send(Server.scenes.update(id, scene, Edit.of(dawn, SceneDetails { ..dawn, when: @word }), []))
   @send(Server.scenes.move(id, :story, scene, @desk.script().story[0]))
 
   for _ in 0..2 { @send(Server.beats.add(id, scene, beat)) }

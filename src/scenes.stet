@@ -2,6 +2,7 @@
 import calls { Edit, Seen }
 import server/backend { User }
 import ../share/details { SceneDetails }
+import ../share/drops { Drop }
 import ../share/gaps { Effect }
 import ../share/moves
 import ../share/script { Order, Scene, SceneId, Script }
@@ -38,20 +39,32 @@ fn add_scene(edit script: Script, details: SceneDetails) -> SceneId {
   id
 }
 
+// `agreed` is what she was asked about, which may not be all if her screen was out of date.
 export mutation update(
   user: User,
   edit db: State,
   play_id: Text,
   id: SceneId,
   change: Edit<SceneDetails>,
+  agreed: List<Drop>,
 ) -> SceneDetails {
-  access.revise(edit db, user, play_id, (edit script) => update_scene(edit script, id, change))
+  access.revise(
+    edit db,
+    user,
+    play_id,
+    (edit script) => update_scene(edit script, id, change, agreed),
+  )
 }
 
-fn update_scene(edit script: Script, id: SceneId, change: Edit<SceneDetails>) -> SceneDetails {
+fn update_scene(
+  edit script: Script,
+  id: SceneId,
+  change: Edit<SceneDetails>,
+  agreed: [Drop],
+) -> SceneDetails {
   claim if succeeds { keeps_the_rules(old script, script) }
 
-  // Its beats change only by losing those who are taken out.
+  // Its beats change only by losing those who are taken out, and she has agreed to each loss.
   claim if succeeds {
     any i, was in old script.scenes {
       now = script.scenes[i]
@@ -61,12 +74,24 @@ fn update_scene(edit script: Script, id: SceneId, change: Edit<SceneDetails>) ->
           now.present,
           now,
         )
+        and every beat in was.beats {
+          every who in beat.named {
+            now.present.has(who) or agreed.has(Drop { who, beat: beat.id })
+          }
+        }
     }
   }
 
   index = lookups.scene_index(script, id)
   details = change.over(SceneDetails(script.scenes[index]))
-  script.scenes[index] = with_details(script, script.scenes[index], details)
+  scene = with_details(script, script.scenes[index], details)
+  if not drops.find(script.scenes[index], scene.present).all(it => agreed.has(it)) {
+    fail calls.invalid(
+      "Someone you've unticked is now in another entrance, exit, aside or whisper, so nothing was saved. Press Save again to see who."
+    )
+  }
+
+  script.scenes[index] = scene
   SceneDetails(script.scenes[index])
 }
 

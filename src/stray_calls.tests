@@ -3,6 +3,7 @@
 import calls { Edit, Seen }
 import server/scenarios { Reply }
 import ../share/details { BeatDetails, SceneDetails, SecretDetails }
+import ../share/drops
 import ../share/plain_reader
 import ../share/script { BeatId, BeatKind, CharacterId, Manner, Order, SceneId, SecretId }
 import ./beats
@@ -50,9 +51,10 @@ fn Desk.attempt(self, step: Step) -> Reply? {
     :remove_secret(what) =>
       @client.post_call(Server.secrets.remove(id, Seen.of(copy try script.secret(SecretId(what)))))
     :recast(scene, present) => {
-      was = SceneDetails(try script.scene(SceneId(scene)))
+      saved = try script.scene(SceneId(scene))
+      (was, agreed) = (SceneDetails(saved), drops.find(saved, cast(present)))
       change = Edit.of(was, SceneDetails { ..was, present: cast(present) })
-      @client.post_call(Server.scenes.update(id, SceneId(scene), change))
+      @client.post_call(Server.scenes.update(id, SceneId(scene), change, agreed))
     }
     :move(order, scene, before) => @client.post_call(
       Server.scenes.move(id, order, SceneId(scene), before.map(it => SceneId(it)))

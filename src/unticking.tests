@@ -67,6 +67,29 @@ test "nothing is asked if nobody would be dropped from one" with scenarios, test
   })
 }
 
+test "the question counts each kind, for each person who'd be dropped" with scenarios, test_tabs {
+  play(() => {
+    ann = othello(["Quay"])
+    ann.add_direction("Quay", :hidden_entrance, ["Emilia"])
+    ann.add_direction("Quay", :entrance, ["Iago", "Emilia"])
+    ann.tell("Quay", :aside, by: "Iago", to: ["Emilia"])
+    ann.tell("Quay", :whispered, by: "Iago", to: ["Othello", "Emilia"])
+    ann.add_direction("Quay", :exit, ["Emilia"])
+    tab = ann.untick("Quay", ["Othello", "Emilia"])
+    tab.click("Save")
+    expect tab.is_visible("Take 2 characters out of this scene?")
+    expect tab.is_visible(
+      "Othello would be dropped from 1 whisper. Emilia would be dropped from 2 entrances, 1 exit, 1 aside and 1 whisper."
+    )
+
+    // A save that's going to be refused drops nobody.
+    tab.click("Keep editing")
+    tab.click(css(box, text: "Iago"))
+    tab.click("Save")
+    expect tab.is_visible("Iago has a moment in this scene, so has to be present.")
+  })
+}
+
 // ## Any unticking, however old her screen is
 
 const cast: List<Text> = ["Iago", "Othello", "Emilia"]

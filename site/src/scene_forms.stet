@@ -1,7 +1,12 @@
 // The forms that add and edit a scene.
+import calls { Edit }
 import editing { Draft }
+import form_state
+import widgets/dialog
 import ../../share/details { SceneDetails }
-import ../../share/script { Character, Scene }
+import ../../share/drops { Drop }
+import ../../share/script { Beat, Character, Scene, Script }
+import ../../share/words
 import ../../src/plays { OpenPlay }
 import ../../src/scenes
 import ./cast_forms { CastPicker }
@@ -29,19 +34,54 @@ pub view NewSceneDialog(play: OpenPlay, on.close) {
 pub view SceneEditor(play: OpenPlay, scene: Scene, on.close) {
   var draft = Draft.of(SceneDetails(scene))
 
+  fn save(change: Edit<SceneDetails>) {
+    present = form_state.typed(change).present
+
+    // The server refuses to take out someone who acts or tells, and then nobody would be dropped.
+    is_refused = scene.beats.any(beat => beat.character is some(who) and not present.has(who))
+    dropped = if is_refused { [] } else { drops.find(scene, present) }
+    if dropped.is_empty() or await confirm_drops(play.script, scene, dropped) {
+      await Server.scenes.update(play.id, scene.id, change, dropped)
+      on.close()
+    }
+  }
+
   <FormDialog title="Edit scene" on.close={on.close()}>
-    <form
-      edits={edit @draft}
-      key={scene.id}
-      on.submit={
-        await Server.scenes.update(play.id, scene.id, form)
-        on.close()
-      }
-    >
+    <form edits={edit @draft} key={scene.id} on.submit={await save(form)}>
       <SceneFields cast={play.script.characters} draft={edit @draft}/>
       <FormButtons accept="Save" on.cancel={on.close()}/>
     </form>
   </FormDialog>
+}
+
+fn confirm_drops(script: Script, scene: Scene, dropped: [Drop]) -> Bool {
+  people = script.characters.filter(character => dropped.any(it => it.who == character.id))
+  sentences = people.map(character => {
+    beats = scene.beats.filter(beat => dropped.has(Drop { who: character.id, beat: beat.id }))
+    "{character.name} would be dropped from {counted(beats)}."
+  })
+
+  await dialog.confirm(
+    "Take {if people.size == 1 { people[0].name } else { "{people.size} characters" }} out of this scene?",
+    detail: sentences.join(" "),
+    accept: "Drop and save",
+    decline: "Keep editing",
+    is_destructive: true,
+  )
+}
+
+// Such as "1 entrance, 2 exits and 1 whisper".
+fn counted(beats: [Beat]) -> Text {
+  counts = [
+    (beats.count(it => it.kind is :entrance | :hidden_entrance), "entrance"),
+    (beats.count(it => it.kind is :exit), "exit"),
+    (beats.count(it => it.manner is :aside), "aside"),
+    (beats.count(it => it.manner is :whispered), "whisper"),
+  ]
+
+  words.joined(
+    counts.filter(it => it.0 > 0).map(((count, noun)) => count.with_noun(noun, "{noun}s"))
+  )
 }
 
 view SceneFields(cast: [Character], edit draft: Draft<SceneDetails>) {
