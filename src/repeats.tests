@@ -1,10 +1,11 @@
 // Names and secrets that would be drawn just like one that the play already has.
 import calls { Edit }
 import server/scenarios
-import ../share/details { CharacterDetails }
+import ../share/details { CharacterDetails, SecretDetails }
 import ./characters
-import ./desk { Desk, sample_play }
+import ./desk { Desk, empty_play, sample_play }
 import ./main { play }
+import ./secrets
 
 const name_taken = "There's already a character with that name."
 const secret_taken = "The play already has that secret."
@@ -44,5 +45,85 @@ test "a name that only comes close is accepted" with scenarios {
     ann.add_characters(["Mr. Pryce", "Audience member", "MrPryce"])
     ann.rename("Mr Pryce", to: "MR  PRYCE")
     expect ann.script().characters.size == 9
+  })
+}
+
+// ## Any two spellings
+
+fn Desk.reword(self, title: Str, to: Str) {
+  secret = @secret(title)
+  change = Edit.of(SecretDetails(secret), SecretDetails { title: to })
+  _ = @client.send(Server.secrets.update(@id, secret.id, change))
+}
+
+// A word is what a reader sees, and a spelling is one way to type it.
+type Word = the | audience | apostrophe | quotation_mark
+
+table spellings(word: Word) -> List<Text> {
+  :the            => ["the", "The", "THE"]
+  :audience       => ["audience", "Audience"]
+  :apostrophe     => ["o'er", "o’er", "O‘er", "o‛er", "o‚er"]
+  :quotation_mark => [`"it"`, "“it”", "„It“", "\u{201f}it”"]
+}
+
+const spaces: List<Text> = [
+  " ",
+  "  ",
+  "\t",
+  "\n",
+  "\u{a0}",
+  " \u{a0}",
+  "\u{2009}",
+  "\u{202f}",
+  "\u{3000}",
+  " \u{200b}",
+]
+
+data Typing { spelling: u8, space: u8 }
+
+fn typed(words: [Word; 2], how: [Typing; 2]) -> Text {
+  List
+    .filled_by(2, i => {
+      choices = spellings(words[i])
+      "{choices[Int(how[i].spelling) % choices.size]}{spaces[Int(how[i].space) % spaces.size]}"
+    })
+    .join("")
+}
+
+fn is_refused(change: fn() fails calls.CallError) -> Bool {
+  change() catch error {
+    expect error.kind is :invalid
+    return true
+  }
+
+  false
+}
+
+test "a name or a secret is refused just when it reads as another, whether it's new or changed" (
+  tries: [([Word; 2], [Typing; 2], Bool); 16],
+) with scenarios {
+  set_time_limit(2m)
+  play(() => {
+    ann = empty_play("ann")
+    var seen = List<[Word; 2]>()
+    for i, (words, how, is_new) in tries {
+      (text, stand_in) = (typed(words, how), Text("Number {i}"))
+      if not is_new {
+        ann.add_characters([stand_in])
+        ann.add_secret(stand_in)
+      }
+
+      is_secret_refused = is_refused(() => {
+        if is_new { ann.add_secret(text) } else { ann.reword(stand_in, text) }
+      })
+
+      is_name_refused = is_refused(() => {
+        if is_new { ann.add_characters([text]) } else { ann.rename(stand_in, text) }
+      })
+
+      expect is_secret_refused == seen.has(words)
+      expect is_name_refused == (seen.has(words) or words == [:the, :audience])
+      seen.push(words)
+    }
   })
 }
