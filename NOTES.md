@@ -96,7 +96,7 @@ None.
 - A secret can't be removed while a moment uses it, nor a character while they act or tell, even in a cut scene. Nor can a character be taken out of a scene where they act or tell.
 - A character who is removed leaves every scene and every secret, and any form that still has them ticked. She isn't shown a list of those first, and it can't be undone.
 - Escape closes a form and drops its typing, as Cancel does.
-- No two characters of a play have the same name, and no two secrets the same words, ignoring case.
+- A character's name or a secret's words are refused if they repeat another's, as README.md compares them. A play that already has such repeats keeps them, since a name or a secret is only checked when it's new or its words change.
 - A note can be about a gap or a whole scene. It's still accepted if its gap has just closed, but not if that moment has been removed, moved to another scene, or given to another character or secret.
 - An adviser's notes stay when they leave or are removed. The playwright can't remove someone else's note, short of deleting its scene.
 - People's names needn't differ.

@@ -1,5 +1,8 @@
 // Sentences and phrases that several screens use.
 
+// What the chart calls the row that's above the characters'.
+pub const audience = "The audience"
+
 pub fn joined(names: [Text], if_none: Str = "") -> Text {
   last = names.last() else return if_none
   if names.size == 1 { last } else { "{names[..names.size - 1].join(", ")} and {last}" }

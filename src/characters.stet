@@ -1,10 +1,11 @@
 // The playwright's changes to her cast list.
 import calls { Edit, Seen }
-import unicode
 import server/backend { User }
 import ../share/details { CharacterDetails }
 import ../share/script { Character, CharacterId, Scene, Script, Secret }
+import ../share/words
 import ./access
+import ./look_alikes { are_alike }
 import ./lookups
 import ./recasting
 import ./state { State }
@@ -97,14 +98,24 @@ fn leave_scenes(edit scenes: List<Scene>, id: CharacterId) {
   }
 }
 
-// Two characters of one name couldn't be told apart in the list of gaps.
+// An older play may have names that would now be refused, so one that's unchanged isn't checked.
 fn checked(script: Script, id: CharacterId, details: CharacterDetails) -> Character {
-  name_key = unicode.name_key(details.name)
-  if script.characters.any(other => other.id != id and unicode.name_key(other.name) == name_key) {
-    fail calls.invalid("There's already a character with that name.", field: "name")
+  if script.character(id)?.name != details.name { check_name(script, id, details.name) }
+  Character { id, name: details.name, description: details.description }
+}
+
+// Two characters of one name couldn't be told apart in the list of gaps.
+fn check_name(script: Script, id: CharacterId, name: Str) {
+  if are_alike(name, words.audience) {
+    fail calls.invalid(
+      "The chart already has a row for the audience. Choose another name.",
+      field: "name",
+    )
   }
 
-  Character { id, name: details.name, description: details.description }
+  if script.characters.any(other => other.id != id and are_alike(other.name, name)) {
+    fail calls.invalid("There's already a character with that name.", field: "name")
+  }
 }
 
 spec fn have_left(before: [Scene], after: [Scene], id: CharacterId) -> Bool {

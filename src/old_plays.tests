@@ -1,13 +1,17 @@
 // Opens stores that earlier releases wrote. In each, the admin has started the sample play. Never
 // write these files again.
+import calls { Edit }
 import test_tabs { css }
 import server/scenarios { anonymous, checkpoint, TestClient }
+import ../share/details { CharacterDetails, SecretDetails }
 import ./account { mailed_code, signed_in }
+import ./characters
 import ./desk { Desk }
 import ./main { play_with }
 import ./plays
 import ./reset
 import ./sample
+import ./secrets
 
 // This is from before there were entrances, exits, asides and whispers. It has two notes.
 const head: [u8] = embed "old_store/state.0"
@@ -73,5 +77,27 @@ test "a scene that was cut in an old play comes back to its places, with its not
     tab.click("Restore The Linen Room")
     expect tab.is_visible("Scene 5 · 6th in story time · Tuesday night")
     expect tab.is_visible("Please keep the mug.")
+  })
+}
+
+test "an old play keeps its look-alike names and secrets, and each can still be edited"
+    with scenarios {
+  play_on_second_store(admin => {
+    for name in ["Mr Pryce", "Mr  Pryce", "The audience"] {
+      character = admin.character(name)
+      change = Edit.of(CharacterDetails(character), CharacterDetails { name, description: "New" })
+      _ = admin.client.send(Server.characters.update(admin.id, character.id, change))
+      expect admin.character(name).description == "New"
+    }
+
+    for title in ["Tom is Walter's son", "Tom is Walter’s son"] {
+      (secret, holders) = (admin.secret(title), admin.ids_of(["The audience"]))
+      change = Edit.of(SecretDetails(secret), SecretDetails { title, holders })
+      _ = admin.client.send(Server.secrets.update(admin.id, secret.id, change))
+      expect admin.secret(title).holders == holders
+    }
+
+    admin.add_characters(["The vicar"])
+    expect admin.add_characters(["Mr   Pryce"]) fails e and e.field == "name"
   })
 }

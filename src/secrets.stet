@@ -1,10 +1,10 @@
 // The playwright's changes to her play's secrets.
 import calls { Edit, Seen }
-import unicode
 import server/backend { User }
 import ../share/details { SecretDetails }
 import ../share/script { Script, Secret, SecretId }
 import ./access
+import ./look_alikes { are_alike }
 import ./lookups
 import ./state { State }
 import ./validity { keeps_the_rules }
@@ -63,9 +63,10 @@ fn remove_secret(edit script: Script, seen: Seen<Secret>) {
   _ = script.secrets.remove(index)
 }
 
+// An older play may have secrets that would now be refused, so unchanged words aren't checked.
 fn checked(script: Script, id: SecretId, details: SecretDetails) -> Secret {
-  title_key = unicode.name_key(details.title)
-  if script.secrets.any(other => other.id != id and unicode.name_key(other.title) == title_key) {
+  is_repeat = script.secrets.any(other => other.id != id and are_alike(other.title, details.title))
+  if is_repeat and script.secret(id)?.title != details.title {
     fail calls.invalid("The play already has that secret.", field: "title")
   }
 

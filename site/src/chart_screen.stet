@@ -4,6 +4,7 @@ import icons { Icon }
 import extra/data_table
 import widgets/tabs
 import ../../share/script { Order, Script, SecretId }
+import ../../share/words
 import ../../src/plays { OpenPlay }
 import ./buttons { OrderSwitch }
 import ./lanes { Mark }
@@ -61,7 +62,7 @@ view Chart(play: OpenPlay, secret: SecretId, order: Order) {
   live drawn = lanes.for_secret(@script, secret, order)
   live rows = List.filled_by(@drawn.size, index => LaneRow {
     index,
-    name: @drawn[index].who.map(who => @script.name_of(who)) else "The audience",
+    name: @drawn[index].who.map(who => @script.name_of(who)) else words.audience,
   })
 
   // A scene's column is named by its place.
