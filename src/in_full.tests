@@ -2,8 +2,9 @@
 import test_tabs { BrowserTab, css }
 import server/scenarios
 import ../share/details { CharacterDetails }
+import ./advisers
 import ./characters
-import ./desk { sample_play }
+import ./desk { address, empty_play, sample_play }
 import ./main { play }
 
 const twins: List<Text> = ["Antipholus of Syracuse", "Antipholus of Ephesus"]
@@ -44,5 +45,51 @@ test "an adviser can read a whole description, all of a secret's holders, and th
     tab.visit("/plays/{ann.id}/chart")
     expect tab.texts(css("tbody b"))[7..] == twins
     check_chart(tab)
+  })
+}
+
+test "no list cuts anything off, nor the chart a name, even if every text is as long as it may be"
+    with scenarios, test_tabs {
+  set_time_limit(5m)
+  (width, filler) = (each(320, 720, 1_400), each("W", "Some words "))
+  play(() => {
+    ann = empty_play("ann")
+    longest = filler.repeat(300)
+
+    // Short names come between the long ones, so that the chart's rows differ in height.
+    names = List.filled_by(
+      40,
+      i => Text("{i}{longest}".first_bytes(if i % 3 == 1 { 4 } else { 40 }).trim()),
+    )
+    for name in names {
+      details = CharacterDetails { name, description: longest.first_bytes(300) }
+      _ = ann.client.send(Server.characters.add(ann.id, details))
+    }
+
+    ann.add_secret(longest.first_bytes(80), holders: names.map(name => name[..]))
+    for title in ["Dawn", longest.first_bytes(80)] { ann.add_scene(title) }
+    ann.set_cut(longest.first_bytes(80), true)
+    ann.client.send(Server.advisers.invite(ann.id, address("w".repeat(60))))
+
+    tab = ann.open_tab()
+    tab.resize(width, 900)
+    for screen in ["", "/cast", "/company"] {
+      tab.visit("/plays/" + ann.id + screen)
+      expect not tab.overflows_horizontally(css("html, .list, .list :is(li, div, a, b, small)"))
+    }
+
+    // The chart only draws the rows that are in view.
+    tab.visit("/plays/{ann.id}/chart")
+    var drawn = Set<Text>()
+    for _ in 0..16 {
+      check_chart(tab)
+      for name in tab.texts(css("tbody b")) { drawn.add(name) }
+      tab.scroll_by(css(".chart"), 0.0, 400.0)
+    }
+
+    expect names.all(name => drawn.has(name))
+    (frame, last) =
+      (tab.bounding_box(css(".chart")), tab.bounding_box(css("tbody b", text: names[39])))
+    expect frame.y < last.y and last.y + last.height <= frame.y + frame.height
   })
 }
