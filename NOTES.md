@@ -99,6 +99,7 @@ None.
 - A character's name or a secret's words are refused if they repeat another's, as README.md compares them. A play that already has such repeats keeps them, since a name or a secret is only checked when it's new or its words change.
 - A note can be about a gap or a whole scene. It's still accepted if its gap has just closed, but not if that moment has been removed, moved to another scene, or given to another character or secret.
 - An adviser's notes stay when they leave or are removed. The playwright can't remove someone else's note, short of deleting its scene.
+- Cast & secrets, Company, the list of cut scenes and the names on the chart wrap long words, and cut nothing off, at any width from 320 pixels. Each name on the chart stays level with its marks.
 - People's names needn't differ.
 - An invitation sends no email. It waits for whoever signs in with that address, until it's answered or withdrawn. Case doesn't matter, nor how an accented domain is spelled. An address with an accent before the @ can't be invited.
 - A playwright can have 50 plays. A play can have 40 characters, 40 secrets, 120 scenes, 12 advisers and invitations, and 300 notes from each person. A scene can have 20 moments, and 30 entrances and exits. An account has no other quota, and no limit on how fast it writes.

@@ -45,6 +45,8 @@ main.full { max-width: none }
 .sign-in-again::backdrop { background: var(--background) }
 fieldset[name=code] { display: contents }
 
+/* The look cuts a row's lines short, and no other screen has the rest of them. */
+.list > li > div, .list > li > div > * { white-space: normal; overflow-wrap: anywhere }
 .list > li:has(> .avatar) { align-items: center; gap: .75rem }
 
 /* Forms */

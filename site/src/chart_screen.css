@@ -3,6 +3,7 @@
 .chart { max-height: 72dvh; margin-inline: 0; padding-inline: 0; border: 1px solid var(--border); border-radius: var(--radius); background: var(--card); --row-background: var(--card) }
 .chart :global(:is(td, th)) { padding: 0; overflow-wrap: normal }
 .chart :global(:is(td, th):first-child) { padding-inline: 1rem }
+.chart b { display: block; padding-block: .3rem; line-height: 1.2; overflow-wrap: anywhere }
 .chart :global(tr):has(.audience) { --row-background: var(--secondary) }
 th { width: 6rem; background: var(--card); vertical-align: top }
 th:first-child { width: 9.5rem }

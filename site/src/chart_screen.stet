@@ -66,10 +66,11 @@ view Chart(play: OpenPlay, secret: SecretId, order: Order) {
   })
 
   // A scene's column is named by its place.
-  live columns = [data_table.column("name", "Who", sortable: false, width: 96)] + List.filled_by(
-    @scenes.size,
-    place => data_table.column("{place}", @scenes[place].title, width: 48, has_data: false),
-  )
+  live columns = [data_table.column("name", "Who", sortable: false, width: 96, cell_class: "wrap")]
+    + List.filled_by(
+      @scenes.size,
+      place => data_table.column("{place}", @scenes[place].title, width: 48, has_data: false),
+    )
   live table = data_table.table(@rows, row => "{row.index}", @columns, is_paged: false)
 
   <data_table.Table
