@@ -121,6 +121,7 @@ export mutation transfer(
     validity.script_of(old db, play_id) is some(was)
       and validity.script_of(db, play_id) is some(now)
       and is_transferred(was, now, scene_id, id, to)
+      and keeps_the_rules(was, now)
       and result == gaps.effect(was, now)
   }
 
