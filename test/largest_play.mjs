@@ -106,6 +106,26 @@ async function moveAMoment(play_id) {
   assert.deepEqual(await open(), before);
 }
 
+// Cuts every scene, and then restores them oldest first, which is the most work.
+async function cutAndRestoreAll(play_id, scenes) {
+  const before = await call("plays/open", { play_id });
+  for (const is_cut of [true, false]) {
+    for (const id of scenes) await call("scenes/set_cut", { play_id, id, is_cut });
+  }
+
+  assert.deepEqual(await call("plays/open", { play_id }), before);
+}
+
+// Takes everyone who doesn't tell out of a scene, which drops them from most of its beats.
+async function untickHalf(play_id, { id, title, when, summary, present, beats }) {
+  const was = { title, when, summary, present };
+  const [stayers, leavers] = [present.slice(0, 20), present.slice(20)];
+  const agreed = beats.flatMap(beat => beat.named.filter(who => leavers.includes(who)).map(who => ({ who, beat: beat.id })));
+  const edit = { play_id, id, change: { was, now: { ...was, present: stayers } } };
+  assert.match((await (await post("scenes/update", { ...edit, agreed: agreed.slice(1) })).json()).message, /nothing was saved/);
+  await call("scenes/update", { ...edit, agreed });
+}
+
 const gapCount = async () => (await call("plays/list", {}))[0].gap_count;
 
 try {
@@ -116,9 +136,11 @@ try {
   const play_id = await call("plays/start", { title: "The Longest Night" });
   const scenes = await writePlay(play_id);
   assert.equal(await gapCount(), 119 * 20);
-  await call("scenes/move", { play_id, order: "story", id: scenes.at(-1), before: scenes[1] });
+  const effect = await call("scenes/move", { play_id, order: "story", id: scenes.at(-1), before: scenes[1] });
+  assert.deepEqual(effect, { closed: 118 * 20, opened: 0 });
   assert.equal(await gapCount(), 20);
   await moveAMoment(play_id);
+  await cutAndRestoreAll(play_id, scenes);
 
   // Deleting a scene sends the whole of it back, and removing a character goes through every scene.
   const { script, notes } = await call("plays/open", { play_id });
@@ -126,6 +148,7 @@ try {
   const note_ids = notes.filter(note => note.scene_id === scene.id).map(note => note.id);
   await call("scenes/set_cut", { play_id, id: scene.id, is_cut: true });
   await call("scenes/delete", { play_id, seen: { scene, note_ids } });
+  await untickHalf(play_id, script.scenes.at(-3));
   await call("characters/remove", { play_id, seen: script.characters.at(-1) });
 
   const written = await call("plays/open", { play_id });
