@@ -29,7 +29,7 @@ The proofs are about what's saved and what's worked out from it. Turning that in
 - A moment only passes to another scene just as it was, and an entrance or an exit never does.
 - Every play has a script, and every script, adviser and invitation has a play. A note's scene exists.
 - Each scene has one place in the performance and one in story time.
-- A script only mentions its own characters, secrets and scenes. Whoever acts or tells in a scene is present in it, and so is whoever its entrances, exits, asides and whispers name.
+- A script only mentions its own characters, secrets and scenes, apart from the orders that it keeps for a cut scene, which may name one that's been deleted. Whoever acts or tells in a scene is present in it, and so is whoever its entrances, exits, asides and whispers name.
 
 ### For who knows what
 - The answers follow the two saved orders, and leave out just the scenes that are cut. So do a scene's number, and whether it's a flashback.
@@ -47,15 +47,18 @@ The proofs are about what's saved and what's worked out from it. Turning that in
 ### For moving scenes, and moving a moment to another scene
 - A scene's move is saved as she sent it. The scene lands where she put it, the others stay in order, and nothing else in the script changes. A move in the performance changes no gap.
 - A moment's move is saved as she sent it. The moment leaves its scene and comes last in the other, just as it was, and nothing else in the script changes. No moment is lost or doubled, and a refused move changes nothing.
+- After either kind of move, a cut or a restore, the server counts the gaps that were closed and opened from the saved script just before that change and just after. The counting itself, and its wording, are only tested.
 
 ### For the script's other edits
 These are proved of the code that edits a script. That it's given what she asked for, and that its result is saved, is only tested.
 - She can move a reveal or an action just when it's still in its scene, and the other scene exists, isn't cut, has fewer than 20 moments, and has everyone whom the moment names.
 - Adding a scene is refused only if the play is full. Moving, cutting or restoring one is refused only if a scene that she names has gone.
-- Cutting or restoring a scene changes nothing else. That it comes back to its old places isn't proved if other scenes are moved meanwhile, and REVIEWS.md has a case where it doesn't.
+- Cutting a scene moves nothing, and restoring one moves only that scene. Neither changes what's in any scene, the cast or the secrets.
+- A restored scene comes after every scene that it followed in the orders that were kept at its cut, and before every one that it preceded, if any place allows that. That counts the scenes that were in the play both then and now. That the right orders are kept, and where it goes if there's no such place, are only tested.
 - Dragging a moment, an entrance or an exit changes only the order within its scene. It lands where it was sent, and the others stay in order.
 - Undo gives back exactly the old order, if the other scenes haven't changed. If they have, the scene goes back after just those that it used to follow. Where it goes if there's no such place is only tested.
 - Someone who is removed, or taken out of a scene, drops out of its entrances, exits, asides and whispers. An entrance or an exit that's left with nobody goes, and the scene's other moments stay as they were, in order.
+- Editing a scene drops someone from one of those only if the edit came with her agreement to that very loss. That the page asks her first, and what it says, are only tested.
 
 ### For who may read
 - Permission to read a play's script and notes goes only to its playwright and her advisers, and the compiler checks that no query gets round it. Someone who is invited is given just its title and her name.
@@ -70,12 +73,14 @@ Each rule under "For every change" is also checked as a change is saved. The las
 ## What's only tested
 - What the screens draw, what a move is said to have done to the gaps, and which gap a note shows under. The tests have answers that were worked out by hand. The board, the chart, the audience's table and a scene's screen are also compared with a plain model, on a dozen plays that are rewritten at random.
 - Which scenes a moment is offered, that the page sends the one that she picked, and that the play is then the one that typing the moment in again would give.
+- That cutting and restoring scenes leave both orders as they were, through any run of cuts, restores, new scenes, and drags that are put back.
+- That no list cuts its words off, nor the chart a name, in windows from 320 pixels wide.
 - That a screen says the same of a move before it's saved as after.
 - That deleting a play or a scene is refused if it has been added to since she looked.
 - That the page sends the move that was dragged, and gives Undo the right orders, newest move first.
 - That the other mutations accept a fair request, that each saves what it was asked to and refuses in words, and the limits and the rule against repeated names.
 - That no other reply tells an outsider what's in a play, or an adviser who has been invited.
-- That the sample play, in a store that was written before there were entrances and asides, opens as it did, with its notes.
+- That the sample play, in a store that was written before there were entrances and asides, opens as it did, with its notes. So does one that was saved with a cut scene and look-alike names.
 - Screens that are out of date, people acting at once, lost replies, crashes and restarts, and a play that's at every limit.
 
 ## Parts of Stet that it leaves

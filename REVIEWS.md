@@ -1,4 +1,5 @@
 # Reviews
+The four bugs below have been fixed. So have two of the choices for the owner, which were the silent unticking and the chart's short names. The owner has settled the rest as they are.
 
 ## 2027-01-09, of d40bb2d
 There are two bugs. Neither loses saved work or shows it to the wrong person.

@@ -46,7 +46,8 @@ fn with_restored(script: Script, order: Order, cutting: Cutting) -> List<SceneId
 fn with_all_restored(script: Script, order: Order) -> List<SceneId> {
   var ids: List<SceneId> = copy script.ids_in(order), still_cut = copy script.cut
   for cutting in reverse script.cuttings {
-    // Next come the scenes that were cut then or have been since, and last those added since.
+    // A tie goes first by the scenes that are or were cut. Only a newer cutting knows of those that
+    // have been added since.
     newest = script.cuttings.last() else never
     ties = [cutting, newest].map(it => sides(it.ids_in(order), cutting.id, ignoring: still_cut))
     ids = placed(ids, cutting.id, seen_sides(script, order, cutting), ties)

@@ -71,6 +71,8 @@ test "a scene that was cut in an old play comes back to its places, with its not
   play_on_second_store(admin => {
     if is_dragged {
       for next in ["The Reading", "Ashes"] { admin.move(:story, "The Slipway", before: next) }
+      scenarios.kill()
+      scenarios.start([])
     }
 
     tab = admin.open_scene("The Linen Room")
