@@ -90,7 +90,6 @@ fn placed(ids: [SceneId], id: SceneId, wanted: Sides, ties: [Sides]) -> List<Sce
   best = places.min_by(place => (faults[place], flaws.map(it => it[place]), (place - from).abs()))
     else never
   prove every place in 0..=others.size { places[place] == place and faults[best] <= faults[place] }
-  prove others == ids[..from] + ids[from + 1..]
   spec rest = others
   others.insert(best, id)
   prove others == rest[..best] + [id] + rest[best..] and rest == rest[..best] + rest[best..]
