@@ -11,7 +11,7 @@
 
 h1 { font-size: 2rem }
 h2 { font-family: var(--font-heading); font-size: 1.3rem }
-main { overflow-wrap: anywhere }
+main, dialog { overflow-wrap: anywhere }
 :is(ul, ol):empty { display: none }
 
 /* The frame */

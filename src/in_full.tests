@@ -93,3 +93,16 @@ test "no list cuts anything off, nor the chart a name, even if every text is as 
     expect frame.y < last.y and last.y + last.height <= frame.y + frame.height
   })
 }
+
+test "the question about unticking someone wraps the longest name" with scenarios, test_tabs {
+  play(() => {
+    (ann, name) = (empty_play("ann"), "W".repeat(40))
+    ann.add_characters([name])
+    ann.add_scene("Dawn", present: [name])
+    ann.add_direction("Dawn", :exit, [name])
+    tab = ann.open_scene("Dawn")
+    tab.resize(320, 700)
+    for target in ["Edit scene", css("dialog label", text: name), "Save"] { tab.click(target) }
+    expect tab.is_visible("Drop and save") and not tab.overflows_horizontally(css("dialog"))
+  })
+}
