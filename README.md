@@ -15,7 +15,7 @@ NOTES.md has the rules. To read the code, start with share/script.stet, share/st
 In each order, a restored scene comes after every scene that it followed when it was cut, and before every one that it preceded. **Where no place allows that, it takes one that leaves the fewest of those scenes on the wrong side of it.** A scene that's been added since may be on either side. Between places that are equally good, it keeps to its old side of the other scenes that are or were cut, and then moves as little as it can.
 
 ## Repeated names and secrets
-A character can't be given another's name, or be called "The audience", and a secret can't be given another's words. Case doesn't count, nor do spaces at either end. Any run of spaces, of any kind, counts as one space, and curly apostrophes and quotation marks count as straight ones. **Other look-alikes aren't caught,** such as a Cyrillic "о" for a Latin one, or a dash for a hyphen. A play that already has repeats keeps them.
+A character can't be given another's name, or be called "The audience", and a secret can't be given another's words. Case doesn't count, nor do spaces at either end. Any run of spaces, of any kind, counts as one space, and curly apostrophes and quotation marks count as straight ones. **Other look-alikes aren't caught,** such as a Cyrillic "о" for a Latin one, or a dash for a hyphen. A name or a secret is only checked when it's new or its words change, so a play that already has repeats keeps them.
 
 ## What's proved
 The proofs are about what's saved and what's worked out from it. Turning that into names and sentences, and drawing it, is only tested. A proof says nothing about a call that panics, and takes Stet's store on trust.
