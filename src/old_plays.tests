@@ -14,11 +14,25 @@ import ./sample
 import ./secrets
 
 // This is from before there were entrances, exits, asides and whispers. It has two notes.
-const head: [u8] = embed "old_store/state.0"
-const log: [u8] = embed "old_store/state.1"
-const end: [u8] = embed "old_store/state.end"
+const first_store = embed "old_store/"
 
-// A scene doesn't hash passwords as the built server does, so it can't use the saved one.
+// This is from before a cut scene kept the orders that it left, and before look-alike names were
+// refused. The Linen Room is cut, and has a note.
+const second_store = embed "old_store_2/"
+
+// This is from when a script listed its cut scenes twice. The Linen Room was cut, The Slipway was
+// dragged past it and back, and then The Slipway was cut too.
+const third_store = embed "old_store_3/"
+
+fn play_on(store: [(Str, [u8])], steps: fn(Desk)) {
+  paths = store.map(file => Text("data/{file.0}"))
+  play_with(List.filled_by(store.size, i => (paths[i][..], store[i].1)), () => {
+    client = returning_admin()
+    steps(Desk { client, id: client.send(Server.plays.list())[0].id })
+  })
+}
+
+// A test doesn't hash passwords as the built server does, so it can't use the saved one.
 fn returning_admin() -> TestClient {
   since = checkpoint()
   anonymous().send(Server.reset.send_link("admin@example.com"))
@@ -28,9 +42,7 @@ fn returning_admin() -> TestClient {
 
 // The sample's own tests have its reasons, its chart and its audience's table in full.
 test "an old play opens as the sample does, with its notes" with scenarios, test_tabs {
-  play_with([("data/state.0", head), ("data/state.1", log), ("data/state.end", end)], () => {
-    client = returning_admin()
-    admin = Desk { client, id: client.send(Server.plays.list())[0].id }
+  play_on(first_store, admin => {
     expect admin.script() == sample.low_water()
     expect admin.notes().map(note => note.text) == ["How does she know?", "Keep this."]
     expect admin.notes()[0].topic?.gap == admin.gaps()[0].key()
@@ -47,28 +59,10 @@ test "an old play opens as the sample does, with its notes" with scenarios, test
   })
 }
 
-// This is from before a cut scene kept the orders that it left, and before look-alike names were
-// refused. The Linen Room is cut, and has a note.
-const second_head: [u8] = embed "old_store_2/state.0"
-const second_log: [u8] = embed "old_store_2/state.1"
-const second_end: [u8] = embed "old_store_2/state.end"
-
-fn play_on_second_store(scene: fn(Desk)) {
-  files: [(Str, [u8])] = [
-    ("data/state.0", second_head),
-    ("data/state.1", second_log),
-    ("data/state.end", second_end),
-  ]
-  play_with(files, () => {
-    client = returning_admin()
-    scene(Desk { client, id: client.send(Server.plays.list())[0].id })
-  })
-}
-
 test "a scene that was cut in an old play comes back to its places, with its note"
     with scenarios, test_tabs {
   is_dragged = each(false, true)
-  play_on_second_store(admin => {
+  play_on(second_store, admin => {
     if is_dragged {
       for next in ["The Reading", "Ashes"] { admin.move(:story, "The Slipway", before: next) }
       scenarios.kill()
@@ -82,9 +76,18 @@ test "a scene that was cut in an old play comes back to its places, with its not
   })
 }
 
+test "an old play's cut scenes come back by the orders that were saved with them" with scenarios {
+  titles = each(["The Linen Room", "The Slipway"], ["The Slipway", "The Linen Room"])
+  play_on(third_store, admin => {
+    expect admin.titles_in(:story)[3..] == ["The Counting House", "Ashes", "The Reading"]
+    for title in titles { admin.set_cut(title, false) }
+    expect admin.script() == sample.low_water()
+  })
+}
+
 test "an old play keeps its look-alike names and secrets, and each can still be edited"
     with scenarios {
-  play_on_second_store(admin => {
+  play_on(second_store, admin => {
     for name in ["Mr Pryce", "Mr  Pryce", "The audience"] {
       character = admin.character(name)
       change = Edit.of(CharacterDetails(character), CharacterDetails { name, description: "New" })
