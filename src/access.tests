@@ -2,17 +2,17 @@ import calls { Seen }
 import server/access_test { Customer }
 import server/scenarios { Call, TestClient, anonymous }
 import server/two_worlds
-import ./account { joined, signed_in }
 import ./advisers
 import ./beats
 import ./desk { address, Desk, sample_play }
 import ./every_change { no_such_play, Rehearsal }
 import ./main { play }
 import ./notes
-import ./people { invited }
+import ./people
 import ./plays
 import ./scenes
 import ./scenes { Deletion }
+import ./users { invited, joined, signed_in }
 
 // This fails if a user can see or change what's another's, or use what's only for staff. It finds
 // each export by itself.

@@ -1,11 +1,11 @@
 // Scenes about who an invitation reaches, when one mailbox can be spelled in several ways.
 import server/scenarios { TestClient, anonymous, as_user, becomes_true, checkpoint, last_as_reply }
 import ./account
-import ./account { joined }
 import ./advisers
 import ./desk { sample_play }
 import ./main { play }
 import ./plays
+import ./users { joined }
 
 // Joins by the code that's delivered to `mailbox`, which shows whose address `typed` is.
 fn joined_as(typed: Str, mailbox: Str) -> TestClient {

@@ -1,10 +1,10 @@
 import tasks
 import test_tabs { becomes_true, css }
 import server/scenarios
-import ./account { joined }
 import ./desk { address, Desk, sample_play }
 import ./main { play }
 import ./plays
+import ./users { joined }
 
 test "an invitation waits for its addressee to join, and works once, for them alone"
     with scenarios {

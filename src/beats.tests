@@ -5,6 +5,7 @@ import ./characters
 import ./desk { Desk, empty_play }
 import ./main { play }
 import ./scenes
+import ./screens { drag_moment }
 import ./secrets
 
 // Nora acts on the will at dawn, with Tom there and Edith away.
@@ -76,9 +77,7 @@ test "a playwright adds, edits, reorders and removes moments" with scenarios, te
     tab.type("Who acts on it", "Tom")
     tab.click("Save")
 
-    tab.press_in(css(".beats > li:last-child > button"), "space")
-    tab.press("arrowup")
-    tab.press("space")
+    drag_moment(tab, 2, by: -1)
     tab.reload()
     expect tab.texts(css(".beat b")) == ["Tom acts on “The will”", "Nora acts on “The will”"]
 

@@ -1,26 +1,9 @@
 // Scenes that use the page's two lists.
-import test_tabs { BrowserTab, css }
+import test_tabs { css }
 import server/scenarios { wait }
-import ../share/script { Order }
 import ./desk { Desk, empty_play, sample_play }
 import ./main { play }
-
-pub fn listed(tab: BrowserTab, order: Order) -> List<Text> {
-  tab.texts(css(".{order.name} .tile a"))
-}
-
-// Lifts a scene by the keys, and carries it up or down without dropping it.
-pub fn carry(tab: BrowserTab, order: Order, title: Str, by: Int) {
-  tab.press_in(css(".{order.name} li button[aria-label*='{title}']"), "space")
-  for _ in 0..by.abs() {
-    tab.press(if by < 0 { "arrowup" } else { "arrowdown" })
-  }
-}
-
-pub fn drag(tab: BrowserTab, order: Order, title: Str, by: Int) {
-  carry(tab, order, title, by)
-  tab.press("space")
-}
+import ./screens { drag, listed }
 
 fn one_day() -> Desk {
   ann = empty_play("ann")

@@ -3,6 +3,7 @@ import test_tabs { BrowserTab, css }
 import server/scenarios
 import ./desk { empty_play, sample_play }
 import ./main { play }
+import ./screens { opening_on }
 
 // A capital means that the audience is ahead, and a space that they're absent and don't know.
 table symbol(description: Str) -> Str {
@@ -85,10 +86,6 @@ test "an empty play says what the chart is waiting for" with scenarios, test_tab
     tab = empty_play("ann").open_tab("/chart")
     expect tab.is_visible("The chart appears once the play has a secret and a scene.")
   })
-}
-
-fn opening_on(tab: BrowserTab) -> List<Text> {
-  tab.texts(css(".opening td")).chunks(4).map(row => row.join(" | "))
 }
 
 test "a scene says who knows what as it opens" with scenarios, test_tabs {

@@ -2,11 +2,11 @@
 import calls { Seen }
 import test_tabs { css }
 import server/scenarios
-import ./board { carry, drag, listed }
 import ./desk { sample_play }
 import ./main { play }
 import ./scenes { Deletion }
 import ./notes
+import ./screens { carry, drag, listed }
 
 test "a scene that's cut teaches nobody, and comes back to its places with its notes"
     with scenarios, test_tabs {

@@ -7,7 +7,6 @@ import ../share/drops
 import ../share/gaps { Effect, Gap }
 import ../share/knowledge { Story }
 import ../share/script { BeatKind, Character, CharacterId, Manner, Order, Scene, Script, Secret }
-import ./account { joined }
 import ./advisers
 import ./beats
 import ./characters
@@ -17,6 +16,7 @@ import ./plays
 import ./plays { PlayDeletion }
 import ./scenes
 import ./secrets
+import ./users { joined }
 
 // One person at work on one play.
 pub data Desk { client: TestClient, id: Text }

@@ -11,6 +11,7 @@ import ./characters
 import ./desk { empty_play, othello, plot }
 import ./main { play }
 import ./scenes
+import ./screens { drag_moment }
 
 test "entrances and exits are saved among the moments, even two in a row" with scenarios {
   play(() => {
@@ -166,9 +167,7 @@ test "a playwright adds, edits, drags and removes entrances and exits" with scen
     tab.click("They exit")
     tab.click("Emilia")
     tab.click("Save")
-    tab.press_in(css(".beats > li:last-child > button"), "space")
-    tab.press("arrowup")
-    tab.press("space")
+    drag_moment(tab, 2, by: -1)
     tab.reload()
     expect tab.texts(css(".beat b")) == ["Othello and Emilia exit", "Iago reveals “The plot”"]
 

@@ -2,9 +2,9 @@
 import test_tabs { BrowserTab, css }
 import server/scenarios
 import ./beats
-import ./board { carry, drag }
 import ./desk { sample_play }
 import ./main { play }
+import ./screens { carry, drag }
 
 const ring = "Nora acts on “Tom is Walter's son”"
 const savings = "Tom acts on “The boatyard is mortgaged”"

@@ -6,9 +6,9 @@ import server/scenarios
 import ../share/details { SecretDetails }
 import ../share/plain_reader
 import ../share/script { Script }
-import ./board { drag }
 import ./desk { Desk, sample_play }
 import ./main { play }
+import ./screens { drag, pick_scene_for }
 import ./secrets
 
 fn Desk.let_hold(self, name: Str, title: Str) {
@@ -27,8 +27,7 @@ test "a moment's move doesn't claim a gap that another device has kept open"
   play(() => {
     ann = sample_play("ann")
     tab = ann.open_scene("The Counting House")
-    tab.click("Move to another scene: Edith reveals “The boatyard is mortgaged”")
-    tab.type("Move it to the end of", "Scene 1 · The Wake")
+    pick_scene_for(tab, "Edith reveals “The boatyard is mortgaged”", to: "Scene 1 · The Wake")
     tab.set_network(:offline)
     tab.click("Move")
     ann.move(:story, "The Slipway", before: "The Wake")
@@ -70,8 +69,7 @@ fn Desk.make_offline(self, change: Change) -> (BrowserTab, Text) {
   if change is :restore { @set_cut("The Counting House", true) }
   tab = if change is :drag { @open_tab() } else { @open_scene("The Counting House") }
   if change is :transfer {
-    tab.click("Move to another scene: Mr Pryce reveals “There is a second will”")
-    tab.type("Move it to the end of", "Scene 8 · The Reading")
+    pick_scene_for(tab, "Mr Pryce reveals “There is a second will”", to: "Scene 8 · The Reading")
   }
 
   tab.set_network(:offline)

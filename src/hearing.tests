@@ -7,7 +7,7 @@ import ./beats
 import ./characters
 import ./desk { Desk, othello, plot }
 import ./main { play }
-import ./rewritten_plays { leads_on }
+import ./screens { drag_moment, leads_on }
 
 fn Desk.acts(self, scene: Str, by: Str) { @add_beat(scene, :acted_on, plot, by: by) }
 
@@ -52,10 +52,7 @@ test "an exit" with scenarios, test_tabs {
     expect ann.lane("Othello") == ["misses it", "doesn't know, behind the audience, gap"]
 
     ann.adviser("bo").note_on(ann.gaps()[0], "How does he know?")
-    tab = ann.open_scene("One")
-    tab.press_in(css(".beats > li:first-child > button"), "space")
-    tab.press("arrowdown")
-    tab.press("space")
+    drag_moment(ann.open_scene("One"), 1, by: 1)
     expect ann.reasons().is_empty() and ann.leads().is_empty()
     expect ann.open_scene("Two")
       .has_text(css(".thread", showing: "Gap closed"), "How does he know?")

@@ -1,7 +1,7 @@
 // Scenes run the real main on a simulated network, disk and clock.
 import server/scenarios
-import ./account { joined }    // so that stet eval has it
-import ./desk { sample_play }  // and this
+import ./desk { sample_play }  // so that stet eval has it
+import ./users { joined }      // and this
 
 // Starts the server and runs a scene.
 pub fn play(scene: fn()) { play_with([], scene) }

@@ -4,7 +4,6 @@ import calls { Edit }
 import test_tabs { css }
 import server/scenarios { anonymous, checkpoint, TestClient }
 import ../share/details { CharacterDetails, SecretDetails }
-import ./account { mailed_code, signed_in }
 import ./characters
 import ./desk { Desk }
 import ./main { play_with }
@@ -12,6 +11,7 @@ import ./plays
 import ./reset
 import ./sample
 import ./secrets
+import ./users { mailed_code, signed_in }
 
 // This is from before there were entrances, exits, asides and whispers. It has two notes.
 const first_store = embed "old_store/"

@@ -1,9 +1,9 @@
 import test_tabs { css, open_tab }
 import server/scenarios { anonymous, kill }
-import ./account { join_by_form, joined }
 import ./advisers
 import ./desk { address, sample_play }
 import ./main { play }
+import ./users { join_by_form, joined }
 
 test "a play is started once, even if that's sent again after the server is killed" with scenarios {
   play(() => {

@@ -2,10 +2,10 @@
 import test_tabs
 import server/scenarios { kill, start }
 import ../share/script { Order }
-import ./board { drag }
 import ./desk { empty_play, sample_play }
 import ./main { play }
 import ./sample
+import ./screens { drag }
 
 test "a scene comes back to its places after its neighbor is dragged away and back"
     with scenarios, test_tabs {

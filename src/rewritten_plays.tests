@@ -10,6 +10,7 @@ import ./beats
 import ./desk { Desk, sample_play }
 import ./main { play }
 import ./scenes
+import ./screens { leads_on, opening_on }
 
 // Moves a scene in each order, and puts a new moment and an entrance or an exit in a scene.
 fn Desk.rewrite(self, edit rng: random.Rng) {
@@ -85,15 +86,6 @@ fn check_chart(tab: BrowserTab, script: Script, order: Order, pick: Int) {
   }
 }
 
-pub fn leads_on(tab: BrowserTab) -> List<Text> {
-  List.filled_by(tab.count(css("tbody b")), i => {
-    row: Text = "tbody tr:nth-child({i + 1})"
-    [number, secret] = tab.texts(css("{row} .scene-number, {row} b")) else never
-    names = tab.texts(css("{row} .badge")).join(", ")
-    "{number} {secret}: {names} | {tab.texts(css("{row} small")).join(" | ")}"
-  })
-}
-
 // A run takes seconds in Chromium, so this has a dozen seeds, and not a generated input.
 test "each screen agrees with a plain reading, however the sample is rewritten"
     with scenarios, test_tabs {
@@ -120,8 +112,7 @@ test "each screen agrees with a plain reading, however the sample is rewritten"
 
     for scene in plain_reader.playing(script, script.performance) {
       tab.visit("/plays/{ann.id}/scenes/{Int(scene.id)}")
-      expect tab.texts(css(".opening td")).chunks(4).map(row => row.join(" | "))
-        == plain_reader.opening(script, scene)
+      expect opening_on(tab) == plain_reader.opening(script, scene)
       expect tab.texts(css(".has-gap b"))
         == plain_reader.gaps_in(script, scene).map(beat => script.describe(beat))
     }

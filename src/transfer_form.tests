@@ -8,6 +8,7 @@ import ./beats
 import ./desk { Desk, othello, sample_play }
 import ./main { play }
 import ./scenes { Deletion }
+import ./screens { drag_moment, pick_scene_for }
 
 const ediths_reveal = "Edith reveals “The boatyard is mortgaged”"
 const pryces_reveal = "Mr Pryce reveals “There is a second will”"
@@ -16,15 +17,10 @@ const toms_act = "Tom acts on “The boatyard is mortgaged”"
 const noras_reveal = "Nora reveals “Edith put out the harbor light”"
 const wake = "Scene 1 · The Wake"
 
-fn pick(tab: BrowserTab, moment: Str, to: Str) {
-  tab.click("Move to another scene: {moment}")
-  tab.type("Move it to the end of", to)
-}
-
 // Returns the tab that it was moved in.
 fn Desk.send_away(self, title: Str, moment: Str, to: Str) -> BrowserTab {
   tab = @open_scene(title)
-  pick(tab, moment, to)
+  pick_scene_for(tab, moment, to)
   tab.click("Move")
   tab
 }
@@ -78,9 +74,7 @@ test "a moved moment comes last, and can then be dragged" with scenarios, test_t
     expect tab.texts(css(".beat b")) == ["Agnes reveals “Tom is Walter's son”", noras_act]
     expect tab.count(css(".has-gap")) == 0
 
-    tab.press_in(css(".beats > li:last-child > button"), "space")
-    tab.press("arrowup")
-    tab.press("space")
+    drag_moment(tab, 2, by: -1)
     expect tab.texts(css(".has-gap b")) == [noras_act]
     expect tab.texts(css(".why"))[0].starts_with("Gap Nora only learns it later in this scene.")
   })
@@ -206,7 +200,7 @@ test "the form says why a move is refused, when the play has changed since she p
   play(() => {
     ann = sample_play("ann")
     tab = ann.open_scene("The Counting House")
-    pick(tab, ediths_reveal, to: wake)
+    pick_scene_for(tab, ediths_reveal, to: wake)
     (refusal, was) = (ann.cause(mishap), ann.script())
     test_tabs.wait(3s)  // The screen behind the form has caught up by then.
     tab.click("Move")
@@ -219,7 +213,7 @@ test "a move whose reply is lost is made once, and says what it did" with scenar
   play(() => {
     ann = sample_play("ann")
     tab = ann.open_scene("The Counting House")
-    pick(tab, ediths_reveal, to: wake)
+    pick_scene_for(tab, ediths_reveal, to: wake)
     tab.set_network(:lost_reply(1))
     tab.click("Move")
     expect becomes_true(30s, () => tab.is_visible("Moved to “The Wake”. That closes 1 gap."))

@@ -4,10 +4,10 @@ import random
 import test_tabs { BrowserTab, css }
 import server/scenarios
 import ../share/script { Order }
-import ./board { drag }
 import ./desk { Desk, empty_play }
 import ./main { play }
 import ./scenes { Deletion }
+import ./screens { drag }
 
 fn five_scenes() -> Desk {
   ann = empty_play("ann")

@@ -2,19 +2,9 @@
 import test_tabs { BrowserTab, css }
 import server/scenarios
 import ../share/script { Order }
-import ./board { drag }
 import ./desk { Desk, sample_play }
 import ./main { play }
-
-// `from` counts from 1.
-fn drag_moment(tab: BrowserTab, from: Int, by: Int) {
-  tab.press_in(css(".beats > li:nth-child({from}) > button"), "space")
-  for _ in 0..by.abs() {
-    tab.press(if by < 0 { "arrowup" } else { "arrowdown" })
-  }
-
-  tab.press("space")
-}
+import ./screens { drag, drag_moment }
 
 test "a gap closes as soon as its reveal is shown ahead of it" with scenarios, test_tabs {
   play(() => {
