@@ -1,9 +1,7 @@
 // Scenes about writing asides and whispers.
-import calls { Seen }
 import test_tabs { css }
 import server/scenarios
 import ../share/script { Manner }
-import ./characters
 import ./desk { Desk, othello, plot }
 import ./main { play }
 
@@ -33,11 +31,7 @@ test "an aside or a whisper stays one when its listener goes, but its teller can
   play(() => {
     ann = othello(["Quay"])
     ann.tell("Quay", manner, by: "Iago", to: ["Emilia"])
-    if is_removed {
-      ann.client.send(Server.characters.remove(ann.id, Seen.of(ann.character("Emilia"))))
-    } else {
-      ann.take_out("Emilia", of: "Quay")
-    }
+    if is_removed { ann.remove_character("Emilia") } else { ann.take_out("Emilia", of: "Quay") }
 
     expect ann.first_telling() == "{manner.name}: "
     expect ann.take_out("Iago", of: "Quay") fails e and e.message.starts_with("Iago has a moment")

@@ -1,12 +1,10 @@
 import test_tabs { css }
 import server/scenarios
 import ../share/details { SceneDetails }
-import ./characters
 import ./desk { Desk, empty_play }
 import ./main { play }
 import ./scenes
 import ./screens { drag_moment }
-import ./secrets
 
 // Nora acts on the will at dawn, with Tom there and Edith away.
 fn one_moment() -> Desk {
@@ -34,18 +32,16 @@ test "what a moment depends on can't be taken away until the moment has gone" wi
     ann = one_moment()
     dawn = ann.scene("Dawn")
     without_nora = Edit.of(SceneDetails(dawn), SceneDetails { title: "Dawn" })
-    remove_nora = Server.characters.remove(ann.id, Seen.of(ann.character("Nora")))
-    remove_will = Server.secrets.remove(ann.id, Seen.of(ann.secret("The will")))
     expect ann.client.send(Server.scenes.update(ann.id, dawn.id, without_nora, [])) fails e
       and e.message == "Nora has a moment in this scene, so has to be present."
-    expect ann.client.send(remove_nora) fails e
+    expect ann.remove_character("Nora") fails e
       and e.message == "Nora still has a moment in “Dawn”. Change or remove that first."
-    expect ann.client.send(remove_will) fails e and e.message.contains("a moment in “Dawn”")
+    expect ann.remove_secret("The will") fails e and e.message.contains("a moment in “Dawn”")
 
     ann.client.send(Server.beats.remove(ann.id, dawn.id, Seen.of(dawn.beats[0])))
     _ = ann.client.send(Server.scenes.update(ann.id, dawn.id, without_nora, []))
-    ann.client.send(remove_nora)
-    ann.client.send(remove_will)
+    ann.remove_character("Nora")
+    ann.remove_secret("The will")
   })
 }
 

@@ -1,15 +1,9 @@
 // Scenes that use the page's two lists.
 import test_tabs { css }
 import server/scenarios { wait }
-import ./desk { Desk, empty_play, sample_play }
+import ./desk { empty_play, one_day, sample_play }
 import ./main { play }
 import ./screens { drag, listed }
-
-fn one_day() -> Desk {
-  ann = empty_play("ann")
-  for title in ["Dawn", "Noon", "Dusk"] { ann.add_scene(title) }
-  ann
-}
 
 test "a new scene comes last in both orders" with scenarios, test_tabs {
   play(() => {

@@ -25,7 +25,7 @@ test "a character who is removed holds no secrets, and can't be given one" with 
     expect ann.secret("The will").holders == ann.ids_of(["Nora", "Tom"])
 
     tom = ann.character("Tom")
-    ann.client.send(Server.characters.remove(ann.id, Seen.of(tom)))
+    ann.remove_character("Tom")
     expect ann.secret("The will").holders == ann.ids_of(["Nora"])
     stale = SecretDetails { title: "The debt", holders: [tom.id] }
     _ = ann.client.send(Server.secrets.add(ann.id, stale))

@@ -1,10 +1,8 @@
 // Scenes about cutting a scene, restoring it and deleting it.
-import calls { Seen }
 import test_tabs { css }
 import server/scenarios
 import ./desk { sample_play }
 import ./main { play }
-import ./scenes { Deletion }
 import ./notes
 import ./screens { carry, drag, listed }
 
@@ -37,7 +35,7 @@ test "a scene that's cut teaches nobody, and comes back to its places with its n
 test "a scene can be dragged past one that's cut" with scenarios, test_tabs {
   play(() => {
     ann = sample_play("ann")
-    _ = ann.client.send(Server.scenes.set_cut(ann.id, ann.scene("The Counting House").id, true))
+    ann.set_cut("The Counting House", true)
     tab = ann.open_tab()
     drag(tab, :performance, "The Wake", by: 1)
     expect listed(tab, :performance)[..3] == ["A Christening Mug", "The Wake", "The Slipway"]
@@ -65,11 +63,10 @@ test "a scene isn't deleted while it's in the play, or with a note that she hasn
     with scenarios {
   play(() => {
     ann = sample_play("ann")
-    (bo, scene) = (ann.adviser("bo"), ann.scene("Ashes"))
-    deleting = Server.scenes.delete(ann.id, Seen.of(Deletion { scene, note_ids: [] }))
+    (bo, deleting) = (ann.adviser("bo"), ann.delete_call("Ashes"))
     expect ann.client.send(deleting) fails e and e.message.contains("Cut it first")
-    _ = ann.client.send(Server.scenes.set_cut(ann.id, scene.id, true))
-    bo.client.send(Server.notes.add(bo.id, scene.id, none, "Please keep this one."))
+    ann.set_cut("Ashes", true)
+    bo.client.send(Server.notes.add(bo.id, bo.scene("Ashes").id, none, "Please keep this one."))
     expect ann.client.send(deleting) fails e and e.code == "changed_elsewhere"
   })
 }
@@ -86,10 +83,9 @@ test "every open screen keeps up when its scenes are cut and deleted elsewhere"
     carry(board, :story, "The Slipway", by: 1)
 
     for gone in ann.script().scenes {
-      note_ids = ann.notes().filter(note => note.scene_id == gone.id).map(note => note.id)
-      _ = ann.client.send(Server.scenes.set_cut(ann.id, gone.id, true))
+      ann.set_cut(gone.title, true)
       test_tabs.wait(500ms)
-      ann.client.send(Server.scenes.delete(ann.id, Seen.of(Deletion { scene: gone, note_ids })))
+      ann.client.send(ann.delete_call(gone.title))
       test_tabs.wait(500ms)
     }
 
@@ -103,7 +99,7 @@ test "every open screen keeps up when its scenes are cut and deleted elsewhere"
 test "the other scenes are numbered without one that's cut" with scenarios, test_tabs {
   play(() => {
     ann = sample_play("ann")
-    _ = ann.client.send(Server.scenes.set_cut(ann.id, ann.scene("A Christening Mug").id, true))
+    ann.set_cut("A Christening Mug", true)
     expect ann.open_scene("The Slipway")
       .is_visible("Scene 3 · 4th in story time · Tuesday afternoon")
   })

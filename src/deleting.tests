@@ -5,7 +5,6 @@ import ./desk { Desk, empty_play, sample_play }
 import ./main { play }
 import ./notes
 import ./plays
-import ./scenes
 
 test "a play that looked empty isn't deleted with the scene that she has since written in it"
     with scenarios, test_tabs {
@@ -57,7 +56,7 @@ test "a deletion is refused just when it would take something that's been added 
   play(() => {
     ann = sample_play("ann")
     bo = ann.adviser("bo")
-    _ = ann.client.send(Server.scenes.set_cut(ann.id, ann.scene("Ashes").id, true))
+    ann.set_cut("Ashes", true)
     tab = if doomed is :whole_play { ann.open_tab() } else { ann.open_scene("Ashes") }
     ask_to_delete(tab, doomed)
     if is_on_its_way {

@@ -1,4 +1,4 @@
-// Helpers for the scenes, which write a play by its parts' names.
+// Helpers that write and read a play through the server, by its parts' names.
 import calls { Edit, ExportCall, Seen }
 import test_tabs { BrowserTab }
 import server/scenarios { TestClient }
@@ -15,6 +15,7 @@ import ./notes { ShownNote }
 import ./plays
 import ./plays { PlayDeletion }
 import ./scenes
+import ./scenes { Deletion }
 import ./secrets
 import ./users { joined }
 
@@ -32,6 +33,17 @@ pub fn sample_play(playwright: Str) -> Desk {
   id = client.send(Server.plays.start_sample())
   Desk { client, id }
 }
+
+// Its scenes are empty, and in the same order in the performance and in story time.
+pub fn play_of(scenes: [Str]) -> Desk {
+  ann = empty_play("ann")
+  for title in scenes { ann.add_scene(title) }
+  ann
+}
+
+pub fn one_day() -> Desk { play_of(["Dawn", "Noon", "Dusk"]) }
+
+pub const direction_kinds: List<BeatKind> = [:entrance, :hidden_entrance, :exit]
 
 pub const plot = "The plot"
 
@@ -91,8 +103,16 @@ pub fn Desk.add_characters(self, names: [Str]) {
   }
 }
 
+pub fn Desk.remove_character(self, name: Str) {
+  @client.send(Server.characters.remove(@id, Seen.of(@character(name))))
+}
+
 pub fn Desk.add_secret(self, title: Str, holders: [Str] = []) {
   _ = @client.send(Server.secrets.add(@id, SecretDetails { title, holders: @ids_of(holders) }))
+}
+
+pub fn Desk.remove_secret(self, title: Str) {
+  @client.send(Server.secrets.remove(@id, Seen.of(@secret(title))))
 }
 
 pub fn Desk.add_scene(self, title: Str, present: [Str] = []) {
@@ -110,6 +130,14 @@ pub fn Desk.tell(self, scene: Str, manner: Manner, by: Str?, to: [Str] = []) {
   character = by.map(name => @character(name).id)
   details = BeatDetails { secret: @secret(plot).id, character, manner, named: @ids_of(to) }
   @client.send(Server.beats.add(@id, @scene(scene).id, details))
+}
+
+// Changes how the reveal at that place is told, counting from 0.
+pub fn Desk.retell(self, title: Str, place: Int, manner: Manner, to: [Str]) {
+  scene = @scene(title)
+  was = BeatDetails(scene.beats[place])
+  change = Edit.of(was, BeatDetails { ..was, manner, named: @ids_of(to) })
+  _ = @client.send(Server.beats.update(@id, scene.id, scene.beats[place].id, change))
 }
 
 pub fn Desk.add_direction(self, scene: Str, kind: BeatKind, names: [Str]) {
@@ -146,6 +174,18 @@ pub fn Desk.transfer(self, title: Str, place: Int, to: Str) {
 
 pub fn Desk.set_cut(self, title: Str, is_cut: Bool) {
   _ = @client.send(Server.scenes.set_cut(@id, @scene(title).id, is_cut))
+}
+
+// Returns the call that deletes the scene, as it and its notes stand now.
+pub fn Desk.delete_call(self, title: Str) -> ExportCall<()> {
+  scene = @scene(title)
+  note_ids = @notes().filter(note => note.scene_id == scene.id).map(note => note.id)
+  Server.scenes.delete(@id, Seen.of(Deletion { scene, note_ids }))
+}
+
+pub fn Desk.cut_and_delete(self, title: Str) {
+  @set_cut(title, true)
+  @client.send(@delete_call(title))
 }
 
 pub fn Desk.gaps(self) -> List<Gap> { gaps.find(Story(@script())) }

@@ -1,5 +1,5 @@
 // Scenes about writing entrances and exits.
-import calls { Edit, Seen }
+import calls { Edit }
 import tasks
 import test_tabs { css }
 import server/scenarios { kill, start }
@@ -7,8 +7,7 @@ import ../share/details { BeatDetails, SceneDetails }
 import ../share/drops { Drop }
 import ../share/script { BeatId, BeatKind }
 import ./beats
-import ./characters
-import ./desk { empty_play, othello, plot }
+import ./desk { direction_kinds, empty_play, othello, plot }
 import ./main { play }
 import ./scenes
 import ./screens { drag_moment }
@@ -55,9 +54,7 @@ test "a scene has room for 30 entrances and exits, besides its 20 moments" with 
       if is_moment {
         for _ in 0..20 { ann.add_beat("Quay", :acted_on, plot, by: "Iago") }
       } else {
-        for i in 0..30 {
-          ann.add_direction("Quay", [BeatKind.entrance, :hidden_entrance, :exit][i % 3], ["Iago"])
-        }
+        for i in 0..30 { ann.add_direction("Quay", direction_kinds[i % 3], ["Iago"]) }
       }
     }
 
@@ -94,11 +91,7 @@ test "someone who is taken out of a scene drops out of its entrances and exits" 
       ann.add_direction(scene, :exit, ["Othello", "Emilia"])
     }
 
-    if is_removed {
-      ann.client.send(Server.characters.remove(ann.id, Seen.of(ann.character("Emilia"))))
-    } else {
-      ann.take_out("Emilia", of: "Quay")
-    }
+    if is_removed { ann.remove_character("Emilia") } else { ann.take_out("Emilia", of: "Quay") }
 
     expect ann.beats_in("Quay") == ["Othello exits"]
     expect ann.beats_in("Garden").join(". ")
@@ -205,11 +198,7 @@ test "someone who is taken out while a form has them ticked drops out of it"
     tab.click(if is_new { "New entrance or exit" } else { "Edit: Iago enters" })
     if is_new { tab.click("Iago") }
     for name in ["Othello", "Emilia"] { tab.click(name) }
-    if is_removed {
-      ann.client.send(Server.characters.remove(ann.id, Seen.of(ann.character("Emilia"))))
-    } else {
-      ann.take_out("Emilia", of: "Quay")
-    }
+    if is_removed { ann.remove_character("Emilia") } else { ann.take_out("Emilia", of: "Quay") }
 
     test_tabs.wait(3s)
     tab.click(if is_new { "Add entrance or exit" } else { "Save" })

@@ -9,7 +9,6 @@ import ./characters
 import ./desk { address, Desk }
 import ./plays
 import ./scenes
-import ./scenes { Deletion }
 import ./secrets
 
 // An outsider is told this whether or not the play exists.
@@ -75,10 +74,7 @@ fn Rehearsal.change_a_scene(self, beat: BeatDetails) {
   @send(Server.beats.transfer(id, dusk, first.id, scene))
 
   @send(Server.scenes.set_cut(id, scene, true))
-  @send(Server.scenes.delete(id, Seen.of(Deletion {
-    scene: @desk.scene(dawn.title),
-    note_ids: [],
-  })))
+  @send(@desk.delete_call(dawn.title))
 }
 
 fn Rehearsal.change_an_entrance(self, title: Str, entrance: BeatDetails) {

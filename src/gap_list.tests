@@ -4,19 +4,15 @@ import server/scenarios
 import ./beats
 import ./desk { sample_play }
 import ./main { play }
+import ./sample { agnes_act, noras_act, noras_reveal, toms_act }
 import ./screens { carry, drag }
-
-const ring = "Nora acts on “Tom is Walter's son”"
-const savings = "Tom acts on “The boatyard is mortgaged”"
-const accusal = "Nora reveals “Edith put out the harbor light”"
-const table_place = "Agnes acts on “Tom is Walter's son”"
 
 fn gaps_on(tab: BrowserTab) -> List<Text> { tab.texts(css(".gap h3")) }
 
 test "each gap is listed with its scene and its reason" with scenarios, test_tabs {
   play(() => {
     tab = sample_play("ann").open_tab()
-    expect tab.is_visible("3 gaps") and gaps_on(tab) == [ring, savings, accusal]
+    expect tab.is_visible("3 gaps") and gaps_on(tab) == [noras_act, toms_act, noras_reveal]
     expect tab.texts(css(".gap .where"))
       == ["Scene 4 · The Slipway", "Scene 4 · The Slipway", "Scene 7 · Ashes"]
     expect tab.texts(css(".gap .why")) == [
@@ -27,7 +23,7 @@ test "each gap is listed with its scene and its reason" with scenarios, test_tab
 
     expect tab.texts(css(".story .badge")) == ["2 gaps", "1 gap"]
     tab.click("Scene 7 · Ashes")
-    expect tab.texts(css(".has-gap b")) == [accusal]
+    expect tab.texts(css(".has-gap b")) == [noras_reveal]
   })
 }
 
@@ -36,16 +32,16 @@ test "the gaps follow a scene while it's carried, and a move says what it did"
   play(() => {
     tab = sample_play("ann").open_tab()
     carry(tab, :story, "The Linen Room", by: -1)
-    expect gaps_on(tab) == [savings, accusal]
+    expect gaps_on(tab) == [toms_act, noras_reveal]
     tab.press("escape")
-    expect gaps_on(tab) == [ring, savings, accusal]
+    expect gaps_on(tab) == [noras_act, toms_act, noras_reveal]
 
     drag(tab, :story, "The Linen Room", by: -1)
-    expect gaps_on(tab) == [savings, accusal]
+    expect gaps_on(tab) == [toms_act, noras_reveal]
     expect tab.is_visible("Moved “The Linen Room”. That closes 1 gap.")
 
     drag(tab, :story, "The Wake", by: -2)
-    expect gaps_on(tab) == [table_place, savings, accusal]
+    expect gaps_on(tab) == [agnes_act, toms_act, noras_reveal]
     expect tab.is_visible("Moved “The Wake”. That opens 1 gap.")
   })
 }
@@ -57,9 +53,9 @@ test "a move in the performance changes no gap, but can change which is performe
     tab = ann.open_tab()
     ann.move(:performance, "Ashes", before: "The Wake")
     expect test_tabs.becomes_true(5s, () => tab.is_visible("Scene 1 · Ashes"))
-    expect gaps_on(tab) == [ring, savings, accusal]
+    expect gaps_on(tab) == [noras_act, toms_act, noras_reveal]
     tab.click(css(".gaps button", text: "Performance"))
-    expect gaps_on(tab) == [accusal, ring, savings]
+    expect gaps_on(tab) == [noras_reveal, noras_act, toms_act]
   })
 }
 

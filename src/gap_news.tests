@@ -8,6 +8,7 @@ import ../share/plain_reader
 import ../share/script { Script }
 import ./desk { Desk, sample_play }
 import ./main { play }
+import ./sample { ediths_reveal, pryces_reveal }
 import ./screens { drag, pick_scene_for }
 import ./secrets
 
@@ -27,7 +28,7 @@ test "a moment's move doesn't claim a gap that another device has kept open"
   play(() => {
     ann = sample_play("ann")
     tab = ann.open_scene("The Counting House")
-    pick_scene_for(tab, "Edith reveals “The boatyard is mortgaged”", to: "Scene 1 · The Wake")
+    pick_scene_for(tab, ediths_reveal, to: "Scene 1 · The Wake")
     tab.set_network(:offline)
     tab.click("Move")
     ann.move(:story, "The Slipway", before: "The Wake")
@@ -62,14 +63,19 @@ test "a cut isn't blamed for a gap that another device has headed off" with scen
 
 // ## Any change, after any others
 
-type Change = transfer | drag | cut | restore
+table Change | message_opening: Str {
+  transfer   | "Moved to “The Reading”."
+  drag       | "Moved “A Christening Mug”."
+  cut        | "Cut."
+  restore    | "Restored."
+}
 
-// Returns the tab, which is offline with the change unsent, and how its message will begin.
-fn Desk.make_offline(self, change: Change) -> (BrowserTab, Text) {
+// Returns the tab, which is offline with the change unsent.
+fn Desk.make_offline(self, change: Change) -> BrowserTab {
   if change is :restore { @set_cut("The Counting House", true) }
   tab = if change is :drag { @open_tab() } else { @open_scene("The Counting House") }
   if change is :transfer {
-    pick_scene_for(tab, "Mr Pryce reveals “There is a second will”", to: "Scene 8 · The Reading")
+    pick_scene_for(tab, pryces_reveal, to: "Scene 8 · The Reading")
   }
 
   tab.set_network(:offline)
@@ -80,7 +86,7 @@ fn Desk.make_offline(self, change: Change) -> (BrowserTab, Text) {
     :restore => tab.click("Restore The Counting House")
   }
 
-  (tab, ["Moved to “The Reading”.", "Moved “A Christening Mug”.", "Cut.", "Restored."][Int(change)])
+  tab
 }
 
 // Shuffles story time, gives someone a secret, and may cut or restore the scene that she's at.
@@ -108,7 +114,8 @@ test "each message says what its own change did to the saved play" with scenario
   seed = each(0..16)
   play(() => {
     ann = sample_play("ann")
-    (tab, opening) = ann.make_offline(Change.all[seed % 4])
+    change = Change.all[seed % Change.all.size]
+    (tab, opening) = (ann.make_offline(change), change.message_opening)
     var rng = random.new(seed)
     ann.meddle(edit rng)
     before = ann.script()

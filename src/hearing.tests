@@ -1,10 +1,8 @@
 // The ticket's cases about who hears what, read from the page. The answers are the ticket's.
-import calls { Seen }
 import test_tabs { BrowserTab, css, in_row }
 import server/scenarios
 import ../share/script { Manner }
 import ./beats
-import ./characters
 import ./desk { Desk, othello, plot }
 import ./main { play }
 import ./screens { drag_moment, leads_on }
@@ -182,11 +180,7 @@ test "taking someone out" with scenarios, test_tabs {
     ann.add_direction("One", :exit, ["Othello", "Emilia"])
     expect ann.reasons() == [missed_aside]
 
-    if is_removed {
-      ann.client.send(Server.characters.remove(ann.id, Seen.of(ann.character("Emilia"))))
-    } else {
-      ann.take_out("Emilia", of: "One")
-    }
+    if is_removed { ann.remove_character("Emilia") } else { ann.take_out("Emilia", of: "One") }
 
     expect ann.beats_in("One")
       == ["Iago reveals “The plot”", "Othello acts on “The plot”", "Othello exits"]

@@ -7,6 +7,7 @@ import ../share/script { Order }
 import ./beats
 import ./desk { sample_play }
 import ./main { play }
+import ./sample { noras_act, toms_act }
 import ./scenes
 import ./advisers
 
@@ -104,14 +105,12 @@ test "each person has their own room for notes" with scenarios {
 
 // ## Through the page
 
-const ring = "Nora acts on “Tom is Walter's son”"
-
 test "an adviser's note shows on its gap, and follows its scene when that's moved"
     with scenarios, test_tabs {
   play(() => {
     ann = sample_play("ann")
     (his, hers) = (ann.adviser("bo").open_tab(), ann.open_tab())
-    his.click("Add a note: {ring}")
+    his.click("Add a note: {noras_act}")
     his.type("Your note", "Agnes hasn't told her yet.")
     his.click("Leave note")
     expect becomes_true(5s, () => hers.count(css(".note")) == 1)
@@ -127,7 +126,7 @@ test "an adviser's note shows on its gap, and follows its scene when that's move
     expect becomes_true(5s, () => hers.is_visible("Gap closed"))
     expect hers.texts(css("main h2")) == ["Scene 1 · The Slipway"]
 
-    hers.click("Add a note: {ring}")
+    hers.click("Add a note: {noras_act}")
     hers.type("Your note", "She has now.")
     hers.click("Leave note")
     expect hers.texts(css(".note b")) == ["bo", "ann"]
@@ -141,7 +140,7 @@ test "a note is kept if its gap closes while it's being written" with scenarios,
   play(() => {
     ann = sample_play("ann")
     his = ann.adviser("bo").open_tab()
-    his.click("Add a note: {ring}")
+    his.click("Add a note: {noras_act}")
     his.type("Your note", "How does she know?")
     ann.move(:story, "The Linen Room", before: "The Slipway")
     expect becomes_true(5s, () => his.count(css(".gap")) == 2)
@@ -162,8 +161,7 @@ test "a scene keeps the words of a moment that has gone, and takes notes of its 
     his.click("Add a note: The Slipway, as a whole")
     his.type("Your note", "This could be shorter.")
     his.click("Leave note")
-    expect his.texts(css(".thread h3"))
-      == ["Tom acts on “The boatyard is mortgaged”", ring, "The Slipway, as a whole"]
+    expect his.texts(css(".thread h3")) == [toms_act, noras_act, "The Slipway, as a whole"]
     expect his.texts(css(".thread .badge")) == ["Open gap", "Moment changed or removed"]
     expect his.texts(css(".thread:nth-child(2) .note p")) == ["How does she know?"]
     expect his.texts(css(".thread:nth-child(3) .note p")) == ["This could be shorter."]

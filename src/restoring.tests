@@ -2,7 +2,7 @@
 import test_tabs
 import server/scenarios { kill, start }
 import ../share/script { Order }
-import ./desk { empty_play, sample_play }
+import ./desk { play_of, sample_play }
 import ./main { play }
 import ./sample
 import ./screens { drag }
@@ -75,8 +75,7 @@ test "two cut scenes come back on the same side of a scene that was added betwee
 test "an older cut scene doesn't come back where it would turn two newer scenes round"
     with scenarios {
   play(() => {
-    ann = empty_play("ann")
-    for title in ["Dawn", "Old"] { ann.add_scene(title) }
+    ann = play_of(["Dawn", "Old"])
     ann.set_cut("Old", true)
     for title in ["Noon", "Dusk"] { ann.add_scene(title) }
     ann.set_cut("Noon", true)

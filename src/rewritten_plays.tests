@@ -7,7 +7,7 @@ import ../share/details { BeatDetails }
 import ../share/plain_reader
 import ../share/script { BeatKind, Manner, Order, Script }
 import ./beats
-import ./desk { Desk, sample_play }
+import ./desk { Desk, direction_kinds, sample_play }
 import ./main { play }
 import ./scenes
 import ./screens { leads_on, opening_on }
@@ -23,7 +23,7 @@ fn Desk.rewrite(self, edit rng: random.Rng) {
 
   scene = scenes[rng.below(8)]
   @insert(edit rng, scene.title, BeatDetails {
-    kind: BeatKind.all[rng.below(2)],
+    kind: [BeatKind.revealed, :acted_on][rng.below(2)],
     secret: secrets[rng.below(4)].id,
     character: scene.present[rng.below(scene.present.size)],
     manner: Manner.all[rng.below(3)],
@@ -31,7 +31,7 @@ fn Desk.rewrite(self, edit rng: random.Rng) {
   })
 
   @insert(edit rng, scene.title, BeatDetails {
-    kind: BeatKind.all[2 + rng.below(3)],
+    kind: direction_kinds[rng.below(3)],
     named: [scene.present[rng.below(scene.present.size)]],
   })
 }
@@ -97,10 +97,7 @@ test "each screen agrees with a plain reading, however the sample is rewritten"
     var rng = random.new(seed)
     for _ in 0..6 { ann.rewrite(edit rng) }
     for _ in 0..seed % 4 { ann.send_one_away(edit rng) }
-    for _ in 0..seed % 3 {
-      _ = ann.client.send(Server.scenes.set_cut(ann.id, ann.script().scenes[rng.below(8)].id, true))
-    }
-
+    for _ in 0..seed % 3 { ann.set_cut(ann.script().scenes[rng.below(8)].title, true) }
     script = ann.script()
 
     tab = ann.open_tab("?gaps_by={order.name}")

@@ -1,19 +1,12 @@
 import tasks
 import test_tabs { css }
 import server/scenarios { kill, start }
-import ./desk { Desk, empty_play }
+import ./desk { empty_play, one_day }
 import ./main { play }
-import ./characters
-
-fn three_scenes() -> Desk {
-  ann = empty_play("ann")
-  for title in ["Dawn", "Noon", "Dusk"] { ann.add_scene(title) }
-  ann
-}
 
 test "a move changes one order, and lasts through a restart" with scenarios {
   play(() => {
-    ann = three_scenes()
+    ann = one_day()
     ann.move(:story, "Dusk", before: "Dawn")
     ann.move(:performance, "Dawn", before: none)
     kill()
@@ -25,7 +18,7 @@ test "a move changes one order, and lasts through a restart" with scenarios {
 
 test "changes that are sent at the same time are all kept" with scenarios {
   play(() => {
-    ann = three_scenes()
+    ann = one_day()
     (dawn, dusk) = (ann.scene("Dawn").id, ann.scene("Dusk").id)
     simulate(only: [], () => {
       _ = tasks.map_index(3, device => match device {
@@ -42,7 +35,7 @@ test "changes that are sent at the same time are all kept" with scenarios {
 
 test "a move that names a scene which isn't there is refused" with scenarios {
   play(() => {
-    ann = three_scenes()
+    ann = one_day()
     (dawn, gone) = (ann.scene("Dawn").id, SceneId(99))
     expect ann.client.send(Server.scenes.move(ann.id, :story, gone, dawn)) fails e
       and e.message == "That scene has been deleted."
@@ -56,7 +49,7 @@ test "a character who is removed leaves their scenes" with scenarios {
     ann = empty_play("ann")
     ann.add_characters(["Nora", "Tom"])
     ann.add_scene("Dawn", present: ["Nora", "Tom"])
-    ann.client.send(Server.characters.remove(ann.id, calls.Seen.of(ann.character("Nora"))))
+    ann.remove_character("Nora")
     expect ann.scene("Dawn").present == ann.ids_of(["Tom"])
   })
 }
@@ -64,7 +57,7 @@ test "a character who is removed leaves their scenes" with scenarios {
 test "a scene's screen gives both of its places, and leads through the performance"
     with scenarios, test_tabs {
   play(() => {
-    ann = three_scenes()
+    ann = one_day()
     ann.move(:story, "Dawn", before: none)
     tab = ann.open_scene("Dawn")
     expect tab.is_visible("Scene 1 · 3rd in story time") and not tab.is_visible("Previous")
@@ -76,7 +69,7 @@ test "a scene's screen gives both of its places, and leads through the performan
 test "an edit doesn't overwrite one from another device unless she says so"
     with scenarios, test_tabs {
   play(() => {
-    ann = three_scenes()
+    ann = one_day()
     (laptop, phone) = (ann.open_scene("Dawn"), ann.open_scene("Dawn", browser: "phone"))
     for (tab, title) in [(laptop, "Sunrise"), (phone, "Daybreak")] {
       tab.click("Edit scene")

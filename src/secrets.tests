@@ -2,7 +2,6 @@ import test_tabs { css }
 import server/scenarios
 import ./desk { empty_play }
 import ./main { play }
-import ./characters
 
 test "a playwright types in her cast, and says who holds a secret" with scenarios, test_tabs {
   play(() => {
@@ -72,7 +71,7 @@ test "a form can still be saved if a character who is ticked in it is removed"
     tab.click("New secret")
     tab.type("The secret", "The will")
     for name in ["Nora", "Tom"] { tab.click(css("dialog label", text: name)) }
-    ann.client.send(Server.characters.remove(ann.id, Seen.of(ann.character("Tom"))))
+    ann.remove_character("Tom")
     expect test_tabs.becomes_true(5s, () => tab.count(css(".cast-picker label")) == 1)
     tab.click("Add secret")
     expect tab.texts(css(".secrets small")) == ["Held from the start by Nora"]

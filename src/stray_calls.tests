@@ -13,7 +13,6 @@ import ./main { play }
 import ./notes
 import ./plays
 import ./scenes
-import ./scenes { Deletion }
 import ./secrets
 
 // Each range has the sample's ids of that kind, and one or two that aren't.
@@ -61,10 +60,9 @@ fn Desk.attempt(self, step: Step) -> Reply? {
     )
     :cut(scene, is_cut) => @client.post_call(Server.scenes.set_cut(id, SceneId(scene), is_cut))
     :cut_and_delete(number) => {
-      scene = copy try script.scene(SceneId(number))
-      note_ids = @notes().filter(note => note.scene_id == scene.id).map(note => note.id)
-      _ = @client.send(Server.scenes.set_cut(id, scene.id, true))
-      @client.post_call(Server.scenes.delete(id, Seen.of(Deletion { scene, note_ids })))
+      title = try script.scene(SceneId(number))?.title
+      @set_cut(title, true)
+      @client.post_call(@delete_call(title))
     }
     :add_beat(scene, kind, what, who, manner, named) => {
       details = BeatDetails {

@@ -1,20 +1,12 @@
 // Moving a moment to another scene, through the page. The answers are the ticket's.
-import calls { Edit, Seen }
 import test_tabs { becomes_true, BrowserTab, css }
 import server/scenarios
-import ../share/details { BeatDetails }
 import ../share/script { BeatKind }
-import ./beats
 import ./desk { Desk, othello, sample_play }
 import ./main { play }
-import ./scenes { Deletion }
+import ./sample { ediths_reveal, noras_act, noras_reveal, pryces_reveal, toms_act }
 import ./screens { drag_moment, pick_scene_for }
 
-const ediths_reveal = "Edith reveals “The boatyard is mortgaged”"
-const pryces_reveal = "Mr Pryce reveals “There is a second will”"
-const noras_act = "Nora acts on “Tom is Walter's son”"
-const toms_act = "Tom acts on “The boatyard is mortgaged”"
-const noras_reveal = "Nora reveals “Edith put out the harbor light”"
 const wake = "Scene 1 · The Wake"
 
 // Returns the tab that it was moved in.
@@ -83,13 +75,7 @@ test "a moved moment comes last, and can then be dragged" with scenarios, test_t
 test "a whisper stays one" with scenarios, test_tabs {
   play(() => {
     ann = sample_play("ann")
-    scene = ann.scene("The Counting House")
-    aloud = BeatDetails(scene.beats[0])
-    whisper = BeatDetails { ..aloud, manner: :whispered, named: ann.ids_of(["Mr Pryce"]) }
-    _ = ann.client.send(
-      Server.beats.update(ann.id, scene.id, scene.beats[0].id, Edit.of(aloud, whisper))
-    )
-
+    ann.retell("The Counting House", 0, :whispered, to: ["Mr Pryce"])
     tab = ann.send_away("The Counting House", ediths_reveal, to: wake)
     expect tab.is_visible("Moved to “The Wake”. The gaps are as they were.")
     tab.click("Previous")
@@ -174,12 +160,7 @@ fn Desk.cause(self, mishap: Mishap) -> Text {
       "“The Wake” has been cut from the play."
     }
     :deleted => {
-      @set_cut("The Wake", true)
-      @client.send(Server.scenes.delete(@id, Seen.of(Deletion {
-        scene: @scene("The Wake"),
-        note_ids: [],
-      })))
-
+      @cut_and_delete("The Wake")
       "The scene that you picked has been deleted."
     }
     :moved => {

@@ -8,7 +8,6 @@ import ../share/script { BeatId, Script }
 import ./beats
 import ./desk { Desk, othello, sample_play }
 import ./main { play }
-import ./scenes { Deletion }
 
 const mortgage = "The boatyard is mortgaged"
 
@@ -63,10 +62,10 @@ test "a scene with 20 moments takes no more, and its entrances and exits don't c
 test "a move is refused if its scene has since been cut or deleted" with scenarios {
   play(() => {
     ann = sample_play("ann")
-    (call, scene) = (ann.to_the_wake(), ann.scene("The Wake"))
+    call = ann.to_the_wake()
     ann.set_cut("The Wake", true)
     expect ann.refusal_of(call) == "“The Wake” has been cut from the play."
-    ann.client.send(Server.scenes.delete(ann.id, Seen.of(Deletion { scene, note_ids: [] })))
+    ann.client.send(ann.delete_call("The Wake"))
     expect ann.refusal_of(call) == "The scene that you picked has been deleted."
   })
 }

@@ -1,26 +1,17 @@
 // Scenes about undoing a move, when the play may have changed since.
-import calls { Seen }
 import random
 import test_tabs { BrowserTab, css }
 import server/scenarios
 import ../share/script { Order }
-import ./desk { Desk, empty_play }
+import ./desk { Desk, play_of }
 import ./main { play }
-import ./scenes { Deletion }
 import ./screens { drag }
 
 fn five_scenes() -> Desk {
-  ann = empty_play("ann")
-  for title in ["A", "B", "C", "D", "E"] { ann.add_scene("Scene {title}") }
-  ann
+  play_of(["Scene A", "Scene B", "Scene C", "Scene D", "Scene E"])
 }
 
 fn Desk.letters_in(self, order: Order) -> Text { @titles_in(order).join("").replace("Scene ", "") }
-
-fn Desk.delete(self, title: Str) {
-  @set_cut(title, true)
-  @client.send(Server.scenes.delete(@id, Seen.of(Deletion { scene: @scene(title), note_ids: [] })))
-}
 
 test "Undo puts a scene back on its own side of one that's cut" with scenarios, test_tabs {
   play(() => {
@@ -51,7 +42,7 @@ test "Undo still works if the neighbor has been deleted" with scenarios, test_ta
     ann = five_scenes()
     tab = ann.open_tab()
     drag(tab, :story, "Scene B", by: 3)
-    ann.delete("Scene C")
+    ann.cut_and_delete("Scene C")
     tab.click("Undo")
     expect ann.letters_in(:story) == "ABDE"
   })
@@ -73,7 +64,7 @@ test "Undo says so if its own scene has been deleted" with scenarios, test_tabs 
     ann = five_scenes()
     tab = ann.open_tab()
     drag(tab, :story, "Scene B", by: 1)
-    ann.delete("Scene B")
+    ann.cut_and_delete("Scene B")
     tab.click("Undo")
     expect tab.has_text(css("body"), "That scene has been deleted.")
     expect ann.letters_in(:story) == "ACDE"

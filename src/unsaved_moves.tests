@@ -4,6 +4,7 @@ import server/scenarios
 import ../share/script { Order }
 import ./desk { Desk, sample_play }
 import ./main { play }
+import ./sample { toms_act }
 import ./screens { drag, drag_moment }
 
 test "a gap closes as soon as its reveal is shown ahead of it" with scenarios, test_tabs {
@@ -14,7 +15,7 @@ test "a gap closes as soon as its reveal is shown ahead of it" with scenarios, t
     tab.set_network(:late_request(20s))
     drag_moment(tab, 3, by: -2)
     expect tab.texts(css(".beat b"))[0] == "“Tom is Walter's son” comes to light"
-    expect tab.texts(css(".has-gap b")) == ["Tom acts on “The boatyard is mortgaged”"]
+    expect tab.texts(css(".has-gap b")) == [toms_act]
 
     test_tabs.wait(25s)
     expect ann.gaps().size == 2

@@ -3,8 +3,7 @@
 import random
 import test_tabs { BrowserTab, css }
 import server/scenarios
-import ../share/script { BeatKind, Manner }
-import ./desk { Desk, othello, sample_play }
+import ./desk { Desk, direction_kinds, othello, sample_play }
 import ./main { play }
 
 const box = "dialog .cast-picker label"
@@ -99,9 +98,9 @@ fn Desk.name_some(self, edit rng: random.Rng, edit counts: List<Int>) {
   (first, second, kind) = (rng.below(3), rng.below(3), rng.below(5))
   names: [Str] = [cast[first], cast[second]]
   if kind < 3 {
-    @add_direction("Quay", BeatKind.all[2 + kind], names)
+    @add_direction("Quay", direction_kinds[kind], names)
   } else {
-    @tell("Quay", Manner.all[kind - 2], by: none, to: names)
+    @tell("Quay", if kind == 3 { :aside } else { :whispered }, by: none, to: names)
   }
 
   counts[first] += 1
