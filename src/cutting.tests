@@ -1,4 +1,4 @@
-// Scenes about cutting a scene, restoring it and deleting it.
+// The play while a scene is cut. What can follow is in restoring.tests and deleting.tests.
 import test_tabs { css }
 import server/scenarios
 import ./desk { sample_play }
@@ -6,13 +6,11 @@ import ./main { play }
 import ./notes
 import ./screens { carry, drag, listed }
 
-test "a scene that's cut teaches nobody, and comes back to its places with its notes"
-    with scenarios, test_tabs {
+test "a scene that's cut teaches nobody, and keeps its notes" with scenarios, test_tabs {
   play(() => {
     ann = sample_play("ann")
     bo = ann.adviser("bo")
     bo.client.send(Server.notes.add(bo.id, bo.scene("A Christening Mug").id, none, "Lovely."))
-    was = ann.script()
 
     // Agnes is left acting on the secret in The Wake, and telling it in The Linen Room.
     tab = ann.open_scene("A Christening Mug")
@@ -25,10 +23,6 @@ test "a scene that's cut teaches nobody, and comes back to its places with its n
     tab.click("Scenes")
     expect tab.is_visible("5 gaps") and tab.count(css(".performance li")) == 7
     expect tab.texts(css(".gap .where"))[..2] == ["Scene 1 · The Wake", "Scene 3 · The Slipway"]
-
-    tab.click("Restore A Christening Mug")
-    expect tab.is_visible("Restored. That closes 2 gaps.")
-    expect ann.script() == was and ann.notes().size == 1
   })
 }
 
@@ -39,35 +33,6 @@ test "a scene can be dragged past one that's cut" with scenarios, test_tabs {
     tab = ann.open_tab()
     drag(tab, :performance, "The Wake", by: 1)
     expect listed(tab, :performance)[..3] == ["A Christening Mug", "The Wake", "The Slipway"]
-  })
-}
-
-test "deleting a cut scene takes its notes, and no others" with scenarios, test_tabs {
-  play(() => {
-    ann = sample_play("ann")
-    bo = ann.adviser("bo")
-    for gap in bo.gaps() { bo.note_on(gap, "Look again.") }
-    (hers, his) = (ann.open_scene("The Slipway"), bo.open_scene("The Slipway"))
-    hers.click("Cut scene")
-    expect hers.texts(css(".thread .badge")) == ["Scene cut", "Scene cut"]
-    hers.click("Delete for good")
-    expect hers.is_visible("Its 2 moments and 2 notes will go with it.")
-    hers.click("Delete")
-    expect hers.count(css(".story li")) == 7 and not hers.is_visible("Cut scenes")
-    expect ann.notes().map(note => note.scene_id) == [ann.scene("Ashes").id]
-    expect test_tabs.becomes_true(5s, () => his.is_visible("That scene has been deleted."))
-  })
-}
-
-test "a scene isn't deleted while it's in the play, or with a note that she hasn't seen"
-    with scenarios {
-  play(() => {
-    ann = sample_play("ann")
-    (bo, deleting) = (ann.adviser("bo"), ann.delete_call("Ashes"))
-    expect ann.client.send(deleting) fails e and e.message.contains("Cut it first")
-    ann.set_cut("Ashes", true)
-    bo.client.send(Server.notes.add(bo.id, bo.scene("Ashes").id, none, "Please keep this one."))
-    expect ann.client.send(deleting) fails e and e.code == "changed_elsewhere"
   })
 }
 

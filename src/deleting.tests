@@ -1,10 +1,54 @@
-// Scenes about deleting something for good, when it may have grown since she looked.
-import test_tabs { BrowserTab }
+// Deleting a cut scene or a whole play for good.
+import test_tabs { BrowserTab, css }
 import server/scenarios
-import ./desk { Desk, empty_play, sample_play }
+import ./desk { Desk, empty_play, othello, plot, sample_play }
 import ./main { play }
 import ./notes
 import ./plays
+
+test "deleting a cut scene takes its notes, and no others" with scenarios, test_tabs {
+  play(() => {
+    ann = sample_play("ann")
+    bo = ann.adviser("bo")
+    for gap in bo.gaps() { bo.note_on(gap, "Look again.") }
+    (hers, his) = (ann.open_scene("The Slipway"), bo.open_scene("The Slipway"))
+    hers.click("Cut scene")
+    expect hers.texts(css(".thread .badge")) == ["Scene cut", "Scene cut"]
+    hers.click("Delete for good")
+    expect hers.is_visible("Its 2 moments and 2 notes will go with it.")
+    hers.click("Delete")
+    expect hers.count(css(".story li")) == 7 and not hers.is_visible("Cut scenes")
+    expect ann.notes().map(note => note.scene_id) == [ann.scene("Ashes").id]
+    expect test_tabs.becomes_true(5s, () => his.is_visible("That scene has been deleted."))
+  })
+}
+
+test "deleting a scene counts its entrances and exits apart from its moments"
+    with scenarios, test_tabs {
+  play(() => {
+    ann = othello(["Quay"])
+    ann.add_beat("Quay", :revealed, plot, by: "Iago")
+    for _ in 0..2 { ann.add_direction("Quay", :exit, ["Iago"]) }
+    tab = ann.open_scene("Quay")
+    tab.click("Cut scene")
+    tab.click("Delete for good")
+    expect tab.is_visible("Its 1 moment, 2 entrances and exits, and 0 notes will go with it.")
+  })
+}
+
+test "a scene isn't deleted while it's in the play, or with a note that she hasn't seen"
+    with scenarios {
+  play(() => {
+    ann = sample_play("ann")
+    (bo, deleting) = (ann.adviser("bo"), ann.delete_call("Ashes"))
+    expect ann.client.send(deleting) fails e and e.message.contains("Cut it first")
+    ann.set_cut("Ashes", true)
+    bo.client.send(Server.notes.add(bo.id, bo.scene("Ashes").id, none, "Please keep this one."))
+    expect ann.client.send(deleting) fails e and e.code == "changed_elsewhere"
+  })
+}
+
+// ## When it has grown since she looked
 
 test "a play that looked empty isn't deleted with the scene that she has since written in it"
     with scenarios, test_tabs {

@@ -206,19 +206,6 @@ test "someone who is taken out while a form has them ticked drops out of it"
   })
 }
 
-test "deleting a scene counts its entrances and exits apart from its moments"
-    with scenarios, test_tabs {
-  play(() => {
-    ann = othello(["Quay"])
-    ann.add_beat("Quay", :revealed, plot, by: "Iago")
-    for _ in 0..2 { ann.add_direction("Quay", :exit, ["Iago"]) }
-    tab = ann.open_scene("Quay")
-    tab.click("Cut scene")
-    tab.click("Delete for good")
-    expect tab.is_visible("Its 1 moment, 2 entrances and exits, and 0 notes will go with it.")
-  })
-}
-
 test "a half-written entrance doesn't come back in the form for a moment"
     with scenarios, test_tabs {
   play(() => {

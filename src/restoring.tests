@@ -1,11 +1,27 @@
-// Where a cut scene comes back, when the others have been moved meanwhile.
+// Restoring a cut scene, and where it comes back. old_plays.tests restores those that were cut
+// under an earlier release.
 import test_tabs
 import server/scenarios { kill, start }
-import ../share/script { Order }
+import ../share/details { SceneDetails }
+import ../share/script { Order, SceneId, Script }
 import ./desk { play_of, sample_play }
 import ./main { play }
+import ./notes
 import ./sample
+import ./scenes { add_scene, cut_or_restore, delete_scene, move_scene }
 import ./screens { drag }
+
+test "a restored scene comes back to its places with its notes" with scenarios, test_tabs {
+  play(() => {
+    ann = sample_play("ann")
+    bo = ann.adviser("bo")
+    bo.client.send(Server.notes.add(bo.id, bo.scene("A Christening Mug").id, none, "Lovely."))
+    (was, tab) = (ann.script(), ann.open_scene("A Christening Mug"))
+    for target in ["Cut scene", "Scenes", "Restore A Christening Mug"] { tab.click(target) }
+    expect tab.is_visible("Restored. That closes 2 gaps.")
+    expect ann.script() == was and ann.notes().size == 1
+  })
+}
 
 test "a scene comes back to its places after its neighbor is dragged away and back"
     with scenarios, test_tabs {
@@ -100,4 +116,111 @@ test "Undo still gives back the old order if a scene is restored first" with sce
     tab.click("Undo")
     expect ann.script() == sample.low_water()
   })
+}
+
+// ## Any run of changes
+// These edit a script with no server, so that they can try many runs. They go by what she can see,
+// which is the order of the scenes that are in the play.
+
+// Picks one of however many there are.
+type Pick = Int where 0 <= it < 12
+
+fn picked(ids: [SceneId], pick: Pick) -> SceneId? { ids.get(pick % max(ids.size, 1)) }
+
+fn five_scenes() -> Script {
+  var script = Script { title: "Five" }
+  for _ in 0..5 {
+    _ = add_scene(edit script, SceneDetails { title: "A scene" })
+  }
+
+  script.story = [2, 0, 4, 1, 3].map(place => script.performance[place])
+  script
+}
+
+fn drag_picked(edit script: Script, order: Order, from: Pick, to: Pick) {
+  shown = script.playing_in(order)
+  id = picked(shown, from) else return
+  move_scene(edit script, order, id, shown.get(to % (shown.size + 1)))
+}
+
+// How many of the scenes in `was` are on the other side of `id` in `now`.
+fn crossings(was: [SceneId], now: [SceneId], id: SceneId) -> Int {
+  (then, here) = (was.find(id) else never, now.find(id) else never)
+  was[..then].count(other => now[here..].has(other))
+    + was[then + 1..].count(other => now[..here].has(other))
+}
+
+type Rewrite = drag(Order, Pick, Pick) | cut(Pick) | restore(Pick) | delete(Pick) | add
+
+test "a restored scene has the others on their old sides of it, or as many as any place would" (
+  steps: [Rewrite; 40],
+) {
+  var script = five_scenes(), when_cut = Map<SceneId, Script>()
+  for step in steps {
+    was = copy script
+    match step {
+      :drag(order, from, to) => drag_picked(edit script, order, from, to)
+      :add => _ = add_scene(edit script, SceneDetails { title: "A new scene" })
+      :delete(pick) => delete_scene(edit script, picked(was.cut, pick) else continue)
+      :cut(pick) => {
+        id = picked(was.story, pick) else continue
+        if not was.cut.has(id) { when_cut[id] = was }  // Another device may cut it again.
+        cut_or_restore(edit script, id, true)
+      }
+      :restore(pick) => {
+        id = picked(was.cut, pick) else continue
+        cut_or_restore(edit script, id, false)
+        for order in Order.all {
+          then = (when_cut.get(id) else never).playing_in(order)
+          (others, now) = (was.playing_in(order), script.playing_in(order))
+          expect now.filter(other => other != id) == others
+          for place in 0..=others.size {
+            elsewhere = others[..place] + [id] + others[place..]
+            expect crossings(then, now, id) <= crossings(then, elsewhere, id)
+          }
+        }
+      }
+    }
+  }
+}
+
+// Some drags, and then as many as it takes to put the scenes back.
+fn detour(edit script: Script, order: Order, drags: [(Pick, Pick)]) {
+  was = script.playing_in(order)
+  for (from, to) in drags { drag_picked(edit script, order, from, to) }
+  for place, id in was {
+    intruder = script.playing_in(order)[place]
+    if intruder != id { move_scene(edit script, order, id, intruder) }
+  }
+}
+
+type Trial = cut(Pick) | restore(Pick) | detour(Order, [(Pick, Pick); 3]) | insert(Order, Pick)
+
+// A scene that's inserted is added, and dragged to its place at once.
+test "cutting and restoring leave both orders as they were, however the others were put back" (
+  steps: [Trial; 40],
+) {
+  var script = five_scenes(), seen_in_order = Set<(Order, SceneId, SceneId)>()
+  for step in steps {
+    for order in Order.all {
+      shown = script.playing_in(order)
+      for place, later in shown {
+        for earlier in shown[..place] {
+          expect not seen_in_order.has((order, later, earlier))
+          seen_in_order.add((order, earlier, later))
+        }
+      }
+    }
+
+    match step {
+      :cut(pick) => cut_or_restore(edit script, picked(script.story, pick) else never, true)
+      :restore(pick) => cut_or_restore(edit script, picked(script.cut, pick) else continue, false)
+      :detour(order, drags) => detour(edit script, order, drags)
+      :insert(order, pick) => {
+        next = picked(script.playing_in(order), pick)
+        id = add_scene(edit script, SceneDetails { title: "A new scene" })
+        move_scene(edit script, order, id, next)
+      }
+    }
+  }
 }

@@ -1,4 +1,4 @@
-// The playwright's changes to her scenes.
+// The playwright's changes to her scenes. Those that are `internal` are so for restoring.tests.
 import calls { Edit, Seen }
 import server/backend { User }
 import ../share/details { SceneDetails }
@@ -22,7 +22,7 @@ export mutation add(user: User, edit db: State, play_id: Text, details: SceneDet
   access.revise(edit db, user, play_id, (edit script) => add_scene(edit script, details))
 }
 
-fn add_scene(edit script: Script, details: SceneDetails) -> SceneId {
+internal fn add_scene(edit script: Script, details: SceneDetails) -> SceneId {
   claim if succeeds { keeps_the_rules(old script, script) }
   claim succeeds == (old script.scenes.size < 120)
   claim if succeeds {
@@ -120,7 +120,7 @@ export mutation move(
   )
 }
 
-fn move_scene(edit script: Script, order: Order, id: SceneId, before: SceneId?) {
+internal fn move_scene(edit script: Script, order: Order, id: SceneId, before: SceneId?) {
   claim if succeeds { keeps_the_rules(old script, script) }
 
   // It's refused only for a scene that has gone, and otherwise changes that one order as she asked.
@@ -160,7 +160,7 @@ export mutation set_cut(
   )
 }
 
-fn cut_or_restore(edit script: Script, id: SceneId, is_cut: Bool) {
+internal fn cut_or_restore(edit script: Script, id: SceneId, is_cut: Bool) {
   claim if succeeds { keeps_the_rules(old script, script) }
 
   claim succeeds == has_scene(old script, id)
@@ -210,7 +210,7 @@ export mutation delete(user: User, edit db: State, play_id: Text, seen: Seen<Del
   _ = db.notes.remove_range(:under((play_id, Int(id))))
 }
 
-fn delete_scene(edit script: Script, id: SceneId) {
+internal fn delete_scene(edit script: Script, id: SceneId) {
   claim keeps_the_rules(old script, script)
   claim script.scenes == (old script.scenes).filter(other => other.id != id)
 
