@@ -4,19 +4,6 @@ import ./desk { empty_play }
 import ./main { play }
 import ./secrets
 
-test "two characters can't have the same name, however it's written" with scenarios {
-  play(() => {
-    ann = empty_play("ann")
-    ann.add_characters(["Élise", "Tom"])
-    expect ann.add_characters(["éLISE "]) fails e and e.field == "name"
-
-    tom = ann.character("Tom")
-    renamed = Edit.of(CharacterDetails(tom), CharacterDetails { name: "Élise" })
-    expect ann.client.send(Server.characters.update(ann.id, tom.id, renamed)) fails e
-      and e.message == "There's already a character with that name."
-  })
-}
-
 test "a character who is removed holds no secrets, and can't be given one" with scenarios {
   play(() => {
     ann = empty_play("ann")

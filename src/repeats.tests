@@ -1,5 +1,7 @@
 // Names and secrets that would be drawn just like one that the play already has.
+// old_plays.tests has a play that was saved with some.
 import calls { Edit }
+import test_tabs
 import server/scenarios
 import ../share/details { CharacterDetails, SecretDetails }
 import ./characters
@@ -14,6 +16,35 @@ fn Desk.rename(self, name: Str, to: Str) {
   character = @character(name)
   change = Edit.of(CharacterDetails(character), CharacterDetails { name: to })
   _ = @client.send(Server.characters.update(@id, character.id, change))
+}
+
+fn Desk.reword(self, title: Str, to: Str) {
+  secret = @secret(title)
+  change = Edit.of(SecretDetails(secret), SecretDetails { title: to })
+  _ = @client.send(Server.secrets.update(@id, secret.id, change))
+}
+
+test "two characters can't have the same name, however it's written" with scenarios {
+  play(() => {
+    ann = empty_play("ann")
+    ann.add_characters(["Élise", "Tom"])
+    expect ann.add_characters(["éLISE "]) fails e and e.field == "name"
+    expect ann.rename("Tom", to: "Élise") fails e and e.message == name_taken
+  })
+}
+
+test "a secret that the play already has is refused, and what was typed stays"
+    with scenarios, test_tabs {
+  play(() => {
+    ann = empty_play("ann")
+    ann.add_secret("The will")
+    tab = ann.open_tab("/cast")
+    tab.click("New secret")
+    tab.type("The secret", "the will")
+    tab.click("Add secret")
+    expect tab.is_visible(secret_taken)
+    expect tab.value("The secret") == "the will"
+  })
 }
 
 test "a secret is a repeat despite an extra space or a curly apostrophe" with scenarios {
@@ -49,12 +80,6 @@ test "a name that only comes close is accepted" with scenarios {
 }
 
 // ## Any two spellings
-
-fn Desk.reword(self, title: Str, to: Str) {
-  secret = @secret(title)
-  change = Edit.of(SecretDetails(secret), SecretDetails { title: to })
-  _ = @client.send(Server.secrets.update(@id, secret.id, change))
-}
 
 // A word is what a reader sees, and a spelling is one way to type it.
 type Word = the | audience | apostrophe | quotation_mark

@@ -32,20 +32,6 @@ test "a playwright types in her cast, and says who holds a secret" with scenario
   })
 }
 
-test "a secret that the play already has is refused, and what was typed stays"
-    with scenarios, test_tabs {
-  play(() => {
-    ann = empty_play("ann")
-    ann.add_secret("The will")
-    tab = ann.open_tab("/cast")
-    tab.click("New secret")
-    tab.type("The secret", "the will")
-    tab.click("Add secret")
-    expect tab.is_visible("The play already has that secret.")
-    expect tab.value("The secret") == "the will"
-  })
-}
-
 test "a secret isn't edited or removed from a screen that's out of date" with scenarios {
   play(() => {
     ann = empty_play("ann")
