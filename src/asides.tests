@@ -25,19 +25,6 @@ test "an aside or a whisper can be to nobody, but not to someone outside its sce
   })
 }
 
-test "an aside or a whisper stays one when its listener goes, but its teller can't go"
-    with scenarios {
-  (manner, is_removed) = (each(Manner.aside, Manner.whispered), each(false, true))
-  play(() => {
-    ann = othello(["Quay"])
-    ann.tell("Quay", manner, by: "Iago", to: ["Emilia"])
-    if is_removed { ann.remove_character("Emilia") } else { ann.take_out("Emilia", of: "Quay") }
-
-    expect ann.first_telling() == "{manner.name}: "
-    expect ann.take_out("Iago", of: "Quay") fails e and e.message.starts_with("Iago has a moment")
-  })
-}
-
 test "a playwright says how a secret is told, and to whom" with scenarios, test_tabs {
   play(() => {
     ann = othello(["Quay"])

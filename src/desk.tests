@@ -1,6 +1,6 @@
 // Helpers that write and read a play through the server, by its parts' names.
 import calls { Edit, ExportCall, Seen }
-import test_tabs { BrowserTab }
+import test_tabs { BrowserTab, css }
 import server/scenarios { TestClient }
 import ../share/details { BeatDetails, CharacterDetails, SceneDetails, SecretDetails }
 import ../share/drops
@@ -77,6 +77,21 @@ pub fn Desk.open_scene(self, title: Str, browser: Str = "") -> BrowserTab {
   @open_tab("/scenes/{Int(@scene(title).id)}", browser)
 }
 
+// Opens a screen just to look at it.
+pub fn Desk.read(self, screen: Str, look: fn(BrowserTab) -> List<Text>) -> List<Text> {
+  tab = @open_tab(screen)
+  found = look(tab)
+  tab.close()
+  found
+}
+
+pub fn Desk.reasons(self) -> List<Text> { @read("", tab => tab.texts(css(".gap .why"))) }
+
+// Gives what the scene's screen says of who hears each of its reveals.
+pub fn Desk.hearing_in(self, scene: Str) -> List<Text> {
+  @read("/scenes/{Int(@scene(scene).id)}", tab => tab.texts(css(".hearing")))
+}
+
 pub fn Desk.character(self, name: Str) -> Character {
   @script().characters.first_where(it => it.name == name) else panic("no such character")
 }
@@ -124,6 +139,9 @@ pub fn Desk.add_beat(self, scene: Str, kind: BeatKind, secret: Str, by: Str?) {
   details = BeatDetails { kind, secret: @secret(secret).id, character }
   @client.send(Server.beats.add(@id, @scene(scene).id, details))
 }
+
+// Acts on the plot.
+pub fn Desk.acts(self, scene: Str, by: Str) { @add_beat(scene, :acted_on, plot, by: by) }
 
 // Reveals the plot.
 pub fn Desk.tell(self, scene: Str, manner: Manner, by: Str?, to: [Str] = []) {

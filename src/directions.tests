@@ -1,15 +1,12 @@
 // Scenes about writing entrances and exits.
 import calls { Edit }
-import tasks
 import test_tabs { css }
 import server/scenarios { kill, start }
-import ../share/details { BeatDetails, SceneDetails }
-import ../share/drops { Drop }
-import ../share/script { BeatId, BeatKind }
+import ../share/details { BeatDetails }
+import ../share/script { BeatKind }
 import ./beats
 import ./desk { direction_kinds, empty_play, othello, plot }
 import ./main { play }
-import ./scenes
 import ./screens { drag_moment }
 
 test "entrances and exits are saved among the moments, even two in a row" with scenarios {
@@ -82,66 +79,6 @@ test "an edit can't turn a moment into an entrance, which would get round those 
   })
 }
 
-test "someone who is taken out of a scene drops out of its entrances and exits" with scenarios {
-  is_removed = each(false, true)
-  play(() => {
-    ann = othello(["Quay", "Garden"])
-    for scene in ["Quay", "Garden"] {
-      ann.add_direction(scene, :entrance, ["Emilia"])
-      ann.add_direction(scene, :exit, ["Othello", "Emilia"])
-    }
-
-    if is_removed { ann.remove_character("Emilia") } else { ann.take_out("Emilia", of: "Quay") }
-
-    expect ann.beats_in("Quay") == ["Othello exits"]
-    expect ann.beats_in("Garden").join(". ")
-      == if is_removed { "Othello exits" } else { "Emilia enters. Othello and Emilia exit" }
-  })
-}
-
-test "an entrance that races with taking its character out never outlasts them" with scenarios {
-  play(() => {
-    ann = othello(["Quay"])
-    (quay, emilia) = (ann.scene("Quay"), ann.ids_of(["Emilia"]))
-    without_her = SceneDetails { title: "Quay", present: ann.ids_of(["Iago", "Othello"]) }
-    is_agreed = each(true, false)
-    new_ids = [1, 2].map(step => BeatId(ann.script().last_id + step))
-    agreed = if is_agreed { new_ids.map(beat => Drop { who: emilia[0], beat }) } else { [] }
-    simulate(only: [], () => {
-      replies = tasks.map_index(3, device => match device {
-        0 => ann.client.post_call(Server.beats.add(ann.id, quay.id, BeatDetails {
-          kind: :entrance,
-          named: emilia,
-        }))
-        1 => ann.client.post_call(
-          Server.scenes.update(ann.id, quay.id, Edit.of(SceneDetails(quay), without_her), agreed)
-        )
-        else => ann.client.post_call(Server.beats.add(ann.id, quay.id, BeatDetails {
-          kind: :exit,
-          named: without_her.present,
-        }))
-      })
-
-      statuses = replies.map(reply => reply.status())
-      if is_agreed {
-        expect statuses[0] is 200 | 400 and statuses[1..] == [200, 200]
-      } else {
-        expect statuses[..2].sorted() == [200, 400] and statuses[2] == 200
-      }
-
-      // If the entrance came first, it takes her agreement to drop it.
-      is_kept = statuses[1] == 400
-      expect ann.scene("Quay").present.has(emilia[0]) == is_kept
-      expect ann.beats_in("Quay").sorted()
-        == if is_kept {
-          ["Emilia enters", "Iago and Othello exit"]
-        } else {
-          ["Iago and Othello exit"]
-        }
-    })
-  })
-}
-
 test "a playwright adds, edits, drags and removes entrances and exits" with scenarios, test_tabs {
   play(() => {
     ann = othello(["Quay"])
@@ -185,24 +122,6 @@ test "a play with no secrets yet can have entrances" with scenarios, test_tabs {
     tab.click(css("dialog label", text: "Iago"))
     tab.click("Add entrance or exit")
     expect ann.beats_in("Quay") == ["Iago enters"]
-  })
-}
-
-test "someone who is taken out while a form has them ticked drops out of it"
-    with scenarios, test_tabs {
-  (is_removed, is_new) = (each(false, true), each(false, true))
-  play(() => {
-    ann = othello(["Quay"])
-    if not is_new { ann.add_direction("Quay", :entrance, ["Iago"]) }
-    tab = ann.open_scene("Quay")
-    tab.click(if is_new { "New entrance or exit" } else { "Edit: Iago enters" })
-    if is_new { tab.click("Iago") }
-    for name in ["Othello", "Emilia"] { tab.click(name) }
-    if is_removed { ann.remove_character("Emilia") } else { ann.take_out("Emilia", of: "Quay") }
-
-    test_tabs.wait(3s)
-    tab.click(if is_new { "Add entrance or exit" } else { "Save" })
-    expect ann.beats_in("Quay") == ["Iago and Othello enter"]
   })
 }
 

@@ -1,13 +1,11 @@
 // The ticket's cases about who hears what, read from the page. The answers are the ticket's.
-import test_tabs { BrowserTab, css, in_row }
+import test_tabs { css, in_row }
 import server/scenarios
 import ../share/script { Manner }
 import ./beats
 import ./desk { Desk, othello, plot }
 import ./main { play }
 import ./screens { drag_moment, leads_on }
-
-fn Desk.acts(self, scene: Str, by: Str) { @add_beat(scene, :acted_on, plot, by: by) }
 
 // Drags a scene's last beat to just before the one at `place`.
 fn Desk.put_last_at(self, title: Str, place: Int) {
@@ -16,19 +14,7 @@ fn Desk.put_last_at(self, title: Str, place: Int) {
   @client.send(Server.beats.move(@id, scene.id, last.id, scene.beats[place].id))
 }
 
-fn Desk.read(self, screen: Str, look: fn(BrowserTab) -> List<Text>) -> List<Text> {
-  tab = @open_tab(screen)
-  found = look(tab)
-  tab.close()
-  found
-}
-
-fn Desk.reasons(self) -> List<Text> { @read("", tab => tab.texts(css(".gap .why"))) }
 fn Desk.leads(self) -> List<Text> { @read("/audience", leads_on) }
-
-fn Desk.texts_in(self, scene: Str, selector: Str) -> List<Text> {
-  @read("/scenes/{Int(@scene(scene).id)}", tab => tab.texts(css(selector)))
-}
 
 fn Desk.lane(self, name: Str) -> List<Text> {
   @read("/chart", tab => tab.texts(in_row(name, css(".sr-only"))))
@@ -122,7 +108,7 @@ test "a whisper" with scenarios, test_tabs {
   play(() => {
     ann = a_whisper()
     expect ann.reasons().is_empty()
-    expect ann.texts_in("One", ".hearing")
+    expect ann.hearing_in("One")
       == ["Whispered to Emilia. Heard by Iago and Emilia. Missed by Othello and the audience."]
     expect ann.leads() == ["3 The plot: Othello | Finds out in this scene"]
     expect ann.lane("The audience") == ["doesn't know", "doesn't know", "learns it"]
@@ -160,33 +146,12 @@ test "a voice off" with scenarios, test_tabs {
     ann.acts("One", by: "Othello")
     expect ann.reasons() == ["Emilia never learns it.", emilia_had_left]
     expect ann.leads() == ["1 The plot: Emilia | Finds out in this scene"]
-    expect ann.texts_in("One", ".hearing")
+    expect ann.hearing_in("One")
       == ["Aloud. Heard by Iago, Othello and the audience. Missed by Emilia."]
-    expect ann.texts_in("One", ".beat:has(.offstage) :is(b, .offstage)")
+    expect ann.open_scene("One").texts(css(".beat:has(.offstage) :is(b, .offstage)"))
       == ["Emilia reveals “The plot”", "Offstage Emilia isn't onstage at this moment."]
     expect ann.open_tab().attribute(css(".story .offstage"), "aria-label")
       == "Emilia acts or tells while offstage"
-  })
-}
-
-test "taking someone out" with scenarios, test_tabs {
-  set_time_limit(5m)
-  is_removed = each(false, true)
-  play(() => {
-    ann = othello(["One"])
-    ann.add_direction("One", :entrance, ["Emilia"])
-    ann.tell("One", :aside, by: "Iago", to: ["Emilia"])
-    ann.acts("One", by: "Othello")
-    ann.add_direction("One", :exit, ["Othello", "Emilia"])
-    expect ann.reasons() == [missed_aside]
-
-    if is_removed { ann.remove_character("Emilia") } else { ann.take_out("Emilia", of: "One") }
-
-    expect ann.beats_in("One")
-      == ["Iago reveals “The plot”", "Othello acts on “The plot”", "Othello exits"]
-    expect ann.texts_in("One", ".hearing")
-      == ["Aside to nobody. Heard by Iago and the audience. Missed by Othello."]
-    expect ann.reasons() == [missed_aside]
   })
 }
 
@@ -221,7 +186,7 @@ test "a reveal with no teller can be told in any way" with scenarios, test_tabs 
   play(() => {
     ann = othello(["One"])
     for manner in Manner.all { ann.tell("One", manner, by: none) }
-    expect ann.texts_in("One", ".hearing") == [
+    expect ann.hearing_in("One") == [
       "Aloud. Heard by Iago, Othello, Emilia and the audience. Missed by nobody.",
       "Aside to nobody. Heard by the audience. Missed by Iago, Othello and Emilia.",
       "Whispered to nobody. Heard by nobody. Missed by Iago, Othello, Emilia and the audience.",

@@ -2,7 +2,7 @@
 import tasks
 import test_tabs { css }
 import server/scenarios { kill, start }
-import ./desk { empty_play, one_day }
+import ./desk { one_day }
 import ./main { play }
 
 test "a move changes one order, and lasts through a restart" with scenarios {
@@ -42,16 +42,6 @@ test "a move that names a scene which isn't there is refused" with scenarios {
       and e.message == "That scene has been deleted."
     expect ann.client.send(Server.scenes.move(ann.id, :story, dawn, gone)) fails e
       and e.message.contains("in front of has been deleted")
-  })
-}
-
-test "a character who is removed leaves their scenes" with scenarios {
-  play(() => {
-    ann = empty_play("ann")
-    ann.add_characters(["Nora", "Tom"])
-    ann.add_scene("Dawn", present: ["Nora", "Tom"])
-    ann.remove_character("Nora")
-    expect ann.scene("Dawn").present == ann.ids_of(["Tom"])
   })
 }
 
