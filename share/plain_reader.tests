@@ -1,5 +1,5 @@
-// A slow, plain model of what the page says about a script, written from the brief, the ticket and
-// NOTES.md. It shares no code with the app, so call nothing of the app's from here.
+// A slow, plain model of what the page says about a script, written from SPEC.md and NOTES.md.
+// It shares no code with the app, so call nothing of the app's from here.
 import ./script { Beat, BeatId, CharacterId, Scene, SceneId, Script, SecretId }
 
 pub fn playing(script: Script, order: [SceneId]) -> List<Scene> {

@@ -1,4 +1,4 @@
-// Scenes about who an invitation reaches, when one mailbox can be spelled in several ways.
+// Who an invitation reaches, when one mailbox can be spelled in several ways.
 import server/scenarios { TestClient, anonymous, as_user, becomes_true, checkpoint, last_as_reply }
 import ./account
 import ./advisers

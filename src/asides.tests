@@ -1,4 +1,4 @@
-// Scenes about writing asides and whispers.
+// Writing asides and whispers. Who hears them is in hearing.tests.
 import test_tabs { css }
 import server/scenarios
 import ../share/script { Manner }

@@ -1,4 +1,4 @@
-// Scenes that read from the page where the audience is ahead. The answers were worked out by hand.
+// Where the audience is ahead, as the page shows it. The answers were worked out by hand.
 import test_tabs { css }
 import server/scenarios
 import ./desk { empty_play, sample_play }

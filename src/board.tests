@@ -1,4 +1,4 @@
-// Scenes that use the page's two lists.
+// The page's two lists of scenes.
 import test_tabs { css }
 import server/scenarios { wait }
 import ./desk { empty_play, one_day, sample_play }

@@ -1,4 +1,4 @@
-// Scenes that read the sample's chart from the page. The answers were worked out by hand.
+// The sample's chart, as the page shows it. The answers were worked out by hand.
 import test_tabs { BrowserTab, css }
 import server/scenarios
 import ./desk { empty_play, sample_play }

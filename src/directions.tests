@@ -1,4 +1,4 @@
-// Scenes about writing entrances and exits.
+// Writing entrances and exits. What they do to who hears what is in hearing.tests.
 import calls { Edit }
 import test_tabs { css }
 import server/scenarios { kill, start }

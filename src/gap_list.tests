@@ -1,4 +1,4 @@
-// Scenes that read the sample's gaps from the page. The answers were worked out by hand.
+// The sample's gaps, as the page shows them. The answers were worked out by hand.
 import test_tabs { BrowserTab, css }
 import server/scenarios
 import ./beats

@@ -1,4 +1,4 @@
-// The ticket's cases about who hears what, read from the page. The answers are the ticket's.
+// Who hears what, as the page shows it. The answers were worked out by hand.
 import test_tabs { css, in_row }
 import server/scenarios
 import ../share/script { Manner }
@@ -20,7 +20,8 @@ fn Desk.lane(self, name: Str) -> List<Text> {
   @read("/chart", tab => tab.texts(in_row(name, css(".sr-only"))))
 }
 
-test "an exit" with scenarios, test_tabs {
+test "someone who has left misses a reveal, unless their exit is dragged after it"
+    with scenarios, test_tabs {
   set_time_limit(5m)
   play(() => {
     ann = othello(["One", "Two"])
@@ -43,7 +44,8 @@ test "an exit" with scenarios, test_tabs {
   })
 }
 
-test "a late entrance" with scenarios, test_tabs {
+test "someone who enters late misses a reveal, unless they were hiding there already"
+    with scenarios, test_tabs {
   set_time_limit(5m)
   play(() => {
     ann = othello(["One"])
@@ -75,7 +77,8 @@ const missed_aside = "Othello never learns it. It comes out earlier in this scen
 const emilia_had_left =
   "Emilia never learns it. It comes out earlier in this scene, but Emilia had left."
 
-test "an aside" with scenarios, test_tabs {
+test "an aside isn't overheard from hiding, nor heard by a listener who has left"
+    with scenarios, test_tabs {
   set_time_limit(5m)
   play(() => {
     ann = othello(["One"])
@@ -103,7 +106,7 @@ fn a_whisper() -> Desk {
   ann
 }
 
-test "a whisper" with scenarios, test_tabs {
+test "a whisper teaches its listener, and never the audience" with scenarios, test_tabs {
   set_time_limit(5m)
   play(() => {
     ann = a_whisper()
@@ -123,7 +126,8 @@ test "a whisper" with scenarios, test_tabs {
   })
 }
 
-test "a whisper that comes too late, or is to someone else" with scenarios, test_tabs {
+test "a whisper that comes too late, or is to someone else, leaves a gap"
+    with scenarios, test_tabs {
   set_time_limit(5m)
   play(() => {
     ann = a_whisper()
@@ -135,7 +139,8 @@ test "a whisper that comes too late, or is to someone else" with scenarios, test
   })
 }
 
-test "a voice off" with scenarios, test_tabs {
+test "a reveal from offstage is warned of, and is heard by everyone but its teller"
+    with scenarios, test_tabs {
   set_time_limit(5m)
   play(() => {
     ann = othello(["One"])

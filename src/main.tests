@@ -1,13 +1,13 @@
-// Scenes run the real main on a simulated network, disk and clock.
+// Helpers that run the real main on a simulated network, disk and clock.
 import server/scenarios
 import ./desk { sample_play }  // so that stet eval has it
 import ./users { joined }      // and this
 
-// Starts the server and runs a scene.
-pub fn play(scene: fn()) { play_with([], scene) }
+// Starts the server and runs a test's steps.
+pub fn play(steps: fn()) { play_with([], steps) }
 
 // `files` are on the server's disk before it starts.
-pub fn play_with(files: [(Str, [u8])], scene: fn()) {
+pub fn play_with(files: [(Str, [u8])], steps: fn()) {
   settings: [Str] = [
     "ADMIN_EMAIL=admin@example.com",
     "ADMIN_PASSWORD=a-password",
@@ -16,5 +16,5 @@ pub fn play_with(files: [(Str, [u8])], scene: fn()) {
     "SITE_URL=https://app.example",
   ]
 
-  scenarios.run(main, settings: settings, files: files, scene)
+  scenarios.run(main, settings: settings, files: files, steps)
 }

@@ -1,4 +1,4 @@
-// Moving a moment to another scene, through the page. The answers are the ticket's.
+// Moving a moment to another scene, through the page. The answers were worked out by hand.
 import test_tabs { becomes_true, BrowserTab, css }
 import server/scenarios
 import ../share/script { BeatKind }

@@ -1,4 +1,4 @@
-// Scenes about undoing a move, when the play may have changed since.
+// Undoing a scene's move, when the play may have changed since.
 import random
 import test_tabs { BrowserTab, css }
 import server/scenarios
@@ -71,7 +71,8 @@ test "Undo says so if its own scene has been deleted" with scenarios, test_tabs 
   })
 }
 
-test "undoing two moves, the last first, gives back the old order" with scenarios, test_tabs {
+test "undoing moves on two devices, the last first, gives back the old order"
+    with scenarios, test_tabs {
   play(() => {
     ann = five_scenes()
     laptop = ann.open_tab()
@@ -84,23 +85,22 @@ test "undoing two moves, the last first, gives back the old order" with scenario
   })
 }
 
-test "undoing two moves gives back the old order, whichever Undo is pressed first"
-    with scenarios, test_tabs {
+test "undoing two moves in one tab gives back the old order" with scenarios, test_tabs {
   play(() => {
     ann = five_scenes()
     tab = ann.open_tab()
     drag(tab, :story, "Scene B", by: 3)
     drag(tab, :story, "Scene C", by: 3)
     expect ann.letters_in(:story) == "ADEBC"
-    for _ in 0..2 { undo_oldest(tab) }
+    for _ in 0..2 { undo_when_offered(tab) }
     expect ann.letters_in(:story) == "ABCDE"
   })
 }
 
-// Presses the Undo of the earliest move that has one.
-fn undo_oldest(tab: BrowserTab) {
+// Only the newest move has an Undo, and the next takes a second to be offered.
+fn undo_when_offered(tab: BrowserTab) {
   expect test_tabs.becomes_true(5s, () => tab.is_visible("Undo"))
-  tab.click(css("[data-kind]:last-of-type button", text: "Undo"))
+  tab.click("Undo")
 }
 
 fn Desk.drag_at_random(self, tab: BrowserTab, edit rng: random.Rng) {
@@ -121,7 +121,7 @@ test "any run of moves and Undos, once all of it is undone, leaves the play as i
     var rng = random.new(seed), standing = 0
     for _ in 0..6 {
       if standing > 0 and rng.below(4) == 0 {
-        undo_oldest(tab)
+        undo_when_offered(tab)
         standing -= 1
       } else {
         ann.drag_at_random(tab, edit rng)
@@ -129,7 +129,7 @@ test "any run of moves and Undos, once all of it is undone, leaves the play as i
       }
     }
 
-    for _ in 0..standing { undo_oldest(tab) }
+    for _ in 0..standing { undo_when_offered(tab) }
     expect ann.script() == was
     expect not test_tabs.becomes_true(2s, () => tab.is_visible("Undo"))
   })

@@ -1,4 +1,4 @@
-// Scenes about what a screen says while a move is still on its way to the server.
+// What a screen says while a move is still on its way to the server.
 import test_tabs { BrowserTab, css }
 import server/scenarios
 import ../share/script { Order }
