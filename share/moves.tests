@@ -38,5 +38,6 @@ test order_after_undoing {
   "43125"  => "41235"   // It has been moved earlier.
   "14532"  => "13452"   // The one before has been moved later.
   "124536" => "123456"  // A scene has been added.
+  "162453" => "136245"  // It counts as later, and the first of the best places wins.
   "3"      => "3"
 }

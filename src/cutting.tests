@@ -69,3 +69,18 @@ test "the other scenes are numbered without one that's cut" with scenarios, test
       .is_visible("Scene 3 · 4th in story time · Tuesday afternoon")
   })
 }
+
+test "what only a cut scene uses still can't be removed" with scenarios {
+  play(() => {
+    ann = sample_play("ann")
+    ann.set_cut("A Christening Mug", true)
+    expect ann.remove_character("Walter") fails e
+      and e.message
+        == "Walter still has a moment in “A Christening Mug”. Change or remove that first."
+
+    for title in ["The Night of the Storm", "Ashes", "The Reading"] { ann.set_cut(title, true) }
+    expect ann.remove_secret("Edith put out the harbor light") fails e
+      and e.message
+        == "That secret still has a moment in “The Night of the Storm”. Change or remove that first."
+  })
+}

@@ -231,3 +231,21 @@ test "a note stays with its scene when its moment goes to another, and waits for
     expect tab.texts(css(".gap .note p")) == ["Who told Tom?"]
   })
 }
+
+test "a note keeps its scene and its gap's words when its moment goes with another scene"
+    with scenarios, test_tabs {
+  play(() => {
+    ann = sample_play("ann")
+    ann.adviser("bo").note_on(ann.gaps()[1], "Who told Tom?")
+    ann.transfer("The Slipway", 1, to: "The Reading")
+    shown = css("main h2, .thread h3, .thread .badge, .note p")
+
+    ann.set_cut("The Reading", true)
+    expect ann.read("/notes", tab => tab.texts(shown))
+      == ["Scene 4 · The Slipway", toms_act, "Moment moved", "Who told Tom?"]
+
+    ann.client.send(ann.delete_call("The Reading"))
+    expect ann.read("/notes", tab => tab.texts(shown))
+      == ["Scene 4 · The Slipway", toms_act, "Moment changed or removed", "Who told Tom?"]
+  })
+}

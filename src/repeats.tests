@@ -79,6 +79,23 @@ test "a name that only comes close is accepted" with scenarios {
   })
 }
 
+test "a secret can be respelled as itself, but not as another" with scenarios {
+  play(() => {
+    ann = sample_play("ann")
+    ann.reword("The boatyard is mortgaged", to: "THE BOATYARD  IS MORTGAGED")
+    expect ann.reword("THE BOATYARD  IS MORTGAGED", to: "there is a  second will") fails e
+      and e.message == secret_taken
+  })
+}
+
+test "a Cyrillic letter isn't taken for the Latin one that it looks like" with scenarios {
+  play(() => {
+    ann = sample_play("ann")
+    ann.add_characters(["N\u{43e}ra"])
+    expect ann.script().characters.size == 7
+  })
+}
+
 // ## Any two spellings
 
 // A word is what a reader sees, and a spelling is one way to type it.

@@ -1,6 +1,6 @@
 // Restoring a cut scene, and where it comes back. old_plays.tests restores those that were cut
 // under an earlier release.
-import test_tabs
+import test_tabs { css }
 import server/scenarios { kill, start }
 import ../share/details { SceneDetails }
 import ../share/script { Order, SceneId, Script }
@@ -8,6 +8,7 @@ import ./desk { play_of, sample_play }
 import ./main { play }
 import ./notes
 import ./sample
+import ./sample { noras_reveal }
 import ./scenes { add_scene, cut_or_restore, delete_scene, move_scene }
 import ./screens { drag }
 
@@ -70,6 +71,42 @@ test "a restored scene doesn't follow a neighbor that has gone, or mind a new sc
     ann.move(:story, moved, before: next)
     ann.set_cut("The Linen Room", false)
     expect ann.titles_in(:story).join(", ").contains("{follows}, The Linen Room, Ashes")
+  })
+}
+
+test "where no place fits, a restored scene stays on its side of the one that wasn't dragged"
+    with scenarios, test_tabs {
+  (title, by, news, middle) = each(
+    ("Ashes", -1, "That closes 1 gap.", ["Ashes", "The Slipway", "The Linen Room"]),
+    ("The Slipway", 1, "That closes 2 gaps.", ["The Linen Room", "Ashes", "The Slipway"]),
+  )
+
+  play(() => {
+    ann = sample_play("ann")
+    ann.set_cut("The Linen Room", true)
+    tab = ann.open_tab()
+    drag(tab, :story, title, by: by)
+    tab.click("Restore The Linen Room")
+    expect tab.is_visible("Restored. {news}")
+    expect ann.titles_in(:story)[3..].join(", ")
+      == "The Counting House, {middle.join(", ")}, The Reading"
+  })
+}
+
+test "a scene comes back to its places when its neighbor has been deleted, even after a restart"
+    with scenarios, test_tabs {
+  play(() => {
+    ann = sample_play("ann")
+    ann.set_cut("The Linen Room", true)
+    ann.cut_and_delete("The Slipway")
+    kill()
+    start([])
+    tab = ann.open_tab()
+    tab.click("Restore The Linen Room")
+    expect tab.is_visible("Restored. That closes 1 gap.")
+    expect tab.texts(css(".gap :is(.where, h3)")) == ["Scene 6 · Ashes", noras_reveal]
+    expect ann.open_scene("The Linen Room")
+      .is_visible("Scene 4 · 5th in story time · Tuesday night")
   })
 }
 

@@ -225,6 +225,31 @@ test "if she agrees, the scene is saved without him or his exit" with scenarios,
   })
 }
 
+test "a listener who's unticked and ticked again is no longer told the aside"
+    with scenarios, test_tabs {
+  play(() => {
+    ann = sample_play("ann")
+    first_gaps = ann.gaps().map(gap => gap.key())
+    ann.transfer("The Counting House", 0, to: "The Wake")
+    ann.retell("The Wake", 2, :aside, to: ["Tom"])
+    expect ann.gaps().size == 2
+
+    tab = ann.untick("The Wake", ["Tom"])
+    tab.click("Save")
+    expect tab.is_visible("Take Tom out of this scene?")
+    expect tab.is_visible("Tom would be dropped from 1 aside.")
+    for target in ["Drop and save", "Edit scene", css(box, text: "Tom"), "Save"] {
+      tab.click(target)
+    }
+
+    expect tab.texts(css(".hearing")) == [
+      "Aside to nobody. Heard by Edith and the audience. Missed by Nora, Tom, Agnes and Mr Pryce.",
+    ]
+
+    expect ann.gaps().map(gap => gap.key()) == first_gaps
+  })
+}
+
 test "nothing is asked if nobody would be dropped from one" with scenarios, test_tabs {
   play(() => {
     ann = sample_play("ann")

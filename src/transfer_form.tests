@@ -89,6 +89,22 @@ test "a whisper stays one" with scenarios, test_tabs {
   })
 }
 
+test "a moment that's edited while its move is open is moved as it now is"
+    with scenarios, test_tabs {
+  play(() => {
+    ann = sample_play("ann")
+    tab = ann.open_scene("The Counting House")
+    pick_scene_for(tab, ediths_reveal, to: wake)
+    ann.retell("The Counting House", 0, :aside, to: ["Mr Pryce"])
+    test_tabs.wait(each(0s, 3s))  // The screen behind the form has caught up in 3 seconds.
+    tab.click("Move")
+    expect tab.is_visible("Moved to “The Wake”. The gaps are as they were.")
+    expect ann.hearing_in("The Wake") == [
+      "Aside to Mr Pryce. Heard by Edith, Mr Pryce and the audience. Missed by Nora, Tom and Agnes.",
+    ]
+  })
+}
+
 test "a moment can be moved out of a cut scene" with scenarios, test_tabs {
   play(() => {
     ann = sample_play("ann")

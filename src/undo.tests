@@ -3,7 +3,7 @@ import random
 import test_tabs { BrowserTab, css }
 import server/scenarios
 import ../share/script { Order }
-import ./desk { Desk, play_of }
+import ./desk { Desk, play_of, sample_play }
 import ./main { play }
 import ./screens { drag }
 
@@ -34,6 +34,19 @@ test "Undo doesn't follow a neighbor that has been moved since" with scenarios, 
     expect ann.letters_in(:story) == "ADBEC"
     tab.click("Undo")
     expect ann.letters_in(:story) == "ABDEC" and ann.letters_in(:performance) == "ABCDE"
+  })
+}
+
+test "where no place fits, Undo takes the first of the best, and not the nearest"
+    with scenarios, test_tabs {
+  play(() => {
+    ann = sample_play("ann")
+    tab = ann.open_tab()
+    drag(tab, :story, "The Linen Room", by: 2)
+    ann.move(:story, "Ashes", before: "The Slipway")
+    tab.click("Undo")
+    expect ann.titles_in(:story)[3..]
+      == ["The Counting House", "The Linen Room", "Ashes", "The Slipway", "The Reading"]
   })
 }
 
