@@ -1,6 +1,4 @@
 // Moving a scene or a moment. The page does this too, to show a drag before it's saved.
-part moves_lemmas
-
 import ./script { Beat, BeatId, Order, Scene, SceneId, Script }
 
 // Puts a scene just before another in one of the orders, or last.
@@ -61,6 +59,11 @@ spec fn has_beat(beats: [Beat], id: BeatId) -> Bool {
   any beat in beats { beat.id == id }
 }
 
+proof fn same_without_its_id(beats: [Beat], beat: Beat) {
+  claim beats.filter(it => it != beat).filter(it => it.id != beat.id)
+    == beats.filter(it => it.id != beat.id)
+}
+
 // A move is named by its neighbor, and not by a number, so that it still means what was intended
 // if the order has changed meanwhile. If either id isn't there, nothing moves.
 pub fn moved<T: Equal + Copy + Owned>(ids: [T], id: T, before: T?) -> List<T> {
@@ -93,46 +96,3 @@ expect moved([1, 2, 3, 4], 4, some(2)) == [1, 4, 2, 3]
 expect moved([1, 2, 3, 4], 1, some(4)) == [2, 3, 1, 4]
 expect moved([1, 2, 3, 4], 2, none) == [1, 3, 4, 2]
 expect moved([1, 2, 3, 4], each(2, 9), some(each(2, 8))) == [1, 2, 3, 4]
-
-// Returns the scene to put `id` in front of, to undo a move that was made when the order was `was`.
-// Its old neighbor may have been moved or deleted since, so this goes by all the other scenes, and
-// picks the place that leaves the fewest of them on the wrong side of it.
-pub fn way_back(was: [SceneId], now: [SceneId], id: SceneId) -> SceneId? {
-  spec rest = now.filter(other => other != id)
-  claim if result is some(next) { next != id and now.has(next) }
-
-  // If some place has just the scenes that it used to follow ahead of it, it goes there.
-  claim if was.find(id) is some(from) {
-    every place in 0..=rest.size {
-      if every i, other in rest { was[..from].has(other) == (i < place) } {
-        result == rest.get(place)
-      }
-    }
-  }
-
-  earlier = was[..was.find(id) else was.size]
-  others = now.filter(other => other != id)
-  others.get(best_split(others.map(other => earlier.has(other))))
-}
-
-// Returns the first place that has the fewest falses before it and trues after it.
-fn best_split(is_earlier: [Bool]) -> Size {
-  claim result <= is_earlier.size
-  claim every place in 0..=is_earlier.size {
-    if every i, it in is_earlier { it == (i < place) } { result == place }
-  }
-
-  var best: Size = 0
-  for place in 1..is_earlier.size + 1 {
-    if misplaced(is_earlier, place) < misplaced(is_earlier, best) { best = place }
-  }
-
-  best
-}
-
-fn misplaced(is_earlier: [Bool], place: Size) -> Int {
-  require place <= is_earlier.size
-  claim result >= 0 and (result == 0) == every i, it in is_earlier { it == (i < place) }
-
-  is_earlier[..place].count(it => not it) + is_earlier[place..].count(it => it)
-}

@@ -1,7 +1,7 @@
 // Saving a scene's move, and offering to undo it.
 import extra/sortable
 import widgets/toasts
-import ../../share/moves
+import ../../share/putting_back
 import ../../share/script { Order, SceneId, Script }
 import ../../src/plays
 import ../../src/scenes
@@ -37,8 +37,8 @@ action undo_newest() {
   {
     // Another device may have moved, added or deleted scenes while that was showing.
     latest = await Server.plays.open(play_id)
-    back = moves.way_back(was, latest.script.ids_in(order), id)
-    _ = await Server.scenes.move(play_id, order, id, back)
+    next = putting_back.neighbor_for_undo(was, latest.script.ids_in(order), id)
+    _ = await Server.scenes.move(play_id, order, id, next)
   } catch error {
     @undoable.clear()  // This move may still stand, so the older ones can't be undone exactly.
     fail error

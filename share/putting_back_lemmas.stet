@@ -1,17 +1,17 @@
-// Proofs about moves. None of this is run.
-part of moves
+// The proof that Undo is exact. None of this is run.
+part of putting_back
 
 // If the other scenes are as they were, Undo gives back exactly the order that there was.
 pub proof fn undo_restores(was: [SceneId], now: [SceneId], id: SceneId) {
   require was.all_distinct(it => it) and was.has(id) and is_permutation(now, was)
   require now.filter(other => other != id) == was.filter(other => other != id)
-  claim if way_back(was, now, id) returns back {
+  claim if neighbor_for_undo(was, now, id) returns back {
     if moved(now, id, back) returns undone { undone == was }
   }
 
   from = was.find(id) else never
   without_one(was, from)
-  prove if way_back(was, now, id) returns back { back == was.get(from + 1) }
+  prove if neighbor_for_undo(was, now, id) returns back { back == was.get(from + 1) }
   prove if was.get(from + 1) is some(next) { next != id and now.has(next) }
   prove now.has(id)
   prove if moved(now, id, was.get(from + 1)) returns undone {
@@ -19,12 +19,15 @@ pub proof fn undo_restores(was: [SceneId], now: [SceneId], id: SceneId) {
   }
 
   prove if moved(now, id, was.get(from + 1)) returns undone {
-    is_permutation(undone, now) and any to in 0..undone.size { is_put_back(was, from, undone, to) }
+    is_permutation(undone, now)
+      and any to in 0..undone.size { has_its_old_neighbor(was, from, undone, to) }
   }
 
   prove every undone: List<SceneId> {
     every to in 0..undone.size {
-      if is_permutation(undone, now) and is_put_back(was, from, undone, to) { undone == was }
+      if is_permutation(undone, now) and has_its_old_neighbor(was, from, undone, to) {
+        undone == was
+      }
     }
   } by {
     permutation_transitive(undone, now, was)
@@ -35,7 +38,7 @@ pub proof fn undo_restores(was: [SceneId], now: [SceneId], id: SceneId) {
 }
 
 // The same scene is in front of the same neighbor, and the others are in the same order.
-spec fn is_put_back(was: [SceneId], from: Int, now: [SceneId], to: Int) -> Bool {
+spec fn has_its_old_neighbor(was: [SceneId], from: Int, now: [SceneId], to: Int) -> Bool {
   0 <= from < was.size
     and 0 <= to < now.size
     and now[to] == was[from]
@@ -46,9 +49,4 @@ spec fn is_put_back(was: [SceneId], from: Int, now: [SceneId], to: Int) -> Bool 
 proof fn without_one(ids: [SceneId], at: Int) {
   require ids.all_distinct(it => it) and 0 <= at < ids.size
   claim ids.filter(other => other != ids[at]) == ids[..at] + ids[at + 1..]
-}
-
-proof fn same_without_its_id(beats: [Beat], beat: Beat) {
-  claim beats.filter(it => it != beat).filter(it => it.id != beat.id)
-    == beats.filter(it => it.id != beat.id)
 }
