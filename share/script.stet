@@ -1,7 +1,9 @@
-// A script, as the server saves it and the page draws it.
+// A script, as the server saves it and the page draws it. script_orders.stet reads its two orders,
+// and script_versions.stet opens one that an earlier release saved.
+part script_orders, script_versions
+
 import bytes { Bytes, InStore }
 import json { Json }
-import ./words
 
 // Each of these is unique within its script, and is never used again.
 pub type CharacterId = distinct Int
@@ -100,37 +102,6 @@ pub data Script {
 // the playwright.
 pub Script is Json
 
-pub Script is Bytes<InStore> {
-  version = 2
-
-  // The orders that it was saved with are all that's known of where its cut scenes stood.
-  fn upgrade(take old: ScriptV1) -> Script {
-    ScriptV1 { title, characters, secrets, scenes, performance, story, cut, last_id } = take old
-    cuttings = List.filled_by(cut.size, i => Cutting {
-      id: cut[i],
-      performance,
-      story,
-      already_cut: cut[..i],
-    })
-
-    Script { title, characters, secrets, scenes, performance, story, cut, cuttings, last_id }
-  }
-}
-
-// A script as it was saved before there were cuttings.
-data ScriptV1 {
-  title: Title,
-  characters: List<Character> = [],
-  secrets: List<Secret> = [],
-  scenes: List<Scene> = [],
-  performance: List<SceneId> = [],
-  story: List<SceneId> = [],
-  cut: List<SceneId> = [],
-  last_id: Int = 0,
-}
-
-pub ScriptV1 is Bytes<InStore>
-
 pub fn Script.new_id(edit self) -> Int {
   @last_id += 1
   @last_id
@@ -148,75 +119,6 @@ pub fn Script.scene(self, id: SceneId) -> read Scene? {
   @scenes.first_where(scene => scene.id == id)
 }
 
-pub fn Script.ids_in(self, order: Order) -> [SceneId] {
-  claim result == if order is :story { @story } else { @performance }
-
-  match order {
-    :performance => @performance
-    :story => @story
-  }
-}
-
-// Whether `a` has an earlier place than `b` in one of a script's orders.
-pub spec fn comes_before(order: [SceneId], a: SceneId, b: SceneId) -> Bool {
-  any j in 0..order.size {
-    any i in 0..j { order[i] == a and order[j] == b }
-  }
-}
-
-pub spec fn Script.places_each_scene_once(self) -> Bool {
-  @scenes.all_distinct(scene => scene.id) and @is_an_order(@performance) and @is_an_order(@story)
-}
-
-pub spec fn Script.is_an_order(self, order: [SceneId]) -> Bool {
-  order.all_distinct(id => id)
-    and every id in order {
-      any scene in @scenes { scene.id == id }
-    }
-    and every scene in @scenes { order.has(scene.id) }
-}
-
-// Whether these are the scenes of that order, with none missing but those that are cut.
-pub spec fn Script.is_played_as(self, order: [SceneId], played: [Scene]) -> Bool {
-  played.map(scene => scene.id) == order.filter(id => not @cut.has(id))
-    and every scene in played { @scenes.has(scene) }
-}
-
-// These two leave out the scenes that are cut.
-pub fn Script.playing_in(self, order: Order) -> List<SceneId> {
-  claim result == @ids_in(order).filter(id => not @cut.has(id))
-
-  without(@ids_in(order), @cut)
-}
-
-pub fn Script.scenes_in(self, order: Order) -> List<Scene> {
-  claim @is_played_as(@ids_in(order), result)
-
-  // No scene is played that was cut, none is lost, and none jumps ahead of another.
-  claim every scene in result { not @cut.has(scene.id) }
-  claim every id in @ids_in(order) {
-    @cut.has(id) or any scene in result { scene.id == id }
-  }
-
-  claim every j in 0..result.size {
-    every i in 0..j { comes_before(@ids_in(order), result[i].id, result[j].id) }
-  }
-
-  arranged(@scenes, @playing_in(order))
-}
-
-fn without(ids: [SceneId], cut: [SceneId]) -> List<SceneId> { ids.filter(id => not cut.has(id)) }
-
-fn arranged(scenes: [Scene], ids: [SceneId]) -> List<Scene> {
-  claim result.size == ids.size
-  claim every i in 0..ids.size { result[i].id == ids[i] and scenes.has(result[i]) }
-
-  ids.map(
-    id => scenes.first_where(scene => scene.id == id)
-      else panic("an order only has the script's scenes")
-  )
-}
-
 // Returns the names in the order of the cast list.
 pub fn Script.names_of(self, ids: [CharacterId]) -> List<Text> {
   @characters.filter(character => ids.has(character.id)).map(character => Text(character.name))
@@ -228,18 +130,4 @@ pub fn Script.name_of(self, id: CharacterId) -> Text {
 
 pub fn Script.title_of(self, id: SecretId) -> Text {
   @secret(id)?.title else panic("a script only mentions its own secrets")
-}
-
-pub fn Script.describe(self, beat: Beat) -> Text {
-  what: Text = "“{@title_of(beat.secret else return @describe_direction(beat))}”"
-  who = @name_of(beat.character else return "{what} comes to light")
-  if beat.kind is :revealed { "{who} reveals {what}" } else { "{who} acts on {what}" }
-}
-
-fn Script.describe_direction(self, beat: Beat) -> Text {
-  names = @names_of(beat.named)
-  verb = if beat.kind is :exit { "exit" } else { "enter" }
-  ending = if names.size == 1 { "s" } else { "" }
-  how = if beat.kind is :hidden_entrance { " in hiding" } else { "" }
-  "{words.joined(names)} {verb}{ending}{how}"
 }

@@ -7,6 +7,7 @@ import ../share/drops
 import ../share/gaps { Effect, Gap }
 import ../share/knowledge { Story }
 import ../share/script { BeatKind, Character, CharacterId, Manner, Order, Scene, Script, Secret }
+import ../share/words
 import ./advisers
 import ./beats
 import ./characters
@@ -165,7 +166,7 @@ pub fn Desk.add_direction(self, scene: Str, kind: BeatKind, names: [Str]) {
 
 pub fn Desk.beats_in(self, scene: Str) -> List<Text> {
   script = @script()
-  @scene(scene).beats.map(beat => script.describe(beat))
+  @scene(scene).beats.map(beat => words.describe(script, beat))
 }
 
 pub fn Desk.take_out(self, name: Str, of: Str) {

@@ -4,6 +4,7 @@ import server/backend { Tx, User }
 import server/private_rows { Private }
 import ../share/gaps { GapKey }
 import ../share/script { Scene, SceneId, Script }
+import ../share/words
 import ./access
 import ./access { Seat }
 import ./account
@@ -64,7 +65,7 @@ fn topic_for(script: Script, scene: Scene, gap: GapKey) -> Topic {
   beat = scene.beats.first_where(it => gap.is_about(it)) else fail calls.invalid(
     "That moment has been changed or removed, or is in another scene, so your note wasn't saved."
   )
-  Topic { gap, words: script.describe(beat) }
+  Topic { gap, words: words.describe(script, beat) }
 }
 
 export mutation withdraw(user: User, edit db: State, play_id: Text, scene_id: SceneId, id: Text) {

@@ -6,6 +6,7 @@ import server/scenarios
 import ../share/details { BeatDetails }
 import ../share/plain_reader
 import ../share/script { BeatKind, Manner, Order, Script }
+import ../share/words
 import ./beats
 import ./desk { Desk, direction_kinds, sample_play }
 import ./main { play }
@@ -111,7 +112,7 @@ test "each screen agrees with a plain reading, however the sample is rewritten"
       tab.visit("/plays/{ann.id}/scenes/{Int(scene.id)}")
       expect opening_on(tab) == plain_reader.opening(script, scene)
       expect tab.texts(css(".has-gap b"))
-        == plain_reader.gaps_in(script, scene).map(beat => script.describe(beat))
+        == plain_reader.gaps_in(script, scene).map(beat => words.describe(script, beat))
     }
   })
 }

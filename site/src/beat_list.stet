@@ -6,6 +6,7 @@ import widgets/dialog
 import ../../share/gaps { Gap }
 import ../../share/knowledge { Story }
 import ../../share/script { Beat, BeatKind, Manner, Scene }
+import ../../share/words
 import ../../src/beats
 import ../../src/plays { OpenPlay }
 import ./beat_forms { BeatEditor, NewBeatDialog, noun }
@@ -48,7 +49,7 @@ pub view Beats(play: OpenPlay, scene: Scene, found: [Gap]) {
         class="beats"
         items={scene.beats}
         id={beat => beat.id}
-        name={beat => play.script.describe(beat)}
+        name={beat => words.describe(play.script, beat)}
         label="Moments"
         by_handle_only
         on.move={Server.beats.move(play.id, scene.id, value.id, value.before)}
@@ -86,7 +87,7 @@ table icon_for(kind: BeatKind, manner: Manner) -> icons.Drawing {
 view BeatRow(play: OpenPlay, scene: Scene, beat: Beat, found: [Gap], on.leave: Leaving) {
   live gap = found.first_where(it => it.beat.id == beat.id)
   live place = scene.beats.find_where(it => it.id == beat.id)
-  live sentence = play.script.describe(beat)
+  live sentence = words.describe(play.script, beat)
   live decision = calls.deciding_on(beat)
   var is_editing = false
 

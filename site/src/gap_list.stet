@@ -3,6 +3,7 @@ import icons { Icon }
 import ../../share/gaps { Gap }
 import ../../share/knowledge { Story }
 import ../../share/script { comes_before, Order, Script }
+import ../../share/words
 import ../../src/plays { OpenPlay }
 import ./buttons { OrderSwitch }
 import ./gap_words
@@ -53,7 +54,7 @@ pub view GapList(play: OpenPlay, story: Story, found: [Gap], edit order: Order) 
 }
 
 view GapCard(play: OpenPlay, story: Story, gap: Gap, on.note: Subject) {
-  live words = play.script.describe(gap.beat)
+  live sentence = words.describe(play.script, gap.beat)
 
   // A note stays with its scene, even if its moment has gone to another.
   live notes = play.notes.filter(it => it.scene_id == gap.scene_id and it.topic?.gap == gap.key())
@@ -62,11 +63,11 @@ view GapCard(play: OpenPlay, story: Story, gap: Gap, on.note: Subject) {
     <a class="where" href={outline.address(play.id, gap.scene_id)}>
       {outline.label(play.script, gap.scene_id)}
     </a>
-    <h3>{@words}</h3>
+    <h3>{@sentence}</h3>
     <p class="why">{gap_words.why(play.script, story, gap)}</p>
     <NoteList play_id={play.id} shown={@notes}/>
     <NoteButton
-      subject={Subject { scene_id: gap.scene_id, gap: gap.key(), words: @words }}
+      subject={Subject { scene_id: gap.scene_id, gap: gap.key(), words: @sentence }}
       on.choose={on.note(value)}
     />
   </li>

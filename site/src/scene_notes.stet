@@ -1,6 +1,7 @@
 // One scene's notes, gathered by the gap that they're about.
 import ../../share/gaps { Gap, GapKey }
 import ../../share/script { Beat, Scene, Script }
+import ../../share/words
 import ../../src/notes { ShownNote }
 import ../../src/plays { OpenPlay }
 import ./note_views { NoteButton, NoteDialog, NoteList, Subject }
@@ -22,10 +23,10 @@ fn threads(play: OpenPlay, scene: Scene, found: [Gap]) -> List<Thread> {
   open = found.filter(gap => gap.scene_id == scene.id)
 
   var subjects = Map<GapKey, Text>()
-  for gap in open { subjects[gap.key()] = play.script.describe(gap.beat) }
+  for gap in open { subjects[gap.key()] = words.describe(play.script, gap.beat) }
   for topic in here.filter_map(note => note.topic) {
     beat: read Beat? = scene.beats.first_where(it => topic.gap.is_about(it))
-    subjects[topic.gap] = beat.map(it => play.script.describe(it)) else topic.words
+    subjects[topic.gap] = beat.map(it => words.describe(play.script, it)) else topic.words
   }
 
   on_gaps = subjects.map((key, words) => Thread {
