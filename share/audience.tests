@@ -12,7 +12,7 @@ fn points_before_hearing(
 ) -> List<(SceneId, Int)> {
   var passed = List<(SceneId, Int)>()
   for id in order {
-    if script.cut.has(id) { continue }
+    if plain_reader.is_cut(script, id) { continue }
     scene = script.scenes[Int(id)]
     passed.push((id, 0))
     for at in 0..scene.beats.size {

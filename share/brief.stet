@@ -42,7 +42,7 @@ pub spec fn is_ahead(script: Script, who: CharacterId, secret: SecretId, scene: 
 
 pub spec fn is_gap(script: Script, scene: Scene, beat: Int) -> Bool {
   0 <= beat < scene.beats.size
-    and not script.cut.has(scene.id)
+    and script.is_in_play(scene.id)
     and scene.beats[beat].character is some(who)
     and scene.beats[beat].secret is some(secret)
     and not character_knows(script, who, secret, scene, beat)
@@ -51,7 +51,7 @@ pub spec fn is_gap(script: Script, scene: Scene, beat: Int) -> Bool {
 // Whether the audience has already seen a scene that happens later.
 pub spec fn is_flashback(script: Script, id: SceneId) -> Bool {
   any seen in script.performance {
-    not script.cut.has(seen)
+    script.is_in_play(seen)
       and comes_before(script.performance, seen, id)
       and comes_before(script.story, id, seen)
   }
@@ -83,7 +83,7 @@ spec fn is_earlier(script: Script, a: Gap, b: Gap) -> Bool {
 }
 
 spec fn is_played_before(script: Script, order: [SceneId], earlier: Scene, scene: Scene) -> Bool {
-  not script.cut.has(earlier.id) and comes_before(order, earlier.id, scene.id)
+  script.is_in_play(earlier.id) and comes_before(order, earlier.id, scene.id)
 }
 
 // ## The answers follow them
@@ -201,7 +201,7 @@ proof fn places_follow_order(script: Script, order: [SceneId], played: [Scene]) 
   require script.scenes.all_distinct(scene => scene.id) and script.is_an_order(order)
   require script.is_played_as(order, played)
   claim every scene in script.scenes {
-    script.cut.has(scene.id) or any i in 0..played.size { played[i] == scene }
+    not script.is_in_play(scene.id) or any i in 0..played.size { played[i] == scene }
   }
 
   claim every i in 0..played.size {

@@ -1,7 +1,8 @@
 // Turns generated values into a script. Its casts are small, so that reveals and actions often
 // meet.
 import ./script {
-  Beat, BeatId, BeatKind, Character, CharacterId, Manner, Scene, SceneId, Script, Secret, SecretId,
+  Beat, BeatId, BeatKind, Character, CharacterId, Cutting, Manner, Scene, SceneId, Script, Secret,
+  SecretId,
 }
 
 pub type Few = Int where 0 <= it <= 2
@@ -50,11 +51,16 @@ pub fn DrawnScript.script(self) -> Script {
     add_direction(edit scene, BeatId(script.new_id()), drawn.last_direction)
     script.scenes.push(scene)
     script.performance.push(SceneId(number))
-    if drawn.is_cut { script.cut.push(SceneId(number)) }
+    if drawn.is_cut { script.cuttings.push(bare_cutting(SceneId(number))) }
   }
 
   script.story = script.performance.sorted_by(id => @scenes[Int(id)].story_time)
   script
+}
+
+// Marks a scene as cut, for a test that never restores it.
+pub fn bare_cutting(id: SceneId) -> Cutting {
+  Cutting { id, performance: [], story: [], already_cut: [] }
 }
 
 fn add_beat(edit scene: Scene, id: BeatId, drawn: DrawnBeat) {

@@ -10,7 +10,7 @@ fn gaps_by_living_it(script: Script) -> List<BeatId> {
   }
 
   for id in script.story {
-    if script.cut.has(id) { continue }
+    if plain_reader.is_cut(script, id) { continue }
     scene = script.scenes[Int(id)]
     for at, beat in scene.beats {
       secret = beat.secret else continue

@@ -2,8 +2,10 @@
 // It shares no code with the app, so call nothing of the app's from here.
 import ./script { Beat, BeatId, CharacterId, Scene, SceneId, Script, SecretId }
 
+pub fn is_cut(script: Script, id: SceneId) -> Bool { script.cuttings.count(it => it.id == id) > 0 }
+
 pub fn playing(script: Script, order: [SceneId]) -> List<Scene> {
-  order.flat_map(id => script.scenes.filter(scene => scene.id == id and not script.cut.has(id)))
+  order.flat_map(id => script.scenes.filter(scene => scene.id == id and not is_cut(script, id)))
 }
 
 pub fn number(script: Script, scene: Scene) -> Int {

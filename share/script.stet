@@ -84,8 +84,8 @@ pub fn Cutting.ids_in(self, order: Order) -> [SceneId] {
 }
 
 // The order of `scenes` means nothing. Each has one place in `performance` and one in `story`.
-// A scene that's `cut` stays in those, and keeps its notes, but counts for nothing. Each of them
-// has one of the `cuttings`, which are oldest first.
+// A scene is cut just when it has one of the `cuttings`, which are oldest first. It then stays in
+// both orders, and keeps its notes, but counts for nothing.
 pub data Script {
   title: Title,
   characters: List<Character> = [],
@@ -93,7 +93,6 @@ pub data Script {
   scenes: List<Scene> = [],
   performance: List<SceneId> = [],
   story: List<SceneId> = [],
-  cut: List<SceneId> = [],
   cuttings: List<Cutting> = [],
   last_id: Int = 0,
 }
@@ -118,6 +117,9 @@ pub fn Script.secret(self, id: SecretId) -> read Secret? {
 pub fn Script.scene(self, id: SceneId) -> read Scene? {
   @scenes.first_where(scene => scene.id == id)
 }
+
+pub fn Script.is_cut(self, id: SceneId) -> Bool { @cuttings.any(cutting => cutting.id == id) }
+pub fn Script.cut_ids(self) -> List<SceneId> { @cuttings.map(cutting => cutting.id) }
 
 // Returns the names in the order of the cast list.
 pub fn Script.names_of(self, ids: [CharacterId]) -> List<Text> {

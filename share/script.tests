@@ -1,3 +1,4 @@
+import ./drawn_scripts { bare_cutting }
 import ./knowledge { Story }
 
 // The list of scenes, the performance and the story are in three different orders.
@@ -7,7 +8,7 @@ fn four_scenes(cut: [Int]) -> Script {
     scenes: [3, 1, 4, 2].map(id => Scene { id: SceneId(id), title: "{id}" }),
     performance: [1, 2, 3, 4].map(id => SceneId(id)),
     story: [4, 2, 1, 3].map(id => SceneId(id)),
-    cut: cut.map(id => SceneId(id)),
+    cuttings: cut.map(id => bare_cutting(SceneId(id))),
   }
 }
 

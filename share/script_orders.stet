@@ -12,18 +12,18 @@ pub fn Script.ids_in(self, order: Order) -> [SceneId] {
 
 // These two leave out the scenes that are cut.
 pub fn Script.playing_in(self, order: Order) -> List<SceneId> {
-  claim result == @ids_in(order).filter(id => not @cut.has(id))
+  claim result == @ids_in(order).filter(id => @is_in_play(id))
 
-  without(@ids_in(order), @cut)
+  without(@ids_in(order), @cut_ids())
 }
 
 pub fn Script.scenes_in(self, order: Order) -> List<Scene> {
   claim @is_played_as(@ids_in(order), result)
 
   // No scene is played that was cut, none is lost, and none jumps ahead of another.
-  claim every scene in result { not @cut.has(scene.id) }
+  claim every scene in result { @is_in_play(scene.id) }
   claim every id in @ids_in(order) {
-    @cut.has(id) or any scene in result { scene.id == id }
+    not @is_in_play(id) or any scene in result { scene.id == id }
   }
 
   claim every j in 0..result.size {
@@ -47,6 +47,11 @@ fn arranged(scenes: [Scene], ids: [SceneId]) -> List<Scene> {
 
 // ## The rules
 
+// The claims say this, and not `is_cut`, so that a slip in that would be caught.
+pub spec fn Script.is_in_play(self, id: SceneId) -> Bool {
+  every cutting in @cuttings { cutting.id != id }
+}
+
 // Whether `a` has an earlier place than `b` in one of a script's orders.
 pub spec fn comes_before(order: [SceneId], a: SceneId, b: SceneId) -> Bool {
   any j in 0..order.size {
@@ -68,6 +73,6 @@ pub spec fn Script.is_an_order(self, order: [SceneId]) -> Bool {
 
 // Whether these are the scenes of that order, with none missing but those that are cut.
 pub spec fn Script.is_played_as(self, order: [SceneId], played: [Scene]) -> Bool {
-  played.map(scene => scene.id) == order.filter(id => not @cut.has(id))
+  played.map(scene => scene.id) == order.filter(id => @is_in_play(id))
     and every scene in played { @scenes.has(scene) }
 }

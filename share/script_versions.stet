@@ -4,6 +4,9 @@ part of script
 pub Script is Bytes<InStore> {
   version = 2
 
+  // Earlier releases also saved a list of the scenes that are cut, which `cuttings` repeated.
+  removed = ["cut"]
+
   // The orders that it was saved with are all that's known of where its cut scenes stood.
   fn upgrade(take old: ScriptV1) -> Script {
     ScriptV1 { title, characters, secrets, scenes, performance, story, cut, last_id } = take old
@@ -14,7 +17,7 @@ pub Script is Bytes<InStore> {
       already_cut: cut[..i],
     })
 
-    Script { title, characters, secrets, scenes, performance, story, cut, cuttings, last_id }
+    Script { title, characters, secrets, scenes, performance, story, cuttings, last_id }
   }
 }
 

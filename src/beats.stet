@@ -155,7 +155,7 @@ fn transfer_beat(edit script: Script, scene_id: SceneId, id: BeatId, to: SceneId
 
   if to == scene_id { fail calls.invalid("That moment is already in this scene.") }
   target = script.scene(to) else fail calls.not_found("The scene that you picked has been deleted.")
-  if script.cut.has(to) {
+  if script.is_cut(to) {
     fail calls.invalid("“{target.title}” has been cut from the play.")
   }
 
@@ -254,7 +254,7 @@ spec fn is_transferred(
 }
 
 spec fn may_transfer(script: Script, scene_id: SceneId, id: BeatId, to: SceneId) -> Bool {
-  to != scene_id and not script.cut.has(to) and any source in script.scenes {
+  to != scene_id and script.is_in_play(to) and any source in script.scenes {
     source.id == scene_id and any beat in source.beats {
       beat.id == id and beat.kind is :revealed | :acted_on and any target in script.scenes {
         target.id == to

@@ -5,15 +5,13 @@ import ../share/script { Cutting, Order, SceneId, Script }
 
 // A scene that's cut already keeps the orders from the first time.
 pub fn cut(edit script: Script, id: SceneId) {
-  if script.cut.has(id) { return }
+  if script.is_cut(id) { return }
   script.cuttings.push(Cutting {
     id,
     performance: order_with_all_restored(script, :performance),
     story: order_with_all_restored(script, :story),
-    already_cut: script.cut,
+    already_cut: script.cut_ids(),
   })
-
-  script.cut.push(id)
 }
 
 pub fn restore(edit script: Script, id: SceneId) {
@@ -30,7 +28,6 @@ pub fn restore(edit script: Script, id: SceneId) {
     )
   }
 
-  script.cut.retain(other => other != id)
   script.cuttings.retain(other => other.id != id)
 }
 
@@ -42,13 +39,14 @@ fn order_with_one_restored(script: Script, order: Order, cutting: Cutting) -> Li
   claim is_restored_in_order(script, order, cutting, result)
 
   wanted = sides_among_played(script, order, cutting)
-  tie_breaker = sides_of(cutting.id, order_with_all_restored(script, order), ignoring: script.cut)
+  tie_breaker =
+    sides_of(cutting.id, order_with_all_restored(script, order), ignoring: script.cut_ids())
   putting_back.order_for_restore(script.ids_in(order), cutting.id, wanted, [tie_breaker])
 }
 
 // The newest cut is undone first, since an older one saw that scene in the play.
 fn order_with_all_restored(script: Script, order: Order) -> List<SceneId> {
-  var ids: List<SceneId> = copy script.ids_in(order), still_cut = copy script.cut
+  var ids: List<SceneId> = copy script.ids_in(order), still_cut = script.cut_ids()
   for cutting in reverse script.cuttings {
     // A tie goes first by the scenes that are or were cut. Only a newer cutting knows of those that
     // have been added since.
@@ -65,7 +63,7 @@ fn order_with_all_restored(script: Script, order: Order) -> List<SceneId> {
 
 // Counts just the scenes that were in the play when it was cut, and are now.
 fn sides_among_played(script: Script, order: Order, cutting: Cutting) -> Sides {
-  sides_of(cutting.id, cutting.ids_in(order), ignoring: cutting.already_cut + script.cut)
+  sides_of(cutting.id, cutting.ids_in(order), ignoring: cutting.already_cut + script.cut_ids())
 }
 
 // Returns the scenes that are ahead of this one in `order`, and those that are behind it.
@@ -84,7 +82,7 @@ fn sides_of(id: SceneId, order: [SceneId], ignoring: [SceneId]) -> Sides {
 spec fn is_restored_in_order(was: Script, order: Order, cutting: Cutting, now: [SceneId]) -> Bool {
   then = if order is :story { cutting.story } else { cutting.performance }
   at = then.find(cutting.id) else return false
-  unseen = cutting.already_cut + was.cut
+  unseen = cutting.already_cut + was.cuttings.map(it => it.id)
   followed = then[..at].filter(other => not unseen.has(other))
   preceded = then[at + 1..].filter(other => not unseen.has(other))
   putting_back.takes_a_fitting_place(was.ids_in(order), cutting.id, followed, preceded, now)

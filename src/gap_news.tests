@@ -57,7 +57,7 @@ test "a cut isn't blamed for a gap that another device has headed off" with scen
     tab.click("Cut scene")
     ann.let_hold("Edith", "There is a second will")
     expect says_on_reconnecting(tab, "Cut. The gaps are as they were.")
-    expect ann.script().cut.size == 1 and ann.gaps().size == 3
+    expect ann.script().cuttings.size == 1 and ann.gaps().size == 3
   })
 }
 
@@ -91,13 +91,13 @@ fn Desk.make_offline(self, change: Change) -> BrowserTab {
 
 // Shuffles story time, gives someone a secret, and may cut or restore the scene that she's at.
 fn Desk.meddle(self, edit rng: random.Rng) {
-  Script { scenes, secrets, characters, cut, .. } = @script()
+  Script { scenes, secrets, characters, cuttings, .. } = @script()
   for _ in 0..4 {
     @move(:story, scenes[rng.below(8)].title, before: scenes[rng.below(8)].title)
   }
 
   @let_hold(characters[rng.below(6)].name, secrets[rng.below(4)].title)
-  if rng.below(4) == 0 { @set_cut("The Counting House", cut.is_empty()) }
+  if rng.below(4) == 0 { @set_cut("The Counting House", cuttings.is_empty()) }
 }
 
 fn plain_news(before: Script, after: Script) -> Text {

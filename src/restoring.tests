@@ -198,14 +198,14 @@ test "a restored scene has the others on their old sides of it, or as many as an
     match step {
       :drag(order, from, to) => drag_picked(edit script, order, from, to)
       :add => _ = add_scene(edit script, SceneDetails { title: "A new scene" })
-      :delete(pick) => delete_scene(edit script, picked(was.cut, pick) else continue)
+      :delete(pick) => delete_scene(edit script, picked(was.cut_ids(), pick) else continue)
       :cut(pick) => {
         id = picked(was.story, pick) else continue
-        if not was.cut.has(id) { when_cut[id] = was }  // Another device may cut it again.
+        if not was.is_cut(id) { when_cut[id] = was }  // Another device may cut it again.
         cut_or_restore(edit script, id, true)
       }
       :restore(pick) => {
-        id = picked(was.cut, pick) else continue
+        id = picked(was.cut_ids(), pick) else continue
         cut_or_restore(edit script, id, false)
         for order in Order.all {
           then = (when_cut.get(id) else never).playing_in(order)
@@ -251,7 +251,8 @@ test "cutting and restoring leave both orders as they were, however the others w
 
     match step {
       :cut(pick) => cut_or_restore(edit script, picked(script.story, pick) else never, true)
-      :restore(pick) => cut_or_restore(edit script, picked(script.cut, pick) else continue, false)
+      :restore(pick) =>
+        cut_or_restore(edit script, picked(script.cut_ids(), pick) else continue, false)
       :detour(order, drags) => detour(edit script, order, drags)
       :insert(order, pick) => {
         next = picked(script.playing_in(order), pick)

@@ -166,7 +166,8 @@ internal fn cut_or_restore(edit script: Script, id: SceneId, is_cut: Bool) {
   claim succeeds == has_scene(old script, id)
   claim if succeeds {
     every other: SceneId {
-      script.cut.has(other) == if other == id { is_cut } else { (old script.cut).has(other) }
+      script.is_in_play(other)
+        == if other == id { not is_cut } else { (old script).is_in_play(other) }
     }
   }
 
@@ -174,7 +175,6 @@ internal fn cut_or_restore(edit script: Script, id: SceneId, is_cut: Bool) {
   spec was = old script
   claim script == Script {
     ..was,
-    cut: script.cut,
     cuttings: script.cuttings,
     performance: script.performance,
     story: script.story,
@@ -198,7 +198,7 @@ export mutation delete(user: User, edit db: State, play_id: Text, seen: Seen<Del
   note_keys = db.notes.all().under((play_id, Int(id))).keys()
   access.revise(edit db, user, play_id, (edit script) => {
     scene = script.scenes[lookups.scene_index(script, id)]
-    if not script.cut.has(id) {
+    if not script.is_cut(id) {
       fail calls.invalid("That scene is in the play. Cut it first.")
     }
 
@@ -217,7 +217,6 @@ internal fn delete_scene(edit script: Script, id: SceneId) {
   script.scenes.retain(other => other.id != id)
   script.performance.retain(other => other != id)
   script.story.retain(other => other != id)
-  script.cut.retain(other => other != id)
   script.cuttings.retain(other => other.id != id)
   prove if (old script).places_each_scene_once() { script.places_each_scene_once() }
 }

@@ -11,7 +11,7 @@ pub fn mentions_only_its_own(script: Script) -> Bool {
     and script.scenes.all(
       scene => scene.beats.all(beat => has_secret(script, beat.secret else return true))
     )
-    and script.cut.all(id => script.scenes.any(scene => scene.id == id))
+    and script.cuttings.all(cutting => script.scenes.any(scene => scene.id == cutting.id))
 }
 
 pub fn has_each_actor_present(script: Script) -> Bool {

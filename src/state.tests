@@ -1,5 +1,6 @@
 // These tests break each rule on purpose. The mutations never do, so nothing else would notice if
 // a rule were weakened or removed.
+import ../share/drawn_scripts { bare_cutting }
 import ../share/script { Beat, BeatId, Character, CharacterId, Scene, SceneId, Secret, SecretId }
 
 // Ann has written one play. Bo and Cy advise on it, and Di has been invited to. Bo has left
@@ -191,7 +192,7 @@ test "a script only mentions its own characters and secrets" {
   expect refusal_of(one_scene()) == ""
   expect refusal_of(Script { ..one_scene(), characters: [] }) == rule
   expect refusal_of(Script { ..one_scene(), secrets: [] }) == rule
-  expect refusal_of(Script { ..one_scene(), cut: [SceneId(9)] }) == rule
+  expect refusal_of(Script { ..one_scene(), cuttings: [bare_cutting(SceneId(9))] }) == rule
 
   var script = one_scene()
   script.secrets[0].holders.push(CharacterId(9))

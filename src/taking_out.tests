@@ -158,7 +158,7 @@ test "taking someone out of a scene changes nothing for the others, or the audie
   expect plain_reader.gap_ids(now).filter(id => not is_by(now, id, who_leaves))
     == plain_reader.gap_ids(was).filter(id => not is_by(was, id, who_leaves))
   for i, scene in was.scenes {
-    if was.cut.has(scene.id) { continue }
+    if plain_reader.is_cut(was, scene.id) { continue }
     for secret in secret_ids {
       for other in cast {
         person = if other == who_leaves { none } else { some(other) }

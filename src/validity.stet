@@ -103,8 +103,8 @@ pub spec fn mentions_only_its_own(script: Script) -> Bool {
         }
       }
     }
-    and every id in script.cut {
-      any scene in script.scenes { scene.id == id }
+    and every cutting in script.cuttings {
+      any scene in script.scenes { scene.id == cutting.id }
     }
 }
 

@@ -95,7 +95,7 @@ view BoardScreen(play_id: Text, edit gaps_by: Order = :story) at "/plays/{play_i
         </aside>
       </div>
     }
-    if not @script.cut.is_empty() { <CutScenes play={@play}/> }
+    if not @script.cuttings.is_empty() { <CutScenes play={@play}/> }
     if @is_adding {
       <NewSceneDialog play={@play} on.close={@is_adding = false}/>
     }

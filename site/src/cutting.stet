@@ -65,7 +65,7 @@ pub view CutScenes(play: OpenPlay) {
   <section class="stack">
     <h2>"Cut scenes"</h2>
     <ul class="list cut-scenes">
-      for scene in play.script.scenes if play.script.cut.has(scene.id) {
+      for scene in play.script.scenes if play.script.is_cut(scene.id) {
         <li tabindex="-1">
           <Icon name={icons.scissors} class="muted"/>
           <div><a href={outline.address(play.id, scene.id)}>{scene.title}</a></div>

@@ -20,7 +20,7 @@ pub fn number(script: Script, id: SceneId) -> Int {
 
 pub fn label(script: Script, id: SceneId) -> Text {
   title = script.scene(id)?.title else panic("it's one of the script's scenes")
-  if script.cut.has(id) { "Cut · {title}" } else { "Scene {number(script, id)} · {title}" }
+  if script.is_cut(id) { "Cut · {title}" } else { "Scene {number(script, id)} · {title}" }
 }
 
 // Whether the audience has already seen a scene that happens later than this one.

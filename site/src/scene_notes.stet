@@ -42,7 +42,7 @@ fn threads(play: OpenPlay, scene: Scene, found: [Gap]) -> List<Thread> {
 fn standing(script: Script, scene: Scene, open: [Gap], key: GapKey) -> Standing {
   if open.any(gap => gap.key() == key) { return :open }
   if scene.beats.any(beat => key.is_about(beat)) {
-    return if script.cut.has(scene.id) { :cut } else { :closed }
+    return if script.is_cut(scene.id) { :cut } else { :closed }
   }
 
   if script.scenes.any(it => it.beats.any(beat => key.is_about(beat))) { :moved } else { :gone }

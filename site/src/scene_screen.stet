@@ -21,7 +21,7 @@ view SceneScreen(play_id: Text, id: Int) at "/plays/{play_id}/scenes/{id}" in Pl
 
   <main class="flow">
     if @play.script.scene(SceneId(id)) is some(scene) {
-      is_cut = @play.script.cut.has(scene.id)
+      is_cut = @play.script.is_cut(scene.id)
       <title>"{scene.title} · {@play.script.title}"</title>
       <Neighbors play={@play} id={scene.id}/>
       <SceneHeader play={@play} scene={scene}/>
@@ -71,7 +71,7 @@ view SceneHeader(play: OpenPlay, scene: Scene) {
       <p class="places">{places(play.script, scene)}</p>
     </hgroup>
     if play.is_playwright {
-      if not play.script.cut.has(scene.id) { <CutButton play={play} id={scene.id}/> }
+      if not play.script.is_cut(scene.id) { <CutButton play={play} id={scene.id}/> }
       <button on.click={@is_editing = true}><Icon name={icons.pencil}/>"Edit scene"</button>
     }
   </header>
@@ -88,7 +88,7 @@ view SceneHeader(play: OpenPlay, scene: Scene) {
 }
 
 fn places(script: Script, scene: Scene) -> Text {
-  if script.cut.has(scene.id) { return "Cut from the play" }
+  if script.is_cut(scene.id) { return "Cut from the play" }
   in_story = words.ordinal(outline.place(script, :story, scene.id))
   text = "Scene {outline.number(script, scene.id)} · {in_story} in story time"
   if scene.when.is_blank() { text } else { "{text} · {scene.when}" }
