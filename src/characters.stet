@@ -3,11 +3,11 @@ import calls { Edit, Seen }
 import server/backend { User }
 import ../share/details { CharacterDetails }
 import ../share/script { Character, CharacterId, Scene, Script, Secret }
+import ../share/taking_out
 import ../share/words
 import ./access
 import ./look_alikes { are_alike }
 import ./lookups
-import ./recasting
 import ./state { State }
 import ./validity { keeps_the_rules }
 
@@ -89,12 +89,12 @@ fn leave_secrets(edit secrets: List<Secret>, id: CharacterId) {
 fn leave_scenes(edit scenes: List<Scene>, id: CharacterId) {
   claim have_left(old scenes, scenes, id)
   claim every i, was in old scenes {
-    scenes[i].present == was.present.filter(other => other != id)
-      and recasting.adds_nothing(was, scenes[i])
+    taking_out.adds_nothing(was.beats, scenes[i].present, scenes[i].beats)
   }
 
   for edit scene in scenes {
-    scene = recasting.recast(scene, scene.present.filter(other => other != id))
+    scene.present.retain(other => other != id)
+    scene.beats = taking_out.beats_left(scene, scene.present)
   }
 }
 
@@ -120,6 +120,9 @@ fn check_name(script: Script, id: CharacterId, name: Str) {
 
 spec fn have_left(before: [Scene], after: [Scene], id: CharacterId) -> Bool {
   after.size == before.size and every i, was in before {
-    recasting.is_recast(was, was.present.filter(other => other != id), after[i])
+    now = after[i]
+    now == Scene { ..was, present: now.present, beats: now.beats }
+      and now.present == was.present.filter(other => other != id)
+      and taking_out.are_narrowed(was.beats, now.present, now.beats)
   }
 }

@@ -3,10 +3,10 @@ import calls { Edit, ExportCall, Seen }
 import test_tabs { BrowserTab, css }
 import server/scenarios { TestClient }
 import ../share/details { BeatDetails, CharacterDetails, SceneDetails, SecretDetails }
-import ../share/drops
 import ../share/gaps { Effect, Gap }
 import ../share/knowledge { Story }
 import ../share/script { BeatKind, Character, CharacterId, Manner, Order, Scene, Script, Secret }
+import ../share/taking_out
 import ../share/words
 import ./advisers
 import ./beats
@@ -172,7 +172,7 @@ pub fn Desk.beats_in(self, scene: Str) -> List<Text> {
 pub fn Desk.take_out(self, name: Str, of: Str) {
   (was, id) = (SceneDetails(@scene(of)), @character(name).id)
   now = SceneDetails { ..was, present: was.present.filter(other => other != id) }
-  agreed = drops.find(@scene(of), now.present)
+  agreed = taking_out.drops(@scene(of), now.present)
   _ = @client.send(Server.scenes.update(@id, @scene(of).id, Edit.of(was, now), agreed))
 }
 

@@ -2,14 +2,13 @@
 import calls { Edit, Seen }
 import server/backend { User }
 import ../share/details { SceneDetails }
-import ../share/drops { Drop }
 import ../share/gaps { Effect }
 import ../share/moves
-import ../share/script { Order, Scene, SceneId, Script }
+import ../share/script { CharacterId, Order, Scene, SceneId, Script }
+import ../share/taking_out { Drop }
 import ./access
 import ./cuts
 import ./lookups
-import ./recasting
 import ./state { State }
 import ./state_rules
 import ./validity
@@ -32,7 +31,7 @@ internal fn add_scene(edit script: Script, details: SceneDetails) -> SceneId {
 
   lookups.check_room(script.scenes.size, max_scenes, "scenes in a play")
   id = SceneId(script.new_id())
-  scene = with_details(script, Scene { id, title: details.title }, details)
+  scene = scene_without_beats(script, id, details)
   script.scenes.push(scene)
   script.performance.push(id)
   script.story.push(id)
@@ -64,16 +63,15 @@ fn update_scene(
 ) -> SceneDetails {
   claim if succeeds { keeps_the_rules(old script, script) }
 
-  // Its beats change only by losing those who are taken out, and she has agreed to each loss.
+  // Nobody who acts or tells is taken out. Its beats change only by losing those who are, and she
+  // has agreed to each loss.
   claim if succeeds {
     any i, was in old script.scenes {
       now = script.scenes[i]
       was.id == id
-        and recasting.is_recast(
-          Scene { ..now, present: was.present, beats: was.beats },
-          now.present,
-          now,
-        )
+        and now.id == id
+        and taking_out.has_its_actors(was.beats, now.present)
+        and taking_out.are_narrowed(was.beats, now.present, now.beats)
         and every beat in was.beats {
           every who in beat.named {
             now.present.has(who) or agreed.has(Drop { who, beat: beat.id })
@@ -83,16 +81,47 @@ fn update_scene(
   }
 
   index = lookups.scene_index(script, id)
-  details = change.over(SceneDetails(script.scenes[index]))
-  scene = with_details(script, script.scenes[index], details)
-  if not drops.find(script.scenes[index], scene.present).all(it => agreed.has(it)) {
+  saved = script.scenes[index]
+  var edited = scene_without_beats(script, id, change.over(SceneDetails(saved)))
+  check_taking_out(script, saved, edited.present, agreed)
+  edited.beats = taking_out.beats_left(saved, edited.present)
+  script.scenes[index] = edited
+  SceneDetails(script.scenes[index])
+}
+
+fn scene_without_beats(script: Script, id: SceneId, details: SceneDetails) -> Scene {
+  claim result == Scene {
+    id,
+    title: details.title,
+    when: details.when,
+    summary: details.summary,
+    present: result.present,
+  }
+
+  // It has just those whom she ticked, if they're still in the play.
+  claim every who in result.present {
+    details.present.has(who) and any character in script.characters { character.id == who }
+  }
+
+  claim every character in script.characters {
+    if details.present.has(character.id) { result.present.has(character.id) }
+  }
+
+  SceneDetails { title, when, summary, present } = details
+  Scene { id, title, when, summary, present: lookups.in_cast_order(script, present) }
+}
+
+fn check_taking_out(script: Script, scene: Scene, present: [CharacterId], agreed: [Drop]) {
+  if taking_out.missing_actor(scene, present) is some(who) {
+    name = script.characters[lookups.character_index(script, who)].name
+    fail calls.invalid("{name} has a moment in this scene, so has to be present.")
+  }
+
+  if not taking_out.drops(scene, present).all(it => agreed.has(it)) {
     fail calls.invalid(
       "Someone you've unticked is now in another entrance, exit, aside or whisper, so nothing was saved. Press Save again to see who."
     )
   }
-
-  script.scenes[index] = scene
-  SceneDetails(script.scenes[index])
 }
 
 // Puts the scene just before another, or last.
@@ -219,44 +248,6 @@ internal fn delete_scene(edit script: Script, id: SceneId) {
   script.story.retain(other => other != id)
   script.cuttings.retain(other => other.id != id)
   prove if (old script).places_each_scene_once() { script.places_each_scene_once() }
-}
-
-fn with_details(script: Script, scene: Scene, details: SceneDetails) -> Scene {
-  claim if succeeds {
-    result == Scene {
-      ..scene,
-      title: details.title,
-      when: details.when,
-      summary: details.summary,
-      present: result.present,
-      beats: result.beats,
-    }
-      and recasting.is_recast(
-        Scene { ..result, present: scene.present, beats: scene.beats },
-        result.present,
-        result,
-      )
-      and recasting.adds_nothing(scene, result)
-      and every id in result.present {
-        details.present.has(id) and any character in script.characters { character.id == id }
-      }
-      and every character in script.characters {
-        if details.present.has(character.id) { result.present.has(character.id) }
-      }
-      and every beat in scene.beats {
-        if beat.character is some(id) { details.present.has(id) }
-      }
-  }
-
-  SceneDetails { title, when, summary, present } = details
-  for beat in scene.beats {
-    if beat.character is some(id) and not present.has(id) {
-      name = script.characters[lookups.character_index(script, id)].name
-      fail calls.invalid("{name} has a moment in this scene, so has to be present.")
-    }
-  }
-
-  recasting.recast(Scene { ..scene, title, when, summary }, lookups.in_cast_order(script, present))
 }
 
 spec fn has_scene(script: Script, id: SceneId) -> Bool {

@@ -3,9 +3,9 @@
 import calls { Edit, Seen }
 import server/scenarios { Reply }
 import ../share/details { BeatDetails, SceneDetails, SecretDetails }
-import ../share/drops
 import ../share/plain_reader
 import ../share/script { BeatId, BeatKind, CharacterId, Manner, Order, SceneId, SecretId }
+import ../share/taking_out
 import ./beats
 import ./characters
 import ./desk { Desk, sample_play }
@@ -51,7 +51,7 @@ fn Desk.attempt(self, step: Step) -> Reply? {
       @client.post_call(Server.secrets.remove(id, Seen.of(copy try script.secret(SecretId(what)))))
     :recast(scene, present) => {
       saved = try script.scene(SceneId(scene))
-      (was, agreed) = (SceneDetails(saved), drops.find(saved, cast(present)))
+      (was, agreed) = (SceneDetails(saved), taking_out.drops(saved, cast(present)))
       change = Edit.of(was, SceneDetails { ..was, present: cast(present) })
       @client.post_call(Server.scenes.update(id, SceneId(scene), change, agreed))
     }

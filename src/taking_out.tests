@@ -6,13 +6,12 @@ import test_tabs { BrowserTab, css }
 import server/scenarios
 import ../share/details { BeatDetails, SceneDetails }
 import ../share/drawn_scripts { cast, DrawnScript, Few, secret_ids }
-import ../share/drops { Drop }
 import ../share/plain_reader
 import ../share/script { BeatId, CharacterId, Manner, Script }
+import ../share/taking_out { Drop }
 import ./beats
 import ./desk { Desk, direction_kinds, empty_play, othello, sample_play }
 import ./main { play }
-import ./recasting
 import ./scenes
 
 // ## What becomes of the scene
@@ -152,7 +151,8 @@ test "taking someone out of a scene changes nothing for the others, or the audie
   var now = copy was
   for edit scene in now.scenes {
     if scene.beats.any(beat => beat.character == who_leaves) { continue }
-    scene = recasting.recast(scene, scene.present.filter(who => who != who_leaves))
+    scene.present.retain(who => who != who_leaves)
+    scene.beats = taking_out.beats_left(scene, scene.present)
   }
 
   expect plain_reader.gap_ids(now).filter(id => not is_by(now, id, who_leaves))

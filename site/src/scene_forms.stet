@@ -4,8 +4,8 @@ import editing { Draft }
 import form_state
 import widgets/dialog
 import ../../share/details { SceneDetails }
-import ../../share/drops { Drop }
 import ../../share/script { Beat, Character, Scene, Script }
+import ../../share/taking_out { Drop }
 import ../../share/words
 import ../../src/plays { OpenPlay }
 import ../../src/scenes
@@ -35,11 +35,7 @@ pub view SceneEditor(play: OpenPlay, scene: Scene, on.close) {
   var draft = Draft.of(SceneDetails(scene))
 
   fn save(change: Edit<SceneDetails>) {
-    present = form_state.typed(change).present
-
-    // The server refuses to take out someone who acts or tells, and then nobody would be dropped.
-    is_refused = scene.beats.any(beat => beat.character is some(who) and not present.has(who))
-    dropped = if is_refused { [] } else { drops.find(scene, present) }
+    dropped = taking_out.drops_to_ask_about(scene, form_state.typed(change).present)
     if dropped.is_empty() or await confirm_drops(play.script, scene, dropped) {
       await Server.scenes.update(play.id, scene.id, change, dropped)
       on.close()
