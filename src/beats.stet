@@ -32,7 +32,7 @@ fn add_beat(edit script: Script, scene_id: SceneId, details: BeatDetails) {
   at = lookups.scene_index(script, scene_id)
   check_room(script.scenes[at], details.kind)
   id = BeatId(script.new_id())
-  beat = checked(script, script.scenes[at], id, details)
+  beat = checked_beat(script, script.scenes[at], id, details)
   script.scenes[at].beats.push(beat)
 }
 
@@ -76,7 +76,7 @@ fn update_beat(
     fail calls.invalid("A moment can't become an entrance or an exit, nor the other way round.")
   }
 
-  script.scenes[at].beats[index] = checked(script, script.scenes[at], id, details)
+  script.scenes[at].beats[index] = checked_beat(script, script.scenes[at], id, details)
   BeatDetails(script.scenes[at].beats[index])
 }
 
@@ -121,8 +121,15 @@ export mutation transfer(
     validity.script_of(old db, play_id) is some(was)
       and validity.script_of(db, play_id) is some(now)
       and is_transferred(was, now, scene_id, id, to)
-      and keeps_the_rules(was, now)
       and result == gaps.effect(was, now)
+  }
+
+  // This repeats a claim of `transfer_beat`. The proof in state.stet, that every mutation keeps a
+  // script sound, finds that fact by itself for the others, but fails without it for this one.
+  claim if succeeds {
+    validity.script_of(old db, play_id) is some(was)
+      and validity.script_of(db, play_id) is some(now)
+      and keeps_the_rules(was, now)
   }
 
   access.revise_with_effect(
@@ -194,14 +201,26 @@ fn remove_beat(edit script: Script, scene_id: SceneId, seen: Seen<Beat>) {
   _ = scene.beats.remove(index)
 }
 
-fn checked(script: Script, scene: Scene, id: BeatId, details: BeatDetails) -> Beat {
-  BeatDetails { kind, character, description, .. } = details
-  if kind.is_direction() {
-    who = checked_names(scene, details.named)
-    if who.is_empty() { fail calls.invalid("Say who enters or exits.") }
-    return Beat { id, kind, secret: none, character: none, named: who }
+fn checked_beat(script: Script, scene: Scene, id: BeatId, details: BeatDetails) -> Beat {
+  if details.kind.is_direction() {
+    checked_direction(scene, id, details)
+  } else {
+    checked_moment(script, scene, id, details)
   }
+}
 
+fn checked_direction(scene: Scene, id: BeatId, details: BeatDetails) -> Beat {
+  require details.kind.is_direction()
+
+  named = checked_names(scene, details.named)
+  if named.is_empty() { fail calls.invalid("Say who enters or exits.") }
+  Beat { id, kind: details.kind, secret: none, character: none, named }
+}
+
+fn checked_moment(script: Script, scene: Scene, id: BeatId, details: BeatDetails) -> Beat {
+  require not details.kind.is_direction()
+
+  BeatDetails { kind, character, description, .. } = details
   secret = details.secret else fail calls.invalid("Choose a secret.", field: "secret")
   _ = lookups.secret_index(script, secret)
   if character is some(actor) and not scene.present.has(actor) {

@@ -27,7 +27,7 @@ fn add_character(edit script: Script, details: CharacterDetails) -> CharacterId 
 
   lookups.check_room(script.characters.size, max_characters, "characters in a play")
   id = CharacterId(script.new_id())
-  character = checked(script, id, details)
+  character = checked_character(script, id, details)
   script.characters.push(character)
   id
 }
@@ -51,7 +51,7 @@ fn update_character(
 
   index = lookups.character_index(script, id)
   details = change.over(CharacterDetails(script.characters[index]))
-  script.characters[index] = checked(script, id, details)
+  script.characters[index] = checked_character(script, id, details)
   details
 }
 
@@ -99,7 +99,7 @@ fn leave_scenes(edit scenes: List<Scene>, id: CharacterId) {
 }
 
 // An older play may have names that would now be refused, so one that's unchanged isn't checked.
-fn checked(script: Script, id: CharacterId, details: CharacterDetails) -> Character {
+fn checked_character(script: Script, id: CharacterId, details: CharacterDetails) -> Character {
   if script.character(id)?.name != details.name { check_name(script, id, details.name) }
   Character { id, name: details.name, description: details.description }
 }

@@ -20,7 +20,7 @@ fn add_secret(edit script: Script, details: SecretDetails) -> SecretId {
 
   lookups.check_room(script.secrets.size, max_secrets, "secrets in a play")
   id = SecretId(script.new_id())
-  secret = checked(script, id, details)
+  secret = checked_secret(script, id, details)
   script.secrets.push(secret)
   id
 }
@@ -40,7 +40,7 @@ fn update_secret(edit script: Script, id: SecretId, change: Edit<SecretDetails>)
 
   index = lookups.secret_index(script, id)
   details = change.over(SecretDetails(script.secrets[index]))
-  script.secrets[index] = checked(script, id, details)
+  script.secrets[index] = checked_secret(script, id, details)
   SecretDetails(script.secrets[index])
 }
 
@@ -63,12 +63,14 @@ fn remove_secret(edit script: Script, seen: Seen<Secret>) {
   _ = script.secrets.remove(index)
 }
 
-// An older play may have secrets that would now be refused, so unchanged words aren't checked.
-fn checked(script: Script, id: SecretId, details: SecretDetails) -> Secret {
-  is_repeat = script.secrets.any(other => other.id != id and are_alike(other.title, details.title))
-  if is_repeat and script.secret(id)?.title != details.title {
+// An older play may have secrets that would now be refused, so one that's unchanged isn't checked.
+fn checked_secret(script: Script, id: SecretId, details: SecretDetails) -> Secret {
+  if script.secret(id)?.title != details.title { check_title(script, id, details.title) }
+  Secret { id, title: details.title, holders: lookups.in_cast_order(script, details.holders) }
+}
+
+fn check_title(script: Script, id: SecretId, title: Str) {
+  if script.secrets.any(other => other.id != id and are_alike(other.title, title)) {
     fail calls.invalid("The play already has that secret.", field: "title")
   }
-
-  Secret { id, title: details.title, holders: lookups.in_cast_order(script, details.holders) }
 }

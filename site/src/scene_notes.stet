@@ -6,16 +6,16 @@ import ../../src/notes { ShownNote }
 import ../../src/plays { OpenPlay }
 import ./note_views { NoteButton, NoteDialog, NoteList, Subject }
 
-table Standing | label: Str                  | tone: Literal {
-  open         | "Open gap"                  | "danger"
-  closed       | "Gap closed"                | "success"
-  cut          | "Scene cut"                 | "muted"
-  moved        | "Moment moved"              | "muted"
-  gone         | "Moment changed or removed" | "muted"
+table GapStatus | label: Str                  | tone: Literal {
+  open          | "Open gap"                  | "danger"
+  closed        | "Gap closed"                | "success"
+  cut           | "Scene cut"                 | "muted"
+  moved         | "Moment moved"              | "muted"
+  gone          | "Moment changed or removed" | "muted"
 }
 
-// The thread about the scene as a whole has no standing.
-data Thread { subject: Subject, standing: Standing?, notes: List<ShownNote> }
+// The thread about the scene as a whole has no status.
+data Thread { subject: Subject, status: GapStatus?, notes: List<ShownNote> }
 
 // There's one for each gap that's open or has notes, and then one for the scene.
 fn threads(play: OpenPlay, scene: Scene, found: [Gap]) -> List<Thread> {
@@ -31,15 +31,15 @@ fn threads(play: OpenPlay, scene: Scene, found: [Gap]) -> List<Thread> {
 
   on_gaps = subjects.map((key, words) => Thread {
     subject: Subject { scene_id: scene.id, gap: key, words },
-    standing: standing(play.script, scene, open, key),
+    status: status_of(play.script, scene, open, key),
     notes: here.filter(note => note.topic?.gap == key),
   })
 
   whole = Subject { scene_id: scene.id, gap: none, words: "{scene.title}, as a whole" }
-  on_gaps + [Thread { subject: whole, standing: none, notes: here.filter(it => it.topic is none) }]
+  on_gaps + [Thread { subject: whole, status: none, notes: here.filter(it => it.topic is none) }]
 }
 
-fn standing(script: Script, scene: Scene, open: [Gap], key: GapKey) -> Standing {
+fn status_of(script: Script, scene: Scene, open: [Gap], key: GapKey) -> GapStatus {
   if open.any(gap => gap.key() == key) { return :open }
   if scene.beats.any(beat => key.is_about(beat)) {
     return if script.is_cut(scene.id) { :cut } else { :closed }
@@ -57,10 +57,10 @@ pub view SceneNotes(play: OpenPlay, scene: Scene, found: [Gap], only_written: Bo
       <div class="thread">
         <div class="row">
           <h3>{thread.subject.words}</h3>
-          if thread.standing is some(now) { <span class="badge {now.tone}">{now.label}</span> }
+          if thread.status is some(now) { <span class="badge {now.tone}">{now.label}</span> }
         </div>
         <NoteList play_id={play.id} shown={thread.notes}/>
-        if thread.standing is not some(:moved | :gone) {
+        if thread.status is not some(:moved | :gone) {
           <NoteButton subject={thread.subject} on.choose={@writing = value}/>
         }
       </div>

@@ -7,8 +7,8 @@ import ../../share/knowledge { Point, Story }
 import ../../share/script { CharacterId, Scene, Script, SecretId }
 import ./outline
 
-// How one secret stands, among those who are present and the audience.
-data Standing {
+// Who knows one secret, among those who are present and the audience.
+data WhoKnows {
   knowing: List<CharacterId>,
   unaware: List<CharacterId>,
   is_public: Bool,
@@ -17,7 +17,7 @@ data Standing {
 
 // This asks about one scene, so it doesn't call `audience.is_ahead`, which answers for them all.
 // Both are proved to follow `brief.is_ahead`, but this leaves out a lead that begins later.
-fn standings(script: Script, scene: Scene) -> List<Standing> {
+fn who_knows_each_secret(script: Script, scene: Scene) -> List<WhoKnows> {
   claim result.size == script.secrets.size
   claim if script.places_each_scene_once() and script.scenes.has(scene) {
     every i, secret in script.secrets { is_true(script, scene, secret.id, result[i]) }
@@ -35,17 +35,17 @@ fn standings(script: Script, scene: Scene) -> List<Standing> {
 
   script.secrets.map(secret => {
     is_public = audience.learning(performance, secret.id) is some(at) and at < place
-    standing(story, opening, scene.present, secret.id, is_public)
+    who_knows(story, opening, scene.present, secret.id, is_public)
   })
 }
 
-fn standing(
+fn who_knows(
   story: Story,
   now: Point,
   present: [CharacterId],
   secret: SecretId,
   is_public: Bool,
-) -> Standing {
+) -> WhoKnows {
   claim every who: CharacterId {
     result.knowing.has(who) == (present.has(who) and story.knows(who, secret, now))
   }
@@ -64,10 +64,10 @@ fn standing(
 
   is_ahead = is_public and not unaware.is_empty()
 
-  Standing { knowing, unaware, is_public, is_ahead }
+  WhoKnows { knowing, unaware, is_public, is_ahead }
 }
 
-spec fn is_true(script: Script, scene: Scene, secret: SecretId, found: Standing) -> Bool {
+spec fn is_true(script: Script, scene: Scene, secret: SecretId, found: WhoKnows) -> Bool {
   every who: CharacterId {
     knows = brief.character_knows(script, who, secret, scene, 0)
     found.knowing.has(who) == (scene.present.has(who) and knows)
@@ -90,7 +90,7 @@ data OpeningRow {
 OpeningRow is fields.Fields
 
 fn opening_rows(script: Script, scene: Scene) -> List<OpeningRow> {
-  found = standings(script, scene)
+  found = who_knows_each_secret(script, scene)
   List.filled_by(found.size, i => OpeningRow {
     secret: script.secrets[i].title,
     knowing: script.names_of(found[i].knowing),
@@ -119,7 +119,7 @@ pub view Opening(script: Script, scene: Scene) {
           "secret" => <b>{row.secret}</b>
           "knowing" => <Names names={row.knowing}/>
           "unaware" => <Names names={row.unaware}/>
-          else => <AudienceStanding row={row}/>
+          else => <AudienceCell row={row}/>
         }
       }
     </data_table.Table>
@@ -130,7 +130,7 @@ view Names(names: [Text]) {
   if names.is_empty() { <span class="muted">"Nobody here"</span> } else { {names.join(", ")} }
 }
 
-view AudienceStanding(row: OpeningRow) {
+view AudienceCell(row: OpeningRow) {
   if row.is_ahead {
     <span class="badge warning">"Is ahead"</span>
   } else if row.is_public {
