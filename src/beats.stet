@@ -116,19 +116,13 @@ export mutation transfer(
   id: BeatId,
   to: SceneId,
 ) -> Effect {
-  // What's saved is the move that she asked for, in the play that she named.
+  // What's saved is the move that she asked for, in the play that she named. validity.stet says why
+  // this repeats `keeps_the_rules`.
   claim if succeeds {
     validity.script_of(old db, play_id) is some(was)
       and validity.script_of(db, play_id) is some(now)
       and is_transferred(was, now, scene_id, id, to)
       and result == gaps.effect(was, now)
-  }
-
-  // This repeats a claim of `transfer_beat`. The proof in state.stet, that every mutation keeps a
-  // script sound, finds that fact by itself for the others, but fails without it for this one.
-  claim if succeeds {
-    validity.script_of(old db, play_id) is some(was)
-      and validity.script_of(db, play_id) is some(now)
       and keeps_the_rules(was, now)
   }
 

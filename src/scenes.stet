@@ -139,6 +139,7 @@ export mutation move(
       and validity.script_of(db, play_id) is some(now)
       and is_moved(was, now, order, id, before)
       and result == gaps.effect(was, now)
+      and keeps_the_rules(was, now)
   }
 
   access.revise_with_effect(
@@ -175,10 +176,13 @@ export mutation set_cut(
   id: SceneId,
   is_cut: Bool,
 ) -> Effect {
+  // Every scene is still there, just as it was, so no note loses its own.
   claim if succeeds {
     validity.script_of(old db, play_id) is some(was)
       and validity.script_of(db, play_id) is some(now)
+      and now.scenes == was.scenes
       and result == gaps.effect(was, now)
+      and keeps_the_rules(was, now)
   }
 
   access.revise_with_effect(

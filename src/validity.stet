@@ -53,7 +53,8 @@ spec fn notes_have_scenes(db: State) -> Bool {
 
 // ## One script
 
-// Each function that changes a script claims this.
+// Each function that changes a script claims this. So does each mutation that has other claims
+// about the saved script, since the proof in state.stet may not find it among those by itself.
 pub spec fn keeps_the_rules(was: Script, now: Script) -> Bool {
   soundness.reuses_no_id(was, now) and (not is_sound(was) or is_sound(now))
 }
